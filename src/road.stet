@@ -1,0 +1,26 @@
+// The roads that moderators enter. A junction is just a name that roads share.
+import json { Json }
+
+const name_bytes = ascii_set_where(c => c is 'a'..='z' | 'A'..='Z' | '0'..='9' | '-' | '_')
+
+// The id of a road or a junction.
+pub type Name = Text
+  where 1 <= it.size <= 40 and it.bytes.all(byte => name_bytes.has(byte)),
+    "must be 1 to 40 letters, digits, hyphens or underscores"
+
+pub type Length = Int where 1 <= it <= 2_000_000
+pub type Centimeters = Int where 1 <= it <= 10_000
+pub type Kilograms = Int where 1 <= it <= 10_000_000
+
+// The stretch between two junctions, with no turnoff along it.
+pub data Road {
+  from: Name,
+  to: Name,
+  length_m: Length,
+  one_way: Bool = false,
+  has_signal: Bool = false,  // There is coverage along all of it.
+  clearance_cm: Centimeters? = none,
+  limit_kg: Kilograms? = none,
+} where from != to, "a road must join two different junctions"
+
+pub Road is Json
