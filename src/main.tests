@@ -43,3 +43,35 @@ test "a road that makes no sense is refused" with scenarios {
     }
   })
 }
+
+test "drivers read the roads, and a moderator replaces or deletes one" with scenarios {
+  with_server(() => {
+    (boss, ann) = (log_in("boss"), sign_up("ann"))
+    _ = save_roads(boss, [road_ab, `{"id":"bc","from":"b","to":"c","length_m":5,"limit_kg":7500}`])
+    first = ann.get("/roads?limit=1")
+    expect first.int_at("roads.size") == 1 and first.text_at("roads.0.id") == "ab"
+    expect ann.get("/roads?from={first.text_at("next")}").int_at("roads.0.limit_kg") == 7500
+
+    _ = save_roads(boss, [road_ab.replace("10000", "12000")])
+    expect ann.get("/roads/ab").int_at("length_m") == 12_000
+
+    expect ann.delete("/roads/ab").status() == 403
+    expect boss.delete("/roads/ab").status() == 204
+    expect boss.delete("/roads/ab").status() == 404 and ann.get("/roads/ab").status() == 404
+  })
+}
+
+test "only the admin appoints and dismisses moderators" with scenarios {
+  with_server(() => {
+    (boss, mo, ann) = (log_in("boss"), sign_up("mo"), sign_up("ann"))
+    appoint = `{"role":"moderator"}`
+    expect ann.put("/members/ann/role", appoint).status() == 403
+    expect boss.put("/members/mo/role", appoint).status() == 204
+    expect save_roads(mo, [road_ab]).status() == 204
+    expect mo.put("/members/ann/role", appoint).status() == 403
+
+    expect boss.put("/members/mo/role", `{"role":"driver"}`).status() == 204
+    expect save_roads(mo, [road_ab]).status() == 403
+    expect boss.put("/members/boss/role", `{"role":"driver"}`).status() == 403
+  })
+}
