@@ -8,12 +8,14 @@ import server/http
 import server/members
 import server/saved_state
 import ./accounts
+import ./notice_routes
 import ./road_routes
 import ./state { admin_role, database, moderator_role }
 
 fn add_routes(edit router: http.Router<Text>) {
   accounts.add_routes(edit router)
   road_routes.add_routes(edit router)
+  notice_routes.add_routes(edit router)
   router.health("/healthz", () => true)
 }
 

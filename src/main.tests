@@ -75,3 +75,47 @@ test "only the admin appoints and dismisses moderators" with scenarios {
     expect boss.put("/members/boss/role", `{"role":"driver"}`).status() == 403
   })
 }
+
+const closure = `{"kind":"closure"}`
+const low_bridge = `{"kind":"low_bridge","clearance_cm":380}`
+const parking_full = `{"kind":"parking_full"}`
+
+fn sighting(road: Str, at_m: Int, seen_at: Moment?) -> Text {
+  place = "\"road\":\"{road}\",\"at_m\":{at_m}"
+  if seen_at is some(time) { "{place},\"seen_at\":\"{time}\"" } else { place }
+}
+
+fn report(driver: TestClient, hazard: Str, road: Str, at_m: Int, seen_at: Moment? = none) -> Reply {
+  driver.post("/notices", "\{{sighting(road, at_m, seen_at)},\"hazard\":{hazard}}")
+}
+
+// Runs a scene on a network of one road, "ab".
+fn with_road(scene: fn()) {
+  with_server(() => {
+    expect save_roads(log_in("boss"), [road_ab]).status() == 204
+    scene()
+  })
+}
+
+test "a driver's report is shown to others" with scenarios {
+  with_road(() => {
+    (ann, bo) = (sign_up("ann"), sign_up("bo"))
+    made = report(ann, low_bridge, "ab", 4000)
+    expect made.status() == 201
+    expect bo.get("/notices/{made.text_at("id")}").json_at("hazard") == low_bridge
+    expect bo.get("/roads/ab/notices").int_at("notices.0.at_m") == 4000
+    expect anonymous().get("/roads/ab/notices").status() == 401
+    expect log_in("boss").delete("/roads/ab").status() == 409
+  })
+}
+
+test "a report has to be of a real place, time and hazard" with scenarios {
+  with_road(() => {
+    ann = sign_up("ann")
+    expect report(ann, closure, "zz", 0).text_at("error") == "unknown_road"
+    expect report(ann, closure, "ab", 10_001).text_at("error") == "off_road"
+    expect report(ann, closure, "ab", 0, Clock.now() + 1h).text_at("error") == "future_time"
+    expect report(ann, `{"kind":"low_bridge"}`, "ab", 0).status() == 400
+    expect report(ann, parking_full, "ab", 10_000, Clock.now() + 1m).status() == 201
+  })
+}

@@ -9,6 +9,7 @@ pub type Name = Text
     "must be 1 to 40 letters, digits, hyphens or underscores"
 
 pub type Length = Int where 1 <= it <= 2_000_000
+pub type Offset = Int where 0 <= it <= 2_000_000
 pub type Centimeters = Int where 1 <= it <= 10_000
 pub type Kilograms = Int where 1 <= it <= 10_000_000
 
@@ -24,3 +25,11 @@ pub data Road {
 } where from != to, "a road must join two different junctions"
 
 pub Road is Json
+
+// A place on a road, measured from its `from` end whichever way a truck is going.
+pub data Spot is Json { road: Name, at_m: Offset }
+
+// Whether spots on one of these roads mean the same on the other.
+pub fn Road.has_same_course(self, other: Road) -> Bool {
+  @from == other.from and @to == other.to and @length_m == other.length_m
+}

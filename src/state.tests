@@ -1,11 +1,23 @@
 // These tests break each rule in `State.rules` on purpose. The routes never do, so nothing else
 // would notice if a rule were weakened or removed.
+import ./road { Name, Offset, Spot }
 
 const main_street = Road { from: "a", to: "b", length_m: 1000 }
+
+fn closure_at(road: Name, at_m: Offset) -> Notice {
+  Notice {
+    spot: Spot { road, at_m },
+    hazard: :closure,
+    reporter: "ann",
+    reported_at: Moment.epoch(),
+  }
+}
 
 fn small_state() -> State {
   var state = State {}
   state.roads.put("ab", main_street)
+  state.roads.put("closed", Road { from: "c", to: "d", length_m: 1000 })
+  state.notices.put("n", closure_at("closed", 500))
   state
 }
 
@@ -34,4 +46,28 @@ test "a junction has at most 32 roads, whichever way they run" {
       state.roads.put("r{i}", Road { from, to, length_m: 1 })
     },
   )
+}
+
+test "a road isn't moved from under its notices" {
+  expect not is_allowed("mo", 1, state => state.roads.remove("closed"))
+  expect not is_allowed("mo", 1, state => _ = state.roads.update("closed", road => road.to = "e"))
+  expect not is_allowed(
+    "mo",
+    1,
+    state => _ = state.roads.update("closed", road => road.length_m = 9),
+  )
+  expect is_allowed("mo", 1, state => _ = state.roads.update("closed", road => road.limit_kg = 9))
+}
+
+test "a notice is on a road" {
+  expect is_allowed("ann", 0, state => state.notices.put("new", closure_at("ab", 1000)))
+  expect not is_allowed("ann", 0, state => state.notices.put("new", closure_at("ab", 1001)))
+  expect not is_allowed("ann", 0, state => state.notices.put("new", closure_at("nowhere", 0)))
+}
+
+test "a driver has at most 1,000 notices" {
+  added = each(999, 1000)
+  expect (added == 999) == is_allowed("ann", 0, state => {
+    for i in 0..added { state.notices.put("{i}", closure_at("ab", 0)) }
+  })
 }

@@ -1,0 +1,70 @@
+// The routes for notices.
+import error
+import json { Json }
+import server/http { Created, Reply, Request, Response, SignedIn }
+import server/verbs { Verbs }
+import ./hazard { Hazard }
+import ./notice { Notice }
+import ./road { Name, Offset, Spot }
+import ./road_routes { Paging }
+import ./state { database, State }
+
+pub fn add_routes(edit router: http.Router<Text>) {
+  router.write("POST /notices", report)
+  router.read("GET /notices/:id", show)
+  router.read("GET /roads/:id/notices", list)
+}
+
+// This leaves out who reported it, which would tell others where that driver was.
+data NoticeView is Json { id: Text, road: Name, at_m: Offset, hazard: Hazard, reported_at: Moment }
+
+fn view(id: Str, notice: Notice) -> NoticeView {
+  Notice { spot, hazard, reported_at, .. } = notice
+  NoticeView { id, road: spot.road, at_m: spot.at_m, hazard, reported_at }
+}
+
+// How far ahead of ours a unit's clock may be.
+const clock_tolerance = 5m
+
+// Returns when a driver was at a spot, given what their unit says.
+fn time_seen(seen_at: Moment?, now: Moment) -> Moment {
+  claimed = seen_at else now
+  error.check(claimed <= now + clock_tolerance, "seen_at is in the future.", code: "future_time")
+  min(claimed, now)
+}
+
+fn check_spot(state: State, spot: Spot) {
+  road = state.roads.get(spot.road)
+    else fail error.bad_request("There is no such road.", code: "unknown_road")
+  error.check(spot.at_m <= road.length_m, "at_m is past the end of the road.", code: "off_road")
+}
+
+data NewReport is Json { road: Name, at_m: Offset, hazard: Hazard, seen_at: Moment? = none }
+
+fn report(caller: SignedIn<Text>, request: Request, new: NewReport) -> Response {
+  database.write(request, caller, (state, tx) => {
+    spot = Spot { road: new.road, at_m: new.at_m }
+    check_spot(state, spot)
+    reported_at = time_seen(new.seen_at, tx.now)
+    notice = Notice { spot, hazard: new.hazard, reporter: tx.user_id, reported_at }
+    id = tx.new_id()
+    state.notices.insert(id, notice)
+    Created(view(id, notice)).respond()
+  })
+}
+
+fn show(_: SignedIn<Text>, id: Str) -> NoticeView {
+  view(id, error.found(database.state().notices.get(id)))
+}
+
+data NoticePage { notices: List<NoticeView>, next: Text? }
+NoticePage is Json { writes_null = true }
+
+fn list(_: SignedIn<Text>, request: Request, id: Str, paging: Paging) -> NoticePage {
+  database.read(request, state => {
+    if not state.roads.has(id) { fail error.not_found() }
+    rows = state.notices.all_with_key(it => it.standing_on, id)
+    page = rows.page(paging.from, paging.limit, (notice_id, notice) => view(notice_id, notice))
+    NoticePage { notices: page.items, next: page.next }
+  })
+}
