@@ -1,5 +1,6 @@
 // These tests run the real server on a simulated network, disk and clock.
-import server/scenarios { Reply, TestClient, anonymous, as_user }
+import tasks
+import server/scenarios { Reply, TestClient, anonymous, as_user, wait }
 
 fn with_server(scene: fn()) {
   scenarios.run(main, settings: ["ADMIN_NAME=boss", "ADMIN_PASSWORD=boss password"], scene)
@@ -117,5 +118,53 @@ test "a report has to be of a real place, time and hazard" with scenarios {
     expect report(ann, closure, "ab", 0, Clock.now() + 1h).text_at("error") == "future_time"
     expect report(ann, `{"kind":"low_bridge"}`, "ab", 0).status() == 400
     expect report(ann, parking_full, "ab", 10_000, Clock.now() + 1m).status() == 201
+  })
+}
+
+// Votes from 4 km along "ab".
+fn vote(driver: TestClient, id: Str, verdict: Str, seen_at: Moment? = none) -> Reply {
+  driver.put("/notices/{id}/vote", "\{{sighting("ab", 4000, seen_at)},\"verdict\":\"{verdict}\"}")
+}
+
+fn standing_of(reply: Reply) -> Text {
+  "{reply.text_at("status")} {reply.int_at("confirms")}:{reply.int_at("disputes")}"
+}
+
+test "one driver can't retract another's notice, but two can" with scenarios {
+  with_road(() => {
+    (ann, bo, cy) = (sign_up("ann"), sign_up("bo"), sign_up("cy"))
+    id = report(ann, closure, "ab", 4000).text_at("id")
+    expect standing_of(vote(ann, id, "confirm")) == "standing 1:0"
+    expect standing_of(vote(bo, id, "dispute")) == "standing 1:1"
+    expect standing_of(vote(log_in("bo"), id, "dispute")) == "standing 1:1"
+    expect standing_of(vote(cy, id, "dispute")) == "retracted 1:2"
+    expect vote(ann, id, "confirm").text_at("error") == "ended"
+    expect ann.get("/roads/ab/notices").int_at("notices.size") == 0
+  })
+}
+
+test "only a driver who passed the spot since the report may dispute it" with scenarios {
+  with_road(() => {
+    (ann, bo) = (sign_up("ann"), sign_up("bo"))
+    far = report(ann, closure, "ab", 5001).text_at("id")
+    near = report(ann, low_bridge, "ab", 5000).text_at("id")
+    expect vote(bo, far, "dispute").text_at("error") == "not_at_spot"
+    expect vote(bo, near, "dispute", Clock.now() - 1h).text_at("error") == "outdated"
+    wait(3h)
+    expect standing_of(vote(bo, near, "dispute", Clock.now() - 1h)) == "standing 1:1"
+    expect vote(bo, "nothing", "dispute").status() == 404
+  })
+}
+
+test "votes that race count once for each driver" with scenarios {
+  with_road(() => {
+    drivers = [sign_up("ann"), sign_up("bo"), sign_up("cy")]
+    id = report(drivers[0], closure, "ab", 4000).text_at("id")
+    statuses = simulate(only: [], () => tasks.map_index(6, i => {
+      vote(drivers[i % 3], id, if i % 3 == 2 { "dispute" } else { "confirm" }).status()
+    }))
+
+    expect statuses.all(status => status == 200)
+    expect standing_of(drivers[0].get("/notices/{id}")) == "standing 2:1"
   })
 }

@@ -4,23 +4,44 @@ import json { Json }
 import server/http { Created, Reply, Request, Response, SignedIn }
 import server/verbs { Verbs }
 import ./hazard { Hazard }
-import ./notice { Notice }
+import ./notice { Notice, Status, Tally, Verdict, Vote }
 import ./road { Name, Offset, Spot }
 import ./road_routes { Paging }
 import ./state { database, State }
+import ./voting
 
 pub fn add_routes(edit router: http.Router<Text>) {
   router.write("POST /notices", report)
+  router.write("PUT /notices/:id/vote", vote)
   router.read("GET /notices/:id", show)
   router.read("GET /roads/:id/notices", list)
 }
 
 // This leaves out who reported it, which would tell others where that driver was.
-data NoticeView is Json { id: Text, road: Name, at_m: Offset, hazard: Hazard, reported_at: Moment }
+data NoticeView is Json {
+  id: Text,
+  road: Name,
+  at_m: Offset,
+  hazard: Hazard,
+  reported_at: Moment,
+  status: Status,
+  confirms: Int,
+  disputes: Int,
+}
 
-fn view(id: Str, notice: Notice) -> NoticeView {
-  Notice { spot, hazard, reported_at, .. } = notice
-  NoticeView { id, road: spot.road, at_m: spot.at_m, hazard, reported_at }
+fn view(state: State, id: Str) -> NoticeView {
+  Notice { spot, hazard, reported_at, status, .. } = error.found(state.notices.get(id))
+  Tally { confirms, disputes } = state.tally(id)
+  NoticeView {
+    id,
+    road: spot.road,
+    at_m: spot.at_m,
+    hazard,
+    reported_at,
+    status,
+    confirms,
+    disputes,
+  }
 }
 
 // How far ahead of ours a unit's clock may be.
@@ -45,17 +66,39 @@ fn report(caller: SignedIn<Text>, request: Request, new: NewReport) -> Response 
   database.write(request, caller, (state, tx) => {
     spot = Spot { road: new.road, at_m: new.at_m }
     check_spot(state, spot)
-    reported_at = time_seen(new.seen_at, tx.now)
-    notice = Notice { spot, hazard: new.hazard, reporter: tx.user_id, reported_at }
     id = tx.new_id()
-    state.notices.insert(id, notice)
-    Created(view(id, notice)).respond()
+    voting.report(edit state, id, tx.user_id, spot, new.hazard, time_seen(new.seen_at, tx.now))
+    Created(view(state, id)).respond()
   })
 }
 
-fn show(_: SignedIn<Text>, id: Str) -> NoticeView {
-  view(id, error.found(database.state().notices.get(id)))
+// `road` and `at_m` are where the driver was.
+data NewVote is Json { verdict: Verdict, road: Name, at_m: Offset, seen_at: Moment? = none }
+
+fn vote(caller: SignedIn<Text>, request: Request, id: Str, new: NewVote) -> Response {
+  database.write(request, caller, (state, tx) => {
+    notice = error.found(state.notices.get(id))
+    spot = Spot { road: new.road, at_m: new.at_m }
+    check_spot(state, spot)
+    seen_at = time_seen(new.seen_at, tx.now)
+    if notice.status is not :standing {
+      fail error.conflict("The notice has ended.", code: "ended")
+    }
+
+    if not notice.is_passed_at(spot) {
+      fail error.conflict("Only a driver who passes the spot may vote.", code: "not_at_spot")
+    }
+
+    if new.verdict is :dispute and seen_at < notice.reported_at {
+      fail error.conflict("You passed the spot before it was reported.", code: "outdated")
+    }
+
+    voting.cast(edit state, id, tx.user_id, Vote { verdict: new.verdict, seen_at })
+    http.json_of(200, view(state, id))
+  })
 }
+
+fn show(_: SignedIn<Text>, id: Str) -> NoticeView { view(database.state(), id) }
 
 data NoticePage { notices: List<NoticeView>, next: Text? }
 NoticePage is Json { writes_null = true }
@@ -64,7 +107,7 @@ fn list(_: SignedIn<Text>, request: Request, id: Str, paging: Paging) -> NoticeP
   database.read(request, state => {
     if not state.roads.has(id) { fail error.not_found() }
     rows = state.notices.all_with_key(it => it.standing_on, id)
-    page = rows.page(paging.from, paging.limit, (notice_id, notice) => view(notice_id, notice))
+    page = rows.page(paging.from, paging.limit, (notice_id, _) => view(state, notice_id))
     NoticePage { notices: page.items, next: page.next }
   })
 }

@@ -33,3 +33,7 @@ pub data Spot is Json { road: Name, at_m: Offset }
 pub fn Road.has_same_course(self, other: Road) -> Bool {
   @from == other.from and @to == other.to and @length_m == other.length_m
 }
+
+pub fn Spot.is_within(self, distance_m: Int, other: Spot) -> Bool {
+  @road == other.road and (@at_m - other.at_m).abs() <= distance_m
+}

@@ -1,7 +1,7 @@
 // The stored data, and the rules that every change to it follows.
 import server/saved_state { Tx }
 import server/store
-import ./notice { Notice }
+import ./notice { Notice, Tally, Vote }
 import ./road { Road }
 
 pub const moderator_role = 1
@@ -26,17 +26,38 @@ pub data NoticeIndexes { standing_on: store.Index<Text>, reporter: store.Index<T
 
 pub NoticeIndexes is store.Indexes<Text, Notice> {
   fn add_keys(edit self, _id: Text, notice: Notice) {
-    @standing_on.add(notice.spot.road)
+    if notice.status is :standing { @standing_on.add(notice.spot.road) }
     @reporter.add(notice.reporter)
+  }
+}
+
+pub data VoteIndexes { confirming: store.Index<Text>, disputing: store.Index<Text> }
+
+pub VoteIndexes is store.Indexes<(Text, Text), Vote> {
+  fn add_keys(edit self, key: (Text, Text), vote: Vote) {
+    match vote.verdict {
+      :confirm => @confirming.add(key.0)
+      :dispute => @disputing.add(key.0)
+    }
   }
 }
 
 pub type State {
   pub roads: store.Table<Text, Road, store.InMemory, RoadIndexes> = store.Table(),
   pub notices: store.Table<Text, Notice, store.InMemory, NoticeIndexes> = store.Table(),
+
+  // The key is the notice and the driver, so nobody has two votes on one notice.
+  pub votes: store.Table<(Text, Text), Vote, store.InMemory, VoteIndexes> = store.Table(),
 }
 
 pub State is store.Tables
+
+pub fn State.tally(self, notice_id: Str) -> Tally {
+  Tally {
+    confirms: @votes.count_by(it => it.confirming, notice_id),
+    disputes: @votes.count_by(it => it.disputing, notice_id),
+  }
+}
 
 pub const database = saved_state.Database<State>.new()
 
@@ -45,9 +66,11 @@ pub State is saved_state.Stored {
 
   // A request may break a rule that has a message, and then gets 409.
   fn rules(before: State, after: State, edit tx: Tx) {
-    State { roads: _, notices: _ } = after  // A new table won't compile until it's listed here.
+    // A new table won't compile until it's listed here.
+    State { roads: _, notices: _, votes: _ } = after
     road_rules(before, after, edit tx)
     notice_rules(before, after, edit tx)
+    vote_rules(before, after, edit tx)
   }
 }
 
@@ -116,4 +139,31 @@ fn notice_rules(before: State, after: State, edit tx: Tx) {
     within_quota,
     message: "A driver can't have more than 1,000 notices on file.",
   )
+}
+
+fn vote_rules(before: State, after: State, edit tx: Tx) {
+  State { notices, votes, .. } = after
+
+  own_votes = votes.all_changes(before.votes, ((_, driver), _, _) => driver == tx.user_id)
+  tx.guard_rule("a driver casts only their own vote", own_votes)
+
+  disproved_are_retracted = votes.all_changes(before.votes, ((id, _), _, _) => {
+    notices.get(id)?.status != some(:standing) or not after.tally(id).disproves()
+  })
+
+  tx.guard_rule("a disproved notice doesn't stand", disproved_are_retracted)
+
+  ends_with_cause = notices.all_changes(before.notices, (id, old_notice, new_notice) => {
+    if old_notice is some(was) and was.status is not :standing {
+      return new_notice is none or new_notice == old_notice
+    }
+
+    notice = new_notice else return false
+    match notice.status {
+      :standing => true
+      :retracted => after.tally(id).disproves()
+    }
+  })
+
+  tx.guard_rule("a notice ends only with cause, and then for good", ends_with_cause)
 }

@@ -1,5 +1,6 @@
 // These tests break each rule in `State.rules` on purpose. The routes never do, so nothing else
 // would notice if a rule were weakened or removed.
+import ./notice { Status, Verdict }
 import ./road { Name, Offset, Spot }
 
 const main_street = Road { from: "a", to: "b", length_m: 1000 }
@@ -13,17 +14,29 @@ fn closure_at(road: Name, at_m: Offset) -> Notice {
   }
 }
 
+fn put_vote(edit state: State, driver: Str, verdict: Verdict) {
+  state.votes.put(("n", driver), Vote { verdict, seen_at: Moment.epoch() })
+}
+
+fn set_status(edit state: State, status: Status) {
+  expect state.notices.update("n", notice => notice.status = status)
+}
+
 fn small_state() -> State {
   var state = State {}
   state.roads.put("ab", main_street)
   state.roads.put("closed", Road { from: "c", to: "d", length_m: 1000 })
   state.notices.put("n", closure_at("closed", 500))
+  put_vote(edit state, "ann", :confirm)
   state
 }
 
 // Returns whether the rules let this member make this edit to `small_state`.
 fn is_allowed(user_id: Str, role: Int, make_edit: fn(edit State)) -> Bool {
-  before = small_state()
+  is_allowed_from(small_state(), user_id, role, make_edit)
+}
+
+fn is_allowed_from(before: State, user_id: Str, role: Int, make_edit: fn(edit State)) -> Bool {
   var after = copy before, tx = saved_state.fake_tx(user_id, Moment.epoch(), role)
   make_edit(edit after)
   saved_state.run_rules(before, after, edit tx)
@@ -70,4 +83,26 @@ test "a driver has at most 1,000 notices" {
   expect (added == 999) == is_allowed("ann", 0, state => {
     for i in 0..added { state.notices.put("{i}", closure_at("ab", 0)) }
   })
+}
+
+test "a driver casts only their own vote" {
+  expect is_allowed("bo", 0, state => put_vote(edit state, "bo", :confirm))
+  expect not is_allowed("bo", 2, state => put_vote(edit state, "cy", :confirm))
+  expect not is_allowed("bo", 2, state => state.votes.remove(("n", "ann")))
+}
+
+test "a notice is retracted just when it's disproved" {
+  expect not is_allowed("ann", 0, state => put_vote(edit state, "ann", :dispute))
+  expect not is_allowed("ann", 0, state => set_status(edit state, :retracted))
+  expect not is_allowed("ann", 0, state => state.notices.remove("n"))
+  expect is_allowed("ann", 0, state => {
+    put_vote(edit state, "ann", :dispute)
+    set_status(edit state, :retracted)
+  })
+}
+
+test "a notice that has ended doesn't come back" {
+  var ended = small_state()
+  set_status(edit ended, :retracted)
+  expect not is_allowed_from(ended, "mo", 2, state => set_status(edit state, :standing))
 }
