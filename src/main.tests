@@ -168,3 +168,51 @@ test "votes that race count once for each driver" with scenarios {
     expect standing_of(drivers[0].get("/notices/{id}")) == "standing 2:1"
   })
 }
+
+test "a second report of the same thing confirms the first" with scenarios {
+  with_road(() => {
+    (ann, bo) = (sign_up("ann"), sign_up("bo"))
+    id = report(ann, low_bridge, "ab", 4000).text_at("id")
+    expect standing_of(report(ann, low_bridge, "ab", 3900)) == "standing 1:0"
+
+    again = report(bo, low_bridge, "ab", 4200)
+    expect again.status() == 200 and again.text_at("id") == id
+    expect standing_of(again) == "standing 2:0"
+
+    expect report(bo, low_bridge, "ab", 4201).status() == 201
+    expect report(bo, low_bridge.replace("380", "370"), "ab", 4000).status() == 201
+  })
+}
+
+test "a late report doesn't bring back a disproved notice, but a new sighting does" with scenarios {
+  with_road(() => {
+    (ann, bo, cy) = (sign_up("ann"), sign_up("bo"), sign_up("cy"))
+    id = report(ann, closure, "ab", 4000).text_at("id")
+    wait(4h)
+    _ = vote(bo, id, "dispute", Clock.now() - 2h)
+    expect standing_of(vote(cy, id, "dispute", Clock.now() - 3h)) == "retracted 1:2"
+    expect report(ann, closure, "ab", 4000, Clock.now() - 150m).text_at("error") == "outdated"
+    expect report(ann, closure, "ab", 4000, Clock.now() - 1h).status() == 201
+  })
+}
+
+// This runs many times, with a crash, a power loss or a failing disk at each write in turn.
+test "whatever fails, an acknowledged report is kept, and a retry counts once" with scenarios {
+  with_road(() => {
+    drivers = [sign_up("ann"), sign_up("bo")]
+    replies = simulate(() => tasks.map_index(2, i => report(drivers[i], closure, "ab", 4000)))
+    for reply in replies {
+      if reply.end is :status(200 | 201) {
+        expect drivers[0].get("/notices/{reply.text_at("id")}").int_at("confirms")
+          >= reply.int_at("confirms")
+      }
+    }
+
+    for driver in drivers {
+      expect report(driver, closure, "ab", 4000).status() is 200 | 201
+    }
+
+    saved = drivers[0].get("/roads/ab/notices")
+    expect saved.int_at("notices.size") == 1 and saved.int_at("notices.0.confirms") == 2
+  })
+}

@@ -31,3 +31,18 @@ pub fn Tally.disproves(self) -> Bool {
 const passing_distance_m = 1000
 
 pub fn Notice.is_passed_at(self, spot: Spot) -> Bool { @spot.is_within(passing_distance_m, spot) }
+
+// How far apart two drivers may place the same thing.
+const same_place_m = 200
+
+pub fn Notice.is_about(self, spot: Spot, hazard: Hazard) -> Bool {
+  @hazard == hazard and @spot.is_within(same_place_m, spot)
+}
+
+// Whether the notice has ended on evidence that's newer than a sighting of its hazard.
+pub fn Notice.supersedes(self, seen_at: Moment) -> Bool {
+  match @status {
+    :standing => false
+    :retracted => @disputed_at is some(disputed_at) and seen_at < disputed_at
+  }
+}

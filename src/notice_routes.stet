@@ -1,7 +1,7 @@
 // The routes for notices.
 import error
 import json { Json }
-import server/http { Created, Reply, Request, Response, SignedIn }
+import server/http { Request, Response, SignedIn }
 import server/verbs { Verbs }
 import ./hazard { Hazard }
 import ./notice { Notice, Status, Tally, Verdict, Vote }
@@ -66,9 +66,10 @@ fn report(caller: SignedIn<Text>, request: Request, new: NewReport) -> Response 
   database.write(request, caller, (state, tx) => {
     spot = Spot { road: new.road, at_m: new.at_m }
     check_spot(state, spot)
-    id = tx.new_id()
-    voting.report(edit state, id, tx.user_id, spot, new.hazard, time_seen(new.seen_at, tx.now))
-    Created(view(state, id)).respond()
+    sent = voting.Report { spot, hazard: new.hazard, seen_at: time_seen(new.seen_at, tx.now) }
+    new_id = tx.new_id()
+    id = voting.report(edit state, new_id, tx.user_id, sent)
+    http.json_of(if id == new_id { 201 } else { 200 }, view(state, id))
   })
 }
 

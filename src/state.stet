@@ -22,11 +22,16 @@ pub RoadIndexes is store.Indexes<Text, Road> {
   }
 }
 
-pub data NoticeIndexes { standing_on: store.Index<Text>, reporter: store.Index<Text> }
+pub data NoticeIndexes {
+  standing_on: store.Index<Text>,
+  ended_on: store.Index<Text>,
+  reporter: store.Index<Text>,
+}
 
 pub NoticeIndexes is store.Indexes<Text, Notice> {
   fn add_keys(edit self, _id: Text, notice: Notice) {
-    if notice.status is :standing { @standing_on.add(notice.spot.road) }
+    road = notice.spot.road
+    if notice.status is :standing { @standing_on.add(road) } else { @ended_on.add(road) }
     @reporter.add(notice.reporter)
   }
 }

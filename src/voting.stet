@@ -1,20 +1,41 @@
 // How reports and votes change the stored notices.
+import error
 import ./hazard { Hazard }
 import ./notice { Notice, Vote }
 import ./road { Spot }
 import ./state { State }
 
-// Files a notice under `id`, with its reporter's vote to confirm it.
-pub fn report(
-  edit state: State,
-  id: Str,
-  driver: Str,
-  spot: Spot,
-  hazard: Hazard,
-  seen_at: Moment,
-) {
-  state.notices.insert(id, Notice { spot, hazard, reporter: driver, reported_at: seen_at })
+pub data Report { spot: Spot, hazard: Hazard, seen_at: Moment }
+
+// Returns the id of the notice that the report confirms. That's `new_id` unless the same thing has
+// already been reported, since copies would split the votes and fill the units.
+pub fn report(edit state: State, new_id: Str, driver: Str, sent: Report) -> Text {
+  Report { spot, hazard, seen_at } = sent
+  id = standing_notice_of(state, sent) else new_id
+  if id == new_id {
+    if is_outdated(state, sent) {
+      fail error.conflict("That has been cleared since you saw it.", code: "outdated")
+    }
+
+    state.notices.insert(id, Notice { spot, hazard, reporter: driver, reported_at: seen_at })
+  }
+
   cast(edit state, id, driver, Vote { verdict: :confirm, seen_at })
+  id
+}
+
+fn standing_notice_of(state: State, sent: Report) -> Text? {
+  for row in state.notices.all_with_key(it => it.standing_on, sent.spot.road) {
+    if row.value().is_about(sent.spot, sent.hazard) { return row.key() }
+  }
+
+  none
+}
+
+// A report that waited hours for signal mustn't bring back what others have since disproved.
+fn is_outdated(state: State, sent: Report) -> Bool {
+  ended = state.notices.all_with_key(it => it.ended_on, sent.spot.road).values()
+  ended.any(notice => notice.is_about(sent.spot, sent.hazard) and notice.supersedes(sent.seen_at))
 }
 
 // Records a driver's vote on a standing notice, and retracts the notice if that disproves it. Of a

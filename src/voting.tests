@@ -8,7 +8,8 @@ test "the tally is of each driver's latest pass, until the disputes outnumber th
   passes: List<Pass>,
 ) {
   var state = State {}
-  report(edit state, "n", "ann", Spot { road: "ab", at_m: 0 }, :closure, Moment.epoch())
+  sent = Report { spot: Spot { road: "ab", at_m: 0 }, hazard: :closure, seen_at: Moment.epoch() }
+  _ = report(edit state, "n", "ann", sent)
 
   var history: List<Pass> = [Pass { driver: :ann, verdict: :confirm, minute: 0 }]
   for pass in passes {
