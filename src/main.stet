@@ -11,11 +11,13 @@ import ./accounts
 import ./notice_routes
 import ./road_routes
 import ./state { admin_role, database, moderator_role }
+import ./upkeep
 
 fn add_routes(edit router: http.Router<Text>) {
   accounts.add_routes(edit router)
   road_routes.add_routes(edit router)
   notice_routes.add_routes(edit router)
+  upkeep.add_jobs(edit router)
   router.health("/healthz", () => true)
 }
 

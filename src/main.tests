@@ -1,6 +1,6 @@
 // These tests run the real server on a simulated network, disk and clock.
 import tasks
-import server/scenarios { Reply, TestClient, anonymous, as_user, wait }
+import server/scenarios { Reply, TestClient, anonymous, as_user, day, wait }
 
 fn with_server(scene: fn()) {
   scenarios.run(main, settings: ["ADMIN_NAME=boss", "ADMIN_PASSWORD=boss password"], scene)
@@ -214,5 +214,36 @@ test "whatever fails, an acknowledged report is kept, and a retry counts once" w
 
     saved = drivers[0].get("/roads/ab/notices")
     expect saved.int_at("notices.size") == 1 and saved.int_at("notices.0.confirms") == 2
+  })
+}
+
+test "a moderator removes a notice, which frees its road" with scenarios {
+  with_road(() => {
+    (boss, ann) = (log_in("boss"), sign_up("ann"))
+    id = report(ann, closure, "ab", 4000).text_at("id")
+    wait(1h)
+    expect ann.delete("/notices/{id}").status() == 403
+    expect boss.delete("/notices/{id}").status() == 204
+    expect ann.get("/notices/{id}").text_at("status") == "removed"
+    expect report(ann, closure, "ab", 4000, Clock.now() - 1m).text_at("error") == "outdated"
+    expect boss.delete("/roads/ab").status() == 204
+  })
+}
+
+test "a tip expires 12 hours after it was last seen, and a hazard never does" with scenarios {
+  with_road(() => {
+    (ann, bo) = (sign_up("ann"), sign_up("bo"))
+    tip = report(ann, parking_full, "ab", 4000).text_at("id")
+    hazard = report(ann, closure, "ab", 4000).text_at("id")
+    wait(10h)
+    _ = vote(bo, tip, "confirm", Clock.now() - 2h)
+    wait(9h)
+    expect ann.get("/notices/{tip}").text_at("status") == "standing"
+    wait(2h)
+    expect ann.get("/notices/{tip}").text_at("status") == "expired"
+
+    wait(31 * day)
+    expect log_in("ann").get("/notices/{tip}").status() == 404
+    expect standing_of(log_in("ann").get("/notices/{hazard}")) == "standing 1:0"
   })
 }

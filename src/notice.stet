@@ -2,7 +2,7 @@
 import ./hazard { Hazard }
 import ./road { Spot }
 
-pub type Status = standing | retracted
+pub type Status = standing | retracted | removed | expired
 
 // Times of sightings are when a driver was at the spot, which may be hours before they had signal.
 pub data Notice {
@@ -10,9 +10,34 @@ pub data Notice {
   hazard: Hazard,
   reporter: Text,
   reported_at: Moment,
+  confirmed_at: Moment,         // The latest sighting that confirmed it.
   disputed_at: Moment? = none,  // The latest sighting that disputed it.
   status: Status = :standing,
+  ended_at: Moment? = none,
 }
+
+pub fn Notice.end(edit self, status: Status, now: Moment) {
+  require status is not :standing
+
+  @status = status
+  @ended_at = now
+}
+
+const tip_lifetime = 12h
+
+// Only a tip expires. Trucks that take a detour never confirm a hazard, however real it is.
+pub fn Notice.expires_at(self) -> Moment? {
+  if @status is :standing and @hazard.is_tip() { @confirmed_at + tip_lifetime } else { none }
+}
+
+pub fn Notice.is_due_to_expire(self, now: Moment) -> Bool {
+  @expires_at() is some(time) and time <= now
+}
+
+// An ended notice is kept for a while, to tell units why it's gone and to refuse late reports.
+const kept_after_ending = 30 * 24h
+
+pub fn Notice.forgotten_at(self) -> Moment? { (try @ended_at) + kept_after_ending }
 
 pub type Verdict = confirm | dispute
 pub data Vote { verdict: Verdict, seen_at: Moment }
@@ -42,7 +67,8 @@ pub fn Notice.is_about(self, spot: Spot, hazard: Hazard) -> Bool {
 // Whether the notice has ended on evidence that's newer than a sighting of its hazard.
 pub fn Notice.supersedes(self, seen_at: Moment) -> Bool {
   match @status {
-    :standing => false
+    :standing | :expired => false
+    :removed => @ended_at is some(ended_at) and seen_at < ended_at
     :retracted => @disputed_at is some(disputed_at) and seen_at < disputed_at
   }
 }

@@ -1,7 +1,7 @@
 // The routes for notices.
 import error
 import json { Json }
-import server/http { Request, Response, SignedIn }
+import server/http { Request, Response, SignedIn, Staff }
 import server/verbs { Verbs }
 import ./hazard { Hazard }
 import ./notice { Notice, Status, Tally, Verdict, Vote }
@@ -13,6 +13,7 @@ import ./voting
 pub fn add_routes(edit router: http.Router<Text>) {
   router.write("POST /notices", report)
   router.write("PUT /notices/:id/vote", vote)
+  router.write("DELETE /notices/:id", remove)
   router.read("GET /notices/:id", show)
   router.read("GET /roads/:id/notices", list)
 }
@@ -68,9 +69,15 @@ fn report(caller: SignedIn<Text>, request: Request, new: NewReport) -> Response 
     check_spot(state, spot)
     sent = voting.Report { spot, hazard: new.hazard, seen_at: time_seen(new.seen_at, tx.now) }
     new_id = tx.new_id()
-    id = voting.report(edit state, new_id, tx.user_id, sent)
+    id = voting.report(edit state, new_id, tx.user_id, sent, tx.now)
     http.json_of(if id == new_id { 201 } else { 200 }, view(state, id))
   })
+}
+
+fn standing_notice(state: State, id: Str) -> Notice {
+  notice = error.found(state.notices.get(id))
+  if notice.status is not :standing { fail error.conflict("The notice has ended.", code: "ended") }
+  notice
 }
 
 // `road` and `at_m` are where the driver was.
@@ -78,13 +85,10 @@ data NewVote is Json { verdict: Verdict, road: Name, at_m: Offset, seen_at: Mome
 
 fn vote(caller: SignedIn<Text>, request: Request, id: Str, new: NewVote) -> Response {
   database.write(request, caller, (state, tx) => {
-    notice = error.found(state.notices.get(id))
+    notice = standing_notice(state, id)
     spot = Spot { road: new.road, at_m: new.at_m }
     check_spot(state, spot)
     seen_at = time_seen(new.seen_at, tx.now)
-    if notice.status is not :standing {
-      fail error.conflict("The notice has ended.", code: "ended")
-    }
 
     if not notice.is_passed_at(spot) {
       fail error.conflict("Only a driver who passes the spot may vote.", code: "not_at_spot")
@@ -94,8 +98,17 @@ fn vote(caller: SignedIn<Text>, request: Request, id: Str, new: NewVote) -> Resp
       fail error.conflict("You passed the spot before it was reported.", code: "outdated")
     }
 
-    voting.cast(edit state, id, tx.user_id, Vote { verdict: new.verdict, seen_at })
+    voting.cast(edit state, id, tx.user_id, Vote { verdict: new.verdict, seen_at }, tx.now)
     http.json_of(200, view(state, id))
+  })
+}
+
+fn remove(caller: Staff<Text>, request: Request, id: Str) -> Response {
+  database.write(request, caller, (state, tx) => {
+    var notice = standing_notice(state, id)
+    notice.end(:removed, tx.now)
+    state.notices.put(id, notice)
+    http.empty(204)
   })
 }
 

@@ -22,10 +22,14 @@ pub RoadIndexes is store.Indexes<Text, Road> {
   }
 }
 
+pub data Expiry {}
+
 pub data NoticeIndexes {
   standing_on: store.Index<Text>,
   ended_on: store.Index<Text>,
   reporter: store.Index<Text>,
+  expires: store.Due<Expiry>,
+  forgotten: store.Due,
 }
 
 pub NoticeIndexes is store.Indexes<Text, Notice> {
@@ -33,6 +37,8 @@ pub NoticeIndexes is store.Indexes<Text, Notice> {
     road = notice.spot.road
     if notice.status is :standing { @standing_on.add(road) } else { @ended_on.add(road) }
     @reporter.add(notice.reporter)
+    @expires.add(notice.expires_at())
+    @forgotten.add(notice.forgotten_at())
   }
 }
 
@@ -149,7 +155,10 @@ fn notice_rules(before: State, after: State, edit tx: Tx) {
 fn vote_rules(before: State, after: State, edit tx: Tx) {
   State { notices, votes, .. } = after
 
-  own_votes = votes.all_changes(before.votes, ((_, driver), _, _) => driver == tx.user_id)
+  own_votes = votes.all_changes(before.votes, ((id, driver), _, new_vote) => {
+    if new_vote is none { not notices.has(id) } else { driver == tx.user_id }
+  })
+
   tx.guard_rule("a driver casts only their own vote", own_votes)
 
   disproved_are_retracted = votes.all_changes(before.votes, ((id, _), _, _) => {
@@ -167,6 +176,8 @@ fn vote_rules(before: State, after: State, edit tx: Tx) {
     match notice.status {
       :standing => true
       :retracted => after.tally(id).disproves()
+      :removed => tx.role >= moderator_role
+      :expired => old_notice is some(tip) and tip.is_due_to_expire(tx.now)
     }
   })
 

@@ -11,6 +11,7 @@ fn closure_at(road: Name, at_m: Offset) -> Notice {
     hazard: :closure,
     reporter: "ann",
     reported_at: Moment.epoch(),
+    confirmed_at: Moment.epoch(),
   }
 }
 
@@ -105,4 +106,21 @@ test "a notice that has ended doesn't come back" {
   var ended = small_state()
   set_status(edit ended, :retracted)
   expect not is_allowed_from(ended, "mo", 2, state => set_status(edit state, :standing))
+}
+
+test "only a moderator removes a notice" {
+  role = each(0, 1)
+  expect is_allowed("ann", role, state => set_status(edit state, :removed)) == (role == 1)
+}
+
+test "only an old tip expires" {
+  (is_tip, age) = (each(true, false), each(11h, 12h))
+  var before = small_state()
+  expect before.notices.update("n", notice => {
+    notice.confirmed_at = Moment.epoch() - age
+    if is_tip { notice.hazard = :parking_full }
+  })
+
+  may_expire = is_allowed_from(before, "", 0, state => set_status(edit state, :expired))
+  expect may_expire == (is_tip and age == 12h)
 }

@@ -9,7 +9,7 @@ pub data Report { spot: Spot, hazard: Hazard, seen_at: Moment }
 
 // Returns the id of the notice that the report confirms. That's `new_id` unless the same thing has
 // already been reported, since copies would split the votes and fill the units.
-pub fn report(edit state: State, new_id: Str, driver: Str, sent: Report) -> Text {
+pub fn report(edit state: State, new_id: Str, driver: Str, sent: Report, now: Moment) -> Text {
   Report { spot, hazard, seen_at } = sent
   id = standing_notice_of(state, sent) else new_id
   if id == new_id {
@@ -17,10 +17,16 @@ pub fn report(edit state: State, new_id: Str, driver: Str, sent: Report) -> Text
       fail error.conflict("That has been cleared since you saw it.", code: "outdated")
     }
 
-    state.notices.insert(id, Notice { spot, hazard, reporter: driver, reported_at: seen_at })
+    state.notices.insert(id, Notice {
+      spot,
+      hazard,
+      reporter: driver,
+      reported_at: seen_at,
+      confirmed_at: seen_at,
+    })
   }
 
-  cast(edit state, id, driver, Vote { verdict: :confirm, seen_at })
+  cast(edit state, id, driver, Vote { verdict: :confirm, seen_at }, now)
   id
 }
 
@@ -40,7 +46,7 @@ fn is_outdated(state: State, sent: Report) -> Bool {
 
 // Records a driver's vote on a standing notice, and retracts the notice if that disproves it. Of a
 // driver's votes, only the one from their latest pass counts, in whatever order they arrive.
-pub fn cast(edit state: State, id: Str, driver: Str, vote: Vote) {
+pub fn cast(edit state: State, id: Str, driver: Str, vote: Vote, now: Moment) {
   require state.notices.get(id)?.status == some(:standing)
   claim state.votes.differs_only_at(old state.votes, (id, driver))
 
@@ -49,10 +55,11 @@ pub fn cast(edit state: State, id: Str, driver: Str, vote: Vote) {
 
   is_disproved = state.tally(id).disproves()
   _ = state.notices.update(id, notice => {
-    if vote.verdict is :dispute {
-      notice.disputed_at = max(notice.disputed_at else vote.seen_at, vote.seen_at)
+    match vote.verdict {
+      :confirm => notice.confirmed_at = max(notice.confirmed_at, vote.seen_at)
+      :dispute => notice.disputed_at = max(notice.disputed_at else vote.seen_at, vote.seen_at)
     }
 
-    if is_disproved { notice.status = :retracted }
+    if is_disproved { notice.end(:retracted, now) }
   })
 }

@@ -9,12 +9,12 @@ test "the tally is of each driver's latest pass, until the disputes outnumber th
 ) {
   var state = State {}
   sent = Report { spot: Spot { road: "ab", at_m: 0 }, hazard: :closure, seen_at: Moment.epoch() }
-  _ = report(edit state, "n", "ann", sent)
+  _ = report(edit state, "n", "ann", sent, Moment.epoch())
 
   var history: List<Pass> = [Pass { driver: :ann, verdict: :confirm, minute: 0 }]
   for pass in passes {
     seen_at = Moment.epoch() + 1m * pass.minute
-    cast(edit state, "n", pass.driver.name, Vote { verdict: pass.verdict, seen_at })
+    cast(edit state, "n", pass.driver.name, Vote { verdict: pass.verdict, seen_at }, seen_at)
     history.push(pass)
 
     in_order = history.sorted_by(past => past.minute)
