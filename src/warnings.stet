@@ -1,0 +1,159 @@
+// Works out which warnings a truck could need before its next signal, and where each is shown.
+import ./detours { Detour }
+import ./hazard { Clearance, Hazard, Truck, WeightLimit }
+import ./notice { Notice }
+import ./road { Name, Road }
+import ./route { Leg, Route }
+
+// How far ahead of a turnoff or a tip its warning is shown.
+const lead_m = 2000
+
+// `at_m` and `warn_m` are positions on the route.
+pub data Warning {
+  id: Text,
+  hazard: Hazard,
+  leg: Int,
+  at_m: Int,
+  warn_m: Int,
+  detour: Size?,  // An index into the outlook's detours. It's none for a tip, or if none is known.
+}
+
+// The warnings are in the order that the truck would come to their spots.
+pub data Outlook { warnings: List<Warning>, detours: List<Detour>, next_signal_m: Int }
+
+// `roads` is the whole network, and `notices` is all that stand, each with its id.
+pub fn outlook(
+  route: Route,
+  truck: Truck,
+  roads: [(Name, Road)],
+  notices: [(Text, Notice)],
+) -> Outlook {
+  claim every detour in result.detours { is_safe(detour, truck, roads, notices) }
+
+  concerns = concerns_ahead(route, truck, notices)
+  found = if concerns.any(concern => not concern.hazard.is_tip()) {
+    detours.find(route, open_roads(truck, roads, notices))
+  } else {
+    []
+  }
+
+  by_leg =
+    List.filled_by(route.legs.size, leg => found.find_last_where(detour => detour.skips(leg)))
+  next_signal_m = route.next_signal_m(leg => by_leg[leg] is not none)
+
+  // It's the warning's place that decides, so an obstacle beyond the next signal may still count.
+  warnings = concerns
+    .map(concern => place(concern, route, found, by_leg[concern.leg]))
+    .filter(warning => warning.warn_m <= next_signal_m)
+
+  Outlook { warnings, detours: found, next_signal_m }
+}
+
+// Something on the route that the driver should hear of.
+data Concern { id: Text, hazard: Hazard, leg: Int, at_m: Int }
+
+fn concerns_ahead(route: Route, truck: Truck, notices: [(Text, Notice)]) -> List<Concern> {
+  var concerns = List<Concern>(), leg_of = Map<Name, Int>()
+  for index, leg in route.legs {
+    leg_of[leg.id] = index
+    concerns.append(posted_limits(leg, index, route.driven_m))
+  }
+
+  for (id, notice) in notices {
+    index = leg_of.get(notice.spot.road) else continue
+    at_m = route.legs[index].start_m + route.legs[index].oriented(notice.spot.at_m)
+    concerns.push(Concern { id, hazard: notice.hazard, leg: index, at_m })
+  }
+
+  concerns.retain(concern => {
+    concern.at_m >= route.driven_m and (concern.hazard.is_tip() or concern.hazard.blocks(truck))
+  })
+
+  concerns.sort_by(concern => (concern.at_m, concern.leg))
+  concerns
+}
+
+// A limit that a moderator entered holds all along its road, so the truck meets it as it enters.
+fn posted_limits(leg: Leg, index: Int, driven_m: Int) -> List<Concern> {
+  var limits = List<(Text, Hazard)>()
+  if leg.road.clearance_cm is some(clearance_cm) {
+    limits.push(("clearance:{leg.id}", :low_bridge(Clearance { clearance_cm })))
+  }
+
+  if leg.road.limit_kg is some(limit_kg) {
+    limits.push(("limit:{leg.id}", :weight_limit(WeightLimit { limit_kg })))
+  }
+
+  limits.map(((id, hazard)) => Concern { id, hazard, leg: index, at_m: max(leg.start_m, driven_m) })
+}
+
+// `skipped_by` is the last of the detours that skips the concern's leg.
+fn place(concern: Concern, route: Route, found: [Detour], skipped_by: Size?) -> Warning {
+  Concern { id, hazard, leg, at_m } = concern
+  detour = if hazard.is_tip() { none } else { skipped_by }
+
+  // With no detour, the last chance to pull off is where the blocked road begins.
+  act_by_m = if detour is some(index) {
+    route.legs[found[index].turnoff].start_m
+  } else if hazard.is_tip() {
+    at_m
+  } else {
+    route.legs[leg].start_m
+  }
+
+  Warning { id, hazard, leg, at_m, warn_m: max(act_by_m - lead_m, route.driven_m), detour }
+}
+
+fn open_roads(
+  truck: Truck,
+  roads: [(Name, Road)],
+  notices: [(Text, Notice)],
+) -> List<(Name, Road)> {
+  claim every named in result {
+    roads.has(named) and can_use(truck, named.0, named.1, notices)
+  }
+
+  var blocked = Set<Name>()
+  for (_, notice) in notices {
+    if notice.hazard.blocks(truck) { blocked.add(notice.spot.road) }
+  }
+
+  roads.filter(((id, road)) => fits(truck, road) and not blocked.has(id))
+}
+
+fn fits(truck: Truck, road: Road) -> Bool {
+  is_too_low = road.clearance_cm is some(clearance_cm)
+    and Hazard.low_bridge(Clearance { clearance_cm }).blocks(truck)
+
+  is_too_weak =
+    road.limit_kg is some(limit_kg) and Hazard.weight_limit(WeightLimit { limit_kg }).blocks(truck)
+
+  not is_too_low and not is_too_weak
+}
+
+// These two say what's safe without `Hazard.blocks`, so that a slip there can't make them true.
+spec fn is_safe(
+  detour: Detour,
+  truck: Truck,
+  roads: [(Name, Road)],
+  notices: [(Text, Notice)],
+) -> Bool {
+  every id in detour.roads {
+    any named in roads { named.0 == id and can_use(truck, id, named.1, notices) }
+  }
+}
+
+spec fn can_use(truck: Truck, id: Name, road: Road, notices: [(Text, Notice)]) -> Bool {
+  (road.clearance_cm is none or road.clearance_cm is some(cm) and truck.height_cm < cm)
+    and (road.limit_kg is none or road.limit_kg is some(kg) and truck.weight_kg <= kg)
+    and every named in notices {
+      if named.1.spot.road == id {
+        match named.1.hazard {
+          :closure => false
+          :low_bridge(bridge) => truck.height_cm < bridge.clearance_cm
+          :weight_limit(limit) => truck.weight_kg <= limit.limit_kg
+          :parking_full => true
+        }
+      }
+    }
+}
