@@ -8,6 +8,7 @@ import server/http
 import server/members
 import server/saved_state
 import ./accounts
+import ./check_in
 import ./notice_routes
 import ./road_routes
 import ./state { admin_role, database, moderator_role }
@@ -17,6 +18,7 @@ fn add_routes(edit router: http.Router<Text>) {
   accounts.add_routes(edit router)
   road_routes.add_routes(edit router)
   notice_routes.add_routes(edit router)
+  check_in.add_routes(edit router)
   upkeep.add_jobs(edit router)
   router.health("/healthz", () => true)
 }

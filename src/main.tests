@@ -1,6 +1,8 @@
 // These tests run the real server on a simulated network, disk and clock.
+import json
 import tasks
 import server/scenarios { Reply, TestClient, anonymous, as_user, day, wait }
+import ./memory { Held }
 
 fn with_server(scene: fn()) {
   scenarios.run(main, settings: ["ADMIN_NAME=boss", "ADMIN_PASSWORD=boss password"], scene)
@@ -245,5 +247,141 @@ test "a tip expires 12 hours after it was last seen, and a hazard never does" wi
     wait(31 * day)
     expect log_in("ann").get("/notices/{tip}").status() == 404
     expect standing_of(log_in("ann").get("/notices/{hazard}")) == "standing 1:0"
+  })
+}
+
+// The route is a-b-c-d. There's a way from b to d under a bridge, and a longer one from a.
+fn with_highway(scene: fn()) {
+  with_server(() => {
+    saved = save_roads(log_in("boss"), [
+      road_ab,
+      `{"id":"bc","from":"b","to":"c","length_m":10000}`,
+      `{"id":"cd","from":"c","to":"d","length_m":10000}`,
+      `{"id":"lane","from":"b","to":"d","length_m":25000,"clearance_cm":390}`,
+      `{"id":"ring","from":"a","to":"d","length_m":60000}`,
+    ])
+
+    expect saved.status() == 204
+    scene()
+  })
+}
+
+// A cab unit, which does as each reply says.
+type Unit {
+  driver: TestClient,
+  height_cm: Int = 350,
+  capacity: Int = 10,
+  driven_m: Int = 0,
+  roads: List<Text> = ["ab", "bc", "cd"],
+  stored: List<Held> = [],
+}
+
+fn Unit.ask(self) -> Reply {
+  body = json
+    .object()
+    .object("route", json.object().put("from", "a").put("roads", @roads).put("driven_m", @driven_m))
+    .object("truck", json.object().put("height_cm", @height_cm).put("weight_kg", 36_000))
+    .put("capacity", @capacity)
+    .put("stored", @stored)
+
+  @driver.post("/check-in", body.finish())
+}
+
+fn Unit.check_in(edit self) -> Reply {
+  reply = @ask()
+  for i in 0..reply.int_at("remove.size") {
+    @stored.retain(held => held.id != reply.text_at("remove.{i}.id"))
+  }
+
+  for i in 0..reply.int_at("add.size") {
+    @stored.push(Held {
+      id: reply.text_at("add.{i}.id"),
+      version: reply.text_at("add.{i}.version"),
+    })
+  }
+
+  expect @stored.size <= @capacity
+  reply
+}
+
+test "each truck is warned before the last detour that it can use" with scenarios {
+  with_highway(() => {
+    driver = sign_up("ann")
+    _ = report(driver, closure, "cd", 3000)
+
+    low = Unit { driver }.ask()
+    expect low.json_at("add.0.spot") == `{"road":"cd","at_m":3000}`
+    expect low.json_at("add.0.warn_at") == `{"road":"ab","at_m":8000}`
+    expect low.text_at("add.0.advice") == "take_detour"
+    expect low.json_at("add.0.detour")
+      == `{"turnoff":"b","roads":["lane"],"rejoin":"d","length_m":25000}`
+
+    tall = Unit { driver, height_cm: 410 }.ask()
+    expect tall.text_at("add.0.detour.turnoff") == "a"
+    expect tall.json_at("add.0.warn_at") == `{"road":"ab","at_m":0}`
+
+    too_late = Unit { driver, height_cm: 410, driven_m: 100 }.ask()
+    expect too_late.text_at("add.0.advice") == "no_detour_known"
+    expect not too_late.contains("turnoff")
+  })
+}
+
+test "a unit is sent only what has changed" with scenarios {
+  with_highway(() => {
+    var unit = Unit { driver: sign_up("ann") }
+    id = report(unit.driver, closure, "cd", 3000).text_at("id")
+    _ = unit.check_in()
+    unit.driven_m = 500
+    same = unit.check_in()
+    expect same.int_at("add.size") == 0 and same.int_at("remove.size") == 0
+
+    _ = report(unit.driver, closure, "lane", 0)
+    changed = unit.check_in()
+    expect changed.text_at("remove.0.reason") == "changed" and changed.text_at("add.0.id") == id
+    expect changed.text_at("add.0.advice") == "no_detour_known"
+
+    unit.roads = ["ab"]
+    expect unit.check_in().text_at("remove.0.reason") == "not_needed"
+  })
+}
+
+test "a hazard takes a tip's memory, and gives it back once it's disproved" with scenarios {
+  with_highway(() => {
+    (ann, bo, cy) = (sign_up("ann"), sign_up("bo"), sign_up("cy"))
+    var unit = Unit { driver: ann, capacity: 1 }
+    tip = report(ann, parking_full, "ab", 3000).text_at("id")
+    expect unit.check_in().text_at("add.0.advice") == "tip"
+
+    far = report(ann, closure, "cd", 0).text_at("id")
+    near = report(ann, closure, "ab", 4000).text_at("id")
+    full = unit.check_in()
+    expect full.text_at("remove.0.reason") == "no_room" and full.text_at("add.0.id") == near
+    expect full.json_at("left_out") == `{"hazards":1,"tips":1}`
+
+    for driver in [bo, cy] { _ = vote(driver, near, "dispute") }
+    disproved = unit.check_in()
+    expect disproved.text_at("remove.0.reason") == "retracted"
+    expect disproved.text_at("add.0.id") == far
+
+    _ = log_in("boss").delete("/notices/{far}")
+    cleared = unit.check_in()
+    expect cleared.text_at("remove.0.reason") == "removed" and cleared.text_at("add.0.id") == tip
+
+    wait(13h)
+    expect unit.check_in().text_at("remove.0.reason") == "expired" and unit.stored.is_empty()
+  })
+}
+
+test "a check-in that makes no sense is refused" with scenarios {
+  with_highway(() => {
+    driver = sign_up("ann")
+    held = Held { id: "n", version: "1" }
+    expect Unit { driver: anonymous() }.ask().status() == 401
+    expect Unit { driver, roads: [] }.ask().status() == 400
+    expect Unit { driver, height_cm: 0 }.ask().status() == 400
+    expect Unit { driver, roads: ["ab", "zz"] }.ask().text_at("error") == "unknown_road"
+    expect Unit { driver, roads: ["ab", "cd"] }.ask().text_at("error") == "broken_route"
+    expect Unit { driver, roads: ["ab", "ab"] }.ask().text_at("error") == "looping_route"
+    expect Unit { driver, stored: [held, held] }.ask().text_at("error") == "repeated_notice"
   })
 }

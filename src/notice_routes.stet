@@ -117,7 +117,7 @@ fn show(_: SignedIn<Text>, id: Str) -> NoticeView { view(database.state(), id) }
 data NoticePage { notices: List<NoticeView>, next: Text? }
 NoticePage is Json { writes_null = true }
 
-fn list(_: SignedIn<Text>, request: Request, id: Str, paging: Paging) -> NoticePage {
+fn list(_: SignedIn<Text>, request: Request, id: Name, paging: Paging) -> NoticePage {
   database.read(request, state => {
     if not state.roads.has(id) { fail error.not_found() }
     rows = state.notices.all_with_key(it => it.standing_on, id)

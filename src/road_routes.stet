@@ -49,7 +49,7 @@ fn show(_: SignedIn<Text>, id: Name) -> NamedRoad {
   NamedRoad { id, road: format.Flat(error.found(database.state().roads.get(id))) }
 }
 
-fn delete(caller: Staff<Text>, request: Request, id: Str) -> Response {
+fn delete(caller: Staff<Text>, request: Request, id: Name) -> Response {
   database.write(request, caller, (state, _) => {
     if not state.roads.has(id) { fail error.not_found() }
     state.roads.remove(id)

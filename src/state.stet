@@ -2,7 +2,7 @@
 import server/saved_state { Tx }
 import server/store
 import ./notice { Notice, Tally, Vote }
-import ./road { Road }
+import ./road { Name, Road }
 
 pub const moderator_role = 1
 pub const admin_role = 2
@@ -15,8 +15,8 @@ const max_notices_per_driver = 1000
 
 pub data RoadIndexes { junction: store.Index<Text> }
 
-pub RoadIndexes is store.Indexes<Text, Road> {
-  fn add_keys(edit self, _id: Text, road: Road) {
+pub RoadIndexes is store.Indexes<Name, Road> {
+  fn add_keys(edit self, _id: Name, road: Road) {
     @junction.add(road.from)
     @junction.add(road.to)
   }
@@ -54,7 +54,7 @@ pub VoteIndexes is store.Indexes<(Text, Text), Vote> {
 }
 
 pub type State {
-  pub roads: store.Table<Text, Road, store.InMemory, RoadIndexes> = store.Table(),
+  pub roads: store.Table<Name, Road, store.InMemory, RoadIndexes> = store.Table(),
   pub notices: store.Table<Text, Notice, store.InMemory, NoticeIndexes> = store.Table(),
 
   // The key is the notice and the driver, so nobody has two votes on one notice.
