@@ -1,6 +1,8 @@
 // These tests run the real server on a simulated network, disk and clock.
 import json
 import tasks
+import server/access_test { Customer }
+import server/request_search
 import server/scenarios { Reply, TestClient, anonymous, as_user, day, wait }
 import ./memory { Held }
 
@@ -384,4 +386,44 @@ test "a check-in that makes no sense is refused" with scenarios {
     expect Unit { driver, roads: ["ab", "ab"] }.ask().text_at("error") == "looping_route"
     expect Unit { driver, stored: [held, held] }.ask().text_at("error") == "repeated_notice"
   })
+}
+
+test "a token stops working when its driver logs out" with scenarios {
+  with_road(() => {
+    ann = sign_up("ann")
+    expect ann.post("/logout", "").status() == 204
+    expect ann.get("/roads").status() == 401
+  })
+}
+
+// Sends each route a request that works, for the next two tests to vary.
+fn set_up_driver(name: Str) -> Customer {
+  (boss, driver) = (log_in("boss"), sign_up(name))
+  _ = boss.put("/members/{name}/role", `{"role":"driver"}`)
+  _ = save_roads(boss, [`{"id":"spur","from":"x","to":"y","length_m":5}`])
+  _ = boss.delete("/roads/spur")
+  _ = boss.delete("/notices/{report(driver, low_bridge, "bc", 0).text_at("id")}")
+  _ = report(driver, parking_full, "cd", 0)
+  _ = vote(driver, report(driver, closure, "ab", 4000).text_at("id"), "confirm")
+  _ = Unit { driver }.ask()
+  Customer {
+    people: [driver],
+    staff: [boss],
+    refused: [
+      (driver, "POST DELETE /roads/*"),
+      (driver, "DELETE /notices/*"),
+      (driver, "PUT /members/*"),
+    ],
+  }
+}
+
+test "guests see nothing, and drivers can't moderate" with scenarios {
+  set_time_limit(5m)
+  access_test.run(with_highway, set_up_driver, [:shared("/*")])
+}
+
+// This sends thousands of generated requests, and fails if one breaks a rule in state.stet, causes
+// a panic or gets a 500.
+test "no sequence of requests breaks a rule" (seed: request_search.Seed) with scenarios {
+  request_search.run(with_highway, seed, set_up_driver)
 }

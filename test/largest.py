@@ -1,0 +1,104 @@
+#!/usr/bin/env python3
+"""Runs the built server with the largest network, route and memory that it allows."""
+import json
+import os
+import subprocess
+import time
+import urllib.error
+import urllib.request
+from concurrent.futures import ThreadPoolExecutor
+
+# The network is a grid, and the route runs along its first row.
+COLUMNS, ROWS, MAX_ROADS, CAPACITY = 5001, 21, 200_000, 1000
+ADMIN = {"name": "boss", "password": "a long password"}
+
+
+def start():
+    settings = {"ADMIN_NAME": ADMIN["name"], "ADMIN_PASSWORD": ADMIN["password"]}
+    server = subprocess.Popen(
+        [os.environ["PROGRAM"]], env=os.environ | settings, stdout=subprocess.PIPE
+    )
+    assert server.stdout.readline(), "the server didn't start"
+    return server
+
+
+def post(path, body, token=None):
+    headers = {"content-type": "application/json"}
+    if token:
+        headers["authorization"] = f"Bearer {token}"
+    request = urllib.request.Request(os.environ["URL"] + path, json.dumps(body).encode(), headers)
+    try:
+        reply = urllib.request.urlopen(request, timeout=60)
+    except urllib.error.HTTPError as refusal:
+        reply = refusal
+    return reply.status, json.loads(reply.read() or "null")
+
+
+def road(name, start, end):
+    return {"id": name, "from": start, "to": end, "length_m": 1000}
+
+
+def grid():
+    for row in range(ROWS):
+        for column in range(COLUMNS):
+            here = f"j{row}-{column}"
+            if column > 0:
+                yield road(f"east{row}-{column - 1}", f"j{row}-{column - 1}", here)
+            if row > 0:
+                yield road(f"south{row}-{column}", f"j{row - 1}-{column}", here)
+
+
+def enter_network(token):
+    roads = list(grid())
+    for first in range(0, MAX_ROADS, 1000):
+        assert post("/roads", {"roads": roads[first : first + 1000]}, token)[0] == 204
+    assert post("/roads", {"roads": [roads[MAX_ROADS]]}, token)[0] == 409
+
+
+def report(token, column, kind):
+    body = {"road": f"east0-{column}", "at_m": 500, "hazard": {"kind": kind}}
+    return post("/notices", body, token)[0]
+
+
+def check_in(token, stored):
+    unit = {
+        "route": {"from": "j0-0", "roads": [f"east0-{column}" for column in range(COLUMNS - 1)]},
+        "truck": {"height_cm": 400, "weight_kg": 36_000},
+        "capacity": CAPACITY,
+        "stored": stored,
+    }
+    began = time.monotonic()
+    status, load = post("/check-in", unit, token)
+    print(f"a check-in took {time.monotonic() - began:.2f} s")
+    assert status == 200, load
+    return load
+
+
+server = start()
+try:
+    boss = post("/login", ADMIN)[1]["token"]
+    ann = post("/join", ADMIN | {"name": "ann"})[1]["token"]
+    enter_network(boss)
+    assert report(boss, 0, "parking_full") == 201
+    for column in range(2, COLUMNS, 5):
+        assert report(ann, column, "closure") == 201
+    assert report(ann, 1, "closure") == 409
+
+    load = check_in(ann, [])
+    assert load["left_out"] == {"hazards": 0, "tips": 1}
+    turnoffs = [added["detour"]["turnoff"] for added in load["add"]]
+    assert turnoffs == [f"j0-{column}" for column in range(2, COLUMNS, 5)]
+
+    # All of it is really on the disk, and several units can check in at once.
+    server.kill()
+    server.wait()
+    server = start()
+    stored = [{"id": added["id"], "version": added["version"]} for added in load["add"]]
+    with ThreadPoolExecutor(8) as units:
+        for again in units.map(lambda _: check_in(ann, stored), range(8)):
+            assert again["add"] == [] and again["remove"] == []
+
+    server.terminate()
+    assert server.wait(30) == 0, "the server didn't stop cleanly"
+finally:
+    server.kill()
