@@ -75,21 +75,88 @@ pub const database = saved_state.Database<State>.new()
 pub State is saved_state.Stored {
   keeps_members = true
 
-  // A request may break a rule that has a message, and then gets 409.
   fn rules(before: State, after: State, edit tx: Tx) {
     // A new table won't compile until it's listed here.
-    State { roads: _, notices: _, votes: _ } = after
-    road_rules(before, after, edit tx)
-    notice_rules(before, after, edit tx)
-    vote_rules(before, after, edit tx)
+    State { roads, notices, votes } = after
+
+    by_moderator = roads.all_changes(before.roads, (_, _, _) => tx.role >= moderator_role)
+    kept_by_moderator = tx.keeps_rule("only moderators change the road network", by_moderator)
+    proved require kept_by_moderator
+
+    own_votes = votes.all_changes(before.votes, ((id, driver), _, new_vote) => {
+      if new_vote is none { not notices.has(id) } else { driver == tx.user_id }
+    })
+
+    kept_own_votes = tx.keeps_rule("a driver casts only their own vote", own_votes)
+    proved require kept_own_votes
+
+    none_disproved = votes.all_changes(before.votes, ((id, _), _, _) => {
+      notices.get(id)?.status != some(:standing) or not after.tally(id).disproves()
+    })
+
+    kept_none_disproved = tx.keeps_rule("a disproved notice doesn't stand", none_disproved)
+    proved require kept_none_disproved
+
+    with_cause = notices.all_changes(before.notices, (id, old_notice, new_notice) => {
+      may_become(old_notice, new_notice, after.tally(id), tx.role, tx.now)
+    })
+
+    kept_with_cause = tx.keeps_rule("a notice ends only with cause, and then for good", with_cause)
+    proved require kept_with_cause
+
+    guard_spots(before, after, edit tx)
+    guard_quotas(before, after, edit tx)
   }
 }
 
-fn road_rules(before: State, after: State, edit tx: Tx) {
+fn may_become(
+  old_notice: Notice?,
+  new_notice: Notice?,
+  tally: Tally,
+  role: Int,
+  now: Moment,
+) -> Bool {
+  if old_notice is some(was) and was.status is not :standing {
+    return new_notice is none or new_notice == old_notice
+  }
+
+  notice = new_notice else return false
+  match notice.status {
+    :standing => true
+    :retracted => tally.disproves()
+    :removed => role >= moderator_role
+    :expired => old_notice is some(tip) and tip.is_due_to_expire(now)
+  }
+}
+
+// A request may break a rule that has a message, and then gets 409.
+fn guard_spots(before: State, after: State, edit tx: Tx) {
   State { roads, notices, .. } = after
 
-  by_moderator = roads.all_changes(before.roads, (_, _, _) => tx.role >= moderator_role)
-  tx.guard_rule("only moderators change the road network", by_moderator)
+  on_a_road = notices.all_new_values(
+    before.notices,
+    notice => notice.spot,
+    spot => {
+      roads.get(spot.road) is some(road) and spot.at_m <= road.length_m
+    },
+  )
+
+  tx.guard_rule("a notice is on a road", on_a_road)
+
+  spots_stay = roads.all_changes(before.roads, (id, old_road, new_road) => {
+    (old_road is some(was) and new_road is some(now) and was.has_same_course(now))
+      or notices.count_by(it => it.standing_on, id) == 0
+  })
+
+  tx.guard_rule(
+    "a road isn't moved from under its notices",
+    spots_stay,
+    message: "Remove a road's notices before you delete it or change its ends or length.",
+  )
+}
+
+fn guard_quotas(before: State, after: State, edit tx: Tx) {
+  State { roads, notices, .. } = after
 
   tx.guard_rule(
     "the network's size is limited",
@@ -112,31 +179,6 @@ fn road_rules(before: State, after: State, edit tx: Tx) {
     message: "A junction can't have more than 32 roads.",
   )
 
-  spots_stay = roads.all_changes(before.roads, (id, old_road, new_road) => {
-    (old_road is some(was) and new_road is some(now) and was.has_same_course(now))
-      or notices.count_by(it => it.standing_on, id) == 0
-  })
-
-  tx.guard_rule(
-    "a road isn't moved from under its notices",
-    spots_stay,
-    message: "Remove a road's notices before you delete it or change its ends or length.",
-  )
-}
-
-fn notice_rules(before: State, after: State, edit tx: Tx) {
-  State { roads, notices, .. } = after
-
-  on_a_road = notices.all_new_values(
-    before.notices,
-    notice => notice.spot,
-    spot => {
-      roads.get(spot.road) is some(road) and spot.at_m <= road.length_m
-    },
-  )
-
-  tx.guard_rule("a notice is on a road", on_a_road)
-
   within_quota = notices.all_new_values(
     before.notices,
     notice => notice.reporter,
@@ -150,36 +192,4 @@ fn notice_rules(before: State, after: State, edit tx: Tx) {
     within_quota,
     message: "A driver can't have more than 1,000 notices on file.",
   )
-}
-
-fn vote_rules(before: State, after: State, edit tx: Tx) {
-  State { notices, votes, .. } = after
-
-  own_votes = votes.all_changes(before.votes, ((id, driver), _, new_vote) => {
-    if new_vote is none { not notices.has(id) } else { driver == tx.user_id }
-  })
-
-  tx.guard_rule("a driver casts only their own vote", own_votes)
-
-  disproved_are_retracted = votes.all_changes(before.votes, ((id, _), _, _) => {
-    notices.get(id)?.status != some(:standing) or not after.tally(id).disproves()
-  })
-
-  tx.guard_rule("a disproved notice doesn't stand", disproved_are_retracted)
-
-  ends_with_cause = notices.all_changes(before.notices, (id, old_notice, new_notice) => {
-    if old_notice is some(was) and was.status is not :standing {
-      return new_notice is none or new_notice == old_notice
-    }
-
-    notice = new_notice else return false
-    match notice.status {
-      :standing => true
-      :retracted => after.tally(id).disproves()
-      :removed => tx.role >= moderator_role
-      :expired => old_notice is some(tip) and tip.is_due_to_expire(tx.now)
-    }
-  })
-
-  tx.guard_rule("a notice ends only with cause, and then for good", ends_with_cause)
 }

@@ -30,6 +30,16 @@ pub fn outlook(
 ) -> Outlook {
   claim every detour in result.detours { is_safe(detour, truck, roads, notices) }
 
+  // A warning's detour goes round its obstacle. The warning comes 2 km before the turnoff, or at
+  // once if the truck is nearer than that.
+  claim every warning in result.warnings {
+    if warning.detour is some(index) {
+      result.detours[index].skips(warning.leg)
+        and warning.warn_m
+          == max(route.legs[result.detours[index].turnoff].start_m - 2000, route.driven_m)
+    }
+  }
+
   concerns = concerns_ahead(route, truck, notices)
   found = if concerns.any(concern => not concern.hazard.is_tip()) {
     detours.find(route, open_roads(truck, roads, notices))
@@ -111,6 +121,10 @@ fn open_roads(
 ) -> List<(Name, Road)> {
   claim every named in result {
     roads.has(named) and can_use(truck, named.0, named.1, notices)
+  }
+
+  claim every named in roads {
+    if can_use(truck, named.0, named.1, notices) { result.has(named) }
   }
 
   var blocked = Set<Name>()
