@@ -25,7 +25,14 @@ data PlannedRoute { from: Name, roads: RoadIds, driven_m: Offset = 0 }
 data CheckIn is Json { route: PlannedRoute, truck: Truck, capacity: Capacity, stored: Stored }
 
 type Advice = take_detour | no_detour_known | tip
-data DetourView { turnoff: Name, roads: List<Name>, rejoin: Name, length_m: Int }
+
+data DetourView {
+  turnoff: Name,
+  roads: List<Name>,
+  unlisted_roads: Int,
+  rejoin: Name,
+  length_m: Int,
+}
 
 // What a unit keeps of a notice. Its places are on roads, so they don't change as the truck drives.
 data Entry is Json {
@@ -95,6 +102,7 @@ fn addition(warning: Warning, route: Route, outlook: Outlook) -> Addition {
     DetourView {
       turnoff: route.legs[found.turnoff].from(),
       roads: found.roads,
+      unlisted_roads: found.unlisted_roads,
       rejoin: route.legs[found.rejoin - 1].to(),
       length_m: found.length_m,
     }

@@ -12,7 +12,16 @@ import ./route { Route }
 
 // This leaves the route where the leg `turnoff` begins, and is back where the leg `rejoin` does.
 // That's one past the last leg if it leads straight to the destination.
-pub data Detour { turnoff: Int, rejoin: Int, roads: List<Name>, length_m: Int }
+pub data Detour {
+  turnoff: Int,
+  rejoin: Int,
+  roads: List<Name>,
+  unlisted_roads: Int = 0,  // How many more there are after `roads`.
+  length_m: Int,
+}
+
+// Each notice carries its own detour, so this bounds a slot in a unit, and a check-in's reply.
+const max_listed_roads = 500
 
 pub fn Detour.skips(self, leg: Int) -> Bool { @turnoff <= leg < @rejoin }
 
@@ -166,15 +175,15 @@ fn Search.best_exit(self, junction: Int, stage: Int) -> Size? {
 fn Search.follow(self, turnoff: Turnoff, open: [(Name, Road)]) -> Detour {
   claim keeps_to(result, open)
 
-  var roads = List<Name>(), length_m = 0, way = @ways[turnoff.way]
+  var roads = List<Name>(), unlisted_roads = 0, length_m = 0, way = @ways[turnoff.way]
   loop {
     (id, road) = open[way.road]
-    roads.push(id)
+    if roads.size < max_listed_roads { roads.push(id) } else { unlisted_roads += 1 }
     length_m += road.length_m
     next = @ways[way.onward else break]
     if next.is_leg and next.from > turnoff.junction { break }
     way = next
   }
 
-  Detour { turnoff: turnoff.junction, rejoin: way.to, roads, length_m }
+  Detour { turnoff: turnoff.junction, rejoin: way.to, roads, unlisted_roads, length_m }
 }

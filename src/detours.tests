@@ -53,6 +53,15 @@ test "obstacles on both sides of an impassable one still get their detours" {
   expect detours_on("!ab bc !cd de !ef", "ab. ef.") == ["0-1: ab.", "4-5: ef."]
 }
 
+test "a very long detour lists its first 500 roads, and counts the rest" {
+  open: List<(Name, Road)> =
+    List.filled_by(503, i => ("r{i}", Road { from: "j{i}", to: "j{i + 1}", length_m: 10 }))
+  route = Route("j0", [("direct", Road { from: "j0", to: "j503", length_m: 1 })], 0)
+  detour = find(route, open)[0]
+  expect detour.roads.size == 500 and detour.roads[499] == "r499" and detour.unlisted_roads == 3
+  expect detour.rejoin == 1 and detour.length_m == 5030
+}
+
 // The rest compares `find` with a slow model, on small networks.
 
 type Place = Int where 0 <= it <= 7

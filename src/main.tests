@@ -316,7 +316,7 @@ test "each truck is warned before the last detour that it can use" with scenario
     expect low.json_at("add.0.warn_at") == `{"road":"ab","at_m":8000}`
     expect low.text_at("add.0.advice") == "take_detour"
     expect low.json_at("add.0.detour")
-      == `{"turnoff":"b","roads":["lane"],"rejoin":"d","length_m":25000}`
+      == `{"turnoff":"b","roads":["lane"],"unlisted_roads":0,"rejoin":"d","length_m":25000}`
 
     tall = Unit { driver, height_cm: 410 }.ask()
     expect tall.text_at("add.0.detour.turnoff") == "a"

@@ -98,6 +98,14 @@ try:
         for again in units.map(lambda _: check_in(ann, stored), range(8)):
             assert again["add"] == [] and again["remove"] == []
 
+    # If the truck can only leave the first row at its ends, each notice's detour has 5,002 roads.
+    for first in range(1, COLUMNS - 1, 1000):
+        columns = range(first, min(first + 1000, COLUMNS - 1))
+        too_low = [road(f"south1-{c}", f"j0-{c}", f"j1-{c}") | {"clearance_cm": 300} for c in columns]
+        assert post("/roads", {"roads": too_low}, boss)[0] == 204
+    detours = [added["detour"] for added in check_in(ann, stored)["add"]]
+    assert [len(d["roads"]) + d["unlisted_roads"] for d in detours] == [COLUMNS + 1] * CAPACITY
+
     server.terminate()
     assert server.wait(30) == 0, "the server didn't stop cleanly"
 finally:
