@@ -91,3 +91,45 @@ test "signal on a road that a detour skips can't be counted on" {
   expect warned(tall, network(["bd", "ef"], with_signal: ["bc"]), notices)
     == ["bc@0 from 8000 via bd", "fe@0 from 38000 via ef"]
 }
+
+type LegIndex = Int where 0 <= it <= 4
+type Meters = Int where 0 <= it <= 10_000
+type Bypass = ac | ae | bd | ce | cf | df
+data Sighting { leg: LegIndex, at_m: Meters, is_tip: Bool }
+
+// This goes by what would hurt the driver, and not by how the outlook is worked out.
+test "by its next signal, a truck has missed no warning" (
+  sightings: List<Sighting>,
+  bypasses: List<Bypass>,
+  covered: List<LegIndex>,
+  driven_m: Meters,
+) {
+  others = Set.of(bypasses.map(bypass => bypass.name)).keys()
+  var notices = List<(Text, Notice)>()
+  for i, seen in sightings {
+    hazard = if seen.is_tip { Hazard.parking_full } else { bridge }
+    notices.push(("{i}", at(main_line[seen.leg], seen.at_m, hazard).1))
+  }
+
+  // With no signal anywhere, it's told of all that's ahead, and of each in time.
+  dark = network(others)
+  everything = outlook(Route("a", dark[..5], driven_m), tall, dark, notices).warnings
+  for i, seen in sightings {
+    at_m = 10_000 * seen.leg + if seen.leg == 4 { 10_000 - seen.at_m } else { seen.at_m }
+    in_time =
+      everything.count(warning => warning.id == "{i}" and driven_m <= warning.warn_m <= at_m)
+    expect in_time == if at_m >= driven_m { 1 } else { 0 }
+  }
+
+  // The first hazard is the first that calls for action, so cutting the list keeps the urgent ones.
+  expect everything
+    .filter(warning => not warning.hazard.is_tip())
+    .map(warning => warning.warn_m)
+    .is_sorted()
+
+  lit = network(others, with_signal: covered.map(leg => main_line[leg]))
+  now = outlook(Route("a", lit[..5], driven_m), tall, lit, notices)
+  for warning in everything {
+    expect now.warnings.has(warning) or warning.warn_m > now.next_signal_m
+  }
+}
