@@ -26,3 +26,28 @@
 6. A notice that others have disproved leaves my unit at its next check-in, and no one driver can
    retract what another stands by.
 7. Only moderators change the road network.
+
+## Other rules
+- A truck has to be lower than a clearance, but may weigh just as much as a limit.
+- A notice covers both directions of its road. Enter a divided highway as one-way roads.
+- A unit isn't sent what's behind its truck, or a bridge or limit that the truck passes.
+- A limit that a moderator entered is sent like a notice, with the id `clearance:ROAD` or
+  `limit:ROAD`. It can't be voted on.
+- A turnoff is usable if the truck can reach it, and can get from it as far along the route as from
+  anywhere. So a way round one obstacle doesn't count if it leads to another that could be avoided.
+- A detour makes no U-turn, and is the one from its turnoff with the least driving off the route.
+  Only its first 500 roads are listed, and `unlisted_roads` counts the rest.
+- Past an obstacle that has no detour, warnings are planned as if the truck had got through.
+- The next signal is the end of the first covered road after the next gap, leaving out any that a
+  detour skips, or else the end of the route. A warning is needed if it's shown by then.
+- A tip is shown 2 km before its spot. Among hazards, and among tips, the nearest get memory first.
+- A report is its driver's vote to confirm. If the same hazard stands within 200 m on that road, it
+  confirms that notice and gets 200, not 201.
+- A voter has to be on the notice's road, within 1 km of it. A driver may change their vote, and
+  the one from their latest pass counts. So a reporter can withdraw what nobody else has confirmed.
+- A dispute from before the report, or a report from before the same thing was disproved or removed,
+  gets 409 `outdated`. A `seen_at` up to 5 minutes ahead counts as now, and a later one is refused.
+- A tip expires 12 hours after it was last seen. An ended notice and its votes are kept for 30 days,
+  and count toward its reporter's quota until then.
+- A road with standing notices can't be deleted, or have its ends or length changed.
+- No reply says who reported or voted.

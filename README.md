@@ -1,4 +1,95 @@
 # Road Notices for Cab Units
 
 An HTTP service that loads each truck's cab unit with the driver reports that it could need before
-its next signal. SPEC.md has the brief.
+its next signal, marks the last turnoff that the truck can use before each obstacle, and retracts
+the reports that other drivers disprove. SPEC.md has the brief, and NOTES.md the finer rules.
+
+## Running it
+
+    stet build
+    ADMIN_NAME=boss ADMIN_PASSWORD='a long password' tmp/main
+
+It listens on `HOST` and `PORT` (127.0.0.1:8080), and keeps its data in the folder `DATA` (data).
+In another shell, enter some roads as the admin, report a closure as a driver, and check in:
+
+    token() { sed 's/.*"token":"\([^"]*\)".*/Authorization: Bearer \1/'; }
+    send() { curl -s -H 'content-type: application/json' -H "$1" "127.0.0.1:8080$2" -d "$3"; }
+    boss=$(send '' /login '{"name": "boss", "password": "a long password"}' | token)
+    ann=$(send '' /join '{"name": "ann", "password": "another password"}' | token)
+
+    send "$boss" /roads '{"roads": [
+      {"id": "ab", "from": "a", "to": "b", "length_m": 10000, "has_signal": true},
+      {"id": "bc", "from": "b", "to": "c", "length_m": 10000},
+      {"id": "cd", "from": "c", "to": "d", "length_m": 10000},
+      {"id": "lane", "from": "c", "to": "d", "length_m": 12000, "clearance_cm": 390},
+      {"id": "ring", "from": "b", "to": "d", "length_m": 30000}]}'
+    send "$ann" /notices '{"road": "cd", "at_m": 3000, "hazard": {"kind": "closure"}}'
+    send "$ann" /check-in '{"route": {"from": "a", "roads": ["ab", "bc", "cd"], "driven_m": 500},
+      "truck": {"height_cm": 410, "weight_kg": 36000}, "capacity": 20, "stored": []}'
+
+The truck is too tall for the lane, so its warning comes 2 km before the ring road:
+
+    {"remove": [],
+     "add": [{"id": "…", "version": "…", "hazard": {"kind": "closure"},
+              "spot": {"road": "cd", "at_m": 3000}, "warn_at": {"road": "ab", "at_m": 8000},
+              "advice": "take_detour",
+              "detour": {"turnoff": "b", "roads": ["ring"], "unlisted_roads": 0,
+                         "rejoin": "d", "length_m": 30000}}],
+     "next_signal": {"road": "cd", "at_m": 10000},
+     "left_out": {"hazards": 0, "tips": 0}}
+
+## Routes
+
+| Route | Who | Body, or what it does |
+|-|-|-|
+| `POST /join`, `POST /login` | anyone | `name`, `password`. The reply has a bearer `token` |
+| `POST /logout` | drivers | Ends the token |
+| `PUT /members/:name/role` | the admin | `role`: `moderator` or `driver` |
+| `POST /roads` | moderators | Adds or replaces `roads`, as above. A road may also have `one_way` and `limit_kg` |
+| `DELETE /roads/:id`, `DELETE /notices/:id` | moderators | Removes it |
+| `GET /roads`, `GET /roads/:id/notices` | drivers | A page, by `?limit=` and `?from=`, which is the last page's `next` |
+| `GET /roads/:id`, `GET /notices/:id` | drivers | One road, or one notice with its `status`, `confirms` and `disputes` |
+| `POST /notices` | drivers | `road`, `at_m`, `hazard`, and `seen_at` if it wasn't just now |
+| `PUT /notices/:id/vote` | drivers | `verdict` (`confirm` or `dispute`), and the driver's own `road`, `at_m` and optional `seen_at` |
+| `POST /check-in` | drivers | As above. It saves nothing |
+| `GET /healthz` | anyone | Whether the server is up |
+
+- `at_m` is measured from a road's `from` end, and `driven_m` is how far the truck is along its
+  route's first road. Times are RFC 3339. A refusal has an `error` code and a `message`.
+- A hazard's `kind` is `closure`, `low_bridge` with `clearance_cm`, `weight_limit` with `limit_kg`,
+  or `parking_full`, which is a tip.
+- `capacity` is how many notices the unit can hold, and `stored` has the `id` and `version` of each
+  that it does. The unit makes the removals first, and then the additions.
+- A removal's `reason` is `retracted`, `removed`, `expired`, `changed`, `no_room` or `not_needed`.
+  An addition's `advice` is `take_detour`, `no_detour_known` or `tip`. `left_out` counts what was
+  needed and didn't fit, which the driver should be told.
+
+The limits are 200,000 roads, 32 at a junction, 1,000 in a request and 5,000 in a route, and 1,000
+notices in a unit or on file for one driver. A check-in that has an obstacle ahead searches the
+whole network, which takes about 0.3 s at those sizes.
+
+## What's proved
+
+- Every road that a detour lists is open, high enough and strong enough for the truck, going by the
+  roads and notices that the planner is given. No such road is kept from the search.
+- A warning that has a detour is placed 2 km before its turnoff, or at the truck if that's nearer.
+- No more notices are chosen than fit. Hazards get the first slots, in the order that they're
+  given, and none is left out while a tip is chosen or a slot is free.
+- The removals and additions turn what a unit has stored into exactly what was chosen.
+- A vote changes only that driver's one vote on that notice, and no route or job casts another's.
+- A vote never leaves a disproved notice standing. A notice ends only if it's disproved, a moderator
+  removes it or it's an old tip, and then never comes back. Disproving one that anyone still
+  confirms takes at least two disputes.
+- Only moderators change roads.
+
+The last three take the store's library on trust, and its rules also check them at each change.
+
+## What's only tested, or checked at run time
+
+- That a detour is a connected path, that its turnoff is the last usable one, and that one is found
+  whenever it exists, are tested against a slow model on thousands of networks.
+- Which warnings are needed before the next signal, their order, reading the roads and notices from
+  the store, and writing the reply are tested by examples and on generated routes.
+- Who may call each route, the passing of the spot, merged reports, racing votes, crashes and disk
+  faults are tested on a simulated server. test/largest.py runs the real one at its limits.
+- The quotas, and that a notice stays on its road, are checked at each change.
