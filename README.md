@@ -90,6 +90,8 @@ The last three take the store's library on trust, and its rules also check them 
   whenever it exists, are tested against a slow model on thousands of networks.
 - Which warnings are needed before the next signal, their order, reading the roads and notices from
   the store, and writing the reply are tested by examples and on generated routes.
+- That votes are added up rightly, and that a majority of disputes is what disproves a notice, are
+  tested against a model.
 - Who may call each route, the passing of the spot, merged reports, racing votes, crashes and disk
   faults are tested on a simulated server. test/largest.py runs the real one at its limits.
 - The quotas, and that a notice stays on its road, are checked at each change.

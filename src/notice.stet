@@ -31,6 +31,8 @@ pub fn Notice.expires_at(self) -> Moment? {
 }
 
 pub fn Notice.is_due_to_expire(self, now: Moment) -> Bool {
+  claim if result { @hazard is :parking_full and now >= @confirmed_at + 12h }
+
   @expires_at() is some(time) and time <= now
 }
 
