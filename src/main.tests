@@ -273,6 +273,7 @@ type Unit {
   driver: TestClient,
   height_cm: Int = 350,
   capacity: Int = 10,
+  from: Text = "a",
   driven_m: Int = 0,
   roads: List<Text> = ["ab", "bc", "cd"],
   stored: List<Held> = [],
@@ -281,7 +282,10 @@ type Unit {
 fn Unit.ask(self) -> Reply {
   body = json
     .object()
-    .object("route", json.object().put("from", "a").put("roads", @roads).put("driven_m", @driven_m))
+    .object(
+      "route",
+      json.object().put("from", @from).put("roads", @roads).put("driven_m", @driven_m),
+    )
     .object("truck", json.object().put("height_cm", @height_cm).put("weight_kg", 36_000))
     .put("capacity", @capacity)
     .put("stored", @stored)
@@ -371,6 +375,105 @@ test "a hazard takes a tip's memory, and gives it back once it's disproved" with
 
     wait(13h)
     expect unit.check_in().text_at("remove.0.reason") == "expired" and unit.stored.is_empty()
+  })
+}
+
+// A road that's named for its ends.
+fn plain_road(id: Str, length_m: Int = 10_000, has_signal: Bool = false) -> Text {
+  ends = json.object().put("id", id).put("from", id[..1]).put("to", id[1..])
+  ends.put("length_m", length_m).put("has_signal", has_signal).finish()
+}
+
+const ring = `{"id":"ring","from":"b","to":"c","length_m":15000}`
+const bypass = `{"id":"bypass","from":"d","to":"e","length_m":14000}`
+
+// Runs a scene with a tall truck's unit, whose `route` is closed on "bc". That's 10 km long, like
+// every road of the route that `others` doesn't replace.
+fn with_bc_closed(route: List<Text>, others: [Str], scene: fn(edit Unit)) {
+  with_server(() => {
+    (boss, driver) = (log_in("boss"), sign_up("ann"))
+    for id in route { expect save_roads(boss, [plain_road(id)]).status() == 204 }
+    for other in others { expect save_roads(boss, [other]).status() == 204 }
+    expect report(driver, closure, "bc", 3000).status() == 201
+    var unit = Unit { driver, height_cm: 410, capacity: 20, from: route[0][..1], roads: route }
+    scene(edit unit)
+  })
+}
+
+// Each addition's road, where it's shown, and its advice.
+fn Unit.warnings(self) -> List<Text> {
+  reply = @ask()
+  List.filled_by(reply.int_at("add.size"), i => {
+    place = "{reply.text_at("add.{i}.warn_at.road")} {reply.int_at("add.{i}.warn_at.at_m")}"
+    advice = reply.text_at("add.{i}.advice")
+    turnoff = if advice == "take_detour" {
+      " {reply.text_at("add.{i}.detour.turnoff")}"
+    } else {
+      ""
+    }
+
+    "{reply.text_at("add.{i}.spot.road")} at {place}: {advice}{turnoff}"
+  })
+}
+
+const round_bc = "bc at ab 8000: take_detour b"
+
+test "a warning on a skipped road moves to before the turnoff, or to the truck" with scenarios {
+  with_bc_closed(["ab", "bc", "cd"], [ring], unit => {
+    _ = report(unit.driver, low_bridge, "cd", 5000)
+    expect unit.warnings() == [round_bc, "cd at ab 8000: no_detour_known"]
+
+    unit.driven_m = 9000
+    expect unit.warnings() == ["bc at ab 9000: take_detour b", "cd at ab 9000: no_detour_known"]
+  })
+}
+
+test "tips move off a skipped road too, as do warnings with their own detour" with scenarios {
+  with_bc_closed(["ab", "bc", "cd", "de"], [ring, bypass, plain_road("cd", 500)], unit => {
+    _ = report(unit.driver, parking_full, "cd", 300)
+    _ = report(unit.driver, low_bridge, "de", 5000)
+    expect unit.warnings() == [round_bc, "de at ab 8000: take_detour d", "cd at ab 8000: tip"]
+    expect unit.ask().json_at("add.1.detour.roads") == `["bypass"]`
+  })
+}
+
+test "a warning stays on the junction where a detour rejoins, but not before it" with scenarios {
+  (length_m, place) = each((2000, "cd 0"), (1999, "ab 8000"))
+  with_bc_closed(["ab", "bc", "cd", "de"], [ring, bypass, plain_road("cd", length_m)], unit => {
+    _ = report(unit.driver, low_bridge, "de", 5000)
+    expect unit.warnings() == [round_bc, "de at {place}: take_detour d"]
+  })
+}
+
+test "a tip that's on the skipped road itself keeps its place" with scenarios {
+  with_bc_closed(["ab", "bc", "cd"], [ring], unit => {
+    _ = report(unit.driver, low_bridge, "cd", 5000)
+    _ = report(unit.driver, parking_full, "bc", 9000)
+    expect unit.warnings() == [round_bc, "cd at ab 8000: no_detour_known", "bc at bc 7000: tip"]
+  })
+}
+
+test "a warning stays on a closed road that has no detour" with scenarios {
+  with_bc_closed(["ab", "bc", "cd"], [], unit => {
+    _ = report(unit.driver, low_bridge, "cd", 5000)
+    expect unit.warnings() == ["bc at ab 8000: no_detour_known", "cd at bc 8000: no_detour_known"]
+  })
+}
+
+test "a warning moves again if its new place is skipped too" with scenarios {
+  with_bc_closed(["ab", "bc", "cd", "de", "ef"], [ring, bypass, plain_road("cd", 500)], unit => {
+    _ = report(unit.driver, closure, "de", 3000)
+    _ = report(unit.driver, low_bridge, "ef", 5000)
+    expect unit.warnings()
+      == [round_bc, "de at ab 8000: take_detour d", "ef at ab 8000: no_detour_known"]
+  })
+}
+
+test "a warning that moves to before the next signal is needed now" with scenarios {
+  with_bc_closed(["za", "ab", "bc", "cd"], [ring, plain_road("ab", has_signal: true)], unit => {
+    _ = report(unit.driver, low_bridge, "cd", 5000)
+    expect unit.ask().json_at("next_signal") == `{"road":"bc","at_m":0}`
+    expect unit.warnings() == [round_bc, "cd at ab 8000: no_detour_known"]
   })
 }
 
