@@ -40,6 +40,13 @@ pub fn outlook(
     }
   }
 
+  // No detour takes the truck round a warning of something that comes after it. One that's at the
+  // truck is shown at once.
+  claim every warning in result.warnings {
+    warning.warn_m == route.driven_m
+      or not is_bypassed(warning.warn_m, warning.leg, route, result.detours)
+  }
+
   concerns = concerns_ahead(route, truck, notices)
   found = if concerns.any(concern => not concern.hazard.is_tip()) {
     detours.find(route, open_roads(truck, roads, notices))
@@ -143,6 +150,14 @@ fn fits(truck: Truck, road: Road) -> Bool {
     road.limit_kg is some(limit_kg) and Hazard.weight_limit(WeightLimit { limit_kg }).blocks(truck)
 
   not is_too_low and not is_too_weak
+}
+
+// Whether a truck could go round `position_m` by one of the detours, and still come to `leg`.
+spec fn is_bypassed(position_m: Int, leg: Int, route: Route, found: [Detour]) -> Bool {
+  any detour in found {
+    0 <= detour.turnoff < detour.rejoin <= leg < route.legs.size
+      and route.legs[detour.turnoff].start_m <= position_m < route.legs[detour.rejoin].start_m
+  }
 }
 
 // These two say what's safe without `Hazard.blocks`, so that a slip there can't make them true.

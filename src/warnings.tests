@@ -1,3 +1,4 @@
+import random
 import ./road { Offset, Spot }
 
 const tall = Truck { height_cm: 410, weight_kg: 30_000 }
@@ -131,5 +132,137 @@ test "by its next signal, a truck has missed no warning" (
   now = outlook(Route("a", lit[..5], driven_m), tall, lit, notices)
   for warning in everything {
     expect now.warnings.has(warning) or warning.warn_m > now.next_signal_m
+  }
+}
+
+// The rest drives trucks along random routes, whose roads are often shorter than a warning's lead
+// and whose detours often overlap.
+
+data Trip { route: Route, roads: List<(Name, Road)>, notices: List<(Text, Notice)> }
+
+fn random_trip(edit rng: random.Rng) -> Trip {
+  lengths = [1, 500, 1000, 1500, 1999, 2000, 2001, 10_000]
+  leg_count = 1 + rng.below(10)
+  var roads = List<(Name, Road)>(), notices = List<(Text, Notice)>()
+  for i in 0..leg_count {
+    length_m = lengths[rng.below(lengths.size)]
+    roads.push(
+      ("leg{i}", Road { from: "j{i}", to: "j{i + 1}", length_m, has_signal: rng.below(4) == 0 })
+    )
+    for hazard in [bridge, :parking_full] {
+      if rng.below(2) == 0 { continue }
+      notices.push(("{notices.size}", at("leg{i}", length_m * rng.below(3) / 2, hazard).1))
+    }
+  }
+
+  for i in 0..rng.below(2 * leg_count) {
+    from = rng.below(leg_count)
+    to = min(from + 1 + rng.below(4), leg_count)
+    length_m = lengths[rng.below(lengths.size)]
+    roads.push(
+      ("side{i}", Road { from: "j{from}", to: "j{to}", length_m, one_way: rng.below(2) == 0 })
+    )
+  }
+
+  driven_m = roads[0].1.length_m * rng.below(3) / 2
+  Trip { route: Route("j0", roads[..leg_count], driven_m), roads, notices }
+}
+
+fn Trip.outlook(self) -> Outlook { outlook(@route, tall, @roads, @notices) }
+
+// With no signal, the unit is told of all that's ahead.
+fn Trip.in_the_dark(self) -> Trip {
+  roads = @roads.map(((id, road)) => (id, Road { ..road, has_signal: false }))
+  Trip { route: Route("j0", roads[..@route.legs.size], @route.driven_m), roads, notices: @notices }
+}
+
+// The legs that a driver is on, who takes each detour that they come to if it's among `taken`.
+fn legs_driven(route: Route, taken: [Detour]) -> List<Int> {
+  var driven = List<Int>(), next = 0
+  while next < route.legs.size {
+    if taken.first_where(detour => detour.turnoff == next) is some(detour) {
+      next = detour.rejoin
+    } else {
+      driven.push(next)
+      next += 1
+    }
+  }
+
+  driven
+}
+
+fn must_act_by_m(warning: Warning, route: Route, found: [Detour]) -> Int {
+  if warning.hazard.is_tip() { return warning.at_m }
+  route.legs[if warning.detour is some(index) { found[index].turnoff } else { warning.leg }].start_m
+}
+
+fn expect_warned_in_time(route: Route, seen: Outlook, taken: [Detour]) {
+  driven = legs_driven(route, taken)
+  for warning in seen.warnings {
+    // A driver who takes an obstacle's own detour has to have heard of it too.
+    turnoff = warning.detour.map(index => seen.detours[index].turnoff)
+    turns_off_for_it = turnoff is some(leg) and (leg == 0 or driven.has(leg - 1))
+    if not driven.has(warning.leg) and not turns_off_for_it { continue }
+
+    expect warning.warn_m == route.driven_m
+      or driven.any(leg => route.legs[leg].start_m <= warning.warn_m < route.legs[leg].end_m())
+
+    expect route.driven_m
+      <= warning.warn_m
+      <= max(must_act_by_m(warning, route, seen.detours) - 2000, route.driven_m)
+  }
+}
+
+test "whichever detours a driver takes, they pass each warning for their way in time" (seed: u64) {
+  set_time_limit(120s)
+  var rng = random.new(seed)
+  for _ in 0..100 {
+    trip = random_trip(edit rng).in_the_dark()
+    seen = trip.outlook()
+    expect seen.warnings.size == trip.notices.count(((_, notice)) => {
+      notice.spot.road != "leg0" or notice.spot.at_m >= trip.route.driven_m
+    })
+
+    expect_warned_in_time(trip.route, seen, taken: seen.detours)
+    expect_warned_in_time(trip.route, seen, taken: [])
+    var some_of_them = List<Detour>()
+    for detour in seen.detours {
+      if rng.below(2) == 0 { some_of_them.push(detour) }
+    }
+
+    expect_warned_in_time(trip.route, seen, taken: some_of_them)
+  }
+}
+
+// Moves a warning back one detour at a time.
+fn model_warn_m(warning: Warning, route: Route, found: [Detour]) -> Int {
+  var warn_m = max(must_act_by_m(warning, route, found) - 2000, route.driven_m)
+  while warn_m != route.driven_m {
+    road = route.spot_at(warn_m).road
+    skipping = found.filter(detour => {
+      detour.rejoin <= warning.leg
+        and route.legs[detour.turnoff..detour.rejoin].any(leg => leg.id == road)
+    })
+
+    turnoff = skipping.map(detour => detour.turnoff).min() else break
+    warn_m = max(route.legs[turnoff].start_m - 2000, route.driven_m)
+  }
+
+  warn_m
+}
+
+test "a warning's place agrees with the model, and decides whether it's needed" (seed: u64) {
+  set_time_limit(120s)
+  var rng = random.new(seed)
+  for _ in 0..100 {
+    trip = random_trip(edit rng)
+    everything = trip.in_the_dark().outlook()
+    for warning in everything.warnings {
+      expect warning.warn_m == model_warn_m(warning, trip.route, everything.detours)
+    }
+
+    now = trip.outlook()
+    expect now.warnings
+      == everything.warnings.filter(warning => warning.warn_m <= now.next_signal_m)
   }
 }
