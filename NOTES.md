@@ -26,6 +26,9 @@
 6. A notice that others have disproved leaves my unit at its next check-in, and no one driver can
    retract what another stands by.
 7. Only moderators change the road network.
+8. If I take each detour that my unit gives me, I pass its warning of every obstacle and tip still
+   on my way before I have to act on it.
+9. If I ignore a detour and get through, I still pass every later warning in time.
 
 ## Other rules
 - A truck has to be lower than a clearance, but may weigh just as much as a limit.
@@ -39,8 +42,16 @@
   Only its first 500 roads are listed, and `unlisted_roads` counts the rest.
 - Past an obstacle that has no detour, warnings are planned as if the truck had got through.
 - The next signal is the end of the first covered road after the next gap, leaving out any that a
-  detour skips, or else the end of the route. A warning is needed if it's shown by then.
-- A tip is shown 2 km before its spot. Among hazards, and among tips, the nearest get memory first.
+  detour skips, or else the end of the route. A warning is needed if it's shown by then, going by
+  its place after any move.
+- A tip is shown 2 km before its spot, unless it moves.
+- A warning moves if its place is on a road that a detour skips, and the notice's own road comes
+  after that detour rejoins. It goes back to 2 km before the turnoff, or to the truck if that's
+  nearer. Of several such detours, the one that turns off first decides. It moves again for as long
+  as that's true of its new place, but a warning at the truck stays there.
+- A place exactly on a junction belongs to the road that leaves it.
+- Among hazards, and among tips, those whose spots are nearest get memory first, wherever their
+  warnings are shown.
 - A report is its driver's vote to confirm. If the same hazard stands within 200 m on that road, it
   confirms that notice and gets 200, not 201.
 - A voter has to be on the notice's road, within 1 km of it. A driver may change their vote, and

@@ -72,7 +72,11 @@ whole network, which takes about 0.3 s at those sizes.
 
 - Every road that a detour lists is open, high enough and strong enough for the truck, going by the
   roads and notices that the planner is given. No such road is kept from the search.
-- A warning that has a detour is placed 2 km before its turnoff, or at the truck if that's nearer.
+- A warning is placed at least 2 km before the driver has to act, or at the truck if that's nearer.
+  They have to act at its turnoff, at the start of a blocked road with no detour, or at a tip's
+  spot. It only comes sooner if a detour would bypass that place.
+- No warning is on a road that a detour skips, if the notice's own road comes after that detour
+  rejoins. The exception is a warning at the truck, which is shown at once.
 - No more notices are chosen than fit. Hazards get the first slots, in the order that they're
   given, and none is left out while a tip is chosen or a slot is free.
 - The removals and additions turn what a unit has stored into exactly what was chosen.
@@ -88,6 +92,8 @@ The last three take the store's library on trust, and its rules also check them 
 
 - That a detour is a connected path, that its turnoff is the last usable one, and that one is found
   whenever it exists, are tested against a slow model on thousands of networks.
+- Exactly where a warning moves to is tested against a slow model. That a driver passes it in time,
+  whichever detours they take, is tested by driving along random routes.
 - Which warnings are needed before the next signal, their order, reading the roads and notices from
   the store, and writing the reply are tested by examples and on generated routes.
 - That votes are added up rightly, and that a majority of disputes is what disproves a notice, are

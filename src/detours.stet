@@ -29,19 +29,38 @@ pub fn Detour.skips(self, leg: Int) -> Bool { @turnoff <= leg < @rejoin }
 // A leg is blocked if it isn't among them. Its detour is the last that skips it, if any does.
 pub fn find(route: Route, open: [(Name, Road)]) -> List<Detour> {
   claim every detour in result { keeps_to(detour, open) }
+  claim are_in_order(result)
 
   var search = Search(route, open), detours = List<Detour>()
 
   // A truck that has entered its first road has passed that turnoff.
   var first = if route.driven_m > 0 { 1 } else { 0 }
   while first < route.legs.size {
+    invariant are_in_order(detours) and every detour in detours { detour.turnoff < first }
+
     goal = search.explore(first)
     search.measure(first, goal)
-    for turnoff in search.last_turnoffs(first, goal) { detours.push(search.follow(turnoff, open)) }
+    turnoffs = search.last_turnoffs(first, goal)
+    for index, turnoff in turnoffs {
+      invariant are_in_order(detours)
+      invariant every detour in detours {
+        detour.turnoff <= goal
+          and every i in index..turnoffs.size { detour.turnoff < turnoffs[i].junction }
+      }
+
+      detours.push(search.follow(turnoff, open))
+    }
+
     first = goal + 1
   }
 
   detours
+}
+
+pub spec fn are_in_order(all: [Detour]) -> Bool {
+  every j in 0..all.size {
+    every i in 0..j { all[i].turnoff < all[j].turnoff }
+  }
 }
 
 pub spec fn keeps_to(detour: Detour, open: [(Name, Road)]) -> Bool {
@@ -115,6 +134,8 @@ fn Search.exits(self, junction: Int) -> List<Size> {
 // furthest of the route's junctions that they lead to. What an earlier stage reached can't lead
 // this far, so it's left out, and all the stages together visit each way once.
 fn Search.explore(edit self, first: Int) -> Int {
+  claim result >= first
+
   var goal = first, pending = @exits(first)
   while pending.pop() is some(index) {
     if @ways[index].stage is not none { continue }
@@ -151,8 +172,19 @@ data Turnoff { junction: Int, way: Size }
 
 // Returns each turnoff that's the last before one of the stage's blocked legs.
 fn Search.last_turnoffs(self, first: Int, goal: Int) -> List<Turnoff> {
+  claim every turnoff in result { first <= turnoff.junction < goal }
+  claim every j in 0..result.size {
+    every i in 0..j { result[i].junction < result[j].junction }
+  }
+
   var turnoffs = List<Turnoff>(), latest: Turnoff? = none
   for junction in first..goal {
+    invariant every turnoff in turnoffs { first <= turnoff.junction < junction }
+    invariant if latest is some(last) {
+      first <= last.junction < junction
+        and every turnoff in turnoffs { turnoff.junction < last.junction }
+    }
+
     is_reached =
       junction == first or (@legs[junction - 1] is some(leg) and @ways[leg].stage == some(first))
 
@@ -173,7 +205,7 @@ fn Search.best_exit(self, junction: Int, stage: Int) -> Size? {
 
 // Follows the best path from a turnoff until it's on a later leg of the route, or at the goal.
 fn Search.follow(self, turnoff: Turnoff, open: [(Name, Road)]) -> Detour {
-  claim keeps_to(result, open)
+  claim keeps_to(result, open) and result.turnoff == turnoff.junction
 
   var roads = List<Name>(), unlisted_roads = 0, length_m = 0, way = @ways[turnoff.way]
   loop {

@@ -22,6 +22,13 @@ pub fn Leg.oriented(self, meters: Int) -> Int {
 
 // The truck is `driven_m` along the first leg.
 pub type Route { pub readonly legs: List<Leg>, pub readonly driven_m: Offset }
+  // Each leg begins where the one before it ends, and so after all the earlier ones.
+  claim every i in 1..@legs.size {
+    @legs[i].start_m == @legs[i - 1].start_m + @legs[i - 1].road.length_m
+  }
+  claim every j in 0..@legs.size {
+    every i in 0..j { @legs[i].start_m < @legs[j].start_m }
+  }
 
 pub fn Route.new(start: Name, roads: [(Name, Road)], driven_m: Offset) -> Route {
   require not roads.is_empty()

@@ -30,14 +30,17 @@ pub fn outlook(
 ) -> Outlook {
   claim every detour in result.detours { is_safe(detour, truck, roads, notices) }
 
-  // A warning's detour goes round its obstacle. The warning comes 2 km before the turnoff, or at
-  // once if the truck is nearer than that.
+  // A warning's detour goes round its obstacle.
   claim every warning in result.warnings {
-    if warning.detour is some(index) {
-      result.detours[index].skips(warning.leg)
-        and warning.warn_m
-          == max(route.legs[result.detours[index].turnoff].start_m - 2000, route.driven_m)
-    }
+    if warning.detour is some(index) { result.detours[index].skips(warning.leg) }
+  }
+
+  // A warning comes 2 km before the driver has to act, or at once if the truck is nearer than that.
+  // It's never later, and is only sooner if a detour would bypass that place.
+  claim every warning in result.warnings {
+    usual_m = max(must_act_by_m(warning, route, result.detours) - 2000, route.driven_m)
+    route.driven_m <= warning.warn_m <= usual_m
+      and (warning.warn_m == usual_m or is_bypassed(usual_m, warning.leg, route, result.detours))
   }
 
   // No detour takes the truck round a warning of something that comes after it. One that's at the
@@ -57,10 +60,11 @@ pub fn outlook(
   by_leg =
     List.filled_by(route.legs.size, leg => found.find_last_where(detour => detour.skips(leg)))
   next_signal_m = route.next_signal_m(leg => by_leg[leg] is not none)
+  skipped = skipped_stretches(route, found)
 
   // It's the warning's place that decides, so an obstacle beyond the next signal may still count.
   warnings = concerns
-    .map(concern => place(concern, route, found, by_leg[concern.leg]))
+    .map(concern => place(concern, route, found, by_leg[concern.leg], skipped))
     .filter(warning => warning.warn_m <= next_signal_m)
 
   Outlook { warnings, detours: found, next_signal_m }
@@ -105,7 +109,15 @@ fn posted_limits(leg: Leg, index: Int, driven_m: Int) -> List<Concern> {
 }
 
 // `skipped_by` is the last of the detours that skips the concern's leg.
-fn place(concern: Concern, route: Route, found: [Detour], skipped_by: Size?) -> Warning {
+fn place(
+  concern: Concern,
+  route: Route,
+  found: [Detour],
+  skipped_by: Size?,
+  skipped: [Stretch],
+) -> Warning {
+  proved require are_settled(skipped, route.driven_m)
+
   Concern { id, hazard, leg, at_m } = concern
   detour = if hazard.is_tip() { none } else { skipped_by }
 
@@ -118,7 +130,68 @@ fn place(concern: Concern, route: Route, found: [Detour], skipped_by: Size?) -> 
     route.legs[leg].start_m
   }
 
-  Warning { id, hazard, leg, at_m, warn_m: max(act_by_m - lead_m, route.driven_m), detour }
+  warn_m = place_before(act_by_m, route.legs[leg].start_m, route.driven_m, skipped)
+  Warning { id, hazard, leg, at_m, warn_m, detour }
+}
+
+// The part of the route that a detour skips. A warning that has to leave it ends up at `instead_m`.
+data Stretch { from_m: Int, to_m: Int, instead_m: Int }
+
+// Whether a truck on the detour would miss `warn_m`, and still reach the road that begins at
+// `road_m`.
+fn Stretch.hides(self, warn_m: Int, road_m: Int) -> Bool { @from_m <= warn_m < @to_m <= road_m }
+
+// Where to warn of something on the road that begins at `road_m`. If several stretches hide its
+// usual place, the one that turns off first decides.
+fn place_before(act_by_m: Int, road_m: Int, driven_m: Int, skipped: [Stretch]) -> Int {
+  proved require are_settled(skipped, driven_m)
+  spec usual_m = max(act_by_m - lead_m, driven_m)
+  claim driven_m <= result <= usual_m
+  claim result == usual_m or any stretch in skipped { stretch.hides(usual_m, road_m) }
+  claim result == driven_m or every stretch in skipped { not stretch.hides(result, road_m) }
+
+  warn_m = max(act_by_m - lead_m, driven_m)
+  skipped.first_where(stretch => stretch.hides(warn_m, road_m))?.instead_m else warn_m
+}
+
+// A warning may have to move many times, so where it ends up is worked out once for each detour.
+// That's the same for every later road: an earlier detour that rejoins later than this one hides
+// all that this one does, so a warning that it could move never comes to this one.
+fn skipped_stretches(route: Route, found: [Detour]) -> List<Stretch> {
+  proved require detours.are_in_order(found)
+  claim are_settled(result, route.driven_m)
+  claim result.size == found.size and every i in 0..found.size { spans(result[i], found[i], route) }
+
+  var skipped = List<Stretch>()
+  for index, detour in found {
+    invariant are_settled(skipped, route.driven_m)
+    invariant skipped.size == index and every i in 0..index { spans(skipped[i], found[i], route) }
+
+    (from_m, to_m) = (route.legs[detour.turnoff].start_m, route.legs[detour.rejoin - 1].end_m())
+    instead_m = place_before(from_m, to_m, route.driven_m, skipped)
+    skipped.push(Stretch { from_m, to_m, instead_m })
+  }
+
+  skipped
+}
+
+// The stretches are in order, and each sends warnings back to where they needn't move again.
+spec fn are_settled(skipped: [Stretch], driven_m: Int) -> Bool {
+  every j in 0..skipped.size {
+    Stretch { from_m, to_m, instead_m } = skipped[j]
+    driven_m <= instead_m <= max(from_m - lead_m, driven_m) and every i in 0..j {
+      skipped[i].from_m <= from_m
+        and (instead_m == driven_m or not skipped[i].hides(instead_m, to_m))
+    }
+  }
+}
+
+spec fn spans(stretch: Stretch, detour: Detour, route: Route) -> Bool {
+  0 <= detour.turnoff < route.legs.size
+    and 0 < detour.rejoin <= route.legs.size
+    and stretch.from_m == route.legs[detour.turnoff].start_m
+    and stretch.to_m
+      == route.legs[detour.rejoin - 1].start_m + route.legs[detour.rejoin - 1].road.length_m
 }
 
 fn open_roads(
@@ -150,6 +223,11 @@ fn fits(truck: Truck, road: Road) -> Bool {
     road.limit_kg is some(limit_kg) and Hazard.weight_limit(WeightLimit { limit_kg }).blocks(truck)
 
   not is_too_low and not is_too_weak
+}
+
+spec fn must_act_by_m(warning: Warning, route: Route, found: [Detour]) -> Int {
+  if warning.detour is some(index) { return route.legs[found[index].turnoff].start_m }
+  if warning.hazard is :parking_full { warning.at_m } else { route.legs[warning.leg].start_m }
 }
 
 // Whether a truck could go round `position_m` by one of the detours, and still come to `leg`.

@@ -93,6 +93,12 @@ test "signal on a road that a detour skips can't be counted on" {
     == ["bc@0 from 8000 via bd", "fe@0 from 38000 via ef"]
 }
 
+test "a warning that moves keeps its turn for memory" {
+  notices = [at("ab", 500, bridge), at("cd", 500, bridge), at("fe", 500, bridge)]
+  expect warned(tall, network(["ac", "ae", "bd"]), notices)
+    == ["ab@500 from 0 via ae", "cd@500 from 18000 via ac ae", "fe@500 from 0"]
+}
+
 type LegIndex = Int where 0 <= it <= 4
 type Meters = Int where 0 <= it <= 10_000
 type Bypass = ac | ae | bd | ce | cf | df
@@ -114,7 +120,9 @@ test "by its next signal, a truck has missed no warning" (
 
   // With no signal anywhere, it's told of all that's ahead, and of each in time.
   dark = network(others)
-  everything = outlook(Route("a", dark[..5], driven_m), tall, dark, notices).warnings
+  route = Route("a", dark[..5], driven_m)
+  unlit = outlook(route, tall, dark, notices)
+  everything = unlit.warnings
   for i, seen in sightings {
     at_m = 10_000 * seen.leg + if seen.leg == 4 { 10_000 - seen.at_m } else { seen.at_m }
     in_time =
@@ -122,9 +130,12 @@ test "by its next signal, a truck has missed no warning" (
     expect in_time == if at_m >= driven_m { 1 } else { 0 }
   }
 
-  // The first hazard is the first that calls for action, so cutting the list keeps the urgent ones.
+  // The nearest come first, so cutting the list keeps them. That's also the order in which hazards
+  // call for action, apart from those whose warnings have moved off a skipped road.
+  expect everything.map(warning => warning.at_m).is_sorted()
   expect everything
     .filter(warning => not warning.hazard.is_tip())
+    .filter(warning => warning.warn_m == usual_warn_m(warning, route, unlit.detours))
     .map(warning => warning.warn_m)
     .is_sorted()
 
@@ -191,9 +202,11 @@ fn legs_driven(route: Route, taken: [Detour]) -> List<Int> {
   driven
 }
 
-fn must_act_by_m(warning: Warning, route: Route, found: [Detour]) -> Int {
-  if warning.hazard.is_tip() { return warning.at_m }
-  route.legs[if warning.detour is some(index) { found[index].turnoff } else { warning.leg }].start_m
+// 2 km before the driver has to act, or at the truck if that's nearer.
+fn usual_warn_m(warning: Warning, route: Route, found: [Detour]) -> Int {
+  leg = if warning.detour is some(index) { found[index].turnoff } else { warning.leg }
+  act_by_m = if warning.hazard.is_tip() { warning.at_m } else { route.legs[leg].start_m }
+  max(act_by_m - 2000, route.driven_m)
 }
 
 fn expect_warned_in_time(route: Route, seen: Outlook, taken: [Detour]) {
@@ -207,9 +220,7 @@ fn expect_warned_in_time(route: Route, seen: Outlook, taken: [Detour]) {
     expect warning.warn_m == route.driven_m
       or driven.any(leg => route.legs[leg].start_m <= warning.warn_m < route.legs[leg].end_m())
 
-    expect route.driven_m
-      <= warning.warn_m
-      <= max(must_act_by_m(warning, route, seen.detours) - 2000, route.driven_m)
+    expect route.driven_m <= warning.warn_m <= usual_warn_m(warning, route, seen.detours)
   }
 }
 
@@ -236,7 +247,7 @@ test "whichever detours a driver takes, they pass each warning for their way in 
 
 // Moves a warning back one detour at a time.
 fn model_warn_m(warning: Warning, route: Route, found: [Detour]) -> Int {
-  var warn_m = max(must_act_by_m(warning, route, found) - 2000, route.driven_m)
+  var warn_m = usual_warn_m(warning, route, found)
   while warn_m != route.driven_m {
     road = route.spot_at(warn_m).road
     skipping = found.filter(detour => {
