@@ -106,6 +106,16 @@ try:
     detours = [added["detour"] for added in check_in(ann, stored)["add"]]
     assert [len(d["roads"]) + d["unlisted_roads"] for d in detours] == [COLUMNS + 1] * CAPACITY
 
+    # With a short way round every other road, each warning moves back past all the earlier detours.
+    limits = {"clearance_cm": 300, "limit_kg": 7500}
+    roads = [road(f"south1-{c}", f"j0-{c}", f"j1-{c}") | {"length_m": 1} for c in range(COLUMNS)]
+    roads += [road(f"east0-{c}", f"j0-{c}", f"j0-{c + 1}") | limits for c in range(0, COLUMNS - 1, 2)]
+    for first in range(0, len(roads), 1000):
+        assert post("/roads", {"roads": roads[first : first + 1000]}, boss)[0] == 204
+    load = check_in(ann, [])
+    assert [added["warn_at"] for added in load["add"]] == [{"road": "east0-0", "at_m": 0}] * CAPACITY
+    assert load["left_out"] == {"hazards": 5000, "tips": 1}
+
     server.terminate()
     assert server.wait(30) == 0, "the server didn't stop cleanly"
 finally:
