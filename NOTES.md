@@ -1,20 +1,7 @@
 # Notes
 
 ## Open questions about the spec
-- **Who is one driver?** One account is, and anyone may sign up. So a person with two accounts can
-  retract a report that nobody has confirmed, and one account can close many roads falsely until a
-  moderator removes its notices. If that matters, accounts have to be tied to licenses or units.
-- **How do we know that a driver passed the spot?** We take the unit's word for where and when.
-- **Where is the next signal?** A check-in doesn't say, so moderators mark the roads that have
-  coverage, and the service loads the unit for the whole of the next gap.
-- **When is a notice disproved?** When more drivers dispute it than confirm it. A closure that many
-  confirmed takes as many to clear, or a moderator.
-- **Do notices grow old?** Tips do. Hazards don't, since trucks that take the detour never confirm
-  them, and a true one would vanish.
-- **How early is a warning that has no detour?** It comes before the junction where the blocked road
-  begins. A driver might like to hear hours sooner, but no known way round is lost by waiting.
-- **Can a route come back on itself?** No. The service isn't told where the stops are, so a detour
-  could skip one. A unit checks in once for each part of a round trip, and shares out its memory.
+None.
 
 ## Rules that must always hold
 1. I'm warned of an obstacle before the last turnoff that my truck can use, or told that no detour
@@ -40,11 +27,15 @@
   anywhere. So a way round one obstacle doesn't count if it leads to another that could be avoided.
 - A detour makes no U-turn, and is the one from its turnoff with the least driving off the route.
   Only its first 500 roads are listed, and `unlisted_roads` counts the rest.
+- A route can't come back to a junction, since a detour could skip a stop. A unit checks in once for
+  each part of a round trip, and shares out its memory.
 - Past an obstacle that has no detour, warnings are planned as if the truck had got through.
+- Moderators mark the roads that have coverage, and a unit is loaded for the whole of the next gap.
 - The next signal is the end of the first covered road after the next gap, leaving out any that a
   detour skips, or else the end of the route. A warning is needed if it's shown by then, going by
   its place after any move.
-- A tip is shown 2 km before its spot, unless it moves.
+- A tip is shown 2 km before its spot, and an obstacle with no detour 2 km before the junction where
+  its road begins, unless the warning moves.
 - A warning moves if its place is on a road that a detour skips, and the notice's own road comes
   after that detour rejoins. It goes back to 2 km before the turnoff, or to the truck if that's
   nearer. Of several such detours, the one that turns off first decides. It moves again for as long
@@ -56,9 +47,13 @@
   confirms that notice and gets 200, not 201.
 - A voter has to be on the notice's road, within 1 km of it. A driver may change their vote, and
   the one from their latest pass counts. So a reporter can withdraw what nobody else has confirmed.
+- A notice is disproved when more drivers dispute it than confirm it. So one that many confirmed
+  takes as many to clear, or a moderator.
 - A dispute from before the report, or a report from before the same thing was disproved or removed,
   gets 409 `outdated`. A `seen_at` up to 5 minutes ahead counts as now, and a later one is refused.
-- A tip expires 12 hours after it was last seen. An ended notice and its votes are kept for 30 days,
-  and count toward its reporter's quota until then.
+- A tip expires 12 hours after it was last seen. A hazard never does, since trucks that take its
+  detour can't confirm it.
+- An ended notice and its votes are kept for 30 days, and count toward its reporter's quota until
+  then.
 - A road with standing notices can't be deleted, or have its ends or length changed.
 - No reply says who reported or voted.

@@ -68,6 +68,12 @@ The limits are 200,000 roads, 32 at a junction, 1,000 in a request and 5,000 in 
 notices in a unit or on file for one driver. A check-in that has an obstacle ahead searches the
 whole network, which takes about 0.3 s at those sizes.
 
+There are also limits to what the service can know:
+- A driver is an account, and anyone may sign up. So a person with two accounts can retract a report
+  that nobody else has confirmed, and one account can close many roads falsely until a moderator
+  removes its notices.
+- Passing the spot is the unit's word. Nothing checks where or when it says that the truck was.
+
 ## What's proved
 
 - Every road that a detour lists is open, high enough and strong enough for the truck, going by the
