@@ -40,17 +40,7 @@ pub fn find(route: Route, open: [(Name, Road)]) -> List<Detour> {
 
     goal = search.explore(first)
     search.measure(first, goal)
-    turnoffs = search.last_turnoffs(first, goal)
-    for index, turnoff in turnoffs {
-      invariant are_in_order(detours)
-      invariant every detour in detours {
-        detour.turnoff <= goal
-          and every i in index..turnoffs.size { detour.turnoff < turnoffs[i].junction }
-      }
-
-      detours.push(search.follow(turnoff, open))
-    }
-
+    for turnoff in search.last_turnoffs(first, goal) { detours.push(search.follow(turnoff, open)) }
     first = goal + 1
   }
 

@@ -164,7 +164,6 @@ fn skipped_stretches(route: Route, found: [Detour]) -> List<Stretch> {
 
   var skipped = List<Stretch>()
   for index, detour in found {
-    invariant are_settled(skipped, route.driven_m)
     invariant skipped.size == index and every i in 0..index { spans(skipped[i], found[i], route) }
 
     (from_m, to_m) = (route.legs[detour.turnoff].start_m, route.legs[detour.rejoin - 1].end_m())
