@@ -153,6 +153,9 @@ test "only a driver who passed the spot since the report may dispute it" with sc
     far = report(ann, closure, "ab", 5001).text_at("id")
     near = report(ann, low_bridge, "ab", 5000).text_at("id")
     expect vote(bo, far, "dispute").text_at("error") == "not_at_spot"
+    _ = save_roads(log_in("boss"), [plain_road("bc")])
+    elsewhere = report(ann, closure, "bc", 4000).text_at("id")
+    expect vote(bo, elsewhere, "dispute").text_at("error") == "not_at_spot"
     expect vote(bo, near, "dispute", Clock.now() - 1h).text_at("error") == "outdated"
     wait(3h)
     expect standing_of(vote(bo, near, "dispute", Clock.now() - 1h)) == "standing 1:1"

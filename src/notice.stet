@@ -48,6 +48,8 @@ pub data Vote { verdict: Verdict, seen_at: Moment }
 pub data Tally { confirms: Int, disputes: Int }
 
 pub fn Tally.disproves(self) -> Bool {
+  claim result == (@disputes > @confirms)
+
   // One driver can't overrule another.
   claim if result and @confirms >= 1 { @disputes >= 2 }
 

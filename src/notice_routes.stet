@@ -88,17 +88,9 @@ fn vote(caller: SignedIn<Text>, request: Request, id: Str, new: NewVote) -> Resp
     notice = standing_notice(state, id)
     spot = Spot { road: new.road, at_m: new.at_m }
     check_spot(state, spot)
-    seen_at = time_seen(new.seen_at, tx.now)
-
-    if not notice.is_passed_at(spot) {
-      fail error.conflict("Only a driver who passes the spot may vote.", code: "not_at_spot")
-    }
-
-    if new.verdict is :dispute and seen_at < notice.reported_at {
-      fail error.conflict("You passed the spot before it was reported.", code: "outdated")
-    }
-
-    voting.cast(edit state, id, tx.user_id, Vote { verdict: new.verdict, seen_at }, tx.now)
+    sent = Vote { verdict: new.verdict, seen_at: time_seen(new.seen_at, tx.now) }
+    voting.check_pass(notice, spot, sent)
+    voting.cast(edit state, id, tx.user_id, sent, tx.now)
     http.json_of(200, view(state, id))
   })
 }

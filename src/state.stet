@@ -1,7 +1,7 @@
 // The stored data, and the rules that every change to it follows.
 import server/saved_state { Tx }
 import server/store
-import ./notice { Notice, Tally, Vote }
+import ./notice { Notice, Tally, Verdict, Vote }
 import ./road { Name, Road }
 
 pub const moderator_role = 1
@@ -64,10 +64,19 @@ pub type State {
 pub State is store.Tables
 
 pub fn State.tally(self, notice_id: Str) -> Tally {
+  claim result.confirms == @drivers_who(:confirm, notice_id)
+  claim result.disputes == @drivers_who(:dispute, notice_id)
+
   Tally {
     confirms: @votes.count_by(it => it.confirming, notice_id),
     disputes: @votes.count_by(it => it.disputing, notice_id),
   }
+}
+
+// Counts the votes themselves, and not an index. The store's counts stop at 2^50.
+pub spec fn State.drivers_who(self, verdict: Verdict, notice_id: Str) -> Int {
+  votes = @votes.contents().filter(((id, _), vote) => id == notice_id and vote.verdict == verdict)
+  min(votes.size(), 1 << 50)
 }
 
 pub const database = saved_state.Database<State>.new()

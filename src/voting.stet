@@ -44,11 +44,37 @@ fn is_outdated(state: State, sent: Report) -> Bool {
   ended.any(notice => notice.is_about(sent.spot, sent.hazard) and notice.supersedes(sent.seen_at))
 }
 
+// Refuses a vote from a driver at `spot` who can't know whether the notice is true.
+pub fn check_pass(notice: Notice, spot: Spot, vote: Vote) {
+  spec is_passing = spot.road == notice.spot.road and -1000 <= spot.at_m - notice.spot.at_m <= 1000
+  claim succeeds
+    == (is_passing and (vote.verdict is :confirm or vote.seen_at >= notice.reported_at))
+
+  if not notice.is_passed_at(spot) {
+    fail error.conflict("Only a driver who passes the spot may vote.", code: "not_at_spot")
+  }
+
+  if vote.verdict is :dispute and vote.seen_at < notice.reported_at {
+    fail error.conflict("You passed the spot before it was reported.", code: "outdated")
+  }
+}
+
 // Records a driver's vote on a standing notice, and retracts the notice if that disproves it. Of a
 // driver's votes, only the one from their latest pass counts, in whatever order they arrive.
 pub fn cast(edit state: State, id: Str, driver: Str, vote: Vote, now: Moment) {
   require state.notices.get(id)?.status == some(:standing)
   claim state.votes.differs_only_at(old state.votes, (id, driver))
+  claim state.notices.differs_only_at(old state.notices, id)
+
+  spec earlier_vote = (old state.votes).row((id, driver))
+  spec is_superseded = earlier_vote is some(earlier) and earlier.seen_at > vote.seen_at
+  claim state.votes.row((id, driver)) == if is_superseded { earlier_vote } else { some(vote) }
+
+  // The notice is retracted if more drivers now dispute it than confirm it, and otherwise stands.
+  claim if not is_superseded {
+    is_outvoted = state.drivers_who(:dispute, id) > state.drivers_who(:confirm, id)
+    state.notices.row(id)?.status == if is_outvoted { some(:retracted) } else { some(:standing) }
+  }
 
   if state.votes.get((id, driver)) is some(earlier) and earlier.seen_at > vote.seen_at { return }
   state.votes.put((id, driver), vote)
