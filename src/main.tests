@@ -4,6 +4,7 @@ import tasks
 import server/access_test { Customer }
 import server/request_search
 import server/scenarios { Reply, TestClient, anonymous, as_user, day, wait }
+import server/two_worlds
 import ./memory { Held }
 
 fn with_server(scene: fn()) {
@@ -500,6 +501,47 @@ test "a token stops working when its driver logs out" with scenarios {
     expect ann.post("/logout", "").status() == 204
     expect ann.get("/roads").status() == 401
   })
+}
+
+type Deed = reports | confirms | disputes | retracts
+
+// One of two drivers does the deed. Every reply to the others has to be the same either way.
+test "nobody else can tell which driver reported or voted" with scenarios {
+  set_time_limit(5m)
+  deed = each(Deed.all)
+  two_worlds.run(with_highway, worlds => {
+    (ann, bo, cy, di) = (sign_up("ann"), sign_up("bo"), sign_up("cy"), sign_up("di"))
+    boss = log_in("boss")
+    id = report(di, closure, "ab", 4000).text_at("id")
+    if deed is :retracts { _ = vote(boss, id, "dispute") }
+    _ = worlds.secretly_either(
+      owner: ann,
+      outsiders: [cy, di, boss, anonymous()],
+      () => deed.do_as(ann, id),
+      () => deed.do_as(bo, id),
+    )
+
+    // These have inputs that must agree, so they can't be left to the generated requests.
+    _ = Unit { driver: cy, stored: [Held { id, version: "1" }] }.ask()
+    _ = report(cy, low_bridge, "ab", 4000)
+    _ = report(cy, closure, "ab", 4000, Clock.now() - 1h)
+    _ = vote(cy, id, "confirm")
+    worlds.also_get(["/roads/ab/notices?limit=1"])
+  })
+}
+
+fn Deed.do_as(self, driver: TestClient, id: Str) -> Reply {
+  reply = match self {
+    :reports => report(driver, low_bridge, "ab", 4000)
+    :confirms => vote(driver, id, "confirm")
+    :disputes | :retracts => vote(driver, id, "dispute")
+  }
+
+  expect reply.status() is 200 | 201
+
+  // `two_worlds` needs the owner to see a difference, and not even they are shown who it was.
+  expect driver.post("/logout", "").status() == 204
+  reply
 }
 
 // Sends each route a request that works, for the next two tests to vary.
