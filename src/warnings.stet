@@ -1,4 +1,6 @@
 // Works out which warnings a truck could need before its next signal, and where each is shown.
+part proofs/warnings
+
 import ./detours { Detour }
 import ./hazard { Clearance, Hazard, Truck, WeightLimit }
 import ./notice { Notice }
@@ -42,6 +44,9 @@ pub fn outlook(
     route.driven_m <= warning.warn_m <= usual_m
       and (warning.warn_m == usual_m or is_bypassed(usual_m, warning.leg, route, result.detours))
   }
+
+  // If it does move, that's to just where NOTES.md says.
+  claim every warning in result.warnings { is_in_place(warning, route, result.detours) }
 
   // No detour takes the truck round a warning of something that comes after it. One that's at the
   // truck is shown at once.
@@ -116,7 +121,9 @@ fn place(
   skipped_by: Size?,
   skipped: [Stretch],
 ) -> Warning {
-  proved require are_settled(skipped, route.driven_m)
+  proved require are_settled(skipped, route.driven_m) and skipped.size == found.size
+  proved require every i in 0..found.size { spans(skipped[i], found[i], route) }
+  claim is_in_place(result, route, found)
 
   Concern { id, hazard, leg, at_m } = concern
   detour = if hazard.is_tip() { none } else { skipped_by }
@@ -131,6 +138,13 @@ fn place(
   }
 
   warn_m = place_before(act_by_m, route.legs[leg].start_m, route.driven_m, skipped)
+  proof stretches_move_as_detours_do(
+    max(act_by_m - 2000, route.driven_m),
+    leg,
+    route,
+    found,
+    skipped,
+  )
   Warning { id, hazard, leg, at_m, warn_m, detour }
 }
 
@@ -149,9 +163,18 @@ fn place_before(act_by_m: Int, road_m: Int, driven_m: Int, skipped: [Stretch]) -
   claim driven_m <= result <= usual_m
   claim result == usual_m or any stretch in skipped { stretch.hides(usual_m, road_m) }
   claim result == driven_m or every stretch in skipped { not stretch.hides(result, road_m) }
+  claim result == stepped_m(usual_m, road_m, driven_m, skipped)
 
   warn_m = max(act_by_m - lead_m, driven_m)
-  skipped.first_where(stretch => stretch.hides(warn_m, road_m))?.instead_m else warn_m
+  first = skipped.find_where(stretch => stretch.hides(warn_m, road_m)) else return warn_m
+  proof moves_on_alike(
+    max(skipped[first].from_m - lead_m, driven_m),
+    road_m,
+    driven_m,
+    skipped,
+    first,
+  )
+  skipped[first].instead_m
 }
 
 // A warning may have to move many times, so where it ends up is worked out once for each detour.
@@ -168,29 +191,13 @@ fn skipped_stretches(route: Route, found: [Detour]) -> List<Stretch> {
 
     (from_m, to_m) = (route.legs[detour.turnoff].start_m, route.legs[detour.rejoin - 1].end_m())
     instead_m = place_before(from_m, to_m, route.driven_m, skipped)
+    spec earlier = skipped
     skipped.push(Stretch { from_m, to_m, instead_m })
+    prove identical(skipped[..index], earlier[..])
+    prove every j in 0..index { identical(skipped[..j], earlier[..j]) }
   }
 
   skipped
-}
-
-// The stretches are in order, and each sends warnings back to where they needn't move again.
-spec fn are_settled(skipped: [Stretch], driven_m: Int) -> Bool {
-  every j in 0..skipped.size {
-    Stretch { from_m, to_m, instead_m } = skipped[j]
-    driven_m <= instead_m <= max(from_m - lead_m, driven_m) and every i in 0..j {
-      skipped[i].from_m <= from_m
-        and (instead_m == driven_m or not skipped[i].hides(instead_m, to_m))
-    }
-  }
-}
-
-spec fn spans(stretch: Stretch, detour: Detour, route: Route) -> Bool {
-  0 <= detour.turnoff < route.legs.size
-    and 0 < detour.rejoin <= route.legs.size
-    and stretch.from_m == route.legs[detour.turnoff].start_m
-    and stretch.to_m
-      == route.legs[detour.rejoin - 1].start_m + route.legs[detour.rejoin - 1].road.length_m
 }
 
 fn open_roads(
@@ -229,12 +236,28 @@ spec fn must_act_by_m(warning: Warning, route: Route, found: [Detour]) -> Int {
   if warning.hazard is :parking_full { warning.at_m } else { route.legs[warning.leg].start_m }
 }
 
-// Whether a truck could go round `position_m` by one of the detours, and still come to `leg`.
+spec fn is_in_place(warning: Warning, route: Route, found: [Detour]) -> Bool {
+  usual_m = max(must_act_by_m(warning, route, found) - 2000, route.driven_m)
+  warning.warn_m == moved_m(usual_m, warning.leg, route, found)
+}
+
+// Moves a warning of something on `leg` back one detour at a time, until none bypasses it.
+spec fn moved_m(warn_m: Int, leg: Int, route: Route, found: [Detour]) -> Int {
+  decreases max(warn_m - route.driven_m, 0)
+
+  if warn_m <= route.driven_m { return warn_m }
+  first = found.find_where(detour => bypasses(detour, warn_m, leg, route)) else return warn_m
+  moved_m(max(route.legs[found[first].turnoff].start_m - 2000, route.driven_m), leg, route, found)
+}
+
 spec fn is_bypassed(position_m: Int, leg: Int, route: Route, found: [Detour]) -> Bool {
-  any detour in found {
-    0 <= detour.turnoff < detour.rejoin <= leg < route.legs.size
-      and route.legs[detour.turnoff].start_m <= position_m < route.legs[detour.rejoin].start_m
-  }
+  any detour in found { bypasses(detour, position_m, leg, route) }
+}
+
+// Whether a truck could go round `position_m` by this detour, and still come to `leg`.
+spec fn bypasses(detour: Detour, position_m: Int, leg: Int, route: Route) -> Bool {
+  0 <= detour.turnoff < detour.rejoin <= leg < route.legs.size
+    and route.legs[detour.turnoff].start_m <= position_m < route.legs[detour.rejoin].start_m
 }
 
 // These two say what's safe without `Hazard.blocks`, so that a slip there can't make them true.
