@@ -86,6 +86,11 @@ fn load(state: State, unit: CheckIn) -> Load {
 }
 
 fn look_up(state: State, ids: [Name]) -> List<(Name, Road)> {
+  claim if succeeds {
+    result.size == ids.size
+      and every i, (id, road) in result { id == ids[i] and state.roads.row(id) == some(road) }
+  }
+
   var roads = List<(Name, Road)>()
   for index, id in ids {
     road = state.roads.get(id)

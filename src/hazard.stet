@@ -30,6 +30,16 @@ pub fn Hazard.blocks(self, truck: Truck) -> Bool {
   }
 }
 
+// Claims use this in place of `blocks`, so that a slip there can't make them true.
+pub spec fn Hazard.stops(self, truck: Truck) -> Bool {
+  not match self {
+    :closure => false
+    :low_bridge(bridge) => truck.height_cm < bridge.clearance_cm
+    :weight_limit(limit) => truck.weight_kg <= limit.limit_kg
+    :parking_full => true
+  }
+}
+
 // What stops a truck also stops any that's as tall and as heavy.
 pub proof fn larger_trucks_are_blocked_too(hazard: Hazard, small: Truck, large: Truck) {
   require small.height_cm <= large.height_cm and small.weight_kg <= large.weight_kg

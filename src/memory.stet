@@ -1,12 +1,13 @@
 // What a unit's limited memory should hold, and the changes that get it there.
 import json { Json }
-import ./warnings { Warning }
+import ./warnings { Warning, are_nearest_first }
 
 // How many notices a unit can hold.
 pub type Capacity = Int where 0 <= it <= 1000
 
-// Returns hazards and then tips, as many as fit. `needed` has the most urgent first.
+// Returns hazards and then tips, as many as fit.
 pub fn choose(needed: [Warning], capacity: Capacity) -> List<Warning> {
+  proved require are_nearest_first(needed)
   spec all_hazards = needed.filter(warning => not warning.hazard.is_tip())
   claim result.size == min(needed.size, capacity)
   claim every warning in result { needed.has(warning) }
@@ -19,8 +20,18 @@ pub fn choose(needed: [Warning], capacity: Capacity) -> List<Warning> {
     every warning in needed { warning.hazard.is_tip() or result.has(warning) }
   }
 
+  // Among hazards, and among tips, none is left out for one that's further away.
+  claim every kept in result {
+    every other in needed {
+      if other.hazard.is_tip() == kept.hazard.is_tip() and other.at_m < kept.at_m {
+        result.has(other)
+      }
+    }
+  }
+
   hazards = needed.filter(warning => not warning.hazard.is_tip())
   tips = needed.filter(warning => warning.hazard.is_tip())
+  prove are_nearest_first(hazards) and are_nearest_first(tips)
   var chosen = hazards + tips
   chosen.truncate(capacity)
   chosen

@@ -93,6 +93,24 @@ pub fn Route.new(start: Name, roads: [(Name, Road)], driven_m: Offset) -> Route 
   Route { legs, driven_m }
 }
 
+// Whether no two of the roads have the same id, and the route's are among them.
+pub spec fn Route.is_on(self, roads: [(Name, Road)]) -> Bool {
+  roads.all_distinct(named => named.0) and every leg in @legs {
+    any named in roads { named.0 == leg.id and named.1 == leg.road }
+  }
+}
+
+pub proof fn has_no_road_twice(route: Route, roads: [(Name, Road)]) {
+  require route.is_on(roads)
+  claim route.legs.all_distinct(leg => leg.id)
+
+  prove every j in 0..route.legs.size {
+    every i in 0..j { route.legs[i].road != route.legs[j].road }
+  } by {
+    prove route.legs[i + 1].from() != route.legs[j].to()
+  }
+}
+
 pub fn Route.end_m(self) -> Int { @legs[@legs.size - 1].end_m() }
 
 // A junction counts as the start of the leg that leaves it.
@@ -118,7 +136,7 @@ pub spec fn Route.is_at(self, spot: Spot, position_m: Int) -> Bool {
 // doesn't count, or a unit that missed one check-in would enter the gap empty. Nor does coverage on
 // a leg that the truck may skip, which `is_skipped` tells by its index.
 pub fn Route.next_signal_m(self, is_skipped: fn(Int) -> Bool) -> Int {
-  claim @is_next_signal(result, is_skipped)
+  claim @is_next_signal(result, is_skipped) and result >= @driven_m
 
   var has_met_gap = false
   for index, leg in @legs {

@@ -1,11 +1,12 @@
 // Works out which warnings a truck could need before its next signal, and where each is shown.
 part proofs/warnings
 
+import ./concerns { Concern, is_ahead }
 import ./detours { Detour }
 import ./hazard { Clearance, Hazard, Truck, WeightLimit }
 import ./notice { Notice }
 import ./road { Name, Road }
-import ./route { Leg, Route }
+import ./route { Route, has_no_road_twice }
 
 // How far ahead of a turnoff or a tip its warning is shown.
 const lead_m = 2000
@@ -20,7 +21,6 @@ pub data Warning {
   detour: Size?,  // An index into the outlook's detours. It's none for a tip, or if none is known.
 }
 
-// The warnings are in the order that the truck would come to their spots.
 pub data Outlook { warnings: List<Warning>, detours: List<Detour>, next_signal_m: Int }
 
 // `roads` is the whole network, and `notices` is all that stand, each with its id.
@@ -30,33 +30,36 @@ pub fn outlook(
   roads: [(Name, Road)],
   notices: [(Text, Notice)],
 ) -> Outlook {
+  proved require route.is_on(roads)
   claim every detour in result.detours { is_safe(detour, truck, roads, notices) }
 
-  // A warning's detour goes round its obstacle.
+  // Each warning is of something that's ahead, and is shown by the next signal.
   claim every warning in result.warnings {
-    if warning.detour is some(index) { result.detours[index].skips(warning.leg) }
+    is_ahead(warning.concern(), route, truck, notices)
+      and is_well_placed(warning, route, result.detours)
+      and warning.warn_m <= result.next_signal_m
   }
 
-  // A warning comes 2 km before the driver has to act, or at once if the truck is nearer than that.
-  // It's never later, and is only sooner if a detour would bypass that place.
-  claim every warning in result.warnings {
-    usual_m = max(must_act_by_m(warning, route, result.detours) - 2000, route.driven_m)
-    route.driven_m <= warning.warn_m <= usual_m
-      and (warning.warn_m == usual_m or is_bypassed(usual_m, warning.leg, route, result.detours))
+  // None of those is left out.
+  claim every concern: Concern {
+    if is_ahead(concern, route, truck, notices) and result.needs(concern, route) {
+      result.warns_of(concern)
+    }
   }
 
-  // If it does move, that's to just where NOTES.md says.
-  claim every warning in result.warnings { is_in_place(warning, route, result.detours) }
-
-  // No detour takes the truck round a warning of something that comes after it. One that's at the
-  // truck is shown at once.
-  claim every warning in result.warnings {
-    warning.warn_m == route.driven_m
-      or not is_bypassed(warning.warn_m, warning.leg, route, result.detours)
+  // So a driver never has to act, before their next signal, on something that they weren't told of.
+  claim every concern: Concern {
+    if is_ahead(concern, route, truck, notices) and not result.warns_of(concern) {
+      must_act_by_m(concern, route, result.detours) > result.next_signal_m + 2000
+    }
   }
 
-  concerns = concerns_ahead(route, truck, notices)
-  found = if concerns.any(concern => not concern.hazard.is_tip()) {
+  claim are_nearest_first(result.warnings)
+  claim route.is_next_signal(result.next_signal_m, leg => is_skipped(leg, result.detours))
+
+  proof has_no_road_twice(route, roads)
+  ahead = concerns.ahead(route, truck, notices)
+  found = if ahead.any(concern => not concern.hazard.is_tip()) {
     detours.find(route, open_roads(truck, roads, notices))
   } else {
     []
@@ -65,65 +68,62 @@ pub fn outlook(
   by_leg =
     List.filled_by(route.legs.size, leg => found.find_last_where(detour => detour.skips(leg)))
   next_signal_m = route.next_signal_m(leg => by_leg[leg] is not none)
-  skipped = skipped_stretches(route, found)
-
-  // It's the warning's place that decides, so an obstacle beyond the next signal may still count.
-  warnings = concerns
-    .map(concern => place(concern, route, found, by_leg[concern.leg], skipped))
-    .filter(warning => warning.warn_m <= next_signal_m)
-
+  warnings = shown_by(next_signal_m, ahead, route, found, by_leg)
   Outlook { warnings, detours: found, next_signal_m }
 }
 
-// Something on the route that the driver should hear of.
-data Concern { id: Text, hazard: Hazard, leg: Int, at_m: Int }
-
-fn concerns_ahead(route: Route, truck: Truck, notices: [(Text, Notice)]) -> List<Concern> {
-  var concerns = List<Concern>(), leg_of = Map<Name, Int>()
-  for index, leg in route.legs {
-    leg_of[leg.id] = index
-    concerns.append(posted_limits(leg, index, route.driven_m))
+// It's the warning's place that decides, so an obstacle beyond the next signal may still count.
+// `by_leg` has the last of the detours that skips each leg.
+fn shown_by(
+  next_signal_m: Int,
+  ahead: [Concern],
+  route: Route,
+  found: [Detour],
+  by_leg: [Int?],
+) -> List<Warning> {
+  proved require detours.are_in_order(found)
+  proved require every leg, last in by_leg { last == last_skipping(leg, found) }
+  proved require every j in 0..ahead.size {
+    every i in 0..j { ahead[i].at_m <= ahead[j].at_m }
   }
 
-  for (id, notice) in notices {
-    index = leg_of.get(notice.spot.road) else continue
-    at_m = route.legs[index].start_m + route.legs[index].oriented(notice.spot.at_m)
-    concerns.push(Concern { id, hazard: notice.hazard, leg: index, at_m })
+  claim are_nearest_first(result)
+  claim every warning in result {
+    ahead.has(warning.concern())
+      and is_well_placed(warning, route, found)
+      and warning.warn_m <= next_signal_m
   }
 
-  concerns.retain(concern => {
-    concern.at_m >= route.driven_m and (concern.hazard.is_tip() or concern.hazard.blocks(truck))
-  })
+  claim every concern in ahead {
+    if is_needed_by(next_signal_m, concern, route, found) {
+      any warning in result { warning.concern() == concern }
+    }
+  }
 
-  concerns.sort_by(concern => (concern.at_m, concern.leg))
-  concerns
+  skipped = skipped_stretches(route, found)
+  placed = ahead.map(concern => place(concern, route, found, by_leg[concern.leg], skipped))
+  prove every i, warning in placed {
+    warning.concern() == ahead[i]
+      and is_well_placed(warning, route, found)
+      and is_needed_by(next_signal_m, ahead[i], route, found) == (warning.warn_m <= next_signal_m)
+  }
+
+  prove are_nearest_first(placed)
+  placed.filter(warning => warning.warn_m <= next_signal_m)
 }
 
-// A limit that a moderator entered holds all along its road, so the truck meets it as it enters.
-fn posted_limits(leg: Leg, index: Int, driven_m: Int) -> List<Concern> {
-  var limits = List<(Text, Hazard)>()
-  if leg.road.clearance_cm is some(clearance_cm) {
-    limits.push(("clearance:{leg.id}", :low_bridge(Clearance { clearance_cm })))
-  }
-
-  if leg.road.limit_kg is some(limit_kg) {
-    limits.push(("limit:{leg.id}", :weight_limit(WeightLimit { limit_kg })))
-  }
-
-  limits.map(((id, hazard)) => Concern { id, hazard, leg: index, at_m: max(leg.start_m, driven_m) })
-}
-
-// `skipped_by` is the last of the detours that skips the concern's leg.
 fn place(
   concern: Concern,
   route: Route,
   found: [Detour],
-  skipped_by: Size?,
+  skipped_by: Int?,
   skipped: [Stretch],
 ) -> Warning {
+  proved require skipped_by == last_skipping(concern.leg, found)
   proved require are_settled(skipped, route.driven_m) and skipped.size == found.size
   proved require every i in 0..found.size { spans(skipped[i], found[i], route) }
-  claim is_in_place(result, route, found)
+  claim result.concern() == concern and is_well_placed(result, route, found)
+  claim result.warn_m == shown_at_m(concern, route, found)
 
   Concern { id, hazard, leg, at_m } = concern
   detour = if hazard.is_tip() { none } else { skipped_by }
@@ -138,13 +138,11 @@ fn place(
   }
 
   warn_m = place_before(act_by_m, route.legs[leg].start_m, route.driven_m, skipped)
-  proof stretches_move_as_detours_do(
-    max(act_by_m - 2000, route.driven_m),
-    leg,
-    route,
-    found,
-    skipped,
-  )
+  spec usual_m = usual_place_m(concern, route, found)
+  prove usual_m == max(act_by_m - lead_m, route.driven_m)
+  proof stretches_move_as_detours_do(usual_m, leg, route, found, skipped)
+  proof stretches_hide_what_detours_bypass(usual_m, leg, route, found, skipped)
+  proof stretches_hide_what_detours_bypass(warn_m, leg, route, found, skipped)
   Warning { id, hazard, leg, at_m, warn_m, detour }
 }
 
@@ -231,18 +229,79 @@ fn fits(truck: Truck, road: Road) -> Bool {
   not is_too_low and not is_too_weak
 }
 
-spec fn must_act_by_m(warning: Warning, route: Route, found: [Detour]) -> Int {
-  if warning.detour is some(index) { return route.legs[found[index].turnoff].start_m }
-  if warning.hazard is :parking_full { warning.at_m } else { route.legs[warning.leg].start_m }
+pub spec fn Warning.concern(self) -> Concern {
+  Concern { id: @id, hazard: @hazard, leg: @leg, at_m: @at_m }
 }
 
-spec fn is_in_place(warning: Warning, route: Route, found: [Detour]) -> Bool {
-  usual_m = max(must_act_by_m(warning, route, found) - 2000, route.driven_m)
-  warning.warn_m == moved_m(usual_m, warning.leg, route, found)
+pub spec fn are_nearest_first(all: [Warning]) -> Bool {
+  every j in 0..all.size {
+    every i in 0..j { all[i].at_m <= all[j].at_m }
+  }
+}
+
+pub spec fn Outlook.needs(self, concern: Concern, route: Route) -> Bool {
+  is_needed_by(@next_signal_m, concern, route, @detours)
+}
+
+pub spec fn Outlook.warns_of(self, concern: Concern) -> Bool {
+  any warning in @warnings { warning.concern() == concern }
+}
+
+spec fn is_needed_by(next_signal_m: Int, concern: Concern, route: Route, found: [Detour]) -> Bool {
+  shown_at_m(concern, route, found) <= next_signal_m
+}
+
+pub spec fn is_well_placed(warning: Warning, route: Route, found: [Detour]) -> Bool {
+  opaque
+
+  Warning { leg, warn_m, .. } = warning
+  usual_m = usual_place_m(warning.concern(), route, found)
+
+  // An obstacle's detour is the last that goes round it, and its warning is where NOTES.md says.
+  warning.detour == (if warning.hazard is :parking_full { none } else { last_skipping(leg, found) })
+    and warn_m == shown_at_m(warning.concern(), route, found)
+    // It's never later than usual, and is only sooner if a detour would bypass that place.
+    and route.driven_m <= warn_m <= usual_m
+    and (warn_m == usual_m or is_bypassed(usual_m, leg, route, found))
+    // No detour takes the truck round it. One that's at the truck is shown at once.
+    and (warn_m == route.driven_m or not is_bypassed(warn_m, leg, route, found))
+}
+
+pub spec fn is_skipped(leg: Int, found: [Detour]) -> Bool {
+  any detour in found { detour.turnoff <= leg < detour.rejoin }
+}
+
+spec fn last_skipping(leg: Int, found: [Detour]) -> Int? {
+  found.find_last_where(detour => detour.turnoff <= leg < detour.rejoin)
+}
+
+spec fn shown_at_m(concern: Concern, route: Route, found: [Detour]) -> Int {
+  opaque
+
+  claim result <= usual_place_m(concern, route, found)
+
+  moved_m(usual_place_m(concern, route, found), concern.leg, route, found)
+}
+
+// 2 km before the driver has to act, or at the truck if that's nearer.
+spec fn usual_place_m(concern: Concern, route: Route, found: [Detour]) -> Int {
+  max(must_act_by_m(concern, route, found) - 2000, route.driven_m)
+}
+
+spec fn must_act_by_m(concern: Concern, route: Route, found: [Detour]) -> Int {
+  if concern.hazard is :parking_full { return concern.at_m }
+  leg = if last_skipping(concern.leg, found) is some(last) {
+    found[last].turnoff
+  } else {
+    concern.leg
+  }
+
+  route.legs.get(leg)?.start_m else 0
 }
 
 // Moves a warning of something on `leg` back one detour at a time, until none bypasses it.
 spec fn moved_m(warn_m: Int, leg: Int, route: Route, found: [Detour]) -> Int {
+  claim result <= warn_m
   decreases max(warn_m - route.driven_m, 0)
 
   if warn_m <= route.driven_m { return warn_m }
@@ -275,14 +334,5 @@ spec fn is_safe(
 spec fn can_use(truck: Truck, id: Name, road: Road, notices: [(Text, Notice)]) -> Bool {
   (road.clearance_cm is none or road.clearance_cm is some(cm) and truck.height_cm < cm)
     and (road.limit_kg is none or road.limit_kg is some(kg) and truck.weight_kg <= kg)
-    and every named in notices {
-      if named.1.spot.road == id {
-        match named.1.hazard {
-          :closure => false
-          :low_bridge(bridge) => truck.height_cm < bridge.clearance_cm
-          :weight_limit(limit) => truck.weight_kg <= limit.limit_kg
-          :parking_full => true
-        }
-      }
-    }
+    and every (_, notice) in notices { notice.spot.road != id or not notice.hazard.stops(truck) }
 }

@@ -64,12 +64,7 @@ proof fn stretches_move_as_detours_do(
 
   if warn_m <= route.driven_m { return }
   road_m = route.legs[leg].start_m
-  prove every i in 0..found.size {
-    skipped[i].hides(warn_m, road_m) == bypasses(found[i], warn_m, leg, route)
-  } by {
-    hides_if_it_bypasses(warn_m, leg, route, found[i], skipped[i])
-  }
-
+  stretches_hide_what_detours_bypass(warn_m, leg, route, found, skipped)
   first = skipped.find_where(stretch => stretch.hides(warn_m, road_m))
   prove first == found.find_where(detour => bypasses(detour, warn_m, leg, route))
   if first is some(index) {
@@ -78,13 +73,16 @@ proof fn stretches_move_as_detours_do(
   }
 }
 
-proof fn hides_if_it_bypasses(
+proof fn stretches_hide_what_detours_bypass(
   warn_m: Int,
   leg: Int,
   route: Route,
-  detour: Detour,
-  stretch: Stretch,
+  found: [Detour],
+  skipped: [Stretch],
 ) {
-  require 0 <= leg < route.legs.size and spans(stretch, detour, route)
-  claim stretch.hides(warn_m, route.legs[leg].start_m) == bypasses(detour, warn_m, leg, route)
+  require 0 <= leg < route.legs.size and skipped.size == found.size
+  require every i in 0..found.size { spans(skipped[i], found[i], route) }
+  claim every i in 0..found.size {
+    skipped[i].hides(warn_m, route.legs[leg].start_m) == bypasses(found[i], warn_m, leg, route)
+  }
 }
