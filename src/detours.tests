@@ -124,15 +124,39 @@ fn model_turnoff(obstacle: Int, start: Int, legs: [Surface], open: [(Name, Road)
   panic("the start is a usable turnoff")
 }
 
-fn expect_drivable(detour: Detour, open: [(Name, Road)]) {
-  var heading = on_route(detour.turnoff), meters = 0
+// The least driving off the route from a heading to junction `goal`. It tries every move again
+// until none is an improvement.
+fn least_off_route_m(start: Heading, goal: Int, open: [(Name, Road)]) -> Int? {
+  var least = Map.of_pairs([(start, 0)]), pending: List<Heading> = [start]
+  while pending.pop() is some(heading) {
+    for (id, road) in open {
+      next = moves(heading, road) else continue
+      meters = least[heading] + off_route_m(heading, id, road)
+      if least.get(next) is some(known) and known <= meters { continue }
+      least[next] = meters
+      pending.push(next)
+    }
+  }
+
+  least.filter_map((heading, meters) => if heading.at == "j{goal}" { meters } else { none }).min()
+}
+
+fn off_route_m(heading: Heading, id: Name, road: Road) -> Int {
+  if id.starts_with("leg") and heading.at == road.from { 0 } else { road.length_m }
+}
+
+fn expect_drivable_and_shortest(detour: Detour, goal: Int, open: [(Name, Road)]) {
+  var heading = on_route(detour.turnoff), meters = 0, meters_off_route = 0
   for id in detour.roads {
     (_, road) = open.first_where(named => named.0 == id) else panic("{id} isn't open")
+    meters_off_route += off_route_m(heading, id, road)
     heading = moves(heading, road) else panic("{id} can't be entered")
     meters += road.length_m
   }
 
   expect heading.at == "j{detour.rejoin}" and meters == detour.length_m
+  expect least_off_route_m(heading, goal, open).map(rest_m => meters_off_route + rest_m)
+    == least_off_route_m(on_route(detour.turnoff), goal, open)
 }
 
 fn check_network(legs: [Surface], extras: [Extra], has_set_off: Bool) {
@@ -151,7 +175,10 @@ fn check_network(legs: [Surface], extras: [Extra], has_set_off: Bool) {
 
   start = if has_set_off { 1 } else { 0 }
   detours = find(Route("j0", roads, start), open)
-  for detour in detours { expect_drivable(detour, open) }
+  for detour in detours {
+    expect_drivable_and_shortest(detour, furthest_from(detour.turnoff, legs.size, open), open)
+  }
+
   for i, surface in legs {
     if surface is not :blocked { continue }
     expect detours.last_where(detour => detour.skips(i))?.turnoff
