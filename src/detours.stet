@@ -6,7 +6,8 @@
 //
 // Where there's no way round a leg, the truck may get through anyway, as when the report is wrong.
 // So such legs cut the route into stages, and each stage is planned as if the truck had reached it.
-import graph
+import ./journey { Journey }
+import ./network { Network, Way }
 import ./road { Name, Road }
 import ./route { Route }
 
@@ -28,6 +29,7 @@ pub fn Detour.skips(self, leg: Int) -> Bool { @turnoff <= leg < @rejoin }
 // Returns detours in the route's order, on the `open` roads, which are all that the truck can use.
 // A leg is blocked if it isn't among them. Its detour is the last that skips it, if any does.
 pub fn find(route: Route, open: [(Name, Road)]) -> List<Detour> {
+  proved require Journey { route, open }.has_clear_ids()
   claim every detour in result { keeps_to(detour, open) }
   claim are_in_order(result)
 
@@ -57,67 +59,30 @@ pub spec fn keeps_to(detour: Detour, open: [(Name, Road)]) -> Bool {
   every id in detour.roads { open.any(named => named.0 == id) }
 }
 
-// An open road in one direction. `road` is its index among the open roads.
-data Way {
-  road: Size,
-  from: Size,
-  to: Size,
-  detour_m: u32,  // Its length, or 0 if it's a leg, so that detours keep to the route.
-  is_leg: Bool,
-  stage: Int? = none,      // The first junction of the earliest stage that can reach it.
-  to_goal_m: Int? = none,  // The least `detour_m` from its start to its stage's goal, if any.
-  onward: Size? = none,    // The next way on that path.
+// The best path from the start of a way to its stage's goal.
+data Path {
+  meters: Int,    // The sum of its ways' `detour_m`.
+  onward: Size?,  // Its second way, unless the first ends at the goal.
 }
 
-data Junction { leaving: List<Size> = [], arriving: List<Size> = [] }
-
-// The route's junctions are numbered first, so leg i runs from junction i to junction i + 1.
+// The lists have an item for each way.
 type Search {
-  ways: List<Way> = [],
-  junctions: List<Junction> = [],
-  legs: List<Size?>,  // Each leg's way, or none if it's blocked.
-  shortest: graph.Search,
+  network: Network,
+  stages: List<Int?>,  // The first junction of the earliest stage that can reach it.
+  paths: List<Path?>,
 }
 
 fn Search.new(route: Route, open: [(Name, Road)]) -> Search {
-  var numbers = Map.of_pairs([(route.legs[0].from(), 0)])
-  for index, leg in route.legs { numbers[leg.to()] = index + 1 }
+  proved require Journey { route, open }.has_clear_ids()
 
-  var search = Search {
-    legs: List.filled(route.legs.size, none),
-    shortest: graph.Search.new(2 * open.size),
-  }
-
-  for index, (id, road) in open {
-    from = number_of(edit numbers, road.from)
-    to = number_of(edit numbers, road.to)
-    search.junctions.grow_to(numbers.size, Junction {})
-    for (start, end) in [(from, to), (to, from)].first_items(if road.one_way { 1 } else { 2 }) {
-      is_leg = start < route.legs.size and route.legs[start].id == id
-      detour_m = if is_leg { 0 } else { u32(road.length_m) }
-      search.add(Way { road: index, from: start, to: end, detour_m, is_leg })
-    }
-  }
-
-  search.junctions.grow_to(numbers.size, Junction {})
-  search
-}
-
-fn number_of(edit numbers: Map<Name, Int>, junction: Name) -> Size {
-  next = numbers.size
-  numbers.get_or_insert(junction, next)
-}
-
-fn Search.add(edit self, way: Way) {
-  @junctions[way.from].leaving.push(@ways.size)
-  @junctions[way.to].arriving.push(@ways.size)
-  if way.is_leg { @legs[way.from] = @ways.size }
-  @ways.push(way)
+  network = Network(route, open)
+  count = network.ways.size
+  Search { network, stages: List.filled(count, none), paths: List.filled(count, none) }
 }
 
 // The ways that a truck can take from one of the route's junctions, having come along the route.
 fn Search.exits(self, junction: Int) -> List<Size> {
-  @junctions[junction].leaving.filter(way => @ways[way].to != junction - 1)
+  @network.junctions[junction].leaving.filter(way => @network.ways[way].to != junction - 1)
 }
 
 // Marks the ways that the stage from junction `first` can reach, and returns its goal, which is the
@@ -128,12 +93,12 @@ fn Search.explore(edit self, first: Int) -> Int {
 
   var goal = first, pending = @exits(first)
   while pending.pop() is some(index) {
-    if @ways[index].stage is not none { continue }
-    @ways[index].stage = first
-    Way { from, to, .. } = @ways[index]
-    if to <= @legs.size { goal = max(goal, to) }
-    for next in @junctions[to].leaving {
-      if @ways[next].stage is none and @ways[next].to != from { pending.push(next) }
+    if @stages[index] is not none { continue }
+    @stages[index] = first
+    Way { from, to, .. } = @network.ways[index]
+    if to <= @network.legs.size { goal = max(goal, to) }
+    for next in @network.junctions[to].leaving {
+      if @stages[next] is none and @network.ways[next].to != from { pending.push(next) }
     }
   }
 
@@ -141,18 +106,28 @@ fn Search.explore(edit self, first: Int) -> Int {
 }
 
 // Works back from a stage's goal, to find the best path to it from each of the stage's ways.
+// A step costs the same whichever way comes after it, so the first path found from a way is its
+// best.
 fn Search.measure(edit self, first: Int, goal: Int) {
-  last_ways = @junctions[goal].arriving.filter(way => @ways[way].stage == some(first))
-  @shortest.start(last_ways.map(way => graph.Step { to: way, cost: @ways[way].detour_m }))
-  while @shortest.next() is some((index, meters)) {
-    @ways[index].to_goal_m = meters
-    Way { from, to, .. } = @ways[index]
-    for previous in @junctions[from].arriving {
-      way = @ways[previous]
-      if way.stage != some(first) or way.from == to { continue }
-      if @shortest.relax(graph.Step { to: previous, cost: way.detour_m }) {
-        @ways[previous].onward = index
+  var queue = Heap<(Int, Size)>()
+  for index in @network.junctions[goal].arriving {
+    if @stages[index] != some(first) { continue }
+    meters = Int(@network.ways[index].detour_m)
+    @paths[index] = Path { meters, onward: none }
+    queue.push((meters, index), (a, b) => a < b)
+  }
+
+  while queue.pop((a, b) => a < b) is some((rest_m, index)) {
+    Way { from, to, .. } = @network.ways[index]
+    for previous in @network.junctions[from].arriving {
+      way = @network.ways[previous]
+      if @stages[previous] != some(first) or @paths[previous] is not none or way.from == to {
+        continue
       }
+
+      meters = way.detour_m + rest_m
+      @paths[previous] = Path { meters, onward: index }
+      queue.push((meters, previous), (a, b) => a < b)
     }
   }
 }
@@ -175,37 +150,38 @@ fn Search.last_turnoffs(self, first: Int, goal: Int) -> List<Turnoff> {
         and every turnoff in turnoffs { turnoff.junction < last.junction }
     }
 
-    is_reached =
-      junction == first or (@legs[junction - 1] is some(leg) and @ways[leg].stage == some(first))
+    is_reached = junction == first
+      or (@network.legs[junction - 1] is some(leg) and @stages[leg] == some(first))
 
     if is_reached and @best_exit(junction, first) is some(way) {
       latest = Turnoff { junction, way }
     }
 
-    if @legs[junction] is none and latest.take() is some(turnoff) { turnoffs.push(turnoff) }
+    if @network.legs[junction] is none and latest.take() is some(turnoff) { turnoffs.push(turnoff) }
   }
 
   turnoffs
 }
 
 fn Search.best_exit(self, junction: Int, stage: Int) -> Size? {
-  usable = @exits(junction).filter(way => @ways[way].stage == some(stage))
-  (try usable.filter_map(way => (try @ways[way].to_goal_m, way)).min()).1
+  usable = @exits(junction).filter(way => @stages[way] == some(stage))
+  (try usable.filter_map(way => ((try @paths[way]).meters, way)).min()).1
 }
 
 // Follows the best path from a turnoff until it's on a later leg of the route, or at the goal.
 fn Search.follow(self, turnoff: Turnoff, open: [(Name, Road)]) -> Detour {
   claim keeps_to(result, open) and result.turnoff == turnoff.junction
 
-  var roads = List<Name>(), unlisted_roads = 0, length_m = 0, way = @ways[turnoff.way]
+  var roads = List<Name>(), unlisted_roads = 0, length_m = 0, index = turnoff.way
   loop {
-    (id, road) = open[way.road]
+    (id, road) = open[@network.ways[index].road]
     if roads.size < max_listed_roads { roads.push(id) } else { unlisted_roads += 1 }
     length_m += road.length_m
-    next = @ways[way.onward else break]
-    if next.is_leg and next.from > turnoff.junction { break }
-    way = next
+    next = @paths[index]?.onward else break
+    if @network.ways[next].is_leg and @network.ways[next].from > turnoff.junction { break }
+    index = next
   }
 
-  Detour { turnoff: turnoff.junction, rejoin: way.to, roads, unlisted_roads, length_m }
+  rejoin = @network.ways[index].to
+  Detour { turnoff: turnoff.junction, rejoin, roads, unlisted_roads, length_m }
 }

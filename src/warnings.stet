@@ -203,6 +203,7 @@ fn open_roads(
   roads: [(Name, Road)],
   notices: [(Text, Notice)],
 ) -> List<(Name, Road)> {
+  claim if roads.all_distinct(named => named.0) { result.all_distinct(named => named.0) }
   claim every named in result {
     roads.has(named) and can_use(truck, named.0, named.1, notices)
   }

@@ -1,0 +1,42 @@
+// What a truck can drive, in the terms of NOTES.md. Only claims use this, and it knows nothing of
+// how detours are searched for.
+import ./road { Name, Road }
+import ./route { Leg, Route }
+
+// `open` is all the roads that the truck can use. The route's junctions are known by number, so
+// leg i runs from junction i to junction i + 1.
+pub spec data Journey { route: Route, open: List<(Name, Road)> }
+
+// Whether each id means just one road, whether it's open or on the route.
+pub spec fn Journey.has_clear_ids(self) -> Bool {
+  @open.all_distinct(named => named.0) and every leg in @route.legs {
+    every (id, road) in @open { id != leg.id or road == leg.road }
+  }
+}
+
+pub spec fn Journey.is_blocked(self, leg: Int) -> Bool {
+  0 <= leg < @route.legs.size and every (id, _) in @open { id != @route.legs[leg].id }
+}
+
+pub spec fn Journey.is_junction(self, name: Name, junction: Int) -> Bool {
+  if junction == 0 { return name == @route.legs[0].from() }
+  0 < junction <= @route.legs.size and name == @route.legs[junction - 1].to()
+}
+
+// Driving one road from end to end.
+pub data Move { road: Name, from: Name, to: Name, length_m: Int }
+
+pub spec fn Move.is_along(self, id: Name, road: Road) -> Bool {
+  @road == id
+    and @length_m == road.length_m
+    and ((@from == road.from and @to == road.to)
+      or (@from == road.to and @to == road.from and not road.one_way))
+}
+
+pub spec fn Journey.is_open(self, move: Move) -> Bool {
+  any (id, road) in @open { move.is_along(id, road) }
+}
+
+pub spec fn Journey.is_leg(self, move: Move, leg: Int) -> Bool {
+  0 <= leg < @route.legs.size and move.road == @route.legs[leg].id and @is_junction(move.from, leg)
+}
