@@ -40,3 +40,24 @@ pub spec fn Journey.is_open(self, move: Move) -> Bool {
 pub spec fn Journey.is_leg(self, move: Move, leg: Int) -> Bool {
   0 <= leg < @route.legs.size and move.road == @route.legs[leg].id and @is_junction(move.from, leg)
 }
+
+// A truck can't make a U-turn, so it never heads straight back to the junction that it came from.
+pub spec fn Move.follows(self, before: Move) -> Bool { @from == before.to and @to != before.from }
+
+// Whether a truck that has come along the route to `junction` can make this move next.
+pub spec fn Journey.leaves(self, move: Move, junction: Int) -> Bool {
+  @is_junction(move.from, junction) and not @is_junction(move.to, junction - 1)
+}
+
+pub spec data Drive { moves: List<Move> }
+
+pub spec fn Journey.joins(self, drive: Drive, first: Move, last: Move) -> Bool {
+  moves = drive.moves
+  moves.size > 0
+    and moves[0] == first
+    and moves[moves.size - 1] == last
+    and (every move in moves { @is_open(move) })
+    and every i in 1..moves.size { moves[i].follows(moves[i - 1]) }
+}
+
+pub spec fn Drive.then(self, move: Move) -> Drive { Drive { moves: @moves + [move] } }

@@ -56,6 +56,32 @@ pub fn Network.new(route: Route, open: [(Name, Road)]) -> Network {
   }
 }
 
+pub spec fn Network.leads_to(self, way: Int, next: Int) -> Bool {
+  0 <= way < @ways.size
+    and 0 <= next < @ways.size
+    and @ways[next].from == @ways[way].to
+    and @ways[next].to != @ways[way].from
+}
+
+pub spec fn Network.is_exit(self, way: Int, junction: Int) -> Bool {
+  0 <= way < @ways.size and @ways[way].from == junction and @ways[way].to != junction - 1
+}
+
+pub proof fn Network.ways_are_moves(self, way: Int) {
+  require 0 <= way < @ways.size
+
+  spec move = @ways[way].move
+  claim @ways[way].road < @journey.open.size and @journey.is_open(move)
+  claim move.is_along(@journey.open[@ways[way].road].0, @journey.open[@ways[way].road].1)
+  claim every next in 0..@ways.size { @leads_to(way, next) == @ways[next].move.follows(move) }
+  claim every junction in 0..@legs.size + 1 {
+    @journey.is_junction(move.to, junction) == (@ways[way].to == junction)
+      and @journey.leaves(move, junction) == @is_exit(way, junction)
+  }
+
+  prove @ways[way].is_of(@names, @journey)
+}
+
 fn number_of(edit numbers: Map<Name, Int>, junction: Name) -> Size {
   proved require is_numbering(numbers)
   claim is_numbering(numbers) and result < numbers.size and numbers.keys()[result] == junction

@@ -4,6 +4,7 @@ part proofs/warnings
 import ./concerns { Concern, is_ahead }
 import ./detours { Detour }
 import ./hazard { Clearance, Hazard, Truck, WeightLimit }
+import ./journey { Journey }
 import ./notice { Notice }
 import ./road { Name, Road }
 import ./route { Route, has_no_road_twice }
@@ -31,7 +32,10 @@ pub fn outlook(
   notices: [(Text, Notice)],
 ) -> Outlook {
   proved require route.is_on(roads)
-  claim every detour in result.detours { is_safe(detour, truck, roads, notices) }
+  spec journey = journey_of(route, truck, roads, notices)
+  claim every detour in result.detours {
+    is_safe(detour, truck, roads, notices) and detours.is_drivable(detour, journey)
+  }
 
   // Each warning is of something that's ahead, and is shown by the next signal.
   claim every warning in result.warnings {
@@ -60,7 +64,7 @@ pub fn outlook(
   proof has_no_road_twice(route, roads)
   ahead = concerns.ahead(route, truck, notices)
   found = if ahead.any(concern => not concern.hazard.is_tip()) {
-    detours.find(route, open_roads(truck, roads, notices))
+    find_detours(route, truck, roads, notices)
   } else {
     []
   }
@@ -70,6 +74,24 @@ pub fn outlook(
   next_signal_m = route.next_signal_m(leg => by_leg[leg] is not none)
   warnings = shown_by(next_signal_m, ahead, route, found, by_leg)
   Outlook { warnings, detours: found, next_signal_m }
+}
+
+fn find_detours(
+  route: Route,
+  truck: Truck,
+  roads: [(Name, Road)],
+  notices: [(Text, Notice)],
+) -> List<Detour> {
+  proved require route.is_on(roads)
+  spec journey = journey_of(route, truck, roads, notices)
+  claim detours.are_in_order(result)
+  claim every detour in result {
+    is_safe(detour, truck, roads, notices) and detours.is_drivable(detour, journey)
+  }
+
+  open = open_roads(truck, roads, notices)
+  prove identical(journey, Journey { route, open })
+  detours.find(route, open)
 }
 
 // It's the warning's place that decides, so an obstacle beyond the next signal may still count.
@@ -203,6 +225,7 @@ fn open_roads(
   roads: [(Name, Road)],
   notices: [(Text, Notice)],
 ) -> List<(Name, Road)> {
+  claim identical(result, roads.filter(((id, road)) => can_use(truck, id, road, notices)))
   claim if roads.all_distinct(named => named.0) { result.all_distinct(named => named.0) }
   claim every named in result {
     roads.has(named) and can_use(truck, named.0, named.1, notices)
@@ -215,6 +238,10 @@ fn open_roads(
   var blocked = Set<Name>()
   for (_, notice) in notices {
     if notice.hazard.blocks(truck) { blocked.add(notice.spot.road) }
+  }
+
+  prove every (id, road) in roads {
+    (fits(truck, road) and not blocked.has(id)) == can_use(truck, id, road, notices)
   }
 
   roads.filter(((id, road)) => fits(truck, road) and not blocked.has(id))
@@ -318,6 +345,15 @@ spec fn is_bypassed(position_m: Int, leg: Int, route: Route, found: [Detour]) ->
 spec fn bypasses(detour: Detour, position_m: Int, leg: Int, route: Route) -> Bool {
   0 <= detour.turnoff < detour.rejoin <= leg < route.legs.size
     and route.legs[detour.turnoff].start_m <= position_m < route.legs[detour.rejoin].start_m
+}
+
+pub spec fn journey_of(
+  route: Route,
+  truck: Truck,
+  roads: [(Name, Road)],
+  notices: [(Text, Notice)],
+) -> Journey {
+  Journey { route, open: roads.filter(((id, road)) => can_use(truck, id, road, notices)) }
 }
 
 // These two say what's safe without `Hazard.blocks`, so that a slip there can't make them true.
