@@ -6,12 +6,10 @@
 //
 // Where there's no way round a leg, the truck may get through anyway, as when the report is wrong.
 // So such legs cut the route into stages, and each stage is planned as if the truck had reached it.
-part proofs/detours
-
 import ./journey { Drive, Journey, Move }
-import ./network { Network, Way }
 import ./road { Name, Road }
 import ./route { Route }
+import ./search { Search }
 
 // This leaves the route where the leg `turnoff` begins, and is back where the leg `rejoin` does.
 // That's one past the last leg if it leads straight to the destination.
@@ -45,13 +43,12 @@ pub fn find(route: Route, open: [(Name, Road)]) -> List<Detour> {
   while first < route.legs.size {
     invariant 0 <= first
       and identical(search.network.journey, journey)
-      and search.is_between_stages(first)
+      and search.is_before_stage(first)
     invariant are_in_order(detours)
     invariant every detour in detours { detour.turnoff < first and is_drivable(detour, journey) }
 
-    goal = search.explore(first)
-    search.measure(first, goal)
-    detours.append(search.detours_in(first, goal, open))
+    goal = search.begin_stage(first)
+    detours.append(detours_in(search, first, goal, open))
     first = goal + 1
   }
 
@@ -89,119 +86,28 @@ pub spec fn is_drivable(detour: Detour, journey: Journey) -> Bool {
     and detour.length_m == moves.sum(move => move.length_m)
 }
 
-// The best path from the start of a way to its stage's goal.
-data Path {
-  meters: Int,    // The sum of its ways' `detour_m`.
-  onward: Size?,  // Its second way, unless the first ends at the goal.
-}
-
-// The lists have an item for each way.
-type Search {
-  network: Network,
-  stages: List<Int?>,  // The first junction of the earliest stage that can reach it.
-  paths: List<Path?>,
-}
-  claim @stages.size == @network.ways.size and @paths.size == @network.ways.size
-
-fn Search.new(route: Route, open: [(Name, Road)]) -> Search {
-  proved require Journey { route, open }.has_clear_ids()
-  claim identical(result.network.journey, Journey { route, open })
-  claim every first: Int { result.is_between_stages(first) }
-
-  network = Network(route, open)
-  count = network.ways.size
-  Search { network, stages: List.filled(count, none), paths: List.filled(count, none) }
-}
-
-// The ways that a truck can take from one of the route's junctions, having come along the route.
-fn Search.exits(self, junction: Int) -> List<Size> {
-  claim every way: Size { result.has(way) == @network.is_exit(way, junction) }
-
-  @network.junctions[junction].leaving.filter(way => @network.ways[way].to != junction - 1)
-}
-
-// Marks the ways that the stage from junction `first` can reach, and returns its goal, which is the
-// furthest of the route's junctions that they lead to. What an earlier stage reached can't lead
-// this far, so it's left out, and all the stages together visit each way once.
-fn Search.explore(edit self, first: Int) -> Int {
-  proved require 0 <= first < @network.legs.size and @is_between_stages(first)
-  claim first <= result <= @network.legs.size and @is_explored(first)
-  claim identical(@network, old @network)
-
-  var goal = first, pending = @exits(first)
-  while pending.pop() is some(index) {
-    invariant first <= goal <= @network.legs.size and @is_explored(first)
-
-    if @stages[index] is not none { continue }
-    @stages[index] = first
-    Way { from, to, .. } = @network.ways[index]
-    if to <= @network.legs.size { goal = max(goal, to) }
-    for next in @network.junctions[to].leaving {
-      if @stages[next] is none and @network.ways[next].to != from { pending.push(next) }
-    }
-  }
-
-  goal
-}
-
-// Works back from a stage's goal, to find the best path to it from each of the stage's ways.
-// A step costs the same whichever way comes after it, so the first path found from a way is its
-// best.
-fn Search.measure(edit self, first: Int, goal: Int) {
-  proved require 0 <= first <= goal <= @network.legs.size and @is_explored(first)
-  claim @has_paths(first, goal) and @is_between_stages(goal + 1)
-  claim identical(@network, old @network)
-
-  var queue = Heap<(Int, Size)>()
-  for index in @network.junctions[goal].arriving {
-    invariant @has_paths(first, goal) and @is_between_stages(goal + 1)
-    invariant every item in queue.items() { @is_live(item.1, first) }
-
-    if @stages[index] != some(first) { continue }
-    meters = Int(@network.ways[index].detour_m)
-    @paths[index] = Path { meters, onward: none }
-    queue.push((meters, index), (a, b) => a < b)
-  }
-
-  while queue.pop((a, b) => a < b) is some((rest_m, index)) {
-    invariant @has_paths(first, goal) and @is_between_stages(goal + 1)
-    invariant every item in queue.items() { @is_live(item.1, first) }
-
-    Way { from, to, .. } = @network.ways[index]
-    for previous in @network.junctions[from].arriving {
-      invariant @has_paths(first, goal) and @is_between_stages(goal + 1) and @is_live(index, first)
-      invariant every item in queue.items() { @is_live(item.1, first) }
-
-      way = @network.ways[previous]
-      if @stages[previous] != some(first) or @paths[previous] is not none or way.from == to {
-        continue
-      }
-
-      meters = way.detour_m + rest_m
-      @paths[previous] = Path { meters, onward: index }
-      queue.push((meters, previous), (a, b) => a < b)
-    }
-  }
-}
-
-fn Search.detours_in(self, first: Int, goal: Int, open: [(Name, Road)]) -> List<Detour> {
-  proved require 0 <= first <= goal <= @network.legs.size and @has_paths(first, goal)
-  proved require identical(open, @network.journey.open)
+fn detours_in(search: Search, first: Int, goal: Int, open: [(Name, Road)]) -> List<Detour> {
+  proved require 0 <= first <= goal <= search.network.legs.size and search.is_at_stage(first, goal)
+  proved require identical(open, search.network.journey.open)
   claim are_in_order(result)
   claim every detour in result {
-    first <= detour.turnoff < goal and is_drivable(detour, @network.journey)
+    first <= detour.turnoff < goal and is_drivable(detour, search.network.journey)
   }
 
-  @last_turnoffs(first, goal).map(turnoff => @follow(turnoff, first, goal, open))
+  last_turnoffs(search, first, goal).map(turnoff => follow(search, turnoff, first, goal, open))
 }
 
 // `way` is the first of the detour.
 data Turnoff { junction: Int, way: Size }
 
+spec fn can_take(search: Search, turnoff: Turnoff, first: Int) -> Bool {
+  search.network.is_exit(turnoff.way, turnoff.junction) and search.is_live(turnoff.way, first)
+}
+
 // Returns each turnoff that's the last before one of the stage's blocked legs.
-fn Search.last_turnoffs(self, first: Int, goal: Int) -> List<Turnoff> {
+fn last_turnoffs(search: Search, first: Int, goal: Int) -> List<Turnoff> {
   claim every turnoff in result {
-    first <= turnoff.junction < goal and @can_take(turnoff, first)
+    first <= turnoff.junction < goal and can_take(search, turnoff, first)
   }
 
   claim every j in 0..result.size {
@@ -211,68 +117,65 @@ fn Search.last_turnoffs(self, first: Int, goal: Int) -> List<Turnoff> {
   var turnoffs = List<Turnoff>(), latest: Turnoff? = none
   for junction in first..goal {
     invariant every turnoff in turnoffs {
-      first <= turnoff.junction < junction and @can_take(turnoff, first)
+      first <= turnoff.junction < junction and can_take(search, turnoff, first)
     }
 
     invariant if latest is some(last) {
       first <= last.junction < junction
-        and @can_take(last, first)
+        and can_take(search, last, first)
         and every turnoff in turnoffs { turnoff.junction < last.junction }
     }
 
-    is_reached = junction == first
-      or (@network.legs[junction - 1] is some(leg) and @stages[leg] == some(first))
+    if search.best_exit(junction, first) is some(way) { latest = Turnoff { junction, way } }
 
-    if is_reached and @best_exit(junction, first) is some(way) {
-      latest = Turnoff { junction, way }
+    if search.network.legs[junction] is none and latest.take() is some(turnoff) {
+      turnoffs.push(turnoff)
     }
-
-    if @network.legs[junction] is none and latest.take() is some(turnoff) { turnoffs.push(turnoff) }
   }
 
   turnoffs
 }
 
-fn Search.best_exit(self, junction: Int, stage: Int) -> Size? {
-  claim if result is some(way) { @network.is_exit(way, junction) and @is_live(way, stage) }
-
-  usable = @exits(junction).filter(way => @stages[way] == some(stage))
-  (try usable.filter_map(way => ((try @paths[way]).meters, way)).min()).1
-}
-
 // Follows the best path from a turnoff until it's on a later leg of the route, or at the goal.
-fn Search.follow(self, turnoff: Turnoff, first: Int, goal: Int, open: [(Name, Road)]) -> Detour {
-  spec journey = @network.journey
-  proved require 0 <= turnoff.junction < goal <= @network.legs.size
+fn follow(search: Search, turnoff: Turnoff, first: Int, goal: Int, open: [(Name, Road)]) -> Detour {
+  spec journey = search.network.journey
+  proved require 0 <= turnoff.junction < goal <= search.network.legs.size
     and identical(open, journey.open)
-  proved require @has_paths(first, goal) and @can_take(turnoff, first)
+  proved require search.is_at_stage(first, goal) and can_take(search, turnoff, first)
   claim result.turnoff == turnoff.junction and is_drivable(result, journey)
 
   var roads = List<Name>(), unlisted_roads = 0, length_m = 0, index = turnoff.way
-  spec start = @network.ways[index].move
+  spec start = search.network.ways[index].move
   spec var drive = Drive { moves: [] }
-  proof @network.ways_are_moves(index)
+  proof search.network.ways_are_moves(index)
   loop {
-    invariant @is_live(index, first)
-    invariant journey.joins(drive.then(@network.ways[index].move), start, @network.ways[index].move)
+    invariant search.is_live(index, first)
+    invariant journey.joins(
+      drive.then(search.network.ways[index].move),
+      start,
+      search.network.ways[index].move,
+    )
     invariant roads.size == min(drive.moves.size, 500)
       and unlisted_roads == drive.moves.size - roads.size
     invariant every i, id in roads { id == drive.moves[i].road }
     invariant length_m == drive.moves.sum(move => move.length_m)
 
-    proof @network.ways_are_moves(index)
-    spec drive = drive.then(@network.ways[index].move)
-    (id, road) = open[@network.ways[index].road]
+    proof search.network.ways_are_moves(index)
+    spec drive = drive.then(search.network.ways[index].move)
+    (id, road) = open[search.network.ways[index].road]
     if roads.size < max_listed_roads { roads.push(id) } else { unlisted_roads += 1 }
     length_m += road.length_m
-    next = @paths[index]?.onward else break
-    if @network.ways[next].is_leg and @network.ways[next].from > turnoff.junction { break }
-    proof @network.ways_are_moves(next)
+    next = search.onward(index, first, goal) else break
+    if search.network.ways[next].is_leg and search.network.ways[next].from > turnoff.junction {
+      break
+    }
+
+    proof search.network.ways_are_moves(next)
     index = next
   }
 
-  rejoin = @network.ways[index].to
-  prove turnoff.junction < rejoin <= @network.legs.size
+  rejoin = search.network.ways[index].to
+  prove turnoff.junction < rejoin <= search.network.legs.size
   Detour {
     turnoff: turnoff.junction,
     rejoin,

@@ -1,7 +1,9 @@
 // What a truck can drive, in the terms of NOTES.md. Only claims use this, and it knows nothing of
 // how detours are searched for.
+part proofs/journey
+
 import ./road { Name, Road }
-import ./route { Leg, Route }
+import ./route { Route }
 
 // `open` is all the roads that the truck can use. The route's junctions are known by number, so
 // leg i runs from junction i to junction i + 1.
@@ -61,3 +63,36 @@ pub spec fn Journey.joins(self, drive: Drive, first: Move, last: Move) -> Bool {
 }
 
 pub spec fn Drive.then(self, move: Move) -> Drive { Drive { moves: @moves + [move] } }
+
+// Whether some drive begins with `first` and ends with `last`.
+pub spec fn Journey.leads(self, first: Move, last: Move) -> Bool {
+  opaque
+
+  claim if result { @is_open(first) and @is_open(last) }
+
+  any drive: Drive { @joins(drive, first, last) }
+}
+
+// Whether a truck that has come along the route to junction `start` can go on to make this move.
+pub spec fn Journey.can_take(self, start: Int, move: Move) -> Bool {
+  any first: Move { @leaves(first, start) and @leads(first, move) }
+}
+
+pub spec fn Journey.can_reach(self, start: Int, end: Int) -> Bool {
+  any last: Move { @can_take(start, last) and @is_junction(last.to, end) }
+}
+
+// The last of the route's junctions that a truck can get to from `start`.
+pub spec fn Journey.furthest(self, start: Int) -> Int {
+  opaque
+
+  claim result == start or (start < result <= @route.legs.size and @can_reach(start, result))
+  claim every end in result + 1..@route.legs.size + 1 { not @can_reach(start, end) }
+
+  var furthest = start
+  for end in start + 1..@route.legs.size + 1 {
+    if @can_reach(start, end) { furthest = end }
+  }
+
+  furthest
+}

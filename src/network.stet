@@ -1,5 +1,7 @@
 // The roads that a truck can use, numbered for a search.
-import ./journey { Journey, Move }
+part proofs/network
+
+import ./journey { Drive, Journey, Move }
 import ./road { Name, Road }
 import ./route { Route }
 
@@ -67,19 +69,17 @@ pub spec fn Network.is_exit(self, way: Int, junction: Int) -> Bool {
   0 <= way < @ways.size and @ways[way].from == junction and @ways[way].to != junction - 1
 }
 
-pub proof fn Network.ways_are_moves(self, way: Int) {
-  require 0 <= way < @ways.size
+pub spec fn Network.can_take(self, start: Int, way: Int) -> Bool {
+  opaque
 
-  spec move = @ways[way].move
-  claim @ways[way].road < @journey.open.size and @journey.is_open(move)
-  claim move.is_along(@journey.open[@ways[way].road].0, @journey.open[@ways[way].road].1)
-  claim every next in 0..@ways.size { @leads_to(way, next) == @ways[next].move.follows(move) }
-  claim every junction in 0..@legs.size + 1 {
-    @journey.is_junction(move.to, junction) == (@ways[way].to == junction)
-      and @journey.leaves(move, junction) == @is_exit(way, junction)
-  }
+  0 <= way < @ways.size and @journey.can_take(start, @ways[way].move)
+}
 
-  prove @ways[way].is_of(@names, @journey)
+// The ways that a truck can take from one of the route's junctions, having come along the route.
+pub fn Network.exits(self, junction: Int) -> List<Size> {
+  claim every way: Size { result.has(way) == @is_exit(way, junction) }
+
+  @junctions[junction].leaving.filter(way => @ways[way].to != junction - 1)
 }
 
 fn number_of(edit numbers: Map<Name, Int>, junction: Name) -> Size {
@@ -249,29 +249,4 @@ spec fn are_legs_of(legs: [Size?], ways: [Way]) -> Bool {
     and every leg, found in legs {
       if found is some(i) { i < ways.size and ways[i].is_leg and ways[i].from == leg }
     }
-}
-
-spec fn have_distinct_legs(ways: [Way]) -> Bool {
-  every j, way in ways {
-    if way.is_leg {
-      way.to == way.from + 1 and every i in 0..j { not ways[i].is_leg or ways[i].from != way.from }
-    }
-  }
-}
-
-proof fn legs_have_one_way(ways: [Way], names: [Name], journey: Journey) {
-  require journey.has_clear_ids()
-    and are_numbered(names, journey)
-    and are_ways_of(ways, names, journey)
-  claim have_distinct_legs(ways)
-
-  prove every way in ways {
-    if way.is_leg { way.to == way.from + 1 }
-  } by {
-    leg = journey.route.legs[way.from]
-    prove way.is_of(names, journey)
-    prove journey.open[way.road].1 == leg.road
-    prove names[way.from] == leg.from()
-    prove names[way.from + 1] == leg.to()
-  }
 }
