@@ -106,6 +106,7 @@ spec fn can_take(search: Search, turnoff: Turnoff, first: Int) -> Bool {
 
 // Returns each turnoff that's the last before one of the stage's blocked legs.
 fn last_turnoffs(search: Search, first: Int, goal: Int) -> List<Turnoff> {
+  proved require search.is_at_stage(first, goal)
   claim every turnoff in result {
     first <= turnoff.junction < goal and can_take(search, turnoff, first)
   }

@@ -96,3 +96,16 @@ pub spec fn Journey.furthest(self, start: Int) -> Int {
 
   furthest
 }
+
+// Whether a truck from `start` can come to `junction` along the route, and get from there as far as
+// it could from anywhere.
+pub spec fn Journey.can_turn_off(self, start: Int, junction: Int) -> Bool {
+  opaque
+
+  claim if result { start <= junction < @furthest(start) }
+
+  start <= junction < @furthest(start)
+    and @can_reach(junction, @furthest(start))
+    and (junction == start
+      or any move: Move { @is_leg(move, junction - 1) and @can_take(start, move) })
+}

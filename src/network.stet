@@ -25,7 +25,7 @@ pub type Network {
   pub readonly journey: ProofOnly<Journey>,
   names: ProofOnly<List<Name>>,  // Each junction's name.
 }
-  claim @legs.size == @journey.route.legs.size
+  claim @journey.has_clear_ids() and @legs.size == @journey.route.legs.size
   claim are_numbered(@names, @journey) and @junctions.size == @names.size
   claim are_ways_of(@ways, @names, @journey)
   claim are_junctions_of(@junctions, @ways)
@@ -73,6 +73,12 @@ pub spec fn Network.can_take(self, start: Int, way: Int) -> Bool {
   opaque
 
   0 <= way < @ways.size and @journey.can_take(start, @ways[way].move)
+}
+
+pub spec fn Network.gets_to(self, way: Int, end: Int) -> Bool {
+  opaque
+
+  0 <= way < @ways.size and @journey.gets_to(@ways[way].move, end)
 }
 
 // The ways that a truck can take from one of the route's junctions, having come along the route.

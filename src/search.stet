@@ -85,64 +85,90 @@ fn push_unmarked(network: Network, stages: [Int?], way: Size, edit pending: List
 // Works back from a stage's goal, to find the best path to it from each of the stage's ways. A way
 // costs the same whichever comes after it, so the first path that's found from it is its best.
 fn measure(network: Network, stages: [Int?], edit paths: List<Path?>, first: Int, goal: Int) {
-  proved require paths.size == stages.size == network.ways.size
+  proved require 0 <= goal <= network.legs.size and paths.size == stages.size == network.ways.size
   proved require every way, path in paths {
     path is none or stages[way] is some(stage) and stage < first
   }
 
-  claim paths.size == stages.size
-    and every way, path in paths { path is none or stages[way] is not none }
-  claim are_linked(network, stages, paths, first, goal)
+  claim is_measured(network, stages, paths, first, goal, [])
 
   var queue = Heap<(Int, Size)>()
-  for index in network.junctions[goal].arriving {
-    invariant paths.size == stages.size
-      and every way, path in paths { path is none or stages[way] is not none }
+  proof network.lists_its_ways(goal)
+  last_ways = network.junctions[goal].arriving
+  for done, index in last_ways {
     invariant are_linked(network, stages, paths, first, goal)
     invariant every item in queue.items() { is_live(stages, paths, item.1, first) }
+    invariant every way in 0..paths.size {
+      not is_live(stages, paths, way, first) or is_queued(way, queue.items())
+    }
+
+    invariant every i in 0..done {
+      stages[last_ways[i]] != some(first) or is_live(stages, paths, last_ways[i], first)
+    }
 
     if stages[index] != some(first) { continue }
-    meters = Int(network.ways[index].detour_m)
-    paths[index] = Path { meters, onward: none }
-    queue.push((meters, index), (a, b) => a < b)
+    proof ends_there(network, index, goal)
+    add_path(edit paths, edit queue, index, Path {
+      meters: network.ways[index].detour_m,
+      onward: none,
+    })
   }
 
   while queue.pop((a, b) => a < b) is some((rest_m, index)) {
-    invariant paths.size == stages.size
-      and every way, path in paths { path is none or stages[way] is not none }
-    invariant are_linked(network, stages, paths, first, goal)
-    invariant every item in queue.items() { is_live(stages, paths, item.1, first) }
+    invariant is_measured(network, stages, paths, first, goal, queue.items())
 
     Way { from, to, .. } = network.ways[index]
-    for previous in network.junctions[from].arriving {
-      invariant paths.size == stages.size
-        and every way, path in paths { path is none or stages[way] is not none }
-      invariant are_linked(network, stages, paths, first, goal)
-        and is_live(stages, paths, index, first)
-      invariant every item in queue.items() { is_live(stages, paths, item.1, first) }
+    proof network.lists_its_ways(from)
+    arriving = network.junctions[from].arriving
+    for done, previous in arriving {
+      invariant is_live(stages, paths, index, first)
+      invariant is_measured(network, stages, paths, first, goal, queue.items() + [(rest_m, index)])
+      invariant every i in 0..done {
+        is_linked_back(network, stages, paths, first, arriving[i], index)
+      }
 
       way = network.ways[previous]
       if stages[previous] != some(first) or paths[previous] is not none or way.from == to {
         continue
       }
 
-      meters = way.detour_m + rest_m
-      paths[previous] = Path { meters, onward: index }
-      queue.push((meters, previous), (a, b) => a < b)
+      proof gets_there_by_next(network, previous, index, goal)
+      add_path(edit paths, edit queue, previous, Path {
+        meters: way.detour_m + rest_m,
+        onward: index,
+      })
     }
   }
+}
+
+fn add_path(edit paths: List<Path?>, edit queue: Heap<(Int, Size)>, way: Size, path: Path) {
+  claim way < paths.size and paths == (old paths).with_item_at(way, some(path))
+  claim every item: (Int, Size) {
+    queue.items().has(item) == (item == (path.meters, way) or (old queue).items().has(item))
+  }
+
+  paths[way] = path
+  queue.push((path.meters, way), (a, b) => a < b)
 }
 
 // Returns the first way of the best path to the goal from one of the route's junctions, if the
 // truck can get there along the route, and on from there to the goal.
 pub fn Search.best_exit(self, junction: Int, first: Int) -> Size? {
+  spec goal = @network.journey.furthest(first)
+  proved require first <= junction < goal and @is_at_stage(first, goal)
+  claim (result is not none) == @network.journey.can_turn_off(first, junction)
   claim if result is some(way) { @network.is_exit(way, junction) and @is_live(way, first) }
 
   is_reached =
     junction == first or (@network.legs[junction - 1] is some(leg) and @stages[leg] == some(first))
 
+  proof @finds_turnoffs(first, goal, junction)
   if not is_reached { return none }
   usable = @network.exits(junction).filter(way => @stages[way] == some(first))
+  prove every way in 0..@stages.size {
+    if @network.is_exit(way, junction) and @is_live(way, first) { usable.has(way) }
+  }
+
   (try usable.filter_map(way => ((try @paths[way]).meters, way)).min()).1
 }
 

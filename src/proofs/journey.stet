@@ -22,3 +22,23 @@ pub proof fn Journey.takes_next(self, start: Int, move: Move, next: Move) {
     }
   }
 }
+
+// Whether some drive begins with `first` and ends at the route's junction `end`.
+pub spec fn Journey.gets_to(self, first: Move, end: Int) -> Bool {
+  any last: Move { @leads(first, last) and @is_junction(last.to, end) }
+}
+
+pub proof fn Journey.gets_there_from_before(self, before: Move, move: Move, end: Int) {
+  require @gets_to(move, end) and @is_open(before) and move.follows(before)
+  claim @gets_to(before, end)
+
+  prove every last: Move {
+    if @leads(move, last) { @leads(before, last) }
+  } by {
+    prove every drive: Drive {
+      if @joins(drive, move, last) { @leads(before, last) }
+    } by {
+      prove @joins(Drive { moves: [before] + drive.moves }, before, last)
+    }
+  }
+}

@@ -100,3 +100,28 @@ proof fn Network.drives_among(self, group: [Bool], way: Int, drive: Drive, last:
     @ways_are_moves(before)
   }
 }
+
+pub proof fn Network.legs_are_moves(self, leg: Int) {
+  require 0 <= leg < @legs.size
+  claim (@legs[leg] is none) == @journey.is_blocked(leg)
+  claim if @legs[leg] is some(way) {
+    way < @ways.size and @ways[way].from == leg and @ways[way].to == leg + 1
+  }
+
+  claim every way in 0..@ways.size {
+    (@legs[leg] == some(way)) == @journey.is_leg(@ways[way].move, leg)
+      and (@legs[leg] == some(way)) == (@ways[way].is_leg and @ways[way].from == leg)
+  }
+
+  prove every way in @ways { way.is_of(@names, @journey) }
+  prove every way in @ways {
+    @journey.is_leg(way.move, leg) == (way.is_leg and way.from == leg)
+  }
+
+  own = @journey.route.legs[leg]
+  if not @journey.is_blocked(leg) {
+    move = Move { road: own.id, from: own.from(), to: own.to(), length_m: own.road.length_m }
+    prove move.is_along(own.id, own.road) and @journey.is_leg(move, leg)
+    @has_way(move)
+  }
+}

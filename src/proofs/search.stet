@@ -12,10 +12,14 @@ pub spec fn Search.is_before_stage(self, first: Int) -> Bool {
 pub spec fn Search.is_at_stage(self, first: Int, goal: Int) -> Bool {
   opaque
 
+  claim if result {
+    0 <= first <= goal <= @network.legs.size and goal == @network.journey.furthest(first)
+  }
+
   0 <= first <= goal <= @network.legs.size
-    and @paths.size == @stages.size
+    and goal == @network.journey.furthest(first)
     and is_explored(@network, @stages, first, goal, [])
-    and are_linked(@network, @stages, @paths, first, goal)
+    and is_measured(@network, @stages, @paths, first, goal, [])
 }
 
 pub spec fn Search.is_live(self, way: Int, first: Int) -> Bool {
@@ -80,6 +84,7 @@ spec fn is_explored(
       or any way, mark in stages { mark == some(first) and network.ways[way].to == goal })
 }
 
+// Each of the stage's paths is a real one.
 spec fn are_linked(
   network: Network,
   stages: [Int?],
@@ -87,15 +92,56 @@ spec fn are_linked(
   first: Int,
   goal: Int,
 ) -> Bool {
-  every way in 0..network.ways.size {
-    if is_live(stages, paths, way, first) {
-      if paths[way]?.onward is some(next) {
-        network.leads_to(way, next) and is_live(stages, paths, next, first)
-      } else {
-        network.ways[way].to == goal
+  paths.size == stages.size == network.ways.size
+    and (every way, path in paths { path is none or stages[way] is not none })
+    and every way in 0..paths.size {
+      if is_live(stages, paths, way, first) {
+        network.gets_to(way, goal)
+          and if paths[way]?.onward is some(next) {
+            network.leads_to(way, next) and is_live(stages, paths, next, first)
+          } else {
+            network.ways[way].to == goal
+          }
       }
     }
-  }
+}
+
+// None is missing either, except by way of what's queued.
+spec fn is_measured(
+  network: Network,
+  stages: [Int?],
+  paths: [Path?],
+  first: Int,
+  goal: Int,
+  queue: [(Int, Size)],
+) -> Bool {
+  are_linked(network, stages, paths, first, goal)
+    and (every item in queue { is_live(stages, paths, item.1, first) })
+    and (every way, mark in stages {
+      mark != some(first) or network.ways[way].to != goal or paths[way] is not none
+    })
+    and every next in 0..paths.size {
+      if is_live(stages, paths, next, first) and not is_queued(next, queue) {
+        every way in 0..paths.size { is_linked_back(network, stages, paths, first, way, next) }
+      }
+    }
+}
+
+spec fn is_queued(way: Int, queue: [(Int, Size)]) -> Bool {
+  any item in queue { item.1 == way }
+}
+
+spec fn is_linked_back(
+  network: Network,
+  stages: [Int?],
+  paths: [Path?],
+  first: Int,
+  way: Int,
+  next: Int,
+) -> Bool {
+  not network.leads_to(way, next)
+    or stages.get(way) != some(some(first))
+    or is_live(stages, paths, way, first)
 }
 
 proof fn starts_exploring(network: Network, stages: [Int?], first: Int, pending: [Size]) {
@@ -170,4 +216,131 @@ proof fn goal_is_furthest(network: Network, stages: [Int?], first: Int, goal: In
       network.ways_are_moves(way)
     }
   }
+}
+
+proof fn ends_there(network: Network, way: Int, goal: Int) {
+  require 0 <= way < network.ways.size
+    and network.ways[way].to == goal
+    and goal <= network.legs.size
+  claim network.gets_to(way, goal)
+
+  network.ways_are_moves(way)
+  network.journey.leads_to_itself(network.ways[way].move)
+}
+
+proof fn gets_there_by_next(network: Network, way: Int, next: Int, goal: Int) {
+  require network.leads_to(way, next) and network.gets_to(next, goal)
+  claim network.gets_to(way, goal)
+
+  network.ways_are_moves(way)
+  network.journey.gets_there_from_before(network.ways[way].move, network.ways[next].move, goal)
+}
+
+// The marked ways that have no path lead only to each other, and none of them ends at the goal.
+proof fn Search.misses_no_path(self, first: Int, goal: Int, way: Int) {
+  require @is_at_stage(first, goal) and 0 <= way < @stages.size and @stages[way] is not none
+  claim @is_live(way, first) == @network.gets_to(way, goal)
+
+  unfold @is_at_stage(first, goal)
+  if @is_live(way, first) { return }
+  journey = @network.journey
+  dead = range_list(0, @stages.size).map(i => @stages[i] is not none and not @is_live(i, first))
+  prove every i in 0..dead.size {
+    every next in 0..dead.size {
+      if dead[i] and @network.leads_to(i, next) { dead[next] }
+    }
+  } by {
+    prove not @is_live(next, first) or is_linked_back(@network, @stages, @paths, first, i, next)
+  }
+
+  prove every i in 0..dead.size {
+    if dead[i] { not journey.is_junction(@network.ways[i].move.to, goal) }
+  } by {
+    @network.ways_are_moves(i)
+  }
+
+  prove every last: Move {
+    if journey.leads(@network.ways[way].move, last) { not journey.is_junction(last.to, goal) }
+  } by {
+    @network.stays_among(dead, way, last)
+  }
+}
+
+spec fn Search.is_reached(self, first: Int, junction: Int) -> Bool {
+  junction == first
+    or (@network.legs.get(junction - 1) is some(some(leg))
+      and @stages.get(leg) == some(some(first)))
+}
+
+proof fn Search.finds_arrivals(self, first: Int, goal: Int, junction: Int) {
+  require @is_at_stage(first, goal) and first < junction <= goal
+
+  spec journey = @network.journey
+  claim @is_reached(first, junction) == any move: Move {
+    journey.is_leg(move, junction - 1) and journey.can_take(first, move)
+  }
+
+  unfold @is_at_stage(first, goal)
+  @network.legs_are_moves(junction - 1)
+  prove every move: Move {
+    if journey.is_leg(move, junction - 1) and journey.can_take(first, move) {
+      @is_reached(first, junction)
+    }
+  } by {
+    marks_what_it_can_take(@network, @stages, first, goal, move)
+  }
+
+  if @network.legs[junction - 1] is some(leg) and @stages[leg] == some(first) {
+    prove @network.can_take(first, leg)
+    prove journey.is_leg(@network.ways[leg].move, junction - 1)
+      and journey.can_take(first, @network.ways[leg].move)
+  }
+}
+
+proof fn Search.finds_exits(self, first: Int, goal: Int, junction: Int) {
+  require @is_at_stage(first, goal) and first <= junction < goal and @is_reached(first, junction)
+
+  spec journey = @network.journey
+  claim journey.can_reach(junction, goal)
+    == any way in 0..@network.ways.size { @network.is_exit(way, junction) and @is_live(way, first) }
+
+  prove every way in 0..@network.ways.size {
+    if @network.is_exit(way, junction) {
+      @is_live(way, first) == journey.gets_to(@network.ways[way].move, goal)
+    }
+  } by {
+    unfold @is_at_stage(first, goal)
+    if junction > first { @network.legs_are_moves(junction - 1) }
+    prove @stages[way] is not none
+    @misses_no_path(first, goal, way)
+  }
+
+  prove every way in 0..@network.ways.size {
+    if @network.is_exit(way, junction) and @is_live(way, first) {
+      journey.can_reach(junction, goal)
+    }
+  } by {
+    @network.ways_are_moves(way)
+  }
+
+  prove every move: Move {
+    if journey.leaves(move, junction) and journey.gets_to(move, goal) {
+      @network.is_exit(@network.way_of(move), junction) and @is_live(@network.way_of(move), first)
+    }
+  } by {
+    @network.has_way(move)
+    @network.ways_are_moves(@network.way_of(move))
+  }
+}
+
+proof fn Search.finds_turnoffs(self, first: Int, goal: Int, junction: Int) {
+  require @is_at_stage(first, goal) and first <= junction < goal
+  claim @network.journey.can_turn_off(first, junction)
+    == (@is_reached(first, junction) and any way in 0..@network.ways.size {
+      @network.is_exit(way, junction) and @is_live(way, first)
+    })
+
+  unfold @network.journey.can_turn_off(first, junction)
+  if junction > first { @finds_arrivals(first, goal, junction) }
+  if @is_reached(first, junction) { @finds_exits(first, goal, junction) }
 }
