@@ -6,6 +6,8 @@
 //
 // Where there's no way round a leg, the truck may get through anyway, as when the report is wrong.
 // So such legs cut the route into stages, and each stage is planned as if the truck had reached it.
+part proofs/detours
+
 import ./journey { Drive, Journey, Move }
 import ./road { Name, Road }
 import ./route { Route }
@@ -33,7 +35,8 @@ pub fn find(route: Route, open: [(Name, Road)]) -> List<Detour> {
   spec journey = Journey { route, open }
   proved require journey.has_clear_ids()
   claim every detour in result { keeps_to(detour, open) }
-  claim every detour in result { is_drivable(detour, journey) }
+  claim every detour in result { is_drivable(detour, journey) and is_usable(detour, journey) }
+  claim every leg in 0..route.legs.size { misses_no_turnoff(result, leg, journey) }
   claim are_in_order(result)
 
   var search = Search(route, open), detours = List<Detour>()
@@ -41,14 +44,20 @@ pub fn find(route: Route, open: [(Name, Road)]) -> List<Detour> {
   // A truck that has entered its first road has passed that turnoff.
   var first = if route.driven_m > 0 { 1 } else { 0 }
   while first < route.legs.size {
-    invariant 0 <= first
-      and identical(search.network.journey, journey)
-      and search.is_before_stage(first)
+    invariant identical(search.network.journey, journey) and search.is_before_stage(first)
+    invariant journey.next_junction() <= first and journey.stage_start(first) == first
     invariant are_in_order(detours)
-    invariant every detour in detours { detour.turnoff < first and is_drivable(detour, journey) }
+    invariant every detour in detours {
+      detour.turnoff < first and is_drivable(detour, journey) and is_usable(detour, journey)
+    }
+
+    invariant every leg in 0..first { misses_no_turnoff(detours, leg, journey) }
 
     goal = search.begin_stage(first)
-    detours.append(detours_in(search, first, goal, open))
+    proof journey.stage_lasts_to_its_goal(first, goal + 1)
+    more = detours_in(search, first, goal, open)
+    proof adds_a_stage(detours, more, first, goal, journey)
+    detours.append(more)
     first = goal + 1
   }
 
@@ -86,47 +95,73 @@ pub spec fn is_drivable(detour: Detour, journey: Journey) -> Bool {
     and detour.length_m == moves.sum(move => move.length_m)
 }
 
+// Whether the truck can use its turnoff to get past each leg that it skips. Nor does it lead into a
+// trap: once it has rejoined, there's a usable turnoff for each of the stage's later obstacles.
+pub spec fn is_usable(detour: Detour, journey: Journey) -> Bool {
+  opaque
+
+  goal = journey.furthest(journey.stage_start(detour.turnoff))
+  (every leg in detour.turnoff..detour.rejoin { journey.is_usable(detour.turnoff, leg) })
+    and every leg in detour.rejoin..goal {
+      if journey.is_blocked(leg) { journey.is_usable(detour.rejoin + 1, leg) }
+    }
+}
+
+// Whether, if the leg is blocked, a detour goes round it from its last usable turnoff, if it has
+// any.
+pub spec fn misses_no_turnoff(all: [Detour], leg: Int, journey: Journey) -> Bool {
+  opaque
+
+  every turnoff in 0..leg + 1 {
+    if journey.is_blocked(leg) and journey.is_usable(turnoff, leg) {
+      any detour in all { turnoff <= detour.turnoff <= leg < detour.rejoin }
+    }
+  }
+}
+
 fn detours_in(search: Search, first: Int, goal: Int, open: [(Name, Road)]) -> List<Detour> {
-  proved require 0 <= first <= goal <= search.network.legs.size and search.is_at_stage(first, goal)
-  proved require identical(open, search.network.journey.open)
+  spec journey = search.network.journey
+  proved require search.is_at_stage(first, goal) and identical(open, journey.open)
   claim are_in_order(result)
   claim every detour in result {
-    first <= detour.turnoff < goal and is_drivable(detour, search.network.journey)
+    is_drivable(detour, journey) and is_in_stage(detour, first, journey)
   }
 
-  last_turnoffs(search, first, goal).map(turnoff => follow(search, turnoff, first, goal, open))
+  claim every leg in first..goal {
+    if journey.is_blocked(leg) and last_turnoff(leg, first, journey) is some(junction) {
+      any detour in result { detour.turnoff == junction }
+    }
+  }
+
+  turnoffs = last_turnoffs(search, first, goal)
+  found = turnoffs.map(turnoff => follow(search, turnoff, first, goal, open))
+  prove every i, turnoff in turnoffs { found[i].turnoff == turnoff.junction }
+  found
 }
 
 // `way` is the first of the detour.
 data Turnoff { junction: Int, way: Size }
 
-spec fn can_take(search: Search, turnoff: Turnoff, first: Int) -> Bool {
-  search.network.is_exit(turnoff.way, turnoff.junction) and search.is_live(turnoff.way, first)
-}
-
 // Returns each turnoff that's the last before one of the stage's blocked legs.
 fn last_turnoffs(search: Search, first: Int, goal: Int) -> List<Turnoff> {
+  spec journey = search.network.journey
   proved require search.is_at_stage(first, goal)
-  claim every turnoff in result {
-    first <= turnoff.junction < goal and can_take(search, turnoff, first)
-  }
-
-  claim every j in 0..result.size {
-    every i in 0..j { result[i].junction < result[j].junction }
-  }
+  claim are_before(goal, result, search, first)
+  claim every leg in first..goal { has_last_turnoff(result, leg, first, journey) }
 
   var turnoffs = List<Turnoff>(), latest: Turnoff? = none
   for junction in first..goal {
-    invariant every turnoff in turnoffs {
-      first <= turnoff.junction < junction and can_take(search, turnoff, first)
-    }
-
+    invariant are_before(latest?.junction else junction, turnoffs, search, first)
+    invariant every leg in first..junction { has_last_turnoff(turnoffs, leg, first, journey) }
     invariant if latest is some(last) {
-      first <= last.junction < junction
+      last.junction < junction
         and can_take(search, last, first)
-        and every turnoff in turnoffs { turnoff.junction < last.junction }
+        and last_turnoff(junction - 1, first, journey) == some(last.junction)
+    } else {
+      last_turnoff(junction - 1, first, journey) == turnoffs.last()?.junction
     }
 
+    proof search.network.legs_are_moves(junction)
     if search.best_exit(junction, first) is some(way) { latest = Turnoff { junction, way } }
 
     if search.network.legs[junction] is none and latest.take() is some(turnoff) {
@@ -140,10 +175,10 @@ fn last_turnoffs(search: Search, first: Int, goal: Int) -> List<Turnoff> {
 // Follows the best path from a turnoff until it's on a later leg of the route, or at the goal.
 fn follow(search: Search, turnoff: Turnoff, first: Int, goal: Int, open: [(Name, Road)]) -> Detour {
   spec journey = search.network.journey
-  proved require 0 <= turnoff.junction < goal <= search.network.legs.size
-    and identical(open, journey.open)
   proved require search.is_at_stage(first, goal) and can_take(search, turnoff, first)
+  proved require identical(open, journey.open)
   claim result.turnoff == turnoff.junction and is_drivable(result, journey)
+  claim is_in_stage(result, first, journey)
 
   var roads = List<Name>(), unlisted_roads = 0, length_m = 0, index = turnoff.way
   spec start = search.network.ways[index].move
@@ -168,6 +203,7 @@ fn follow(search: Search, turnoff: Turnoff, first: Int, goal: Int, open: [(Name,
     length_m += road.length_m
     next = search.onward(index, first, goal) else break
     if search.network.ways[next].is_leg and search.network.ways[next].from > turnoff.junction {
+      proof search.goes_on_from_leg(first, goal, next)
       break
     }
 
@@ -176,7 +212,7 @@ fn follow(search: Search, turnoff: Turnoff, first: Int, goal: Int, open: [(Name,
   }
 
   rejoin = search.network.ways[index].to
-  prove turnoff.junction < rejoin <= search.network.legs.size
+  prove turnoff.junction < rejoin <= goal
   Detour {
     turnoff: turnoff.junction,
     rejoin,

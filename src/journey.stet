@@ -109,3 +109,32 @@ pub spec fn Journey.can_turn_off(self, start: Int, junction: Int) -> Bool {
     and (junction == start
       or any move: Move { @is_leg(move, junction - 1) and @can_take(start, move) })
 }
+
+// A truck that has entered its first road has passed that turnoff.
+pub spec fn Journey.next_junction(self) -> Int {
+  if @route.driven_m > 0 { 1 } else { 0 }
+}
+
+// The junction from which a leg is planned. That's the truck's next, until a leg that no drive gets
+// past, and then it's as if the truck had got through.
+pub spec fn Journey.stage_start(self, leg: Int) -> Int {
+  claim @next_junction() <= result <= max(leg, @next_junction())
+  decreases max(leg, 0)
+
+  if leg <= @next_junction() { return @next_junction() }
+  start = @stage_start(leg - 1)
+  if @furthest(start) < leg { leg } else { start }
+}
+
+// Whether the truck can use `turnoff` to get past the leg `obstacle`.
+pub spec fn Journey.is_usable(self, turnoff: Int, obstacle: Int) -> Bool {
+  start = @stage_start(obstacle)
+  turnoff <= obstacle < @furthest(start) and @can_turn_off(start, turnoff)
+}
+
+// Whether any drive at all takes the truck from before the leg `obstacle` to a junction after it.
+pub spec fn Journey.has_way_past(self, obstacle: Int) -> Bool {
+  @next_junction() <= obstacle and any end in obstacle + 1..@route.legs.size + 1 {
+    @can_reach(@next_junction(), end) or @can_reach(@stage_start(obstacle), end)
+  }
+}

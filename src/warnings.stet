@@ -34,7 +34,9 @@ pub fn outlook(
   proved require route.is_on(roads)
   spec journey = journey_of(route, truck, roads, notices)
   claim every detour in result.detours {
-    is_safe(detour, truck, roads, notices) and detours.is_drivable(detour, journey)
+    is_safe(detour, truck, roads, notices)
+      and detours.is_drivable(detour, journey)
+      and detours.is_usable(detour, journey)
   }
 
   // Each warning is of something that's ahead, and is shown by the next signal.
@@ -43,6 +45,8 @@ pub fn outlook(
       and is_well_placed(warning, route, result.detours)
       and warning.warn_m <= result.next_signal_m
   }
+
+  claim every warning in result.warnings { has_last_detour(warning, result.detours, journey) }
 
   // None of those is left out.
   claim every concern: Concern {
@@ -73,6 +77,13 @@ pub fn outlook(
     List.filled_by(route.legs.size, leg => found.find_last_where(detour => detour.skips(leg)))
   next_signal_m = route.next_signal_m(leg => by_leg[leg] is not none)
   warnings = shown_by(next_signal_m, ahead, route, found, by_leg)
+  prove every warning in warnings { has_last_detour(warning, found, journey) } by {
+    if warning.hazard is not :parking_full {
+      blocks_its_leg(warning.concern(), route, truck, roads, notices)
+      last_detour_is_from_last_turnoff(warning, route, found, journey)
+    }
+  }
+
   Outlook { warnings, detours: found, next_signal_m }
 }
 
@@ -85,8 +96,11 @@ fn find_detours(
   proved require route.is_on(roads)
   spec journey = journey_of(route, truck, roads, notices)
   claim detours.are_in_order(result)
+  claim every leg in 0..route.legs.size { detours.misses_no_turnoff(result, leg, journey) }
   claim every detour in result {
-    is_safe(detour, truck, roads, notices) and detours.is_drivable(detour, journey)
+    is_safe(detour, truck, roads, notices)
+      and detours.is_drivable(detour, journey)
+      and detours.is_usable(detour, journey)
   }
 
   open = open_roads(truck, roads, notices)
@@ -293,6 +307,20 @@ pub spec fn is_well_placed(warning: Warning, route: Route, found: [Detour]) -> B
     and (warn_m == usual_m or is_bypassed(usual_m, leg, route, found))
     // No detour takes the truck round it. One that's at the truck is shown at once.
     and (warn_m == route.driven_m or not is_bypassed(warn_m, leg, route, found))
+}
+
+// Whether an obstacle's detour leaves from the last turnoff that the truck can use, or else there
+// is really no way past.
+pub spec fn has_last_detour(warning: Warning, found: [Detour], journey: Journey) -> Bool {
+  opaque
+
+  if warning.hazard is :parking_full { return true }
+  index = warning.detour else return not journey.has_way_past(warning.leg)
+  detour = found.get(index) else return false
+  journey.is_usable(detour.turnoff, warning.leg)
+    and every later in detour.turnoff + 1..warning.leg + 1 {
+      not journey.is_usable(later, warning.leg)
+    }
 }
 
 pub spec fn is_skipped(leg: Int, found: [Detour]) -> Bool {

@@ -42,3 +42,26 @@ pub proof fn Journey.gets_there_from_before(self, before: Move, move: Move, end:
     }
   }
 }
+
+pub proof fn Journey.stage_lasts_to_its_goal(self, start: Int, leg: Int) {
+  require @next_junction() <= start and @stage_start(start) == start
+  require start <= leg <= @furthest(start) + 1
+  claim every i in start..leg + 1 {
+    @stage_start(i) == if i <= @furthest(start) { start } else { i }
+  }
+
+  decreases leg - start
+
+  if leg > start { @stage_lasts_to_its_goal(start, leg - 1) }
+}
+
+pub proof fn Journey.way_past_has_a_turnoff(self, obstacle: Int) {
+  require @has_way_past(obstacle)
+  claim @is_usable(@stage_start(obstacle), obstacle)
+
+  start = @stage_start(obstacle)
+  prove start <= obstacle
+  if obstacle < @furthest(@next_junction()) { @stage_lasts_to_its_goal(@next_junction(), obstacle) }
+  prove obstacle < @furthest(start)
+  unfold @can_turn_off(start, start)
+}

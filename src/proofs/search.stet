@@ -344,3 +344,20 @@ proof fn Search.finds_turnoffs(self, first: Int, goal: Int, junction: Int) {
   if junction > first { @finds_arrivals(first, goal, junction) }
   if @is_reached(first, junction) { @finds_exits(first, goal, junction) }
 }
+
+pub proof fn Search.goes_on_from_leg(self, first: Int, goal: Int, way: Int) {
+  require @is_at_stage(first, goal) and @is_live(way, first) and @network.ways[way].is_leg
+
+  spec leg = @network.ways[way].from
+
+  require leg >= first
+
+  claim leg < goal and not @network.journey.is_blocked(leg)
+  claim leg + 1 == goal or @network.journey.can_turn_off(first, leg + 1)
+
+  unfold @is_at_stage(first, goal)
+  @network.ways_are_moves(way)
+  prove leg < @network.legs.size
+  @network.legs_are_moves(leg)
+  if leg + 1 < goal { @finds_turnoffs(first, goal, leg + 1) }
+}

@@ -1,4 +1,5 @@
-// Why moving a warning once, to where a stretch sends it, is the same as moving it step by step.
+// Why moving a warning once, to where a stretch sends it, is the same as moving it step by step,
+// and why each obstacle gets the right detour.
 part of warnings
 
 // The stretches are in order, and each sends warnings back to where they needn't move again.
@@ -85,4 +86,39 @@ proof fn stretches_hide_what_detours_bypass(
   claim every i in 0..found.size {
     skipped[i].hides(warn_m, route.legs[leg].start_m) == bypasses(found[i], warn_m, leg, route)
   }
+}
+
+proof fn blocks_its_leg(
+  concern: Concern,
+  route: Route,
+  truck: Truck,
+  roads: [(Name, Road)],
+  notices: [(Text, Notice)],
+) {
+  require route.is_on(roads)
+    and is_ahead(concern, route, truck, notices)
+    and concern.hazard is not :parking_full
+  claim journey_of(route, truck, roads, notices).is_blocked(concern.leg)
+
+  leg = route.legs[concern.leg]
+  prove not can_use(truck, leg.id, leg.road, notices)
+  prove every (id, road) in roads { id != leg.id or road == leg.road }
+}
+
+proof fn last_detour_is_from_last_turnoff(
+  warning: Warning,
+  route: Route,
+  found: [Detour],
+  journey: Journey,
+) {
+  require journey.is_blocked(warning.leg) and is_well_placed(warning, route, found)
+  require detours.are_in_order(found) and detours.misses_no_turnoff(found, warning.leg, journey)
+  require every detour in found { detours.is_usable(detour, journey) }
+  claim has_last_detour(warning, found, journey)
+
+  unfold is_well_placed(warning, route, found)
+  unfold detours.misses_no_turnoff(found, warning.leg, journey)
+  unfold has_last_detour(warning, found, journey)
+  if journey.has_way_past(warning.leg) { journey.way_past_has_a_turnoff(warning.leg) }
+  if warning.detour is some(index) { unfold detours.is_usable(found[index], journey) }
 }
