@@ -6,9 +6,10 @@ import json { Json }
 import sha256
 import server/http { Request, SignedIn }
 import server/verbs { Verbs }
-import ./hazard { Hazard, Truck }
-import ./memory { Capacity, Held, Label }
-import ./road { Name, Offset, Road, Spot }
+import ./hazard { Hazard }
+import ./memory { Held, Label }
+import ./plan { CheckIn, Plan }
+import ./road { Name, Spot }
 import ./route { Route }
 import ./state { database, State }
 import ./warnings { Outlook, Warning }
@@ -17,12 +18,6 @@ pub fn add_routes(edit router: http.Router<Text>) {
   // A search for detours may cover the whole network.
   router.with(http.Options { cpu: 5s }, group => group.read("POST /check-in", check_in))
 }
-
-type RoadIds = List<Name> where 1 <= it.size <= 5000, "must have 1 to 5,000 roads"
-type Stored = List<Held> where it.size <= 1000, "can't have more than 1,000 notices"
-
-data PlannedRoute { from: Name, roads: RoadIds, driven_m: Offset = 0 }
-data CheckIn is Json { route: PlannedRoute, truck: Truck, capacity: Capacity, stored: Stored }
 
 type Advice = take_detour | no_detour_known | tip
 
@@ -66,11 +61,7 @@ fn check_in(_: SignedIn<Text>, request: Request, unit: CheckIn) -> Load {
 }
 
 fn load(state: State, unit: CheckIn) -> Load {
-  route = Route(unit.route.from, look_up(state, unit.route.roads), unit.route.driven_m)
-  standing = state.notices.all_by(it => it.standing_on).to_list()
-  outlook = warnings.outlook(route, unit.truck, state.roads.all().to_list(), standing)
-  chosen = memory.choose(outlook.warnings, unit.capacity)
-
+  Plan { route, outlook, chosen } = Plan(state, unit)
   wanted = chosen.map(warning => addition(warning, route, outlook))
   changes = memory.changes(unit.stored, wanted.map(each_one => each_one.held()))
   needed = Set.of(outlook.warnings.map(warning => warning.id))
@@ -83,22 +74,6 @@ fn load(state: State, unit: CheckIn) -> Load {
     next_signal: route.spot_at(outlook.next_signal_m),
     left_out: left_out(outlook.warnings, chosen),
   }
-}
-
-fn look_up(state: State, ids: [Name]) -> List<(Name, Road)> {
-  claim if succeeds {
-    result.size == ids.size
-      and every i, (id, road) in result { id == ids[i] and state.roads.row(id) == some(road) }
-  }
-
-  var roads = List<(Name, Road)>()
-  for index, id in ids {
-    road = state.roads.get(id)
-      else fail error.bad_request("roads[{index}] isn't a known road.", code: "unknown_road")
-    roads.push((id, road))
-  }
-
-  roads
 }
 
 fn addition(warning: Warning, route: Route, outlook: Outlook) -> Addition {
