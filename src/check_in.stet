@@ -1,44 +1,19 @@
 // The route by which a cab unit checks in. It saves nothing, so a unit can always ask again.
-import codec
 import error
-import format
 import json { Json }
-import sha256
 import server/http { Request, SignedIn }
 import server/verbs { Verbs }
-import ./hazard { Hazard }
+import ./entry { Addition }
 import ./memory { Held, Label }
 import ./plan { CheckIn, Plan }
-import ./road { Name, Spot }
-import ./route { Route }
+import ./road { Spot }
 import ./state { database, State }
-import ./warnings { Outlook, Warning }
+import ./warnings { Warning }
 
 pub fn add_routes(edit router: http.Router<Text>) {
   // A search for detours may cover the whole network.
   router.with(http.Options { cpu: 5s }, group => group.read("POST /check-in", check_in))
 }
-
-type Advice = take_detour | no_detour_known | tip
-
-data DetourView {
-  turnoff: Name,
-  roads: List<Name>,
-  unlisted_roads: Int,
-  rejoin: Name,
-  length_m: Int,
-}
-
-// What a unit keeps of a notice. Its places are on roads, so they don't change as the truck drives.
-data Entry is Json {
-  hazard: Hazard,
-  spot: Spot,
-  warn_at: Spot,
-  advice: Advice,
-  detour: DetourView?,
-}
-
-data Addition { id: Label, version: Label, entry: format.Flat<Entry> }
 
 type Reason = retracted | removed | expired | changed | no_room | not_needed
 data Removal { id: Label, reason: Reason }
@@ -61,8 +36,9 @@ fn check_in(_: SignedIn<Text>, request: Request, unit: CheckIn) -> Load {
 }
 
 fn load(state: State, unit: CheckIn) -> Load {
-  Plan { route, outlook, chosen } = Plan(state, unit)
-  wanted = chosen.map(warning => addition(warning, route, outlook))
+  plan = Plan(state, unit)
+  Plan { route, outlook, chosen } = plan
+  wanted = entry.additions(plan)
   changes = memory.changes(unit.stored, wanted.map(each_one => each_one.held()))
   needed = Set.of(outlook.warnings.map(warning => warning.id))
   Load {
@@ -75,39 +51,6 @@ fn load(state: State, unit: CheckIn) -> Load {
     left_out: left_out(outlook.warnings, chosen),
   }
 }
-
-fn addition(warning: Warning, route: Route, outlook: Outlook) -> Addition {
-  detour = warning.detour.map(index => {
-    found = outlook.detours[index]
-    DetourView {
-      turnoff: route.legs[found.turnoff].from(),
-      roads: found.roads,
-      unlisted_roads: found.unlisted_roads,
-      rejoin: route.legs[found.rejoin - 1].to(),
-      length_m: found.length_m,
-    }
-  })
-
-  leg = route.legs[warning.leg]
-  entry = Entry {
-    hazard: warning.hazard,
-    spot: Spot { road: leg.id, at_m: leg.oriented(warning.at_m - leg.start_m) },
-    warn_at: route.spot_at(warning.warn_m),
-    advice: advice(is_tip: warning.hazard.is_tip(), has_detour: detour is not none),
-    detour,
-  }
-
-  version = codec.hex(sha256.sha256(json.encode(entry))[..8])
-  Addition { id: warning.id, version, entry: format.Flat(entry) }
-}
-
-table advice(is_tip: Bool, has_detour: Bool) -> Advice {
-  true  | _     => :tip
-  false | true  => :take_detour
-  false | false => :no_detour_known
-}
-
-fn Addition.held(self) -> Held { Held { id: @id, version: @version } }
 
 fn why_removed(state: State, id: Str, chosen: [Warning], needed: Set<Text>) -> Reason {
   if chosen.any(warning => warning.id == id) { return :changed }

@@ -5,8 +5,7 @@ part proofs/journey
 import ./road { Name, Road }
 import ./route { Route }
 
-// `open` is all the roads that the truck can use. The route's junctions are known by number, so
-// leg i runs from junction i to junction i + 1.
+// `open` is all the roads that the truck can use. The route's junctions are known by number.
 pub spec data Journey { route: Route, open: List<(Name, Road)> }
 
 // Whether each id means just one road, whether it's open or on the route.
@@ -21,8 +20,7 @@ pub spec fn Journey.is_blocked(self, leg: Int) -> Bool {
 }
 
 pub spec fn Journey.is_junction(self, name: Name, junction: Int) -> Bool {
-  if junction == 0 { return name == @route.legs[0].from() }
-  0 < junction <= @route.legs.size and name == @route.legs[junction - 1].to()
+  @route.is_junction(name, junction)
 }
 
 // Driving one road from end to end.

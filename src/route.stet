@@ -93,6 +93,12 @@ pub fn Route.new(start: Name, roads: [(Name, Road)], driven_m: Offset) -> Route 
   Route { legs, driven_m }
 }
 
+// Leg i runs from junction i to junction i + 1.
+pub spec fn Route.is_junction(self, name: Name, junction: Int) -> Bool {
+  if junction == 0 { return name == @legs[0].from() }
+  0 < junction <= @legs.size and name == @legs[junction - 1].to()
+}
+
 // Whether no two of the roads have the same id, and the route's are among them.
 pub spec fn Route.is_on(self, roads: [(Name, Road)]) -> Bool {
   roads.all_distinct(named => named.0) and every leg in @legs {
