@@ -1,8 +1,11 @@
 // The route by which a cab unit checks in. It saves nothing, so a unit can always ask again.
+part proofs/check_in
+
 import error
 import json { Json }
 import server/http { Request, SignedIn }
 import server/verbs { Verbs }
+import ./concerns { is_limit_id }
 import ./entry { Addition }
 import ./memory { Held, Label }
 import ./plan { CheckIn, Plan }
@@ -30,18 +33,66 @@ data Load is Json {
 }
 
 fn check_in(_: SignedIn<Text>, request: Request, unit: CheckIn) -> Load {
-  ids = Set.of(unit.stored.map(held => held.id))
-  error.check(ids.size == unit.stored.size, "A notice is listed twice.", code: "repeated_notice")
   database.read(request, state => load(state, unit))
 }
 
 fn load(state: State, unit: CheckIn) -> Load {
-  plan = Plan(state, unit)
+  claim if succeeds {
+    plan = Plan(state, unit)
+    result.leaves_holding(entry.additions(plan), unit.stored)
+      and plan.route.is_at(result.next_signal, plan.outlook.next_signal_m)
+      and result.left_out.counts(plan.outlook.warnings, plan.chosen)
+  }
+
+  // The unit is never told to hold more than it has room for.
+  claim if succeeds { result.applied_to(unit.stored).size <= unit.capacity }
+
+  // A notice that has been disproved leaves the unit, which is told why.
+  claim every id: Text {
+    if succeeds and state.notices.row(id)?.status == some(:retracted) and not is_limit_id(id) {
+      result.retracts(id, unit.stored)
+    }
+  }
+
+  refuse_repeats(unit.stored)
+  load_for(Plan(state, unit), state, unit.stored)
+}
+
+fn refuse_repeats(stored: [Held]) {
+  claim succeeds == stored.all_distinct(held => held.id)
+
+  var ids = Set<Text>()
+  for index, held in stored {
+    invariant stored[..index].all_distinct(earlier => earlier.id)
+    invariant every id: Text {
+      ids.has(id) == any i in 0..index { stored[i].id == id }
+    }
+
+    error.check(not ids.has(held.id), "A notice is listed twice.", code: "repeated_notice")
+    ids.add(held.id)
+  }
+}
+
+fn load_for(plan: Plan, state: State, stored: [Held]) -> Load {
+  proved require stored.all_distinct(held => held.id)
+  proved require every warning in plan.chosen { plan.outlook.warnings.has(warning) }
+  claim result.leaves_holding(entry.additions(plan), stored)
+  claim plan.route.is_at(result.next_signal, plan.outlook.next_signal_m)
+  claim result.left_out.counts(plan.outlook.warnings, plan.chosen)
+  claim result.applied_to(stored).size <= plan.chosen.size
+  claim every id: Text {
+    if state.notices.row(id)?.status == some(:retracted)
+        and not plan.outlook.warnings.any(warning => warning.id == id) {
+      result.retracts(id, stored)
+    }
+  }
+
   Plan { route, outlook, chosen } = plan
   wanted = entry.additions(plan)
-  changes = memory.changes(unit.stored, wanted.map(each_one => each_one.held()))
+  wanted_held = wanted.map(each_one => each_one.held())
+  changes = memory.changes(stored, wanted_held)
   needed = Set.of(outlook.warnings.map(warning => warning.id))
-  Load {
+  reply = Load {
     remove: changes.remove.map(held => Removal {
       id: held.id,
       reason: why_removed(state, held.id, chosen, needed),
@@ -50,6 +101,14 @@ fn load(state: State, unit: CheckIn) -> Load {
     next_signal: route.spot_at(outlook.next_signal_m),
     left_out: left_out(outlook.warnings, chosen),
   }
+
+  prove every held in stored { reply.removes(held.id) == not wanted_held.has(held) }
+  prove every each_one in wanted {
+    changes.add.has(each_one.held()) == not stored.has(each_one.held())
+  }
+
+  proof brings_about(reply, wanted, stored)
+  reply
 }
 
 fn why_removed(state: State, id: Str, chosen: [Warning], needed: Set<Text>) -> Reason {
@@ -64,8 +123,41 @@ fn why_removed(state: State, id: Str, chosen: [Warning], needed: Set<Text>) -> R
 }
 
 fn left_out(needed: [Warning], chosen: [Warning]) -> LeftOut {
+  claim result.counts(needed, chosen)
+
   tips = count_tips(needed) - count_tips(chosen)
   LeftOut { hazards: needed.size - chosen.size - tips, tips }
 }
 
 fn count_tips(all: [Warning]) -> Int { all.count(warning => warning.hazard.is_tip()) }
+
+// What a unit holds once it has done as it's told.
+spec fn Load.applied_to(self, stored: [Held]) -> [Held] {
+  stored.filter(held => not @removes(held.id)) + @add.map(added => added.held())
+}
+
+spec fn Load.removes(self, id: Text) -> Bool {
+  any removal in @remove { removal.id == id }
+}
+
+// Whether the unit ends up with what's wanted and nothing else, and is sent only what it lacks.
+spec fn Load.leaves_holding(self, wanted: [Addition], stored: [Held]) -> Bool {
+  opaque
+
+  (every added in @add { wanted.has(added) and not stored.has(added.held()) })
+    and every held: Held {
+      @applied_to(stored).has(held) == any each_one in wanted { each_one.held() == held }
+    }
+}
+
+spec fn Load.retracts(self, id: Text, stored: [Held]) -> Bool {
+  (every added in @add { added.id != id }) and every held in stored {
+    held.id != id or any removal in @remove { removal.id == id and removal.reason is :retracted }
+  }
+}
+
+spec fn LeftOut.counts(self, needed: [Warning], chosen: [Warning]) -> Bool {
+  @tips + chosen.count(warning => warning.hazard is :parking_full)
+      == needed.count(warning => warning.hazard is :parking_full)
+    and @hazards + @tips + chosen.size == needed.size
+}

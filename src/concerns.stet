@@ -123,3 +123,8 @@ pub spec fn is_posted(concern: Concern, route: Route) -> Bool {
     :closure | :parking_full => false
   }
 }
+
+// No notice has such an id, since the store makes those from hex digits.
+pub spec fn is_limit_id(id: Text) -> Bool {
+  id.starts_with("clearance:") or id.starts_with("limit:")
+}

@@ -1,6 +1,7 @@
 // Hands the planner the stored roads and notices, and chooses what one unit should hold.
 import error
 import json { Json }
+import ./concerns { is_limit_id }
 import ./hazard { Truck }
 import ./memory { Capacity, Held }
 import ./notice { Notice }
@@ -25,6 +26,18 @@ pub fn Plan.new(state: State, unit: CheckIn) -> Plan {
     (roads, notices) = (state.roads.entries(), standing_notices(state))
     identical(result.outlook, warnings.outlook(result.route, unit.truck, roads, notices))
       and result.chosen == memory.choose(result.outlook.warnings, unit.capacity)
+  }
+
+  claim if succeeds {
+    result.chosen.size <= unit.capacity
+      and every warning in result.chosen { result.outlook.warnings.has(warning) }
+  }
+
+  // Nothing is warned of that has ended.
+  claim if succeeds {
+    every warning in result.outlook.warnings {
+      is_limit_id(warning.id) or state.notices.row(warning.id)?.status == some(:standing)
+    }
   }
 
   route = Route(unit.route.from, look_up(state, unit.route.roads), unit.route.driven_m)
