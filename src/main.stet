@@ -10,6 +10,7 @@ import server/saved_state
 import ./accounts
 import ./check_in
 import ./notice_routes
+import ./privacy
 import ./road_routes
 import ./state { admin_role, database, moderator_role }
 import ./upkeep

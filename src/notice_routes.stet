@@ -19,7 +19,7 @@ pub fn add_routes(edit router: http.Router<Text>) {
 }
 
 // This leaves out who reported it, which would tell others where that driver was.
-data NoticeView is Json {
+pub data NoticeView is Json {
   id: Text,
   road: Name,
   at_m: Offset,
@@ -30,7 +30,7 @@ data NoticeView is Json {
   disputes: Int,
 }
 
-fn view(state: State, id: Str) -> NoticeView {
+pub fn view(state: State, id: Str) -> NoticeView {
   Notice { spot, hazard, reported_at, status, .. } = error.found(state.notices.get(id))
   Tally { confirms, disputes } = state.tally(id)
   NoticeView {
