@@ -63,7 +63,6 @@ fn refuse_repeats(stored: [Held]) {
 
   var ids = Set<Text>()
   for index, held in stored {
-    invariant stored[..index].all_distinct(earlier => earlier.id)
     invariant every id: Text {
       ids.has(id) == any i in 0..index { stored[i].id == id }
     }

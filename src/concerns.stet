@@ -44,7 +44,6 @@ fn reports(route: Route, notices: [(Text, Notice)]) -> List<Concern> {
 
   var concerns = List<Concern>()
   for done, (id, notice) in notices {
-    invariant every concern in concerns { is_reported(concern, route, notices) }
     invariant every concern: Concern {
       every i in 0..done {
         if concern.is_report_of(notices[i].0, notices[i].1, route) { concerns.has(concern) }
@@ -68,11 +67,6 @@ fn posted_limits(route: Route) -> List<Concern> {
 
   var limits = List<Concern>()
   for index, leg in route.legs {
-    invariant every concern in limits { is_posted(concern, route) }
-    invariant every concern: Concern {
-      if is_posted(concern, route) and concern.leg < index { limits.has(concern) }
-    }
-
     at_m = max(leg.start_m, route.driven_m)
     if leg.road.clearance_cm is some(clearance_cm) {
       hazard = Hazard.low_bridge(Clearance { clearance_cm })

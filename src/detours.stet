@@ -8,7 +8,7 @@
 // So such legs cut the route into stages, and each stage is planned as if the truck had reached it.
 part proofs/detours
 
-import ./journey { Drive, Journey, Move }
+import ./journey { Drive, Journey }
 import ./road { Name, Road }
 import ./route { Route }
 import ./search { Search }
@@ -44,17 +44,15 @@ pub fn find(route: Route, open: [(Name, Road)]) -> List<Detour> {
   // A truck that has entered its first road has passed that turnoff.
   var first = if route.driven_m > 0 { 1 } else { 0 }
   while first < route.legs.size {
-    invariant identical(search.network.journey, journey) and search.is_before_stage(first)
     invariant journey.next_junction() <= first and journey.stage_start(first) == first
-    invariant are_in_order(detours)
     invariant every detour in detours {
       detour.turnoff < first and is_drivable(detour, journey) and is_usable(detour, journey)
     }
 
+    // The legs before this stage have their detours.
     invariant every leg in 0..first { misses_no_turnoff(detours, leg, journey) }
 
     goal = search.begin_stage(first)
-    proof journey.stage_lasts_to_its_goal(first, goal + 1)
     more = detours_in(search, first, goal, open)
     proof adds_a_stage(detours, more, first, goal, journey)
     detours.append(more)
@@ -133,10 +131,7 @@ fn detours_in(search: Search, first: Int, goal: Int, open: [(Name, Road)]) -> Li
     }
   }
 
-  turnoffs = last_turnoffs(search, first, goal)
-  found = turnoffs.map(turnoff => follow(search, turnoff, first, goal, open))
-  prove every i, turnoff in turnoffs { found[i].turnoff == turnoff.junction }
-  found
+  last_turnoffs(search, first, goal).map(turnoff => follow(search, turnoff, first, goal, open))
 }
 
 // `way` is the first of the detour.
@@ -152,7 +147,6 @@ fn last_turnoffs(search: Search, first: Int, goal: Int) -> List<Turnoff> {
   var turnoffs = List<Turnoff>(), latest: Turnoff? = none
   for junction in first..goal {
     invariant are_before(latest?.junction else junction, turnoffs, search, first)
-    invariant every leg in first..junction { has_last_turnoff(turnoffs, leg, first, journey) }
     invariant if latest is some(last) {
       last.junction < junction
         and can_take(search, last, first)

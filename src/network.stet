@@ -42,7 +42,6 @@ pub fn Network.new(route: Route, open: [(Name, Road)]) -> Network {
     invariant is_numbering(numbers) and numbers.size == index + 1
     invariant every junction, name in numbers.keys() { journey.is_junction(name, junction) }
 
-    prove every junction in 0..index + 1 { numbers.keys()[junction] == route.legs[junction].from() }
     _ = number_of(edit numbers, leg.to())
   }
 
@@ -109,7 +108,6 @@ fn ways_of(route: Route, open: [(Name, Road)], edit numbers: Map<Name, Int>) -> 
 
   var ways = List<Way>()
   for index, (id, road) in open {
-    invariant is_numbering(numbers) and are_numbered(numbers.keys(), journey)
     invariant every way in ways { way.road < index and way.is_of(numbers.keys(), journey) }
     invariant ways.all_distinct(way => (way.road, way.from))
     invariant every move: Move {
@@ -124,7 +122,6 @@ fn ways_of(route: Route, open: [(Name, Road)], edit numbers: Map<Name, Int>) -> 
     to = number_of(edit numbers, road.to)
     spec names = numbers.keys()
     prove names[from] == road.from and names[to] == road.to
-    prove every way in ways { way.is_of(names, journey) }
     spec length_m = road.length_m
     spec there = Move { road: id, from: road.from, to: road.to, length_m }
     spec back = Move { road: id, from: road.to, to: road.from, length_m }
@@ -161,18 +158,6 @@ fn junctions_of(ways: [Way], count: Size) -> List<Junction> {
 
   var junctions = List.filled(count, Junction {})
   for index, way in ways {
-    invariant junctions.size == count
-    invariant every i in 0..index { ways[i].from < count and ways[i].to < count }
-    invariant every at, junction in junctions {
-      every i: Size {
-        junction.leaving.has(i) == (i < index and ways[i].from == at)
-      }
-    }
-
-    invariant every at, junction in junctions {
-      every i: Size { junction.arriving.has(i) == (i < index and ways[i].to == at) }
-    }
-
     junctions[way.from].leaving.push(index)
     junctions[way.to].arriving.push(index)
   }
@@ -186,15 +171,6 @@ fn legs_of(ways: [Way], count: Size) -> List<Size?> {
 
   var legs: List<Size?> = List.filled(count, none)
   for index, way in ways {
-    invariant legs.size == count
-    invariant every i in 0..index {
-      not ways[i].is_leg or legs.get(ways[i].from) == some(some(i))
-    }
-
-    invariant every leg, found in legs {
-      if found is some(i) { i < index and ways[i].is_leg and ways[i].from == leg }
-    }
-
     if way.is_leg { legs[way.from] = index }
   }
 

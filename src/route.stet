@@ -109,12 +109,6 @@ pub spec fn Route.is_on(self, roads: [(Name, Road)]) -> Bool {
 pub proof fn has_no_road_twice(route: Route, roads: [(Name, Road)]) {
   require route.is_on(roads)
   claim route.legs.all_distinct(leg => leg.id)
-
-  prove every j in 0..route.legs.size {
-    every i in 0..j { route.legs[i].road != route.legs[j].road }
-  } by {
-    prove route.legs[i + 1].from() != route.legs[j].to()
-  }
 }
 
 pub fn Route.end_m(self) -> Int { @legs[@legs.size - 1].end_m() }

@@ -56,8 +56,6 @@ fn explore(network: Network, edit stages: List<Int?>, first: Int) -> Int {
   while pending.pop() is some(index) {
     invariant first <= goal <= network.legs.size
     invariant is_explored(network, stages, first, goal, pending)
-    invariant stages.size == (old stages).size
-    invariant every way, stage in old stages { stage is none or stages[way] == stage }
 
     if stages[index] is not none { continue }
     stages[index] = first

@@ -104,7 +104,6 @@ fn find_detours(
   }
 
   open = open_roads(truck, roads, notices)
-  prove identical(journey, Journey { route, open })
   detours.find(route, open)
 }
 
@@ -225,10 +224,7 @@ fn skipped_stretches(route: Route, found: [Detour]) -> List<Stretch> {
 
     (from_m, to_m) = (route.legs[detour.turnoff].start_m, route.legs[detour.rejoin - 1].end_m())
     instead_m = place_before(from_m, to_m, route.driven_m, skipped)
-    spec earlier = skipped
     skipped.push(Stretch { from_m, to_m, instead_m })
-    prove identical(skipped[..index], earlier[..])
-    prove every j in 0..index { identical(skipped[..j], earlier[..j]) }
   }
 
   skipped

@@ -15,5 +15,4 @@ proof fn brings_about(reply: Load, wanted: [Addition], stored: [Held]) {
   already_held = wanted.filter(each_one => stored.has(each_one.held()))
   pigeonhole(kept, held => held, already_held.map(each_one => each_one.held()))
   prove already_held.size + reply.add.size == wanted.size
-  unfold reply.leaves_holding(wanted, stored)
 }

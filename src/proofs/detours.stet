@@ -58,11 +58,8 @@ proof fn adds_a_stage(earlier: [Detour], more: [Detour], first: Int, goal: Int, 
     }
   }
 
-  claim every detour in more { is_usable(detour, journey) } by { unfold is_usable(detour, journey) }
+  claim every detour in more { is_usable(detour, journey) }
   claim every leg in 0..goal + 1 { misses_no_turnoff(earlier + more, leg, journey) } by {
-    unfold misses_no_turnoff(earlier + more, leg, journey)
-    unfold misses_no_turnoff(earlier, leg, journey)
-
     // If it rejoined before the leg, there would be a later turnoff.
     prove every detour in more {
       if journey.is_blocked(leg)

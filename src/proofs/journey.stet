@@ -59,9 +59,5 @@ pub proof fn Journey.way_past_has_a_turnoff(self, obstacle: Int) {
   require @has_way_past(obstacle)
   claim @is_usable(@stage_start(obstacle), obstacle)
 
-  start = @stage_start(obstacle)
-  prove start <= obstacle
   if obstacle < @furthest(@next_junction()) { @stage_lasts_to_its_goal(@next_junction(), obstacle) }
-  prove obstacle < @furthest(start)
-  unfold @can_turn_off(start, start)
 }

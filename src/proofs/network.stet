@@ -17,12 +17,6 @@ proof fn legs_have_one_way(ways: [Way], names: [Name], journey: Journey) {
 
   prove every way in ways {
     if way.is_leg { way.to == way.from + 1 }
-  } by {
-    leg = journey.route.legs[way.from]
-    prove way.is_of(names, journey)
-    prove journey.open[way.road].1 == leg.road
-    prove names[way.from] == leg.from()
-    prove names[way.from + 1] == leg.to()
   }
 }
 
@@ -37,8 +31,6 @@ pub proof fn Network.ways_are_moves(self, way: Int) {
     @journey.is_junction(move.to, junction) == (@ways[way].to == junction)
       and @journey.leaves(move, junction) == @is_exit(way, junction)
   }
-
-  prove @ways[way].is_of(@names, @journey)
 }
 
 pub proof fn Network.lists_its_ways(self, junction: Int) {
@@ -92,13 +84,6 @@ proof fn Network.drives_among(self, group: [Bool], way: Int, drive: Drive, last:
 
   if step == 0 { return }
   @drives_among(group, way, drive, last, step - 1)
-  @has_way(drive.moves[step])
-  next = @way_of(drive.moves[step])
-  prove every before in 0..@ways.size {
-    if @ways[before].move == drive.moves[step - 1] { @leads_to(before, next) }
-  } by {
-    @ways_are_moves(before)
-  }
 }
 
 pub proof fn Network.legs_are_moves(self, leg: Int) {

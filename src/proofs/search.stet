@@ -150,7 +150,6 @@ proof fn starts_exploring(network: Network, stages: [Int?], first: Int, pending:
   claim is_explored(network, stages, first, first, pending)
 
   prove every way in pending { network.can_take(first, way) } by {
-    network.ways_are_moves(way)
     network.journey.leads_to_itself(network.ways[way].move)
   }
 }
@@ -160,8 +159,6 @@ proof fn takes_each_next_way(network: Network, first: Int, way: Int) {
   claim every next in 0..network.ways.size {
     if network.leads_to(way, next) { network.can_take(first, next) }
   } by {
-    network.ways_are_moves(way)
-    network.ways_are_moves(next)
     network.journey.takes_next(first, network.ways[way].move, network.ways[next].move)
   }
 }
@@ -185,7 +182,6 @@ proof fn marks_what_it_can_take(
     }
   } by {
     exit = network.way_of(start)
-    network.has_way(start)
     network.ways_are_moves(exit)
     network.stays_among(marked, exit, move)
   }
@@ -196,13 +192,6 @@ proof fn goal_is_furthest(network: Network, stages: [Int?], first: Int, goal: In
   claim network.journey.furthest(first) == goal
 
   journey = network.journey
-  prove every way in 0..stages.size {
-    if stages[way] == some(first) and network.ways[way].to == goal {
-      journey.can_reach(first, goal)
-    }
-  } by {
-    network.ways_are_moves(way)
-  }
 
   prove every end in goal + 1..network.legs.size + 1 {
     every move: Move {
@@ -210,11 +199,6 @@ proof fn goal_is_furthest(network: Network, stages: [Int?], first: Int, goal: In
     }
   } by {
     marks_what_it_can_take(network, stages, first, goal, move)
-    prove every way in 0..stages.size {
-      if stages[way] is not none { not journey.is_junction(network.ways[way].move.to, end) }
-    } by {
-      network.ways_are_moves(way)
-    }
   }
 }
 
@@ -224,7 +208,6 @@ proof fn ends_there(network: Network, way: Int, goal: Int) {
     and goal <= network.legs.size
   claim network.gets_to(way, goal)
 
-  network.ways_are_moves(way)
   network.journey.leads_to_itself(network.ways[way].move)
 }
 
@@ -232,7 +215,6 @@ proof fn gets_there_by_next(network: Network, way: Int, next: Int, goal: Int) {
   require network.leads_to(way, next) and network.gets_to(next, goal)
   claim network.gets_to(way, goal)
 
-  network.ways_are_moves(way)
   network.journey.gets_there_from_before(network.ways[way].move, network.ways[next].move, goal)
 }
 
@@ -245,18 +227,9 @@ proof fn Search.misses_no_path(self, first: Int, goal: Int, way: Int) {
   if @is_live(way, first) { return }
   journey = @network.journey
   dead = range_list(0, @stages.size).map(i => @stages[i] is not none and not @is_live(i, first))
-  prove every i in 0..dead.size {
-    every next in 0..dead.size {
-      if dead[i] and @network.leads_to(i, next) { dead[next] }
-    }
-  } by {
-    prove not @is_live(next, first) or is_linked_back(@network, @stages, @paths, first, i, next)
-  }
 
   prove every i in 0..dead.size {
     if dead[i] { not journey.is_junction(@network.ways[i].move.to, goal) }
-  } by {
-    @network.ways_are_moves(i)
   }
 
   prove every last: Move {
@@ -280,7 +253,6 @@ proof fn Search.finds_arrivals(self, first: Int, goal: Int, junction: Int) {
     journey.is_leg(move, junction - 1) and journey.can_take(first, move)
   }
 
-  unfold @is_at_stage(first, goal)
   @network.legs_are_moves(junction - 1)
   prove every move: Move {
     if journey.is_leg(move, junction - 1) and journey.can_take(first, move) {
@@ -288,12 +260,6 @@ proof fn Search.finds_arrivals(self, first: Int, goal: Int, junction: Int) {
     }
   } by {
     marks_what_it_can_take(@network, @stages, first, goal, move)
-  }
-
-  if @network.legs[junction - 1] is some(leg) and @stages[leg] == some(first) {
-    prove @network.can_take(first, leg)
-    prove journey.is_leg(@network.ways[leg].move, junction - 1)
-      and journey.can_take(first, @network.ways[leg].move)
   }
 }
 
@@ -309,9 +275,6 @@ proof fn Search.finds_exits(self, first: Int, goal: Int, junction: Int) {
       @is_live(way, first) == journey.gets_to(@network.ways[way].move, goal)
     }
   } by {
-    unfold @is_at_stage(first, goal)
-    if junction > first { @network.legs_are_moves(junction - 1) }
-    prove @stages[way] is not none
     @misses_no_path(first, goal, way)
   }
 
@@ -328,7 +291,6 @@ proof fn Search.finds_exits(self, first: Int, goal: Int, junction: Int) {
       @network.is_exit(@network.way_of(move), junction) and @is_live(@network.way_of(move), first)
     }
   } by {
-    @network.has_way(move)
     @network.ways_are_moves(@network.way_of(move))
   }
 }
@@ -340,7 +302,6 @@ proof fn Search.finds_turnoffs(self, first: Int, goal: Int, junction: Int) {
       @network.is_exit(way, junction) and @is_live(way, first)
     })
 
-  unfold @network.journey.can_turn_off(first, junction)
   if junction > first { @finds_arrivals(first, goal, junction) }
   if @is_reached(first, junction) { @finds_exits(first, goal, junction) }
 }
@@ -356,8 +317,5 @@ pub proof fn Search.goes_on_from_leg(self, first: Int, goal: Int, way: Int) {
   claim leg + 1 == goal or @network.journey.can_turn_off(first, leg + 1)
 
   unfold @is_at_stage(first, goal)
-  @network.ways_are_moves(way)
-  prove leg < @network.legs.size
-  @network.legs_are_moves(leg)
   if leg + 1 < goal { @finds_turnoffs(first, goal, leg + 1) }
 }

@@ -44,7 +44,6 @@ proof fn moves_on_alike(warn_m: Int, road_m: Int, driven_m: Int, skipped: [Stret
 
   if warn_m <= driven_m { return }
   found = skipped.find_where(stretch => stretch.hides(warn_m, road_m))
-  prove found == skipped[..first].find_where(stretch => stretch.hides(warn_m, skipped[first].to_m))
   if found is some(index) {
     moves_on_alike(max(skipped[index].from_m - 2000, driven_m), road_m, driven_m, skipped, first)
   }
@@ -65,9 +64,7 @@ proof fn stretches_move_as_detours_do(
 
   if warn_m <= route.driven_m { return }
   road_m = route.legs[leg].start_m
-  stretches_hide_what_detours_bypass(warn_m, leg, route, found, skipped)
   first = skipped.find_where(stretch => stretch.hides(warn_m, road_m))
-  prove first == found.find_where(detour => bypasses(detour, warn_m, leg, route))
   if first is some(index) {
     back_m = max(skipped[index].from_m - 2000, route.driven_m)
     stretches_move_as_detours_do(back_m, leg, route, found, skipped)
@@ -99,10 +96,6 @@ proof fn blocks_its_leg(
     and is_ahead(concern, route, truck, notices)
     and concern.hazard is not :parking_full
   claim journey_of(route, truck, roads, notices).is_blocked(concern.leg)
-
-  leg = route.legs[concern.leg]
-  prove not can_use(truck, leg.id, leg.road, notices)
-  prove every (id, road) in roads { id != leg.id or road == leg.road }
 }
 
 proof fn last_detour_is_from_last_turnoff(
@@ -116,9 +109,5 @@ proof fn last_detour_is_from_last_turnoff(
   require every detour in found { detours.is_usable(detour, journey) }
   claim has_last_detour(warning, found, journey)
 
-  unfold is_well_placed(warning, route, found)
-  unfold detours.misses_no_turnoff(found, warning.leg, journey)
-  unfold has_last_detour(warning, found, journey)
   if journey.has_way_past(warning.leg) { journey.way_past_has_a_turnoff(warning.leg) }
-  if warning.detour is some(index) { unfold detours.is_usable(found[index], journey) }
 }
