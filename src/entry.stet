@@ -32,7 +32,12 @@ pub data Entry is Json {
 
 pub data Addition { id: Label, version: Label, entry: format.Flat<Entry> }
 
-pub fn Addition.held(self) -> Held { Held { id: @id, version: @version } }
+pub fn Addition.held(self) -> Held {
+  // The check-in's claims use this too, so they wouldn't notice a slip in it.
+  claim result.id == @id and result.version == @version
+
+  Held { id: @id, version: @version }
+}
 
 // All that the plan has the unit hold.
 pub fn additions(plan: Plan) -> List<Addition> {
