@@ -76,34 +76,58 @@ There are also limits to what the service can know:
 
 ## What's proved
 
-- Every road that a detour lists is open, high enough and strong enough for the truck, going by the
-  roads and notices that the planner is given. No such road is kept from the search.
-- A warning is placed at least 2 km before the driver has to act, or at the truck if that's nearer.
-  They have to act at its turnoff, at the start of a blocked road with no detour, or at a tip's
-  spot. It only comes sooner if a detour would bypass that place.
+Of every check-in that's answered:
+- It's planned for the route and truck that were sent, on all the stored roads and all the notices
+  that stand.
+- Each obstacle and tip ahead gets a warning just when that would be shown by the next signal, and
+  nothing else gets one. So whatever the driver has to act on before then has a warning.
+- A detour is a connected drive from its turnoff to where it rejoins, with no U-turn and no one-way
+  road driven backward. Each of its roads is open, high enough and strong enough for the truck, and
+  its list, count and length are true.
+- An obstacle's detour leaves from the last usable turnoff, and doesn't lead to a later obstacle
+  that could have been avoided and no longer can. `no_detour_known` is only said if no drive at all
+  from the truck's next junction gets to a later junction of the route than the obstacle, or the
+  truck is already on the blocked road. src/journey.stet says what a drive and a usable turnoff are.
+- A warning is placed 2 km before the driver has to act, or at the truck if that's nearer. They have
+  to act at its turnoff, at the start of a blocked road with no detour, or at a tip's spot. If a
+  detour would bypass that place, it moves back to exactly where NOTES.md says.
 - No warning is on a road that a detour skips, if the notice's own road comes after that detour
   rejoins. The exception is a warning at the truck, which is shown at once.
-- No more notices are chosen than fit. Hazards get the first slots, in the order that they're
-  given, and none is left out while a tip is chosen or a slot is free.
-- The removals and additions turn what a unit has stored into exactly what was chosen.
-- A vote changes only that driver's one vote on that notice, and no route or job casts another's.
-- A vote never leaves a disproved notice standing. A notice ends only if it's disproved, a moderator
-  removes it or it's an old tip, and then never comes back. Disproving one that anyone still
-  confirms takes at least two disputes.
+- Hazards get memory before tips, and of each the nearest get it first. Nothing is left out while a
+  slot is free, and `left_out` counts what didn't fit.
+- A unit that does as it's told holds just the ids and versions that were chosen, and no more than
+  its `capacity`. Each addition has its warning's hazard, spot, place, advice and detour.
+- A retracted notice is never sent, and a unit that holds one is told to remove it as `retracted`.
+  This supposes that no notice's id begins with `clearance:` or `limit:`.
+
+Of votes, notices and roads:
+- `confirms` and `disputes` count the drivers whose vote that is, each once.
+- A vote changes only that driver's one vote on that notice, unless they have a later one, and no
+  route or job casts another's.
+- A vote retracts a notice just when more drivers then dispute it than confirm it. So that takes at
+  least two disputes while anyone still confirms it.
+- A notice ends only if it's disproved, a moderator removes it or it's an old tip, and then never
+  comes back.
+- The test of a voter's pass accepts just those on the notice's road and within 1 km of it, apart
+  from a dispute from before the report.
+- What's shown of one notice is the same whoever reported it or cast its votes.
 - Only moderators change roads.
 
-The last three take the store's library on trust, and its rules also check them at each change.
+The proofs take the store's library on trust, and are about calls that return. They don't show that
+a valid request is accepted, or that a search ends. They stop at the reply's fields, before those
+are written as JSON. The store's rules on roads, votes and endings are also checked at each change.
 
 ## What's only tested, or checked at run time
 
-- That a detour is a connected path, that its turnoff is the last usable one, and that one is found
-  whenever it exists, are tested against a slow model on thousands of networks.
-- Exactly where a warning moves to is tested against a slow model. That a driver passes it in time,
-  whichever detours they take, is tested by driving along random routes.
-- Which warnings are needed before the next signal, their order, reading the roads and notices from
-  the store, and writing the reply are tested by examples and on generated routes.
-- That votes are added up rightly, and that a majority of disputes is what disproves a notice, are
-  tested against a model.
-- Who may call each route, the passing of the spot, merged reports, racing votes, crashes and disk
-  faults are tested on a simulated server. test/largest.py runs the real one at its limits.
+- That a detour has the least driving off the route is tested against a slow model on thousands of
+  networks, which also checks its path and turnoff.
+- That a driver passes each warning in time, whichever detours they take, and that no notice takes
+  two slots, are tested on random routes.
+- The other reasons for a removal, and that an entry's version changes when any part of it does, are
+  tested by examples. A version is a 64-bit hash.
+- That no reply of any route tells who reported or voted is tested by playing each scene twice, with
+  different drivers, and comparing all that others are sent. How long a reply takes isn't compared.
+- That valid requests are accepted, the JSON, who may call each route, that the routes hand on the
+  vote and the pass that were sent, merged reports, racing votes, crashes and disk faults are tested
+  on a simulated server. test/largest.py runs the real one at its limits.
 - The quotas, and that a notice stays on its road, are checked at each change.
