@@ -13,6 +13,11 @@ proof fn brings_about(reply: Load, wanted: [Addition], stored: [Held]) {
 
   kept = stored.filter(held => not reply.removes(held.id))
   already_held = wanted.filter(each_one => stored.has(each_one.held()))
-  pigeonhole(kept, held => held, already_held.map(each_one => each_one.held()))
+  already_ids = already_held.map(each_one => each_one.id)
+
+  // What's kept has distinct ids, each of which is wanted, so it takes no more slots than those do.
+  prove kept.all_distinct(held => held.id)
+  prove every held in kept { already_ids.has(held.id) }
+  pigeonhole(kept, held => held.id, already_ids)
   prove already_held.size + reply.add.size == wanted.size
 }
