@@ -17,7 +17,14 @@ proof fn brings_about(reply: Load, wanted: [Addition], stored: [Held]) {
 
   // What's kept has distinct ids, each of which is wanted, so it takes no more slots than those do.
   prove kept.all_distinct(held => held.id)
-  prove every held in kept { already_ids.has(held.id) }
+  prove every held in kept { already_ids.has(held.id) } by {
+    prove wanted_held.has(held)
+    if wanted.first_where(each_one => each_one.held() == held) is some(same) {
+      prove stored.has(same.held()) and same.id == held.id
+      prove already_held.has(same)
+    }
+  }
+
   pigeonhole(kept, held => held.id, already_ids)
   prove already_held.size + reply.add.size == wanted.size
 }
