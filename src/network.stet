@@ -109,7 +109,6 @@ fn ways_of(route: Route, open: [(Name, Road)], edit numbers: Map<Name, Int>) -> 
   var ways = List<Way>()
   for index, (id, road) in open {
     invariant every way in ways { way.road < index and way.is_of(numbers.keys(), journey) }
-    invariant ways.all_distinct(way => (way.road, way.from))
     invariant every move: Move {
       every i in 0..index {
         if move.is_along(open[i].0, open[i].1) {

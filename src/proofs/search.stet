@@ -182,7 +182,6 @@ proof fn marks_what_it_can_take(
     }
   } by {
     exit = network.way_of(start)
-    network.ways_are_moves(exit)
     network.stays_among(marked, exit, move)
   }
 }
