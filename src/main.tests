@@ -204,6 +204,16 @@ test "a late report doesn't bring back a disproved notice, but a new sighting do
   })
 }
 
+test "one driver's withdrawn notice doesn't keep out another's late report" with scenarios {
+  with_road(() => {
+    (ann, bo) = (sign_up("ann"), sign_up("bo"))
+    id = report(ann, closure, "ab", 4000).text_at("id")
+    expect standing_of(vote(ann, id, "dispute")) == "retracted 0:1"
+    expect report(ann, closure, "ab", 4000, Clock.now() - 1h).text_at("error") == "outdated"
+    expect report(bo, closure, "ab", 4000, Clock.now() - 1h).status() == 201
+  })
+}
+
 // This runs many times, with a crash, a power loss or a failing disk at each write in turn.
 test "whatever fails, an acknowledged report is kept, and a retry counts once" with scenarios {
   with_road(() => {
