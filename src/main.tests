@@ -1,5 +1,6 @@
 // These tests run the real server on a simulated network, disk and clock.
 import json
+import random
 import tasks
 import server/access_test { Customer }
 import server/request_search
@@ -211,6 +212,56 @@ test "one driver's withdrawn notice doesn't keep out another's late report" with
     expect standing_of(vote(ann, id, "dispute")) == "retracted 0:1"
     expect report(ann, closure, "ab", 4000, Clock.now() - 1h).text_at("error") == "outdated"
     expect report(bo, closure, "ab", 4000, Clock.now() - 1h).status() == 201
+  })
+}
+
+data Dispute { id: Text, driver: Int, seen_at: Moment }
+
+// What the server has been told against one closure, which may have had several notices.
+type Evidence { disputes: List<Dispute> = [], removals: List<Moment> = [] }
+
+// Whether more than one other driver's word stands against a sighting.
+fn Evidence.may_outweigh(self, driver: Int, seen_at: Moment) -> Bool {
+  @removals.any(removed_at => removed_at > seen_at) or @disputes.any(later => {
+    is_seconded = @disputes.any(other => {
+      other.id == later.id and other.driver != later.driver and other.driver != driver
+    })
+
+    later.seen_at > seen_at and (later.driver == driver or is_seconded)
+  })
+}
+
+// Drivers report, confirm and dispute one closure at random, and their word arrives late.
+test "a late sighting is judged by what has been seen since" (seed: u64) with scenarios {
+  set_time_limit(120s)
+  with_road(() => {
+    drivers = ["ann", "bo", "cy", "di"].map(name => sign_up(name))
+    boss = log_in("boss")
+    var rng = random.new(seed), evidence = Evidence {}
+    var id = report(drivers[0], closure, "ab", 4000).text_at("id")
+    for _ in 0..60 {
+      wait(10m)
+      (driver, seen_at) = (rng.below(drivers.size), Clock.now() - 5m - 10m * rng.below(6))
+      match rng.below(12) {
+        0 => if boss.delete("/notices/{id}").status() == 204 { evidence.removals.push(Clock.now()) }
+        1..=6 => if vote(drivers[driver], id, "dispute", seen_at).status() == 200 {
+          evidence.disputes.push(Dispute { id, driver, seen_at })
+        }
+        else => {
+          reply = if rng.below(3) == 0 {
+            vote(drivers[driver], id, "confirm", seen_at)
+          } else {
+            report(drivers[driver], closure, "ab", 4000, seen_at)
+          }
+
+          if reply.status() is 200 | 201 {
+            id = reply.text_at("id")
+          } else if reply.text_at("error") != "ended" {
+            expect reply.text_at("error") == "outdated" and evidence.may_outweigh(driver, seen_at)
+          }
+        }
+      }
+    }
   })
 }
 
