@@ -50,7 +50,9 @@ None.
 - A notice is disproved when more drivers dispute it than confirm it. So one that many confirmed
   takes as many to clear, or a moderator.
 - A dispute from before the report, or a report from before the same thing was disproved or removed,
-  gets 409 `outdated`. A `seen_at` up to 5 minutes ahead counts as now, and a later one is refused.
+  gets 409 `outdated`. To be disproved for that, it needs two other drivers' disputes, or a later one
+  of the driver's own.
+- A `seen_at` up to 5 minutes ahead counts as now, and a later one is refused.
 - A tip expires 12 hours after it was last seen. A hazard never does, since trucks that take its
   detour can't confirm it.
 - An ended notice and its votes are kept for 30 days, and count toward its reporter's quota until

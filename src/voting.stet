@@ -13,7 +13,7 @@ pub fn report(edit state: State, new_id: Str, driver: Str, sent: Report, now: Mo
   Report { spot, hazard, seen_at } = sent
   id = standing_notice_of(state, sent) else new_id
   if id == new_id {
-    if is_outdated(state, sent) {
+    if is_outdated(state, driver, sent) {
       fail error.conflict("That has been cleared since you saw it.", code: "outdated")
     }
 
@@ -39,9 +39,23 @@ fn standing_notice_of(state: State, sent: Report) -> Text? {
 }
 
 // A report that waited hours for signal mustn't bring back what others have since disproved.
-fn is_outdated(state: State, sent: Report) -> Bool {
-  ended = state.notices.all_with_key(it => it.ended_on, sent.spot.road).values()
-  ended.any(notice => notice.is_about(sent.spot, sent.hazard) and notice.supersedes(sent.seen_at))
+fn is_outdated(state: State, driver: Str, sent: Report) -> Bool {
+  ended = state.notices.all_with_key(it => it.ended_on, sent.spot.road).to_list()
+  ended.any(((id, notice)) => {
+    notice.is_about(sent.spot, sent.hazard)
+      and notice.supersedes(sent.seen_at)
+      and (notice.status is :removed or disputes_outweigh(state, id, driver, sent.seen_at))
+  })
+}
+
+// A reporter can retract their notice alone, but it takes two drivers to overrule another.
+fn disputes_outweigh(state: State, id: Str, driver: Str, seen_at: Moment) -> Bool {
+  disputes = state.tally(id).disputes
+  if state.votes.get((id, driver)) is some(own) and own.verdict is :dispute {
+    return own.seen_at > seen_at or disputes - 1 >= 2
+  }
+
+  disputes >= 2
 }
 
 // Refuses a vote from a driver at `spot` who can't know whether the notice is true.
