@@ -215,6 +215,25 @@ test "one driver's withdrawn notice doesn't keep out another's late report" with
   })
 }
 
+test "a sighting of a disproved closure doesn't count toward the next one there" with scenarios {
+  with_road(() => {
+    (ann, bo, cy, di) = (sign_up("ann"), sign_up("bo"), sign_up("cy"), sign_up("di"))
+    first = report(ann, closure, "ab", 4000).text_at("id")
+    wait(4h)
+    for driver in [bo, cy] { _ = vote(driver, first, "dispute") }
+    wait(1h)
+    next = report(ann, closure, "ab", 4000).text_at("id")
+    late = if each(true, false) {
+      report(di, closure, "ab", 4000, Clock.now() - 2h)
+    } else {
+      vote(di, next, "confirm", Clock.now() - 2h)
+    }
+
+    expect late.status() == 409 and late.text_at("error") == "outdated"
+    expect standing_of(vote(bo, next, "confirm", Clock.now() - 30m)) == "standing 2:0"
+  })
+}
+
 data Dispute { id: Text, driver: Int, seen_at: Moment }
 
 // What the server has been told against one closure, which may have had several notices.
