@@ -235,9 +235,14 @@ test "a sighting of a disproved closure doesn't count toward the next one there"
 }
 
 data Dispute { id: Text, driver: Int, seen_at: Moment }
+data Retraction { last: Dispute, dispute_count: Int }
 
 // What the server has been told against one closure, which may have had several notices.
-type Evidence { disputes: List<Dispute> = [], removals: List<Moment> = [] }
+type Evidence {
+  disputes: List<Dispute> = [],
+  retractions: List<Retraction> = [],
+  removals: List<Moment> = [],
+}
 
 // Whether more than one other driver's word stands against a sighting.
 fn Evidence.may_outweigh(self, driver: Int, seen_at: Moment) -> Bool {
@@ -248,6 +253,22 @@ fn Evidence.may_outweigh(self, driver: Int, seen_at: Moment) -> Bool {
 
     later.seen_at > seen_at and (later.driver == driver or is_seconded)
   })
+}
+
+// Whether a moderator or two other drivers have cleared the closure since a sighting.
+fn Evidence.must_outweigh(self, driver: Int, seen_at: Moment) -> Bool {
+  @removals.any(removed_at => removed_at > seen_at) or @retractions.any(retraction => {
+    took_part = @disputes.any(own => own.id == retraction.last.id and own.driver == driver)
+    retraction.last.seen_at > seen_at and retraction.dispute_count >= if took_part { 3 } else { 2 }
+  })
+}
+
+fn Evidence.add(edit self, dispute: Dispute, reply: Reply) {
+  if reply.status() != 200 { return }
+  @disputes.push(dispute)
+  if reply.text_at("status") == "retracted" {
+    @retractions.push(Retraction { last: dispute, dispute_count: reply.int_at("disputes") })
+  }
 }
 
 // Drivers report, confirm and dispute one closure at random, and their word arrives late.
@@ -263,9 +284,10 @@ test "a late sighting is judged by what has been seen since" (seed: u64) with sc
       (driver, seen_at) = (rng.below(drivers.size), Clock.now() - 5m - 10m * rng.below(6))
       match rng.below(12) {
         0 => if boss.delete("/notices/{id}").status() == 204 { evidence.removals.push(Clock.now()) }
-        1..=6 => if vote(drivers[driver], id, "dispute", seen_at).status() == 200 {
-          evidence.disputes.push(Dispute { id, driver, seen_at })
-        }
+        1..=6 => evidence.add(
+          Dispute { id, driver, seen_at },
+          vote(drivers[driver], id, "dispute", seen_at),
+        )
         else => {
           reply = if rng.below(3) == 0 {
             vote(drivers[driver], id, "confirm", seen_at)
@@ -274,6 +296,7 @@ test "a late sighting is judged by what has been seen since" (seed: u64) with sc
           }
 
           if reply.status() is 200 | 201 {
+            expect not evidence.must_outweigh(driver, seen_at)
             id = reply.text_at("id")
           } else if reply.text_at("error") != "ended" {
             expect reply.text_at("error") == "outdated" and evidence.may_outweigh(driver, seen_at)
