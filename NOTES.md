@@ -49,9 +49,9 @@ None.
   the one from their latest pass counts. So a reporter can withdraw what nobody else has confirmed.
 - A notice is disproved when more drivers dispute it than confirm it. So one that many confirmed
   takes as many to clear, or a moderator.
-- A dispute from before the report, or a report from before the same thing was disproved or removed,
-  gets 409 `outdated`. To be disproved for that, it needs two other drivers' disputes, or a later one
-  of the driver's own.
+- A dispute from before the report gets 409 `outdated`. So does a report or a confirmation from
+  before the same thing was removed or disproved, even if it has been reported again. Here it takes
+  two other drivers' disputes to disprove it, or a later one of the driver's own.
 - A `seen_at` up to 5 minutes ahead counts as now, and a later one is refused.
 - A tip expires 12 hours after it was last seen. A hazard never does, since trucks that take its
   detour can't confirm it.

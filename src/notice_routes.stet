@@ -90,6 +90,11 @@ fn vote(caller: SignedIn<Text>, request: Request, id: Str, new: NewVote) -> Resp
     check_spot(state, spot)
     sent = Vote { verdict: new.verdict, seen_at: time_seen(new.seen_at, tx.now) }
     voting.check_pass(notice, spot, sent)
+    if sent.verdict is :confirm {
+      sighting = voting.Report { spot: notice.spot, hazard: notice.hazard, seen_at: sent.seen_at }
+      voting.refuse_outdated(state, tx.user_id, sighting)
+    }
+
     voting.cast(edit state, id, tx.user_id, sent, tx.now)
     http.json_of(200, view(state, id))
   })

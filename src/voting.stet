@@ -10,13 +10,10 @@ pub data Report { spot: Spot, hazard: Hazard, seen_at: Moment }
 // Returns the id of the notice that the report confirms. That's `new_id` unless the same thing has
 // already been reported, since copies would split the votes and fill the units.
 pub fn report(edit state: State, new_id: Str, driver: Str, sent: Report, now: Moment) -> Text {
+  refuse_outdated(state, driver, sent)
   Report { spot, hazard, seen_at } = sent
   id = standing_notice_of(state, sent) else new_id
   if id == new_id {
-    if is_outdated(state, driver, sent) {
-      fail error.conflict("That has been cleared since you saw it.", code: "outdated")
-    }
-
     state.notices.insert(id, Notice {
       spot,
       hazard,
@@ -38,14 +35,19 @@ fn standing_notice_of(state: State, sent: Report) -> Text? {
   none
 }
 
-// A report that waited hours for signal mustn't bring back what others have since disproved.
-fn is_outdated(state: State, driver: Str, sent: Report) -> Bool {
+// A sighting that waited hours for signal mustn't bring back what has since been cleared, or count
+// toward a later notice at that spot.
+pub fn refuse_outdated(state: State, driver: Str, sent: Report) {
   ended = state.notices.all_with_key(it => it.ended_on, sent.spot.road).to_list()
-  ended.any(((id, notice)) => {
+  is_cleared = ended.any(((id, notice)) => {
     notice.is_about(sent.spot, sent.hazard)
       and notice.supersedes(sent.seen_at)
       and (notice.status is :removed or disputes_outweigh(state, id, driver, sent.seen_at))
   })
+
+  if is_cleared {
+    fail error.conflict("That has been cleared since you saw it.", code: "outdated")
+  }
 }
 
 // A reporter can retract their notice alone, but it takes two drivers to overrule another.
