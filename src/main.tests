@@ -234,6 +234,24 @@ test "a sighting of a disproved closure doesn't count toward the next one there"
   })
 }
 
+test "a report too old to check doesn't bring back a forgotten notice" with scenarios {
+  with_road(() => {
+    seen_at = Clock.now()
+    id = report(sign_up("ann"), closure, "ab", 4000, seen_at).text_at("id")
+    wait(1h)
+    for name in ["bo", "cy"] { _ = vote(sign_up(name), id, "dispute") }
+    wait(31 * day)
+    ann = log_in("ann")
+    expect report(ann, closure, "ab", 4000, seen_at).status() == 409
+    expect report(ann, low_bridge, "ab", 4000, Clock.now() - 30 * day + 1m).status() == 201
+
+    // In UTC this is in the year -1, which RFC 3339 can't write.
+    body =
+      `{"road":"ab","at_m":0,"hazard":{"kind":"closure"},"seen_at":"0000-01-01T00:00:00+23:59"}`
+    expect ann.post("/notices", body).text_at("error") == "outdated"
+  })
+}
+
 data Dispute { id: Text, driver: Int, seen_at: Moment }
 data Retraction { last: Dispute, dispute_count: Int }
 
