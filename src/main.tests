@@ -289,17 +289,27 @@ fn Evidence.add(edit self, dispute: Dispute, reply: Reply) {
   }
 }
 
-// Drivers report, confirm and dispute one closure at random, and their word arrives late.
+// Drivers report, confirm and dispute one closure at random, and their word arrives late. Halfway
+// through, a month passes.
 test "a late sighting is judged by what has been seen since" (seed: u64) with scenarios {
   set_time_limit(120s)
   with_road(() => {
-    drivers = ["ann", "bo", "cy", "di"].map(name => sign_up(name))
-    boss = log_in("boss")
-    var rng = random.new(seed), evidence = Evidence {}
+    names = ["ann", "bo", "cy", "di"]
+    var drivers = names.map(name => sign_up(name)), boss = log_in("boss")
+    var rng = random.new(seed), evidence = Evidence {}, pass_times = List<Moment>()
     var id = report(drivers[0], closure, "ab", 4000).text_at("id")
-    for _ in 0..60 {
+    for step in 0..200 {
+      if step == 100 {
+        wait(31 * day)
+        drivers = names.map(name => log_in(name))
+        boss = log_in("boss")
+        id = report(drivers[0], closure, "ab", 4000).text_at("id")
+      }
+
       wait(10m)
-      (driver, seen_at) = (rng.below(drivers.size), Clock.now() - 5m - 10m * rng.below(6))
+      pass_times.push(Clock.now() - 5m)
+      times = pass_times.last_items(if rng.below(4) == 0 { pass_times.size } else { 6 })
+      (driver, seen_at) = (rng.below(drivers.size), times[rng.below(times.size)])
       match rng.below(12) {
         0 => if boss.delete("/notices/{id}").status() == 204 { evidence.removals.push(Clock.now()) }
         1..=6 => evidence.add(
@@ -317,7 +327,8 @@ test "a late sighting is judged by what has been seen since" (seed: u64) with sc
             expect not evidence.must_outweigh(driver, seen_at)
             id = reply.text_at("id")
           } else if reply.text_at("error") != "ended" {
-            expect reply.text_at("error") == "outdated" and evidence.may_outweigh(driver, seen_at)
+            expect reply.text_at("error") == "outdated"
+            expect evidence.may_outweigh(driver, seen_at) or seen_at < Clock.now() - 30 * day
           }
         }
       }
