@@ -41,6 +41,11 @@ const kept_after_ending = 30 * 24h
 
 pub fn Notice.forgotten_at(self) -> Moment? { (try @ended_at) + kept_after_ending }
 
+// Whether a notice that ended after this sighting could have been forgotten by now.
+pub fn is_too_old_to_judge(seen_at: Moment, now: Moment) -> Bool {
+  seen_at + kept_after_ending < now
+}
+
 pub type Verdict = confirm | dispute
 pub data Vote { verdict: Verdict, seen_at: Moment }
 

@@ -92,7 +92,7 @@ fn vote(caller: SignedIn<Text>, request: Request, id: Str, new: NewVote) -> Resp
     voting.check_pass(notice, spot, sent)
     if sent.verdict is :confirm {
       sighting = voting.Report { spot: notice.spot, hazard: notice.hazard, seen_at: sent.seen_at }
-      voting.refuse_outdated(state, tx.user_id, sighting)
+      voting.refuse_outdated(state, tx.user_id, sighting, tx.now)
     }
 
     voting.cast(edit state, id, tx.user_id, sent, tx.now)

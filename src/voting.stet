@@ -1,7 +1,7 @@
 // How reports and votes change the stored notices.
 import error
 import ./hazard { Hazard }
-import ./notice { Notice, Vote }
+import ./notice { Notice, Vote, is_too_old_to_judge }
 import ./road { Spot }
 import ./state { State }
 
@@ -10,7 +10,7 @@ pub data Report { spot: Spot, hazard: Hazard, seen_at: Moment }
 // Returns the id of the notice that the report confirms. That's `new_id` unless the same thing has
 // already been reported, since copies would split the votes and fill the units.
 pub fn report(edit state: State, new_id: Str, driver: Str, sent: Report, now: Moment) -> Text {
-  refuse_outdated(state, driver, sent)
+  refuse_outdated(state, driver, sent, now)
   Report { spot, hazard, seen_at } = sent
   id = standing_notice_of(state, sent) else new_id
   if id == new_id {
@@ -37,7 +37,11 @@ fn standing_notice_of(state: State, sent: Report) -> Text? {
 
 // A sighting that waited hours for signal mustn't bring back what has since been cleared, or count
 // toward a later notice at that spot.
-pub fn refuse_outdated(state: State, driver: Str, sent: Report) {
+pub fn refuse_outdated(state: State, driver: Str, sent: Report, now: Moment) {
+  if is_too_old_to_judge(sent.seen_at, now) {
+    fail error.conflict("That was too long ago to tell if it has been cleared.", code: "outdated")
+  }
+
   ended = state.notices.all_with_key(it => it.ended_on, sent.spot.road).to_list()
   is_cleared = ended.any(((id, notice)) => {
     notice.is_about(sent.spot, sent.hazard)
