@@ -1,0 +1,38 @@
+import tasks
+import ./hazard { Hazard, Truck, WeightLimit }
+import ./notice { Notice }
+import ./plan { PlannedRoute }
+import ./road { Name, Road }
+
+fn notice_on(road: Name, hazard: Hazard) -> Notice {
+  now = Moment.epoch()
+  spot = Spot { road, at_m: 0 }
+  Notice { spot, hazard, reporter: "ann", reported_at: now, confirmed_at: now }
+}
+
+// A request has 256 MB. This gives it less, so that it takes fewer notices to fill.
+test "notices off a truck's route don't use up its check-in's memory" {
+  var state = State {}
+  for id in ["ab", "lane", "ring"] {
+    state.roads.put(id, Road { from: "a", to: "b", length_m: 9 })
+  }
+
+  state.notices.put("closed", notice_on("ab", :closure))
+
+  // Only the last 10,000 of these stop the truck.
+  for i in 0..20_000 {
+    limit = WeightLimit { limit_kg: 20_000 - i }
+    state.notices.put(i.zero_pad(5), notice_on("lane", :weight_limit(limit)))
+  }
+
+  unit = CheckIn {
+    route: PlannedRoute { from: "a", roads: ["ab"] },
+    truck: Truck { height_cm: 400, weight_kg: 10_001 },
+    capacity: 10,
+    stored: [],
+  }
+
+  reply = tasks.isolated(limits: tasks.Limits { memory: 1 << 20 }, () => load(state, unit))
+  expect reply.add.map(added => added.id) == ["closed"]
+  expect reply.add[0].entry.value.detour?.roads == some(["ring"])
+}
