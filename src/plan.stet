@@ -28,6 +28,9 @@ pub fn Plan.new(state: State, unit: CheckIn) -> Plan {
       and result.chosen == memory.choose(result.outlook.warnings, unit.capacity)
   }
 
+  // However many notices there are off the route, it's given at most one for each road there.
+  claim if succeeds { are_few_off_route(standing_notices(state), result.route) }
+
   claim if succeeds {
     result.chosen.size <= unit.capacity
       and every warning in result.chosen { result.outlook.warnings.has(warning) }
@@ -84,4 +87,15 @@ spec fn is_as_asked(route: Route, asked: PlannedRoute, state: State) -> Bool {
     and every i, leg in route.legs {
       leg.id == asked.roads[i] and state.roads.row(leg.id) == some(leg.road)
     }
+}
+
+spec fn are_few_off_route(notices: [(Text, Notice)], route: Route) -> Bool {
+  every j, (_, notice) in notices {
+    has_road(route, notice.spot.road)
+      or every i in 0..j { notices[i].1.spot.road != notice.spot.road }
+  }
+}
+
+spec fn has_road(route: Route, id: Name) -> Bool {
+  any leg in route.legs { leg.id == id }
 }
