@@ -66,7 +66,8 @@ The truck is too tall for the lane, so its warning comes 2 km before the ring ro
 
 The limits are 200,000 roads, 32 at a junction, 1,000 in a request and 5,000 in a route, and 1,000
 notices in a unit or on file for one driver. A check-in that has an obstacle ahead searches the
-whole network, which takes about 0.3 s at those sizes.
+whole network, which takes about 0.3 s at those sizes. Every check-in also reads all the standing
+notices, at about 1.4 s a million.
 
 There are also limits to what the service can know:
 - A driver is an account, and anyone may sign up. So a person with two accounts can retract a report
@@ -77,8 +78,8 @@ There are also limits to what the service can know:
 ## What's proved
 
 Of every check-in that's answered:
-- It's planned for the route and truck that were sent, on all the stored roads and all the notices
-  that stand.
+- It's planned for the route and truck that were sent, on all the stored roads. It takes in every
+  standing notice on the route, and one for each other road where a standing notice stops the truck.
 - Each obstacle and tip ahead gets a warning just when that would be shown by the next signal, and
   nothing else gets one. So whatever the driver has to act on before then has a warning.
 - A detour is a connected drive from its turnoff to where it rejoins, with no U-turn and no one-way

@@ -21,15 +21,12 @@ pub data Plan { route: Route, outlook: Outlook, chosen: List<Warning> }
 pub fn Plan.new(state: State, unit: CheckIn) -> Plan {
   claim if succeeds { is_as_asked(result.route, unit.route, state) }
 
-  // The planner is given this truck, every road, and every notice that stands.
+  // The planner is given this truck, every road, and the notices that matter to it.
   claim if succeeds {
-    (roads, notices) = (state.roads.entries(), standing_notices(state))
-    identical(result.outlook, warnings.outlook(result.route, unit.truck, roads, notices))
+    (roads, given) = (state.roads.entries(), notices_for(state, result.route, unit.truck))
+    identical(result.outlook, warnings.outlook(result.route, unit.truck, roads, given))
       and result.chosen == memory.choose(result.outlook.warnings, unit.capacity)
   }
-
-  // However many notices there are off the route, it's given at most one for each road there.
-  claim if succeeds { are_few_off_route(standing_notices(state), result.route) }
 
   claim if succeeds {
     result.chosen.size <= unit.capacity
@@ -44,23 +41,53 @@ pub fn Plan.new(state: State, unit: CheckIn) -> Plan {
   }
 
   route = Route(unit.route.from, look_up(state, unit.route.roads), unit.route.driven_m)
-  outlook =
-    warnings.outlook(route, unit.truck, state.roads.all().to_list(), standing_notices(state))
+  notices = notices_for(state, route, unit.truck)
+  outlook = warnings.outlook(route, unit.truck, state.roads.all().to_list(), notices)
   Plan { route, chosen: memory.choose(outlook.warnings, unit.capacity), outlook }
 }
 
-fn standing_notices(state: State) -> List<(Text, Notice)> {
+// Off the route, it only matters whether a road is open to the truck, so one notice will do.
+fn notices_for(state: State, route: Route, truck: Truck) -> List<(Text, Notice)> {
   claim every (id, notice) in result {
     notice.status is :standing and state.notices.row(id) == some(notice)
   }
 
   claim every id: Text {
     if state.notices.row(id) is some(notice) and notice.status is :standing {
-      result.has((id, notice))
+      accounts_for(result, id, notice, route, truck)
     }
   }
 
-  state.notices.all_by(it => it.standing_on).to_list()
+  // So however many there are elsewhere, the network's size bounds the memory that they take.
+  claim are_few_off_route(result, route)
+
+  on_route = Set.of(route.legs.map(leg => leg.id))
+  prove every id: Name { on_route.has(id) == has_road(route, id) }
+  var notices = List<(Text, Notice)>(), blocked = Set<Name>()
+  for row in state.notices.all_by(it => it.standing_on) {
+    invariant every road in blocked { closes(notices, road, truck) }
+    invariant every (_, kept) in notices {
+      on_route.has(kept.spot.road) or blocked.has(kept.spot.road)
+    }
+
+    invariant are_few_off_route(notices, route)
+    invariant every id: Text {
+      if state.notices.row(id) is some(seen) and seen.status is :standing {
+        _rest.rows_left().has(id) or accounts_for(notices, id, seen, route, truck)
+      }
+    }
+
+    notice = row.value()
+    road = notice.spot.road
+    if not on_route.has(road) {
+      if blocked.has(road) or not notice.hazard.blocks(truck) { continue }
+      blocked.add(road)
+    }
+
+    notices.push((row.key(), notice))
+  }
+
+  notices
 }
 
 fn look_up(state: State, ids: [Name]) -> List<(Name, Road)> {
@@ -87,6 +114,22 @@ spec fn is_as_asked(route: Route, asked: PlannedRoute, state: State) -> Bool {
     and every i, leg in route.legs {
       leg.id == asked.roads[i] and state.roads.row(leg.id) == some(leg.road)
     }
+}
+
+// Whether the list has this notice if it's on the route, and blocks its road if it does.
+spec fn accounts_for(
+  notices: [(Text, Notice)],
+  id: Text,
+  notice: Notice,
+  route: Route,
+  truck: Truck,
+) -> Bool {
+  (not has_road(route, notice.spot.road) or notices.has((id, notice)))
+    and (not notice.hazard.stops(truck) or closes(notices, notice.spot.road, truck))
+}
+
+spec fn closes(notices: [(Text, Notice)], road: Name, truck: Truck) -> Bool {
+  any (_, notice) in notices { notice.spot.road == road and notice.hazard.stops(truck) }
 }
 
 spec fn are_few_off_route(notices: [(Text, Notice)], route: Route) -> Bool {
