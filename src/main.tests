@@ -4,7 +4,7 @@ import random
 import tasks
 import server/access_test { Customer }
 import server/request_search
-import server/scenarios { Reply, TestClient, anonymous, as_user, day, wait }
+import server/scenarios { Reply, TestClient, anonymous, as_user, day, kill, start, wait }
 import server/two_worlds
 import ./memory { Held }
 
@@ -300,14 +300,16 @@ test "a late sighting is judged by what has been seen since" (seed: u64) with sc
     var id = report(drivers[0], closure, "ab", 4000).text_at("id")
     for step in 0..200 {
       if step == 100 {
+        kill()
         wait(31 * day)
+        start([])
         drivers = names.map(name => log_in(name))
         boss = log_in("boss")
         id = report(drivers[0], closure, "ab", 4000).text_at("id")
       }
 
-      wait(10m)
-      pass_times.push(Clock.now() - 5m)
+      wait(2s)
+      pass_times.push(Clock.now() - 1s)
       times = pass_times.last_items(if rng.below(4) == 0 { pass_times.size } else { 6 })
       (driver, seen_at) = (rng.below(drivers.size), times[rng.below(times.size)])
       match rng.below(12) {
