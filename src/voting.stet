@@ -42,8 +42,8 @@ pub fn refuse_outdated(state: State, driver: Str, sent: Report, now: Moment) {
     fail error.conflict("That was too long ago to tell if it has been cleared.", code: "outdated")
   }
 
-  ended = state.notices.all_with_key(it => it.ended_on, sent.spot.road).to_list()
-  is_cleared = ended.any(((id, notice)) => {
+  is_cleared = state.notices.all_with_key(it => it.ended_on, sent.spot.road).any(row => {
+    (id, notice) = (row.key(), row.value())
     notice.is_about(sent.spot, sent.hazard)
       and notice.supersedes(sent.seen_at)
       and (notice.status is :removed or disputes_outweigh(state, id, driver, sent.seen_at))
