@@ -1,7 +1,24 @@
 # Notes
 
 ## Open questions about the spec
-None.
+1. **Should old disputes retract a notice that has been seen since?** Today they do. If ann sees a
+   closure at 9:00 and at 14:00, two disputes from 10:00 that arrive at 14:10 take it out of every
+   unit. Had they arrived first, her second sighting would stand as a new notice. The alternative is
+   not to count a dispute from before the latest confirmation, but then one driver could keep a
+   false notice alive.
+2. **Should moderators be able to stop an account?** Today they can only remove its notices one by
+   one, can't find which are its own, and it can report each again at once. One address can also
+   open 600 accounts an hour. About 400,000 notices on one route get that route's check-ins 507, and
+   each million anywhere adds 1.4 s to every check-in. A ban, or accounts that are tied to units,
+   would stop that. A quota for each road would too, but junk could then keep out a true report.
+3. **Should a unit get the tips that are on its detours?** Today it only gets those on its route, so
+   a driver on a 90 km detour isn't told that its parking area is full.
+4. **Should hazards that one detour avoids each take a slot?** Today they do. With room for two, a
+   bridge that's reported as both 379 and 380 cm leaves out a closure after the detour, and only
+   `left_out` shows it. The alternative is to give each detour one slot before any gets a second.
+5. **How does a driver finish a detour of over 500 roads?** Today the unit has to find the rest
+   itself, or check in again on the way, though it may have no signal. Listing them all would leave
+   a slot's size unbounded.
 
 ## Rules that must always hold
 1. I'm warned of an obstacle before the last turnoff that my truck can use, or told that no detour
@@ -25,8 +42,9 @@ None.
   `limit:ROAD`. It can't be voted on.
 - A turnoff is usable if the truck can reach it, and can get from it as far along the route as from
   anywhere. So a way round one obstacle doesn't count if it leads to another that could be avoided.
-- A detour makes no U-turn, and is the one from its turnoff with the least driving off the route.
-  Only its first 500 roads are listed, and `unlisted_roads` counts the rest.
+- A detour makes no U-turn: it never heads straight back to the junction that it came from, even by
+  another road. It's the one from its turnoff with the least driving off the route. Only its first
+  500 roads are listed, and `unlisted_roads` counts the rest.
 - A route can't come back to a junction, since a detour could skip a stop. A unit checks in once for
   each part of a round trip, and shares out its memory.
 - Past an obstacle that has no detour, warnings are planned as if the truck had got through.
@@ -44,7 +62,7 @@ None.
 - Among hazards, and among tips, those whose spots are nearest get memory first, wherever their
   warnings are shown.
 - A report is its driver's vote to confirm. If the same hazard stands within 200 m on that road, it
-  confirms that notice and gets 200, not 201.
+  confirms that notice, or the older of two, and gets 200, not 201.
 - A voter has to be on the notice's road, within 1 km of it. A driver may change their vote, and
   the one from their latest pass counts. So a reporter can withdraw what nobody else has confirmed.
 - A notice is disproved when more drivers dispute it than confirm it. So one that many confirmed
@@ -59,4 +77,5 @@ None.
 - An ended notice and its votes are kept for 30 days, and count toward its reporter's quota until
   then.
 - A road with standing notices can't be deleted, or have its ends or length changed.
+- A token lasts 30 days, and then the driver has to log in again.
 - No reply says who reported or voted.

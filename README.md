@@ -80,8 +80,9 @@ There are also limits to what the service can know:
 Of every check-in that's answered:
 - It's planned for the route and truck that were sent, on all the stored roads. It takes in every
   standing notice on the route, and one for each other road where a standing notice stops the truck.
-- Each obstacle and tip ahead gets a warning just when that would be shown by the next signal, and
-  nothing else gets one. So whatever the driver has to act on before then has a warning.
+- Each obstacle and tip ahead on the route gets a warning just when that would be shown by the next
+  signal, and nothing else gets one, not even a tip on a detour. So the unit is warned of whatever
+  on its route the driver has to act on before then, if it has room.
 - A detour is a connected drive from its turnoff to where it rejoins, with no U-turn and no one-way
   road driven backward. Each of its roads is open, high enough and strong enough for the truck, and
   its list, count and length are true.
@@ -126,6 +127,9 @@ are written as JSON. The store's rules on roads, votes and endings are also chec
   two slots, are tested on random routes.
 - The other reasons for a removal, and that an entry's version changes when any part of it does, are
   tested by examples. A version is a 64-bit hash.
+- Which late sightings are `outdated` is tested on random scenes. So is the part of "no one driver
+  can overrule another" that's about late reports. That a confirmation renews a tip is tested by an
+  example.
 - That no reply of any route tells who reported or voted is tested by playing each scene twice, with
   different drivers, and comparing all that others are sent. How long a reply takes isn't compared.
 - That valid requests are accepted, the JSON, who may call each route, that the routes hand on the
