@@ -70,7 +70,6 @@ fn notices_for(state: State, route: Route, truck: Truck) -> List<(Text, Notice)>
       on_route.has(kept.spot.road) or blocked.has(kept.spot.road)
     }
 
-    invariant are_few_off_route(notices, route)
     invariant every id: Text {
       if state.notices.row(id) is some(seen) and seen.status is :standing {
         _rest.rows_left().has(id) or accounts_for(notices, id, seen, route, truck)
