@@ -165,6 +165,42 @@ test "only a driver who passed the spot since the report may dispute it" with sc
   })
 }
 
+// Runs a scene at 14:10, with the id of a closure that ann saw at 9:00, and that day's midnight.
+fn with_morning_closure(scene: fn(Text, Moment)) {
+  with_road(() => {
+    midnight = Clock.now() - 9h
+    id = report(sign_up("ann"), closure, "ab", 4000, midnight + 9h).text_at("id")
+    wait(5h + 10m)
+    scene(id, midnight)
+  })
+}
+
+test "old disputes don't retract a closure that has been seen since" with scenarios {
+  with_morning_closure((id, midnight) => {
+    (ann, bob, cyd, dee) = (log_in("ann"), sign_up("bob"), sign_up("cyd"), sign_up("dee"))
+    expect vote(ann, id, "confirm", midnight + 14h).status() == 200
+    for driver in [bob, cyd] {
+      expect vote(driver, id, "dispute", midnight + 10h).status() == 200
+    }
+
+    expect standing_of(dee.get("/notices/{id}")) == "standing 1:2"
+    expect Unit { driver: dee, roads: ["ab"] }.ask().text_at("add.0.id") == id
+
+    expect standing_of(vote(bob, id, "dispute", midnight + 14h + 5m)) == "standing 1:2"
+    expect standing_of(vote(dee, id, "dispute", midnight + 14h)) == "retracted 1:3"
+  })
+}
+
+test "a confirmation that's withdrawn no longer outweighs older disputes" with scenarios {
+  with_morning_closure((id, midnight) => {
+    eve = sign_up("eve")
+    _ = vote(eve, id, "confirm", midnight + 14h)
+    for name in ["bob", "cyd", "dee"] { _ = vote(sign_up(name), id, "dispute", midnight + 10h) }
+    expect standing_of(eve.get("/notices/{id}")) == "standing 2:3"
+    expect standing_of(vote(eve, id, "dispute", midnight + 14h + 5m)) == "retracted 1:4"
+  })
+}
+
 test "votes that race count once for each driver" with scenarios {
   with_road(() => {
     drivers = [sign_up("ann"), sign_up("bo"), sign_up("cy")]
