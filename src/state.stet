@@ -79,6 +79,24 @@ pub spec fn State.drivers_who(self, verdict: Verdict, notice_id: Str) -> Int {
   min(votes.size(), 1 << 50)
 }
 
+// How many drivers dispute the notice who passed no earlier than `time`.
+pub spec fn State.disputes_since(self, time: Moment, notice_id: Str) -> Int {
+  disputes = @votes.contents().filter(((id, _), vote) => {
+    id == notice_id and vote.verdict is :dispute and vote.seen_at >= time
+  })
+
+  disputes.size()
+}
+
+// Whether each driver who confirms the notice is contradicted by two who passed no earlier.
+pub spec fn State.is_each_confirmation_overruled(self, id: Str) -> Bool {
+  every driver: Text {
+    if @votes.row((id, driver)) is some(vote) and vote.verdict is :confirm {
+      @disputes_since(vote.seen_at, id) >= 2
+    }
+  }
+}
+
 pub const database = saved_state.Database<State>.new()
 
 pub State is saved_state.Stored {

@@ -90,10 +90,12 @@ pub fn cast(edit state: State, id: Str, driver: Str, vote: Vote, now: Moment) {
   spec is_superseded = earlier_vote is some(earlier) and earlier.seen_at > vote.seen_at
   claim state.votes.row((id, driver)) == if is_superseded { earlier_vote } else { some(vote) }
 
-  // The notice is retracted if more drivers now dispute it than confirm it, and otherwise stands.
+  // The notice is retracted if it's now disproved, and otherwise stands.
   claim if not is_superseded {
-    is_outvoted = state.drivers_who(:dispute, id) > state.drivers_who(:confirm, id)
-    state.notices.row(id)?.status == if is_outvoted { some(:retracted) } else { some(:standing) }
+    is_disproved = state.drivers_who(:dispute, id) > state.drivers_who(:confirm, id)
+      and state.is_each_confirmation_overruled(id)
+
+    state.notices.row(id)?.status == if is_disproved { some(:retracted) } else { some(:standing) }
   }
 
   if state.votes.get((id, driver)) is some(earlier) and earlier.seen_at > vote.seen_at { return }

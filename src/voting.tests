@@ -1,10 +1,10 @@
 import ./notice { Verdict }
 
-type Driver = ann | bo | cy | di
+type Driver = ann | bo | cy | di | ed
 type Minute = Int where 0 <= it <= 3
 data Pass { driver: Driver, verdict: Verdict, minute: Minute }
 
-test "the tally is of each driver's latest pass, until the disputes outnumber the rest" (
+test "the tally is of each driver's latest pass, until the notice is disproved" (
   passes: List<Pass>,
 ) {
   var state = State {}
@@ -18,14 +18,20 @@ test "the tally is of each driver's latest pass, until the disputes outnumber th
     history.push(pass)
 
     in_order = history.sorted_by(past => past.minute)
-    verdicts = Driver.all.filter_map(driver => {
-      in_order.last_where(past => past.driver == driver)?.verdict
+    counted = Driver.all.filter_map(driver => {
+      copy (try in_order.last_where(past => past.driver == driver))
     })
 
-    confirms = verdicts.count(verdict => verdict is :confirm)
-    disputes = verdicts.size - confirms
-    expect state.tally("n").confirms == confirms and state.tally("n").disputes == disputes
-    expect (state.notices.get("n")?.status == some(:retracted)) == (disputes > confirms)
-    if disputes > confirms { return }
+    confirms = counted.filter(past => past.verdict is :confirm).map(past => past.minute)
+    disputes = counted.filter(past => past.verdict is :dispute).map(past => past.minute)
+    expect state.tally("n").confirms == confirms.size and state.tally("n").disputes == disputes.size
+
+    is_disproved = disputes.size > confirms.size and match confirms.max() {
+      some(latest) => disputes.count(minute => minute >= latest) >= 2
+      none => true
+    }
+
+    expect (state.notices.get("n")?.status == some(:retracted)) == is_disproved
+    if is_disproved { return }
   }
 }
