@@ -1,22 +1,17 @@
 # Notes
 
 ## Open questions about the spec
-1. **Should old disputes retract a notice that has been seen since?** Today they do. If ann sees a
-   closure at 9:00 and at 14:00, two disputes from 10:00 that arrive at 14:10 take it out of every
-   unit. Had they arrived first, her second sighting would stand as a new notice. The alternative is
-   not to count a dispute from before the latest confirmation, but then one driver could keep a
-   false notice alive.
-2. **Should moderators be able to stop an account?** Today they can only remove its notices one by
+1. **Should moderators be able to stop an account?** Today they can only remove its notices one by
    one, can't find which are its own, and it can report each again at once. One address can also
    open 600 accounts an hour. About 400,000 notices on one route get that route's check-ins 507, and
    each million anywhere adds 1.4 s to every check-in. A ban, or accounts that are tied to units,
    would stop that. A quota for each road would too, but junk could then keep out a true report.
-3. **Should a unit get the tips that are on its detours?** Today it only gets those on its route, so
+2. **Should a unit get the tips that are on its detours?** Today it only gets those on its route, so
    a driver on a 90 km detour isn't told that its parking area is full.
-4. **Should hazards that one detour avoids each take a slot?** Today they do. With room for two, a
+3. **Should hazards that one detour avoids each take a slot?** Today they do. With room for two, a
    bridge that's reported as both 379 and 380 cm leaves out a closure after the detour, and only
    `left_out` shows it. The alternative is to give each detour one slot before any gets a second.
-5. **How does a driver finish a detour of over 500 roads?** Today the unit has to find the rest
+4. **How does a driver finish a detour of over 500 roads?** Today the unit has to find the rest
    itself, or check in again on the way, though it may have no signal. Listing them all would leave
    a slot's size unbounded.
 
@@ -33,6 +28,8 @@
 8. If I take each detour that my unit gives me, I pass its warning of every obstacle and tip still
    on my way before I have to act on it.
 9. If I ignore a detour and get through, I still pass every later warning in time.
+10. While anyone confirms a notice, it's only retracted if two drivers dispute it who passed no
+    earlier than its latest confirmation.
 
 ## Other rules
 - A truck has to be lower than a clearance, but may weigh just as much as a limit.
@@ -65,8 +62,10 @@
   confirms that notice, or the older of two, and gets 200, not 201.
 - A voter has to be on the notice's road, within 1 km of it. A driver may change their vote, and
   the one from their latest pass counts. So a reporter can withdraw what nobody else has confirmed.
-- A notice is disproved when more drivers dispute it than confirm it. So one that many confirmed
-  takes as many to clear, or a moderator.
+- A notice is disproved when more drivers dispute it than confirm it, and at least two of those
+  disputes are from no earlier than its latest confirmation. If nobody confirms it any more, one
+  dispute is enough. Times are `seen_at`, and only each driver's vote that counts is considered.
+- A dispute from before the latest confirmation is accepted, and is counted in `disputes`.
 - A dispute from before the report gets 409 `outdated`. So does a report or a confirmation from
   before the same thing was removed or disproved, even if it has been reported again. Here it takes
   two other drivers' disputes to disprove it, or a later one of the driver's own.

@@ -73,6 +73,8 @@ There are also limits to what the service can know:
 - A driver is an account, and anyone may sign up. So a person with two accounts can retract a report
   that nobody else has confirmed, and one account can close many roads falsely until a moderator
   removes its notices.
+- A driver who keeps confirming a false notice can keep it up until a moderator removes it, since
+  it takes two disputes from no earlier than their latest pass to retract it.
 - Passing the spot is the unit's word. Nothing checks where or when it says that the truck was.
 
 ## What's proved
@@ -106,8 +108,8 @@ Of votes, notices and roads:
 - `confirms` and `disputes` count the drivers whose vote that is, each once.
 - A vote changes only that driver's one vote on that notice, unless they have a later one, and no
   route or job casts another's.
-- A vote retracts a notice just when more drivers then dispute it than confirm it. So that takes at
-  least two disputes while anyone still confirms it.
+- A vote retracts a notice just when more drivers then dispute it than confirm it and, while anyone
+  still confirms it, two of them passed no earlier than its latest confirmation.
 - A notice ends only if it's disproved, a moderator removes it or it's an old tip, and then never
   comes back.
 - The test of a voter's pass accepts just those on the notice's road and within 1 km of it, apart

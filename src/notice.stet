@@ -52,15 +52,6 @@ pub data Vote { verdict: Verdict, seen_at: Moment }
 // The reporter's own vote is among those that confirm.
 pub data Tally { confirms: Int, disputes: Int }
 
-pub fn Tally.disproves(self) -> Bool {
-  claim result == (@disputes > @confirms)
-
-  // One driver can't overrule another.
-  claim if result and @confirms >= 1 { @disputes >= 2 }
-
-  @disputes > @confirms
-}
-
 // How far from a spot a driver may be, and still be passing it.
 const passing_distance_m = 1000
 

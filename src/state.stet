@@ -73,26 +73,97 @@ pub fn State.tally(self, notice_id: Str) -> Tally {
   }
 }
 
+pub fn State.disproves(self, id: Str) -> Bool {
+  claim result
+    == (@drivers_who(:dispute, id) > @drivers_who(:confirm, id)
+      and @is_each_confirmation_overruled(id))
+
+  Tally { confirms, disputes } = @tally(id)
+  if disputes <= confirms { return false }
+
+  latest = @latest_confirmation(id) else return true
+  @has_two_disputes(id, seen_at => seen_at >= latest)
+}
+
+// This is earlier than the notice's `confirmed_at` if that driver has since changed their vote.
+fn State.latest_confirmation(self, id: Str) -> Moment? {
+  claim every driver: Text {
+    if @passed_at(:confirm, id, driver) is some(time) { result is some(latest) and time <= latest }
+  }
+
+  claim result is none or any driver: Text { @passed_at(:confirm, id, driver) == result }
+
+  var latest: Moment? = none
+  for row in @votes.all_with_key(it => it.confirming, id) {
+    invariant every driver: Text {
+      if @passed_at(:confirm, id, driver) is some(time)
+          and not _rest.rows_left().has((id, driver)) {
+        latest is some(so_far) and time <= so_far
+      }
+    }
+
+    seen_at = row.value().seen_at
+    latest = max(latest else seen_at, seen_at)
+  }
+
+  latest
+}
+
+// Whether two drivers dispute the notice whose passes are recent enough.
+pub fn State.has_two_disputes(self, id: Str, is_recent: fn(Moment) -> Bool) -> Bool {
+  claim result == @two_drivers_dispute(id, is_recent)
+
+  var first: Text? = none
+  for row in @votes.all_with_key(it => it.disputing, id) {
+    invariant every driver: Text {
+      (first == some(driver))
+        == (@disputes_recently(driver, id, is_recent) and not _rest.rows_left().has((id, driver)))
+    }
+
+    if not is_recent(row.value().seen_at) { continue }
+    prove @disputes_recently(row.key().1, id, is_recent)
+    if first is some(one) {
+      prove @disputes_recently(one, id, is_recent) and one != row.key().1
+      return true
+    }
+
+    first = row.key().1
+  }
+
+  false
+}
+
 // Counts the votes themselves, and not an index. The store's counts stop at 2^50.
 pub spec fn State.drivers_who(self, verdict: Verdict, notice_id: Str) -> Int {
   votes = @votes.contents().filter(((id, _), vote) => id == notice_id and vote.verdict == verdict)
   min(votes.size(), 1 << 50)
 }
 
-// How many drivers dispute the notice who passed no earlier than `time`.
-pub spec fn State.disputes_since(self, time: Moment, notice_id: Str) -> Int {
-  disputes = @votes.contents().filter(((id, _), vote) => {
-    id == notice_id and vote.verdict is :dispute and vote.seen_at >= time
-  })
+// When a driver passed the spot, if the vote of theirs that counts has this verdict.
+pub spec fn State.passed_at(self, verdict: Verdict, id: Str, driver: Str) -> Moment? {
+  vote = @votes.row((id, driver)) else return none
+  if vote.verdict == verdict { vote.seen_at } else { none }
+}
 
-  disputes.size()
+spec fn State.disputes_recently(self, driver: Str, id: Str, is_recent: fn(Moment) -> Bool) -> Bool {
+  @passed_at(:dispute, id, driver) is some(time) and is_recent(time)
+}
+
+pub spec fn State.two_drivers_dispute(self, id: Str, is_recent: fn(Moment) -> Bool) -> Bool {
+  any one: Text {
+    any other: Text {
+      one != other
+        and @disputes_recently(one, id, is_recent)
+        and @disputes_recently(other, id, is_recent)
+    }
+  }
 }
 
 // Whether each driver who confirms the notice is contradicted by two who passed no earlier.
 pub spec fn State.is_each_confirmation_overruled(self, id: Str) -> Bool {
   every driver: Text {
-    if @votes.row((id, driver)) is some(vote) and vote.verdict is :confirm {
-      @disputes_since(vote.seen_at, id) >= 2
+    if @passed_at(:confirm, id, driver) is some(confirmed_at) {
+      @two_drivers_dispute(id, seen_at => seen_at >= confirmed_at)
     }
   }
 }
@@ -118,14 +189,14 @@ pub State is saved_state.Stored {
     proved require kept_own_votes
 
     none_disproved = votes.all_changes(before.votes, ((id, _), _, _) => {
-      notices.get(id)?.status != some(:standing) or not after.tally(id).disproves()
+      notices.get(id)?.status != some(:standing) or not after.disproves(id)
     })
 
     kept_none_disproved = tx.keeps_rule("a disproved notice doesn't stand", none_disproved)
     proved require kept_none_disproved
 
     with_cause = notices.all_changes(before.notices, (id, old_notice, new_notice) => {
-      may_become(old_notice, new_notice, after.tally(id), tx.role, tx.now)
+      may_become(old_notice, new_notice, after.disproves(id), tx.role, tx.now)
     })
 
     kept_with_cause = tx.keeps_rule("a notice ends only with cause, and then for good", with_cause)
@@ -139,7 +210,7 @@ pub State is saved_state.Stored {
 fn may_become(
   old_notice: Notice?,
   new_notice: Notice?,
-  tally: Tally,
+  is_disproved: Bool,
   role: Int,
   now: Moment,
 ) -> Bool {
@@ -150,7 +221,7 @@ fn may_become(
   notice = new_notice else return false
   match notice.status {
     :standing => true
-    :retracted => tally.disproves()
+    :retracted => is_disproved
     :removed => role >= moderator_role
     :expired => old_notice is some(tip) and tip.is_due_to_expire(now)
   }

@@ -102,6 +102,19 @@ test "a notice is retracted just when it's disproved" {
   })
 }
 
+test "a notice that someone confirms is only retracted by two disputes from no earlier" {
+  cy_passed = each(-1s, 0s)
+  var before = small_state()
+  before.votes.put(("n", "cy"), Vote { verdict: :dispute, seen_at: Moment.epoch() + cy_passed })
+  status = each(Status.standing, Status.retracted)
+  may_be_saved = is_allowed_from(before, "bo", 0, state => {
+    put_vote(edit state, "bo", :dispute)
+    set_status(edit state, status)
+  })
+
+  expect may_be_saved == ((status is :retracted) == (cy_passed == 0s))
+}
+
 test "a notice that has ended doesn't come back" {
   var ended = small_state()
   set_status(edit ended, :retracted)

@@ -101,7 +101,7 @@ pub fn cast(edit state: State, id: Str, driver: Str, vote: Vote, now: Moment) {
   if state.votes.get((id, driver)) is some(earlier) and earlier.seen_at > vote.seen_at { return }
   state.votes.put((id, driver), vote)
 
-  is_disproved = state.tally(id).disproves()
+  is_disproved = state.disproves(id)
   _ = state.notices.update(id, notice => {
     match vote.verdict {
       :confirm => notice.confirmed_at = max(notice.confirmed_at, vote.seen_at)
