@@ -241,6 +241,20 @@ test "a late report doesn't bring back a disproved notice, but a new sighting do
   })
 }
 
+test "a dispute from before a sighting doesn't help to keep it out" with scenarios {
+  with_morning_closure((id, midnight) => {
+    (bob, cyd, dee) = (sign_up("bob"), sign_up("cyd"), sign_up("dee"))
+    _ = vote(bob, id, "dispute", midnight + 10h)
+    expect standing_of(vote(cyd, id, "dispute", midnight + 14h + 5m)) == "retracted 1:2"
+    for (driver, seen_at) in [(dee, midnight + 9h + 30m), (cyd, midnight + 14h)] {
+      late = report(driver, closure, "ab", 4000, seen_at)
+      expect late.status() == 409 and late.text_at("error") == "outdated"
+    }
+
+    expect report(dee, closure, "ab", 4000, midnight + 14h).status() == 201
+  })
+}
+
 test "one driver's withdrawn notice doesn't keep out another's late report" with scenarios {
   with_road(() => {
     (ann, bo) = (sign_up("ann"), sign_up("bo"))
