@@ -302,41 +302,30 @@ test "a report too old to check doesn't bring back a forgotten notice" with scen
   })
 }
 
-data Dispute { id: Text, driver: Int, seen_at: Moment }
-data Retraction { last: Dispute, dispute_count: Int }
+data Pass { id: Text, driver: Int, seen_at: Moment, is_dispute: Bool }
 
-// What the server has been told against one closure, which may have had several notices.
+// What the server has been told of one closure, which may have had several notices.
 type Evidence {
-  disputes: List<Dispute> = [],
-  retractions: List<Retraction> = [],
+  votes: List<Pass> = [],  // Those that count.
+  retracted: List<Text> = [],
   removals: List<Moment> = [],
 }
 
-// Whether more than one other driver's word stands against a sighting.
-fn Evidence.may_outweigh(self, driver: Int, seen_at: Moment) -> Bool {
-  @removals.any(removed_at => removed_at > seen_at) or @disputes.any(later => {
-    is_seconded = @disputes.any(other => {
-      other.id == later.id and other.driver != later.driver and other.driver != driver
-    })
-
-    later.seen_at > seen_at and (later.driver == driver or is_seconded)
+// Whether a moderator, two other drivers or its own driver has cleared the closure since a
+// sighting.
+fn Evidence.outweighs(self, driver: Int, seen_at: Moment) -> Bool {
+  @removals.any(removed_at => removed_at > seen_at) or @retracted.any(id => {
+    later = @votes.filter(pass => pass.id == id and pass.is_dispute and pass.seen_at > seen_at)
+    later.any(pass => pass.driver == driver) or later.count(pass => pass.driver != driver) >= 2
   })
 }
 
-// Whether a moderator or two other drivers have cleared the closure since a sighting.
-fn Evidence.must_outweigh(self, driver: Int, seen_at: Moment) -> Bool {
-  @removals.any(removed_at => removed_at > seen_at) or @retractions.any(retraction => {
-    took_part = @disputes.any(own => own.id == retraction.last.id and own.driver == driver)
-    retraction.last.seen_at > seen_at and retraction.dispute_count >= if took_part { 3 } else { 2 }
-  })
-}
-
-fn Evidence.add(edit self, dispute: Dispute, reply: Reply) {
-  if reply.status() != 200 { return }
-  @disputes.push(dispute)
-  if reply.text_at("status") == "retracted" {
-    @retractions.push(Retraction { last: dispute, dispute_count: reply.int_at("disputes") })
-  }
+fn Evidence.add(edit self, pass: Pass, reply: Reply) {
+  if reply.status() is not 200 | 201 { return }
+  if reply.text_at("status") == "retracted" { @retracted.push(pass.id) }
+  own = @votes.find_where(other => other.id == pass.id and other.driver == pass.driver)
+    else return @votes.push(pass)
+  if pass.seen_at >= @votes[own].seen_at { @votes[own] = pass }
 }
 
 // Drivers report, confirm and dispute one closure at random, and their word arrives late. Halfway
@@ -365,7 +354,7 @@ test "a late sighting is judged by what has been seen since" (seed: u64) with sc
       match rng.below(12) {
         0 => if boss.delete("/notices/{id}").status() == 204 { evidence.removals.push(Clock.now()) }
         1..=6 => evidence.add(
-          Dispute { id, driver, seen_at },
+          Pass { id, driver, seen_at, is_dispute: true },
           vote(drivers[driver], id, "dispute", seen_at),
         )
         else => {
@@ -375,12 +364,13 @@ test "a late sighting is judged by what has been seen since" (seed: u64) with sc
             report(drivers[driver], closure, "ab", 4000, seen_at)
           }
 
+          is_outdated = evidence.outweighs(driver, seen_at) or seen_at < Clock.now() - 30 * day
           if reply.status() is 200 | 201 {
-            expect not evidence.must_outweigh(driver, seen_at)
+            expect not is_outdated
             id = reply.text_at("id")
+            evidence.add(Pass { id, driver, seen_at, is_dispute: false }, reply)
           } else if reply.text_at("error") != "ended" {
-            expect reply.text_at("error") == "outdated"
-            expect evidence.may_outweigh(driver, seen_at) or seen_at < Clock.now() - 30 * day
+            expect reply.text_at("error") == "outdated" and is_outdated
           }
         }
       }
