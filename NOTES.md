@@ -67,8 +67,9 @@
   dispute is enough. Times are `seen_at`, and only each driver's vote that counts is considered.
 - A dispute from before the latest confirmation is accepted, and is counted in `disputes`.
 - A dispute from before the report gets 409 `outdated`. So does a report or a confirmation from
-  before the same thing was removed or disproved, even if it has been reported again. Here it takes
-  two other drivers' disputes to disprove it, or a later one of the driver's own.
+  before the same thing was removed or disproved, even if it has been reported again. Here it counts
+  as disproved if two other drivers' disputes of the retracted notice are both from after that
+  sighting, or the driver's own is.
 - A report or a confirmation that's over 30 days old is `outdated` too.
 - A `seen_at` up to 5 minutes ahead counts as now, and a later one is refused.
 - A tip expires 12 hours after it was last seen. A hazard never does, since trucks that take its

@@ -236,7 +236,7 @@ test "a late report doesn't bring back a disproved notice, but a new sighting do
     wait(4h)
     _ = vote(bo, id, "dispute", Clock.now() - 2h)
     expect standing_of(vote(cy, id, "dispute", Clock.now() - 3h)) == "retracted 1:2"
-    expect report(ann, closure, "ab", 4000, Clock.now() - 150m).text_at("error") == "outdated"
+    expect report(ann, closure, "ab", 4000, Clock.now() - 190m).text_at("error") == "outdated"
     expect report(ann, closure, "ab", 4000, Clock.now() - 1h).status() == 201
   })
 }

@@ -56,12 +56,13 @@ pub fn refuse_outdated(state: State, driver: Str, sent: Report, now: Moment) {
 
 // A reporter can retract their notice alone, but it takes two drivers to overrule another.
 fn disputes_outweigh(state: State, id: Str, driver: Str, seen_at: Moment) -> Bool {
-  disputes = state.tally(id).disputes
-  if state.votes.get((id, driver)) is some(own) and own.verdict is :dispute {
-    return own.seen_at > seen_at or disputes - 1 >= 2
-  }
+  claim result
+    == ((state.passed_at(:dispute, id, driver) is some(time) and time > seen_at)
+      or state.two_drivers_dispute(id, time => time > seen_at))
 
-  disputes >= 2
+  own = state.votes.get((id, driver))
+  if own is some(vote) and vote.verdict is :dispute and vote.seen_at > seen_at { return true }
+  state.has_two_disputes(id, time => time > seen_at)
 }
 
 // Refuses a vote from a driver at `spot` who can't know whether the notice is true.
