@@ -565,15 +565,21 @@ fn plain_road(id: Str, length_m: Int = 10_000, has_signal: Bool = false) -> Text
 const ring = `{"id":"ring","from":"b","to":"c","length_m":15000}`
 const bypass = `{"id":"bypass","from":"d","to":"e","length_m":14000}`
 
-// Runs a scene with a tall truck's unit, whose `route` is closed on "bc". That's 10 km long, like
-// every road of the route that `others` doesn't replace.
-fn with_bc_closed(route: List<Text>, others: [Str], scene: fn(edit Unit)) {
+// Runs a scene with a tall truck's unit. Each road of its `route` is 10 km long, unless `others`
+// replaces it.
+fn with_route(route: List<Text>, others: [Str], scene: fn(edit Unit)) {
   with_server(() => {
     (boss, driver) = (log_in("boss"), sign_up("ann"))
     for id in route { expect save_roads(boss, [plain_road(id)]).status() == 204 }
     for other in others { expect save_roads(boss, [other]).status() == 204 }
-    expect report(driver, closure, "bc", 3000).status() == 201
     var unit = Unit { driver, height_cm: 410, capacity: 20, from: route[0][..1], roads: route }
+    scene(edit unit)
+  })
+}
+
+fn with_bc_closed(route: List<Text>, others: [Str], scene: fn(edit Unit)) {
+  with_route(route, others, unit => {
+    expect report(unit.driver, closure, "bc", 3000).status() == 201
     scene(edit unit)
   })
 }
@@ -652,6 +658,59 @@ test "a warning that moves to before the next signal is needed now" with scenari
     _ = report(unit.driver, low_bridge, "cd", 5000)
     expect unit.ask().json_at("next_signal") == `{"road":"bc","at_m":0}`
     expect unit.warnings() == [round_bc, "cd at ab 8000: no_detour_known"]
+  })
+}
+
+// A second road between two junctions.
+fn side_road(ends: Str, length_km: Int) -> Text {
+  plain_road(ends, length_km * 1000).replace("\"{ends}\"", "\"side-{ends}\"")
+}
+
+// Each addition's spot, and how many hazards and tips were left out.
+fn Unit.load_with_room_for(self, capacity: Int) -> Text {
+  reply = Unit { ..self, capacity }.ask()
+  spots = List.filled_by(reply.int_at("add.size"), i => {
+    "{reply.text_at("add.{i}.spot.road")} {reply.int_at("add.{i}.spot.at_m")}"
+  })
+
+  "{spots.join(", ")}; {reply.int_at("left_out.hazards")} and {reply.int_at("left_out.tips")} out"
+}
+
+// Two reports of one bridge come between a tip and a closure.
+fn with_bridge_reported_twice(others: [Str], scene: fn(edit Unit)) {
+  with_route(["ab", "bc", "cd", "de", "ef"], others, unit => {
+    _ = report(unit.driver, parking_full, "ab", 5000)
+    _ = report(unit.driver, low_bridge.replace("380", "379"), "bc", 5000)
+    _ = report(unit.driver, low_bridge, "bc", 5100)
+    _ = report(unit.driver, closure, "ef", 4000)
+    scene(edit unit)
+  })
+}
+
+test "a second hazard that one detour avoids doesn't take the next one's slot" with scenarios {
+  with_bridge_reported_twice([side_road("bc", 30), side_road("ef", 25)], unit => {
+    expect unit.load_with_room_for(1) == "bc 5000; 2 and 1 out"
+    expect unit.load_with_room_for(2) == "bc 5000, ef 4000; 1 and 1 out"
+    expect unit.load_with_room_for(3) == "bc 5000, ef 4000, bc 5100; 0 and 1 out"
+  })
+}
+
+test "a second hazard on a road is a spare even if there's no detour" with scenarios {
+  with_bridge_reported_twice([side_road("ef", 25)], unit => {
+    unit.capacity = 2
+    expect unit.load_with_room_for(2) == "bc 5000, ef 4000; 1 and 1 out"
+    expect unit.warnings() == ["bc at ab 8000: no_detour_known", "ef at de 8000: take_detour e"]
+  })
+}
+
+test "a hazard that an earlier detour skips is a spare, though it has its own" with scenarios {
+  others = [side_road("bf", 50), side_road("bc", 60), side_road("de", 12), side_road("gh", 12)]
+  with_route(["ab", "bc", "cd", "de", "ef", "fg", "gh"], others, unit => {
+    for road in ["bc", "de", "gh"] { _ = report(unit.driver, closure, road, 5000) }
+    expect unit.ask().text_at("add.0.detour.rejoin") == "f"
+    expect unit.warnings().has("de at cd 8000: take_detour d")
+    expect unit.load_with_room_for(2) == "bc 5000, gh 5000; 1 and 0 out"
+    expect unit.load_with_room_for(3) == "bc 5000, gh 5000, de 5000; 0 and 0 out"
   })
 }
 
