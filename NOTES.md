@@ -8,10 +8,7 @@
    would stop that. A quota for each road would too, but junk could then keep out a true report.
 2. **Should a unit get the tips that are on its detours?** Today it only gets those on its route, so
    a driver on a 90 km detour isn't told that its parking area is full.
-3. **Should hazards that one detour avoids each take a slot?** Today they do. With room for two, a
-   bridge that's reported as both 379 and 380 cm leaves out a closure after the detour, and only
-   `left_out` shows it. The alternative is to give each detour one slot before any gets a second.
-4. **How does a driver finish a detour of over 500 roads?** Today the unit has to find the rest
+3. **How does a driver finish a detour of over 500 roads?** Today the unit has to find the rest
    itself, or check in again on the way, though it may have no signal. Listing them all would leave
    a slot's size unbounded.
 
@@ -19,7 +16,8 @@
 1. I'm warned of an obstacle before the last turnoff that my truck can use, or told that no detour
    is known. That holds even if I'll have signal again between the turnoff and the obstacle.
 2. A detour never sends me down a road that's closed, too low or too weak for my truck.
-3. A tip never takes the memory that a hazard needs, nor a far hazard a nearer one's.
+3. A tip never takes the memory that a hazard needs, and a hazard that isn't a spare never loses its
+   slot in my unit to a spare or a farther hazard.
 4. My unit is never told to hold more than it has room for.
 5. Each driver counts once on a notice, and nobody can vote for me.
 6. A notice that others have disproved leaves my unit at its next check-in, and no one driver can
@@ -56,8 +54,11 @@
   nearer. Of several such detours, the one that turns off first decides. It moves again for as long
   as that's true of its new place, but a warning at the truck stays there.
 - A place exactly on a junction belongs to the road that leaves it.
-- Among hazards, and among tips, those whose spots are nearest get memory first, wherever their
-  warnings are shown.
+- Going through the needed hazards, nearest first, one is a spare if an earlier one that isn't a
+  spare is on the same road, or has a detour that skips its road.
+- Memory goes first to the hazards that aren't spares, then to the spares, and then to tips. Within
+  each, those whose spots are nearest come first, wherever their warnings are shown. A reply's
+  additions are in that order.
 - A report is its driver's vote to confirm. If the same hazard stands within 200 m on that road, it
   confirms that notice, or the older of two, and gets 200, not 201.
 - A voter has to be on the notice's road, within 1 km of it. A driver may change their vote, and

@@ -63,6 +63,8 @@ The truck is too tall for the lane, so its warning comes 2 km before the ring ro
 - A removal's `reason` is `retracted`, `removed`, `expired`, `changed`, `no_room` or `not_needed`.
   An addition's `advice` is `take_detour`, `no_detour_known` or `tip`. `left_out` counts what was
   needed and didn't fit, which the driver should be told.
+- A hazard is a *spare* if an earlier one that isn't a spare is on the same road, or has a detour
+  that skips its road. Spares get memory after the other hazards, and `left_out.hazards` counts them.
 
 The limits are 200,000 roads, 32 at a junction, 1,000 in a request and 5,000 in a route, and 1,000
 notices in a unit or on file for one driver. A check-in that has an obstacle ahead searches the
@@ -97,8 +99,9 @@ Of every check-in that's answered:
   detour would bypass that place, it moves back to exactly where NOTES.md says.
 - No warning is on a road that a detour skips, if the notice's own road comes after that detour
   rejoins. The exception is a warning at the truck, which is shown at once.
-- Hazards get memory before tips, and of each the nearest get it first. Nothing is left out while a
-  slot is free, and `left_out` counts what didn't fit.
+- Memory goes first to the hazards that aren't spares, then to the spares, and then to tips, and of
+  each the nearest get it first. Nothing is left out while a slot is free, and `left_out` counts
+  what didn't fit.
 - A unit that does as it's told holds just the ids and versions that were chosen, and no more than
   its `capacity`. Each addition has its warning's hazard, spot, place, advice and detour.
 - A retracted notice is never sent, and a unit that holds one is told to remove it as `retracted`.
@@ -126,7 +129,8 @@ are written as JSON. The store's rules on roads, votes and endings are also chec
 - That a detour has the least driving off the route is tested against a slow model on thousands of
   networks, which also checks its path and turnoff.
 - That a driver passes each warning in time, whichever detours they take, and that no notice takes
-  two slots, are tested on random routes.
+  two slots, are tested on random routes. So is that the hazards that aren't spares are just those
+  that a driver comes to who takes each one's detour.
 - The other reasons for a removal, and that an entry's version changes when any part of it does, are
   tested by examples. A version is a 64-bit hash.
 - Which late sightings are `outdated` is tested on random scenes. So is the part of "no one driver

@@ -8,7 +8,7 @@ fn chosen(needed: Str, capacity: Capacity) -> Text {
     all.push(Warning { id: needed[i..i + 1], hazard, leg: i, at_m: i, warn_m: i, detour: none })
   }
 
-  choose(all, capacity).map(warning => warning.id).join("")
+  choose(all, [], capacity).map(warning => warning.id).join("")
 }
 
 test "hazards take memory first, and then the nearest tips" {

@@ -25,7 +25,8 @@ pub fn Plan.new(state: State, unit: CheckIn) -> Plan {
   claim if succeeds {
     (roads, given) = (state.roads.entries(), notices_for(state, result.route, unit.truck))
     identical(result.outlook, warnings.outlook(result.route, unit.truck, roads, given))
-      and result.chosen == memory.choose(result.outlook.warnings, unit.capacity)
+      and result.chosen
+        == memory.choose(result.outlook.warnings, result.outlook.detours, unit.capacity)
   }
 
   claim if succeeds {
@@ -43,7 +44,7 @@ pub fn Plan.new(state: State, unit: CheckIn) -> Plan {
   route = Route(unit.route.from, look_up(state, unit.route.roads), unit.route.driven_m)
   notices = notices_for(state, route, unit.truck)
   outlook = warnings.outlook(route, unit.truck, state.roads.all().to_list(), notices)
-  Plan { route, chosen: memory.choose(outlook.warnings, unit.capacity), outlook }
+  Plan { route, chosen: memory.choose(outlook.warnings, outlook.detours, unit.capacity), outlook }
 }
 
 // Off the route, it only matters whether a road is open to the truck, so one notice will do.

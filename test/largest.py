@@ -115,6 +115,7 @@ try:
     load = check_in(ann, [])
     assert [added["warn_at"] for added in load["add"]] == [{"road": "east0-0", "at_m": 0}] * CAPACITY
     assert load["left_out"] == {"hazards": 5000, "tips": 1}
+    assert len({added["spot"]["road"] for added in load["add"]}) == CAPACITY, "a spare took a slot"
 
     server.terminate()
     assert server.wait(30) == 0, "the server didn't stop cleanly"
