@@ -113,6 +113,8 @@ Of votes, notices and roads:
   route or job casts another's.
 - A vote retracts a notice just when more drivers then dispute it than confirm it and, while anyone
   still confirms it, two of them passed no earlier than its latest confirmation.
+- No vote makes a tip expire sooner. A confirmation that counts renews it from its `seen_at`, if
+  that's later than the tip was last seen.
 - A notice ends only if it's disproved, a moderator removes it or it's an old tip, and then never
   comes back.
 - The test of a voter's pass accepts just those on the notice's road and within 1 km of it, apart
@@ -134,8 +136,8 @@ are written as JSON. The store's rules on roads, votes and endings are also chec
 - The other reasons for a removal, and that an entry's version changes when any part of it does, are
   tested by examples. A version is a 64-bit hash.
 - Which late sightings are `outdated` is tested on random scenes. So is the part of "no one driver
-  can overrule another" that's about late reports. That a confirmation renews a tip is tested by an
-  example.
+  can overrule another" that's about late reports.
+- That a tip does expire once its 12 hours are up is tested by examples.
 - That no reply of any route tells who reported or voted is tested by playing each scene twice, with
   different drivers, and comparing all that others are sent. How long a reply takes isn't compared.
 - That valid requests are accepted, the JSON, who may call each route, that the routes hand on the

@@ -430,6 +430,24 @@ test "a tip expires 12 hours after it was last seen, and a hazard never does" wi
   })
 }
 
+test "a late confirmation doesn't shorten a tip's life" with scenarios {
+  with_road(() => {
+    (ann, bob) = (sign_up("ann"), sign_up("bob"))
+    tip = report(ann, parking_full, "ab", 4000, Clock.now() - 1h).text_at("id")
+    late = if each(true, false) {
+      vote(bob, tip, "confirm", Clock.now() - 13h)
+    } else {
+      report(bob, parking_full, "ab", 4000, Clock.now() - 13h)
+    }
+
+    expect late.status() == 200
+    wait(11h - 1m)
+    expect standing_of(ann.get("/notices/{tip}")) == "standing 2:0"
+    wait(2m)
+    expect ann.get("/notices/{tip}").text_at("status") == "expired"
+  })
+}
+
 // The route is a-b-c-d. There's a way from b to d under a bridge, and a longer one from a.
 fn with_highway(scene: fn()) {
   with_server(() => {

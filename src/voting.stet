@@ -99,6 +99,13 @@ pub fn cast(edit state: State, id: Str, driver: Str, vote: Vote, now: Moment) {
     state.notices.row(id)?.status == if is_disproved { some(:retracted) } else { some(:standing) }
   }
 
+  // No vote makes a tip expire sooner, and only a confirmation renews it, from when it was seen.
+  claim if (old state.notices).row(id) is some(was) {
+    is_renewed = vote.verdict is :confirm and not is_superseded and vote.seen_at > was.confirmed_at
+    state.notices.row(id)?.confirmed_at
+      == some(if is_renewed { vote.seen_at } else { was.confirmed_at })
+  }
+
   if state.votes.get((id, driver)) is some(earlier) and earlier.seen_at > vote.seen_at { return }
   state.votes.put((id, driver), vote)
 
