@@ -60,7 +60,8 @@
   each, those whose spots are nearest come first, wherever their warnings are shown. A reply's
   additions are in that order.
 - A report is its driver's vote to confirm. If the same hazard stands within 200 m on that road, it
-  confirms that notice, or the older of two, and gets 200, not 201.
+  confirms that notice, and gets 200, not 201. Of two, it confirms the one that the service got
+  first.
 - A voter has to be on the notice's road, within 1 km of it. A driver may change their vote, and
   the one from their latest pass counts. So a reporter can withdraw what nobody else has confirmed.
 - A notice is disproved when more drivers dispute it than confirm it, and at least two of those

@@ -137,7 +137,8 @@ are written as JSON. The store's rules on roads, votes and endings are also chec
   tested by examples. A version is a 64-bit hash.
 - Which late sightings are `outdated` is tested on random scenes. So is the part of "no one driver
   can overrule another" that's about late reports.
-- That a tip does expire once its 12 hours are up is tested by examples.
+- That a tip does expire once its 12 hours are up, and that a report between two notices confirms
+  the older, are tested by examples.
 - That no reply of any route tells who reported or voted is tested by playing each scene twice, with
   different drivers, and comparing all that others are sent. How long a reply takes isn't compared.
 - That valid requests are accepted, the JSON, who may call each route, that the routes hand on the

@@ -229,6 +229,20 @@ test "a second report of the same thing confirms the first" with scenarios {
   })
 }
 
+// That's so whichever was seen first, and whichever comes first along the road.
+test "a report between two notices confirms the one that the service got first" with scenarios {
+  (ann_m, bob_m, cyd_m) = each((3000, 3300, 3190), (3300, 3000, 3110))
+  bob_delay = each(0s, 1h)
+  with_road(() => {
+    first = report(sign_up("ann"), closure, "ab", ann_m)
+    second = report(sign_up("bob"), closure, "ab", bob_m, Clock.now() - bob_delay)
+    expect first.status() == 201 and second.status() == 201
+
+    between = report(sign_up("cyd"), closure, "ab", cyd_m)
+    expect between.status() == 200 and between.text_at("id") == first.text_at("id")
+  })
+}
+
 test "a late report doesn't bring back a disproved notice, but a new sighting does" with scenarios {
   with_road(() => {
     (ann, bo, cy) = (sign_up("ann"), sign_up("bo"), sign_up("cy"))

@@ -27,6 +27,7 @@ pub fn report(edit state: State, new_id: Str, driver: Str, sent: Report, now: Mo
   id
 }
 
+// Of several, it returns the one that the service got first, since ids sort in that order.
 fn standing_notice_of(state: State, sent: Report) -> Text? {
   for row in state.notices.all_with_key(it => it.standing_on, sent.spot.road) {
     if row.value().is_about(sent.spot, sent.hazard) { return row.key() }
