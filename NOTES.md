@@ -1,16 +1,7 @@
 # Notes
 
 ## Open questions about the spec
-1. **Should moderators be able to stop an account?** Today they can only remove its notices one by
-   one, can't find which are its own, and it can report each again at once. One address can also
-   open 600 accounts an hour. About 400,000 notices on one route get that route's check-ins 507, and
-   each million anywhere adds 1.4 s to every check-in. A ban, or accounts that are tied to units,
-   would stop that. A quota for each road would too, but junk could then keep out a true report.
-2. **Should a unit get the tips that are on its detours?** Today it only gets those on its route, so
-   a driver on a 90 km detour isn't told that its parking area is full.
-3. **How does a driver finish a detour of over 500 roads?** Today the unit has to find the rest
-   itself, or check in again on the way, though it may have no signal. Listing them all would leave
-   a slot's size unbounded.
+None.
 
 ## Rules that must always hold
 1. I'm warned of an obstacle before the last turnoff that my truck can use, or told that no detour
@@ -38,8 +29,7 @@
 - A turnoff is usable if the truck can reach it, and can get from it as far along the route as from
   anywhere. So a way round one obstacle doesn't count if it leads to another that could be avoided.
 - A detour makes no U-turn: it never heads straight back to the junction that it came from, even by
-  another road. It's the one from its turnoff with the least driving off the route. Only its first
-  500 roads are listed, and `unlisted_roads` counts the rest.
+  another road. It's the one from its turnoff with the least driving off the route.
 - A route can't come back to a junction, since a detour could skip a stop. A unit checks in once for
   each part of a round trip, and shares out its memory.
 - Past an obstacle that has no detour, warnings are planned as if the truck had got through.

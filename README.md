@@ -71,6 +71,14 @@ notices in a unit or on file for one driver. A check-in that has an obstacle ahe
 whole network, which takes about 0.3 s at those sizes. Every check-in also reads all the standing
 notices, at about 1.4 s a million.
 
+Three things are left undone on purpose:
+- Moderators can't stop an account. They can only remove its notices one by one, and it can report
+  each again at once. One address can open 600 accounts an hour, and about half a million notices on
+  one route get that route's check-ins 507.
+- A unit gets the tips on its route, and not those on a detour's own roads.
+- A detour lists its first 500 roads at most, and `unlisted_roads` counts the rest. The unit has to
+  find those itself, or check in again on the way.
+
 There are also limits to what the service can know:
 - A driver is an account, and anyone may sign up. So a person with two accounts can retract a report
   that nobody else has confirmed, and one account can close many roads falsely until a moderator
