@@ -109,6 +109,8 @@ fn ways_of(route: Route, open: [(Name, Road)], edit numbers: Map<Name, Int>) -> 
   var ways = List<Way>()
   for index, (id, road) in open {
     invariant every way in ways { way.road < index and way.is_of(numbers.keys(), journey) }
+
+    // Each move along the roads so far has its way.
     invariant every move: Move {
       every i in 0..index {
         if move.is_along(open[i].0, open[i].1) {

@@ -24,7 +24,6 @@ proof fn each_kind_is_nearest_first(needed: [Warning], found: [Detour]) {
   decreases needed.size
 
   if needed.size == 0 { return }
-  spares_split_the_hazards(needed[..needed.size - 1], found)
   each_kind_is_nearest_first(needed[..needed.size - 1], found)
 }
 
