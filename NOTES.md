@@ -5,8 +5,10 @@ None.
 
 ## Rules that must always hold
 1. I'm warned of an obstacle before the last turnoff that my truck can use, or told that no detour
-   is known. That holds even if I'll have signal again between the turnoff and the obstacle.
-2. A detour never sends me down a road that's closed, too low or too weak for my truck.
+   is known. That holds even if I'll have signal again between the turnoff and the obstacle. A
+   hazard that's ignored for my `timing` is no obstacle.
+2. A detour never sends me down a road that's closed, too low or too weak for my truck when I could
+   be on it.
 3. A tip never takes the memory that a hazard needs, and a hazard that isn't a spare never loses its
    slot in my unit to a spare or a farther hazard.
 4. My unit is never told to hold more than it has room for.
@@ -19,11 +21,28 @@ None.
 9. If I ignore a detour and get through, I still pass every later warning in time.
 10. While anyone confirms a notice, it's only retracted if two drivers dispute it who passed no
     earlier than its latest confirmation.
+11. If I leave no earlier, drive no faster and arrive no later than I said, no hazard is ignored
+    that's in force when I drive on its road, whether on my route or on a detour.
+12. Only a moderator sets or changes a notice's times.
 
 ## Other rules
 - A truck has to be lower than a clearance, but may weigh just as much as a limit.
 - A notice covers both directions of its road. Enter a divided highway as one-way roads.
 - A unit isn't sent what's behind its truck, or a bridge or limit that the truck passes.
+- A hazard is in force from `starts_at` up to, but not including, `ends_at`. A missing time sets no
+  bound, so one without times is always in force.
+- A driver who sends times gets 403. Times on a tip get 400 `bad_times`, as does an `ends_at` that
+  isn't later than both now and `starts_at`, or a time that in UTC is outside the years 0 to 9999,
+  since no reply could show it. A time that's null counts as missing, and `{}` on a tip does nothing.
+- Changing a notice's times keeps its votes, even those that were seen outside the new times.
+- A check-in's `arrives_by` has to be later than both now and `leaves_at`, which may be in the past.
+- A road's earliest time is `leaves_at`, plus the time to drive at top speed from the truck to its
+  nearer end, without rounding. That's by the shortest way on any roads, in either direction,
+  whatever their limits and notices. For the truck's own road it's `leaves_at`.
+- A hazard is ignored just when it ends no later than its road's earliest time, or starts after
+  `arrives_by`. Without `timing`, no standing hazard is ignored.
+- An ignored hazard isn't sent or counted in `left_out`, detours may use its road, and a unit that
+  holds it is told `not_needed`. Any other is planned for as if it had no times, apart from spares.
 - A limit that a moderator entered is sent like a notice, with the id `clearance:ROAD` or
   `limit:ROAD`. It can't be voted on.
 - A turnoff is usable if the truck can reach it, and can get from it as far along the route as from
@@ -45,13 +64,19 @@ None.
   as that's true of its new place, but a warning at the truck stays there.
 - A place exactly on a junction belongs to the road that leaves it.
 - Going through the needed hazards, nearest first, one is a spare if an earlier one that isn't a
-  spare is on the same road, or has a detour that skips its road.
+  spare is on the same road, or has a detour that skips its road. A hazard with times makes no other
+  a spare, since the driver may find the road open and carry on, but it can be a spare itself.
 - Memory goes first to the hazards that aren't spares, then to the spares, and then to tips. Within
   each, those whose spots are nearest come first, wherever their warnings are shown. A reply's
   additions are in that order.
 - A report is its driver's vote to confirm. If the same hazard stands within 200 m on that road, it
   confirms that notice, and gets 200, not 201. Of two, it confirms the one that the service got
   first.
+- A report with times is only the same thing as a notice with exactly those times. It counts as its
+  moderator's confirmation even if it was seen outside them.
+- A report without times, or a confirmation, is only the same thing as a notice that was in force at
+  its `seen_at`. That goes for merging and for `outdated`.
+- A vote that was seen outside the notice's times gets 409 `not_in_force`, if nothing else refuses it.
 - A voter has to be on the notice's road, within 1 km of it. A driver may change their vote, and
   the one from their latest pass counts. So a reporter can withdraw what nobody else has confirmed.
 - A notice is disproved when more drivers dispute it than confirm it, and at least two of those
@@ -62,10 +87,13 @@ None.
   before the same thing was removed or disproved, even if it has been reported again. Here it counts
   as disproved if two other drivers' disputes of the retracted notice are both from after that
   sighting, or the driver's own is.
+- A report without times, or a confirmation, is `outdated` if the same hazard has expired. An expired
+  tip makes nothing outdated.
 - A report or a confirmation that's over 30 days old is `outdated` too.
 - A `seen_at` up to 5 minutes ahead counts as now, and a later one is refused.
-- A tip expires 12 hours after it was last seen. A hazard never does, since trucks that take its
-  detour can't confirm it.
+- A tip expires 12 hours after it was last seen, and a hazard at its `ends_at`. One with no `ends_at`
+  never does, since trucks that take its detour can't confirm it. Notices that are due together
+  expire one after another, and each stands until its turn.
 - An ended notice and its votes are kept for 30 days, and count toward its reporter's quota until
   then.
 - A road with standing notices can't be deleted, or have its ends or length changed.
