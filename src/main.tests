@@ -7,6 +7,7 @@ import server/request_search
 import server/scenarios { Reply, TestClient, anonymous, as_user, day, kill, start, wait }
 import server/two_worlds
 import ./memory { Held }
+import ./times { Times }
 
 fn with_server(scene: fn()) {
   scenarios.run(main, settings: ["ADMIN_NAME=boss", "ADMIN_PASSWORD=boss password"], scene)
@@ -743,6 +744,107 @@ test "a hazard that an earlier detour skips is a spare, though it has its own" w
     expect unit.warnings().has("de at cd 8000: take_detour d")
     expect unit.load_with_room_for(2) == "bc 5000, gh 5000; 1 and 0 out"
     expect unit.load_with_room_for(3) == "bc 5000, gh 5000, de 5000; 0 and 0 out"
+  })
+}
+
+// The route is a-b-c-d, with 100 km between junctions, and a ring of 150 km also joins c and d.
+fn with_long_haul(scene: fn(TestClient, edit Unit)) {
+  roads = ["ab", "bc", "cd"].map(id => plain_road(id, 100_000))
+    + [`{"id":"ring","from":"c","to":"d","length_m":150000}`]
+
+  with_route(
+    ["ab", "bc", "cd"],
+    roads.map(road => road[..]),
+    unit => scene(log_in("boss"), edit unit),
+  )
+}
+
+fn tomorrow(clock_time: Duration) -> Moment { Clock.now().round_down(day) + day + clock_time }
+
+fn announce(
+  client: TestClient,
+  times: Times,
+  road: Str = "cd",
+  at_m: Int = 50_000,
+  hazard: Str = closure,
+  seen_at: Moment? = none,
+) -> Reply {
+  bounds = json.encode(times).trim_prefix("\{").trim_suffix("}")
+  fields = [sighting(road, at_m, seen_at), "\"hazard\":{hazard}", bounds]
+  client.post("/notices", "\{{fields.filter(field => field != "").join(",")}}")
+}
+
+// The times in a notice or an entry. A time that's null fails the test.
+fn times_in(shown: Str) -> Times {
+  expect not shown.contains("null")
+  json.decode<Times>(shown)
+}
+
+fn expect_refused(reply: Reply, status: Int, code: Str) {
+  expect reply.status() == status and reply.text_at("error") == code
+}
+
+test "a moderator's notice shows whichever times it has" with scenarios {
+  with_long_haul((boss, unit) => {
+    times = Times {
+      starts_at: each(none, some(tomorrow(9h))),
+      ends_at: each(none, some(tomorrow(10h))),
+    }
+
+    made = announce(boss, times)
+    expect made.status() == 201 and times_in(made.body) == times
+    expect times_in(unit.driver.get("/notices/{made.text_at("id")}").body) == times
+    expect times_in(unit.driver.get("/roads/cd/notices").json_at("notices.0")) == times
+  })
+}
+
+test "a driver can't report times, and a moderator's have to make sense" with scenarios {
+  with_long_haul((boss, unit) => {
+    nine = tomorrow(9h)
+    expect announce(unit.driver, Times { ends_at: nine }).status() == 403
+    expect announce(unit.driver, Times { starts_at: nine }).status() == 403
+    expect_refused(announce(boss, Times { ends_at: nine }, hazard: parking_full), 400, "bad_times")
+    expect_refused(
+      announce(boss, Times { starts_at: nine }, hazard: parking_full),
+      400,
+      "bad_times",
+    )
+    expect_refused(announce(boss, Times { starts_at: nine, ends_at: nine }), 400, "bad_times")
+    expect_refused(announce(boss, Times { ends_at: Clock.now() - 1m }), 400, "bad_times")
+    expect_refused(
+      announce(boss, Times { starts_at: Clock.now() - 1h, ends_at: Clock.now() }),
+      400,
+      "bad_times",
+    )
+    expect boss.get("/roads/cd/notices").int_at("notices.size") == 0
+  })
+}
+
+test "a time that no reply could show is refused" with scenarios {
+  (field, status) = each(
+    (`"starts_at":"0000-01-01T00:00:00+00:01"`, 400),
+    (`"starts_at":"0000-01-01T00:00:00Z"`, 201),
+    (`"ends_at":"9999-12-31T23:59:59.999999Z"`, 201),
+    (`"ends_at":"9999-12-31T23:59:00-00:01"`, 400),
+  )
+
+  with_road(() => {
+    body = "\{{sighting("ab", 0, none)},\"hazard\":{closure},{field}}"
+    expect log_in("boss").post("/notices", body).status() == status
+  })
+}
+
+test "each night's closure has its own notice" with scenarios {
+  with_long_haul((boss, unit) => {
+    expect report(unit.driver, closure, "cd", 50_000).status() == 201
+    night = Times { starts_at: tomorrow(22h), ends_at: tomorrow(29h) }
+    first = announce(boss, night)
+    expect first.status() == 201
+    expect announce(boss, night, at_m: 50_200).text_at("id") == first.text_at("id")
+    expect announce(boss, night, at_m: 50_201).status() == 201
+    expect announce(boss, Times { starts_at: tomorrow(46h), ends_at: tomorrow(53h) }).status()
+      == 201
+    expect announce(boss, Times { ..night, starts_at: none }).status() == 201
   })
 }
 

@@ -1,6 +1,7 @@
 // A driver's report of something at a spot, and the votes that others cast on it.
 import ./hazard { Hazard }
 import ./road { Spot }
+import ./times { Times }
 
 pub type Status = standing | retracted | removed | expired
 
@@ -14,6 +15,7 @@ pub data Notice {
   disputed_at: Moment? = none,  // The latest sighting that disputed it.
   status: Status = :standing,
   ended_at: Moment? = none,
+  times: Times = Times {},
 }
 
 pub fn Notice.end(edit self, status: Status, now: Moment) {
@@ -60,8 +62,12 @@ pub fn Notice.is_passed_at(self, spot: Spot) -> Bool { @spot.is_within(passing_d
 // How far apart two drivers may place the same thing.
 const same_place_m = 200
 
-pub fn Notice.is_about(self, spot: Spot, hazard: Hazard) -> Bool {
-  @hazard == hazard and @spot.is_within(same_place_m, spot)
+// A confirmation is judged as a report of its notice's spot and hazard, without times.
+pub data Report { spot: Spot, hazard: Hazard, seen_at: Moment, times: Times = Times {} }
+
+pub fn Notice.is_about(self, sent: Report) -> Bool {
+  is_same_time = not sent.times.are_set() or @times == sent.times
+  @hazard == sent.hazard and @spot.is_within(same_place_m, sent.spot) and is_same_time
 }
 
 // Whether the notice has ended on evidence that's newer than a sighting of its hazard.

@@ -1,13 +1,15 @@
 // The routes for notices.
 import error
+import format
 import json { Json }
 import server/http { Request, Response, SignedIn, Staff }
 import server/verbs { Verbs }
 import ./hazard { Hazard }
-import ./notice { Notice, Status, Tally, Verdict, Vote }
+import ./notice { Notice, Report, Status, Tally, Verdict, Vote }
 import ./road { Name, Offset, Spot }
 import ./road_routes { Paging }
-import ./state { database, State }
+import ./state { database, moderator_role, State }
+import ./times { Times }
 import ./voting
 
 pub fn add_routes(edit router: http.Router<Text>) {
@@ -24,6 +26,7 @@ pub data NoticeView is Json {
   road: Name,
   at_m: Offset,
   hazard: Hazard,
+  times: format.Flat<Times>,
   reported_at: Moment,
   status: Status,
   confirms: Int,
@@ -31,13 +34,14 @@ pub data NoticeView is Json {
 }
 
 pub fn view(state: State, id: Str) -> NoticeView {
-  Notice { spot, hazard, reported_at, status, .. } = error.found(state.notices.get(id))
+  Notice { spot, hazard, times, reported_at, status, .. } = error.found(state.notices.get(id))
   Tally { confirms, disputes } = state.tally(id)
   NoticeView {
     id,
     road: spot.road,
     at_m: spot.at_m,
     hazard,
+    times: format.Flat(times),
     reported_at,
     status,
     confirms,
@@ -61,13 +65,25 @@ fn check_spot(state: State, spot: Spot) {
   error.check(spot.at_m <= road.length_m, "at_m is past the end of the road.", code: "off_road")
 }
 
-data NewReport is Json { road: Name, at_m: Offset, hazard: Hazard, seen_at: Moment? = none }
+data NewReport is Json {
+  road: Name,
+  at_m: Offset,
+  hazard: Hazard,
+  seen_at: Moment? = none,
+  times: format.Flat<Times>,
+}
 
 fn report(caller: SignedIn<Text>, request: Request, new: NewReport) -> Response {
   database.write(request, caller, (state, tx) => {
+    times = new.times.value
+    if times.are_set() and tx.role < moderator_role {
+      fail error.forbidden("Only a moderator sets a notice's times.")
+    }
+
     spot = Spot { road: new.road, at_m: new.at_m }
     check_spot(state, spot)
-    sent = voting.Report { spot, hazard: new.hazard, seen_at: time_seen(new.seen_at, tx.now) }
+    times.check(new.hazard, tx.now)
+    sent = Report { spot, hazard: new.hazard, seen_at: time_seen(new.seen_at, tx.now), times }
     new_id = tx.new_id()
     id = voting.report(edit state, new_id, tx.user_id, sent, tx.now)
     http.json_of(if id == new_id { 201 } else { 200 }, view(state, id))
@@ -91,7 +107,7 @@ fn vote(caller: SignedIn<Text>, request: Request, id: Str, new: NewVote) -> Resp
     sent = Vote { verdict: new.verdict, seen_at: time_seen(new.seen_at, tx.now) }
     voting.check_pass(notice, spot, sent)
     if sent.verdict is :confirm {
-      sighting = voting.Report { spot: notice.spot, hazard: notice.hazard, seen_at: sent.seen_at }
+      sighting = Report { spot: notice.spot, hazard: notice.hazard, seen_at: sent.seen_at }
       voting.refuse_outdated(state, tx.user_id, sighting, tx.now)
     }
 

@@ -3,6 +3,7 @@ import server/saved_state { Tx }
 import server/store
 import ./notice { Notice, Tally, Verdict, Vote }
 import ./road { Name, Road }
+import ./times { Times }
 
 pub const moderator_role = 1
 pub const admin_role = 2
@@ -201,6 +202,14 @@ pub State is saved_state.Stored {
 
     kept_with_cause = tx.keeps_rule("a notice ends only with cause, and then for good", with_cause)
     proved require kept_with_cause
+
+    timed_by_moderator = notices.all_changes(before.notices, (_, old_notice, new_notice) => {
+      notice = new_notice else return true
+      notice.times == (old_notice?.times else Times {}) or tx.role >= moderator_role
+    })
+
+    kept_times = tx.keeps_rule("only moderators set a notice's times", timed_by_moderator)
+    proved require kept_times
 
     guard_spots(before, after, edit tx)
     guard_quotas(before, after, edit tx)

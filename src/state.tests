@@ -137,3 +137,21 @@ test "only an old tip expires" {
   may_expire = is_allowed_from(before, "", 0, state => set_status(edit state, :expired))
   expect may_expire == (is_tip and age == 12h)
 }
+
+test "only a moderator sets, changes or clears a notice's times" {
+  role = each(0, 1)
+  tonight = Times { starts_at: Moment.epoch() + 9h, ends_at: Moment.epoch() + 17h }
+  var timed = small_state()
+  timed.notices.put("n", Notice { ..closure_at("closed", 500), times: tonight })
+
+  (before, id, times) = each(
+    (small_state(), "new", tonight),
+    (small_state(), "n", tonight),
+    (timed, "n", Times { ..tonight, starts_at: Moment.epoch() }),
+    (timed, "n", Times {}),
+  )
+
+  expect (role == 1) == is_allowed_from(before, "ann", role, state => {
+    state.notices.put(id, Notice { ..closure_at("closed", 500), times })
+  })
+}

@@ -1,17 +1,14 @@
 // How reports and votes change the stored notices.
 import error
-import ./hazard { Hazard }
-import ./notice { Notice, Vote, is_too_old_to_judge }
+import ./notice { Notice, Report, Vote, is_too_old_to_judge }
 import ./road { Spot }
 import ./state { State }
-
-pub data Report { spot: Spot, hazard: Hazard, seen_at: Moment }
 
 // Returns the id of the notice that the report confirms. That's `new_id` unless the same thing has
 // already been reported, since copies would split the votes and fill the units.
 pub fn report(edit state: State, new_id: Str, driver: Str, sent: Report, now: Moment) -> Text {
   refuse_outdated(state, driver, sent, now)
-  Report { spot, hazard, seen_at } = sent
+  Report { spot, hazard, seen_at, times } = sent
   id = standing_notice_of(state, sent) else new_id
   if id == new_id {
     state.notices.insert(id, Notice {
@@ -20,6 +17,7 @@ pub fn report(edit state: State, new_id: Str, driver: Str, sent: Report, now: Mo
       reporter: driver,
       reported_at: seen_at,
       confirmed_at: seen_at,
+      times,
     })
   }
 
@@ -30,7 +28,7 @@ pub fn report(edit state: State, new_id: Str, driver: Str, sent: Report, now: Mo
 // Of several, it returns the one that the service got first, since ids sort in that order.
 fn standing_notice_of(state: State, sent: Report) -> Text? {
   for row in state.notices.all_with_key(it => it.standing_on, sent.spot.road) {
-    if row.value().is_about(sent.spot, sent.hazard) { return row.key() }
+    if row.value().is_about(sent) { return row.key() }
   }
 
   none
@@ -45,7 +43,7 @@ pub fn refuse_outdated(state: State, driver: Str, sent: Report, now: Moment) {
 
   is_cleared = state.notices.all_with_key(it => it.ended_on, sent.spot.road).any(row => {
     (id, notice) = (row.key(), row.value())
-    notice.is_about(sent.spot, sent.hazard)
+    notice.is_about(sent)
       and notice.supersedes(sent.seen_at)
       and (notice.status is :removed or disputes_outweigh(state, id, driver, sent.seen_at))
   })
