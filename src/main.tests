@@ -848,6 +848,54 @@ test "each night's closure has its own notice" with scenarios {
   })
 }
 
+fn set_times(client: TestClient, id: Str, times: Times) -> Reply {
+  client.put("/notices/{id}/times", json.encode(times))
+}
+
+test "a moderator replaces or clears a hazard's times, and its votes stay" with scenarios {
+  with_road(() => {
+    boss = log_in("boss")
+    id = report(sign_up("ann"), closure, "ab", 4000).text_at("id")
+    _ = vote(sign_up("bob"), id, "dispute")
+    both = Times { starts_at: tomorrow(9h), ends_at: tomorrow(10h) }
+    for times in [
+      both,
+      Times { ends_at: tomorrow(8h) },
+      Times { starts_at: tomorrow(9h) },
+      Times {},
+    ] {
+      changed = set_times(boss, id, times)
+      expect changed.status() == 200 and times_in(changed.body) == times
+      expect standing_of(changed) == "standing 1:1"
+      expect boss.get("/notices/{id}").body == changed.body
+    }
+  })
+}
+
+test "times that are refused change nothing" with scenarios {
+  with_long_haul((boss, unit) => {
+    (ann, nine) = (unit.driver, tomorrow(9h))
+    own = report(ann, closure, "cd", 50_000).text_at("id")
+    tip = report(ann, parking_full, "cd", 50_000).text_at("id")
+    removed = report(ann, closure, "cd", 0).text_at("id")
+    expect boss.delete("/notices/{removed}").status() == 204
+    before = [own, tip, removed].map(id => boss.get("/notices/{id}").body)
+
+    expect set_times(ann, own, Times { ends_at: nine }).status() == 403
+    expect set_times(ann, own, Times {}).status() == 403
+    expect_refused(set_times(boss, tip, Times { ends_at: nine }), 400, "bad_times")
+    expect_refused(set_times(boss, own, Times { starts_at: nine, ends_at: nine }), 400, "bad_times")
+    expect_refused(set_times(boss, own, Times { ends_at: Clock.now() - 1m }), 400, "bad_times")
+    expect_refused(set_times(boss, removed, Times { ends_at: nine }), 409, "ended")
+    expect set_times(boss, "nothing", Times {}).status() == 404
+
+    // A misspelled time mustn't be taken for `{}`.
+    expect boss.put("/notices/{own}/times", "\{\"end_at\":\"{nine}\"}").status() == 400
+    expect set_times(boss, tip, Times {}).status() == 200
+    expect [own, tip, removed].map(id => boss.get("/notices/{id}").body) == before
+  })
+}
+
 test "a check-in that makes no sense is refused" with scenarios {
   with_highway(() => {
     driver = sign_up("ann")
@@ -919,6 +967,8 @@ fn set_up_driver(name: Str) -> Customer {
   _ = boss.delete("/roads/spur")
   _ = boss.delete("/notices/{report(driver, low_bridge, "bc", 0).text_at("id")}")
   _ = report(driver, parking_full, "cd", 0)
+  roadworks = announce(boss, Times { starts_at: tomorrow(22h) }, "ring", 0).text_at("id")
+  _ = set_times(boss, roadworks, Times { ends_at: tomorrow(9h) })
   _ = vote(driver, report(driver, closure, "ab", 4000).text_at("id"), "confirm")
   _ = Unit { driver }.ask()
   Customer {
@@ -927,6 +977,7 @@ fn set_up_driver(name: Str) -> Customer {
     refused: [
       (driver, "POST DELETE /roads/*"),
       (driver, "DELETE /notices/*"),
+      (driver, "PUT /notices/:id/times"),
       (driver, "PUT /members/*"),
     ],
   }

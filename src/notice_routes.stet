@@ -15,6 +15,7 @@ import ./voting
 pub fn add_routes(edit router: http.Router<Text>) {
   router.write("POST /notices", report)
   router.write("PUT /notices/:id/vote", vote)
+  router.write("PUT /notices/:id/times", set_times)
   router.write("DELETE /notices/:id", remove)
   router.read("GET /notices/:id", show)
   router.read("GET /roads/:id/notices", list)
@@ -112,6 +113,15 @@ fn vote(caller: SignedIn<Text>, request: Request, id: Str, new: NewVote) -> Resp
     }
 
     voting.cast(edit state, id, tx.user_id, sent, tx.now)
+    http.json_of(200, view(state, id))
+  })
+}
+
+fn set_times(caller: Staff<Text>, request: Request, id: Str, times: Times) -> Response {
+  database.write(request, caller, (state, tx) => {
+    notice = standing_notice(state, id)
+    times.check(notice.hazard, tx.now)
+    state.notices.put(id, Notice { ..notice, times })
     http.json_of(200, view(state, id))
   })
 }
