@@ -896,6 +896,73 @@ test "times that are refused change nothing" with scenarios {
   })
 }
 
+test "a sighting only bears on a notice that was in force then" with scenarios {
+  with_long_haul((boss, unit) => {
+    (ann, bob, cyd, now) = (unit.driver, sign_up("bob"), sign_up("cyd"), Clock.now())
+    times = Times { starts_at: now - 1h, ends_at: now + 1h }
+    id = announce(boss, times, seen_at: now - 3h).text_at("id")
+    dispute = "\{{sighting("cd", 50_000, now - 2h)},\"verdict\":\"dispute\"}"
+    expect_refused(bob.put("/notices/{id}/vote", dispute), 409, "not_in_force")
+
+    during = report(ann, closure, "cd", 50_000)
+    expect during.status() == 200 and during.text_at("id") == id
+    expect standing_of(during) == "standing 2:0" and times_in(during.body) == times
+
+    before = report(cyd, closure, "cd", 50_000, now - 2h)
+    expect before.status() == 201 and times_in(before.body) == Times {}
+
+    again = announce(boss, times)
+    expect again.status() == 200 and again.text_at("id") == id
+    expect announce(boss, Times { ..times, ends_at: now + 1h + 1s }).status() == 201
+  })
+}
+
+test "a vote counts from the moment that a notice starts" with scenarios {
+  (verdict, counted) = each(("confirm", "standing 2:0"), ("dispute", "standing 1:1"))
+  with_road(() => {
+    (bob, start) = (sign_up("bob"), Clock.now() + 1h)
+    id = announce(log_in("boss"), Times { starts_at: start }, "ab", 4000).text_at("id")
+    expect_refused(vote(bob, id, verdict), 409, "not_in_force")
+    wait(2h)
+    expect_refused(vote(bob, id, verdict, start - 1us), 409, "not_in_force")
+    expect standing_of(bob.get("/notices/{id}")) == "standing 1:0"
+    expect standing_of(vote(bob, id, verdict, start)) == counted
+  })
+}
+
+test "a vote that's refused for another reason isn't told that it's not in force" with scenarios {
+  with_road(() => {
+    (boss, bob, tonight) = (log_in("boss"), sign_up("bob"), Times { starts_at: Clock.now() + 12h })
+    far = announce(boss, tonight, "ab", 9000).text_at("id")
+    expect_refused(vote(bob, far, "dispute"), 409, "not_at_spot")
+
+    _ = boss.delete("/notices/{report(bob, closure, "ab", 4000).text_at("id")}")
+    id = announce(boss, tonight, "ab", 4000).text_at("id")
+    for verdict in ["confirm", "dispute"] {
+      expect_refused(vote(bob, id, verdict, Clock.now() - 1h), 409, "outdated")
+    }
+  })
+}
+
+test "a notice that was cleared only outdates what's the same in time too" with scenarios {
+  is_removed = each(true, false)
+  with_road(() => {
+    (boss, ann, now) = (log_in("boss"), sign_up("ann"), Clock.now())
+    times = Times { starts_at: now - 1h }
+    id = announce(boss, times, "ab", 4000, seen_at: now - 3h).text_at("id")
+    if is_removed {
+      expect boss.delete("/notices/{id}").status() == 204
+    } else {
+      for name in ["bob", "cyd"] { expect vote(sign_up(name), id, "dispute").status() == 200 }
+    }
+
+    expect_refused(report(ann, closure, "ab", 4000, now - 1h), 409, "outdated")
+    expect_refused(announce(boss, times, "ab", 4000, seen_at: now - 2h), 409, "outdated")
+    expect announce(boss, Times { starts_at: now }, "ab", 4000, seen_at: now - 1m).status() == 201
+    expect report(ann, closure, "ab", 4000, now - 1h - 1us).status() == 201
+  })
+}
+
 test "a check-in that makes no sense is refused" with scenarios {
   with_highway(() => {
     driver = sign_up("ann")

@@ -66,7 +66,15 @@ const same_place_m = 200
 pub data Report { spot: Spot, hazard: Hazard, seen_at: Moment, times: Times = Times {} }
 
 pub fn Notice.is_about(self, sent: Report) -> Bool {
-  is_same_time = not sent.times.are_set() or @times == sent.times
+  claim if result and sent.times == Times {} { @times.are_in_force_at(sent.seen_at) }
+  claim if result and sent.times != Times {} { @times == sent.times }
+
+  is_same_time = if sent.times.are_set() {
+    @times == sent.times
+  } else {
+    @times.include(sent.seen_at)
+  }
+
   @hazard == sent.hazard and @spot.is_within(same_place_m, sent.spot) and is_same_time
 }
 

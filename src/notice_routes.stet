@@ -112,6 +112,7 @@ fn vote(caller: SignedIn<Text>, request: Request, id: Str, new: NewVote) -> Resp
       voting.refuse_outdated(state, tx.user_id, sighting, tx.now)
     }
 
+    voting.check_in_force(notice, sent)
     voting.cast(edit state, id, tx.user_id, sent, tx.now)
     http.json_of(200, view(state, id))
   })

@@ -8,6 +8,15 @@ pub data Times is Json { starts_at: Moment? = none, ends_at: Moment? = none }
 
 pub fn Times.are_set(self) -> Bool { @starts_at is not none or @ends_at is not none }
 
+pub fn Times.include(self, time: Moment) -> Bool {
+  (@starts_at else time) <= time and (@ends_at is none or @ends_at is some(end) and time < end)
+}
+
+// Claims use this in place of `include`, so that a slip there can't make them true.
+pub spec fn Times.are_in_force_at(self, time: Moment) -> Bool {
+  not (@starts_at is some(start) and time < start) and not (@ends_at is some(end) and time >= end)
+}
+
 // Refuses times that a notice of this hazard can't be given.
 pub fn Times.check(self, hazard: Hazard, now: Moment) {
   if @are_set() and hazard.is_tip() { fail bad_times("A tip can't have times.") }

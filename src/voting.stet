@@ -79,6 +79,15 @@ pub fn check_pass(notice: Notice, spot: Spot, vote: Vote) {
   }
 }
 
+// An open road at noon says nothing about tonight.
+pub fn check_in_force(notice: Notice, vote: Vote) {
+  claim succeeds == notice.times.are_in_force_at(vote.seen_at)
+
+  if not notice.times.include(vote.seen_at) {
+    fail error.conflict("The notice wasn't in force when you passed.", code: "not_in_force")
+  }
+}
+
 // Records a driver's vote on a standing notice, and retracts the notice if that disproves it. Of a
 // driver's votes, only the one from their latest pass counts, in whatever order they arrive.
 pub fn cast(edit state: State, id: Str, driver: Str, vote: Vote, now: Moment) {
