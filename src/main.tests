@@ -963,6 +963,84 @@ test "a notice that was cleared only outdates what's the same in time too" with 
   })
 }
 
+test "a hazard expires at its end, and a late report doesn't bring it back" with scenarios {
+  with_long_haul((boss, unit) => {
+    bob = sign_up("bob")
+    id = report(unit.driver, closure, "cd", 50_000, Clock.now() - 1h).text_at("id")
+    expect unit.check_in().text_at("add.0.id") == id
+    expect set_times(boss, id, Times { ends_at: Clock.now() + 1m }).status() == 200
+    kill()
+    start([])
+    wait(2m)
+    expect bob.get("/notices/{id}").text_at("status") == "expired"
+    expect unit.check_in().text_at("remove.0.reason") == "expired" and unit.stored.is_empty()
+    expect_refused(set_times(boss, id, Times {}), 409, "ended")
+
+    expect_refused(report(bob, closure, "cd", 50_000, Clock.now() - 30m), 409, "outdated")
+    expect report(bob, closure, "cd", 50_000).status() == 201
+  })
+}
+
+test "a hazard expires by the end that it was last given" with scenarios {
+  with_road(() => {
+    (boss, now) = (log_in("boss"), Clock.now())
+    ids = [0, 1000, 2000].map(
+      at_m => announce(boss, Times { ends_at: now + 2h }, "ab", at_m).text_at("id")
+    )
+    _ = set_times(boss, ids[0], Times { ends_at: now + 1h })
+    _ = set_times(boss, ids[1], Times { ends_at: now + 3h })
+    _ = set_times(boss, ids[2], Times {})
+    for (elapsed, standing) in [(1h - 1s, 3), (1h + 1s, 2), (3h - 1s, 2), (3h + 1s, 1), (day, 1)] {
+      wait(now + elapsed - Clock.now())
+      expect ids.filter(id => boss.get("/notices/{id}").text_at("status") == "standing")
+        == ids.last_items(standing)
+    }
+  })
+}
+
+test "an expired hazard outdates just what was seen of it while it was in force" with scenarios {
+  with_road(() => {
+    (boss, bob, now) = (log_in("boss"), sign_up("bob"), Clock.now())
+    (start, end) = (now + 1h, now + 2h)
+    _ = announce(boss, Times { starts_at: start, ends_at: end }, "ab", 4000)
+    wait(3h)
+    for seen_at in [start, end - 1us] {
+      expect_refused(report(bob, closure, "ab", 4200, seen_at), 409, "outdated")
+    }
+
+    expect report(bob, closure, "ab", 4300, start).status() == 201
+    expect report(bob, low_bridge, "ab", 4000, start).status() == 201
+    next = report(bob, closure, "ab", 4000, each(start - 1us, end))
+    expect next.status() == 201
+    expect_refused(vote(boss, next.text_at("id"), "confirm", start), 409, "outdated")
+    expect announce(boss, Times { starts_at: start }, "ab", 4000, seen_at: start).status() == 201
+  })
+}
+
+test "an expired tip doesn't keep out a late report" with scenarios {
+  with_road(() => {
+    ann = sign_up("ann")
+    id = report(ann, parking_full, "ab", 4000).text_at("id")
+    wait(13h)
+    expect ann.get("/notices/{id}").text_at("status") == "expired"
+    expect report(ann, parking_full, "ab", 4000, Clock.now() - 2h).status() == 201
+  })
+}
+
+test "a vote that races a change of times loses neither" with scenarios {
+  with_road(() => {
+    (boss, bob, times) = (log_in("boss"), sign_up("bob"), Times { ends_at: Clock.now() + 1h })
+    id = report(sign_up("ann"), closure, "ab", 4000).text_at("id")
+    replies = simulate(only: [], () => tasks.map_index(2, i => {
+      if i == 0 { set_times(boss, id, times) } else { vote(bob, id, "confirm") }
+    }))
+
+    expect replies.all(reply => reply.status() == 200)
+    shown = bob.get("/notices/{id}")
+    expect standing_of(shown) == "standing 2:0" and times_in(shown.body) == times
+  })
+}
+
 test "a check-in that makes no sense is refused" with scenarios {
   with_highway(() => {
     driver = sign_up("ann")

@@ -27,13 +27,16 @@ pub fn Notice.end(edit self, status: Status, now: Moment) {
 
 const tip_lifetime = 12h
 
-// Only a tip expires. Trucks that take a detour never confirm a hazard, however real it is.
+// Only a tip expires from age. Trucks that take a detour never confirm a hazard, however real it
+// is.
 pub fn Notice.expires_at(self) -> Moment? {
-  if @status is :standing and @hazard.is_tip() { @confirmed_at + tip_lifetime } else { none }
+  if @status is not :standing { return none }
+  if @hazard.is_tip() { @confirmed_at + tip_lifetime } else { @times.ends_at }
 }
 
 pub fn Notice.is_due_to_expire(self, now: Moment) -> Bool {
-  claim if result { @hazard is :parking_full and now >= @confirmed_at + 12h }
+  claim if result and @hazard is :parking_full { now >= @confirmed_at + 12h }
+  claim if result and @hazard is not :parking_full { @times.ends_at is some(end) and now >= end }
 
   @expires_at() is some(time) and time <= now
 }
@@ -81,7 +84,8 @@ pub fn Notice.is_about(self, sent: Report) -> Bool {
 // Whether the notice has ended on evidence that's newer than a sighting of its hazard.
 pub fn Notice.supersedes(self, seen_at: Moment) -> Bool {
   match @status {
-    :standing | :expired => false
+    :standing => false
+    :expired => not @hazard.is_tip() and @times.ends_at is some(end) and seen_at < end
     :removed => @ended_at is some(ended_at) and seen_at < ended_at
     :retracted => @disputed_at is some(disputed_at) and seen_at < disputed_at
   }

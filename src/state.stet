@@ -232,7 +232,7 @@ fn may_become(
     :standing => true
     :retracted => is_disproved
     :removed => role >= moderator_role
-    :expired => old_notice is some(tip) and tip.is_due_to_expire(now)
+    :expired => old_notice is some(was) and was.is_due_to_expire(now)
   }
 }
 

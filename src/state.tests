@@ -126,7 +126,7 @@ test "only a moderator removes a notice" {
   expect is_allowed("ann", role, state => set_status(edit state, :removed)) == (role == 1)
 }
 
-test "only an old tip expires" {
+test "without times, only an old tip expires" {
   (is_tip, age) = (each(true, false), each(11h, 12h))
   var before = small_state()
   expect before.notices.update("n", notice => {
@@ -136,6 +136,14 @@ test "only an old tip expires" {
 
   may_expire = is_allowed_from(before, "", 0, state => set_status(edit state, :expired))
   expect may_expire == (is_tip and age == 12h)
+}
+
+test "a hazard doesn't expire before its end" {
+  time_left = each(0s, 1us)
+  var before = small_state()
+  expect before.notices.update("n", notice => notice.times.ends_at = Moment.epoch() + time_left)
+  may_expire = is_allowed_from(before, "", 0, state => set_status(edit state, :expired))
+  expect may_expire == (time_left == 0s)
 }
 
 test "only a moderator sets, changes or clears a notice's times" {

@@ -1,4 +1,4 @@
-// Expires old tips, and forgets notices that ended long ago.
+// Expires old tips and hazards whose end has come, and forgets notices that ended long ago.
 import server/http
 import server/jobs
 import server/saved_state { Tx }
@@ -16,7 +16,10 @@ pub fn add_jobs(edit router: http.Router<Text>) {
 
 fn expire(edit state: State, edit tx: Tx, id: Str) {
   var notice = state.notices.get(id) else panic("a row that's due is there")
-  if not notice.is_due_to_expire(tx.now) { panic("only an old tip is due to expire") }
+  if not notice.is_due_to_expire(tx.now) {
+    panic("only a notice whose time is up is due to expire")
+  }
+
   notice.end(:expired, tx.now)
   state.notices.put(id, notice)
 }

@@ -45,7 +45,7 @@ pub fn refuse_outdated(state: State, driver: Str, sent: Report, now: Moment) {
     (id, notice) = (row.key(), row.value())
     notice.is_about(sent)
       and notice.supersedes(sent.seen_at)
-      and (notice.status is :removed or disputes_outweigh(state, id, driver, sent.seen_at))
+      and (notice.status is not :retracted or disputes_outweigh(state, id, driver, sent.seen_at))
   })
 
   if is_cleared {
