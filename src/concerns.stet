@@ -3,9 +3,10 @@ import ./hazard { Clearance, Hazard, Truck, WeightLimit }
 import ./notice { Notice }
 import ./road { Name }
 import ./route { Leg, Route }
+import ./times { Times }
 
 // `at_m` is a position on the route.
-pub data Concern { id: Text, hazard: Hazard, leg: Int, at_m: Int }
+pub data Concern { id: Text, hazard: Hazard, leg: Int, at_m: Int, times: Times = Times {} }
 
 pub fn ahead(route: Route, truck: Truck, notices: [(Text, Notice)]) -> List<Concern> {
   proved require route.legs.all_distinct(leg => leg.id)
@@ -52,7 +53,7 @@ fn reports(route: Route, notices: [(Text, Notice)]) -> List<Concern> {
 
     index = leg_of.get(notice.spot.road) else continue
     at_m = route.legs[index].start_m + route.legs[index].oriented(notice.spot.at_m)
-    concerns.push(Concern { id, hazard: notice.hazard, leg: index, at_m })
+    concerns.push(Concern { id, hazard: notice.hazard, leg: index, at_m, times: notice.times })
   }
 
   concerns
@@ -103,19 +104,22 @@ pub spec fn Concern.is_report_of(self, id: Text, notice: Notice, route: Route) -
   0 <= @leg < route.legs.size
     and @id == id
     and @hazard == notice.hazard
+    and @times == notice.times
     and route.legs[@leg].id == notice.spot.road
     and @at_m == route.legs[@leg].position_of(notice.spot.at_m)
 }
 
 pub spec fn is_posted(concern: Concern, route: Route) -> Bool {
   leg = route.legs.get(concern.leg) else return false
-  concern.at_m == max(leg.start_m, route.driven_m) and match concern.hazard {
-    :low_bridge(bridge) =>
-      concern.id == "clearance:{leg.id}" and leg.road.clearance_cm == some(bridge.clearance_cm)
-    :weight_limit(limit) =>
-      concern.id == "limit:{leg.id}" and leg.road.limit_kg == some(limit.limit_kg)
-    :closure | :parking_full => false
-  }
+  concern.at_m == max(leg.start_m, route.driven_m)
+    and concern.times == Times {}
+    and match concern.hazard {
+      :low_bridge(bridge) =>
+        concern.id == "clearance:{leg.id}" and leg.road.clearance_cm == some(bridge.clearance_cm)
+      :weight_limit(limit) =>
+        concern.id == "limit:{leg.id}" and leg.road.limit_kg == some(limit.limit_kg)
+      :closure | :parking_full => false
+    }
 }
 
 // No notice has such an id, since the store makes those from hex digits.

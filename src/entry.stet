@@ -9,6 +9,7 @@ import ./memory { Held, Label }
 import ./plan { Plan }
 import ./road { Name, Spot }
 import ./route { Route }
+import ./times { Times }
 import ./warnings { Outlook, Warning }
 
 pub type Advice = take_detour | no_detour_known | tip
@@ -24,6 +25,7 @@ pub data DetourView {
 // What a unit keeps of a notice. Its places are on roads, so they don't change as the truck drives.
 pub data Entry is Json {
   hazard: Hazard,
+  times: format.Flat<Times>,
   spot: Spot,
   warn_at: Spot,
   advice: Advice,
@@ -68,6 +70,7 @@ fn Entry.new(warning: Warning, route: Route, outlook: Outlook) -> Entry {
   leg = route.legs[warning.leg]
   Entry {
     hazard: warning.hazard,
+    times: format.Flat(warning.times),
     spot: Spot { road: leg.id, at_m: leg.oriented(warning.at_m - leg.start_m) },
     warn_at: route.spot_at(warning.warn_m),
     advice: advice(is_tip: warning.hazard.is_tip(), has_detour: detour is not none),
@@ -86,6 +89,7 @@ fn Entry.version(self) -> Label { codec.hex(sha256.sha256(json.encode(self))[..8
 spec fn Entry.tells_of(self, warning: Warning, route: Route, outlook: Outlook) -> Bool {
   leg = route.legs.get(warning.leg) else return false
   @hazard == warning.hazard
+    and @times.value == warning.times
     and @spot.road == leg.id
     and leg.position_of(@spot.at_m) == warning.at_m
     and route.is_at(@warn_at, warning.warn_m)

@@ -10,6 +10,7 @@ const way_round = DetourView {
 
 const sample = Entry {
   hazard: :low_bridge(Clearance { clearance_cm: 380 }),
+  times: format.Flat(Times {}),
   spot: Spot { road: "cd", at_m: 0 },
   warn_at: Spot { road: "ab", at_m: 0 },
   advice: :take_detour,
@@ -21,6 +22,9 @@ test "a change to any part of an entry changes its version" {
   entries = [
     sample,
     Entry { ..sample, hazard: :low_bridge(Clearance { clearance_cm: 379 }) },
+    Entry { ..sample, times: format.Flat(Times { starts_at: Moment.epoch() }) },
+    Entry { ..sample, times: format.Flat(Times { ends_at: Moment.epoch() }) },
+    Entry { ..sample, times: format.Flat(Times { ends_at: Moment.epoch() + 1us }) },
     Entry { ..sample, spot: Spot { road: "cd", at_m: 1 } },
     Entry { ..sample, warn_at: Spot { road: "ab", at_m: 1 } },
     Entry { ..sample, warn_at: Spot { road: "bc", at_m: 0 } },
@@ -34,4 +38,9 @@ test "a change to any part of an entry changes its version" {
   ]
 
   expect Set.of(entries.map(entry => entry.version())).size == entries.size
+}
+
+// Otherwise every unit would be sent all that it holds again.
+test "an entry without times has the version that it had before there were any" {
+  expect sample.version() == "60747c88ddb949f8"
 }

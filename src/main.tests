@@ -1041,6 +1041,27 @@ test "a vote that races a change of times loses neither" with scenarios {
   })
 }
 
+test "a unit's entry shows its notice's times, and is sent again when they change" with scenarios {
+  with_long_haul((boss, unit) => {
+    id = report(unit.driver, closure, "cd", 50_000).text_at("id")
+    untimed = unit.check_in().json_at("add.0")
+    expect times_in(untimed) == Times {}
+
+    for times in [
+      Times { starts_at: tomorrow(9h) },
+      Times { starts_at: tomorrow(9h), ends_at: tomorrow(10h) },
+    ] {
+      _ = set_times(boss, id, times)
+      changed = unit.check_in()
+      expect changed.text_at("remove.0.reason") == "changed"
+      expect changed.text_at("add.0.id") == id and times_in(changed.json_at("add.0")) == times
+    }
+
+    _ = set_times(boss, id, Times {})
+    expect unit.check_in().json_at("add.0") == untimed
+  })
+}
+
 test "a check-in that makes no sense is refused" with scenarios {
   with_highway(() => {
     driver = sign_up("ann")

@@ -8,6 +8,7 @@ import ./journey { Journey }
 import ./notice { Notice }
 import ./road { Name, Road }
 import ./route { Route, has_no_road_twice }
+import ./times { Times }
 
 // How far ahead of a turnoff or a tip its warning is shown.
 const lead_m = 2000
@@ -20,6 +21,7 @@ pub data Warning {
   at_m: Int,
   warn_m: Int,
   detour: Size?,  // An index into the outlook's detours. It's none for a tip, or if none is known.
+  times: Times = Times {},
 }
 
 pub data Outlook { warnings: List<Warning>, detours: List<Detour>, next_signal_m: Int }
@@ -160,7 +162,7 @@ fn place(
   claim result.concern() == concern and is_well_placed(result, route, found)
   claim result.warn_m == shown_at_m(concern, route, found)
 
-  Concern { id, hazard, leg, at_m } = concern
+  Concern { id, hazard, leg, at_m, times } = concern
   detour = if hazard.is_tip() { none } else { skipped_by }
 
   // With no detour, the last chance to pull off is where the blocked road begins.
@@ -178,7 +180,7 @@ fn place(
   proof stretches_move_as_detours_do(usual_m, leg, route, found, skipped)
   proof stretches_hide_what_detours_bypass(usual_m, leg, route, found, skipped)
   proof stretches_hide_what_detours_bypass(warn_m, leg, route, found, skipped)
-  Warning { id, hazard, leg, at_m, warn_m, detour }
+  Warning { id, hazard, leg, at_m, warn_m, detour, times }
 }
 
 // The part of the route that a detour skips. A warning that has to leave it ends up at `instead_m`.
@@ -268,7 +270,7 @@ fn fits(truck: Truck, road: Road) -> Bool {
 }
 
 pub spec fn Warning.concern(self) -> Concern {
-  Concern { id: @id, hazard: @hazard, leg: @leg, at_m: @at_m }
+  Concern { id: @id, hazard: @hazard, leg: @leg, at_m: @at_m, times: @times }
 }
 
 pub spec fn are_nearest_first(all: [Warning]) -> Bool {
