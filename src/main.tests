@@ -1062,6 +1062,23 @@ test "a unit's entry shows its notice's times, and is sent again when they chang
   })
 }
 
+test "a hazard with times makes no other a spare, but can be one" with scenarios {
+  with_long_haul((boss, unit) => {
+    _ = save_roads(boss, [plain_road("de", 100_000)])
+    unit.roads.push("de")
+    id = announce(boss, Times { starts_at: tomorrow(12h) }, at_m: 10_000).text_at("id")
+    bridge = report(boss, low_bridge, "cd", 20_000).text_at("id")
+    _ = report(boss, closure, "de", 50_000)
+    expect unit.load_with_room_for(2) == "cd 10000, cd 20000; 1 and 0 out"
+
+    _ = set_times(boss, id, Times {})
+    expect unit.load_with_room_for(2) == "cd 10000, de 50000; 1 and 0 out"
+
+    _ = set_times(boss, bridge, Times { starts_at: tomorrow(12h) })
+    expect unit.load_with_room_for(2) == "cd 10000, de 50000; 1 and 0 out"
+  })
+}
+
 test "a check-in that makes no sense is refused" with scenarios {
   with_highway(() => {
     driver = sign_up("ann")

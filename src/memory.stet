@@ -3,6 +3,7 @@ part proofs/memory
 
 import json { Json }
 import ./detours { Detour }
+import ./times { Times }
 import ./warnings { Warning, are_nearest_first }
 
 // How many notices a unit can hold.
@@ -34,8 +35,12 @@ pub fn choose(needed: [Warning], found: [Detour], capacity: Capacity) -> List<Wa
     }
   }
 
-  // While there's a hazard that nothing in the unit covers, no slot goes to one that's covered.
-  claim if needed.any(other => not other.hazard.is_tip() and not is_covered(other, result, found)) {
+  // While a hazard is left out that nothing in the unit covers, no slot goes to one that's covered.
+  claim if needed.any(
+    other => not other.hazard.is_tip()
+      and not result.has(other)
+      and not is_covered(other, result, found)
+  ) {
     every j, kept in result { not is_covered(kept, result[..j], found) }
   }
 
@@ -68,6 +73,9 @@ fn rank_hazards(needed: [Warning], found: [Detour]) -> List<Warning> {
     }
 
     first.push(warning)
+
+    // The driver may find the road open, and carry on to what its detour would have skipped.
+    if warning.times.are_set() { continue }
     covered_legs.add(warning.leg)
     if warning.detour is some(index) {
       Detour { turnoff, rejoin, .. } = found[index]
@@ -88,10 +96,11 @@ fn rank_hazards(needed: [Warning], found: [Detour]) -> List<Warning> {
 
 // Whether a driver who's warned of this hazard has been told what to do about the leg.
 spec fn covers(warning: Warning, leg: Int, found: [Detour]) -> Bool {
-  warning.leg == leg
-    or (warning.detour is some(index)
-      and found.get(index) is some(detour)
-      and detour.turnoff <= leg < detour.rejoin)
+  warning.times == Times {}
+    and (warning.leg == leg
+      or (warning.detour is some(index)
+        and found.get(index) is some(detour)
+        and detour.turnoff <= leg < detour.rejoin))
 }
 
 spec fn is_covered(warning: Warning, by_these: [Warning], found: [Detour]) -> Bool {

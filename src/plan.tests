@@ -1,6 +1,7 @@
 import random
 import ./hazard { Hazard }
 import ./road { Spot }
+import ./times { Times }
 
 data Trip { state: State, roads: RoadIds }
 
@@ -16,7 +17,8 @@ fn random_trip(edit rng: random.Rng) -> Trip {
       spot = Spot { road: id, at_m: 2000 * rng.below(3) }
       hazard: Hazard = if rng.below(3) == 0 { :parking_full } else { :closure }
       now = Moment.epoch()
-      notice = Notice { spot, hazard, reporter: "ann", reported_at: now, confirmed_at: now }
+      var notice = Notice { spot, hazard, reporter: "ann", reported_at: now, confirmed_at: now }
+      if hazard is :closure and rng.below(3) == 0 { notice.times = random_times(edit rng) }
       state.notices.put("{id}-{i}", notice)
     }
   }
@@ -31,19 +33,37 @@ fn random_trip(edit rng: random.Rng) -> Trip {
   Trip { state, roads }
 }
 
+// These fall on whole minutes, as a truck's times often do.
+fn random_times(edit rng: random.Rng) -> Times {
+  start = Moment.epoch() + 1m * rng.below(30)
+  end = start + 1m * (1 + rng.below(10))
+  match rng.below(3) {
+    0 => Times { starts_at: start }
+    1 => Times { ends_at: end }
+    else => Times { starts_at: start, ends_at: end }
+  }
+}
+
 fn Trip.plan(self, capacity: Capacity) -> Plan {
   route = PlannedRoute { from: "j0", roads: @roads }
   truck = Truck { height_cm: 410, weight_kg: 36_000 }
   Plan(@state, CheckIn { route, truck, capacity, stored: [] })
 }
 
-// The hazards that a driver has to act on, who takes each one's detour, or else gets through.
+// The hazards that a driver comes to, who finds the road open at each that has times, and takes
+// each other one's detour, or else gets through.
 fn hazards_met(plan: Plan) -> List<Warning> {
   var met = List<Warning>(), leg = 0
   while leg < plan.route.legs.size {
-    first = plan.outlook.warnings.first_where(it => it.leg == leg and not it.hazard.is_tip())
-    if first is some(warning) { met.push(warning) }
-    leg = if first?.detour is some(index) { plan.outlook.detours[index].rejoin } else { leg + 1 }
+    var next = leg + 1
+    for warning in plan.outlook.warnings.filter(it => it.leg == leg and not it.hazard.is_tip()) {
+      met.push(warning)
+      if warning.times != Times {} { continue }
+      if warning.detour is some(index) { next = plan.outlook.detours[index].rejoin }
+      break
+    }
+
+    leg = next
   }
 
   met
