@@ -33,12 +33,13 @@ data Load is Json {
 }
 
 fn check_in(_: SignedIn<Text>, request: Request, unit: CheckIn) -> Load {
-  database.read(request, state => load(state, unit))
+  now = Clock.now()
+  database.read(request, state => load(state, unit, now))
 }
 
-fn load(state: State, unit: CheckIn) -> Load {
+fn load(state: State, unit: CheckIn, now: Moment) -> Load {
   claim if succeeds {
-    plan = Plan(state, unit)
+    plan = Plan(state, unit, now)
     result.leaves_holding(entry.additions(plan), unit.stored)
       and plan.route.is_at(result.next_signal, plan.outlook.next_signal_m)
       and result.left_out.counts(plan.outlook.warnings, plan.chosen)
@@ -55,7 +56,7 @@ fn load(state: State, unit: CheckIn) -> Load {
   }
 
   refuse_repeats(unit.stored)
-  load_for(Plan(state, unit), state, unit.stored)
+  load_for(Plan(state, unit, now), state, unit.stored)
 }
 
 fn refuse_repeats(stored: [Held]) {

@@ -32,7 +32,10 @@ test "notices off a truck's route don't use up its check-in's memory" {
     stored: [],
   }
 
-  reply = tasks.isolated(limits: tasks.Limits { memory: 1 << 20 }, () => load(state, unit))
+  reply = tasks.isolated(
+    limits: tasks.Limits { memory: 1 << 20 },
+    () => load(state, unit, Moment.epoch()),
+  )
   expect reply.add.map(added => added.id) == ["closed"]
   expect reply.add[0].entry.value.detour?.roads == some(["ring"])
 }

@@ -7,6 +7,7 @@ import ./memory { Capacity, Held }
 import ./notice { Notice }
 import ./road { Name, Offset, Road }
 import ./route { Route }
+import ./schedule { Schedule, Timing }
 import ./state { State }
 import ./warnings { Outlook, Warning }
 
@@ -14,16 +15,25 @@ pub type RoadIds = List<Name> where 1 <= it.size <= 5000, "must have 1 to 5,000 
 pub type Stored = List<Held> where it.size <= 1000, "can't have more than 1,000 notices"
 
 pub data PlannedRoute { from: Name, roads: RoadIds, driven_m: Offset = 0 }
-pub data CheckIn is Json { route: PlannedRoute, truck: Truck, capacity: Capacity, stored: Stored }
+
+pub data CheckIn is Json {
+  route: PlannedRoute,
+  truck: Truck,
+  capacity: Capacity,
+  stored: Stored,
+  timing: Timing? = none,
+}
 
 pub data Plan { route: Route, outlook: Outlook, chosen: List<Warning> }
 
-pub fn Plan.new(state: State, unit: CheckIn) -> Plan {
+pub fn Plan.new(state: State, unit: CheckIn, now: Moment) -> Plan {
   claim if succeeds { is_as_asked(result.route, unit.route, state) }
 
   // The planner is given this truck, every road, and the notices that matter to it.
   claim if succeeds {
-    (roads, given) = (state.roads.entries(), notices_for(state, result.route, unit.truck))
+    roads = state.roads.entries()
+    given =
+      notices_for(state, result.route, unit.truck, schedule_of(unit, result.route, roads, now))
     identical(result.outlook, warnings.outlook(result.route, unit.truck, roads, given))
       and result.chosen
         == memory.choose(result.outlook.warnings, result.outlook.detours, unit.capacity)
@@ -42,20 +52,36 @@ pub fn Plan.new(state: State, unit: CheckIn) -> Plan {
   }
 
   route = Route(unit.route.from, look_up(state, unit.route.roads), unit.route.driven_m)
-  notices = notices_for(state, route, unit.truck)
-  outlook = warnings.outlook(route, unit.truck, state.roads.all().to_list(), notices)
+  roads = state.roads.all().to_list()
+  notices = notices_for(state, route, unit.truck, schedule_of(unit, route, roads, now))
+  outlook = warnings.outlook(route, unit.truck, roads, notices)
   Plan { route, chosen: memory.choose(outlook.warnings, outlook.detours, unit.capacity), outlook }
 }
 
+fn schedule_of(unit: CheckIn, route: Route, roads: [(Name, Road)], now: Moment) -> Schedule? {
+  Schedule(try unit.timing, route, roads, now)
+}
+
+fn is_ignored(notice: Notice, schedule: Schedule?) -> Bool {
+  schedule is some(known) and known.ignores(notice)
+}
+
 // Off the route, it only matters whether a road is open to the truck, so one notice will do.
-fn notices_for(state: State, route: Route, truck: Truck) -> List<(Text, Notice)> {
+fn notices_for(
+  state: State,
+  route: Route,
+  truck: Truck,
+  schedule: Schedule?,
+) -> List<(Text, Notice)> {
   claim every (id, notice) in result {
-    notice.status is :standing and state.notices.row(id) == some(notice)
+    notice.status is :standing
+      and state.notices.row(id) == some(notice)
+      and not is_ignored(notice, schedule)
   }
 
   claim every id: Text {
     if state.notices.row(id) is some(notice) and notice.status is :standing {
-      accounts_for(result, id, notice, route, truck)
+      is_ignored(notice, schedule) or accounts_for(result, id, notice, route, truck)
     }
   }
 
@@ -73,11 +99,14 @@ fn notices_for(state: State, route: Route, truck: Truck) -> List<(Text, Notice)>
 
     invariant every id: Text {
       if state.notices.row(id) is some(seen) and seen.status is :standing {
-        _rest.rows_left().has(id) or accounts_for(notices, id, seen, route, truck)
+        _rest.rows_left().has(id)
+          or is_ignored(seen, schedule)
+          or accounts_for(notices, id, seen, route, truck)
       }
     }
 
     notice = row.value()
+    if is_ignored(notice, schedule) { continue }
     road = notice.spot.road
     if not on_route.has(road) {
       if blocked.has(road) or not notice.hazard.blocks(truck) { continue }

@@ -47,7 +47,7 @@ fn random_times(edit rng: random.Rng) -> Times {
 fn Trip.plan(self, capacity: Capacity) -> Plan {
   route = PlannedRoute { from: "j0", roads: @roads }
   truck = Truck { height_cm: 410, weight_kg: 36_000 }
-  Plan(@state, CheckIn { route, truck, capacity, stored: [] })
+  Plan(@state, CheckIn { route, truck, capacity, stored: [] }, Moment.epoch())
 }
 
 // The hazards that a driver comes to, who finds the road open at each that has times, and takes

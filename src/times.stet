@@ -29,7 +29,7 @@ pub fn Times.check(self, hazard: Hazard, now: Moment) {
   }
 }
 
-fn bad_times(why: error.Sentence) -> error.Error { error.bad_request(why, code: "bad_times") }
+pub fn bad_times(why: error.Sentence) -> error.Error { error.bad_request(why, code: "bad_times") }
 
 const year_0 = Moment.from_seconds(-62_167_219_200)
 const year_10000 = Moment.from_seconds(253_402_300_800)
