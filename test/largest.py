@@ -7,6 +7,7 @@ import time
 import urllib.error
 import urllib.request
 from concurrent.futures import ThreadPoolExecutor
+from datetime import datetime, timedelta, timezone
 
 # The network is a grid, and the route runs along its first row.
 COLUMNS, ROWS, MAX_ROADS, CAPACITY = 5001, 21, 200_000, 1000
@@ -55,17 +56,18 @@ def enter_network(token):
     assert post("/roads", {"roads": [roads[MAX_ROADS]]}, token)[0] == 409
 
 
-def report(token, column, kind):
-    body = {"road": f"east0-{column}", "at_m": 500, "hazard": {"kind": kind}}
+def report(token, column, kind, **times):
+    body = {"road": f"east0-{column}", "at_m": 500, "hazard": {"kind": kind}} | times
     return post("/notices", body, token)[0]
 
 
-def check_in(token, stored):
+def check_in(token, stored, timing=None):
     unit = {
         "route": {"from": "j0-0", "roads": [f"east0-{column}" for column in range(COLUMNS - 1)]},
         "truck": {"height_cm": 400, "weight_kg": 36_000},
         "capacity": CAPACITY,
         "stored": stored,
+        "timing": timing,
     }
     began = time.monotonic()
     status, load = post("/check-in", unit, token)
@@ -116,6 +118,20 @@ try:
     assert [added["warn_at"] for added in load["add"]] == [{"road": "east0-0", "at_m": 0}] * CAPACITY
     assert load["left_out"] == {"hazards": 5000, "tips": 1}
     assert len({added["spot"]["road"] for added in load["add"]}) == CAPACITY, "a spare took a slot"
+
+    # At 100 km/h the truck could get to column 2,501 just as these closures end. They're on roads that
+    # had no hazard, and the last 500 are too far to matter.
+    leaves_at = datetime.now(timezone.utc) + timedelta(days=1)
+    ends_at = (leaves_at + timedelta(hours=25, seconds=36)).isoformat()
+    columns = [c for c in range(1, COLUMNS - 1, 2) if c % 5 != 2]
+    for column in columns[501:1500]:
+        assert report(boss, column, "closure", ends_at=ends_at) == 201
+    arrives_by = (leaves_at + timedelta(days=7)).isoformat()
+    timing = {"leaves_at": leaves_at.isoformat(), "top_speed_kmh": 100, "arrives_by": arrives_by}
+    assert check_in(ann, [])["left_out"]["hazards"] == 5999
+    with ThreadPoolExecutor(8) as units:
+        for timed in units.map(lambda _: check_in(ann, [], timing), range(8)):
+            assert timed["left_out"]["hazards"] == 5499
 
     server.terminate()
     assert server.wait(30) == 0, "the server didn't stop cleanly"
