@@ -39,6 +39,18 @@ pub fn Plan.new(state: State, unit: CheckIn, now: Moment) -> Plan {
         == memory.choose(result.outlook.warnings, result.outlook.detours, unit.capacity)
   }
 
+  // No notice is ignored that the truck could meet, and none at all without a timing.
+  claim if succeeds {
+    (route, roads) = (result.route, state.roads.entries())
+    given = notices_for(state, route, unit.truck, schedule_of(unit, route, roads, now))
+    every id: Text {
+      if state.notices.row(id) is some(notice) and notice.status is :standing {
+        accounts_for(given, id, notice, route, unit.truck)
+          or (unit.timing is some(timing) and not timing.could_meet(notice, route, roads, now))
+      }
+    }
+  }
+
   claim if succeeds {
     result.chosen.size <= unit.capacity
       and every warning in result.chosen { result.outlook.warnings.has(warning) }
@@ -59,6 +71,8 @@ pub fn Plan.new(state: State, unit: CheckIn, now: Moment) -> Plan {
 }
 
 fn schedule_of(unit: CheckIn, route: Route, roads: [(Name, Road)], now: Moment) -> Schedule? {
+  proved require roads.all_distinct(named => named.0)
+
   Schedule(try unit.timing, route, roads, now)
 }
 

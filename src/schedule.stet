@@ -19,6 +19,12 @@ pub type Schedule {
 }
 
 pub fn Schedule.new(timing: Timing, route: Route, roads: [(Name, Road)], now: Moment) -> Schedule {
+  proved require roads.all_distinct(named => named.0)
+  claim succeeds == (timing.arrives_by > now and timing.arrives_by > (timing.leaves_at else now))
+  claim every notice: Notice {
+    if succeeds and timing.could_meet(notice, route, roads, now) { not result.ignores(notice) }
+  }
+
   Timing { top_speed_kmh, arrives_by, .. } = timing
   leaves_at = timing.leaves_at else now
   if arrives_by <= max(now, leaves_at) {
@@ -41,4 +47,24 @@ pub fn Schedule.ignores(self, notice: Notice) -> Bool {
 
   // This multiplies by the speed, since dividing would round.
   i128((end - @leaves_at).micros()) * @top_speed_kmh <= i128(meters) * micros_per_meter
+}
+
+// Whether a truck that leaves no earlier, drives no faster and arrives no later than it said could
+// be on the notice's road at a time when it's in force.
+pub spec fn Timing.could_meet(
+  self,
+  notice: Notice,
+  route: Route,
+  roads: [(Name, Road)],
+  now: Moment,
+) -> Bool {
+  any time: Moment {
+    any meters: Int {
+      elapsed_us = time.micros() - (@leaves_at else now).micros()
+      notice.times.are_in_force_at(time)
+        and time <= @arrives_by
+        and meters * 1h.micros() <= elapsed_us * @top_speed_kmh * 1000
+        and distances.can_be_on(notice.spot.road, meters, route, roads)
+    }
+  }
 }

@@ -19,6 +19,11 @@ pub spec fn Times.are_in_force_at(self, time: Moment) -> Bool {
 
 // Refuses times that a notice of this hazard can't be given.
 pub fn Times.check(self, hazard: Hazard, now: Moment) {
+  claim if succeeds and hazard is :parking_full { self == Times {} }
+  claim if succeeds and @ends_at is some(end) {
+    end > now and not (@starts_at is some(start) and end <= start)
+  }
+
   if @are_set() and hazard.is_tip() { fail bad_times("A tip can't have times.") }
   if @ends_at is some(end) and end <= max(now, @starts_at else now) {
     fail bad_times("ends_at has to be later than both now and starts_at.")
