@@ -79,17 +79,7 @@ fn shortest_paths(node_count: Size, edges: [(Int, Int)], lengths_m: [u32]) -> gr
   claim every i, (from, to) in edges { are_joined(from, to, lengths_m[i], result) }
 
   network = graph.Network.undirected(node_count, edges) else panic("each node is numbered")
-  paths = network.shortest_paths([truck_node], lengths_m)
-  prove every i, (from, to) in edges { are_joined(from, to, lengths_m[i], paths) } by {
-    prove 0 <= from < node_count and 0 <= to < node_count
-    prove network.has_numbered_edge(from, to, i) and network.has_numbered_edge(to, from, i)
-    prove not paths.has_path(from) or network.out_edges_are_relaxed(paths, from, lengths_m)
-    prove not paths.has_path(to) or network.out_edges_are_relaxed(paths, to, lengths_m)
-    prove if paths.has_path(from) { paths.cost_spec(to) <= paths.cost_spec(from) + lengths_m[i] }
-    prove if paths.has_path(to) { paths.cost_spec(from) <= paths.cost_spec(to) + lengths_m[i] }
-  }
-
-  paths
+  network.shortest_paths([truck_node], lengths_m)
 }
 
 // Whether a truck that has driven no more than `meters` could be on this road.
