@@ -1,7 +1,11 @@
 # Notes
 
 ## Open questions about the spec
-None.
+- Should a hazard be a spare if a timed hazard's detour leads to it? Say that bc is closed with times
+  and its detour rejoins at e, while de is closed without times and its detour skips fg. A closure on
+  fg is then a spare of the one on de, though a driver who takes the first detour comes to it. A full
+  unit leaves it out ahead of farther hazards, and counts it in `left_out`. That follows the rule for
+  spares below, as the ticket gave it.
 
 ## Rules that must always hold
 1. I'm warned of an obstacle before the last turnoff that my truck can use, or told that no detour
@@ -33,7 +37,7 @@ None.
   bound, so one without times is always in force.
 - A driver who sends times gets 403. Times on a tip get 400 `bad_times`, as does an `ends_at` that
   isn't later than both now and `starts_at`, or a time that in UTC is outside the years 0 to 9999,
-  since no reply could show it. A time that's null counts as missing, and `{}` on a tip does nothing.
+  which RFC 3339 can't write. A null counts as a missing time, and `{}` on a tip does nothing.
 - Changing a notice's times keeps its votes, even those that were seen outside the new times.
 - A check-in's `arrives_by` has to be later than both now and `leaves_at`, which may be in the past.
 - A road's earliest time is `leaves_at`, plus the time to drive at top speed from the truck to its

@@ -38,6 +38,32 @@ The truck is too tall for the lane, so its warning comes 2 km before the ring ro
      "next_signal": {"road": "cd", "at_m": 10000},
      "left_out": {"hazards": 0, "tips": 0}}
 
+## Closures that start and end
+
+A moderator can give a hazard a `starts_at`, an `ends_at` or both. It's in force from the first up
+to the second, and then expires. A check-in that has a `timing` is planned by when the truck could
+be on each road. Here the ring road is closed from 22:00 to 5:00, and the truck will be done by 18:00:
+
+    send "$boss" /notices '{"road": "ring", "at_m": 0, "hazard": {"kind": "closure"},
+      "starts_at": "2040-06-01T22:00:00Z", "ends_at": "2040-06-02T05:00:00Z"}'
+    send "$ann" /check-in '{"route": {"from": "a", "roads": ["ab", "bc", "cd"], "driven_m": 500},
+      "truck": {"height_cm": 410, "weight_kg": 36000}, "capacity": 20, "stored": [],
+      "timing": {"leaves_at": "2040-06-01T08:00:00Z", "top_speed_kmh": 100,
+                 "arrives_by": "2040-06-01T18:00:00Z"}}'
+
+So it gets the same reply as above. If it might arrive at 22:00, or gives no `timing`, it's told
+`no_detour_known`.
+
+- `top_speed_kmh` is a whole number from 1 to 200, and `leaves_at` is now unless it's given.
+  `arrives_by` is the latest that the truck will finish its route, with any rests and detours.
+- A hazard is *ignored* if it starts after `arrives_by`, or ends by the time that the truck could
+  first get to its road, at top speed and by any roads at all. It isn't sent, and detours may use
+  its road.
+- **A truck that runs earlier, faster or later than it said has to check in again.** Its unit may
+  lack a hazard that it could now meet, or have a detour that's closed when it gets there.
+- A notice, and a unit's entry for it, show whichever times it has. A vote that was seen outside
+  them gets 409 `not_in_force`.
+
 ## Routes
 
 | Route | Who | Body, or what it does |
@@ -49,7 +75,8 @@ The truck is too tall for the lane, so its warning comes 2 km before the ring ro
 | `DELETE /roads/:id`, `DELETE /notices/:id` | moderators | Removes it |
 | `GET /roads`, `GET /roads/:id/notices` | drivers | A page, by `?limit=` and `?from=`, which is the last page's `next` |
 | `GET /roads/:id`, `GET /notices/:id` | drivers | One road, or one notice with its `status`, `confirms` and `disputes` |
-| `POST /notices` | drivers | `road`, `at_m`, `hazard`, and `seen_at` if it wasn't just now |
+| `POST /notices` | drivers | `road`, `at_m`, `hazard`, and `seen_at` if it wasn't just now. A moderator may add `starts_at` and `ends_at` |
+| `PUT /notices/:id/times` | moderators | Replaces both `starts_at` and `ends_at` of a standing hazard. `{}` clears them |
 | `PUT /notices/:id/vote` | drivers | `verdict` (`confirm` or `dispute`), and the driver's own `road`, `at_m` and optional `seen_at` |
 | `POST /check-in` | drivers | As above. It saves nothing |
 | `GET /healthz` | anyone | Whether the server is up |
@@ -64,12 +91,14 @@ The truck is too tall for the lane, so its warning comes 2 km before the ring ro
   An addition's `advice` is `take_detour`, `no_detour_known` or `tip`. `left_out` counts what was
   needed and didn't fit, which the driver should be told.
 - A hazard is a *spare* if an earlier one that isn't a spare is on the same road, or has a detour
-  that skips its road. Spares get memory after the other hazards, and `left_out.hazards` counts them.
+  that skips its road. A hazard with times makes no other a spare. Spares get memory after the other
+  hazards, and `left_out.hazards` counts them.
 
 The limits are 200,000 roads, 32 at a junction, 1,000 in a request and 5,000 in a route, and 1,000
 notices in a unit or on file for one driver. A check-in that has an obstacle ahead searches the
-whole network, which takes about 0.3 s at those sizes. Every check-in also reads all the standing
-notices, at about 1.4 s a million.
+whole network, which takes about 0.3 s at those sizes, and a `timing` adds about 0.1 s. Every
+check-in also reads all the standing notices, at about 1.4 s a million. A moderator has the same
+quota as a driver, and an ended notice counts toward it for 30 days.
 
 Three things are left undone on purpose:
 - Moderators can't stop an account. They can only remove its notices one by one, and it can report
@@ -91,7 +120,12 @@ There are also limits to what the service can know:
 
 Of every check-in that's answered:
 - It's planned for the route and truck that were sent, on all the stored roads. It takes in every
-  standing notice on the route, and one for each other road where a standing notice stops the truck.
+  standing notice on the route, and one for each other road where a standing notice stops the truck,
+  apart from those that are ignored. In the rest of this list, an ignored hazard is no obstacle, and
+  doesn't close its road.
+- If the truck leaves no earlier, drives no faster and arrives no later than it said, no hazard is
+  ignored that's in force at any time when it could be on that hazard's road, by any way at all.
+  Without a `timing`, none is ignored.
 - Each obstacle and tip ahead on the route gets a warning just when that would be shown by the next
   signal, and nothing else gets one, not even a tip on a detour. So the unit is warned of whatever
   on its route the driver has to act on before then, if it has room.
@@ -111,7 +145,7 @@ Of every check-in that's answered:
   each the nearest get it first. Nothing is left out while a slot is free, and `left_out` counts
   what didn't fit.
 - A unit that does as it's told holds just the ids and versions that were chosen, and no more than
-  its `capacity`. Each addition has its warning's hazard, spot, place, advice and detour.
+  its `capacity`. Each addition has its warning's hazard, times, spot, place, advice and detour.
 - A retracted notice is never sent, and a unit that holds one is told to remove it as `retracted`.
   This supposes that no notice's id begins with `clearance:` or `limit:`.
 
@@ -123,16 +157,18 @@ Of votes, notices and roads:
   still confirms it, two of them passed no earlier than its latest confirmation.
 - No vote makes a tip expire sooner. A confirmation that counts renews it from its `seen_at`, if
   that's later than the tip was last seen.
-- A notice ends only if it's disproved, a moderator removes it or it's an old tip, and then never
-  comes back.
+- A notice ends only if it's disproved, a moderator removes it, it's an old tip or its `ends_at` has
+  come, and then never comes back.
 - The test of a voter's pass accepts just those on the notice's road and within 1 km of it, apart
-  from a dispute from before the report.
+  from a dispute from before the report. The test of its time accepts just those from when the
+  notice was in force.
 - What's shown of one notice is the same whoever reported it or cast its votes.
-- Only moderators change roads.
+- Only moderators change roads, or set, change or clear a notice's times.
 
-The proofs take the store's library on trust, and are about calls that return. They don't show that
+The proofs take the store and graph libraries on trust, and are about calls that return. They don't show that
 a valid request is accepted, or that a search ends. They stop at the reply's fields, before those
-are written as JSON. The store's rules on roads, votes and endings are also checked at each change.
+are written as JSON. The store's rules on roads, votes, times and endings are also checked at each
+change.
 
 ## What's only tested, or checked at run time
 
@@ -140,13 +176,17 @@ are written as JSON. The store's rules on roads, votes and endings are also chec
   networks, which also checks its path and turnoff.
 - That a driver passes each warning in time, whichever detours they take, and that no notice takes
   two slots, are tested on random routes. So is that the hazards that aren't spares are just those
-  that a driver comes to who takes each one's detour.
+  that a driver comes to who finds the road open at each that has times, and takes each other one's
+  detour.
+- That every hazard which the rule ignores really is ignored is tested against a slow model on
+  random networks, as are the distances behind it.
 - The other reasons for a removal, and that an entry's version changes when any part of it does, are
   tested by examples. A version is a 64-bit hash.
 - Which late sightings are `outdated` is tested on random scenes. So is the part of "no one driver
-  can overrule another" that's about late reports.
-- That a tip does expire once its 12 hours are up, and that a report between two notices confirms
-  the older, are tested by examples.
+  can overrule another" that's about late reports. How a notice's times bear on merging and on
+  `outdated`, and which times are refused, are tested by examples.
+- That a tip does expire once its 12 hours are up and a hazard at its `ends_at`, and that a report
+  between two notices confirms the older, are tested by examples.
 - That no reply of any route tells who reported or voted is tested by playing each scene twice, with
   different drivers, and comparing all that others are sent. How long a reply takes isn't compared.
 - That valid requests are accepted, the JSON, who may call each route, that the routes hand on the
