@@ -79,6 +79,8 @@ fn shortest_paths(node_count: Size, edges: [(Int, Int)], lengths_m: [u32]) -> gr
   claim every i, (from, to) in edges { are_joined(from, to, lengths_m[i], result) }
 
   network = graph.Network.undirected(node_count, edges) else panic("each node is numbered")
+
+  // allow(slow-guard): it loops over the starts, and there's only one.
   network.shortest_paths([truck_node], lengths_m)
 }
 
