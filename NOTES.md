@@ -1,11 +1,7 @@
 # Notes
 
 ## Open questions about the spec
-- Should a hazard be a spare if a timed hazard's detour leads to it? Say that bc is closed with times
-  and its detour rejoins at e, while de is closed without times and its detour skips fg. A closure on
-  fg is then a spare of the one on de, though a driver who takes the first detour comes to it. A full
-  unit leaves it out ahead of farther hazards, and counts it in `left_out`. That follows the rule for
-  spares below, as the ticket gave it.
+None.
 
 ## Rules that must always hold
 1. I'm warned of an obstacle before the last turnoff that my truck can use, or told that no detour

@@ -100,13 +100,17 @@ whole network, which takes about 0.3 s at those sizes, and a `timing` adds about
 check-in also reads all the standing notices, at about 1.4 s a million. A moderator has the same
 quota as a driver, and an ended notice counts toward it for 30 days.
 
-Three things are left undone on purpose:
+Four things are left undone on purpose:
 - Moderators can't stop an account. They can only remove its notices one by one, and it can report
   each again at once. One address can open 600 accounts an hour, and about half a million notices on
   one route get that route's check-ins 507.
 - A unit gets the tips on its route, and not those on a detour's own roads.
 - A detour lists its first 500 roads at most, and `unlisted_roads` counts the rest. The unit has to
   find those itself, or check in again on the way.
+- A hazard can be a spare even though a timed hazard's detour leads to it. Say that bc is closed
+  with times and its detour rejoins at e, while de is closed without times and its detour skips fg.
+  A closure on fg is then a spare, though a driver who takes the first detour comes to it. A full
+  unit leaves it out ahead of farther hazards, and counts it in `left_out`.
 
 There are also limits to what the service can know:
 - A driver is an account, and anyone may sign up. So a person with two accounts can retract a report
