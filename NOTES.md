@@ -1,7 +1,10 @@
 # Notes
 
 ## Open questions about the spec
-None.
+- What should a withdrawal do while another driver confirms the notice? The ticket has it end the
+  notice, but rule 6 says that no one driver can retract what another stands by, and that driver's
+  own report may have been merged into it (rule 13). So it gets 409 `confirmed` and changes nothing,
+  and the reporter's vote still counts. It could instead drop just that vote, and leave the notice up.
 
 ## Rules that must always hold
 1. I'm warned of an obstacle before the last turnoff that my truck can use, or told that no detour
@@ -24,6 +27,8 @@ None.
 11. If I leave no earlier, drive no faster and arrive no later than I said, no hazard is ignored
     that's in force when I drive on its road, whether on my route or on a detour.
 12. Only a moderator sets or changes a notice's times.
+13. Nobody else can withdraw my report.
+14. A withdrawn notice leaves my unit at its next check-in, and never comes back.
 
 ## Other rules
 - A truck has to be lower than a clearance, but may weigh just as much as a limit.
@@ -78,11 +83,18 @@ None.
   its `seen_at`. That goes for merging and for `outdated`.
 - A vote that was seen outside the notice's times gets 409 `not_in_force`, if nothing else refuses it.
 - A voter has to be on the notice's road, within 1 km of it. A driver may change their vote, and
-  the one from their latest pass counts. So a reporter can withdraw what nobody else has confirmed.
+  the one from their latest pass counts. So a reporter can retract what nobody else has confirmed.
 - A notice is disproved when more drivers dispute it than confirm it, and at least two of those
   disputes are from no earlier than its latest confirmation. If nobody confirms it any more, one
   dispute is enough. Times are `seen_at`, and only each driver's vote that counts is considered.
 - A dispute from before the latest confirmation is accepted, and is counted in `disputes`.
+- The driver whose report made a notice may withdraw it from anywhere, even if it's disputed or has
+  times. A report that only confirmed a notice gives no such right.
+- A withdrawal gets 404 for an unknown id, then 403 for anyone but the reporter, even a moderator,
+  then 409 `ended`, and then 409 `confirmed` if another driver's vote that counts is to confirm.
+- A withdrawn notice has ended, and keeps its votes. A unit that holds it is told `withdrawn`.
+- A driver's report or confirmation from before they withdrew the same thing gets 409 `outdated`,
+  whether it's of a hazard or a tip. A withdrawal makes nobody else's outdated.
 - A dispute from before the report gets 409 `outdated`. So does a report or a confirmation from
   before the same thing was removed or disproved, even if it has been reported again. Here it counts
   as disproved if two other drivers' disputes of the retracted notice are both from after that
