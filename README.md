@@ -78,6 +78,7 @@ So it gets the same reply as above. If it might arrive at 22:00, or gives no `ti
 | `POST /notices` | drivers | `road`, `at_m`, `hazard`, and `seen_at` if it wasn't just now. A moderator may add `starts_at` and `ends_at` |
 | `PUT /notices/:id/times` | moderators | Replaces both `starts_at` and `ends_at` of a standing hazard. `{}` clears them |
 | `PUT /notices/:id/vote` | drivers | `verdict` (`confirm` or `dispute`), and the driver's own `road`, `at_m` and optional `seen_at` |
+| `POST /notices/:id/withdraw` | its reporter | No body. Takes back a standing notice from anywhere, unless another driver confirms it (409 `confirmed`) |
 | `POST /check-in` | drivers | As above. It saves nothing |
 | `GET /healthz` | anyone | Whether the server is up |
 
@@ -87,9 +88,9 @@ So it gets the same reply as above. If it might arrive at 22:00, or gives no `ti
   or `parking_full`, which is a tip.
 - `capacity` is how many notices the unit can hold, and `stored` has the `id` and `version` of each
   that it does. The unit makes the removals first, and then the additions.
-- A removal's `reason` is `retracted`, `removed`, `expired`, `changed`, `no_room` or `not_needed`.
-  An addition's `advice` is `take_detour`, `no_detour_known` or `tip`. `left_out` counts what was
-  needed and didn't fit, which the driver should be told.
+- A removal's `reason` is `retracted`, `removed`, `expired`, `withdrawn`, `changed`, `no_room` or
+  `not_needed`. An addition's `advice` is `take_detour`, `no_detour_known` or `tip`. `left_out`
+  counts what was needed and didn't fit, which the driver should be told.
 - A hazard is a *spare* if an earlier one that isn't a spare is on the same road, or has a detour
   that skips its road. A hazard with times makes no other a spare. Spares get memory after the other
   hazards, and `left_out.hazards` counts them.

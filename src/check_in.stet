@@ -18,7 +18,7 @@ pub fn add_routes(edit router: http.Router<Text>) {
   router.with(http.Options { cpu: 5s }, group => group.read("POST /check-in", check_in))
 }
 
-type Reason = retracted | removed | expired | changed | no_room | not_needed
+type Reason = retracted | removed | expired | withdrawn | changed | no_room | not_needed
 data Removal { id: Label, reason: Reason }
 
 // How many were needed and didn't fit.
@@ -118,6 +118,7 @@ fn why_removed(state: State, id: Str, chosen: [Warning], needed: Set<Text>) -> R
     some(:retracted) => :retracted
     some(:removed) => :removed
     some(:expired) => :expired
+    some(:withdrawn) => :withdrawn
     some(:standing) | none => :not_needed
   }
 }

@@ -4,7 +4,9 @@ import random
 import tasks
 import server/access_test { Customer }
 import server/request_search
-import server/scenarios { Reply, TestClient, anonymous, as_user, day, kill, start, wait }
+import server/scenarios {
+  Reply, TestClient, anonymous, as_user, day, kill, power_loss, start, wait,
+}
 import server/two_worlds
 import ./memory { Held }
 import ./schedule { Timing }
@@ -1199,6 +1201,137 @@ test "a timing that makes no sense is refused" with scenarios {
   })
 }
 
+fn withdraw(client: TestClient, id: Str) -> Reply { client.post("/notices/{id}/withdraw", "") }
+
+// Runs a scene on the long haul, with the id of a closure on cd that ann has just reported.
+fn with_anns_closure(scene: fn(TestClient, Text, edit Unit)) {
+  with_long_haul((_, unit) => {
+    ann = copy unit.driver
+    scene(ann, report(ann, closure, "cd", 50_000).text_at("id"), edit unit)
+  })
+}
+
+fn vote_on_cd(driver: TestClient, id: Str, verdict: Str) -> Reply {
+  driver.put("/notices/{id}/vote", "\{{sighting("cd", 50_000, none)},\"verdict\":\"{verdict}\"}")
+}
+
+fn removal_of(id: Str, reason: Str) -> Text { "[\{\"id\":\"{id}\",\"reason\":\"{reason}\"}]" }
+
+test "a withdrawn notice leaves the unit and the list, for good" with scenarios {
+  with_anns_closure((ann, id, unit) => {
+    expect unit.check_in().text_at("add.0.id") == id
+    withdrawn = withdraw(ann, id)
+    expect withdrawn.status() == 200 and withdrawn.text_at("status") == "withdrawn"
+
+    told = unit.check_in()
+    expect told.json_at("remove") == removal_of(id, "withdrawn") and told.int_at("add.size") == 0
+    expect ann.get("/roads/cd/notices").int_at("notices.size") == 0
+
+    power_loss()
+    start([])
+    expect ann.get("/notices/{id}").body == withdrawn.body
+    expect unit.warnings().is_empty()
+  })
+}
+
+test "a withdrawn closure opens its road to detours" with scenarios {
+  with_long_haul((_, unit) => {
+    anns = report(unit.driver, closure, "ring", 50_000).text_at("id")
+    bobs = report(sign_up("bob"), closure, "cd", 50_000).text_at("id")
+    expect unit.check_in().text_at("add.0.advice") == "no_detour_known"
+
+    expect withdraw(unit.driver, anns).status() == 200
+    told = unit.check_in()
+    expect told.json_at("remove") == removal_of(bobs, "changed")
+      and told.text_at("add.0.id") == bobs
+    expect told.json_at("add.0.warn_at") == `{"road":"bc","at_m":98000}`
+    expect told.text_at("add.0.detour.turnoff") == "c"
+    expect told.json_at("add.0.detour.roads") == `["ring"]`
+  })
+}
+
+test "a withdrawn hazard gives its slot to a tip, which can be withdrawn too" with scenarios {
+  with_anns_closure((ann, id, unit) => {
+    bob = sign_up("bob")
+    tip = report(bob, parking_full, "bc", 50_000).text_at("id")
+    unit.capacity = 1
+    full = unit.check_in()
+    expect full.text_at("add.0.id") == id and full.json_at("left_out") == `{"hazards":0,"tips":1}`
+
+    expect withdraw(ann, id).status() == 200
+    told = unit.check_in()
+    expect told.json_at("remove") == removal_of(id, "withdrawn") and told.text_at("add.0.id") == tip
+    expect told.json_at("left_out") == `{"hazards":0,"tips":0}`
+
+    expect withdraw(bob, tip).status() == 200
+    expect unit.check_in().json_at("remove") == removal_of(tip, "withdrawn")
+  })
+}
+
+test "only its reporter withdraws a notice, and only while it stands" with scenarios {
+  with_anns_closure((ann, id, _) => {
+    (bob, boss) = (sign_up("bob"), log_in("boss"))
+    for other in [bob, boss] { expect withdraw(other, id).status() == 403 }
+    expect withdraw(anonymous(), id).status() == 401
+    expect withdraw(ann, "nothing").status() == 404
+    expect standing_of(ann.get("/notices/{id}")) == "standing 1:0"
+
+    expect withdraw(ann, id).status() == 200
+    expect_refused(withdraw(ann, id), 409, "ended")
+    expect_refused(vote_on_cd(bob, id, "dispute"), 409, "ended")
+    expect_refused(boss.delete("/notices/{id}"), 409, "ended")
+    for other in [bob, boss] { expect withdraw(other, id).status() == 403 }
+    expect standing_of(ann.get("/notices/{id}")) == "withdrawn 1:0"
+  })
+}
+
+test "a disputed notice can be withdrawn" with scenarios {
+  with_anns_closure((ann, id, _) => {
+    expect standing_of(vote_on_cd(sign_up("bob"), id, "dispute")) == "standing 1:1"
+    withdrawn = withdraw(ann, id)
+    expect withdrawn.status() == 200 and standing_of(withdrawn) == "withdrawn 1:1"
+  })
+}
+
+test "a notice can't be withdrawn while another driver stands by it" with scenarios {
+  with_anns_closure((ann, id, unit) => {
+    bob = sign_up("bob")
+    confirmed = if each(true, false) {
+      vote_on_cd(bob, id, "confirm")
+    } else {
+      report(bob, closure, "cd", 50_100)
+    }
+
+    expect standing_of(confirmed) == "standing 2:0"
+    expect_refused(withdraw(ann, id), 409, "confirmed")
+    expect withdraw(bob, id).status() == 403
+    expect bob.get("/notices/{id}").body == confirmed.body and unit.warnings() == [round_cd]
+
+    expect standing_of(vote_on_cd(bob, id, "dispute")) == "standing 1:1"
+    expect standing_of(withdraw(ann, id)) == "withdrawn 1:1"
+  })
+}
+
+test "a notice isn't withdrawn if its only confirmation is another driver's" with scenarios {
+  with_anns_closure((ann, id, _) => {
+    _ = vote_on_cd(sign_up("bob"), id, "confirm")
+    expect standing_of(vote_on_cd(ann, id, "dispute")) == "standing 1:1"
+    expect_refused(withdraw(ann, id), 409, "confirmed")
+  })
+}
+
+test "a withdrawn notice is kept for 30 days" with scenarios {
+  with_long_haul((boss, _) => {
+    id = announce(boss, Times { ends_at: tomorrow(9h) }).text_at("id")
+    wait(1h)
+    expect withdraw(boss, id).status() == 200
+    wait(30 * day - 1m)
+    expect log_in("ann").get("/notices/{id}").text_at("status") == "withdrawn"
+    wait(2m)
+    expect withdraw(log_in("boss"), id).status() == 404
+  })
+}
+
 test "a check-in that makes no sense is refused" with scenarios {
   with_highway(() => {
     driver = sign_up("ann")
@@ -1269,6 +1402,7 @@ fn set_up_driver(name: Str) -> Customer {
   _ = save_roads(boss, [`{"id":"spur","from":"x","to":"y","length_m":5}`])
   _ = boss.delete("/roads/spur")
   _ = boss.delete("/notices/{report(driver, low_bridge, "bc", 0).text_at("id")}")
+  _ = withdraw(driver, report(driver, closure, "lane", 0).text_at("id"))
   _ = report(driver, parking_full, "cd", 0)
   roadworks = announce(boss, Times { starts_at: tomorrow(22h) }, "ring", 0).text_at("id")
   _ = set_times(boss, roadworks, Times { ends_at: tomorrow(9h) })

@@ -3,7 +3,7 @@ import ./hazard { Hazard }
 import ./road { Spot }
 import ./times { Times }
 
-pub type Status = standing | retracted | removed | expired
+pub type Status = standing | retracted | removed | expired | withdrawn
 
 // Times of sightings are when a driver was at the spot, which may be hours before they had signal.
 pub data Notice {
@@ -84,7 +84,7 @@ pub fn Notice.is_about(self, sent: Report) -> Bool {
 // Whether the notice has ended on evidence that's newer than a sighting of its hazard.
 pub fn Notice.supersedes(self, seen_at: Moment) -> Bool {
   match @status {
-    :standing => false
+    :standing | :withdrawn => false
     :expired => not @hazard.is_tip() and @times.ends_at is some(end) and seen_at < end
     :removed => @ended_at is some(ended_at) and seen_at < ended_at
     :retracted => @disputed_at is some(disputed_at) and seen_at < disputed_at

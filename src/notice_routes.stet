@@ -10,12 +10,13 @@ import ./road { Name, Offset, Spot }
 import ./road_routes { Paging }
 import ./state { database, moderator_role, State }
 import ./times { Times }
-import ./voting
+import ./voting { standing_notice }
 
 pub fn add_routes(edit router: http.Router<Text>) {
   router.write("POST /notices", report)
   router.write("PUT /notices/:id/vote", vote)
   router.write("PUT /notices/:id/times", set_times)
+  router.write("POST /notices/:id/withdraw", withdraw)
   router.write("DELETE /notices/:id", remove)
   router.read("GET /notices/:id", show)
   router.read("GET /roads/:id/notices", list)
@@ -91,12 +92,6 @@ fn report(caller: SignedIn<Text>, request: Request, new: NewReport) -> Response 
   })
 }
 
-fn standing_notice(state: State, id: Str) -> Notice {
-  notice = error.found(state.notices.get(id))
-  if notice.status is not :standing { fail error.conflict("The notice has ended.", code: "ended") }
-  notice
-}
-
 // `road` and `at_m` are where the driver was.
 data NewVote is Json { verdict: Verdict, road: Name, at_m: Offset, seen_at: Moment? = none }
 
@@ -123,6 +118,13 @@ fn set_times(caller: Staff<Text>, request: Request, id: Str, times: Times) -> Re
     notice = standing_notice(state, id)
     times.check(notice.hazard, tx.now)
     state.notices.put(id, Notice { ..notice, times })
+    http.json_of(200, view(state, id))
+  })
+}
+
+fn withdraw(caller: SignedIn<Text>, request: Request, id: Str) -> Response {
+  database.write(request, caller, (state, tx) => {
+    voting.withdraw(edit state, id, tx.user_id, tx.now)
     http.json_of(200, view(state, id))
   })
 }

@@ -134,6 +134,10 @@ pub fn State.has_two_disputes(self, id: Str, is_recent: fn(Moment) -> Bool) -> B
   false
 }
 
+pub fn State.another_confirms(self, id: Str, driver: Str) -> Bool {
+  @votes.all_with_key(it => it.confirming, id).any(row => row.key().1 != driver)
+}
+
 // Counts the votes themselves, and not an index. The store's counts stop at 2^50.
 pub spec fn State.drivers_who(self, verdict: Verdict, notice_id: Str) -> Int {
   votes = @votes.contents().filter(((id, _), vote) => id == notice_id and vote.verdict == verdict)
@@ -197,7 +201,8 @@ pub State is saved_state.Stored {
     proved require kept_none_disproved
 
     with_cause = notices.all_changes(before.notices, (id, old_notice, new_notice) => {
-      may_become(old_notice, new_notice, after.disproves(id), tx.role, tx.now)
+      stands_alone = not after.another_confirms(id, tx.user_id)
+      may_become(old_notice, new_notice, after.disproves(id), stands_alone, tx)
     })
 
     kept_with_cause = tx.keeps_rule("a notice ends only with cause, and then for good", with_cause)
@@ -216,12 +221,13 @@ pub State is saved_state.Stored {
   }
 }
 
+// `stands_alone` is whether nobody confirms the notice but whoever makes the change.
 fn may_become(
   old_notice: Notice?,
   new_notice: Notice?,
   is_disproved: Bool,
-  role: Int,
-  now: Moment,
+  stands_alone: Bool,
+  tx: Tx,
 ) -> Bool {
   if old_notice is some(was) and was.status is not :standing {
     return new_notice is none or new_notice == old_notice
@@ -231,8 +237,9 @@ fn may_become(
   match notice.status {
     :standing => true
     :retracted => is_disproved
-    :removed => role >= moderator_role
-    :expired => old_notice is some(was) and was.is_due_to_expire(now)
+    :removed => tx.role >= moderator_role
+    :expired => old_notice is some(was) and was.is_due_to_expire(tx.now)
+    :withdrawn => old_notice is some(was) and was.reporter == tx.user_id and stands_alone
   }
 }
 

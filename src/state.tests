@@ -117,8 +117,29 @@ test "a notice that someone confirms is only retracted by two disputes from no e
 
 test "a notice that has ended doesn't come back" {
   var ended = small_state()
-  set_status(edit ended, :retracted)
-  expect not is_allowed_from(ended, "mo", 2, state => set_status(edit state, :standing))
+  set_status(edit ended, each(Status.retracted, Status.withdrawn))
+  expect not is_allowed_from(
+    ended,
+    each("mo", "ann"),
+    2,
+    state => set_status(edit state, :standing),
+  )
+}
+
+test "only its reporter withdraws a notice" {
+  (user_id, role) = (each("ann", "bo", ""), each(0, 1, 2))
+  var before = small_state()
+  put_vote(edit before, "ann", each(Verdict.all))
+  may_withdraw = is_allowed_from(before, user_id, role, state => set_status(edit state, :withdrawn))
+  expect may_withdraw == (user_id == "ann")
+}
+
+test "a notice that another driver confirms isn't withdrawn" {
+  verdict = each(Verdict.all)
+  var before = small_state()
+  put_vote(edit before, "bo", verdict)
+  may_withdraw = is_allowed_from(before, "ann", 0, state => set_status(edit state, :withdrawn))
+  expect may_withdraw == (verdict is :dispute)
 }
 
 test "only a moderator removes a notice" {

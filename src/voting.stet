@@ -1,4 +1,4 @@
-// How reports and votes change the stored notices.
+// How reports, votes and withdrawals change the stored notices.
 import error
 import ./notice { Notice, Report, Vote, is_too_old_to_judge }
 import ./road { Spot }
@@ -64,6 +64,12 @@ fn disputes_outweigh(state: State, id: Str, driver: Str, seen_at: Moment) -> Boo
   state.has_two_disputes(id, time => time > seen_at)
 }
 
+pub fn standing_notice(state: State, id: Str) -> Notice {
+  notice = error.found(state.notices.get(id))
+  if notice.status is not :standing { fail error.conflict("The notice has ended.", code: "ended") }
+  notice
+}
+
 // Refuses a vote from a driver at `spot` who can't know whether the notice is true.
 pub fn check_pass(notice: Notice, spot: Spot, vote: Vote) {
   spec is_passing = spot.road == notice.spot.road and -1000 <= spot.at_m - notice.spot.at_m <= 1000
@@ -126,4 +132,21 @@ pub fn cast(edit state: State, id: Str, driver: Str, vote: Vote, now: Moment) {
 
     if is_disproved { notice.end(:retracted, now) }
   })
+}
+
+// Ends a notice for the driver whose report made it, wherever they are now.
+pub fn withdraw(edit state: State, id: Str, driver: Str, now: Moment) {
+  if error.found(state.notices.get(id)).reporter != driver {
+    fail error.forbidden("Only the driver who reported it may withdraw it.")
+  }
+
+  var notice = standing_notice(state, id)
+
+  // Their own report may have been merged into this notice, and would go with it.
+  if state.another_confirms(id, driver) {
+    fail error.conflict("Another driver has confirmed it.", code: "confirmed")
+  }
+
+  notice.end(:withdrawn, now)
+  state.notices.put(id, notice)
 }
