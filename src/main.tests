@@ -273,7 +273,7 @@ test "a dispute from before a sighting doesn't help to keep it out" with scenari
   })
 }
 
-test "one driver's withdrawn notice doesn't keep out another's late report" with scenarios {
+test "a notice that its reporter retracted doesn't keep out another's late report" with scenarios {
   with_road(() => {
     (ann, bo) = (sign_up("ann"), sign_up("bo"))
     id = report(ann, closure, "ab", 4000).text_at("id")
@@ -1329,6 +1329,43 @@ test "a withdrawn notice is kept for 30 days" with scenarios {
     expect log_in("ann").get("/notices/{id}").text_at("status") == "withdrawn"
     wait(2m)
     expect withdraw(log_in("boss"), id).status() == 404
+  })
+}
+
+test "a report that's sent twice doesn't undo its withdrawal, but a new sighting counts"
+    with scenarios {
+  hazard = each(closure, parking_full)
+  with_long_haul((_, unit) => {
+    (ann, seen_at) = (unit.driver, Clock.now() - 10m)
+    id = report(ann, hazard, "cd", 50_000, seen_at).text_at("id")
+    expect withdraw(ann, id).status() == 200
+    expect_refused(report(ann, hazard, "cd", 50_000, seen_at), 409, "outdated")
+
+    wait(1s)
+    next = report(ann, hazard, "cd", 50_000)
+    expect next.status() == 201 and next.text_at("id") != id
+    expect ann.get("/notices/{id}").text_at("status") == "withdrawn"
+  })
+}
+
+test "a withdrawal outdates just its own driver's earlier sightings of that thing" with scenarios {
+  with_road(() => {
+    (ann, bob, first_seen) = (sign_up("ann"), sign_up("bob"), Clock.now())
+    id = report(ann, closure, "ab", 4000, first_seen).text_at("id")
+    wait(1h)
+    just_before = Clock.now() - 1ms
+    expect withdraw(ann, id).status() == 200
+    just_after = Clock.now() + 1ms
+    wait(1h)
+
+    expect_refused(report(ann, closure, "ab", 4200, just_before), 409, "outdated")
+    expect report(ann, closure, "ab", 4201, just_before).status() == 201
+    expect report(ann, low_bridge, "ab", 4000, just_before).status() == 201
+
+    bobs = report(bob, closure, "ab", 4000, first_seen)
+    expect bobs.status() == 201
+    expect_refused(vote(ann, bobs.text_at("id"), "confirm", just_before), 409, "outdated")
+    expect standing_of(report(ann, closure, "ab", 4000, just_after)) == "standing 2:0"
   })
 }
 

@@ -84,9 +84,9 @@ pub fn Notice.is_about(self, sent: Report) -> Bool {
 // Whether the notice has ended on evidence that's newer than a sighting of its hazard.
 pub fn Notice.supersedes(self, seen_at: Moment) -> Bool {
   match @status {
-    :standing | :withdrawn => false
+    :standing => false
     :expired => not @hazard.is_tip() and @times.ends_at is some(end) and seen_at < end
-    :removed => @ended_at is some(ended_at) and seen_at < ended_at
+    :removed | :withdrawn => @ended_at is some(ended_at) and seen_at < ended_at
     :retracted => @disputed_at is some(disputed_at) and seen_at < disputed_at
   }
 }

@@ -46,6 +46,7 @@ pub fn refuse_outdated(state: State, driver: Str, sent: Report, now: Moment) {
     notice.is_about(sent)
       and notice.supersedes(sent.seen_at)
       and (notice.status is not :retracted or disputes_outweigh(state, id, driver, sent.seen_at))
+      and (notice.status is not :withdrawn or notice.reporter == driver)
   })
 
   if is_cleared {
