@@ -208,6 +208,15 @@ pub State is saved_state.Stored {
     kept_with_cause = tx.keeps_rule("a notice ends only with cause, and then for good", with_cause)
     proved require kept_with_cause
 
+    // Otherwise a driver could make a notice their own, and then withdraw it.
+    own_reports = notices.all_changes(before.notices, (_, old_notice, new_notice) => {
+      notice = new_notice else return true
+      notice.reporter == (old_notice?.reporter else tx.user_id)
+    })
+
+    kept_own_reports = tx.keeps_rule("a notice's reporter is whoever made it", own_reports)
+    proved require kept_own_reports
+
     timed_by_moderator = notices.all_changes(before.notices, (_, old_notice, new_notice) => {
       notice = new_notice else return true
       notice.times == (old_notice?.times else Times {}) or tx.role >= moderator_role

@@ -134,6 +134,11 @@ test "only its reporter withdraws a notice" {
   expect may_withdraw == (user_id == "ann")
 }
 
+test "a notice's reporter is whoever made it" {
+  expect not is_allowed("bo", 2, state => state.notices.put("new", closure_at("ab", 0)))
+  expect not is_allowed("bo", 2, state => _ = state.notices.update("n", it => it.reporter = "bo"))
+}
+
 test "a notice that another driver confirms isn't withdrawn" {
   verdict = each(Verdict.all)
   var before = small_state()
