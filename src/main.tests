@@ -327,11 +327,14 @@ type Evidence {
   votes: List<Pass> = [],  // Those that count.
   retracted: List<Text> = [],
   removals: List<Moment> = [],
+  reporters: Map<Text, Int> = Map(),
+  withdrawn_at: Map<Int, Moment> = Map(),  // Each driver's latest withdrawal.
 }
 
 // Whether a moderator, two other drivers or its own driver has cleared the closure since a
 // sighting.
 fn Evidence.outweighs(self, driver: Int, seen_at: Moment) -> Bool {
+  if @withdrawn_at.get(driver) is some(time) and time > seen_at { return true }
   @removals.any(removed_at => removed_at > seen_at) or @retracted.any(id => {
     later = @votes.filter(pass => pass.id == id and pass.is_dispute and pass.seen_at > seen_at)
     later.any(pass => pass.driver == driver) or later.count(pass => pass.driver != driver) >= 2
@@ -340,21 +343,49 @@ fn Evidence.outweighs(self, driver: Int, seen_at: Moment) -> Bool {
 
 fn Evidence.add(edit self, pass: Pass, reply: Reply) {
   if reply.status() is not 200 | 201 { return }
+  if reply.status() == 201 { @reporters[pass.id] = pass.driver }
   if reply.text_at("status") == "retracted" { @retracted.push(pass.id) }
   own = @votes.find_where(other => other.id == pass.id and other.driver == pass.driver)
     else return @votes.push(pass)
   if pass.seen_at >= @votes[own].seen_at { @votes[own] = pass }
 }
 
-// Drivers report, confirm and dispute one closure at random, and their word arrives late. Halfway
-// through, a month passes.
+// Has the first driver report the closure as seen just now, and returns its notice's id.
+fn Evidence.report_afresh(edit self, drivers: [TestClient]) -> Text {
+  reply = report(drivers[0], closure, "ab", 4000)
+  id = reply.text_at("id")
+  @add(Pass { id, driver: 0, seen_at: Clock.now(), is_dispute: false }, reply)
+  id
+}
+
+// Has a driver try to withdraw a notice, and checks the answer.
+fn Evidence.try_withdrawal(edit self, drivers: [TestClient], driver: Int, id: Str) {
+  before = drivers[driver].get("/notices/{id}")
+  reply = withdraw(drivers[driver], id)
+  if @reporters[id] != driver {
+    expect reply.status() == 403
+  } else if before.text_at("status") != "standing" {
+    expect_refused(reply, 409, "ended")
+  } else if @votes.any(pass => pass.id == id and pass.driver != driver and not pass.is_dispute) {
+    expect_refused(reply, 409, "confirmed")
+  } else {
+    expect reply.body == before.body.replace("standing", "withdrawn")
+    @withdrawn_at[driver] = Clock.now()
+    return
+  }
+
+  expect drivers[driver].get("/notices/{id}").body == before.body
+}
+
+// Drivers report, confirm, dispute and withdraw one closure at random, and their word arrives late.
+// Halfway through, a month passes.
 test "a late sighting is judged by what has been seen since" (seed: u64) with scenarios {
   set_time_limit(120s)
   with_road(() => {
     names = ["ann", "bo", "cy", "di"]
     var drivers = names.map(name => sign_up(name)), boss = log_in("boss")
     var rng = random.new(seed), evidence = Evidence {}, pass_times = List<Moment>()
-    var id = report(drivers[0], closure, "ab", 4000).text_at("id")
+    var id = evidence.report_afresh(drivers)
     for step in 0..200 {
       if step == 100 {
         kill()
@@ -362,19 +393,20 @@ test "a late sighting is judged by what has been seen since" (seed: u64) with sc
         start([])
         drivers = names.map(name => log_in(name))
         boss = log_in("boss")
-        id = report(drivers[0], closure, "ab", 4000).text_at("id")
+        id = evidence.report_afresh(drivers)
       }
 
       wait(2s)
       pass_times.push(Clock.now() - 1s)
       times = pass_times.last_items(if rng.below(4) == 0 { pass_times.size } else { 6 })
       (driver, seen_at) = (rng.below(drivers.size), times[rng.below(times.size)])
-      match rng.below(12) {
+      match rng.below(14) {
         0 => if boss.delete("/notices/{id}").status() == 204 { evidence.removals.push(Clock.now()) }
         1..=6 => evidence.add(
           Pass { id, driver, seen_at, is_dispute: true },
           vote(drivers[driver], id, "dispute", seen_at),
         )
+        7 | 8 => evidence.try_withdrawal(drivers, driver, id)
         else => {
           reply = if rng.below(3) == 0 {
             vote(drivers[driver], id, "confirm", seen_at)
@@ -1369,6 +1401,28 @@ test "a withdrawal outdates just its own driver's earlier sightings of that thin
   })
 }
 
+test "a withdrawal that races another driver's report never loses that report" with scenarios {
+  with_anns_closure((ann, id, unit) => {
+    (bob, seen_at) = (sign_up("bob"), Clock.now() - 1m)
+    replies = simulate(only: [], () => tasks.map_index(2, i => {
+      if i == 0 { withdraw(ann, id) } else { report(bob, closure, "cd", 50_000, seen_at) }
+    }))
+
+    expect (replies[0].status(), replies[1].status()) is (200, 201) | (409, 200)
+    expect unit.warnings() == [round_cd]
+    expect unit.ask().text_at("add.0.id") == replies[1].text_at("id")
+  })
+}
+
+test "whatever fails, an acknowledged withdrawal is kept, and a retry is safe" with scenarios {
+  with_anns_closure((ann, id, unit) => {
+    reply = simulate(() => withdraw(ann, id))
+    again = withdraw(ann, id)
+    if reply.end is :status(200) or again.status() != 200 { expect_refused(again, 409, "ended") }
+    expect standing_of(ann.get("/notices/{id}")) == "withdrawn 1:0" and unit.warnings().is_empty()
+  })
+}
+
 test "a check-in that makes no sense is refused" with scenarios {
   with_highway(() => {
     driver = sign_up("ann")
@@ -1391,7 +1445,7 @@ test "a token stops working when its driver logs out" with scenarios {
   })
 }
 
-type Deed = reports | confirms | disputes | retracts
+type Deed = reports | confirms | disputes | retracts | withdraws
 
 // One of two drivers does the deed. Every reply to the others has to be the same either way.
 test "nobody else can tell which driver reported or voted" with scenarios {
@@ -1402,7 +1456,7 @@ test "nobody else can tell which driver reported or voted" with scenarios {
     boss = log_in("boss")
     id = report(di, closure, "ab", 4000).text_at("id")
     if deed is :retracts { _ = vote(boss, id, "dispute") }
-    _ = worlds.secretly_either(
+    done = worlds.secretly_either(
       owner: ann,
       outsiders: [cy, di, boss, anonymous()],
       () => deed.do_as(ann, id),
@@ -1411,9 +1465,11 @@ test "nobody else can tell which driver reported or voted" with scenarios {
 
     // These have inputs that must agree, so they can't be left to the generated requests.
     _ = Unit { driver: cy, stored: [Held { id, version: "1" }] }.ask()
+    _ = report(cy, low_bridge, "ab", 4000, Clock.now() - 1h)
     _ = report(cy, low_bridge, "ab", 4000)
     _ = report(cy, closure, "ab", 4000, Clock.now() - 1h)
     _ = vote(cy, id, "confirm")
+    for outsider in [cy, di, boss, anonymous()] { _ = withdraw(outsider, done.text_at("id")) }
     worlds.also_get(["/roads/ab/notices?limit=1"])
   })
 }
@@ -1421,6 +1477,7 @@ test "nobody else can tell which driver reported or voted" with scenarios {
 fn Deed.do_as(self, driver: TestClient, id: Str) -> Reply {
   reply = match self {
     :reports => report(driver, low_bridge, "ab", 4000)
+    :withdraws => withdraw(driver, report(driver, low_bridge, "ab", 4000).text_at("id"))
     :confirms => vote(driver, id, "confirm")
     :disputes | :retracts => vote(driver, id, "dispute")
   }
