@@ -51,7 +51,14 @@ fn load(state: State, unit: CheckIn, now: Moment) -> Load {
   // A notice that has been disproved leaves the unit, which is told why.
   claim every id: Text {
     if succeeds and state.notices.row(id)?.status == some(:retracted) and not is_limit_id(id) {
-      result.retracts(id, unit.stored)
+      result.takes_out(id, :retracted, unit.stored)
+    }
+  }
+
+  // So does one that has been withdrawn.
+  claim every id: Text {
+    if succeeds and state.notices.row(id)?.status == some(:withdrawn) and not is_limit_id(id) {
+      result.takes_out(id, :withdrawn, unit.stored)
     }
   }
 
@@ -81,9 +88,10 @@ fn load_for(plan: Plan, state: State, stored: [Held]) -> Load {
   claim result.left_out.counts(plan.outlook.warnings, plan.chosen)
   claim result.applied_to(stored).size <= plan.chosen.size
   claim every id: Text {
-    if state.notices.row(id)?.status == some(:retracted)
-        and not plan.outlook.warnings.any(warning => warning.id == id) {
-      result.retracts(id, stored)
+    status = state.notices.row(id)?.status
+    if not plan.outlook.warnings.any(warning => warning.id == id) {
+      (status != some(:retracted) or result.takes_out(id, :retracted, stored))
+        and (status != some(:withdrawn) or result.takes_out(id, :withdrawn, stored))
     }
   }
 
@@ -151,9 +159,9 @@ spec fn Load.leaves_holding(self, wanted: [Addition], stored: [Held]) -> Bool {
     }
 }
 
-spec fn Load.retracts(self, id: Text, stored: [Held]) -> Bool {
+spec fn Load.takes_out(self, id: Text, reason: Reason, stored: [Held]) -> Bool {
   (every added in @add { added.id != id }) and every held in stored {
-    held.id != id or any removal in @remove { removal.id == id and removal.reason is :retracted }
+    held.id != id or any removal in @remove { removal.id == id and removal.reason == reason }
   }
 }
 

@@ -135,6 +135,10 @@ pub fn State.has_two_disputes(self, id: Str, is_recent: fn(Moment) -> Bool) -> B
 }
 
 pub fn State.another_confirms(self, id: Str, driver: Str) -> Bool {
+  claim result == any other: Text {
+    other != driver and @passed_at(:confirm, id, other) is not none
+  }
+
   @votes.all_with_key(it => it.confirming, id).any(row => row.key().1 != driver)
 }
 

@@ -137,6 +137,28 @@ pub fn cast(edit state: State, id: Str, driver: Str, vote: Vote, now: Moment) {
 
 // Ends a notice for the driver whose report made it, wherever they are now.
 pub fn withdraw(edit state: State, id: Str, driver: Str, now: Moment) {
+  spec before = (old state.notices).row(id)
+  claim succeeds
+    == (before is some(was)
+      and was.reporter == driver
+      and was.status is :standing
+      and not (old state).another_confirms(id, driver))
+
+  claim state.notices.differs_only_at(old state.notices, id)
+  claim state.notices.row(id)
+    == if fails {
+      before
+    } else {
+      before.map(was => Notice { ..was, status: :withdrawn, ended_at: now })
+    }
+
+  // No driver loses a notice that they stand by to someone else's withdrawal.
+  claim every other: Text {
+    if other != driver and (old state).passed_at(:confirm, id, other) is not none {
+      state.notices.row(id) == before
+    }
+  }
+
   if error.found(state.notices.get(id)).reporter != driver {
     fail error.forbidden("Only the driver who reported it may withdraw it.")
   }
