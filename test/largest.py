@@ -27,7 +27,8 @@ def post(path, body, token=None):
     headers = {"content-type": "application/json"}
     if token:
         headers["authorization"] = f"Bearer {token}"
-    request = urllib.request.Request(os.environ["URL"] + path, json.dumps(body).encode(), headers)
+    data = None if body is None else json.dumps(body).encode()
+    request = urllib.request.Request(os.environ["URL"] + path, data, headers, method="POST")
     try:
         reply = urllib.request.urlopen(request, timeout=60)
     except urllib.error.HTTPError as refusal:
@@ -132,6 +133,15 @@ try:
     with ThreadPoolExecutor(8) as units:
         for timed in units.map(lambda _: check_in(ann, [], timing), range(8)):
             assert timed["left_out"]["hazards"] == 5499
+
+    # Ann withdraws all that her full unit holds. They still count toward her quota.
+    began = time.monotonic()
+    for held in stored:
+        assert post(f"/notices/{held['id']}/withdraw", None, ann)[0] == 200
+    print(f"{len(stored)} withdrawals took {time.monotonic() - began:.2f} s")
+    assert check_in(ann, stored)["remove"] == [{"id": h["id"], "reason": "withdrawn"} for h in stored]
+    status, refusal = post("/notices", {"road": "east1-0", "at_m": 0, "hazard": {"kind": "closure"}}, ann)
+    assert status == 409 and "1,000 notices" in refusal["message"], refusal
 
     server.terminate()
     assert server.wait(30) == 0, "the server didn't stop cleanly"
