@@ -64,6 +64,22 @@ So it gets the same reply as above. If it might arrive at 22:00, or gives no `ti
 - A notice, and a unit's entry for it, show whichever times it has. A vote that was seen outside
   them gets 409 `not_in_force`.
 
+## Taking back a report
+
+The driver whose report made a notice can withdraw it from wherever they are, by the `id` that the
+report's reply gave:
+
+    curl -s -X POST -H "$ann" "127.0.0.1:8080/notices/$id/withdraw"
+
+Its status becomes `withdrawn`, and each unit that holds it is told to remove it at its next
+check-in. Anyone else gets 403, and a notice that has already ended gets 409 `ended`.
+
+- While another driver confirms the notice, by a vote or by their own report of the same thing, the
+  reporter gets 409 `confirmed` and it stands. No one driver can take away what another stands by.
+- That driver's report of the same thing gets 409 `outdated` if it was seen before the withdrawal.
+  **A unit that may send a report twice has to give its `seen_at`,** or the copy counts as seen
+  when it arrives, and makes a new notice.
+
 ## Routes
 
 | Route | Who | Body, or what it does |
@@ -78,7 +94,7 @@ So it gets the same reply as above. If it might arrive at 22:00, or gives no `ti
 | `POST /notices` | drivers | `road`, `at_m`, `hazard`, and `seen_at` if it wasn't just now. A moderator may add `starts_at` and `ends_at` |
 | `PUT /notices/:id/times` | moderators | Replaces both `starts_at` and `ends_at` of a standing hazard. `{}` clears them |
 | `PUT /notices/:id/vote` | drivers | `verdict` (`confirm` or `dispute`), and the driver's own `road`, `at_m` and optional `seen_at` |
-| `POST /notices/:id/withdraw` | its reporter | No body. Takes back a standing notice from anywhere, unless another driver confirms it (409 `confirmed`) |
+| `POST /notices/:id/withdraw` | its reporter | No body. Takes back a standing notice that no other driver confirms |
 | `POST /check-in` | drivers | As above. It saves nothing |
 | `GET /healthz` | anyone | Whether the server is up |
 
@@ -120,6 +136,9 @@ There are also limits to what the service can know:
 - A driver who keeps confirming a false notice can keep it up until a moderator removes it, since
   it takes two disputes from no earlier than their latest pass to retract it.
 - Passing the spot is the unit's word. Nothing checks where or when it says that the truck was.
+- A copy of a withdrawn report is only known by its `seen_at`. If a unit's clock is so far ahead
+  that this is later than the withdrawal, the copy makes a new notice. So does one that no longer
+  fits the notice's times, because a moderator changed them.
 
 ## What's proved
 
@@ -151,8 +170,8 @@ Of every check-in that's answered:
   what didn't fit.
 - A unit that does as it's told holds just the ids and versions that were chosen, and no more than
   its `capacity`. Each addition has its warning's hazard, times, spot, place, advice and detour.
-- A retracted notice is never sent, and a unit that holds one is told to remove it as `retracted`.
-  This supposes that no notice's id begins with `clearance:` or `limit:`.
+- A retracted or withdrawn notice is never sent, and a unit that holds one is told to remove it as
+  `retracted` or `withdrawn`. This supposes that no notice's id begins with `clearance:` or `limit:`.
 
 Of votes, notices and roads:
 - `confirms` and `disputes` count the drivers whose vote that is, each once.
@@ -162,8 +181,12 @@ Of votes, notices and roads:
   still confirms it, two of them passed no earlier than its latest confirmation.
 - No vote makes a tip expire sooner. A confirmation that counts renews it from its `seen_at`, if
   that's later than the tip was last seen.
-- A notice ends only if it's disproved, a moderator removes it, it's an old tip or its `ends_at` has
-  come, and then never comes back.
+- A notice ends only if it's disproved, a moderator removes it, its reporter withdraws it, it's an
+  old tip or its `ends_at` has come, and then never comes back.
+- A notice's reporter is the driver whose request made it, and never changes. No route or job
+  withdraws it for anyone else, or while another driver confirms it.
+- The test of a withdrawal accepts just the reporter of a standing notice that nobody else confirms.
+  That notice is then withdrawn, and no other changes. A refusal changes no notice.
 - The test of a voter's pass accepts just those on the notice's road and within 1 km of it, apart
   from a dispute from before the report. The test of its time accepts just those from when the
   notice was in force.
@@ -172,8 +195,8 @@ Of votes, notices and roads:
 
 The proofs take the store and graph libraries on trust, and are about calls that return. They don't show that
 a valid request is accepted, or that a search ends. They stop at the reply's fields, before those
-are written as JSON. The store's rules on roads, votes, times and endings are also checked at each
-change.
+are written as JSON. The store's rules on roads, votes, reporters, times and endings are also
+checked at each change.
 
 ## What's only tested, or checked at run time
 
@@ -187,14 +210,15 @@ change.
   random networks, as are the distances behind it.
 - The other reasons for a removal, and that an entry's version changes when any part of it does, are
   tested by examples. A version is a 64-bit hash.
-- Which late sightings are `outdated` is tested on random scenes. So is the part of "no one driver
-  can overrule another" that's about late reports. How a notice's times bear on merging and on
-  `outdated`, and which times are refused, are tested by examples.
+- Which late sightings are `outdated` is tested on random scenes, including a withdrawn report that's
+  sent again. So are the part of "no one driver can overrule another" that's about late reports, and
+  which refusal a withdrawal gets. How a notice's times bear on merging and on `outdated`, and which
+  times are refused, are tested by examples.
 - That a tip does expire once its 12 hours are up and a hazard at its `ends_at`, and that a report
   between two notices confirms the older, are tested by examples.
 - That no reply of any route tells who reported or voted is tested by playing each scene twice, with
   different drivers, and comparing all that others are sent. How long a reply takes isn't compared.
 - That valid requests are accepted, the JSON, who may call each route, that the routes hand on the
-  vote and the pass that were sent, merged reports, racing votes, crashes and disk faults are tested
-  on a simulated server. test/largest.py runs the real one at its limits.
+  vote and the pass that were sent, merged reports, racing votes and withdrawals, crashes and disk
+  faults are tested on a simulated server. test/largest.py runs the real one at its limits.
 - The quotas, and that a notice stays on its road, are checked at each change.
