@@ -143,10 +143,9 @@ There are also limits to what the service can know:
 ## What's proved
 
 Of every check-in that's answered:
-- It's planned for the route and truck that were sent, on all the stored roads. It takes in every
-  standing notice on the route, and one for each other road where a standing notice stops the truck,
-  apart from those that are ignored. In the rest of this list, an ignored hazard is no obstacle, and
-  doesn't close its road.
+- It's planned for the route and truck that were sent, with all the stored roads, every standing
+  notice on the route, and every other road that a standing notice closes to the truck. The exception
+  is a hazard that's ignored for the `timing`, which in this list is no obstacle and closes no road.
 - If the truck leaves no earlier, drives no faster and arrives no later than it said, no hazard is
   ignored that's in force at any time when it could be on that hazard's road, by any way at all.
   Without a `timing`, none is ignored.
@@ -156,10 +155,12 @@ Of every check-in that's answered:
 - A detour is a connected drive from its turnoff to where it rejoins, with no U-turn and no one-way
   road driven backward. Each of its roads is open, high enough and strong enough for the truck, and
   its list, count and length are true.
-- An obstacle's detour leaves from the last usable turnoff, and doesn't lead to a later obstacle
-  that could have been avoided and no longer can. `no_detour_known` is only said if no drive at all
-  from the truck's next junction gets to a later junction of the route than the obstacle, or the
-  truck is already on the blocked road. src/journey.stet says what a drive and a usable turnoff are.
+- An obstacle's detour leaves from the last usable turnoff, and doesn't trap the truck at a later
+  obstacle that it could have avoided. NOTES.md says which turnoffs are usable, and src/journey.stet
+  has the exact terms.
+- `no_detour_known` is only said if the truck is already on the blocked road, or can't get back to
+  its route beyond the obstacle without a U-turn. There may still be a way for a truck that can turn
+  round.
 - A warning is placed 2 km before the driver has to act, or at the truck if that's nearer. They have
   to act at its turnoff, at the start of a blocked road with no detour, or at a tip's spot. If a
   detour would bypass that place, it moves back to exactly where NOTES.md says.
@@ -170,33 +171,38 @@ Of every check-in that's answered:
   what didn't fit.
 - A unit that does as it's told holds just the ids and versions that were chosen, and no more than
   its `capacity`. Each addition has its warning's hazard, times, spot, place, advice and detour.
-- A retracted or withdrawn notice is never sent, and a unit that holds one is told to remove it as
-  `retracted` or `withdrawn`. This supposes that no notice's id begins with `clearance:` or `limit:`.
+  That an entry which the unit already holds is replaced when any of those changes is only tested.
+- A retracted or withdrawn notice is never sent, and a unit that holds one is told to remove it. The
+  reason is `retracted` or `withdrawn` while the notice is on file. Keeping it there for 30 days is
+  only tested. The proof supposes that no notice's id begins with `clearance:` or `limit:`.
 
 Of votes, notices and roads:
-- `confirms` and `disputes` count the drivers whose vote that is, each once.
-- A vote changes only that driver's one vote on that notice, unless they have a later one, and no
-  route or job casts another's.
+- Each driver counts once in a notice's tally, as a confirm or as a dispute. That a reply shows this
+  tally as its `confirms` and `disputes` is only tested.
+- A vote replaces that driver's vote on that notice, unless they have one from a later pass. It
+  changes no other vote, and nobody can vote for another driver.
 - A vote retracts a notice just when more drivers then dispute it than confirm it and, while anyone
   still confirms it, two of them passed no earlier than its latest confirmation.
 - No vote makes a tip expire sooner. A confirmation that counts renews it from its `seen_at`, if
   that's later than the tip was last seen.
 - A notice ends only if it's disproved, a moderator removes it, its reporter withdraws it, it's an
-  old tip or its `ends_at` has come, and then never comes back.
+  old tip or its `ends_at` has come. It then never stands again. But a late or repeated report can
+  make a new notice of the same thing, and which of those are refused is only tested.
 - A notice's reporter is the driver whose request made it, and never changes. No route or job
   withdraws it for anyone else, or while another driver confirms it.
-- The test of a withdrawal accepts just the reporter of a standing notice that nobody else confirms.
-  That notice is then withdrawn, and no other changes. A refusal changes no notice.
-- The test of a voter's pass accepts just those on the notice's road and within 1 km of it, apart
-  from a dispute from before the report. The test of its time accepts just those from when the
-  notice was in force.
+- The check on a withdrawal passes just for the reporter of a standing notice that nobody else
+  confirms. That notice is then withdrawn, and no other changes. A refusal changes no notice.
+- The checks on a vote pass just when the voter was on the notice's road, within 1 km of it, while it
+  was in force, and isn't disputing it from before it was reported. That each vote goes through
+  these checks is only tested.
 - What's shown of one notice is the same whoever reported it or cast its votes.
-- Only moderators change roads, or set, change or clear a notice's times.
+- Only moderators change roads, or set, change or clear a notice's times. That only the admin makes
+  someone a moderator is only tested.
 
-The proofs take the store and graph libraries on trust, and are about calls that return. They don't show that
-a valid request is accepted, or that a search ends. They stop at the reply's fields, before those
-are written as JSON. The store's rules on roads, votes, reporters, times and endings are also
-checked at each change.
+The proofs take the store and graph libraries on trust, and are about calls that return. They don't
+show that a valid request is accepted, or that a search ends. Nor do they cover reading a request,
+handing it to the proved code, or writing the reply as JSON. The store's rules on roads, votes,
+reporters, times and endings are also checked at each change.
 
 ## What's only tested, or checked at run time
 
