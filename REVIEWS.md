@@ -54,3 +54,53 @@ first.
 7. **An old sighting counts toward today's tip.** Bob's full parking from 20 days ago confirms ann's
    from just now, though a tip lasts 12 hours. She then can't withdraw it, and two disputes don't
    retract it.
+
+## 2027-01-07, a second look, of 733ed4a
+
+**I found no new bug.** The one above is still there. I read the code, and tried the built server
+where that review didn't:
+- 2,500 random check-ins against a model that I wrote from NOTES.md, with one-way roads, limits, times
+  and small units. They agreed on turnoffs and detours, and in the 2,417 whose reply showed every
+  detour, on each warning's place, the next signal, the order of memory and `left_out`.
+- Other shapes of 200,000 roads: 32 at every junction, one ring, and 195,000 islands. A check-in took
+  under 2 s. While one driver sent 200 at once on a grid, all were answered, and another's took 2 s.
+- Data from 72fc36c, before times and withdrawals. It opened with the same versions, and its notices
+  could be withdrawn and expire. The old program then refused it, and did it no harm.
+- Each data file cut short, altered or missing, two servers on one folder, and writes that fail.
+  Nothing was lost without a refusal or a line in the log. But a journal that's cut short after a kill
+  is taken for a torn write: it lost 160 of 300 notices, and the log only told of 56 bytes.
+- A restart with 40,000 tips due, which expired in about 3 s. Paging while notices are removed.
+- Idempotency keys, look-alike names, an admin who demotes themselves, and a driver with the admin's
+  name.
+
+### More for the owner to decide
+I saw each of these, and none breaks a rule in README.md or NOTES.md. The likeliest to hurt are first.
+Unless it says otherwise, the roads are as above.
+1. **On a divided highway, the last turnoff can be a turn back to an earlier one.** Take one-way roads
+   ab, bc, cd and de of 100 km each, a carriageway back from d to b, ramps between the two, and a
+   320 km ring from b to e. With de closed, the only warning is 2 km before d, and its detour goes
+   back to b and takes the ring. The truck drives 401 km more than if it had been warned at b.
+2. **Two drivers can end months of planned works.** A moderator enters a closure for 90 days. If the
+   crew is late, and two drivers dispute it in its first minutes, it's retracted for good. No list
+   shows the moderator that. If one disputes and the moderator puts the start back, that dispute
+   still counts, and one more retracts it.
+3. **A real closure can vanish with a planned one.** Ann reports a closure just before a moderator's
+   at that spot ends, as when works overrun. She gets 200, and it expires seconds later with her
+   report in it. The next truck is told nothing.
+4. **A well-confirmed closure outlasts the reopening.** Twenty drivers confirmed it ten days ago. It
+   still stands after twenty dispute it today, and warned trucks don't come by to add to them.
+5. **A detour may not be the shortest from its turnoff,** since the route's own roads count as free
+   even when they're driven twice. Add a road of 110 km from c to a, and one of 39 km from b to d.
+   With cd closed, the truck is sent from c by a and b, which is 249 km, though ring is 150 km.
+6. **A driver's own dispute can be refused while their earlier report counts.** Ann reports a closure,
+   seen 10 minutes ago. Bob's report from two hours ago is merged into it, and his dispute from one
+   hour ago gets 409 `outdated`. She then can't withdraw it, and it stands even after she disputes it.
+7. **Two more ways that a second copy of a report makes a closure that never expires.** Ann reports
+   and disputes with the same `seen_at`, as for one pass, which retracts it, and the copy gets 201.
+   Or a moderator gives her notice a start that's after her sighting, and the copy gets 201 even
+   though nothing was withdrawn or disputed.
+8. **A leaked password can't be replaced, even the admin's.** No route changes one, and a new
+   `ADMIN_PASSWORD` is ignored without a word. A new `ADMIN_NAME` adds a second admin, who gets 403
+   for dismissing the first.
+9. **A tip that a detour skips takes the slot of one that the driver will pass.** With bc closed and
+   bypassed, and room for 2, the unit gets the full parking on bc and not that on cd.
