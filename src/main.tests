@@ -1423,6 +1423,77 @@ test "whatever fails, an acknowledged withdrawal is kept, and a retry is safe" w
   })
 }
 
+// These two are at 10 km along the long haul's cd.
+fn report_closed(driver: TestClient, seen_at: Moment?) -> Reply {
+  report(driver, closure, "cd", 10_000, seen_at)
+}
+
+fn pass_by(
+  driver: TestClient,
+  id: Str,
+  verdict: Str,
+  seen_at: Moment?,
+  at_m: Int = 10_000,
+) -> Reply {
+  driver.put("/notices/{id}/vote", "\{{sighting("cd", at_m, seen_at)},\"verdict\":\"{verdict}\"}")
+}
+
+fn have_two_dispute(id: Str, seen_at: Moment) {
+  _ = pass_by(sign_up("bob"), id, "dispute", seen_at)
+  expect standing_of(pass_by(sign_up("cat"), id, "dispute", seen_at)) == "retracted 1:2"
+}
+
+// Runs a scene with the id of a closure that ann saw three hours ago, and the time of the disputes
+// that retracted it, which is two hours ago.
+fn with_retracted_closure(scene: fn(Text, Moment, edit Unit)) {
+  with_long_haul((_, unit) => {
+    now = Clock.now()
+    id = report_closed(unit.driver, now - 3h).text_at("id")
+    expect unit.check_in().text_at("add.0.id") == id
+    have_two_dispute(id, now - 2h)
+    scene(id, now - 2h, edit unit)
+  })
+}
+
+test "a confirmation from after a retracted notice's disputes is a new report" with scenarios {
+  with_retracted_closure((id, _, unit) => {
+    dans = pass_by(sign_up("dan"), id, "confirm", Clock.now() - 1m)
+    expect dans.status() == 201 and standing_of(dans) == "standing 1:0"
+    eves = pass_by(sign_up("eve"), id, "confirm", none)
+    expect eves.status() == 200 and eves.text_at("id") == dans.text_at("id")
+    expect standing_of(eves) == "standing 2:0"
+    expect standing_of(unit.driver.get("/notices/{id}")) == "retracted 1:2"
+
+    told = unit.check_in()
+    expect told.json_at("remove") == removal_of(id, "retracted")
+    expect told.text_at("add.0.id") == dans.text_at("id")
+    expect told.json_at("add.0.warn_at") == `{"road":"bc","at_m":98000}`
+    expect told.json_at("add.0.detour.roads") == `["ring"]`
+  })
+}
+
+test "no other vote on a retracted notice makes a new one" with scenarios {
+  with_retracted_closure((id, disputed_at, _) => {
+    dan = sign_up("dan")
+    expect_refused(pass_by(dan, id, "confirm", disputed_at), 409, "ended")
+    expect_refused(pass_by(dan, id, "confirm", disputed_at, at_m: 100_001), 409, "ended")
+    expect_refused(pass_by(dan, id, "dispute", none), 409, "ended")
+    expect_refused(pass_by(dan, id, "dispute", Clock.now() + 1h), 409, "ended")
+    expect_refused(pass_by(dan, id, "confirm", none, at_m: 11_001), 409, "not_at_spot")
+    expect_refused(pass_by(dan, id, "confirm", Clock.now() + 1h), 400, "future_time")
+    expect dan.get("/roads/cd/notices").int_at("notices.size") == 0
+  })
+}
+
+test "a confirmation of a removed notice is refused, however late" with scenarios {
+  with_long_haul((boss, unit) => {
+    id = report_closed(unit.driver, Clock.now() - 3h).text_at("id")
+    expect boss.delete("/notices/{id}").status() == 204
+    wait(1s)
+    expect_refused(pass_by(sign_up("dan"), id, "confirm", Clock.now()), 409, "ended")
+  })
+}
+
 test "a check-in that makes no sense is refused" with scenarios {
   with_highway(() => {
     driver = sign_up("ann")
