@@ -341,6 +341,12 @@ fn Evidence.outweighs(self, driver: Int, seen_at: Moment) -> Bool {
   })
 }
 
+// Whether the notice was retracted only by disputes that are older than a sighting.
+fn Evidence.is_overtaken(self, id: Text, seen_at: Moment) -> Bool {
+  @retracted.has(id)
+    and not @votes.any(pass => pass.id == id and pass.is_dispute and pass.seen_at >= seen_at)
+}
+
 fn Evidence.add(edit self, pass: Pass, reply: Reply) {
   if reply.status() is not 200 | 201 { return }
   if reply.status() == 201 { @reporters[pass.id] = pass.driver }
@@ -377,6 +383,41 @@ fn Evidence.try_withdrawal(edit self, drivers: [TestClient], driver: Int, id: St
   expect drivers[driver].get("/notices/{id}").body == before.body
 }
 
+// Checks the answer to a sighting of the closure. Unless it's outdated, a notice has to stand for
+// it, and this returns that notice's id.
+fn Evidence.judge(edit self, driver: Int, seen_at: Moment, reply: Reply) -> Text? {
+  if @outweighs(driver, seen_at) or seen_at < Clock.now() - 30 * day {
+    expect_refused(reply, 409, "outdated")
+    return none
+  }
+
+  expect reply.status() is 200 | 201 and reply.text_at("status") == "standing"
+  id = reply.text_at("id")
+  @add(Pass { id, driver, seen_at, is_dispute: false }, reply)
+  id
+}
+
+fn Evidence.try_report(edit self, drivers: [TestClient], driver: Int, seen_at: Moment) -> Text? {
+  @judge(driver, seen_at, report(drivers[driver], closure, "ab", 4000, seen_at))
+}
+
+fn Evidence.try_confirmation(
+  edit self,
+  drivers: [TestClient],
+  driver: Int,
+  id: Text,
+  seen_at: Moment,
+) -> Text? {
+  before = drivers[driver].get("/notices/{id}")
+  reply = vote(drivers[driver], id, "confirm", seen_at)
+  if before.text_at("status") == "standing" { return @judge(driver, seen_at, reply) }
+
+  expect drivers[driver].get("/notices/{id}").body == before.body
+  if @is_overtaken(id, seen_at) { return @judge(driver, seen_at, reply) }
+  expect_refused(reply, 409, "ended")
+  none
+}
+
 // Drivers report, confirm, dispute and withdraw one closure at random, and their word arrives late.
 // Halfway through, a month passes.
 test "a late sighting is judged by what has been seen since" (seed: u64) with scenarios {
@@ -407,22 +448,8 @@ test "a late sighting is judged by what has been seen since" (seed: u64) with sc
           vote(drivers[driver], id, "dispute", seen_at),
         )
         7 | 8 => evidence.try_withdrawal(drivers, driver, id)
-        else => {
-          reply = if rng.below(3) == 0 {
-            vote(drivers[driver], id, "confirm", seen_at)
-          } else {
-            report(drivers[driver], closure, "ab", 4000, seen_at)
-          }
-
-          is_outdated = evidence.outweighs(driver, seen_at) or seen_at < Clock.now() - 30 * day
-          if reply.status() is 200 | 201 {
-            expect not is_outdated
-            id = reply.text_at("id")
-            evidence.add(Pass { id, driver, seen_at, is_dispute: false }, reply)
-          } else if reply.text_at("error") != "ended" {
-            expect reply.text_at("error") == "outdated" and is_outdated
-          }
-        }
+        9 | 10 => id = evidence.try_confirmation(drivers, driver, id, seen_at) else id
+        else => id = evidence.try_report(drivers, driver, seen_at) else id
       }
     }
   })
