@@ -88,6 +88,10 @@
   disputes are from no earlier than its latest confirmation. If nobody confirms it any more, one
   dispute is enough. Times are `seen_at`, and only each driver's vote that counts is considered.
 - A dispute from before the latest confirmation is accepted, and is counted in `disputes`.
+- A confirmation of a retracted notice that was seen later than all its disputes goes through a
+  vote's other checks. It's then taken and answered as that driver's report of that hazard at the
+  notice's spot, without times, even if the notice had some. The old notice stays as it is. Any other
+  vote on an ended notice gets 409 `ended`, ahead of those checks.
 - The driver whose report made a notice may withdraw it from anywhere, even if it's disputed or has
   times. A report that only confirmed a notice gives no such right.
 - A withdrawal gets 404 for an unknown id, then 403 for anyone but the reporter, even a moderator,

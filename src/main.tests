@@ -148,7 +148,7 @@ test "one driver can't retract another's notice, but two can" with scenarios {
     expect standing_of(vote(bo, id, "dispute")) == "standing 1:1"
     expect standing_of(vote(log_in("bo"), id, "dispute")) == "standing 1:1"
     expect standing_of(vote(cy, id, "dispute")) == "retracted 1:2"
-    expect vote(ann, id, "confirm").text_at("error") == "ended"
+    expect vote(ann, id, "confirm", Clock.now() - 1m).text_at("error") == "ended"
     expect ann.get("/roads/ab/notices").int_at("notices.size") == 0
   })
 }
@@ -1518,6 +1518,44 @@ test "a confirmation of a removed notice is refused, however late" with scenario
     expect boss.delete("/notices/{id}").status() == 204
     wait(1s)
     expect_refused(pass_by(sign_up("dan"), id, "confirm", Clock.now()), 409, "ended")
+  })
+}
+
+test "a late confirmation has to be within the notice's times, and its report has none"
+    with scenarios {
+  with_long_haul((boss, unit) => {
+    end = Clock.now() + 1h
+    id = announce(boss, Times { ends_at: end }, at_m: 10_000).text_at("id")
+    have_two_dispute(id, Clock.now())
+    wait(2h)
+    expect_refused(pass_by(unit.driver, id, "confirm", end), 409, "not_in_force")
+    made = pass_by(unit.driver, id, "confirm", end - 1us, at_m: 11_000)
+    expect made.status() == 201 and made.int_at("at_m") == 10_000
+    expect times_in(made.body) == Times {}
+  })
+}
+
+test "a late confirmation is refused if the notice's spot is no longer on its road" with scenarios {
+  with_retracted_closure((id, _, unit) => {
+    boss = log_in("boss")
+    expect save_roads(boss, [plain_road("cd", 9500)]).status() == 204
+    expect_refused(pass_by(unit.driver, id, "confirm", none, at_m: 9500), 400, "off_road")
+    expect boss.delete("/roads/cd").status() == 204
+    expect_refused(pass_by(unit.driver, id, "confirm", none), 400, "unknown_road")
+  })
+}
+
+test "a confirmation isn't lost in a race with the older disputes" with scenarios {
+  with_long_haul((_, unit) => {
+    (drivers, now) = ([sign_up("bob"), sign_up("cat"), sign_up("dan")], Clock.now())
+    id = report_closed(unit.driver, now - 3h).text_at("id")
+    replies = simulate(only: [], () => tasks.map_index(3, i => {
+      (verdict, age) = if i < 2 { ("dispute", 2h) } else { ("confirm", 1m) }
+      pass_by(drivers[i], id, verdict, now - age)
+    }))
+
+    expect unit.warnings() == [round_cd]
+    expect unit.ask().text_at("add.0.id") == replies[2].text_at("id")
   })
 }
 

@@ -68,6 +68,16 @@ const same_place_m = 200
 // A confirmation is judged as a report of its notice's spot and hazard, without times.
 pub data Report { spot: Spot, hazard: Hazard, seen_at: Moment, times: Times = Times {} }
 
+// A report just as its unit sent it.
+pub data SentReport { spot: Spot, hazard: Hazard, seen_at: Moment?, times: Times = Times {} }
+
+pub fn SentReport.received_at(self, now: Moment) -> Report {
+  Report { spot: @spot, hazard: @hazard, seen_at: time_seen(@seen_at, now), times: @times }
+}
+
+// Returns when a driver was at a spot, given what their unit says.
+pub fn time_seen(seen_at: Moment?, now: Moment) -> Moment { min(seen_at else now, now) }
+
 pub fn Notice.is_about(self, sent: Report) -> Bool {
   claim if result and sent.times == Times {} { @times.are_in_force_at(sent.seen_at) }
   claim if result and sent.times != Times {} { @times == sent.times }

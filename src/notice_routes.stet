@@ -5,7 +5,7 @@ import json { Json }
 import server/http { Request, Response, SignedIn, Staff }
 import server/verbs { Verbs }
 import ./hazard { Hazard }
-import ./notice { Notice, Report, Status, Tally, Verdict, Vote }
+import ./notice { Notice, SentReport, Status, Tally, Verdict, Vote, time_seen }
 import ./road { Name, Offset, Spot }
 import ./road_routes { Paging }
 import ./state { database, moderator_role, State }
@@ -54,11 +54,9 @@ pub fn view(state: State, id: Str) -> NoticeView {
 // How far ahead of ours a unit's clock may be.
 const clock_tolerance = 5m
 
-// Returns when a driver was at a spot, given what their unit says.
-fn time_seen(seen_at: Moment?, now: Moment) -> Moment {
+fn check_clock(seen_at: Moment?, now: Moment) {
   claimed = seen_at else now
   error.check(claimed <= now + clock_tolerance, "seen_at is in the future.", code: "future_time")
-  min(claimed, now)
 }
 
 fn check_spot(state: State, spot: Spot) {
@@ -83,13 +81,23 @@ fn report(caller: SignedIn<Text>, request: Request, new: NewReport) -> Response 
     }
 
     spot = Spot { road: new.road, at_m: new.at_m }
-    check_spot(state, spot)
-    times.check(new.hazard, tx.now)
-    sent = Report { spot, hazard: new.hazard, seen_at: time_seen(new.seen_at, tx.now), times }
-    new_id = tx.new_id()
-    id = voting.report(edit state, new_id, tx.user_id, sent, tx.now)
-    http.json_of(if id == new_id { 201 } else { 200 }, view(state, id))
+    sent = SentReport { spot, hazard: new.hazard, seen_at: new.seen_at, times }
+    answer_report(edit state, tx.new_id(), tx.user_id, sent, tx.now)
   })
+}
+
+fn answer_report(
+  edit state: State,
+  new_id: Str,
+  driver: Str,
+  sent: SentReport,
+  now: Moment,
+) -> Response {
+  check_spot(state, sent.spot)
+  sent.times.check(sent.hazard, now)
+  check_clock(sent.seen_at, now)
+  id = voting.report(edit state, new_id, driver, sent.received_at(now), now)
+  http.json_of(if id == new_id { 201 } else { 200 }, view(state, id))
 }
 
 // `road` and `at_m` are where the driver was.
@@ -97,17 +105,22 @@ data NewVote is Json { verdict: Verdict, road: Name, at_m: Offset, seen_at: Mome
 
 fn vote(caller: SignedIn<Text>, request: Request, id: Str, new: NewVote) -> Response {
   database.write(request, caller, (state, tx) => {
-    notice = standing_notice(state, id)
+    sent = Vote { verdict: new.verdict, seen_at: time_seen(new.seen_at, tx.now) }
+    notice = voting.notice_to_vote_on(state, id, sent)
     spot = Spot { road: new.road, at_m: new.at_m }
     check_spot(state, spot)
-    sent = Vote { verdict: new.verdict, seen_at: time_seen(new.seen_at, tx.now) }
+    check_clock(new.seen_at, tx.now)
     voting.check_pass(notice, spot, sent)
+    as_report = SentReport { spot: notice.spot, hazard: notice.hazard, seen_at: new.seen_at }
     if sent.verdict is :confirm {
-      sighting = Report { spot: notice.spot, hazard: notice.hazard, seen_at: sent.seen_at }
-      voting.refuse_outdated(state, tx.user_id, sighting, tx.now)
+      voting.refuse_outdated(state, tx.user_id, as_report.received_at(tx.now), tx.now)
     }
 
     voting.check_in_force(notice, sent)
+    if notice.status is :retracted {
+      return answer_report(edit state, tx.new_id(), tx.user_id, as_report, tx.now)
+    }
+
     voting.cast(edit state, id, tx.user_id, sent, tx.now)
     http.json_of(200, view(state, id))
   })

@@ -142,6 +142,14 @@ pub fn State.another_confirms(self, id: Str, driver: Str) -> Bool {
   @votes.all_with_key(it => it.confirming, id).any(row => row.key().1 != driver)
 }
 
+pub fn State.is_disputed_since(self, id: Str, seen_at: Moment) -> Bool {
+  claim result == any driver: Text {
+    @passed_at(:dispute, id, driver) is some(time) and time >= seen_at
+  }
+
+  @votes.all_with_key(it => it.disputing, id).any(row => row.value().seen_at >= seen_at)
+}
+
 // Counts the votes themselves, and not an index. The store's counts stop at 2^50.
 pub spec fn State.drivers_who(self, verdict: Verdict, notice_id: Str) -> Int {
   votes = @votes.contents().filter(((id, _), vote) => id == notice_id and vote.verdict == verdict)

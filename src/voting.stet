@@ -71,6 +71,25 @@ pub fn standing_notice(state: State, id: Str) -> Notice {
   notice
 }
 
+// Refuses a vote on an ended notice, unless it's newer word than all that retracted the notice.
+pub fn notice_to_vote_on(state: State, id: Str, vote: Vote) -> Notice {
+  spec status = state.notices.row(id)?.status
+  spec is_after_disputes = every driver: Text {
+    if state.passed_at(:dispute, id, driver) is some(time) { time < vote.seen_at }
+  }
+
+  claim succeeds
+    == (status == some(:standing)
+      or (status == some(:retracted) and vote.verdict is :confirm and is_after_disputes))
+
+  notice = error.found(state.notices.get(id))
+  is_seen_again = notice.status is :retracted
+    and vote.verdict is :confirm
+    and not state.is_disputed_since(id, vote.seen_at)
+
+  if is_seen_again { notice } else { standing_notice(state, id) }
+}
+
 // Refuses a vote from a driver at `spot` who can't know whether the notice is true.
 pub fn check_pass(notice: Notice, spot: Spot, vote: Vote) {
   spec is_passing = spot.road == notice.spot.road and -1000 <= spot.at_m - notice.spot.at_m <= 1000
