@@ -1559,6 +1559,35 @@ test "a confirmation isn't lost in a race with the older disputes" with scenario
   })
 }
 
+test "a withdrawal doesn't let a report come back that its own driver has disputed" with scenarios {
+  with_long_haul((_, unit) => {
+    (ann, bob, now) = (unit.driver, sign_up("bob"), Clock.now())
+    id = report_closed(ann, now - 30m).text_at("id")
+    expect report_closed(bob, now - 20m).status() == 200
+    expect standing_of(pass_by(bob, id, "dispute", now - 10m)) == "standing 1:1"
+    expect withdraw(ann, id).status() == 200
+    for age in [20m, 15m] {
+      expect_refused(report_closed(bob, now - age), 409, "outdated")
+    }
+
+    next = report_closed(bob, now - each(5m, 10m))
+    expect next.status() == 201
+    expect_refused(pass_by(bob, next.text_at("id"), "confirm", now - 15m), 409, "outdated")
+  })
+}
+
+test "an expired tip keeps out a report that its own driver has disputed" with scenarios {
+  with_road(() => {
+    (ann, bob, now) = (sign_up("ann"), sign_up("bob"), Clock.now())
+    id = report(ann, parking_full, "ab", 4000, now - 11h).text_at("id")
+    expect vote(bob, id, "dispute").status() == 200
+    wait(2h)
+    expect standing_of(ann.get("/notices/{id}")) == "expired 1:1"
+    expect_refused(report(bob, parking_full, "ab", 4000, now - 1h), 409, "outdated")
+    expect report(ann, parking_full, "ab", 4000, now - 1h).status() == 201
+  })
+}
+
 test "a check-in that makes no sense is refused" with scenarios {
   with_highway(() => {
     driver = sign_up("ann")
