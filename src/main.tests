@@ -326,6 +326,7 @@ data Pass { id: Text, driver: Int, seen_at: Moment, is_dispute: Bool }
 type Evidence {
   votes: List<Pass> = [],  // Those that count.
   retracted: List<Text> = [],
+  ended: List<Text> = [],  // In any way.
   removals: List<Moment> = [],
   reporters: Map<Text, Int> = Map(),
   withdrawn_at: Map<Int, Moment> = Map(),  // Each driver's latest withdrawal.
@@ -335,10 +336,10 @@ type Evidence {
 // sighting.
 fn Evidence.outweighs(self, driver: Int, seen_at: Moment) -> Bool {
   if @withdrawn_at.get(driver) is some(time) and time > seen_at { return true }
-  @removals.any(removed_at => removed_at > seen_at) or @retracted.any(id => {
-    later = @votes.filter(pass => pass.id == id and pass.is_dispute and pass.seen_at > seen_at)
-    later.any(pass => pass.driver == driver) or later.count(pass => pass.driver != driver) >= 2
-  })
+  later = @votes.filter(pass => pass.is_dispute and pass.seen_at > seen_at)
+  later.any(pass => pass.driver == driver and @ended.has(pass.id))
+    or @removals.any(removed_at => removed_at > seen_at)
+    or @retracted.any(id => later.count(pass => pass.id == id) >= 2)
 }
 
 // Whether the notice was retracted only by disputes that are older than a sighting.
@@ -350,7 +351,11 @@ fn Evidence.is_overtaken(self, id: Text, seen_at: Moment) -> Bool {
 fn Evidence.add(edit self, pass: Pass, reply: Reply) {
   if reply.status() is not 200 | 201 { return }
   if reply.status() == 201 { @reporters[pass.id] = pass.driver }
-  if reply.text_at("status") == "retracted" { @retracted.push(pass.id) }
+  if reply.text_at("status") == "retracted" {
+    @retracted.push(pass.id)
+    @ended.push(pass.id)
+  }
+
   own = @votes.find_where(other => other.id == pass.id and other.driver == pass.driver)
     else return @votes.push(pass)
   if pass.seen_at >= @votes[own].seen_at { @votes[own] = pass }
@@ -377,6 +382,7 @@ fn Evidence.try_withdrawal(edit self, drivers: [TestClient], driver: Int, id: St
   } else {
     expect reply.body == before.body.replace("standing", "withdrawn")
     @withdrawn_at[driver] = Clock.now()
+    @ended.push(id)
     return
   }
 
@@ -442,7 +448,10 @@ test "a late sighting is judged by what has been seen since" (seed: u64) with sc
       times = pass_times.last_items(if rng.below(4) == 0 { pass_times.size } else { 6 })
       (driver, seen_at) = (rng.below(drivers.size), times[rng.below(times.size)])
       match rng.below(14) {
-        0 => if boss.delete("/notices/{id}").status() == 204 { evidence.removals.push(Clock.now()) }
+        0 => if boss.delete("/notices/{id}").status() == 204 {
+          evidence.removals.push(Clock.now())
+          evidence.ended.push(id)
+        }
         1..=6 => evidence.add(
           Pass { id, driver, seen_at, is_dispute: true },
           vote(drivers[driver], id, "dispute", seen_at),

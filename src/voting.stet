@@ -7,6 +7,14 @@ import ./state { State }
 // Returns the id of the notice that the report confirms. That's `new_id` unless the same thing has
 // already been reported, since copies would split the votes and fill the units.
 pub fn report(edit state: State, new_id: Str, driver: Str, sent: Report, now: Moment) -> Text {
+  // Once a driver's dispute counts, no earlier sighting of theirs makes a notice of the same thing,
+  // whether the one that they disputed stands or has ended.
+  claim if has_disputed_since(old state, driver, sent) and (old state.notices).row(new_id) is none {
+    every id: Text {
+      state.notices.row(id) is none or (old state.notices).row(id) is not none
+    }
+  }
+
   refuse_outdated(state, driver, sent, now)
   Report { spot, hazard, seen_at, times } = sent
   id = standing_notice_of(state, sent) else new_id
@@ -191,4 +199,14 @@ pub fn withdraw(edit state: State, id: Str, driver: Str, now: Moment) {
 
   notice.end(:withdrawn, now)
   state.notices.put(id, notice)
+}
+
+// Whether the driver's vote that counts on some notice of the same thing is a later dispute.
+spec fn has_disputed_since(state: State, driver: Str, sent: Report) -> Bool {
+  any id: Text {
+    state.notices.row(id) is some(notice)
+      and notice.is_about(sent)
+      and state.passed_at(:dispute, id, driver) is some(time)
+      and time > sent.seen_at
+  }
 }
