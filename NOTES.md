@@ -29,6 +29,7 @@
 12. Only a moderator sets or changes a notice's times.
 13. Nobody else can withdraw my report.
 14. A withdrawn notice leaves my unit at its next check-in, and never comes back.
+15. Once my dispute counts, no earlier sighting of mine brings the same thing back.
 
 ## Other rules
 - A truck has to be lower than a clearance, but may weigh just as much as a limit.
@@ -98,13 +99,15 @@
   then 409 `ended`, and then 409 `confirmed` if another driver's vote that counts is to confirm.
 - A withdrawn notice has ended, and keeps its votes. A unit that holds it is told `withdrawn`.
 - A driver's report or confirmation from before they withdrew the same thing gets 409 `outdated`,
-  whether it's of a hazard or a tip. A withdrawal makes nobody else's outdated.
+  whether it's of a hazard or a tip. A withdrawal alone makes nobody else's outdated.
 - A dispute from before the report gets 409 `outdated`. So does a report or a confirmation from
   before the same thing was removed or disproved, even if it has been reported again. Here it counts
   as disproved if two other drivers' disputes of the retracted notice are both from after that
-  sighting, or the driver's own is.
-- A report without times, or a confirmation, is `outdated` if the same hazard has expired. An expired
-  tip makes nothing outdated.
+  sighting.
+- A driver's report or confirmation is `outdated` if their own vote that counts on an ended notice of
+  the same thing is a later dispute, however that notice ended.
+- A report without times, or a confirmation, is `outdated` if the same hazard has expired. A tip's
+  expiry alone makes nothing outdated.
 - A report or a confirmation that's over 30 days old is `outdated` too.
 - A `seen_at` up to 5 minutes ahead counts as now, and a later one is refused.
 - A tip expires 12 hours after it was last seen, and a hazard at its `ends_at`. One with no `ends_at`

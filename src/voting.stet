@@ -9,7 +9,8 @@ import ./state { State }
 pub fn report(edit state: State, new_id: Str, driver: Str, sent: Report, now: Moment) -> Text {
   // Once a driver's dispute counts, no earlier sighting of theirs makes a notice of the same thing,
   // whether the one that they disputed stands or has ended.
-  claim if has_disputed_since(old state, driver, sent) and (old state.notices).row(new_id) is none {
+  spec has_disputed = any id: Text { is_disputed_by(driver, id, sent, old state) }
+  claim if has_disputed and (old state.notices).row(new_id) is none {
     every id: Text {
       state.notices.row(id) is none or (old state.notices).row(id) is not none
     }
@@ -35,6 +36,16 @@ pub fn report(edit state: State, new_id: Str, driver: Str, sent: Report, now: Mo
 
 // Of several, it returns the one that the service got first, since ids sort in that order.
 fn standing_notice_of(state: State, sent: Report) -> Text? {
+  claim if result is some(id) {
+    state.notices.row(id)?.status == some(:standing)
+  } else {
+    every id: Text {
+      if state.notices.row(id) is some(notice) and notice.status is :standing {
+        not notice.is_about(sent)
+      }
+    }
+  }
+
   for row in state.notices.all_with_key(it => it.standing_on, sent.spot.road) {
     if row.value().is_about(sent) { return row.key() }
   }
@@ -45,15 +56,26 @@ fn standing_notice_of(state: State, sent: Report) -> Text? {
 // A sighting that waited hours for signal mustn't bring back what has since been cleared, or count
 // toward a later notice at that spot.
 pub fn refuse_outdated(state: State, driver: Str, sent: Report, now: Moment) {
+  claim every id: Text {
+    if is_disputed_by(driver, id, sent, state)
+        and state.notices.row(id)?.status != some(:standing) {
+      fails
+    }
+  }
+
   if is_too_old_to_judge(sent.seen_at, now) {
     fail error.conflict("That was too long ago to tell if it has been cleared.", code: "outdated")
   }
 
   is_cleared = state.notices.all_with_key(it => it.ended_on, sent.spot.road).any(row => {
     (id, notice) = (row.key(), row.value())
-    notice.is_about(sent)
-      and notice.supersedes(sent.seen_at)
-      and (notice.status is not :retracted or disputes_outweigh(state, id, driver, sent.seen_at))
+    if not notice.is_about(sent) { return false }
+    if disputes_later(state, id, driver, sent.seen_at) { return true }
+
+    // A reporter can retract their notice alone, but it takes two drivers to overrule another.
+    notice.supersedes(sent.seen_at)
+      and (notice.status is not :retracted
+        or state.has_two_disputes(id, time => time > sent.seen_at))
       and (notice.status is not :withdrawn or notice.reporter == driver)
   })
 
@@ -62,15 +84,12 @@ pub fn refuse_outdated(state: State, driver: Str, sent: Report, now: Moment) {
   }
 }
 
-// A reporter can retract their notice alone, but it takes two drivers to overrule another.
-fn disputes_outweigh(state: State, id: Str, driver: Str, seen_at: Moment) -> Bool {
-  claim result
-    == ((state.passed_at(:dispute, id, driver) is some(time) and time > seen_at)
-      or state.two_drivers_dispute(id, time => time > seen_at))
+fn disputes_later(state: State, id: Str, driver: Str, seen_at: Moment) -> Bool {
+  claim result == (state.passed_at(:dispute, id, driver) is some(time) and time > seen_at)
 
-  own = state.votes.get((id, driver))
-  if own is some(vote) and vote.verdict is :dispute and vote.seen_at > seen_at { return true }
-  state.has_two_disputes(id, time => time > seen_at)
+  state.votes.get((id, driver)) is some(vote)
+    and vote.verdict is :dispute
+    and vote.seen_at > seen_at
 }
 
 pub fn standing_notice(state: State, id: Str) -> Notice {
@@ -201,12 +220,11 @@ pub fn withdraw(edit state: State, id: Str, driver: Str, now: Moment) {
   state.notices.put(id, notice)
 }
 
-// Whether the driver's vote that counts on some notice of the same thing is a later dispute.
-spec fn has_disputed_since(state: State, driver: Str, sent: Report) -> Bool {
-  any id: Text {
-    state.notices.row(id) is some(notice)
-      and notice.is_about(sent)
-      and state.passed_at(:dispute, id, driver) is some(time)
-      and time > sent.seen_at
-  }
+// Whether the notice is of the same thing, and the driver's vote that counts on it is a later
+// dispute.
+spec fn is_disputed_by(driver: Str, id: Str, sent: Report, state: State) -> Bool {
+  state.notices.row(id) is some(notice)
+    and notice.is_about(sent)
+    and state.passed_at(:dispute, id, driver) is some(time)
+    and time > sent.seen_at
 }
