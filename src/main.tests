@@ -1597,6 +1597,58 @@ test "an expired tip keeps out a report that its own driver has disputed" with s
   })
 }
 
+test "a copy from a fast clock doesn't undo a withdrawal or a removal" with scenarios {
+  with_long_haul((boss, unit) => {
+    (ann, seen_at) = (unit.driver, Clock.now() + 90s)
+    id = report_closed(ann, seen_at).text_at("id")
+    if each(true, false) {
+      expect withdraw(ann, id).status() == 200
+    } else {
+      expect boss.delete("/notices/{id}").status() == 204
+    }
+
+    expect_refused(report_closed(ann, seen_at), 409, "outdated")
+    power_loss()
+    start([])
+    expect_refused(report_closed(ann, seen_at), 409, "outdated")
+    expect report_closed(ann, seen_at + 1s).status() == 201
+  })
+}
+
+test "a copy doesn't bring back what its driver retracted on the same pass" with scenarios {
+  with_long_haul((_, unit) => {
+    (ann, seen_at) = (unit.driver, Clock.now() - 1m)
+    id = report_closed(ann, seen_at).text_at("id")
+    expect standing_of(pass_by(ann, id, "dispute", seen_at)) == "retracted 0:1"
+    expect_refused(report_closed(ann, seen_at), 409, "outdated")
+  })
+}
+
+test "a copy doesn't change its driver's vote back" with scenarios {
+  with_long_haul((_, unit) => {
+    (ann, seen_at) = (unit.driver, Clock.now() - 1m)
+    id = report_closed(sign_up("bob"), Clock.now() - 1h).text_at("id")
+    expect report_closed(ann, seen_at).status() == 200
+    disputed = pass_by(ann, id, "dispute", seen_at)
+    expect standing_of(disputed) == "standing 1:1"
+    again = report_closed(ann, seen_at)
+    expect again.status() == 200 and again.body == disputed.body
+  })
+}
+
+test "a copy belongs to its notice even if that has been given other times" with scenarios {
+  with_long_haul((boss, unit) => {
+    (ann, seen_at) = (unit.driver, Clock.now() - 1m)
+    id = report_closed(ann, seen_at).text_at("id")
+    timed = set_times(boss, id, Times { starts_at: Clock.now() + 1h })
+    again = report_closed(ann, seen_at)
+    expect again.status() == 200 and again.body == timed.body
+    expect ann.get("/roads/cd/notices").int_at("notices.size") == 1
+    expect withdraw(ann, id).status() == 200
+    expect_refused(report_closed(ann, seen_at), 409, "outdated")
+  })
+}
+
 test "a check-in that makes no sense is refused" with scenarios {
   with_highway(() => {
     driver = sign_up("ann")
