@@ -30,6 +30,7 @@
 13. Nobody else can withdraw my report.
 14. A withdrawn notice leaves my unit at its next check-in, and never comes back.
 15. Once my dispute counts, no earlier sighting of mine brings the same thing back.
+16. A copy of my report never makes a notice or changes a vote.
 
 ## Other rules
 - A truck has to be lower than a clearance, but may weigh just as much as a limit.
@@ -78,6 +79,11 @@
 - A report is its driver's vote to confirm. If the same hazard stands within 200 m on that road, it
   confirms that notice, and gets 200, not 201. Of two, it confirms the one that the service got
   first.
+- A report is a copy if it has a `seen_at`, and every field is as that driver sent it in their last
+  report that made or confirmed some notice. Times are compared as instants, and a `seen_at` that's
+  ahead as it was sent. A confirmation that's taken as a report counts as one here too.
+- A copy gets 200 with that notice while it stands, and otherwise 409 `outdated`. A report's 400s and
+  403s, and the limit of 30 days, come first.
 - A report with times is only the same thing as a notice with exactly those times. It counts as its
   moderator's confirmation even if it was seen outside them.
 - A report without times, or a confirmation, is only the same thing as a notice that was in force at
@@ -113,8 +119,8 @@
 - A tip expires 12 hours after it was last seen, and a hazard at its `ends_at`. One with no `ends_at`
   never does, since trucks that take its detour can't confirm it. Notices that are due together
   expire one after another, and each stands until its turn.
-- An ended notice and its votes are kept for 30 days, and count toward its reporter's quota until
-  then.
+- An ended notice is kept for 30 days, with its votes and reports, and counts toward its reporter's
+  quota until then.
 - A road with standing notices can't be deleted, or have its ends or length changed.
 - A token lasts 30 days, and then the driver has to log in again.
 - No reply says who reported or voted.

@@ -1649,6 +1649,57 @@ test "a copy belongs to its notice even if that has been given other times" with
   })
 }
 
+test "a report that differs in any field, or is another driver's, isn't a copy" with scenarios {
+  with_long_haul((boss, unit) => {
+    seen_at = Clock.now() + 90s
+    expect withdraw(boss, report_closed(boss, seen_at).text_at("id")).status() == 200
+    other = match each(0..5) {
+      0 => report(boss, closure, "bc", 10_000, seen_at)
+      1 => report(boss, closure, "cd", 10_001, seen_at)
+      2 => report(boss, low_bridge, "cd", 10_000, seen_at)
+      3 => announce(boss, Times { starts_at: seen_at }, "cd", 10_000, closure, seen_at)
+      else => report_closed(unit.driver, seen_at)
+    }
+
+    expect other.status() == 201
+  })
+}
+
+test "a copy is first refused for its times, its driver's role or its age" with scenarios {
+  with_long_haul((boss, unit) => {
+    (ann, seen_at, times) = (unit.driver, Clock.now(), Times { ends_at: Clock.now() + 1h })
+    _ = boss.put("/members/ann/role", `{"role":"moderator"}`)
+    expect announce(ann, times, seen_at: seen_at).status() == 201
+    expect report_closed(ann, seen_at).status() == 201
+    wait(2h)
+    expect_refused(announce(ann, times, seen_at: seen_at), 400, "bad_times")
+    _ = boss.put("/members/ann/role", `{"role":"driver"}`)
+    expect announce(ann, times, seen_at: seen_at).status() == 403
+    wait(30 * day)
+    expect_refused(report_closed(log_in("ann"), seen_at), 409, "outdated")
+  })
+}
+
+test "a late confirmation that was taken as a report has copies too" with scenarios {
+  with_retracted_closure((id, _, _) => {
+    (dan, seen_at) = (sign_up("dan"), Clock.now() + 90s)
+    expect withdraw(dan, pass_by(dan, id, "confirm", seen_at).text_at("id")).status() == 200
+    expect_refused(pass_by(dan, id, "confirm", seen_at), 409, "outdated")
+  })
+}
+
+test "a copy that races its withdrawal leaves no closure" with scenarios {
+  with_long_haul((_, unit) => {
+    (ann, seen_at) = (unit.driver, Clock.now() + 90s)
+    id = report_closed(ann, seen_at).text_at("id")
+    replies = simulate(only: [], () => tasks.map_index(3, i => {
+      if i == 0 { withdraw(ann, id) } else { report_closed(ann, seen_at) }
+    }))
+
+    expect replies[0].status() == 200 and unit.warnings().is_empty()
+  })
+}
+
 data Filed { driver: Int, hazard: Text, at_m: Int, seen_at: Moment?, times: Times }
 
 fn Filed.send(self, drivers: [TestClient]) -> Reply {

@@ -96,7 +96,7 @@ fn answer_report(
   check_spot(state, sent.spot)
   sent.times.check(sent.hazard, now)
   check_clock(sent.seen_at, now)
-  id = voting.report(edit state, new_id, driver, sent.received_at(now), now)
+  id = voting.receive(edit state, new_id, driver, sent, now)
   http.json_of(if id == new_id { 201 } else { 200 }, view(state, id))
 }
 

@@ -1,7 +1,7 @@
 // The stored data, and the rules that every change to it follows.
 import server/saved_state { Tx }
 import server/store
-import ./notice { Notice, Tally, Verdict, Vote }
+import ./notice { Notice, SentReport, Tally, Verdict, Vote }
 import ./road { Name, Road }
 import ./times { Times }
 
@@ -54,12 +54,24 @@ pub VoteIndexes is store.Indexes<(Text, Text), Vote> {
   }
 }
 
+// A sighting is a driver, a road and a `seen_at`.
+pub data ReportIndexes { sighting: store.Index<(Text, Text, Moment)> }
+
+pub ReportIndexes is store.Indexes<(Text, Text), SentReport> {
+  fn add_keys(edit self, key: (Text, Text), sent: SentReport) {
+    if sent.seen_at is some(seen_at) { @sighting.add((key.1, sent.spot.road, seen_at)) }
+  }
+}
+
 pub type State {
   pub roads: store.Table<Name, Road, store.InMemory, RoadIndexes> = store.Table(),
   pub notices: store.Table<Text, Notice, store.InMemory, NoticeIndexes> = store.Table(),
 
   // The key is the notice and the driver, so nobody has two votes on one notice.
   pub votes: store.Table<(Text, Text), Vote, store.InMemory, VoteIndexes> = store.Table(),
+
+  // Each driver's last report of each notice, if it had a `seen_at`. The key is as for a vote.
+  pub reports: store.Table<(Text, Text), SentReport, store.InMemory, ReportIndexes> = store.Table(),
 }
 
 pub State is store.Tables
@@ -192,7 +204,7 @@ pub State is saved_state.Stored {
 
   fn rules(before: State, after: State, edit tx: Tx) {
     // A new table won't compile until it's listed here.
-    State { roads, notices, votes } = after
+    State { roads, notices, votes, reports } = after
 
     by_moderator = roads.all_changes(before.roads, (_, _, _) => tx.role >= moderator_role)
     kept_by_moderator = tx.keeps_rule("only moderators change the road network", by_moderator)
@@ -204,6 +216,13 @@ pub State is saved_state.Stored {
 
     kept_own_votes = tx.keeps_rule("a driver casts only their own vote", own_votes)
     proved require kept_own_votes
+
+    own_sent = reports.all_changes(before.reports, ((id, driver), _, new_report) => {
+      driver == tx.user_id or (new_report is none and not notices.has(id))
+    })
+
+    kept_own_sent = tx.keeps_rule("a driver replaces only their own report", own_sent)
+    proved require kept_own_sent
 
     none_disproved = votes.all_changes(before.votes, ((id, _), _, _) => {
       notices.get(id)?.status != some(:standing) or not after.disproves(id)

@@ -92,6 +92,22 @@ test "a driver casts only their own vote" {
   expect not is_allowed("bo", 2, state => state.votes.remove(("n", "ann")))
 }
 
+test "a driver replaces only their own report" {
+  sent = SentReport {
+    spot: Spot { road: "closed", at_m: 500 },
+    hazard: :closure,
+    seen_at: Moment.epoch(),
+  }
+
+  user_id = each("ann", "bo", "")
+  may_put = is_allowed(user_id, 2, state => state.reports.put(("n", "ann"), sent))
+
+  var before = small_state()
+  before.reports.put(("n", "ann"), sent)
+  may_remove = is_allowed_from(before, user_id, 2, state => state.reports.remove(("n", "ann")))
+  expect may_put == (user_id == "ann") and may_remove == may_put
+}
+
 test "a notice is retracted just when it's disproved" {
   expect not is_allowed("ann", 0, state => put_vote(edit state, "ann", :dispute))
   expect not is_allowed("ann", 0, state => set_status(edit state, :retracted))

@@ -28,4 +28,5 @@ fn forget(edit state: State, edit _tx: Tx, id: Str) {
   if state.notices.get(id)?.status == some(:standing) { panic("a standing notice isn't due") }
   state.notices.remove(id)
   _ = state.votes.remove_range(:under(id))
+  _ = state.reports.remove_range(:under(id))
 }

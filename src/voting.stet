@@ -1,12 +1,57 @@
 // How reports, votes and withdrawals change the stored notices.
 import error
-import ./notice { Notice, Report, Vote, is_too_old_to_judge }
+import ./notice { Notice, Report, SentReport, Vote, is_too_old_to_judge }
 import ./road { Spot }
 import ./state { State }
 
+// Takes a report that its unit may have sent before, and returns the id of its notice.
+pub fn receive(edit state: State, new_id: Str, driver: Str, sent: SentReport, now: Moment) -> Text {
+  spec is_copy = any id: Text { is_copy_for(id, driver, sent, old state) }
+  claim if is_copy { identical(state, old state) }
+  claim if is_copy and succeeds { state.notices.row(result)?.status == some(:standing) }
+
+  // The same again would be a copy.
+  claim if succeeds and sent.seen_at is not none { is_copy_for(result, driver, sent, state) }
+
+  sighting = sent.received_at(now)
+  if notice_of_copy(state, driver, sent) is some(id) {
+    refuse_too_old(sighting, now)
+    if state.notices.get(id)?.status != some(:standing) {
+      fail error.conflict("You've sent that before, and its notice has ended.", code: "outdated")
+    }
+
+    return id
+  }
+
+  id = report(edit state, new_id, driver, sighting, now)
+  if sent.seen_at is none {
+    state.reports.remove((id, driver))
+  } else {
+    state.reports.put((id, driver), sent)
+  }
+
+  id
+}
+
+// If the report is a copy, returns the notice that the original made or confirmed.
+fn notice_of_copy(state: State, driver: Str, sent: SentReport) -> Text? {
+  claim if result is some(id) {
+    is_copy_for(id, driver, sent, state)
+  } else {
+    every id: Text { not is_copy_for(id, driver, sent, state) }
+  }
+
+  seen_at = try sent.seen_at
+  for row in state.reports.all_with_key(it => it.sighting, (driver, sent.spot.road, seen_at)) {
+    if row.value() == sent { return row.key().0 }
+  }
+
+  none
+}
+
 // Returns the id of the notice that the report confirms. That's `new_id` unless the same thing has
 // already been reported, since copies would split the votes and fill the units.
-pub fn report(edit state: State, new_id: Str, driver: Str, sent: Report, now: Moment) -> Text {
+fn report(edit state: State, new_id: Str, driver: Str, sent: Report, now: Moment) -> Text {
   // Once a driver's dispute counts, no earlier sighting of theirs makes a notice of the same thing,
   // whether the one that they disputed stands or has ended.
   spec has_disputed = any id: Text { is_disputed_by(driver, id, sent, old state) }
@@ -63,10 +108,7 @@ pub fn refuse_outdated(state: State, driver: Str, sent: Report, now: Moment) {
     }
   }
 
-  if is_too_old_to_judge(sent.seen_at, now) {
-    fail error.conflict("That was too long ago to tell if it has been cleared.", code: "outdated")
-  }
-
+  refuse_too_old(sent, now)
   is_cleared = state.notices.all_with_key(it => it.ended_on, sent.spot.road).any(row => {
     (id, notice) = (row.key(), row.value())
     if not notice.is_about(sent) { return false }
@@ -81,6 +123,12 @@ pub fn refuse_outdated(state: State, driver: Str, sent: Report, now: Moment) {
 
   if is_cleared {
     fail error.conflict("That has been cleared since you saw it.", code: "outdated")
+  }
+}
+
+fn refuse_too_old(sent: Report, now: Moment) {
+  if is_too_old_to_judge(sent.seen_at, now) {
+    fail error.conflict("That was too long ago to tell if it has been cleared.", code: "outdated")
   }
 }
 
@@ -227,4 +275,8 @@ spec fn is_disputed_by(driver: Str, id: Str, sent: Report, state: State) -> Bool
     and notice.is_about(sent)
     and state.passed_at(:dispute, id, driver) is some(time)
     and time > sent.seen_at
+}
+
+spec fn is_copy_for(id: Str, driver: Str, sent: SentReport, state: State) -> Bool {
+  sent.seen_at is not none and state.reports.row((id, driver)) == some(sent)
 }
