@@ -1764,6 +1764,21 @@ test "whatever has happened since a report, its copy changes nothing" (seed: u64
   })
 }
 
+test "a driver whose old report was merged can dispute it from a later pass" with scenarios {
+  with_long_haul((_, unit) => {
+    (ann, bob, now) = (unit.driver, sign_up("bob"), Clock.now())
+    id = report_closed(ann, now - 10m).text_at("id")
+    merged = report_closed(bob, now - 2h)
+    expect merged.status() == 200 and standing_of(merged) == "standing 2:0"
+
+    expect_refused(pass_by(bob, id, "dispute", now - 2h - 1us), 409, "outdated")
+    disputed = pass_by(bob, id, "dispute", now - each(1h, 2h))
+    expect disputed.status() == 200 and standing_of(disputed) == "standing 1:1"
+    expect_refused(pass_by(sign_up("cat"), id, "dispute", now - 1h), 409, "outdated")
+    expect withdraw(ann, id).status() == 200
+  })
+}
+
 test "a check-in that makes no sense is refused" with scenarios {
   with_highway(() => {
     driver = sign_up("ann")
