@@ -349,7 +349,6 @@ fn Evidence.is_overtaken(self, id: Text, seen_at: Moment) -> Bool {
 }
 
 fn Evidence.add(edit self, pass: Pass, reply: Reply) {
-  if reply.status() is not 200 | 201 { return }
   if reply.status() == 201 { @reporters[pass.id] = pass.driver }
   if reply.text_at("status") == "retracted" {
     @retracted.push(pass.id)
@@ -424,6 +423,24 @@ fn Evidence.try_confirmation(
   none
 }
 
+// A driver's word from their latest pass always replaces their vote. With no such vote, they have
+// to have passed since the report.
+fn Evidence.try_dispute(edit self, drivers: [TestClient], driver: Int, id: Text, seen_at: Moment) {
+  before = drivers[driver].get("/notices/{id}")
+  reply = vote(drivers[driver], id, "dispute", seen_at)
+  is_latest_word =
+    @votes.any(pass => pass.id == id and pass.driver == driver and pass.seen_at <= seen_at)
+  if before.text_at("status") != "standing" {
+    expect_refused(reply, 409, "ended")
+  } else if is_latest_word or seen_at >= json.decode<Moment>(before.json_at("reported_at")) {
+    expect reply.status() == 200
+    @add(Pass { id, driver, seen_at, is_dispute: true }, reply)
+    expect reply.int_at("confirms") == @votes.count(pass => pass.id == id and not pass.is_dispute)
+  } else {
+    expect_refused(reply, 409, "outdated")
+  }
+}
+
 // Drivers report, confirm, dispute and withdraw one closure at random, and their word arrives late.
 // Halfway through, a month passes.
 test "a late sighting is judged by what has been seen since" (seed: u64) with scenarios {
@@ -452,10 +469,7 @@ test "a late sighting is judged by what has been seen since" (seed: u64) with sc
           evidence.removals.push(Clock.now())
           evidence.ended.push(id)
         }
-        1..=6 => evidence.add(
-          Pass { id, driver, seen_at, is_dispute: true },
-          vote(drivers[driver], id, "dispute", seen_at),
-        )
+        1..=6 => evidence.try_dispute(drivers, driver, id, seen_at)
         7 | 8 => evidence.try_withdrawal(drivers, driver, id)
         9 | 10 => id = evidence.try_confirmation(drivers, driver, id, seen_at) else id
         else => id = evidence.try_report(drivers, driver, seen_at) else id
