@@ -106,10 +106,11 @@
 - A withdrawn notice has ended, and keeps its votes. A unit that holds it is told `withdrawn`.
 - A driver's report or confirmation from before they withdrew the same thing gets 409 `outdated`,
   whether it's of a hazard or a tip. A withdrawal alone makes nobody else's outdated.
-- A dispute from before the report gets 409 `outdated`. So does a report or a confirmation from
-  before the same thing was removed or disproved, even if it has been reported again. Here it counts
-  as disproved if two other drivers' disputes of the retracted notice are both from after that
-  sighting.
+- A dispute from before the report gets 409 `outdated`, unless that driver's vote that counts on the
+  notice is from no later.
+- A report or a confirmation is `outdated` if it's from before the same thing was removed or
+  disproved, even if it has been reported again. Here it counts as disproved if two drivers' disputes
+  of the retracted notice are both from after that sighting.
 - A driver's report or confirmation is `outdated` if their own vote that counts on an ended notice of
   the same thing is a later dispute, however that notice ended.
 - A report without times, or a confirmation, is `outdated` if the same hazard has expired. A tip's

@@ -110,7 +110,7 @@ fn vote(caller: SignedIn<Text>, request: Request, id: Str, new: NewVote) -> Resp
     spot = Spot { road: new.road, at_m: new.at_m }
     check_spot(state, spot)
     check_clock(new.seen_at, tx.now)
-    voting.check_pass(notice, spot, sent)
+    voting.check_pass(notice, spot, sent, own: state.votes.get((id, tx.user_id)))
     as_report = SentReport { spot: notice.spot, hazard: notice.hazard, seen_at: new.seen_at }
     if sent.verdict is :confirm {
       voting.refuse_outdated(state, tx.user_id, as_report.received_at(tx.now), tx.now)

@@ -165,17 +165,21 @@ pub fn notice_to_vote_on(state: State, id: Str, vote: Vote) -> Notice {
   if is_seen_again { notice } else { standing_notice(state, id) }
 }
 
-// Refuses a vote from a driver at `spot` who can't know whether the notice is true.
-pub fn check_pass(notice: Notice, spot: Spot, vote: Vote) {
+// Refuses a vote from a driver at `spot` who can't know whether the notice is true. `own` is their
+// vote that counts on it so far, which may be from before it was reported.
+pub fn check_pass(notice: Notice, spot: Spot, vote: Vote, own: Vote?) {
   spec is_passing = spot.road == notice.spot.road and -1000 <= spot.at_m - notice.spot.at_m <= 1000
+  spec replaces_own = own is some(earlier) and earlier.seen_at <= vote.seen_at
   claim succeeds
-    == (is_passing and (vote.verdict is :confirm or vote.seen_at >= notice.reported_at))
+    == (is_passing
+      and (vote.verdict is :confirm or vote.seen_at >= notice.reported_at or replaces_own))
 
   if not notice.is_passed_at(spot) {
     fail error.conflict("Only a driver who passes the spot may vote.", code: "not_at_spot")
   }
 
-  if vote.verdict is :dispute and vote.seen_at < notice.reported_at {
+  known_since = min(notice.reported_at, own?.seen_at else notice.reported_at)
+  if vote.verdict is :dispute and vote.seen_at < known_since {
     fail error.conflict("You passed the spot before it was reported.", code: "outdated")
   }
 }
