@@ -326,7 +326,8 @@ data Pass { id: Text, driver: Int, seen_at: Moment, is_dispute: Bool }
 type Evidence {
   votes: List<Pass> = [],  // Those that count.
   retracted: List<Text> = [],
-  ended: List<Text> = [],  // In any way.
+  ended: List<Text> = [],    // In any way.
+  reports: List<Pass> = [],  // Each driver's last of each notice.
   removals: List<Moment> = [],
   reporters: Map<Text, Int> = Map(),
   withdrawn_at: Map<Int, Moment> = Map(),  // Each driver's latest withdrawal.
@@ -402,8 +403,27 @@ fn Evidence.judge(edit self, driver: Int, seen_at: Moment, reply: Reply) -> Text
   id
 }
 
+// The same for a sighting that's taken as a report, which may be a copy.
+fn Evidence.judge_report(edit self, driver: Int, seen_at: Moment, reply: Reply) -> Text? {
+  if @reports.first_where(pass => pass.driver == driver and pass.seen_at == seen_at)
+      is some(original) {
+    if @ended.has(original.id) or seen_at < Clock.now() - 30 * day {
+      expect_refused(reply, 409, "outdated")
+    } else {
+      expect reply.status() == 200 and reply.text_at("id") == original.id
+    }
+
+    return none
+  }
+
+  id = try @judge(driver, seen_at, reply)
+  @reports.retain(pass => pass.id != id or pass.driver != driver)
+  @reports.push(Pass { id, driver, seen_at, is_dispute: false })
+  id
+}
+
 fn Evidence.try_report(edit self, drivers: [TestClient], driver: Int, seen_at: Moment) -> Text? {
-  @judge(driver, seen_at, report(drivers[driver], closure, "ab", 4000, seen_at))
+  @judge_report(driver, seen_at, report(drivers[driver], closure, "ab", 4000, seen_at))
 }
 
 fn Evidence.try_confirmation(
@@ -418,7 +438,7 @@ fn Evidence.try_confirmation(
   if before.text_at("status") == "standing" { return @judge(driver, seen_at, reply) }
 
   expect drivers[driver].get("/notices/{id}").body == before.body
-  if @is_overtaken(id, seen_at) { return @judge(driver, seen_at, reply) }
+  if @is_overtaken(id, seen_at) { return @judge_report(driver, seen_at, reply) }
   expect_refused(reply, 409, "ended")
   none
 }
