@@ -37,6 +37,7 @@ pub fn find(route: Route, open: [(Name, Road)]) -> List<Detour> {
   claim every detour in result { keeps_to(detour, open) }
   claim every detour in result { is_drivable(detour, journey) and is_usable(detour, journey) }
   claim every leg in 0..route.legs.size { misses_no_turnoff(result, leg, journey) }
+  claim every detour in result { not doubles_back(detour, result, journey) }
   claim are_in_order(result)
 
   var search = Search(route, open), detours = List<Detour>()
@@ -115,6 +116,24 @@ pub spec fn misses_no_turnoff(all: [Detour], leg: Int, journey: Journey) -> Bool
       any detour in all { turnoff <= detour.turnoff <= leg < detour.rejoin }
     }
   }
+}
+
+// Whether it comes back through a junction where the truck could have turned off in the first
+// place.
+pub spec fn doubles_back(detour: Detour, all: [Detour], journey: Journey) -> Bool {
+  opaque
+
+  any move in detour.drive.moves {
+    any junction in journey.next_junction()..detour.turnoff {
+      journey.leaves(move, junction)
+        and every leg in junction - 1..detour.turnoff { is_clear(leg, all, journey) }
+    }
+  }
+}
+
+spec fn is_clear(leg: Int, all: [Detour], journey: Journey) -> Bool {
+  not journey.is_blocked(leg)
+    and every detour in all { not (detour.turnoff <= leg < detour.rejoin) }
 }
 
 fn detours_in(search: Search, first: Int, goal: Int, open: [(Name, Road)]) -> List<Detour> {

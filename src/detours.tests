@@ -159,6 +159,21 @@ fn expect_drivable_and_shortest(detour: Detour, goal: Int, open: [(Name, Road)])
     == least_off_route_m(on_route(detour.turnoff), goal, open)
 }
 
+// The truck is never taken past a junction on clear legs, only to be brought back to it.
+fn expect_no_doubling_back(detour: Detour, start: Int, are_clear: [Bool], open: [(Name, Road)]) {
+  var heading = on_route(detour.turnoff)
+  for id in detour.roads {
+    (_, road) = open.first_where(named => named.0 == id) else panic("{id} isn't open")
+    for junction in start..detour.turnoff {
+      if heading.at == "j{junction}" and moves(on_route(junction), road) is not none {
+        expect are_clear[max(junction - 1, 0)..detour.turnoff].has(false)
+      }
+    }
+
+    heading = moves(heading, road) else panic("{id} can't be entered")
+  }
+}
+
 fn check_network(legs: [Surface], extras: [Extra], has_set_off: Bool) {
   var roads = List<(Name, Road)>(), open = List<(Name, Road)>()
   for i, surface in legs {
@@ -175,7 +190,12 @@ fn check_network(legs: [Surface], extras: [Extra], has_set_off: Bool) {
 
   start = if has_set_off { 1 } else { 0 }
   detours = find(Route("j0", roads, start), open)
+  are_clear = List.filled_by(
+    legs.size,
+    i => legs[i] is not :blocked and not detours.any(detour => detour.skips(i)),
+  )
   for detour in detours {
+    expect_no_doubling_back(detour, start, are_clear, open)
     expect_drivable_and_shortest(detour, furthest_from(detour.turnoff, legs.size, open), open)
   }
 
