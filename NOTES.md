@@ -31,6 +31,8 @@
 14. A withdrawn notice leaves my unit at its next check-in, and never comes back.
 15. Once my dispute counts, no earlier sighting of mine brings the same thing back.
 16. A copy of my report never makes a notice or changes a vote.
+17. Moving a turnoff back never lengthens my drive, and I still pass each warning in time, whether or
+    not I take the detour.
 
 ## Other rules
 - A truck has to be lower than a clearance, but may weigh just as much as a limit.
@@ -56,6 +58,15 @@
   anywhere. So a way round one obstacle doesn't count if it leads to another that could be avoided.
 - A detour makes no U-turn: it never heads straight back to the junction that it came from, even by
   another road. It's the one from its turnoff with the least driving off the route.
+- Each obstacle's detour is first worked out from its last usable turnoff. If it comes back through an
+  earlier junction of the route, that becomes its turnoff, and its remaining roads become the detour.
+  Of several such junctions, it's the one that the detour passes last. Warnings' places, spares and
+  the next signal follow from the new turnoff. A junction only counts if:
+  - The truck hasn't passed it.
+  - Leaving the route there by those roads is no U-turn.
+  - No road of the route, from any that enters it up to the old turnoff, is blocked for this truck,
+    or skipped by a detour as first worked out. The truck's own road is blocked even if its obstacle
+    is behind the truck.
 - A route can't come back to a junction, since a detour could skip a stop. A unit checks in once for
   each part of a round trip, and shares out its memory.
 - Past an obstacle that has no detour, warnings are planned as if the truck had got through.

@@ -6,9 +6,13 @@
 //
 // Where there's no way round a leg, the truck may get through anyway, as when the report is wrong.
 // So such legs cut the route into stages, and each stage is planned as if the truck had reached it.
+//
+// If the way from a turnoff comes back through an earlier junction, the turnoff may move back
+// there.
 part proofs/detours
 
 import ./journey { Drive, Journey }
+import ./network { Way }
 import ./road { Name, Road }
 import ./route { Route }
 import ./search { Search }
@@ -22,6 +26,10 @@ pub data Detour {
   unlisted_roads: Int = 0,  // How many more there are after `roads`.
   length_m: Int,
   drive: ProofOnly<Drive>,  // All of its roads, listed or not.
+
+  // Its turnoff and its drive before any move back.
+  last_turnoff: ProofOnly<Int>,
+  whole_drive: ProofOnly<Drive>,
 }
 
 // Each notice carries its own detour, so this bounds a slot in a unit, and a check-in's reply.
@@ -37,6 +45,7 @@ pub fn find(route: Route, open: [(Name, Road)]) -> List<Detour> {
   claim every detour in result { keeps_to(detour, open) }
   claim every detour in result { is_drivable(detour, journey) and is_usable(detour, journey) }
   claim every leg in 0..route.legs.size { misses_no_turnoff(result, leg, journey) }
+  claim every detour in result { is_end_of_whole(detour, journey) }
   claim every detour in result { not doubles_back(detour, result, journey) }
   claim are_in_order(result)
 
@@ -46,8 +55,16 @@ pub fn find(route: Route, open: [(Name, Road)]) -> List<Detour> {
   var first = if route.driven_m > 0 { 1 } else { 0 }
   while first < route.legs.size {
     invariant journey.next_junction() <= first and journey.stage_start(first) == first
+    invariant first == journey.next_junction()
+      or first > route.legs.size
+      or journey.is_blocked(first - 1)
+    invariant are_in_order(detours)
     invariant every detour in detours {
-      detour.turnoff < first and is_drivable(detour, journey) and is_usable(detour, journey)
+      detour.turnoff <= detour.last_turnoff < detour.rejoin < first
+        and is_drivable(detour, journey)
+        and is_usable(detour, journey)
+        and is_end_of_whole(detour, journey)
+        and not doubles_back(detour, detours, journey)
     }
 
     // The legs before this stage have their detours.
@@ -56,6 +73,8 @@ pub fn find(route: Route, open: [(Name, Road)]) -> List<Detour> {
     goal = search.begin_stage(first)
     more = detours_in(search, first, goal, open)
     proof adds_a_stage(detours, more, first, goal, journey)
+    proof still_none_doubles_back(detours, more, journey)
+    proof journey.stops_at_blocked_leg(first)
     detours.append(more)
     first = goal + 1
   }
@@ -67,9 +86,13 @@ pub fn find(route: Route, open: [(Name, Road)]) -> List<Detour> {
   detours
 }
 
+// A turnoff that has moved back also comes a leg or more after each earlier detour has rejoined.
 pub spec fn are_in_order(all: [Detour]) -> Bool {
   every j in 0..all.size {
-    every i in 0..j { all[i].turnoff < all[j].turnoff }
+    every i in 0..j {
+      all[i].turnoff <= all[i].last_turnoff < all[j].turnoff
+        and (all[j].turnoff == all[j].last_turnoff or all[i].rejoin < all[j].turnoff)
+    }
   }
 }
 
@@ -94,16 +117,40 @@ pub spec fn is_drivable(detour: Detour, journey: Journey) -> Bool {
     and detour.length_m == moves.sum(move => move.length_m)
 }
 
+// Whether it's the end of a drive from its last turnoff, so that moving back made it no longer.
+pub spec fn is_end_of_whole(detour: Detour, journey: Journey) -> Bool {
+  opaque
+
+  whole = detour.whole_drive
+  first = whole.moves.first() else return false
+  last = whole.moves.last() else return false
+  journey.joins(whole, first, last)
+    and journey.leaves(first, detour.last_turnoff)
+    and whole.ends_with(detour.drive)
+    and detour.length_m <= whole.moves.sum(move => move.length_m)
+}
+
 // Whether the truck can use its turnoff to get past each leg that it skips. Nor does it lead into a
-// trap: once it has rejoined, there's a usable turnoff for each of the stage's later obstacles.
+// trap: once it has rejoined, there's a usable turnoff for each of the stage's later obstacles. And
+// if it has moved back, no leg is blocked from the one before it up to the last turnoff.
 pub spec fn is_usable(detour: Detour, journey: Journey) -> Bool {
   opaque
 
   goal = journey.furthest(journey.stage_start(detour.turnoff))
   (every leg in detour.turnoff..detour.rejoin { journey.is_usable(detour.turnoff, leg) })
+    and (every leg in detour.last_turnoff..detour.rejoin {
+      journey.is_usable(detour.last_turnoff, leg)
+    })
+    and moves_over_open_legs(detour, journey)
     and every leg in detour.rejoin..goal {
       if journey.is_blocked(leg) { journey.is_usable(detour.rejoin + 1, leg) }
     }
+}
+
+pub spec fn moves_over_open_legs(detour: Detour, journey: Journey) -> Bool {
+  detour.turnoff == detour.last_turnoff
+    or (detour.turnoff < detour.last_turnoff
+      and every leg in detour.turnoff - 1..detour.last_turnoff { not journey.is_blocked(leg) })
 }
 
 // Whether, if the leg is blocked, a detour goes round it from its last usable turnoff, if it has
@@ -113,7 +160,7 @@ pub spec fn misses_no_turnoff(all: [Detour], leg: Int, journey: Journey) -> Bool
 
   every turnoff in 0..leg + 1 {
     if journey.is_blocked(leg) and journey.is_usable(turnoff, leg) {
-      any detour in all { turnoff <= detour.turnoff <= leg < detour.rejoin }
+      any detour in all { turnoff <= detour.last_turnoff <= leg < detour.rejoin }
     }
   }
 }
@@ -139,18 +186,39 @@ spec fn is_clear(leg: Int, all: [Detour], journey: Journey) -> Bool {
 fn detours_in(search: Search, first: Int, goal: Int, open: [(Name, Road)]) -> List<Detour> {
   spec journey = search.network.journey
   proved require search.is_at_stage(first, goal) and identical(open, journey.open)
-  claim are_in_order(result)
-  claim every detour in result {
-    is_drivable(detour, journey) and is_in_stage(detour, first, journey)
-  }
-
+  proved require first == journey.next_junction() or journey.is_blocked(first - 1)
+  claim are_of_stage(result, first, journey)
   claim every leg in first..goal {
     if journey.is_blocked(leg) and last_turnoff(leg, first, journey) is some(junction) {
-      any detour in result { detour.turnoff == junction }
+      any detour in result { detour.last_turnoff == junction }
     }
   }
 
-  last_turnoffs(search, first, goal).map(turnoff => follow(search, turnoff, first, goal, open))
+  // A turnoff only moves back to a junction that the truck comes to along the route, whichever
+  // detours it takes. So the leg before that can't be blocked or skipped, and nor can those after
+  // it. Within a stage, each blocked leg is skipped.
+  var earliest = if first > 0 and search.network.legs[first - 1] is none {
+    first + 1
+  } else {
+    first
+  }
+
+  var detours = List<Detour>()
+  turnoffs = last_turnoffs(search, first, goal)
+  proof search.network.legs_are_moves(max(first - 1, 0))
+  for done, turnoff in turnoffs {
+    invariant detours.size == done and are_of_stage(detours, first, journey)
+    invariant every i in 0..done { detours[i].last_turnoff == turnoffs[i].junction }
+    invariant is_earliest(earliest, detours, first, journey)
+
+    detour = follow(search, turnoff, earliest, first, goal, open)
+    proof are_open_from(earliest, turnoffs, detours, first, journey)
+    proof adds_a_detour(detours, detour, earliest, first, journey)
+    earliest = max(earliest, detour.rejoin + 1)
+    detours.push(detour)
+  }
+
+  detours
 }
 
 // `way` is the first of the detour.
@@ -185,17 +253,29 @@ fn last_turnoffs(search: Search, first: Int, goal: Int) -> List<Turnoff> {
   turnoffs
 }
 
-// Follows the best path from a turnoff until it's on a later leg of the route, or at the goal.
-fn follow(search: Search, turnoff: Turnoff, first: Int, goal: Int, open: [(Name, Road)]) -> Detour {
+// Follows the best path from a turnoff until it's on a later leg of the route, or at the goal. The
+// detour begins afresh wherever that path turns off at an earlier junction, from `earliest` on.
+fn follow(
+  search: Search,
+  turnoff: Turnoff,
+  earliest: Int,
+  first: Int,
+  goal: Int,
+  open: [(Name, Road)],
+) -> Detour {
   spec journey = search.network.journey
   proved require search.is_at_stage(first, goal) and can_take(search, turnoff, first)
   proved require identical(open, journey.open)
-  claim result.turnoff == turnoff.junction and is_drivable(result, journey)
-  claim is_in_stage(result, first, journey)
+  claim result.last_turnoff == turnoff.junction and is_drivable(result, journey)
+  claim is_in_stage(result, first, journey) and is_end_of_whole(result, journey)
+  claim is_moved_back(result, earliest, journey)
 
-  var roads = List<Name>(), unlisted_roads = 0, length_m = 0, index = turnoff.way
-  spec start = search.network.ways[index].move
+  var roads = List<Name>(), unlisted_roads = 0, length_m = 0
+  var junction = turnoff.junction, index = turnoff.way
+  spec whole_start = search.network.ways[index].move
+  spec var start = whole_start
   spec var drive = Drive { moves: [] }
+  spec var whole_drive = drive
   proof search.network.ways_are_moves(index)
   loop {
     invariant search.is_live(index, first)
@@ -208,8 +288,31 @@ fn follow(search: Search, turnoff: Turnoff, first: Int, goal: Int, open: [(Name,
       and unlisted_roads == drive.moves.size - roads.size
     invariant every i, id in roads { id == drive.moves[i].road }
     invariant length_m == drive.moves.sum(move => move.length_m)
+    invariant journey.joins(
+      whole_drive.then(search.network.ways[index].move),
+      whole_start,
+      search.network.ways[index].move,
+    )
+    invariant whole_drive.ends_with(drive)
+      and length_m <= whole_drive.moves.sum(move => move.length_m)
+    invariant min(earliest, turnoff.junction) <= junction <= turnoff.junction
+      and journey.leaves(start, junction)
+    invariant every move in drive.moves {
+      every earlier in earliest..junction { not journey.leaves(move, earlier) }
+    }
 
     proof search.network.ways_are_moves(index)
+    Way { from, to, .. } = search.network.ways[index]
+    if earliest <= from < turnoff.junction and to != from - 1 {
+      junction = from
+      roads.clear()
+      unlisted_roads = 0
+      length_m = 0
+      spec drive = Drive { moves: [] }
+      spec start = search.network.ways[index].move
+    }
+
+    spec whole_drive = whole_drive.then(search.network.ways[index].move)
     spec drive = drive.then(search.network.ways[index].move)
     (id, road) = open[search.network.ways[index].road]
     if roads.size < max_listed_roads { roads.push(id) } else { unlisted_roads += 1 }
@@ -227,11 +330,13 @@ fn follow(search: Search, turnoff: Turnoff, first: Int, goal: Int, open: [(Name,
   rejoin = search.network.ways[index].to
   prove turnoff.junction < rejoin <= goal
   Detour {
-    turnoff: turnoff.junction,
+    turnoff: junction,
     rejoin,
     roads,
     unlisted_roads,
     length_m,
     drive: proof_only(drive),
+    last_turnoff: proof_only(turnoff.junction),
+    whole_drive: proof_only(whole_drive),
   }
 }

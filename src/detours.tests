@@ -53,6 +53,36 @@ test "obstacles on both sides of an impassable one still get their detours" {
   expect detours_on("!ab bc !cd de !ef", "ab. ef.") == ["0-1: ab.", "4-5: ef."]
 }
 
+test "a turnoff doesn't move back to where it would be a U-turn" {
+  expect detours_on("ab bc cd !de", "d>b a>e", driven_m: 1) == ["3-4: d>b ab a>e"]
+  expect detours_on("ab bc cd !de", "d>b a>e") == ["0-4: a>e"]
+}
+
+test "a turnoff doesn't move back over or to the end of a blocked or skipped leg" {
+  expect detours_on("!a>b b>c c>d !d>e", "d>b b>e", driven_m: 1) == ["3-4: d>b b>e"]
+  expect detours_on("!a>b b>c c>d !d>e", "d>b b>e") == ["3-4: d>b b>e"]
+  expect detours_on("!a>b b>c c>d d>e !e>f", "a>c e>c c>f").last() == some("4-5: e>c c>f")
+  expect detours_on("a>b !b>c c>d !d>e", "b>c. d>a a>e").last() == some("3-4: d>a a>e")
+}
+
+test "each of two turnoffs moves back, unless the first's detour skips the leg before the second" {
+  legs = "a>b b>c !c>d d>e e>f f>g !g>h"
+  expect detours_on(legs, "c>a a>d g>e e>h") == ["0-3: a>d", "4-7: e>h"]
+  expect detours_on(legs, "c>a a>d. a>e g>e e>h") == ["0-7: a>e e>h", "6-7: g>e e>h"]
+}
+
+test "a turnoff moves back to a junction that's beyond the listed roads" {
+  legs = [parse("a>b"), parse("b>c")]
+  open: List<(Name, Road)> = [legs[0], parse("a>c")] + List.filled_by(600, i => {
+    (from, to) = (if i == 0 { "b" } else { "j{i}" }, if i == 599 { "a" } else { "j{i + 1}" })
+    (Name("r{i}"), Road { from, to, length_m: 10, one_way: true })
+  })
+
+  detour = find(Route("a", legs, 0), open)[0]
+  expect detour.turnoff == 0 and detour.roads == ["a-c"]
+  expect detour.unlisted_roads == 0 and detour.length_m == 1000
+}
+
 test "a very long detour lists its first 500 roads, and counts the rest" {
   open: List<(Name, Road)> =
     List.filled_by(503, i => ("r{i}", Road { from: "j{i}", to: "j{i + 1}", length_m: 10 }))
@@ -124,9 +154,9 @@ fn model_turnoff(obstacle: Int, start: Int, legs: [Surface], open: [(Name, Road)
   panic("the start is a usable turnoff")
 }
 
-// The least driving off the route from a heading to junction `goal`. It tries every move again
-// until none is an improvement.
-fn least_off_route_m(start: Heading, goal: Int, open: [(Name, Road)]) -> Int? {
+// The least driving off the route from a heading to each other. It tries every move again until
+// none is an improvement.
+fn least_to_each_m(start: Heading, open: [(Name, Road)]) -> Map<Heading, Int> {
   var least = Map.of_pairs([(start, 0)]), pending: List<Heading> = [start]
   while pending.pop() is some(heading) {
     for (id, road) in open {
@@ -138,6 +168,11 @@ fn least_off_route_m(start: Heading, goal: Int, open: [(Name, Road)]) -> Int? {
     }
   }
 
+  least
+}
+
+fn least_off_route_m(start: Heading, goal: Int, open: [(Name, Road)]) -> Int? {
+  least = least_to_each_m(start, open)
   least.filter_map((heading, meters) => if heading.at == "j{goal}" { meters } else { none }).min()
 }
 
@@ -145,7 +180,8 @@ fn off_route_m(heading: Heading, id: Name, road: Road) -> Int {
   if id.starts_with("leg") and heading.at == road.from { 0 } else { road.length_m }
 }
 
-fn expect_drivable_and_shortest(detour: Detour, goal: Int, open: [(Name, Road)]) {
+// The detour has to be a best way from the last usable turnoff, or the end of one.
+fn expect_drivable_and_shortest(detour: Detour, last: Int, goal: Int, open: [(Name, Road)]) {
   var heading = on_route(detour.turnoff), meters = 0, meters_off_route = 0
   for id in detour.roads {
     (_, road) = open.first_where(named => named.0 == id) else panic("{id} isn't open")
@@ -155,18 +191,35 @@ fn expect_drivable_and_shortest(detour: Detour, goal: Int, open: [(Name, Road)])
   }
 
   expect heading.at == "j{detour.rejoin}" and meters == detour.length_m
+  if detour.turnoff != last { meters_off_route += way_back_m(detour, last, open) }
   expect least_off_route_m(heading, goal, open).map(rest_m => meters_off_route + rest_m)
-    == least_off_route_m(on_route(detour.turnoff), goal, open)
+    == least_off_route_m(on_route(last), goal, open)
+}
+
+// The least driving off the route from junction `last` to where the truck can begin the detour.
+fn way_back_m(detour: Detour, last: Int, open: [(Name, Road)]) -> Int {
+  (_, road) = open.first_where(named => named.0 == detour.roads[0]) else panic("it isn't open")
+  var least = least_to_each_m(on_route(last), open)
+  least.retain(
+    (heading, _) => heading.at == "j{detour.turnoff}" and moves(heading, road) is not none
+  )
+  least.values().min() else panic("no way leads back to the turnoff")
 }
 
 // The truck is never taken past a junction on clear legs, only to be brought back to it.
-fn expect_no_doubling_back(detour: Detour, start: Int, are_clear: [Bool], open: [(Name, Road)]) {
+fn expect_no_doubling_back(
+  detour: Detour,
+  last: Int,
+  start: Int,
+  are_clear: [Bool],
+  open: [(Name, Road)],
+) {
   var heading = on_route(detour.turnoff)
-  for id in detour.roads {
+  for step, id in detour.roads {
     (_, road) = open.first_where(named => named.0 == id) else panic("{id} isn't open")
-    for junction in start..detour.turnoff {
-      if heading.at == "j{junction}" and moves(on_route(junction), road) is not none {
-        expect are_clear[max(junction - 1, 0)..detour.turnoff].has(false)
+    for junction in start..last {
+      if step > 0 and heading.at == "j{junction}" and moves(on_route(junction), road) is not none {
+        expect are_clear[max(junction - 1, 0)..last].has(false)
       }
     }
 
@@ -190,19 +243,31 @@ fn check_network(legs: [Surface], extras: [Extra], has_set_off: Bool) {
 
   start = if has_set_off { 1 } else { 0 }
   detours = find(Route("j0", roads, start), open)
-  are_clear = List.filled_by(
-    legs.size,
-    i => legs[i] is not :blocked and not detours.any(detour => detour.skips(i)),
-  )
-  for detour in detours {
-    expect_no_doubling_back(detour, start, are_clear, open)
-    expect_drivable_and_shortest(detour, furthest_from(detour.turnoff, legs.size, open), open)
-  }
 
+  // Each detour's turnoff before any move is the last usable one for all the obstacles that it's
+  // for.
+  var last_usable = Map<Int, Int>()
   for i, surface in legs {
     if surface is not :blocked { continue }
-    expect detours.last_where(detour => detour.skips(i))?.turnoff
-      == model_turnoff(i, start, legs, open)
+    (index, last) =
+      (detours.find_last_where(detour => detour.skips(i)), model_turnoff(i, start, legs, open))
+    expect (index is none) == (last is none)
+    if index is some(found) and last is some(junction) {
+      expect last_usable.get_or_insert(found, junction) == junction
+    }
+  }
+
+  var are_clear = legs.map(surface => surface is not :blocked)
+  for i, detour in detours {
+    for leg in last_usable[i]..detour.rejoin { are_clear[leg] = false }
+  }
+
+  for i, detour in detours {
+    last = last_usable[i]
+    expect start <= detour.turnoff <= last
+    expect detour.turnoff == last or not are_clear[max(detour.turnoff - 1, 0)..last].has(false)
+    expect_no_doubling_back(detour, last, start, are_clear, open)
+    expect_drivable_and_shortest(detour, last, furthest_from(last, legs.size, open), open)
   }
 
   // A driver who takes each detour that they come to gets as far as any driver could.

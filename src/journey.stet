@@ -62,6 +62,11 @@ pub spec fn Journey.joins(self, drive: Drive, first: Move, last: Move) -> Bool {
 
 pub spec fn Drive.then(self, move: Move) -> Drive { Drive { moves: @moves + [move] } }
 
+pub spec fn Drive.ends_with(self, rest: Drive) -> Bool {
+  skipped = @moves.size - rest.moves.size
+  skipped >= 0 and every i, move in rest.moves { move == @moves[skipped + i] }
+}
+
 // Whether some drive begins with `first` and ends with `last`.
 pub spec fn Journey.leads(self, first: Move, last: Move) -> Bool {
   opaque

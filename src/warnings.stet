@@ -39,7 +39,11 @@ pub fn outlook(
     is_safe(detour, truck, roads, notices)
       and detours.is_drivable(detour, journey)
       and detours.is_usable(detour, journey)
+      and detours.is_end_of_whole(detour, journey)
+      and not detours.doubles_back(detour, result.detours, journey)
   }
+
+  claim detours.are_in_order(result.detours)
 
   // Each warning is of something that's ahead, and is shown by the next signal.
   claim every warning in result.warnings {
@@ -103,6 +107,8 @@ fn find_detours(
     is_safe(detour, truck, roads, notices)
       and detours.is_drivable(detour, journey)
       and detours.is_usable(detour, journey)
+      and detours.is_end_of_whole(detour, journey)
+      and not detours.doubles_back(detour, result, journey)
   }
 
   open = open_roads(truck, roads, notices)
@@ -307,8 +313,8 @@ pub spec fn is_well_placed(warning: Warning, route: Route, found: [Detour]) -> B
     and (warn_m == route.driven_m or not is_bypassed(warn_m, leg, route, found))
 }
 
-// Whether an obstacle's detour leaves from the last turnoff that the truck can use, or else there
-// is really no way past.
+// Whether an obstacle's detour leaves from the last turnoff that the truck can use, or has moved
+// back from that one, or else there is really no way past.
 pub spec fn has_last_detour(warning: Warning, found: [Detour], journey: Journey) -> Bool {
   opaque
 
@@ -316,7 +322,8 @@ pub spec fn has_last_detour(warning: Warning, found: [Detour], journey: Journey)
   index = warning.detour else return not journey.has_way_past(warning.leg)
   detour = found.get(index) else return false
   journey.is_usable(detour.turnoff, warning.leg)
-    and every later in detour.turnoff + 1..warning.leg + 1 {
+    and journey.is_usable(detour.last_turnoff, warning.leg)
+    and every later in detour.last_turnoff + 1..warning.leg + 1 {
       not journey.is_usable(later, warning.leg)
     }
 }

@@ -179,6 +179,23 @@ fn random_trip(edit rng: random.Rng) -> Trip {
   Trip { route: Route("j0", roads[..leg_count], driven_m), roads, notices }
 }
 
+// Ways back along the route, and few obstacles, make turnoffs that move back.
+fn random_divided_trip(edit rng: random.Rng) -> Trip {
+  var trip = random_trip(edit rng)
+  leg_count = trip.route.legs.size
+  for i in 0..leg_count {
+    to = rng.below(leg_count)
+    from = min(to + 2 + rng.below(3), leg_count)
+    trip.roads.push(("back{i}", Road { from: "j{from}", to: "j{to}", length_m: 1, one_way: true }))
+  }
+
+  for edit named in trip.notices {
+    if rng.below(2) == 0 { named.1.hazard = :parking_full }
+  }
+
+  trip
+}
+
 fn Trip.outlook(self) -> Outlook { outlook(@route, tall, @roads, @notices) }
 
 // With no signal, the unit is told of all that's ahead.
@@ -227,8 +244,13 @@ fn expect_warned_in_time(route: Route, seen: Outlook, taken: [Detour]) {
 test "whichever detours a driver takes, they pass each warning for their way in time" (seed: u64) {
   set_time_limit(120s)
   var rng = random.new(seed)
-  for _ in 0..100 {
-    trip = random_trip(edit rng).in_the_dark()
+  for round in 0..200 {
+    trip = (if round < 100 {
+      random_trip(edit rng)
+    } else {
+      random_divided_trip(edit rng)
+    }).in_the_dark()
+
     seen = trip.outlook()
     expect seen.warnings.size == trip.notices.count(((_, notice)) => {
       notice.spot.road != "leg0" or notice.spot.at_m >= trip.route.driven_m

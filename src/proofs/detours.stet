@@ -1,4 +1,4 @@
-// Why the detours of each stage leave from the last usable turnoffs.
+// Why the detours of each stage leave from the last usable turnoffs, or have rightly moved back.
 part of detours
 
 // The last junction, up to the start of `leg`, where the stage from `first` can turn off.
@@ -41,20 +41,36 @@ spec fn are_before(junction: Int, turnoffs: [Turnoff], search: Search, first: In
 // there.
 spec fn is_in_stage(detour: Detour, first: Int, journey: Journey) -> Bool {
   goal = journey.furthest(first)
-  journey.can_turn_off(first, detour.turnoff)
-    and detour.turnoff < detour.rejoin <= goal
+  journey.can_turn_off(first, detour.last_turnoff)
+    and detour.last_turnoff < detour.rejoin <= goal
     and (detour.rejoin == goal or not journey.is_blocked(detour.rejoin))
     and (detour.rejoin + 1 >= goal or journey.can_turn_off(first, detour.rejoin + 1))
+}
+
+spec fn are_of_stage(all: [Detour], first: Int, journey: Journey) -> Bool {
+  are_in_order(all) and every detour in all {
+    is_drivable(detour, journey)
+      and is_in_stage(detour, first, journey)
+      and is_end_of_whole(detour, journey)
+      and journey.can_turn_off(first, detour.turnoff)
+      and moves_over_open_legs(detour, journey)
+      and not doubles_back(detour, all, journey)
+  }
 }
 
 proof fn adds_a_stage(earlier: [Detour], more: [Detour], first: Int, goal: Int, journey: Journey) {
   require 0 <= first and goal == journey.furthest(first)
   require every leg in first..goal + 1 { journey.stage_start(leg) == first }
   require every leg in 0..first { misses_no_turnoff(earlier, leg, journey) }
-  require every detour in more { is_in_stage(detour, first, journey) }
+  require every detour in more {
+    is_in_stage(detour, first, journey)
+      and journey.can_turn_off(first, detour.turnoff)
+      and moves_over_open_legs(detour, journey)
+  }
+
   require every leg in first..goal {
     if journey.is_blocked(leg) and last_turnoff(leg, first, journey) is some(junction) {
-      any detour in more { detour.turnoff == junction }
+      any detour in more { detour.last_turnoff == junction }
     }
   }
 
@@ -64,9 +80,86 @@ proof fn adds_a_stage(earlier: [Detour], more: [Detour], first: Int, goal: Int, 
     prove every detour in more {
       if journey.is_blocked(leg)
           and leg < goal
-          and last_turnoff(leg, first, journey) == some(detour.turnoff) {
+          and last_turnoff(leg, first, journey) == some(detour.last_turnoff) {
         leg < detour.rejoin
       }
     }
   }
+}
+
+// Whether it's the first junction after all that's blocked before the stage, or skipped so far.
+spec fn is_earliest(earliest: Int, so_far: [Detour], first: Int, journey: Journey) -> Bool {
+  at_first = if journey.is_blocked(first - 1) { first + 1 } else { first }
+  earliest >= at_first
+    and (every detour in so_far { detour.rejoin < earliest })
+    and (earliest == at_first or any detour in so_far { detour.rejoin + 1 == earliest })
+}
+
+// Whether its turnoff has moved back no further than `earliest`, and there's no other to move to.
+spec fn is_moved_back(detour: Detour, earliest: Int, journey: Journey) -> Bool {
+  min(earliest, detour.last_turnoff) <= detour.turnoff <= detour.last_turnoff
+    and every move in detour.drive.moves {
+      every earlier in earliest..detour.turnoff { not journey.leaves(move, earlier) }
+    }
+}
+
+// A blocked leg before the next turnoff would be skipped by one of the detours so far.
+proof fn are_open_from(
+  earliest: Int,
+  turnoffs: [Turnoff],
+  so_far: [Detour],
+  first: Int,
+  journey: Journey,
+) {
+  require 0 <= first
+    and so_far.size < turnoffs.size
+    and is_earliest(earliest, so_far, first, journey)
+  require journey.can_turn_off(first, turnoffs[so_far.size].junction)
+  require every leg in first..journey.furthest(first) {
+    has_last_turnoff(turnoffs, leg, first, journey)
+  }
+
+  require every i in so_far.size..turnoffs.size {
+    turnoffs[so_far.size].junction <= turnoffs[i].junction
+  }
+
+  require every i in 0..so_far.size { so_far[i].last_turnoff == turnoffs[i].junction }
+  require every detour in so_far { is_in_stage(detour, first, journey) }
+  claim every leg in earliest - 1..turnoffs[so_far.size].junction { not journey.is_blocked(leg) }
+
+  prove journey.can_turn_off(first, first)
+}
+
+proof fn adds_a_detour(
+  so_far: [Detour],
+  detour: Detour,
+  earliest: Int,
+  first: Int,
+  journey: Journey,
+) {
+  require journey.has_clear_ids()
+    and (first == journey.next_junction() or journey.is_blocked(first - 1))
+  require is_earliest(earliest, so_far, first, journey) and is_moved_back(detour, earliest, journey)
+  require journey.can_turn_off(first, detour.last_turnoff)
+  require every leg in earliest - 1..detour.last_turnoff { not journey.is_blocked(leg) }
+  require every other in so_far {
+    is_in_stage(other, first, journey)
+      and other.turnoff <= other.last_turnoff < detour.turnoff
+      and not doubles_back(other, so_far, journey)
+  }
+
+  claim journey.can_turn_off(first, detour.turnoff)
+  claim every other in so_far + [detour] { not doubles_back(other, so_far + [detour], journey) }
+
+  if detour.turnoff < detour.last_turnoff {
+    from = if earliest <= first + 1 { first } else { earliest }
+    prove journey.can_turn_off(first, from)
+    journey.turns_off_between(first, from, detour.turnoff, detour.last_turnoff)
+  }
+}
+
+proof fn still_none_doubles_back(earlier: [Detour], more: [Detour], journey: Journey) {
+  require every detour in earlier { not doubles_back(detour, earlier, journey) }
+  require every detour in more { not doubles_back(detour, more, journey) }
+  claim every detour in earlier + more { not doubles_back(detour, earlier + more, journey) }
 }

@@ -61,3 +61,113 @@ pub proof fn Journey.way_past_has_a_turnoff(self, obstacle: Int) {
 
   if obstacle < @furthest(@next_junction()) { @stage_lasts_to_its_goal(@next_junction(), obstacle) }
 }
+
+spec fn Journey.along(self, leg: Int) -> Move {
+  own = @route.legs[leg.clamp(0, @route.legs.size - 1)]
+  Move { road: own.id, from: own.from(), to: own.to(), length_m: own.road.length_m }
+}
+
+proof fn Journey.drives_open_leg(self, leg: Int) {
+  require @has_clear_ids() and 0 <= leg < @route.legs.size and not @is_blocked(leg)
+
+  spec move = @along(leg)
+  claim @is_open(move)
+    and @is_leg(move, leg)
+    and @leaves(move, leg)
+    and @is_junction(move.to, leg + 1)
+  claim @leads(move, move)
+
+  prove move.is_along(@route.legs[leg].id, @route.legs[leg].road)
+  @leads_to_itself(move)
+}
+
+spec fn Journey.arrives(self, start: Int, junction: Int) -> Bool {
+  junction == start or any move: Move { @is_leg(move, junction - 1) and @can_take(start, move) }
+}
+
+proof fn Journey.arrives_by_open_legs(self, start: Int, from: Int, to: Int) {
+  require @has_clear_ids() and 0 <= from <= to <= @route.legs.size and @arrives(start, from)
+  require every leg in from..to { not @is_blocked(leg) }
+  claim @arrives(start, to)
+  decreases to - from
+
+  if from == to { return }
+  @drives_open_leg(from)
+  prove every move: Move {
+    if @is_leg(move, from - 1) and @can_take(start, move) { @can_take(start, @along(from)) }
+  } by {
+    @takes_next(start, move, @along(from))
+  }
+
+  prove @can_take(start, @along(from))
+  @arrives_by_open_legs(start, from + 1, to)
+}
+
+proof fn Journey.reaches_by_open_legs(self, from: Int, to: Int, end: Int) {
+  require @has_clear_ids() and 0 <= from <= to <= @route.legs.size and @can_reach(to, end)
+  require every leg in from..to { not @is_blocked(leg) }
+  claim @can_reach(from, end)
+  decreases to - from
+
+  if from == to { return }
+  @reaches_by_open_legs(from + 1, to, end)
+  @drives_open_leg(from)
+  prove every move: Move {
+    if @leaves(move, from + 1) and @gets_to(move, end) { @gets_to(@along(from), end) }
+  } by {
+    @gets_there_from_before(@along(from), move, end)
+  }
+
+  prove @gets_to(@along(from), end)
+}
+
+// Along open legs, each junction between two usable turnoffs is one too.
+pub proof fn Journey.turns_off_between(self, start: Int, from: Int, junction: Int, to: Int) {
+  require @has_clear_ids() and 0 <= from <= junction <= to
+  require @can_turn_off(start, from) and @can_turn_off(start, to)
+  require every leg in from..to { not @is_blocked(leg) }
+  claim @can_turn_off(start, junction)
+
+  @arrives_by_open_legs(start, from, junction)
+  @reaches_by_open_legs(junction, to, @furthest(start))
+}
+
+// If the next leg were open, the truck could take it, unless it had just come from that leg's end.
+pub proof fn Journey.stops_at_blocked_leg(self, start: Int) {
+  require @has_clear_ids() and 0 <= start < @route.legs.size
+
+  spec goal = @furthest(start)
+  claim goal == @route.legs.size or @is_blocked(goal)
+
+  if goal == @route.legs.size or @is_blocked(goal) { return }
+  @drives_open_leg(goal)
+  prove every last: Move {
+    if @can_take(start, last) and @is_junction(last.to, goal) { @can_reach(start, goal + 1) }
+  } by {
+    if @along(goal).follows(last) {
+      @takes_next(start, last, @along(goal))
+    } else {
+      @has_come_through(start, last, goal + 1)
+    }
+  }
+
+  prove @can_reach(start, goal + 1)
+}
+
+proof fn Journey.has_come_through(self, start: Int, last: Move, junction: Int) {
+  require @can_take(start, last) and @is_junction(last.from, junction) and junction != start
+  claim @can_reach(start, junction)
+
+  prove every first: Move {
+    if @leaves(first, start) and @leads(first, last) { @can_reach(start, junction) }
+  } by {
+    prove every drive: Drive {
+      if @joins(drive, first, last) { @can_reach(start, junction) }
+    } by {
+      prove drive.moves.size > 1
+      before = drive.moves[drive.moves.size - 2]
+      prove @joins(Drive { moves: drive.moves[..drive.moves.size - 1] }, first, before)
+      prove @leads(first, before)
+    }
+  }
+}
