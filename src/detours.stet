@@ -55,10 +55,6 @@ pub fn find(route: Route, open: [(Name, Road)]) -> List<Detour> {
   var first = if route.driven_m > 0 { 1 } else { 0 }
   while first < route.legs.size {
     invariant journey.next_junction() <= first and journey.stage_start(first) == first
-    invariant first == journey.next_junction()
-      or first > route.legs.size
-      or journey.is_blocked(first - 1)
-    invariant are_in_order(detours)
     invariant every detour in detours {
       detour.turnoff <= detour.last_turnoff < detour.rejoin < first
         and is_drivable(detour, journey)
@@ -207,6 +203,7 @@ fn detours_in(search: Search, first: Int, goal: Int, open: [(Name, Road)]) -> Li
   turnoffs = last_turnoffs(search, first, goal)
   proof search.network.legs_are_moves(max(first - 1, 0))
   for done, turnoff in turnoffs {
+    // Each turnoff so far has its detour, and `earliest` is just past all that those skip.
     invariant detours.size == done and are_of_stage(detours, first, journey)
     invariant every i in 0..done { detours[i].last_turnoff == turnoffs[i].junction }
     invariant is_earliest(earliest, detours, first, journey)

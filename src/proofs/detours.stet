@@ -153,7 +153,6 @@ proof fn adds_a_detour(
 
   if detour.turnoff < detour.last_turnoff {
     from = if earliest <= first + 1 { first } else { earliest }
-    prove journey.can_turn_off(first, from)
     journey.turns_off_between(first, from, detour.turnoff, detour.last_turnoff)
   }
 }

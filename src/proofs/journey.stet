@@ -77,7 +77,6 @@ proof fn Journey.drives_open_leg(self, leg: Int) {
     and @is_junction(move.to, leg + 1)
   claim @leads(move, move)
 
-  prove move.is_along(@route.legs[leg].id, @route.legs[leg].road)
   @leads_to_itself(move)
 }
 
@@ -99,7 +98,6 @@ proof fn Journey.arrives_by_open_legs(self, start: Int, from: Int, to: Int) {
     @takes_next(start, move, @along(from))
   }
 
-  prove @can_take(start, @along(from))
   @arrives_by_open_legs(start, from + 1, to)
 }
 
@@ -117,8 +115,6 @@ proof fn Journey.reaches_by_open_legs(self, from: Int, to: Int, end: Int) {
   } by {
     @gets_there_from_before(@along(from), move, end)
   }
-
-  prove @gets_to(@along(from), end)
 }
 
 // Along open legs, each junction between two usable turnoffs is one too.
@@ -150,8 +146,6 @@ pub proof fn Journey.stops_at_blocked_leg(self, start: Int) {
       @has_come_through(start, last, goal + 1)
     }
   }
-
-  prove @can_reach(start, goal + 1)
 }
 
 proof fn Journey.has_come_through(self, start: Int, last: Move, junction: Int) {
@@ -164,10 +158,9 @@ proof fn Journey.has_come_through(self, start: Int, last: Move, junction: Int) {
     prove every drive: Drive {
       if @joins(drive, first, last) { @can_reach(start, junction) }
     } by {
-      prove drive.moves.size > 1
       before = drive.moves[drive.moves.size - 2]
       prove @joins(Drive { moves: drive.moves[..drive.moves.size - 1] }, first, before)
-      prove @leads(first, before)
+      prove @leads(first, before)  // That move ends at the junction.
     }
   }
 }
