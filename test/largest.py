@@ -23,12 +23,12 @@ def start():
     return server
 
 
-def post(path, body, token=None):
+def post(path, body, token=None, method="POST"):
     headers = {"content-type": "application/json"}
     if token:
         headers["authorization"] = f"Bearer {token}"
     data = None if body is None else json.dumps(body).encode()
-    request = urllib.request.Request(os.environ["URL"] + path, data, headers, method="POST")
+    request = urllib.request.Request(os.environ["URL"] + path, data, headers, method=method)
     try:
         reply = urllib.request.urlopen(request, timeout=60)
     except urllib.error.HTTPError as refusal:
@@ -60,6 +60,11 @@ def enter_network(token):
 def report(token, column, kind, **times):
     body = {"road": f"east0-{column}", "at_m": 500, "hazard": {"kind": kind}} | times
     return post("/notices", body, token)[0]
+
+
+def vote(token, notice, verdict, seen_at):
+    body = {"verdict": verdict, "road": notice["road"], "at_m": 500, "seen_at": seen_at.isoformat()}
+    return post(f"/notices/{notice['id']}/vote", body, token, "PUT")
 
 
 def check_in(token, stored, timing=None):
@@ -142,6 +147,36 @@ try:
     assert check_in(ann, stored)["remove"] == [{"id": h["id"], "reason": "withdrawn"} for h in stored]
     status, refusal = post("/notices", {"road": "east1-0", "at_m": 0, "hazard": {"kind": "closure"}}, ann)
     assert status == 409 and "1,000 notices" in refusal["message"], refusal
+
+    # Bob fills his quota with closures that he retracts on the same pass. His copies bring none back,
+    # but Cat's later confirmations do.
+    bob, cat = (post("/join", ADMIN | {"name": name})[1]["token"] for name in ["bob", "cat"])
+    seen_at = datetime.now(timezone.utc) - timedelta(hours=1)
+    began = time.monotonic()
+    for column in range(CAPACITY):
+        sent = {"road": f"east9-{column}", "at_m": 500, "hazard": {"kind": "closure"}}
+        sent["seen_at"] = seen_at.isoformat()
+        notice = post("/notices", sent, bob)[1]
+        assert vote(bob, notice, "dispute", seen_at)[1]["status"] == "retracted"
+        assert post("/notices", sent, bob)[1]["error"] == "outdated"
+        assert vote(cat, notice, "confirm", seen_at + timedelta(minutes=1))[0] == 201
+    print(f"{4 * CAPACITY} reports and votes took {time.monotonic() - began:.2f} s")
+
+    # The route becomes one side of a divided highway whose last road is too low. The other side leads
+    # back from there to the first junction, and only that one has a way round.
+    last, one_way, too_low = COLUMNS - 1, {"one_way": True}, {"clearance_cm": 300}
+    roads = [road(f"east0-{c}", f"j0-{c}", f"j0-{c + 1}") | one_way for c in range(last)]
+    roads[-1] |= too_low
+    roads += [road(f"east1-{c}", f"j1-{c + 1}", f"j1-{c}") | one_way for c in range(last - 1)]
+    roads += [road(f"south1-{c}", f"j0-{c}", f"j1-{c}") | too_low for c in range(1, last - 1)]
+    roads += [road(f"south2-{c}", f"j1-{c}", f"j2-{c}") | too_low for c in range(last)]
+    roads += [road(f"east1-{last - 1}", "j0-0", "j2-0")]
+    for first in range(0, len(roads), 1000):
+        assert post("/roads", {"roads": roads[first : first + 1000]}, boss)[0] == 204
+    after_closures = timing | {"leaves_at": ends_at}
+    added, tip = check_in(ann, [], after_closures)["add"]
+    assert added["detour"]["turnoff"] == "j0-0" and tip["advice"] == "tip"
+    assert len(added["detour"]["roads"]) == 500 and added["detour"]["unlisted_roads"] == last + 3 - 500
 
     server.terminate()
     assert server.wait(30) == 0, "the server didn't stop cleanly"
