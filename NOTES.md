@@ -1,10 +1,12 @@
 # Notes
 
 ## Open questions about the spec
-- What should a withdrawal do while another driver confirms the notice? The ticket has it end the
-  notice, but rule 6 says that no one driver can retract what another stands by, and that driver's
-  own report may have been merged into it (rule 13). So it gets 409 `confirmed` and changes nothing,
-  and the reporter's vote still counts. It could instead drop just that vote, and leave the notice up.
+- Is a copy matched against its driver's last report of each notice, or just their last of all? It's
+  taken as the last of each notice, so that a unit can send a whole queue again. Any report that got
+  200 or 201 for a notice replaces the one before, even if it was seen earlier or had no `seen_at`.
+- Should rule 15 go by a fast clock's own times? A `seen_at` that's ahead counts as now. So a sighting
+  that arrives after its driver's dispute, and is still ahead, counts as the later of the two, unless
+  it's a copy. A confirmation of a standing notice is no report, so the same again isn't a copy.
 
 ## Rules that must always hold
 1. I'm warned of an obstacle before the last turnoff that my truck can use, or told that no detour

@@ -77,8 +77,20 @@ check-in. Anyone else gets 403, and a notice that has already ended gets 409 `en
 - While another driver confirms the notice, by a vote or by their own report of the same thing, the
   reporter gets 409 `confirmed` and it stands. No one driver can take away what another stands by.
 - That driver's report of the same thing gets 409 `outdated` if it was seen before the withdrawal.
-  **A unit that may send a report twice has to give its `seen_at`,** or the copy counts as seen
-  when it arrives, and makes a new notice.
+
+## Word that arrives late, or twice
+
+- A report is a *copy* if it has a `seen_at`, and every field is as that driver sent it in their last
+  report that made or confirmed some notice. A copy changes nothing. It gets 200 with that notice
+  while it stands, and otherwise 409 `outdated`.
+- **A unit that may send a report twice has to give its `seen_at`.** A report without one can't be
+  recognized, and nor can one that was stored before the service knew about copies. If it's sent
+  again it's judged as a new report, and may make a new notice.
+- A confirmation of a retracted notice that was seen after all its disputes is taken as a report at
+  that spot. **The reply then shows another notice,** with 201 if it's new. Any other vote on an ended
+  notice gets 409 `ended`.
+- A report or a confirmation gets 409 `outdated` if its driver disputed an ended notice of the same
+  thing on a later pass.
 
 ## Routes
 
@@ -107,6 +119,8 @@ check-in. Anyone else gets 403, and a notice that has already ended gets 409 `en
 - A removal's `reason` is `retracted`, `removed`, `expired`, `withdrawn`, `changed`, `no_room` or
   `not_needed`. An addition's `advice` is `take_detour`, `no_detour_known` or `tip`. `left_out`
   counts what was needed and didn't fit, which the driver should be told.
+- A detour leaves from the last usable turnoff. But if the way from there comes back through an
+  earlier junction where the truck could have turned off, it leaves from that one.
 - A hazard is a *spare* if an earlier one that isn't a spare is on the same road, or has a detour
   that skips its road. A hazard with times makes no other a spare. Spares get memory after the other
   hazards, and `left_out.hazards` counts them.
@@ -119,8 +133,8 @@ quota as a driver, and an ended notice counts toward it for 30 days.
 
 Four things are left undone on purpose:
 - Moderators can't stop an account. They can only remove its notices one by one, and it can report
-  each again at once. One address can open 600 accounts an hour, and about half a million notices on
-  one route get that route's check-ins 507.
+  each again at once. One address can open 600 accounts an hour, and about 400,000 notices on one
+  route get that route's check-ins 507.
 - A unit gets the tips on its route, and not those on a detour's own roads.
 - A detour lists its first 500 roads at most, and `unlisted_roads` counts the rest. The unit has to
   find those itself, or check in again on the way.
@@ -136,9 +150,21 @@ There are also limits to what the service can know:
 - A driver who keeps confirming a false notice can keep it up until a moderator removes it, since
   it takes two disputes from no earlier than their latest pass to retract it.
 - Passing the spot is the unit's word. Nothing checks where or when it says that the truck was.
-- A copy of a withdrawn report is only known by its `seen_at`. If a unit's clock is so far ahead
-  that this is later than the withdrawal, the copy makes a new notice. So does one that no longer
-  fits the notice's times, because a moderator changed them.
+- A `seen_at` that's ahead of the service's clock counts as now. So if a unit's clock is fast, a
+  sighting that isn't a copy can count as later than a dispute, withdrawal or removal that followed it.
+
+These gaps are known too, and REVIEWS.md has an example of each:
+- Once two drivers' reports are merged, neither can withdraw theirs while the other's counts.
+- Giving a driver's notice times doesn't confirm it, so they can still withdraw it.
+- Two early disputes retract months of planned works for good, and no list shows the moderator that.
+- A report just before a planned closure ends is merged into it, and expires with it.
+- A well-confirmed closure outlasts the reopening, until more drivers dispute it than confirm it.
+- A sighting of full parking from up to 30 days ago counts as a confirmation of today's tip.
+- A detour may not be the shortest from its turnoff, since the route's own roads count as free.
+- A tip that a detour skips can take the slot of one that the driver will pass.
+- No password can be changed, even the admin's. A new `ADMIN_PASSWORD` is ignored without a word, and
+  a new `ADMIN_NAME` adds a second admin, who can't dismiss the first.
+- A journal that's cut short after a kill is taken for a torn write, so the log understates the loss.
 
 ## What's proved
 
@@ -155,9 +181,13 @@ Of every check-in that's answered:
 - A detour is a connected drive from its turnoff to where it rejoins, with no U-turn and no one-way
   road driven backward. Each of its roads is open, high enough and strong enough for the truck, and
   its list, count and length are true.
-- An obstacle's detour leaves from the last usable turnoff, and doesn't trap the truck at a later
-  obstacle that it could have avoided. NOTES.md says which turnoffs are usable, and src/journey.stet
-  has the exact terms.
+- An obstacle's detour leaves from the last usable turnoff, or from a usable one that it has moved
+  back to, and doesn't trap the truck at a later obstacle that it could have avoided. NOTES.md says
+  which turnoffs are usable, and src/journey.stet has the exact terms.
+- A detour that has moved back is the end of a drive from the last usable turnoff, and no longer than
+  that drive. No road from the one before its new turnoff up to the old one is blocked, or skipped by
+  another detour. That the drive was the best from there is only tested.
+- No detour comes back through a junction that its turnoff could have moved back to.
 - `no_detour_known` is only said if the truck is already on the blocked road, or can't get back to
   its route beyond the obstacle without a U-turn. There may still be a way for a truck that can turn
   round.
@@ -183,18 +213,25 @@ Of votes, notices and roads:
   changes no other vote, and nobody can vote for another driver.
 - A vote retracts a notice just when more drivers then dispute it than confirm it and, while anyone
   still confirms it, two of them passed no earlier than its latest confirmation.
+- The check for an ended notice lets a vote through just if the notice stands, or the vote confirms a
+  retracted one from after all its disputes. That it's then taken as a report is only tested.
+- A copy of a report changes no notice or vote, and is only accepted with a standing notice. Each
+  report that's accepted with a `seen_at` is kept to know its copies by. That it stays until its
+  driver reports that notice again is only tested.
+- No report makes a notice if its driver's vote that counts on a notice of the same thing is a later
+  dispute, whether that one stands or has ended. What counts as the same thing is only tested.
 - No vote makes a tip expire sooner. A confirmation that counts renews it from its `seen_at`, if
   that's later than the tip was last seen.
 - A notice ends only if it's disproved, a moderator removes it, its reporter withdraws it, it's an
   old tip or its `ends_at` has come. It then never stands again. But a late or repeated report can
-  make a new notice of the same thing, and which of those are refused is only tested.
+  make a new notice of the same thing, and which are refused is otherwise only tested.
 - A notice's reporter is the driver whose request made it, and never changes. No route or job
   withdraws it for anyone else, or while another driver confirms it.
 - The check on a withdrawal passes just for the reporter of a standing notice that nobody else
   confirms. That notice is then withdrawn, and no other changes. A refusal changes no notice.
 - The checks on a vote pass just when the voter was on the notice's road, within 1 km of it, while it
-  was in force, and isn't disputing it from before it was reported. That each vote goes through
-  these checks is only tested.
+  was in force, and isn't disputing it from before both its report and any vote of theirs on it. That
+  each vote goes through these checks, with its driver's earlier vote, is only tested.
 - What's shown of one notice is the same whoever reported it or cast its votes.
 - Only moderators change roads, or set, change or clear a notice's times. That only the admin makes
   someone a moderator is only tested.
@@ -202,12 +239,12 @@ Of votes, notices and roads:
 The proofs take the store and graph libraries on trust, and are about calls that return. They don't
 show that a valid request is accepted, or that a search ends. Nor do they cover reading a request,
 handing it to the proved code, or writing the reply as JSON. The store's rules on roads, votes,
-reporters, times and endings are also checked at each change.
+reports, reporters, times and endings are also checked at each change.
 
 ## What's only tested, or checked at run time
 
 - That a detour has the least driving off the route is tested against a slow model on thousands of
-  networks, which also checks its path and turnoff.
+  networks, which also checks its path, its turnoff and any move back.
 - That a driver passes each warning in time, whichever detours they take, and that no notice takes
   two slots, are tested on random routes. So is that the hazards that aren't spares are just those
   that a driver comes to who finds the road open at each that has times, and takes each other one's
@@ -216,10 +253,10 @@ reporters, times and endings are also checked at each change.
   random networks, as are the distances behind it.
 - The other reasons for a removal, and that an entry's version changes when any part of it does, are
   tested by examples. A version is a 64-bit hash.
-- Which late sightings are `outdated` is tested on random scenes, including a withdrawn report that's
-  sent again. So are the part of "no one driver can overrule another" that's about late reports, and
-  which refusal a withdrawal gets. How a notice's times bear on merging and on `outdated`, and which
-  times are refused, are tested by examples.
+- Which late sightings and disputes are `outdated` or `ended`, and what a copy gets, are tested on
+  random scenes. So are the part of "no one driver can overrule another" that's about late reports,
+  and which refusal a withdrawal gets. How a notice's times bear on merging and on `outdated`, and
+  which times are refused, are tested by examples.
 - That a tip does expire once its 12 hours are up and a hazard at its `ends_at`, and that a report
   between two notices confirms the older, are tested by examples.
 - That no reply of any route tells who reported or voted is tested by playing each scene twice, with

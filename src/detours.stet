@@ -7,8 +7,7 @@
 // Where there's no way round a leg, the truck may get through anyway, as when the report is wrong.
 // So such legs cut the route into stages, and each stage is planned as if the truck had reached it.
 //
-// If the way from a turnoff comes back through an earlier junction, the turnoff may move back
-// there.
+// If the way from a turnoff comes back through an earlier junction, the turnoff may move there.
 part proofs/detours
 
 import ./journey { Drive, Journey }
@@ -161,8 +160,7 @@ pub spec fn misses_no_turnoff(all: [Detour], leg: Int, journey: Journey) -> Bool
   }
 }
 
-// Whether it comes back through a junction where the truck could have turned off in the first
-// place.
+// Whether it comes back through a junction where the truck could have turned off to begin with.
 pub spec fn doubles_back(detour: Detour, all: [Detour], journey: Journey) -> Bool {
   opaque
 

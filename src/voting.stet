@@ -50,7 +50,7 @@ fn notice_of_copy(state: State, driver: Str, sent: SentReport) -> Text? {
 }
 
 // Returns the id of the notice that the report confirms. That's `new_id` unless the same thing has
-// already been reported, since copies would split the votes and fill the units.
+// already been reported, since a second notice would split the votes and fill the units.
 fn report(edit state: State, new_id: Str, driver: Str, sent: Report, now: Moment) -> Text {
   // Once a driver's dispute counts, no earlier sighting of theirs makes a notice of the same thing,
   // whether the one that they disputed stands or has ended.
