@@ -1,13 +1,5 @@
 # Notes
 
-## Open questions about the spec
-- Is a copy matched against its driver's last report of each notice, or just their last of all? It's
-  taken as the last of each notice, so that a unit can send a whole queue again. Any report that got
-  200 or 201 for a notice replaces the one before, even if it was seen earlier or had no `seen_at`.
-- Should rule 15 go by a fast clock's own times? A `seen_at` that's ahead counts as now. So a sighting
-  that arrives after its driver's dispute, and is still ahead, counts as the later of the two, unless
-  it's a copy. A confirmation of a standing notice is no report, so the same again isn't a copy.
-
 ## Rules that must always hold
 1. I'm warned of an obstacle before the last turnoff that my truck can use, or told that no detour
    is known. That holds even if I'll have signal again between the turnoff and the obstacle. A
@@ -31,7 +23,8 @@
 12. Only a moderator sets or changes a notice's times.
 13. Nobody else can withdraw my report.
 14. A withdrawn notice leaves my unit at its next check-in, and never comes back.
-15. Once my dispute counts, no earlier sighting of mine brings the same thing back.
+15. Once my dispute counts, no earlier sighting of mine brings the same thing back. A `seen_at`
+    that's ahead counts as now here too.
 16. A copy of my report never makes a notice or changes a vote.
 17. Moving a turnoff back never lengthens my drive, and I still pass each warning in time, whether or
     not I take the detour.
@@ -95,6 +88,8 @@
 - A report is a copy if it has a `seen_at`, and every field is as that driver sent it in their last
   report that made or confirmed some notice. Times are compared as instants, and a `seen_at` that's
   ahead as it was sent. A confirmation that's taken as a report counts as one here too.
+- A copy is matched against its driver's last report of each notice. Any report that got 200 or 201
+  for a notice replaces the one before, even if it was seen earlier or had no `seen_at`.
 - A copy gets 200 with that notice while it stands, and otherwise 409 `outdated`. A report's 400s and
   403s, and the limit of 30 days, come first.
 - A report with times is only the same thing as a notice with exactly those times. It counts as its
