@@ -96,8 +96,17 @@ fn sighting(road: Str, at_m: Int, seen_at: Moment?) -> Text {
   if seen_at is some(time) { "{place},\"seen_at\":\"{time}\"" } else { place }
 }
 
-fn report(driver: TestClient, hazard: Str, road: Str, at_m: Int, seen_at: Moment? = none) -> Reply {
-  driver.post("/notices", "\{{sighting(road, at_m, seen_at)},\"hazard\":{hazard}}")
+fn report(
+  driver: TestClient,
+  hazard: Str,
+  road: Str,
+  at_m: Int,
+  seen_at: Moment? = none,
+  times: Times = Times {},
+) -> Reply {
+  bounds = json.encode(times).trim_prefix("\{").trim_suffix("}")
+  fields = [sighting(road, at_m, seen_at), "\"hazard\":{hazard}", bounds]
+  driver.post("/notices", "\{{fields.filter(field => field != "").join(",")}}")
 }
 
 // Runs a scene on a network of one road, "ab".
@@ -131,9 +140,16 @@ test "a report has to be of a real place, time and hazard" with scenarios {
   })
 }
 
-// Votes from 4 km along "ab".
-fn vote(driver: TestClient, id: Str, verdict: Str, seen_at: Moment? = none) -> Reply {
-  driver.put("/notices/{id}/vote", "\{{sighting("ab", 4000, seen_at)},\"verdict\":\"{verdict}\"}")
+// `road` and `at_m` are where the driver was.
+fn vote(
+  driver: TestClient,
+  id: Str,
+  verdict: Str,
+  road: Str,
+  at_m: Int,
+  seen_at: Moment? = none,
+) -> Reply {
+  driver.put("/notices/{id}/vote", "\{{sighting(road, at_m, seen_at)},\"verdict\":\"{verdict}\"}")
 }
 
 fn standing_of(reply: Reply) -> Text {
@@ -144,11 +160,11 @@ test "one driver can't retract another's notice, but two can" with scenarios {
   with_road(() => {
     (ann, bo, cy) = (sign_up("ann"), sign_up("bo"), sign_up("cy"))
     id = report(ann, closure, "ab", 4000).text_at("id")
-    expect standing_of(vote(ann, id, "confirm")) == "standing 1:0"
-    expect standing_of(vote(bo, id, "dispute")) == "standing 1:1"
-    expect standing_of(vote(log_in("bo"), id, "dispute")) == "standing 1:1"
-    expect standing_of(vote(cy, id, "dispute")) == "retracted 1:2"
-    expect vote(ann, id, "confirm", Clock.now() - 1m).text_at("error") == "ended"
+    expect standing_of(vote(ann, id, "confirm", "ab", 4000)) == "standing 1:0"
+    expect standing_of(vote(bo, id, "dispute", "ab", 4000)) == "standing 1:1"
+    expect standing_of(vote(log_in("bo"), id, "dispute", "ab", 4000)) == "standing 1:1"
+    expect standing_of(vote(cy, id, "dispute", "ab", 4000)) == "retracted 1:2"
+    expect vote(ann, id, "confirm", "ab", 4000, Clock.now() - 1m).text_at("error") == "ended"
     expect ann.get("/roads/ab/notices").int_at("notices.size") == 0
   })
 }
@@ -158,14 +174,14 @@ test "only a driver who passed the spot since the report may dispute it" with sc
     (ann, bo) = (sign_up("ann"), sign_up("bo"))
     far = report(ann, closure, "ab", 5001).text_at("id")
     near = report(ann, low_bridge, "ab", 5000).text_at("id")
-    expect vote(bo, far, "dispute").text_at("error") == "not_at_spot"
+    expect vote(bo, far, "dispute", "ab", 4000).text_at("error") == "not_at_spot"
     _ = save_roads(log_in("boss"), [plain_road("bc")])
     elsewhere = report(ann, closure, "bc", 4000).text_at("id")
-    expect vote(bo, elsewhere, "dispute").text_at("error") == "not_at_spot"
-    expect vote(bo, near, "dispute", Clock.now() - 1h).text_at("error") == "outdated"
+    expect vote(bo, elsewhere, "dispute", "ab", 4000).text_at("error") == "not_at_spot"
+    expect vote(bo, near, "dispute", "ab", 4000, Clock.now() - 1h).text_at("error") == "outdated"
     wait(3h)
-    expect standing_of(vote(bo, near, "dispute", Clock.now() - 1h)) == "standing 1:1"
-    expect vote(bo, "nothing", "dispute").status() == 404
+    expect standing_of(vote(bo, near, "dispute", "ab", 4000, Clock.now() - 1h)) == "standing 1:1"
+    expect vote(bo, "nothing", "dispute", "ab", 4000).status() == 404
   })
 }
 
@@ -182,26 +198,29 @@ fn with_morning_closure(scene: fn(Text, Moment)) {
 test "old disputes don't retract a closure that has been seen since" with scenarios {
   with_morning_closure((id, midnight) => {
     (ann, bob, cyd, dee) = (log_in("ann"), sign_up("bob"), sign_up("cyd"), sign_up("dee"))
-    expect vote(ann, id, "confirm", midnight + 14h).status() == 200
+    expect vote(ann, id, "confirm", "ab", 4000, midnight + 14h).status() == 200
     for driver in [bob, cyd] {
-      expect vote(driver, id, "dispute", midnight + 10h).status() == 200
+      expect vote(driver, id, "dispute", "ab", 4000, midnight + 10h).status() == 200
     }
 
     expect standing_of(dee.get("/notices/{id}")) == "standing 1:2"
     expect Unit { driver: dee, roads: ["ab"] }.ask().text_at("add.0.id") == id
 
-    expect standing_of(vote(bob, id, "dispute", midnight + 14h + 5m)) == "standing 1:2"
-    expect standing_of(vote(dee, id, "dispute", midnight + 14h)) == "retracted 1:3"
+    expect standing_of(vote(bob, id, "dispute", "ab", 4000, midnight + 14h + 5m)) == "standing 1:2"
+    expect standing_of(vote(dee, id, "dispute", "ab", 4000, midnight + 14h)) == "retracted 1:3"
   })
 }
 
 test "a confirmation that's withdrawn no longer outweighs older disputes" with scenarios {
   with_morning_closure((id, midnight) => {
     eve = sign_up("eve")
-    _ = vote(eve, id, "confirm", midnight + 14h)
-    for name in ["bob", "cyd", "dee"] { _ = vote(sign_up(name), id, "dispute", midnight + 10h) }
+    _ = vote(eve, id, "confirm", "ab", 4000, midnight + 14h)
+    for name in ["bob", "cyd", "dee"] {
+      _ = vote(sign_up(name), id, "dispute", "ab", 4000, midnight + 10h)
+    }
+
     expect standing_of(eve.get("/notices/{id}")) == "standing 2:3"
-    expect standing_of(vote(eve, id, "dispute", midnight + 14h + 5m)) == "retracted 1:4"
+    expect standing_of(vote(eve, id, "dispute", "ab", 4000, midnight + 14h + 5m)) == "retracted 1:4"
   })
 }
 
@@ -210,7 +229,7 @@ test "votes that race count once for each driver" with scenarios {
     drivers = [sign_up("ann"), sign_up("bo"), sign_up("cy")]
     id = report(drivers[0], closure, "ab", 4000).text_at("id")
     statuses = simulate(only: [], () => tasks.map_index(6, i => {
-      vote(drivers[i % 3], id, if i % 3 == 2 { "dispute" } else { "confirm" }).status()
+      vote(drivers[i % 3], id, if i % 3 == 2 { "dispute" } else { "confirm" }, "ab", 4000).status()
     }))
 
     expect statuses.all(status => status == 200)
@@ -252,8 +271,8 @@ test "a late report doesn't bring back a disproved notice, but a new sighting do
     (ann, bo, cy) = (sign_up("ann"), sign_up("bo"), sign_up("cy"))
     id = report(ann, closure, "ab", 4000).text_at("id")
     wait(4h)
-    _ = vote(bo, id, "dispute", Clock.now() - 2h)
-    expect standing_of(vote(cy, id, "dispute", Clock.now() - 3h)) == "retracted 1:2"
+    _ = vote(bo, id, "dispute", "ab", 4000, Clock.now() - 2h)
+    expect standing_of(vote(cy, id, "dispute", "ab", 4000, Clock.now() - 3h)) == "retracted 1:2"
     expect report(ann, closure, "ab", 4000, Clock.now() - 190m).text_at("error") == "outdated"
     expect report(ann, closure, "ab", 4000, Clock.now() - 1h).status() == 201
   })
@@ -262,8 +281,8 @@ test "a late report doesn't bring back a disproved notice, but a new sighting do
 test "a dispute from before a sighting doesn't help to keep it out" with scenarios {
   with_morning_closure((id, midnight) => {
     (bob, cyd, dee) = (sign_up("bob"), sign_up("cyd"), sign_up("dee"))
-    _ = vote(bob, id, "dispute", midnight + 10h)
-    expect standing_of(vote(cyd, id, "dispute", midnight + 14h + 5m)) == "retracted 1:2"
+    _ = vote(bob, id, "dispute", "ab", 4000, midnight + 10h)
+    expect standing_of(vote(cyd, id, "dispute", "ab", 4000, midnight + 14h + 5m)) == "retracted 1:2"
     for (driver, seen_at) in [(dee, midnight + 9h + 30m), (cyd, midnight + 14h)] {
       late = report(driver, closure, "ab", 4000, seen_at)
       expect late.status() == 409 and late.text_at("error") == "outdated"
@@ -277,7 +296,7 @@ test "a notice that its reporter retracted doesn't keep out another's late repor
   with_road(() => {
     (ann, bo) = (sign_up("ann"), sign_up("bo"))
     id = report(ann, closure, "ab", 4000).text_at("id")
-    expect standing_of(vote(ann, id, "dispute")) == "retracted 0:1"
+    expect standing_of(vote(ann, id, "dispute", "ab", 4000)) == "retracted 0:1"
     expect report(ann, closure, "ab", 4000, Clock.now() - 1h).text_at("error") == "outdated"
     expect report(bo, closure, "ab", 4000, Clock.now() - 1h).status() == 201
   })
@@ -288,17 +307,17 @@ test "a sighting of a disproved closure doesn't count toward the next one there"
     (ann, bo, cy, di) = (sign_up("ann"), sign_up("bo"), sign_up("cy"), sign_up("di"))
     first = report(ann, closure, "ab", 4000).text_at("id")
     wait(4h)
-    for driver in [bo, cy] { _ = vote(driver, first, "dispute") }
+    for driver in [bo, cy] { _ = vote(driver, first, "dispute", "ab", 4000) }
     wait(1h)
     next = report(ann, closure, "ab", 4000).text_at("id")
     late = if each(true, false) {
       report(di, closure, "ab", 4000, Clock.now() - 2h)
     } else {
-      vote(di, next, "confirm", Clock.now() - 2h)
+      vote(di, next, "confirm", "ab", 4000, Clock.now() - 2h)
     }
 
     expect late.status() == 409 and late.text_at("error") == "outdated"
-    expect standing_of(vote(bo, next, "confirm", Clock.now() - 30m)) == "standing 2:0"
+    expect standing_of(vote(bo, next, "confirm", "ab", 4000, Clock.now() - 30m)) == "standing 2:0"
   })
 }
 
@@ -307,7 +326,7 @@ test "a report too old to check doesn't bring back a forgotten notice" with scen
     seen_at = Clock.now()
     id = report(sign_up("ann"), closure, "ab", 4000, seen_at).text_at("id")
     wait(1h)
-    for name in ["bo", "cy"] { _ = vote(sign_up(name), id, "dispute") }
+    for name in ["bo", "cy"] { _ = vote(sign_up(name), id, "dispute", "ab", 4000) }
     wait(31 * day)
     ann = log_in("ann")
     expect report(ann, closure, "ab", 4000, seen_at).status() == 409
@@ -434,7 +453,7 @@ fn Evidence.try_confirmation(
   seen_at: Moment,
 ) -> Text? {
   before = drivers[driver].get("/notices/{id}")
-  reply = vote(drivers[driver], id, "confirm", seen_at)
+  reply = vote(drivers[driver], id, "confirm", "ab", 4000, seen_at)
   if before.text_at("status") == "standing" { return @judge(driver, seen_at, reply) }
 
   expect drivers[driver].get("/notices/{id}").body == before.body
@@ -447,7 +466,7 @@ fn Evidence.try_confirmation(
 // to have passed since the report.
 fn Evidence.try_dispute(edit self, drivers: [TestClient], driver: Int, id: Text, seen_at: Moment) {
   before = drivers[driver].get("/notices/{id}")
-  reply = vote(drivers[driver], id, "dispute", seen_at)
+  reply = vote(drivers[driver], id, "dispute", "ab", 4000, seen_at)
   is_latest_word =
     @votes.any(pass => pass.id == id and pass.driver == driver and pass.seen_at <= seen_at)
   if before.text_at("status") != "standing" {
@@ -538,7 +557,7 @@ test "a tip expires 12 hours after it was last seen, and a hazard never does" wi
     tip = report(ann, parking_full, "ab", 4000).text_at("id")
     hazard = report(ann, closure, "ab", 4000).text_at("id")
     wait(10h)
-    _ = vote(bo, tip, "confirm", Clock.now() - 2h)
+    _ = vote(bo, tip, "confirm", "ab", 4000, Clock.now() - 2h)
     wait(9h)
     expect ann.get("/notices/{tip}").text_at("status") == "standing"
     wait(2h)
@@ -555,7 +574,7 @@ test "a late confirmation doesn't shorten a tip's life" with scenarios {
     (ann, bob) = (sign_up("ann"), sign_up("bob"))
     tip = report(ann, parking_full, "ab", 4000, Clock.now() - 1h).text_at("id")
     late = if each(true, false) {
-      vote(bob, tip, "confirm", Clock.now() - 13h)
+      vote(bob, tip, "confirm", "ab", 4000, Clock.now() - 13h)
     } else {
       report(bob, parking_full, "ab", 4000, Clock.now() - 13h)
     }
@@ -682,7 +701,7 @@ test "a hazard takes a tip's memory, and gives it back once it's disproved" with
     expect full.text_at("remove.0.reason") == "no_room" and full.text_at("add.0.id") == near
     expect full.json_at("left_out") == `{"hazards":1,"tips":1}`
 
-    for driver in [bo, cy] { _ = vote(driver, near, "dispute") }
+    for driver in [bo, cy] { _ = vote(driver, near, "dispute", "ab", 4000) }
     disproved = unit.check_in()
     expect disproved.text_at("remove.0.reason") == "retracted"
     expect disproved.text_at("add.0.id") == far
@@ -868,19 +887,6 @@ fn with_long_haul(scene: fn(TestClient, edit Unit)) {
 
 fn tomorrow(clock_time: Duration) -> Moment { Clock.now().round_down(day) + day + clock_time }
 
-fn announce(
-  client: TestClient,
-  times: Times,
-  road: Str = "cd",
-  at_m: Int = 50_000,
-  hazard: Str = closure,
-  seen_at: Moment? = none,
-) -> Reply {
-  bounds = json.encode(times).trim_prefix("\{").trim_suffix("}")
-  fields = [sighting(road, at_m, seen_at), "\"hazard\":{hazard}", bounds]
-  client.post("/notices", "\{{fields.filter(field => field != "").join(",")}}")
-}
-
 // The times in a notice or an entry. A time that's null fails the test.
 fn times_in(shown: Str) -> Times {
   expect not shown.contains("null")
@@ -898,7 +904,7 @@ test "a moderator's notice shows whichever times it has" with scenarios {
       ends_at: each(none, some(tomorrow(10h))),
     }
 
-    made = announce(boss, times)
+    made = report(boss, closure, "cd", 50_000, times: times)
     expect made.status() == 201 and times_in(made.body) == times
     expect times_in(unit.driver.get("/notices/{made.text_at("id")}").body) == times
     expect times_in(unit.driver.get("/roads/cd/notices").json_at("notices.0")) == times
@@ -907,22 +913,21 @@ test "a moderator's notice shows whichever times it has" with scenarios {
 
 test "a driver can't report times, and a moderator's have to make sense" with scenarios {
   with_long_haul((boss, unit) => {
-    nine = tomorrow(9h)
-    expect announce(unit.driver, Times { ends_at: nine }).status() == 403
-    expect announce(unit.driver, Times { starts_at: nine }).status() == 403
-    expect_refused(announce(boss, Times { ends_at: nine }, hazard: parking_full), 400, "bad_times")
-    expect_refused(
-      announce(boss, Times { starts_at: nine }, hazard: parking_full),
-      400,
-      "bad_times",
-    )
-    expect_refused(announce(boss, Times { starts_at: nine, ends_at: nine }), 400, "bad_times")
-    expect_refused(announce(boss, Times { ends_at: Clock.now() - 1m }), 400, "bad_times")
-    expect_refused(
-      announce(boss, Times { starts_at: Clock.now() - 1h, ends_at: Clock.now() }),
-      400,
-      "bad_times",
-    )
+    (now, nine) = (Clock.now(), tomorrow(9h))
+    for times in [Times { ends_at: nine }, Times { starts_at: nine }] {
+      expect report(unit.driver, closure, "cd", 50_000, times: times).status() == 403
+      expect_refused(report(boss, parking_full, "cd", 50_000, times: times), 400, "bad_times")
+    }
+
+    // The service's now is in whole milliseconds.
+    for times in [
+      Times { starts_at: now - 1h, ends_at: Clock.now().round_down(1ms) },
+      Times { starts_at: nine, ends_at: nine },
+      Times { ends_at: now - 1m },
+    ] {
+      expect_refused(report(boss, closure, "cd", 50_000, times: times), 400, "bad_times")
+    }
+
     expect boss.get("/roads/cd/notices").int_at("notices.size") == 0
   })
 }
@@ -945,13 +950,15 @@ test "each night's closure has its own notice" with scenarios {
   with_long_haul((boss, unit) => {
     expect report(unit.driver, closure, "cd", 50_000).status() == 201
     night = Times { starts_at: tomorrow(22h), ends_at: tomorrow(29h) }
-    first = announce(boss, night)
+    first = report(boss, closure, "cd", 50_000, times: night)
     expect first.status() == 201
-    expect announce(boss, night, at_m: 50_200).text_at("id") == first.text_at("id")
-    expect announce(boss, night, at_m: 50_201).status() == 201
-    expect announce(boss, Times { starts_at: tomorrow(46h), ends_at: tomorrow(53h) }).status()
-      == 201
-    expect announce(boss, Times { ..night, starts_at: none }).status() == 201
+    expect report(boss, closure, "cd", 50_200, times: night).text_at("id") == first.text_at("id")
+    expect report(boss, closure, "cd", 50_201, times: night).status() == 201
+
+    next_night = Times { starts_at: tomorrow(46h), ends_at: tomorrow(53h) }
+    for times in [next_night, Times { ..night, starts_at: none }] {
+      expect report(boss, closure, "cd", 50_000, times: times).status() == 201
+    }
   })
 }
 
@@ -963,7 +970,7 @@ test "a moderator replaces or clears a hazard's times, and its votes stay" with 
   with_road(() => {
     boss = log_in("boss")
     id = report(sign_up("ann"), closure, "ab", 4000).text_at("id")
-    _ = vote(sign_up("bob"), id, "dispute")
+    _ = vote(sign_up("bob"), id, "dispute", "ab", 4000)
     both = Times { starts_at: tomorrow(9h), ends_at: tomorrow(10h) }
     for times in [
       both,
@@ -1007,9 +1014,8 @@ test "a sighting only bears on a notice that was in force then" with scenarios {
   with_long_haul((boss, unit) => {
     (ann, bob, cyd, now) = (unit.driver, sign_up("bob"), sign_up("cyd"), Clock.now())
     times = Times { starts_at: now - 1h, ends_at: now + 1h }
-    id = announce(boss, times, seen_at: now - 3h).text_at("id")
-    dispute = "\{{sighting("cd", 50_000, now - 2h)},\"verdict\":\"dispute\"}"
-    expect_refused(bob.put("/notices/{id}/vote", dispute), 409, "not_in_force")
+    id = report(boss, closure, "cd", 50_000, now - 3h, times: times).text_at("id")
+    expect_refused(vote(bob, id, "dispute", "cd", 50_000, now - 2h), 409, "not_in_force")
 
     during = report(ann, closure, "cd", 50_000)
     expect during.status() == 200 and during.text_at("id") == id
@@ -1018,9 +1024,11 @@ test "a sighting only bears on a notice that was in force then" with scenarios {
     before = report(cyd, closure, "cd", 50_000, now - 2h)
     expect before.status() == 201 and times_in(before.body) == Times {}
 
-    again = announce(boss, times)
+    again = report(boss, closure, "cd", 50_000, times: times)
     expect again.status() == 200 and again.text_at("id") == id
-    expect announce(boss, Times { ..times, ends_at: now + 1h + 1s }).status() == 201
+    expect report(boss, closure, "cd", 50_000, times: Times { ..times, ends_at: now + 1h + 1s })
+        .status()
+      == 201
   })
 }
 
@@ -1028,25 +1036,26 @@ test "a vote counts from the moment that a notice starts" with scenarios {
   (verdict, counted) = each(("confirm", "standing 2:0"), ("dispute", "standing 1:1"))
   with_road(() => {
     (bob, start) = (sign_up("bob"), Clock.now() + 1h)
-    id = announce(log_in("boss"), Times { starts_at: start }, "ab", 4000).text_at("id")
-    expect_refused(vote(bob, id, verdict), 409, "not_in_force")
+    id = report(log_in("boss"), closure, "ab", 4000, times: Times { starts_at: start })
+      .text_at("id")
+    expect_refused(vote(bob, id, verdict, "ab", 4000), 409, "not_in_force")
     wait(2h)
-    expect_refused(vote(bob, id, verdict, start - 1us), 409, "not_in_force")
+    expect_refused(vote(bob, id, verdict, "ab", 4000, start - 1us), 409, "not_in_force")
     expect standing_of(bob.get("/notices/{id}")) == "standing 1:0"
-    expect standing_of(vote(bob, id, verdict, start)) == counted
+    expect standing_of(vote(bob, id, verdict, "ab", 4000, start)) == counted
   })
 }
 
 test "a vote that's refused for another reason isn't told that it's not in force" with scenarios {
   with_road(() => {
     (boss, bob, tonight) = (log_in("boss"), sign_up("bob"), Times { starts_at: Clock.now() + 12h })
-    far = announce(boss, tonight, "ab", 9000).text_at("id")
-    expect_refused(vote(bob, far, "dispute"), 409, "not_at_spot")
+    far = report(boss, closure, "ab", 9000, times: tonight).text_at("id")
+    expect_refused(vote(bob, far, "dispute", "ab", 4000), 409, "not_at_spot")
 
     _ = boss.delete("/notices/{report(bob, closure, "ab", 4000).text_at("id")}")
-    id = announce(boss, tonight, "ab", 4000).text_at("id")
+    id = report(boss, closure, "ab", 4000, times: tonight).text_at("id")
     for verdict in ["confirm", "dispute"] {
-      expect_refused(vote(bob, id, verdict, Clock.now() - 1h), 409, "outdated")
+      expect_refused(vote(bob, id, verdict, "ab", 4000, Clock.now() - 1h), 409, "outdated")
     }
   })
 }
@@ -1056,16 +1065,19 @@ test "a notice that was cleared only outdates what's the same in time too" with 
   with_road(() => {
     (boss, ann, now) = (log_in("boss"), sign_up("ann"), Clock.now())
     times = Times { starts_at: now - 1h }
-    id = announce(boss, times, "ab", 4000, seen_at: now - 3h).text_at("id")
+    id = report(boss, closure, "ab", 4000, now - 3h, times: times).text_at("id")
     if is_removed {
       expect boss.delete("/notices/{id}").status() == 204
     } else {
-      for name in ["bob", "cyd"] { expect vote(sign_up(name), id, "dispute").status() == 200 }
+      for name in ["bob", "cyd"] {
+        expect vote(sign_up(name), id, "dispute", "ab", 4000).status() == 200
+      }
     }
 
     expect_refused(report(ann, closure, "ab", 4000, now - 1h), 409, "outdated")
-    expect_refused(announce(boss, times, "ab", 4000, seen_at: now - 2h), 409, "outdated")
-    expect announce(boss, Times { starts_at: now }, "ab", 4000, seen_at: now - 1m).status() == 201
+    expect_refused(report(boss, closure, "ab", 4000, now - 2h, times: times), 409, "outdated")
+    expect report(boss, closure, "ab", 4000, now - 1m, times: Times { starts_at: now }).status()
+      == 201
     expect report(ann, closure, "ab", 4000, now - 1h - 1us).status() == 201
   })
 }
@@ -1092,7 +1104,7 @@ test "a hazard expires by the end that it was last given" with scenarios {
   with_road(() => {
     (boss, now) = (log_in("boss"), Clock.now())
     ids = [0, 1000, 2000].map(
-      at_m => announce(boss, Times { ends_at: now + 2h }, "ab", at_m).text_at("id")
+      at_m => report(boss, closure, "ab", at_m, times: Times { ends_at: now + 2h }).text_at("id")
     )
     _ = set_times(boss, ids[0], Times { ends_at: now + 1h })
     _ = set_times(boss, ids[1], Times { ends_at: now + 3h })
@@ -1109,7 +1121,7 @@ test "an expired hazard outdates just what was seen of it while it was in force"
   with_road(() => {
     (boss, bob, now) = (log_in("boss"), sign_up("bob"), Clock.now())
     (start, end) = (now + 1h, now + 2h)
-    _ = announce(boss, Times { starts_at: start, ends_at: end }, "ab", 4000)
+    _ = report(boss, closure, "ab", 4000, times: Times { starts_at: start, ends_at: end })
     wait(3h)
     for seen_at in [start, end - 1us] {
       expect_refused(report(bob, closure, "ab", 4200, seen_at), 409, "outdated")
@@ -1119,8 +1131,9 @@ test "an expired hazard outdates just what was seen of it while it was in force"
     expect report(bob, low_bridge, "ab", 4000, start).status() == 201
     next = report(bob, closure, "ab", 4000, each(start - 1us, end))
     expect next.status() == 201
-    expect_refused(vote(boss, next.text_at("id"), "confirm", start), 409, "outdated")
-    expect announce(boss, Times { starts_at: start }, "ab", 4000, seen_at: start).status() == 201
+    expect_refused(vote(boss, next.text_at("id"), "confirm", "ab", 4000, start), 409, "outdated")
+    expect report(boss, closure, "ab", 4000, start, times: Times { starts_at: start }).status()
+      == 201
   })
 }
 
@@ -1139,7 +1152,7 @@ test "a vote that races a change of times loses neither" with scenarios {
     (boss, bob, times) = (log_in("boss"), sign_up("bob"), Times { ends_at: Clock.now() + 1h })
     id = report(sign_up("ann"), closure, "ab", 4000).text_at("id")
     replies = simulate(only: [], () => tasks.map_index(2, i => {
-      if i == 0 { set_times(boss, id, times) } else { vote(bob, id, "confirm") }
+      if i == 0 { set_times(boss, id, times) } else { vote(bob, id, "confirm", "ab", 4000) }
     }))
 
     expect replies.all(reply => reply.status() == 200)
@@ -1173,7 +1186,8 @@ test "a hazard with times makes no other a spare, but can be one" with scenarios
   with_long_haul((boss, unit) => {
     _ = save_roads(boss, [plain_road("de", 100_000)])
     unit.roads.push("de")
-    id = announce(boss, Times { starts_at: tomorrow(12h) }, at_m: 10_000).text_at("id")
+    id = report(boss, closure, "cd", 10_000, times: Times { starts_at: tomorrow(12h) })
+      .text_at("id")
     bridge = report(boss, low_bridge, "cd", 20_000).text_at("id")
     _ = report(boss, closure, "de", 50_000)
     expect unit.load_with_room_for(2) == "cd 10000, cd 20000; 1 and 0 out"
@@ -1202,7 +1216,7 @@ const round_cd = "cd at bc 98000: take_detour c"
 
 test "a hazard that ends before the truck could get there is ignored" with scenarios {
   with_day_shift((boss, unit) => {
-    id = announce(boss, Times { ends_at: tomorrow(10h) }).text_at("id")
+    id = report(boss, closure, "cd", 50_000, times: Times { ends_at: tomorrow(10h) }).text_at("id")
     expect unit.load_with_room_for(20) == nothing_sent
       and unit.load_with_room_for(0) == nothing_sent
     expect Unit { ..unit, driven_m: 1 }.warnings() == [round_cd]
@@ -1217,7 +1231,8 @@ test "a hazard that ends before the truck could get there is ignored" with scena
 
 test "a hazard that starts after the truck has arrived is ignored" with scenarios {
   with_day_shift((boss, unit) => {
-    id = announce(boss, Times { starts_at: tomorrow(18h) }).text_at("id")
+    id = report(boss, closure, "cd", 50_000, times: Times { starts_at: tomorrow(18h) })
+      .text_at("id")
     first = unit.check_in()
     expect first.text_at("add.0.id") == id
 
@@ -1236,7 +1251,8 @@ test "the earliest time goes by any road, even one that the truck can't use" wit
     _ = save_roads(boss, [
       `{"id":"ca","from":"c","to":"a","length_m":50000,"one_way":true,"clearance_cm":300}`,
     ])
-    id = announce(boss, Times { ends_at: tomorrow(8h + 30m + 1s) }).text_at("id")
+    id = report(boss, closure, "cd", 50_000, times: Times { ends_at: tomorrow(8h + 30m + 1s) })
+      .text_at("id")
     expect unit.warnings() == [round_cd]
     _ = set_times(boss, id, Times { ends_at: tomorrow(8h + 30m) })
     expect unit.load_with_room_for(20) == nothing_sent
@@ -1246,7 +1262,8 @@ test "the earliest time goes by any road, even one that the truck can't use" wit
 test "a detour may use a road whose hazards are all ignored" with scenarios {
   with_day_shift((boss, unit) => {
     anns = report(unit.driver, closure, "cd", 50_000).text_at("id")
-    id = announce(boss, Times { ends_at: tomorrow(10h) }, "ring").text_at("id")
+    id = report(boss, closure, "ring", 50_000, times: Times { ends_at: tomorrow(10h) })
+      .text_at("id")
     expect unit.warnings() == [round_cd] and unit.ask().text_at("add.0.id") == anns
     expect unit.ask().json_at("add.0.detour.roads") == `["ring"]`
 
@@ -1267,7 +1284,8 @@ test "an earliest time isn't rounded, and on the truck's own road it's when it l
   with_long_haul((boss, unit) => {
     unit.driven_m = 99_999
     unit.timing = Timing { ..day_shift(), top_speed_kmh: 7 }
-    id = announce(boss, Times { ends_at: tomorrow(8h) + last_ignored }, road, 100_000).text_at("id")
+    id = report(boss, closure, road, 100_000, times: Times { ends_at: tomorrow(8h) + last_ignored })
+      .text_at("id")
     expect unit.warnings().is_empty()
     _ = set_times(boss, id, Times { ends_at: tomorrow(8h) + last_ignored + 1us })
     expect unit.warnings().size == 1
@@ -1277,7 +1295,7 @@ test "an earliest time isn't rounded, and on the truck's own road it's when it l
 test "a truck leaves now unless it says otherwise" with scenarios {
   with_long_haul((boss, unit) => {
     unit.timing = Timing { top_speed_kmh: 100, arrives_by: tomorrow(18h) }
-    _ = announce(boss, Times { ends_at: Clock.now() + 2h + 1m })
+    _ = report(boss, closure, "cd", 50_000, times: Times { ends_at: Clock.now() + 2h + 1m })
     expect unit.warnings() == [round_cd]
     wait(1m)
     expect unit.warnings().is_empty()
@@ -1311,10 +1329,6 @@ fn with_anns_closure(scene: fn(TestClient, Text, edit Unit)) {
     ann = copy unit.driver
     scene(ann, report(ann, closure, "cd", 50_000).text_at("id"), edit unit)
   })
-}
-
-fn vote_on_cd(driver: TestClient, id: Str, verdict: Str) -> Reply {
-  driver.put("/notices/{id}/vote", "\{{sighting("cd", 50_000, none)},\"verdict\":\"{verdict}\"}")
 }
 
 fn removal_of(id: Str, reason: Str) -> Text { "[\{\"id\":\"{id}\",\"reason\":\"{reason}\"}]" }
@@ -1380,7 +1394,7 @@ test "only its reporter withdraws a notice, and only while it stands" with scena
 
     expect withdraw(ann, id).status() == 200
     expect_refused(withdraw(ann, id), 409, "ended")
-    expect_refused(vote_on_cd(bob, id, "dispute"), 409, "ended")
+    expect_refused(vote(bob, id, "dispute", "cd", 50_000), 409, "ended")
     expect_refused(boss.delete("/notices/{id}"), 409, "ended")
     for other in [bob, boss] { expect withdraw(other, id).status() == 403 }
     expect standing_of(ann.get("/notices/{id}")) == "withdrawn 1:0"
@@ -1389,7 +1403,7 @@ test "only its reporter withdraws a notice, and only while it stands" with scena
 
 test "a disputed notice can be withdrawn" with scenarios {
   with_anns_closure((ann, id, _) => {
-    expect standing_of(vote_on_cd(sign_up("bob"), id, "dispute")) == "standing 1:1"
+    expect standing_of(vote(sign_up("bob"), id, "dispute", "cd", 50_000)) == "standing 1:1"
     withdrawn = withdraw(ann, id)
     expect withdrawn.status() == 200 and standing_of(withdrawn) == "withdrawn 1:1"
   })
@@ -1399,7 +1413,7 @@ test "a notice can't be withdrawn while another driver stands by it" with scenar
   with_anns_closure((ann, id, unit) => {
     bob = sign_up("bob")
     confirmed = if each(true, false) {
-      vote_on_cd(bob, id, "confirm")
+      vote(bob, id, "confirm", "cd", 50_000)
     } else {
       report(bob, closure, "cd", 50_100)
     }
@@ -1409,22 +1423,22 @@ test "a notice can't be withdrawn while another driver stands by it" with scenar
     expect withdraw(bob, id).status() == 403
     expect bob.get("/notices/{id}").body == confirmed.body and unit.warnings() == [round_cd]
 
-    expect standing_of(vote_on_cd(bob, id, "dispute")) == "standing 1:1"
+    expect standing_of(vote(bob, id, "dispute", "cd", 50_000)) == "standing 1:1"
     expect standing_of(withdraw(ann, id)) == "withdrawn 1:1"
   })
 }
 
 test "a notice isn't withdrawn if its only confirmation is another driver's" with scenarios {
   with_anns_closure((ann, id, _) => {
-    _ = vote_on_cd(sign_up("bob"), id, "confirm")
-    expect standing_of(vote_on_cd(ann, id, "dispute")) == "standing 1:1"
+    _ = vote(sign_up("bob"), id, "confirm", "cd", 50_000)
+    expect standing_of(vote(ann, id, "dispute", "cd", 50_000)) == "standing 1:1"
     expect_refused(withdraw(ann, id), 409, "confirmed")
   })
 }
 
 test "a withdrawn notice is kept for 30 days" with scenarios {
   with_long_haul((boss, _) => {
-    id = announce(boss, Times { ends_at: tomorrow(9h) }).text_at("id")
+    id = report(boss, closure, "cd", 50_000, times: Times { ends_at: tomorrow(9h) }).text_at("id")
     wait(1h)
     expect withdraw(boss, id).status() == 200
     wait(30 * day - 1m)
@@ -1466,7 +1480,8 @@ test "a withdrawal outdates just its own driver's earlier sightings of that thin
 
     bobs = report(bob, closure, "ab", 4000, first_seen)
     expect bobs.status() == 201
-    expect_refused(vote(ann, bobs.text_at("id"), "confirm", just_before), 409, "outdated")
+    late = vote(ann, bobs.text_at("id"), "confirm", "ab", 4000, just_before)
+    expect_refused(late, 409, "outdated")
     expect standing_of(report(ann, closure, "ab", 4000, just_after)) == "standing 2:0"
   })
 }
@@ -1493,24 +1508,9 @@ test "whatever fails, an acknowledged withdrawal is kept, and a retry is safe" w
   })
 }
 
-// These two are at 10 km along the long haul's cd.
-fn report_closed(driver: TestClient, seen_at: Moment?) -> Reply {
-  report(driver, closure, "cd", 10_000, seen_at)
-}
-
-fn pass_by(
-  driver: TestClient,
-  id: Str,
-  verdict: Str,
-  seen_at: Moment?,
-  at_m: Int = 10_000,
-) -> Reply {
-  driver.put("/notices/{id}/vote", "\{{sighting("cd", at_m, seen_at)},\"verdict\":\"{verdict}\"}")
-}
-
 fn have_two_dispute(id: Str, seen_at: Moment) {
-  _ = pass_by(sign_up("bob"), id, "dispute", seen_at)
-  expect standing_of(pass_by(sign_up("cat"), id, "dispute", seen_at)) == "retracted 1:2"
+  _ = vote(sign_up("bob"), id, "dispute", "cd", 10_000, seen_at)
+  expect standing_of(vote(sign_up("cat"), id, "dispute", "cd", 10_000, seen_at)) == "retracted 1:2"
 }
 
 // Runs a scene with the id of a closure that ann saw three hours ago, and the time of the disputes
@@ -1518,7 +1518,7 @@ fn have_two_dispute(id: Str, seen_at: Moment) {
 fn with_retracted_closure(scene: fn(Text, Moment, edit Unit)) {
   with_long_haul((_, unit) => {
     now = Clock.now()
-    id = report_closed(unit.driver, now - 3h).text_at("id")
+    id = report(unit.driver, closure, "cd", 10_000, now - 3h).text_at("id")
     expect unit.check_in().text_at("add.0.id") == id
     have_two_dispute(id, now - 2h)
     scene(id, now - 2h, edit unit)
@@ -1527,9 +1527,9 @@ fn with_retracted_closure(scene: fn(Text, Moment, edit Unit)) {
 
 test "a confirmation from after a retracted notice's disputes is a new report" with scenarios {
   with_retracted_closure((id, _, unit) => {
-    dans = pass_by(sign_up("dan"), id, "confirm", Clock.now() - 1m)
+    dans = vote(sign_up("dan"), id, "confirm", "cd", 10_000, Clock.now() - 1m)
     expect dans.status() == 201 and standing_of(dans) == "standing 1:0"
-    eves = pass_by(sign_up("eve"), id, "confirm", none)
+    eves = vote(sign_up("eve"), id, "confirm", "cd", 10_000)
     expect eves.status() == 200 and eves.text_at("id") == dans.text_at("id")
     expect standing_of(eves) == "standing 2:0"
     expect standing_of(unit.driver.get("/notices/{id}")) == "retracted 1:2"
@@ -1545,22 +1545,22 @@ test "a confirmation from after a retracted notice's disputes is a new report" w
 test "no other vote on a retracted notice makes a new one" with scenarios {
   with_retracted_closure((id, disputed_at, _) => {
     dan = sign_up("dan")
-    expect_refused(pass_by(dan, id, "confirm", disputed_at), 409, "ended")
-    expect_refused(pass_by(dan, id, "confirm", disputed_at, at_m: 100_001), 409, "ended")
-    expect_refused(pass_by(dan, id, "dispute", none), 409, "ended")
-    expect_refused(pass_by(dan, id, "dispute", Clock.now() + 1h), 409, "ended")
-    expect_refused(pass_by(dan, id, "confirm", none, at_m: 11_001), 409, "not_at_spot")
-    expect_refused(pass_by(dan, id, "confirm", Clock.now() + 1h), 400, "future_time")
+    expect_refused(vote(dan, id, "confirm", "cd", 10_000, disputed_at), 409, "ended")
+    expect_refused(vote(dan, id, "confirm", "cd", 100_001, disputed_at), 409, "ended")
+    expect_refused(vote(dan, id, "dispute", "cd", 10_000), 409, "ended")
+    expect_refused(vote(dan, id, "dispute", "cd", 10_000, Clock.now() + 1h), 409, "ended")
+    expect_refused(vote(dan, id, "confirm", "cd", 11_001), 409, "not_at_spot")
+    expect_refused(vote(dan, id, "confirm", "cd", 10_000, Clock.now() + 1h), 400, "future_time")
     expect dan.get("/roads/cd/notices").int_at("notices.size") == 0
   })
 }
 
 test "a confirmation of a removed notice is refused, however late" with scenarios {
   with_long_haul((boss, unit) => {
-    id = report_closed(unit.driver, Clock.now() - 3h).text_at("id")
+    id = report(unit.driver, closure, "cd", 10_000, Clock.now() - 3h).text_at("id")
     expect boss.delete("/notices/{id}").status() == 204
     wait(1s)
-    expect_refused(pass_by(sign_up("dan"), id, "confirm", Clock.now()), 409, "ended")
+    expect_refused(vote(sign_up("dan"), id, "confirm", "cd", 10_000, Clock.now()), 409, "ended")
   })
 }
 
@@ -1568,11 +1568,11 @@ test "a late confirmation has to be within the notice's times, and its report ha
     with scenarios {
   with_long_haul((boss, unit) => {
     end = Clock.now() + 1h
-    id = announce(boss, Times { ends_at: end }, at_m: 10_000).text_at("id")
+    id = report(boss, closure, "cd", 10_000, times: Times { ends_at: end }).text_at("id")
     have_two_dispute(id, Clock.now())
     wait(2h)
-    expect_refused(pass_by(unit.driver, id, "confirm", end), 409, "not_in_force")
-    made = pass_by(unit.driver, id, "confirm", end - 1us, at_m: 11_000)
+    expect_refused(vote(unit.driver, id, "confirm", "cd", 10_000, end), 409, "not_in_force")
+    made = vote(unit.driver, id, "confirm", "cd", 11_000, end - 1us)
     expect made.status() == 201 and made.int_at("at_m") == 10_000
     expect times_in(made.body) == Times {}
   })
@@ -1582,19 +1582,19 @@ test "a late confirmation is refused if the notice's spot is no longer on its ro
   with_retracted_closure((id, _, unit) => {
     boss = log_in("boss")
     expect save_roads(boss, [plain_road("cd", 9500)]).status() == 204
-    expect_refused(pass_by(unit.driver, id, "confirm", none, at_m: 9500), 400, "off_road")
+    expect_refused(vote(unit.driver, id, "confirm", "cd", 9500), 400, "off_road")
     expect boss.delete("/roads/cd").status() == 204
-    expect_refused(pass_by(unit.driver, id, "confirm", none), 400, "unknown_road")
+    expect_refused(vote(unit.driver, id, "confirm", "cd", 10_000), 400, "unknown_road")
   })
 }
 
 test "a confirmation isn't lost in a race with the older disputes" with scenarios {
   with_long_haul((_, unit) => {
     (drivers, now) = ([sign_up("bob"), sign_up("cat"), sign_up("dan")], Clock.now())
-    id = report_closed(unit.driver, now - 3h).text_at("id")
+    id = report(unit.driver, closure, "cd", 10_000, now - 3h).text_at("id")
     replies = simulate(only: [], () => tasks.map_index(3, i => {
       (verdict, age) = if i < 2 { ("dispute", 2h) } else { ("confirm", 1m) }
-      pass_by(drivers[i], id, verdict, now - age)
+      vote(drivers[i], id, verdict, "cd", 10_000, now - age)
     }))
 
     expect unit.warnings() == [round_cd]
@@ -1605,17 +1605,18 @@ test "a confirmation isn't lost in a race with the older disputes" with scenario
 test "a withdrawal doesn't let a report come back that its own driver has disputed" with scenarios {
   with_long_haul((_, unit) => {
     (ann, bob, now) = (unit.driver, sign_up("bob"), Clock.now())
-    id = report_closed(ann, now - 30m).text_at("id")
-    expect report_closed(bob, now - 20m).status() == 200
-    expect standing_of(pass_by(bob, id, "dispute", now - 10m)) == "standing 1:1"
+    id = report(ann, closure, "cd", 10_000, now - 30m).text_at("id")
+    expect report(bob, closure, "cd", 10_000, now - 20m).status() == 200
+    expect standing_of(vote(bob, id, "dispute", "cd", 10_000, now - 10m)) == "standing 1:1"
     expect withdraw(ann, id).status() == 200
     for age in [20m, 15m] {
-      expect_refused(report_closed(bob, now - age), 409, "outdated")
+      expect_refused(report(bob, closure, "cd", 10_000, now - age), 409, "outdated")
     }
 
-    next = report_closed(bob, now - each(5m, 10m))
+    next = report(bob, closure, "cd", 10_000, now - each(5m, 10m))
     expect next.status() == 201
-    expect_refused(pass_by(bob, next.text_at("id"), "confirm", now - 15m), 409, "outdated")
+    late = vote(bob, next.text_at("id"), "confirm", "cd", 10_000, now - 15m)
+    expect_refused(late, 409, "outdated")
   })
 }
 
@@ -1623,7 +1624,7 @@ test "an expired tip keeps out a report that its own driver has disputed" with s
   with_road(() => {
     (ann, bob, now) = (sign_up("ann"), sign_up("bob"), Clock.now())
     id = report(ann, parking_full, "ab", 4000, now - 11h).text_at("id")
-    expect vote(bob, id, "dispute").status() == 200
+    expect vote(bob, id, "dispute", "ab", 4000).status() == 200
     wait(2h)
     expect standing_of(ann.get("/notices/{id}")) == "expired 1:1"
     expect_refused(report(bob, parking_full, "ab", 4000, now - 1h), 409, "outdated")
@@ -1634,38 +1635,38 @@ test "an expired tip keeps out a report that its own driver has disputed" with s
 test "a copy from a fast clock doesn't undo a withdrawal or a removal" with scenarios {
   with_long_haul((boss, unit) => {
     (ann, seen_at) = (unit.driver, Clock.now() + 90s)
-    id = report_closed(ann, seen_at).text_at("id")
+    id = report(ann, closure, "cd", 10_000, seen_at).text_at("id")
     if each(true, false) {
       expect withdraw(ann, id).status() == 200
     } else {
       expect boss.delete("/notices/{id}").status() == 204
     }
 
-    expect_refused(report_closed(ann, seen_at), 409, "outdated")
+    expect_refused(report(ann, closure, "cd", 10_000, seen_at), 409, "outdated")
     power_loss()
     start([])
-    expect_refused(report_closed(ann, seen_at), 409, "outdated")
-    expect report_closed(ann, seen_at + 1s).status() == 201
+    expect_refused(report(ann, closure, "cd", 10_000, seen_at), 409, "outdated")
+    expect report(ann, closure, "cd", 10_000, seen_at + 1s).status() == 201
   })
 }
 
 test "a copy doesn't bring back what its driver retracted on the same pass" with scenarios {
   with_long_haul((_, unit) => {
     (ann, seen_at) = (unit.driver, Clock.now() - 1m)
-    id = report_closed(ann, seen_at).text_at("id")
-    expect standing_of(pass_by(ann, id, "dispute", seen_at)) == "retracted 0:1"
-    expect_refused(report_closed(ann, seen_at), 409, "outdated")
+    id = report(ann, closure, "cd", 10_000, seen_at).text_at("id")
+    expect standing_of(vote(ann, id, "dispute", "cd", 10_000, seen_at)) == "retracted 0:1"
+    expect_refused(report(ann, closure, "cd", 10_000, seen_at), 409, "outdated")
   })
 }
 
 test "a copy doesn't change its driver's vote back" with scenarios {
   with_long_haul((_, unit) => {
     (ann, seen_at) = (unit.driver, Clock.now() - 1m)
-    id = report_closed(sign_up("bob"), Clock.now() - 1h).text_at("id")
-    expect report_closed(ann, seen_at).status() == 200
-    disputed = pass_by(ann, id, "dispute", seen_at)
+    id = report(sign_up("bob"), closure, "cd", 10_000, Clock.now() - 1h).text_at("id")
+    expect report(ann, closure, "cd", 10_000, seen_at).status() == 200
+    disputed = vote(ann, id, "dispute", "cd", 10_000, seen_at)
     expect standing_of(disputed) == "standing 1:1"
-    again = report_closed(ann, seen_at)
+    again = report(ann, closure, "cd", 10_000, seen_at)
     expect again.status() == 200 and again.body == disputed.body
   })
 }
@@ -1673,26 +1674,27 @@ test "a copy doesn't change its driver's vote back" with scenarios {
 test "a copy belongs to its notice even if that has been given other times" with scenarios {
   with_long_haul((boss, unit) => {
     (ann, seen_at) = (unit.driver, Clock.now() - 1m)
-    id = report_closed(ann, seen_at).text_at("id")
+    id = report(ann, closure, "cd", 10_000, seen_at).text_at("id")
     timed = set_times(boss, id, Times { starts_at: Clock.now() + 1h })
-    again = report_closed(ann, seen_at)
+    again = report(ann, closure, "cd", 10_000, seen_at)
     expect again.status() == 200 and again.body == timed.body
     expect ann.get("/roads/cd/notices").int_at("notices.size") == 1
     expect withdraw(ann, id).status() == 200
-    expect_refused(report_closed(ann, seen_at), 409, "outdated")
+    expect_refused(report(ann, closure, "cd", 10_000, seen_at), 409, "outdated")
   })
 }
 
 test "a report that differs in any field, or is another driver's, isn't a copy" with scenarios {
   with_long_haul((boss, unit) => {
     seen_at = Clock.now() + 90s
-    expect withdraw(boss, report_closed(boss, seen_at).text_at("id")).status() == 200
+    expect withdraw(boss, report(boss, closure, "cd", 10_000, seen_at).text_at("id")).status()
+      == 200
     other = match each(0..5) {
       0 => report(boss, closure, "bc", 10_000, seen_at)
       1 => report(boss, closure, "cd", 10_001, seen_at)
       2 => report(boss, low_bridge, "cd", 10_000, seen_at)
-      3 => announce(boss, Times { starts_at: seen_at }, "cd", 10_000, closure, seen_at)
-      else => report_closed(unit.driver, seen_at)
+      3 => report(boss, closure, "cd", 10_000, seen_at, times: Times { starts_at: seen_at })
+      else => report(unit.driver, closure, "cd", 10_000, seen_at)
     }
 
     expect other.status() == 201
@@ -1703,31 +1705,32 @@ test "a copy is first refused for its times, its driver's role or its age" with 
   with_long_haul((boss, unit) => {
     (ann, seen_at, times) = (unit.driver, Clock.now(), Times { ends_at: Clock.now() + 1h })
     _ = boss.put("/members/ann/role", `{"role":"moderator"}`)
-    expect announce(ann, times, seen_at: seen_at).status() == 201
-    expect report_closed(ann, seen_at).status() == 201
+    expect report(ann, closure, "cd", 50_000, seen_at, times: times).status() == 201
+    expect report(ann, closure, "cd", 10_000, seen_at).status() == 201
     wait(2h)
-    expect_refused(announce(ann, times, seen_at: seen_at), 400, "bad_times")
+    expect_refused(report(ann, closure, "cd", 50_000, seen_at, times: times), 400, "bad_times")
     _ = boss.put("/members/ann/role", `{"role":"driver"}`)
-    expect announce(ann, times, seen_at: seen_at).status() == 403
+    expect report(ann, closure, "cd", 50_000, seen_at, times: times).status() == 403
     wait(30 * day)
-    expect_refused(report_closed(log_in("ann"), seen_at), 409, "outdated")
+    expect_refused(report(log_in("ann"), closure, "cd", 10_000, seen_at), 409, "outdated")
   })
 }
 
 test "a late confirmation that was taken as a report has copies too" with scenarios {
   with_retracted_closure((id, _, _) => {
     (dan, seen_at) = (sign_up("dan"), Clock.now() + 90s)
-    expect withdraw(dan, pass_by(dan, id, "confirm", seen_at).text_at("id")).status() == 200
-    expect_refused(pass_by(dan, id, "confirm", seen_at), 409, "outdated")
+    expect withdraw(dan, vote(dan, id, "confirm", "cd", 10_000, seen_at).text_at("id")).status()
+      == 200
+    expect_refused(vote(dan, id, "confirm", "cd", 10_000, seen_at), 409, "outdated")
   })
 }
 
 test "a copy that races its withdrawal leaves no closure" with scenarios {
   with_long_haul((_, unit) => {
     (ann, seen_at) = (unit.driver, Clock.now() + 90s)
-    id = report_closed(ann, seen_at).text_at("id")
+    id = report(ann, closure, "cd", 10_000, seen_at).text_at("id")
     replies = simulate(only: [], () => tasks.map_index(3, i => {
-      if i == 0 { withdraw(ann, id) } else { report_closed(ann, seen_at) }
+      if i == 0 { withdraw(ann, id) } else { report(ann, closure, "cd", 10_000, seen_at) }
     }))
 
     expect replies[0].status() == 200 and unit.warnings().is_empty()
@@ -1737,7 +1740,7 @@ test "a copy that races its withdrawal leaves no closure" with scenarios {
 data Filed { driver: Int, hazard: Text, at_m: Int, seen_at: Moment?, times: Times }
 
 fn Filed.send(self, drivers: [TestClient]) -> Reply {
-  announce(drivers[@driver], @times, "ab", @at_m, @hazard, @seen_at)
+  report(drivers[@driver], @hazard, "ab", @at_m, @seen_at, times: @times)
 }
 
 // Reports often differ in just one field, and a clock may be fast. Driver 0 is a moderator.
@@ -1760,7 +1763,7 @@ fn Filed.follow_up(self, id: Str, drivers: [TestClient], edit rng: random.Rng) {
     3 | 4 => _ = set_times(drivers[0], id, Times { starts_at: Clock.now() + 1h })
     5 => _ = set_times(drivers[0], id, Times { ends_at: Clock.now() + 500ms })
     6 => wait(12h)
-    else => _ = vote(drivers[rng.below(3)], id, "dispute", @seen_at)
+    else => _ = vote(drivers[rng.below(3)], id, "dispute", "ab", 4000, @seen_at)
   }
 }
 
@@ -1801,14 +1804,14 @@ test "whatever has happened since a report, its copy changes nothing" (seed: u64
 test "a driver whose old report was merged can dispute it from a later pass" with scenarios {
   with_long_haul((_, unit) => {
     (ann, bob, now) = (unit.driver, sign_up("bob"), Clock.now())
-    id = report_closed(ann, now - 10m).text_at("id")
-    merged = report_closed(bob, now - 2h)
+    id = report(ann, closure, "cd", 10_000, now - 10m).text_at("id")
+    merged = report(bob, closure, "cd", 10_000, now - 2h)
     expect merged.status() == 200 and standing_of(merged) == "standing 2:0"
 
-    expect_refused(pass_by(bob, id, "dispute", now - 2h - 1us), 409, "outdated")
-    disputed = pass_by(bob, id, "dispute", now - each(1h, 2h))
+    expect_refused(vote(bob, id, "dispute", "cd", 10_000, now - 2h - 1us), 409, "outdated")
+    disputed = vote(bob, id, "dispute", "cd", 10_000, now - each(1h, 2h))
     expect disputed.status() == 200 and standing_of(disputed) == "standing 1:1"
-    expect_refused(pass_by(sign_up("cat"), id, "dispute", now - 1h), 409, "outdated")
+    expect_refused(vote(sign_up("cat"), id, "dispute", "cd", 10_000, now - 1h), 409, "outdated")
     expect withdraw(ann, id).status() == 200
   })
 }
@@ -1856,7 +1859,7 @@ test "a turnoff doesn't move back to the end of a blocked road" with scenarios {
 test "a turnoff moves back to the junction that its detour passes last" with scenarios {
   with_long_haul((boss, unit) => {
     _ = save_roads(boss, [plain_road("ca", 110_000), plain_road("bd", 39_000)])
-    _ = report_closed(unit.driver, none)
+    _ = report(unit.driver, closure, "cd", 10_000)
     expect unit.warnings() == ["cd at ab 98000: take_detour b"]
     expect unit.ask().json_at("add.0.detour")
       == `{"turnoff":"b","roads":["bd"],"unlisted_roads":0,"rejoin":"d","length_m":39000}`
@@ -1903,7 +1906,7 @@ test "nobody else can tell which driver reported or voted" with scenarios {
     (ann, bo, cy, di) = (sign_up("ann"), sign_up("bo"), sign_up("cy"), sign_up("di"))
     boss = log_in("boss")
     id = report(di, closure, "ab", 4000).text_at("id")
-    if deed is :retracts { _ = vote(boss, id, "dispute") }
+    if deed is :retracts { _ = vote(boss, id, "dispute", "ab", 4000) }
     done = worlds.secretly_either(
       owner: ann,
       outsiders: [cy, di, boss, anonymous()],
@@ -1916,7 +1919,7 @@ test "nobody else can tell which driver reported or voted" with scenarios {
     _ = report(cy, low_bridge, "ab", 4000, Clock.now() - 1h)
     _ = report(cy, low_bridge, "ab", 4000)
     _ = report(cy, closure, "ab", 4000, Clock.now() - 1h)
-    _ = vote(cy, id, "confirm")
+    _ = vote(cy, id, "confirm", "ab", 4000)
     for outsider in [cy, di, boss, anonymous()] { _ = withdraw(outsider, done.text_at("id")) }
     worlds.also_get(["/roads/ab/notices?limit=1"])
   })
@@ -1926,8 +1929,8 @@ fn Deed.do_as(self, driver: TestClient, id: Str) -> Reply {
   reply = match self {
     :reports => report(driver, low_bridge, "ab", 4000)
     :withdraws => withdraw(driver, report(driver, low_bridge, "ab", 4000).text_at("id"))
-    :confirms => vote(driver, id, "confirm")
-    :disputes | :retracts => vote(driver, id, "dispute")
+    :confirms => vote(driver, id, "confirm", "ab", 4000)
+    :disputes | :retracts => vote(driver, id, "dispute", "ab", 4000)
   }
 
   expect reply.status() is 200 | 201
@@ -1946,9 +1949,10 @@ fn set_up_driver(name: Str) -> Customer {
   _ = boss.delete("/notices/{report(driver, low_bridge, "bc", 0).text_at("id")}")
   _ = withdraw(driver, report(driver, closure, "lane", 0).text_at("id"))
   _ = report(driver, parking_full, "cd", 0)
-  roadworks = announce(boss, Times { starts_at: tomorrow(22h) }, "ring", 0).text_at("id")
+  roadworks =
+    report(boss, closure, "ring", 0, times: Times { starts_at: tomorrow(22h) }).text_at("id")
   _ = set_times(boss, roadworks, Times { ends_at: tomorrow(9h) })
-  _ = vote(driver, report(driver, closure, "ab", 4000).text_at("id"), "confirm")
+  _ = vote(driver, report(driver, closure, "ab", 4000).text_at("id"), "confirm", "ab", 4000)
   _ = Unit { driver }.ask()
   _ = Unit { driver, timing: day_shift() }.ask()
   Customer {
