@@ -33,8 +33,8 @@ const road_ab = `{"id":"ab","from":"a","to":"b","length_m":10000}`
 
 test "only a moderator enters roads" with scenarios {
   with_server(() => {
-    expect save_roads(anonymous(), [road_ab]).status() == 401
-    expect save_roads(sign_up("ann"), [road_ab]).status() == 403
+    expect_refused(save_roads(anonymous(), [road_ab]), 401, "bad_key")
+    expect_refused(save_roads(sign_up("ann"), [road_ab]), 403, "forbidden")
     expect save_roads(log_in("boss"), [road_ab]).status() == 204
   })
 }
@@ -42,16 +42,18 @@ test "only a moderator enters roads" with scenarios {
 test "a road that makes no sense is refused" with scenarios {
   with_server(() => {
     boss = log_in("boss")
-    expect save_roads(boss, [road_ab, road_ab]).text_at("error") == "repeated_road"
+    expect_refused(save_roads(boss, [road_ab, road_ab]), 400, "repeated_road")
     for bad in [
       `{"id":"aa","from":"a","to":"a","length_m":1}`,
       `{"id":"ab","from":"a","to":"b","length_m":0}`,
       `{"id":"a/b","from":"a","to":"b","length_m":1}`,
       `{"id":"ab","from":"a","to":"b","length_m":1,"clearance_cm":-1}`,
-      `{"id":"ab","from":"a","to":"b","length_m":1,"clearance":380}`,
     ] {
-      expect save_roads(boss, [bad]).status() == 400
+      expect_refused(save_roads(boss, [bad]), 400, "bad_request")
     }
+
+    misspelled = `{"id":"ab","from":"a","to":"b","length_m":1,"clearance":380}`
+    expect_refused(save_roads(boss, [misspelled]), 400, "unknown_name")
   })
 }
 
@@ -66,9 +68,10 @@ test "drivers read the roads, and a moderator replaces or deletes one" with scen
     _ = save_roads(boss, [road_ab.replace("10000", "12000")])
     expect ann.get("/roads/ab").int_at("length_m") == 12_000
 
-    expect ann.delete("/roads/ab").status() == 403
+    expect_refused(ann.delete("/roads/ab"), 403, "forbidden")
     expect boss.delete("/roads/ab").status() == 204
-    expect boss.delete("/roads/ab").status() == 404 and ann.get("/roads/ab").status() == 404
+    expect_refused(boss.delete("/roads/ab"), 404, "not_found")
+    expect_refused(ann.get("/roads/ab"), 404, "not_found")
   })
 }
 
@@ -76,14 +79,14 @@ test "only the admin appoints and dismisses moderators" with scenarios {
   with_server(() => {
     (boss, mo, ann) = (log_in("boss"), sign_up("mo"), sign_up("ann"))
     appoint = `{"role":"moderator"}`
-    expect ann.put("/members/ann/role", appoint).status() == 403
+    expect_refused(ann.put("/members/ann/role", appoint), 403, "forbidden")
     expect boss.put("/members/mo/role", appoint).status() == 204
     expect save_roads(mo, [road_ab]).status() == 204
-    expect mo.put("/members/ann/role", appoint).status() == 403
+    expect_refused(mo.put("/members/ann/role", appoint), 403, "forbidden")
 
     expect boss.put("/members/mo/role", `{"role":"driver"}`).status() == 204
-    expect save_roads(mo, [road_ab]).status() == 403
-    expect boss.put("/members/boss/role", `{"role":"driver"}`).status() == 403
+    expect_refused(save_roads(mo, [road_ab]), 403, "forbidden")
+    expect_refused(boss.put("/members/boss/role", `{"role":"driver"}`), 403, "outranked")
   })
 }
 
@@ -124,18 +127,18 @@ test "a driver's report is shown to others" with scenarios {
     expect made.status() == 201
     expect bo.get("/notices/{made.text_at("id")}").json_at("hazard") == low_bridge
     expect bo.get("/roads/ab/notices").int_at("notices.0.at_m") == 4000
-    expect anonymous().get("/roads/ab/notices").status() == 401
-    expect log_in("boss").delete("/roads/ab").status() == 409
+    expect_refused(anonymous().get("/roads/ab/notices"), 401, "bad_key")
+    expect_refused(log_in("boss").delete("/roads/ab"), 409, "conflict")
   })
 }
 
 test "a report has to be of a real place, time and hazard" with scenarios {
   with_road(() => {
     ann = sign_up("ann")
-    expect report(ann, closure, "zz", 0).text_at("error") == "unknown_road"
-    expect report(ann, closure, "ab", 10_001).text_at("error") == "off_road"
-    expect report(ann, closure, "ab", 0, Clock.now() + 1h).text_at("error") == "future_time"
-    expect report(ann, `{"kind":"low_bridge"}`, "ab", 0).status() == 400
+    expect_refused(report(ann, closure, "zz", 0), 400, "unknown_road")
+    expect_refused(report(ann, closure, "ab", 10_001), 400, "off_road")
+    expect_refused(report(ann, closure, "ab", 0, Clock.now() + 1h), 400, "future_time")
+    expect_refused(report(ann, `{"kind":"low_bridge"}`, "ab", 0), 400, "bad_request")
     expect report(ann, parking_full, "ab", 10_000, Clock.now() + 1m).status() == 201
   })
 }
@@ -164,7 +167,7 @@ test "one driver can't retract another's notice, but two can" with scenarios {
     expect standing_of(vote(bo, id, "dispute", "ab", 4000)) == "standing 1:1"
     expect standing_of(vote(log_in("bo"), id, "dispute", "ab", 4000)) == "standing 1:1"
     expect standing_of(vote(cy, id, "dispute", "ab", 4000)) == "retracted 1:2"
-    expect vote(ann, id, "confirm", "ab", 4000, Clock.now() - 1m).text_at("error") == "ended"
+    expect_refused(vote(ann, id, "confirm", "ab", 4000, Clock.now() - 1m), 409, "ended")
     expect ann.get("/roads/ab/notices").int_at("notices.size") == 0
   })
 }
@@ -174,14 +177,14 @@ test "only a driver who passed the spot since the report may dispute it" with sc
     (ann, bo) = (sign_up("ann"), sign_up("bo"))
     far = report(ann, closure, "ab", 5001).text_at("id")
     near = report(ann, low_bridge, "ab", 5000).text_at("id")
-    expect vote(bo, far, "dispute", "ab", 4000).text_at("error") == "not_at_spot"
+    expect_refused(vote(bo, far, "dispute", "ab", 4000), 409, "not_at_spot")
     _ = save_roads(log_in("boss"), [plain_road("bc")])
     elsewhere = report(ann, closure, "bc", 4000).text_at("id")
-    expect vote(bo, elsewhere, "dispute", "ab", 4000).text_at("error") == "not_at_spot"
-    expect vote(bo, near, "dispute", "ab", 4000, Clock.now() - 1h).text_at("error") == "outdated"
+    expect_refused(vote(bo, elsewhere, "dispute", "ab", 4000), 409, "not_at_spot")
+    expect_refused(vote(bo, near, "dispute", "ab", 4000, Clock.now() - 1h), 409, "outdated")
     wait(3h)
     expect standing_of(vote(bo, near, "dispute", "ab", 4000, Clock.now() - 1h)) == "standing 1:1"
-    expect vote(bo, "nothing", "dispute", "ab", 4000).status() == 404
+    expect_refused(vote(bo, "nothing", "dispute", "ab", 4000), 404, "not_found")
   })
 }
 
@@ -211,7 +214,7 @@ test "old disputes don't retract a closure that has been seen since" with scenar
   })
 }
 
-test "a confirmation that's withdrawn no longer outweighs older disputes" with scenarios {
+test "a confirmation that's changed to a dispute no longer outweighs older ones" with scenarios {
   with_morning_closure((id, midnight) => {
     eve = sign_up("eve")
     _ = vote(eve, id, "confirm", "ab", 4000, midnight + 14h)
@@ -273,7 +276,7 @@ test "a late report doesn't bring back a disproved notice, but a new sighting do
     wait(4h)
     _ = vote(bo, id, "dispute", "ab", 4000, Clock.now() - 2h)
     expect standing_of(vote(cy, id, "dispute", "ab", 4000, Clock.now() - 3h)) == "retracted 1:2"
-    expect report(ann, closure, "ab", 4000, Clock.now() - 190m).text_at("error") == "outdated"
+    expect_refused(report(ann, closure, "ab", 4000, Clock.now() - 190m), 409, "outdated")
     expect report(ann, closure, "ab", 4000, Clock.now() - 1h).status() == 201
   })
 }
@@ -285,7 +288,7 @@ test "a dispute from before a sighting doesn't help to keep it out" with scenari
     expect standing_of(vote(cyd, id, "dispute", "ab", 4000, midnight + 14h + 5m)) == "retracted 1:2"
     for (driver, seen_at) in [(dee, midnight + 9h + 30m), (cyd, midnight + 14h)] {
       late = report(driver, closure, "ab", 4000, seen_at)
-      expect late.status() == 409 and late.text_at("error") == "outdated"
+      expect_refused(late, 409, "outdated")
     }
 
     expect report(dee, closure, "ab", 4000, midnight + 14h).status() == 201
@@ -297,7 +300,7 @@ test "a notice that its reporter retracted doesn't keep out another's late repor
     (ann, bo) = (sign_up("ann"), sign_up("bo"))
     id = report(ann, closure, "ab", 4000).text_at("id")
     expect standing_of(vote(ann, id, "dispute", "ab", 4000)) == "retracted 0:1"
-    expect report(ann, closure, "ab", 4000, Clock.now() - 1h).text_at("error") == "outdated"
+    expect_refused(report(ann, closure, "ab", 4000, Clock.now() - 1h), 409, "outdated")
     expect report(bo, closure, "ab", 4000, Clock.now() - 1h).status() == 201
   })
 }
@@ -316,7 +319,7 @@ test "a sighting of a disproved closure doesn't count toward the next one there"
       vote(di, next, "confirm", "ab", 4000, Clock.now() - 2h)
     }
 
-    expect late.status() == 409 and late.text_at("error") == "outdated"
+    expect_refused(late, 409, "outdated")
     expect standing_of(vote(bo, next, "confirm", "ab", 4000, Clock.now() - 30m)) == "standing 2:0"
   })
 }
@@ -329,13 +332,13 @@ test "a report too old to check doesn't bring back a forgotten notice" with scen
     for name in ["bo", "cy"] { _ = vote(sign_up(name), id, "dispute", "ab", 4000) }
     wait(31 * day)
     ann = log_in("ann")
-    expect report(ann, closure, "ab", 4000, seen_at).status() == 409
+    expect_refused(report(ann, closure, "ab", 4000, seen_at), 409, "outdated")
     expect report(ann, low_bridge, "ab", 4000, Clock.now() - 30 * day + 1m).status() == 201
 
     // In UTC this is in the year -1, which RFC 3339 can't write.
     body =
       `{"road":"ab","at_m":0,"hazard":{"kind":"closure"},"seen_at":"0000-01-01T00:00:00+23:59"}`
-    expect ann.post("/notices", body).text_at("error") == "outdated"
+    expect_refused(ann.post("/notices", body), 409, "outdated")
   })
 }
 
@@ -393,7 +396,7 @@ fn Evidence.try_withdrawal(edit self, drivers: [TestClient], driver: Int, id: St
   before = drivers[driver].get("/notices/{id}")
   reply = withdraw(drivers[driver], id)
   if @reporters[id] != driver {
-    expect reply.status() == 403
+    expect_refused(reply, 403, "forbidden")
   } else if before.text_at("status") != "standing" {
     expect_refused(reply, 409, "ended")
   } else if @votes.any(pass => pass.id == id and pass.driver != driver and not pass.is_dispute) {
@@ -543,10 +546,10 @@ test "a moderator removes a notice, which frees its road" with scenarios {
     (boss, ann) = (log_in("boss"), sign_up("ann"))
     id = report(ann, closure, "ab", 4000).text_at("id")
     wait(1h)
-    expect ann.delete("/notices/{id}").status() == 403
+    expect_refused(ann.delete("/notices/{id}"), 403, "forbidden")
     expect boss.delete("/notices/{id}").status() == 204
     expect ann.get("/notices/{id}").text_at("status") == "removed"
-    expect report(ann, closure, "ab", 4000, Clock.now() - 1m).text_at("error") == "outdated"
+    expect_refused(report(ann, closure, "ab", 4000, Clock.now() - 1m), 409, "outdated")
     expect boss.delete("/roads/ab").status() == 204
   })
 }
@@ -564,7 +567,7 @@ test "a tip expires 12 hours after it was last seen, and a hazard never does" wi
     expect ann.get("/notices/{tip}").text_at("status") == "expired"
 
     wait(31 * day)
-    expect log_in("ann").get("/notices/{tip}").status() == 404
+    expect_refused(log_in("ann").get("/notices/{tip}"), 404, "not_found")
     expect standing_of(log_in("ann").get("/notices/{hazard}")) == "standing 1:0"
   })
 }
@@ -915,7 +918,7 @@ test "a driver can't report times, and a moderator's have to make sense" with sc
   with_long_haul((boss, unit) => {
     (now, nine) = (Clock.now(), tomorrow(9h))
     for times in [Times { ends_at: nine }, Times { starts_at: nine }] {
-      expect report(unit.driver, closure, "cd", 50_000, times: times).status() == 403
+      expect_refused(report(unit.driver, closure, "cd", 50_000, times: times), 403, "forbidden")
       expect_refused(report(boss, parking_full, "cd", 50_000, times: times), 400, "bad_times")
     }
 
@@ -995,16 +998,20 @@ test "times that are refused change nothing" with scenarios {
     expect boss.delete("/notices/{removed}").status() == 204
     before = [own, tip, removed].map(id => boss.get("/notices/{id}").body)
 
-    expect set_times(ann, own, Times { ends_at: nine }).status() == 403
-    expect set_times(ann, own, Times {}).status() == 403
+    expect_refused(set_times(ann, own, Times { ends_at: nine }), 403, "forbidden")
+    expect_refused(set_times(ann, own, Times {}), 403, "forbidden")
     expect_refused(set_times(boss, tip, Times { ends_at: nine }), 400, "bad_times")
     expect_refused(set_times(boss, own, Times { starts_at: nine, ends_at: nine }), 400, "bad_times")
     expect_refused(set_times(boss, own, Times { ends_at: Clock.now() - 1m }), 400, "bad_times")
     expect_refused(set_times(boss, removed, Times { ends_at: nine }), 409, "ended")
-    expect set_times(boss, "nothing", Times {}).status() == 404
+    expect_refused(set_times(boss, "nothing", Times {}), 404, "not_found")
 
     // A misspelled time mustn't be taken for `{}`.
-    expect boss.put("/notices/{own}/times", "\{\"end_at\":\"{nine}\"}").status() == 400
+    expect_refused(
+      boss.put("/notices/{own}/times", "\{\"end_at\":\"{nine}\"}"),
+      400,
+      "unknown_name",
+    )
     expect set_times(boss, tip, Times {}).status() == 200
     expect [own, tip, removed].map(id => boss.get("/notices/{id}").body) == before
   })
@@ -1387,16 +1394,16 @@ test "a withdrawn hazard gives its slot to a tip, which can be withdrawn too" wi
 test "only its reporter withdraws a notice, and only while it stands" with scenarios {
   with_anns_closure((ann, id, _) => {
     (bob, boss) = (sign_up("bob"), log_in("boss"))
-    for other in [bob, boss] { expect withdraw(other, id).status() == 403 }
-    expect withdraw(anonymous(), id).status() == 401
-    expect withdraw(ann, "nothing").status() == 404
+    for other in [bob, boss] { expect_refused(withdraw(other, id), 403, "forbidden") }
+    expect_refused(withdraw(anonymous(), id), 401, "bad_key")
+    expect_refused(withdraw(ann, "nothing"), 404, "not_found")
     expect standing_of(ann.get("/notices/{id}")) == "standing 1:0"
 
     expect withdraw(ann, id).status() == 200
     expect_refused(withdraw(ann, id), 409, "ended")
     expect_refused(vote(bob, id, "dispute", "cd", 50_000), 409, "ended")
     expect_refused(boss.delete("/notices/{id}"), 409, "ended")
-    for other in [bob, boss] { expect withdraw(other, id).status() == 403 }
+    for other in [bob, boss] { expect_refused(withdraw(other, id), 403, "forbidden") }
     expect standing_of(ann.get("/notices/{id}")) == "withdrawn 1:0"
   })
 }
@@ -1420,7 +1427,7 @@ test "a notice can't be withdrawn while another driver stands by it" with scenar
 
     expect standing_of(confirmed) == "standing 2:0"
     expect_refused(withdraw(ann, id), 409, "confirmed")
-    expect withdraw(bob, id).status() == 403
+    expect_refused(withdraw(bob, id), 403, "forbidden")
     expect bob.get("/notices/{id}").body == confirmed.body and unit.warnings() == [round_cd]
 
     expect standing_of(vote(bob, id, "dispute", "cd", 50_000)) == "standing 1:1"
@@ -1444,7 +1451,7 @@ test "a withdrawn notice is kept for 30 days" with scenarios {
     wait(30 * day - 1m)
     expect log_in("ann").get("/notices/{id}").text_at("status") == "withdrawn"
     wait(2m)
-    expect withdraw(log_in("boss"), id).status() == 404
+    expect_refused(withdraw(log_in("boss"), id), 404, "not_found")
   })
 }
 
@@ -1710,7 +1717,7 @@ test "a copy is first refused for its times, its driver's role or its age" with 
     wait(2h)
     expect_refused(report(ann, closure, "cd", 50_000, seen_at, times: times), 400, "bad_times")
     _ = boss.put("/members/ann/role", `{"role":"driver"}`)
-    expect report(ann, closure, "cd", 50_000, seen_at, times: times).status() == 403
+    expect_refused(report(ann, closure, "cd", 50_000, seen_at, times: times), 403, "forbidden")
     wait(30 * day)
     expect_refused(report(log_in("ann"), closure, "cd", 10_000, seen_at), 409, "outdated")
   })
@@ -1878,13 +1885,13 @@ test "a check-in that makes no sense is refused" with scenarios {
   with_highway(() => {
     driver = sign_up("ann")
     held = Held { id: "n", version: "1" }
-    expect Unit { driver: anonymous() }.ask().status() == 401
-    expect Unit { driver, roads: [] }.ask().status() == 400
-    expect Unit { driver, height_cm: 0 }.ask().status() == 400
-    expect Unit { driver, roads: ["ab", "zz"] }.ask().text_at("error") == "unknown_road"
-    expect Unit { driver, roads: ["ab", "cd"] }.ask().text_at("error") == "broken_route"
-    expect Unit { driver, roads: ["ab", "ab"] }.ask().text_at("error") == "looping_route"
-    expect Unit { driver, stored: [held, held] }.ask().text_at("error") == "repeated_notice"
+    expect_refused(Unit { driver: anonymous() }.ask(), 401, "bad_key")
+    expect_refused(Unit { driver, roads: [] }.ask(), 400, "bad_request")
+    expect_refused(Unit { driver, height_cm: 0 }.ask(), 400, "bad_request")
+    expect_refused(Unit { driver, roads: ["ab", "zz"] }.ask(), 400, "unknown_road")
+    expect_refused(Unit { driver, roads: ["ab", "cd"] }.ask(), 400, "broken_route")
+    expect_refused(Unit { driver, roads: ["ab", "ab"] }.ask(), 400, "looping_route")
+    expect_refused(Unit { driver, stored: [held, held] }.ask(), 400, "repeated_notice")
   })
 }
 
@@ -1892,7 +1899,7 @@ test "a token stops working when its driver logs out" with scenarios {
   with_road(() => {
     ann = sign_up("ann")
     expect ann.post("/logout", "").status() == 204
-    expect ann.get("/roads").status() == 401
+    expect_refused(ann.get("/roads"), 401, "bad_key")
   })
 }
 
