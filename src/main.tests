@@ -1,35 +1,28 @@
-// These tests run the real server on a simulated network, disk and clock.
+// These tests run the real server on a simulated network, disk and clock. So do those in scenes/,
+// which has a file for each group of rules.
 import json
 import random
 import tasks
 import server/access_test { Customer }
 import server/request_search
-import server/scenarios {
-  Reply, TestClient, anonymous, as_user, day, kill, power_loss, start, wait,
-}
+import server/scenarios { Reply, TestClient, anonymous, day, kill, power_loss, start, wait }
 import server/two_worlds
 import ./memory { Held }
 import ./schedule { Timing }
 import ./times { Times }
+import ./scenes/cab_unit { Unit, day_shift, removal_of }
+import ./scenes/networks {
+  one_way, plain_road, road_ab, round_cd, side_road, with_highway, with_long_haul,
+  with_morning_closure, with_road, with_route,
+}
+import ./scenes/requests {
+  closure, expect_refused, log_in, low_bridge, parking_full, report, save_roads, set_times,
+  sighting, sign_up, standing_of, times_in, tomorrow, vote, withdraw,
+}
 
-fn with_server(scene: fn()) {
+pub fn with_server(scene: fn()) {
   scenarios.run(main, settings: ["ADMIN_NAME=boss", "ADMIN_PASSWORD=boss password"], scene)
 }
-
-fn sign_up(name: Str) -> TestClient {
-  as_user(name).with_login(anonymous().post("/join", "name={name}&password={name}+password", :form))
-}
-
-fn log_in(name: Str) -> TestClient {
-  as_user(name)
-    .with_login(anonymous().post("/login", "name={name}&password={name}+password", :form))
-}
-
-fn save_roads(client: TestClient, roads: [Str]) -> Reply {
-  client.post("/roads", "\{\"roads\":[{roads.join(",")}]}")
-}
-
-const road_ab = `{"id":"ab","from":"a","to":"b","length_m":10000}`
 
 test "only a moderator enters roads" with scenarios {
   with_server(() => {
@@ -90,36 +83,6 @@ test "only the admin appoints and dismisses moderators" with scenarios {
   })
 }
 
-const closure = `{"kind":"closure"}`
-const low_bridge = `{"kind":"low_bridge","clearance_cm":380}`
-const parking_full = `{"kind":"parking_full"}`
-
-fn sighting(road: Str, at_m: Int, seen_at: Moment?) -> Text {
-  place = "\"road\":\"{road}\",\"at_m\":{at_m}"
-  if seen_at is some(time) { "{place},\"seen_at\":\"{time}\"" } else { place }
-}
-
-fn report(
-  driver: TestClient,
-  hazard: Str,
-  road: Str,
-  at_m: Int,
-  seen_at: Moment? = none,
-  times: Times = Times {},
-) -> Reply {
-  bounds = json.encode(times).trim_prefix("\{").trim_suffix("}")
-  fields = [sighting(road, at_m, seen_at), "\"hazard\":{hazard}", bounds]
-  driver.post("/notices", "\{{fields.filter(field => field != "").join(",")}}")
-}
-
-// Runs a scene on a network of one road, "ab".
-fn with_road(scene: fn()) {
-  with_server(() => {
-    expect save_roads(log_in("boss"), [road_ab]).status() == 204
-    scene()
-  })
-}
-
 test "a driver's report is shown to others" with scenarios {
   with_road(() => {
     (ann, bo) = (sign_up("ann"), sign_up("bo"))
@@ -141,22 +104,6 @@ test "a report has to be of a real place, time and hazard" with scenarios {
     expect_refused(report(ann, `{"kind":"low_bridge"}`, "ab", 0), 400, "bad_request")
     expect report(ann, parking_full, "ab", 10_000, Clock.now() + 1m).status() == 201
   })
-}
-
-// `road` and `at_m` are where the driver was.
-fn vote(
-  driver: TestClient,
-  id: Str,
-  verdict: Str,
-  road: Str,
-  at_m: Int,
-  seen_at: Moment? = none,
-) -> Reply {
-  driver.put("/notices/{id}/vote", "\{{sighting(road, at_m, seen_at)},\"verdict\":\"{verdict}\"}")
-}
-
-fn standing_of(reply: Reply) -> Text {
-  "{reply.text_at("status")} {reply.int_at("confirms")}:{reply.int_at("disputes")}"
 }
 
 test "one driver can't retract another's notice, but two can" with scenarios {
@@ -185,16 +132,6 @@ test "only a driver who passed the spot since the report may dispute it" with sc
     wait(3h)
     expect standing_of(vote(bo, near, "dispute", "ab", 4000, Clock.now() - 1h)) == "standing 1:1"
     expect_refused(vote(bo, "nothing", "dispute", "ab", 4000), 404, "not_found")
-  })
-}
-
-// Runs a scene at 14:10, with the id of a closure that ann saw at 9:00, and that day's midnight.
-fn with_morning_closure(scene: fn(Text, Moment)) {
-  with_road(() => {
-    midnight = Clock.now() - 9h
-    id = report(sign_up("ann"), closure, "ab", 4000, midnight + 9h).text_at("id")
-    wait(5h + 10m)
-    scene(id, midnight)
   })
 }
 
@@ -590,66 +527,6 @@ test "a late confirmation doesn't shorten a tip's life" with scenarios {
   })
 }
 
-// The route is a-b-c-d. There's a way from b to d under a bridge, and a longer one from a.
-fn with_highway(scene: fn()) {
-  with_server(() => {
-    saved = save_roads(log_in("boss"), [
-      road_ab,
-      `{"id":"bc","from":"b","to":"c","length_m":10000}`,
-      `{"id":"cd","from":"c","to":"d","length_m":10000}`,
-      `{"id":"lane","from":"b","to":"d","length_m":25000,"clearance_cm":390}`,
-      `{"id":"ring","from":"a","to":"d","length_m":60000}`,
-    ])
-
-    expect saved.status() == 204
-    scene()
-  })
-}
-
-// A cab unit, which does as each reply says.
-type Unit {
-  driver: TestClient,
-  height_cm: Int = 350,
-  capacity: Int = 10,
-  from: Text = "a",
-  driven_m: Int = 0,
-  roads: List<Text> = ["ab", "bc", "cd"],
-  stored: List<Held> = [],
-  timing: Timing? = none,
-}
-
-fn Unit.ask(self) -> Reply {
-  var body = json
-    .object()
-    .object(
-      "route",
-      json.object().put("from", @from).put("roads", @roads).put("driven_m", @driven_m),
-    )
-    .object("truck", json.object().put("height_cm", @height_cm).put("weight_kg", 36_000))
-    .put("capacity", @capacity)
-    .put("stored", @stored)
-
-  if @timing is some(timing) { body = body.put("timing", timing) }
-  @driver.post("/check-in", body.finish())
-}
-
-fn Unit.check_in(edit self) -> Reply {
-  reply = @ask()
-  for i in 0..reply.int_at("remove.size") {
-    @stored.retain(held => held.id != reply.text_at("remove.{i}.id"))
-  }
-
-  for i in 0..reply.int_at("add.size") {
-    @stored.push(Held {
-      id: reply.text_at("add.{i}.id"),
-      version: reply.text_at("add.{i}.version"),
-    })
-  }
-
-  expect @stored.size <= @capacity
-  reply
-}
-
 test "each truck is warned before the last detour that it can use" with scenarios {
   with_highway(() => {
     driver = sign_up("ann")
@@ -718,47 +595,13 @@ test "a hazard takes a tip's memory, and gives it back once it's disproved" with
   })
 }
 
-// A road that's named for its ends.
-fn plain_road(id: Str, length_m: Int = 10_000, has_signal: Bool = false) -> Text {
-  ends = json.object().put("id", id).put("from", id[..1]).put("to", id[1..])
-  ends.put("length_m", length_m).put("has_signal", has_signal).finish()
-}
-
 const ring = `{"id":"ring","from":"b","to":"c","length_m":15000}`
 const bypass = `{"id":"bypass","from":"d","to":"e","length_m":14000}`
-
-// Runs a scene with a tall truck's unit. Each road of its `route` is 10 km long, unless `others`
-// replaces it.
-fn with_route(route: List<Text>, others: [Str], scene: fn(edit Unit)) {
-  with_server(() => {
-    (boss, driver) = (log_in("boss"), sign_up("ann"))
-    for id in route { expect save_roads(boss, [plain_road(id)]).status() == 204 }
-    for other in others { expect save_roads(boss, [other]).status() == 204 }
-    var unit = Unit { driver, height_cm: 410, capacity: 20, from: route[0][..1], roads: route }
-    scene(edit unit)
-  })
-}
 
 fn with_bc_closed(route: List<Text>, others: [Str], scene: fn(edit Unit)) {
   with_route(route, others, unit => {
     expect report(unit.driver, closure, "bc", 3000).status() == 201
     scene(edit unit)
-  })
-}
-
-// Each addition's road, where it's shown, and its advice.
-fn Unit.warnings(self) -> List<Text> {
-  reply = @ask()
-  List.filled_by(reply.int_at("add.size"), i => {
-    place = "{reply.text_at("add.{i}.warn_at.road")} {reply.int_at("add.{i}.warn_at.at_m")}"
-    advice = reply.text_at("add.{i}.advice")
-    turnoff = if advice == "take_detour" {
-      " {reply.text_at("add.{i}.detour.turnoff")}"
-    } else {
-      ""
-    }
-
-    "{reply.text_at("add.{i}.spot.road")} at {place}: {advice}{turnoff}"
   })
 }
 
@@ -823,21 +666,6 @@ test "a warning that moves to before the next signal is needed now" with scenari
   })
 }
 
-// A second road between two junctions.
-fn side_road(ends: Str, length_km: Int) -> Text {
-  plain_road(ends, length_km * 1000).replace("\"{ends}\"", "\"side-{ends}\"")
-}
-
-// Each addition's spot, and how many hazards and tips were left out.
-fn Unit.load_with_room_for(self, capacity: Int) -> Text {
-  reply = Unit { ..self, capacity }.ask()
-  spots = List.filled_by(reply.int_at("add.size"), i => {
-    "{reply.text_at("add.{i}.spot.road")} {reply.int_at("add.{i}.spot.at_m")}"
-  })
-
-  "{spots.join(", ")}; {reply.int_at("left_out.hazards")} and {reply.int_at("left_out.tips")} out"
-}
-
 // Two reports of one bridge come between a tip and a closure.
 fn with_bridge_reported_twice(others: [Str], scene: fn(edit Unit)) {
   with_route(["ab", "bc", "cd", "de", "ef"], others, unit => {
@@ -874,30 +702,6 @@ test "a hazard that an earlier detour skips is a spare, though it has its own" w
     expect unit.load_with_room_for(2) == "bc 5000, gh 5000; 1 and 0 out"
     expect unit.load_with_room_for(3) == "bc 5000, gh 5000, de 5000; 0 and 0 out"
   })
-}
-
-// The route is a-b-c-d, with 100 km between junctions, and a ring of 150 km also joins c and d.
-fn with_long_haul(scene: fn(TestClient, edit Unit)) {
-  roads = ["ab", "bc", "cd"].map(id => plain_road(id, 100_000))
-    + [`{"id":"ring","from":"c","to":"d","length_m":150000}`]
-
-  with_route(
-    ["ab", "bc", "cd"],
-    roads.map(road => road[..]),
-    unit => scene(log_in("boss"), edit unit),
-  )
-}
-
-fn tomorrow(clock_time: Duration) -> Moment { Clock.now().round_down(day) + day + clock_time }
-
-// The times in a notice or an entry. A time that's null fails the test.
-fn times_in(shown: Str) -> Times {
-  expect not shown.contains("null")
-  json.decode<Times>(shown)
-}
-
-fn expect_refused(reply: Reply, status: Int, code: Str) {
-  expect reply.status() == status and reply.text_at("error") == code
 }
 
 test "a moderator's notice shows whichever times it has" with scenarios {
@@ -963,10 +767,6 @@ test "each night's closure has its own notice" with scenarios {
       expect report(boss, closure, "cd", 50_000, times: times).status() == 201
     }
   })
-}
-
-fn set_times(client: TestClient, id: Str, times: Times) -> Reply {
-  client.put("/notices/{id}/times", json.encode(times))
 }
 
 test "a moderator replaces or clears a hazard's times, and its votes stay" with scenarios {
@@ -1207,10 +1007,6 @@ test "a hazard with times makes no other a spare, but can be one" with scenarios
   })
 }
 
-fn day_shift() -> Timing {
-  Timing { leaves_at: tomorrow(8h), top_speed_kmh: 100, arrives_by: tomorrow(18h) }
-}
-
 fn with_day_shift(scene: fn(TestClient, edit Unit)) {
   with_long_haul((boss, unit) => {
     unit.timing = day_shift()
@@ -1219,7 +1015,6 @@ fn with_day_shift(scene: fn(TestClient, edit Unit)) {
 }
 
 const nothing_sent = "; 0 and 0 out"
-const round_cd = "cd at bc 98000: take_detour c"
 
 test "a hazard that ends before the truck could get there is ignored" with scenarios {
   with_day_shift((boss, unit) => {
@@ -1328,8 +1123,6 @@ test "a timing that makes no sense is refused" with scenarios {
   })
 }
 
-fn withdraw(client: TestClient, id: Str) -> Reply { client.post("/notices/{id}/withdraw", "") }
-
 // Runs a scene on the long haul, with the id of a closure on cd that ann has just reported.
 fn with_anns_closure(scene: fn(TestClient, Text, edit Unit)) {
   with_long_haul((_, unit) => {
@@ -1337,8 +1130,6 @@ fn with_anns_closure(scene: fn(TestClient, Text, edit Unit)) {
     scene(ann, report(ann, closure, "cd", 50_000).text_at("id"), edit unit)
   })
 }
-
-fn removal_of(id: Str, reason: Str) -> Text { "[\{\"id\":\"{id}\",\"reason\":\"{reason}\"}]" }
 
 test "a withdrawn notice leaves the unit and the list, for good" with scenarios {
   with_anns_closure((ann, id, unit) => {
@@ -1822,8 +1613,6 @@ test "a driver whose old report was merged can dispute it from a later pass" wit
     expect withdraw(ann, id).status() == 200
   })
 }
-
-fn one_way(road: Str) -> Text { road.replace("}", `,"one_way":true}`) }
 
 // The route is a-b-c-d-e, and de is closed. Another carriageway leads back from d to b, where a
 // ring road leaves for e.
