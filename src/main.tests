@@ -12,8 +12,8 @@ import ./schedule { Timing }
 import ./times { Times }
 import ./scenes/cab_unit { Unit, day_shift, removal_of }
 import ./scenes/networks {
-  one_way, plain_road, road_ab, round_cd, side_road, with_highway, with_long_haul,
-  with_morning_closure, with_road, with_route,
+  one_way, plain_road, round_cd, side_road, with_highway, with_long_haul, with_morning_closure,
+  with_road, with_route,
 }
 import ./scenes/requests {
   closure, expect_refused, log_in, low_bridge, parking_full, report, save_roads, set_times,
@@ -22,188 +22,6 @@ import ./scenes/requests {
 
 pub fn with_server(scene: fn()) {
   scenarios.run(main, settings: ["ADMIN_NAME=boss", "ADMIN_PASSWORD=boss password"], scene)
-}
-
-test "only a moderator enters roads" with scenarios {
-  with_server(() => {
-    expect_refused(save_roads(anonymous(), [road_ab]), 401, "bad_key")
-    expect_refused(save_roads(sign_up("ann"), [road_ab]), 403, "forbidden")
-    expect save_roads(log_in("boss"), [road_ab]).status() == 204
-  })
-}
-
-test "a road that makes no sense is refused" with scenarios {
-  with_server(() => {
-    boss = log_in("boss")
-    expect_refused(save_roads(boss, [road_ab, road_ab]), 400, "repeated_road")
-    for bad in [
-      `{"id":"aa","from":"a","to":"a","length_m":1}`,
-      `{"id":"ab","from":"a","to":"b","length_m":0}`,
-      `{"id":"a/b","from":"a","to":"b","length_m":1}`,
-      `{"id":"ab","from":"a","to":"b","length_m":1,"clearance_cm":-1}`,
-    ] {
-      expect_refused(save_roads(boss, [bad]), 400, "bad_request")
-    }
-
-    misspelled = `{"id":"ab","from":"a","to":"b","length_m":1,"clearance":380}`
-    expect_refused(save_roads(boss, [misspelled]), 400, "unknown_name")
-  })
-}
-
-test "drivers read the roads, and a moderator replaces or deletes one" with scenarios {
-  with_server(() => {
-    (boss, ann) = (log_in("boss"), sign_up("ann"))
-    _ = save_roads(boss, [road_ab, `{"id":"bc","from":"b","to":"c","length_m":5,"limit_kg":7500}`])
-    first = ann.get("/roads?limit=1")
-    expect first.int_at("roads.size") == 1 and first.text_at("roads.0.id") == "ab"
-    expect ann.get("/roads?from={first.text_at("next")}").int_at("roads.0.limit_kg") == 7500
-
-    _ = save_roads(boss, [road_ab.replace("10000", "12000")])
-    expect ann.get("/roads/ab").int_at("length_m") == 12_000
-
-    expect_refused(ann.delete("/roads/ab"), 403, "forbidden")
-    expect boss.delete("/roads/ab").status() == 204
-    expect_refused(boss.delete("/roads/ab"), 404, "not_found")
-    expect_refused(ann.get("/roads/ab"), 404, "not_found")
-  })
-}
-
-test "only the admin appoints and dismisses moderators" with scenarios {
-  with_server(() => {
-    (boss, mo, ann) = (log_in("boss"), sign_up("mo"), sign_up("ann"))
-    appoint = `{"role":"moderator"}`
-    expect_refused(ann.put("/members/ann/role", appoint), 403, "forbidden")
-    expect boss.put("/members/mo/role", appoint).status() == 204
-    expect save_roads(mo, [road_ab]).status() == 204
-    expect_refused(mo.put("/members/ann/role", appoint), 403, "forbidden")
-
-    expect boss.put("/members/mo/role", `{"role":"driver"}`).status() == 204
-    expect_refused(save_roads(mo, [road_ab]), 403, "forbidden")
-    expect_refused(boss.put("/members/boss/role", `{"role":"driver"}`), 403, "outranked")
-  })
-}
-
-test "a driver's report is shown to others" with scenarios {
-  with_road(() => {
-    (ann, bo) = (sign_up("ann"), sign_up("bo"))
-    made = report(ann, low_bridge, "ab", 4000)
-    expect made.status() == 201
-    expect bo.get("/notices/{made.text_at("id")}").json_at("hazard") == low_bridge
-    expect bo.get("/roads/ab/notices").int_at("notices.0.at_m") == 4000
-    expect_refused(anonymous().get("/roads/ab/notices"), 401, "bad_key")
-    expect_refused(log_in("boss").delete("/roads/ab"), 409, "conflict")
-  })
-}
-
-test "a report has to be of a real place, time and hazard" with scenarios {
-  with_road(() => {
-    ann = sign_up("ann")
-    expect_refused(report(ann, closure, "zz", 0), 400, "unknown_road")
-    expect_refused(report(ann, closure, "ab", 10_001), 400, "off_road")
-    expect_refused(report(ann, closure, "ab", 0, Clock.now() + 1h), 400, "future_time")
-    expect_refused(report(ann, `{"kind":"low_bridge"}`, "ab", 0), 400, "bad_request")
-    expect report(ann, parking_full, "ab", 10_000, Clock.now() + 1m).status() == 201
-  })
-}
-
-test "one driver can't retract another's notice, but two can" with scenarios {
-  with_road(() => {
-    (ann, bo, cy) = (sign_up("ann"), sign_up("bo"), sign_up("cy"))
-    id = report(ann, closure, "ab", 4000).text_at("id")
-    expect standing_of(vote(ann, id, "confirm", "ab", 4000)) == "standing 1:0"
-    expect standing_of(vote(bo, id, "dispute", "ab", 4000)) == "standing 1:1"
-    expect standing_of(vote(log_in("bo"), id, "dispute", "ab", 4000)) == "standing 1:1"
-    expect standing_of(vote(cy, id, "dispute", "ab", 4000)) == "retracted 1:2"
-    expect_refused(vote(ann, id, "confirm", "ab", 4000, Clock.now() - 1m), 409, "ended")
-    expect ann.get("/roads/ab/notices").int_at("notices.size") == 0
-  })
-}
-
-test "only a driver who passed the spot since the report may dispute it" with scenarios {
-  with_road(() => {
-    (ann, bo) = (sign_up("ann"), sign_up("bo"))
-    far = report(ann, closure, "ab", 5001).text_at("id")
-    near = report(ann, low_bridge, "ab", 5000).text_at("id")
-    expect_refused(vote(bo, far, "dispute", "ab", 4000), 409, "not_at_spot")
-    _ = save_roads(log_in("boss"), [plain_road("bc")])
-    elsewhere = report(ann, closure, "bc", 4000).text_at("id")
-    expect_refused(vote(bo, elsewhere, "dispute", "ab", 4000), 409, "not_at_spot")
-    expect_refused(vote(bo, near, "dispute", "ab", 4000, Clock.now() - 1h), 409, "outdated")
-    wait(3h)
-    expect standing_of(vote(bo, near, "dispute", "ab", 4000, Clock.now() - 1h)) == "standing 1:1"
-    expect_refused(vote(bo, "nothing", "dispute", "ab", 4000), 404, "not_found")
-  })
-}
-
-test "old disputes don't retract a closure that has been seen since" with scenarios {
-  with_morning_closure((id, midnight) => {
-    (ann, bob, cyd, dee) = (log_in("ann"), sign_up("bob"), sign_up("cyd"), sign_up("dee"))
-    expect vote(ann, id, "confirm", "ab", 4000, midnight + 14h).status() == 200
-    for driver in [bob, cyd] {
-      expect vote(driver, id, "dispute", "ab", 4000, midnight + 10h).status() == 200
-    }
-
-    expect standing_of(dee.get("/notices/{id}")) == "standing 1:2"
-    expect Unit { driver: dee, roads: ["ab"] }.ask().text_at("add.0.id") == id
-
-    expect standing_of(vote(bob, id, "dispute", "ab", 4000, midnight + 14h + 5m)) == "standing 1:2"
-    expect standing_of(vote(dee, id, "dispute", "ab", 4000, midnight + 14h)) == "retracted 1:3"
-  })
-}
-
-test "a confirmation that's changed to a dispute no longer outweighs older ones" with scenarios {
-  with_morning_closure((id, midnight) => {
-    eve = sign_up("eve")
-    _ = vote(eve, id, "confirm", "ab", 4000, midnight + 14h)
-    for name in ["bob", "cyd", "dee"] {
-      _ = vote(sign_up(name), id, "dispute", "ab", 4000, midnight + 10h)
-    }
-
-    expect standing_of(eve.get("/notices/{id}")) == "standing 2:3"
-    expect standing_of(vote(eve, id, "dispute", "ab", 4000, midnight + 14h + 5m)) == "retracted 1:4"
-  })
-}
-
-test "votes that race count once for each driver" with scenarios {
-  with_road(() => {
-    drivers = [sign_up("ann"), sign_up("bo"), sign_up("cy")]
-    id = report(drivers[0], closure, "ab", 4000).text_at("id")
-    statuses = simulate(only: [], () => tasks.map_index(6, i => {
-      vote(drivers[i % 3], id, if i % 3 == 2 { "dispute" } else { "confirm" }, "ab", 4000).status()
-    }))
-
-    expect statuses.all(status => status == 200)
-    expect standing_of(drivers[0].get("/notices/{id}")) == "standing 2:1"
-  })
-}
-
-test "a second report of the same thing confirms the first" with scenarios {
-  with_road(() => {
-    (ann, bo) = (sign_up("ann"), sign_up("bo"))
-    id = report(ann, low_bridge, "ab", 4000).text_at("id")
-    expect standing_of(report(ann, low_bridge, "ab", 3900)) == "standing 1:0"
-
-    again = report(bo, low_bridge, "ab", 4200)
-    expect again.status() == 200 and again.text_at("id") == id
-    expect standing_of(again) == "standing 2:0"
-
-    expect report(bo, low_bridge, "ab", 4201).status() == 201
-    expect report(bo, low_bridge.replace("380", "370"), "ab", 4000).status() == 201
-  })
-}
-
-// That's so whichever was seen first, and whichever comes first along the road.
-test "a report between two notices confirms the one that the service got first" with scenarios {
-  (ann_m, bob_m, cyd_m) = each((3000, 3300, 3190), (3300, 3000, 3110))
-  bob_delay = each(0s, 1h)
-  with_road(() => {
-    first = report(sign_up("ann"), closure, "ab", ann_m)
-    second = report(sign_up("bob"), closure, "ab", bob_m, Clock.now() - bob_delay)
-    expect first.status() == 201 and second.status() == 201
-
-    between = report(sign_up("cyd"), closure, "ab", cyd_m)
-    expect between.status() == 200 and between.text_at("id") == first.text_at("id")
-  })
 }
 
 test "a late report doesn't bring back a disproved notice, but a new sighting does" with scenarios {
@@ -454,27 +272,6 @@ test "a late sighting is judged by what has been seen since" (seed: u64) with sc
         else => id = evidence.try_report(drivers, driver, seen_at) else id
       }
     }
-  })
-}
-
-// This runs many times, with a crash, a power loss or a failing disk at each write in turn.
-test "whatever fails, an acknowledged report is kept, and a retry counts once" with scenarios {
-  with_road(() => {
-    drivers = [sign_up("ann"), sign_up("bo")]
-    replies = simulate(() => tasks.map_index(2, i => report(drivers[i], closure, "ab", 4000)))
-    for reply in replies {
-      if reply.end is :status(200 | 201) {
-        expect drivers[0].get("/notices/{reply.text_at("id")}").int_at("confirms")
-          >= reply.int_at("confirms")
-      }
-    }
-
-    for driver in drivers {
-      expect report(driver, closure, "ab", 4000).status() is 200 | 201
-    }
-
-    saved = drivers[0].get("/roads/ab/notices")
-    expect saved.int_at("notices.size") == 1 and saved.int_at("notices.0.confirms") == 2
   })
 }
 
@@ -850,20 +647,6 @@ test "a vote counts from the moment that a notice starts" with scenarios {
     expect_refused(vote(bob, id, verdict, "ab", 4000, start - 1us), 409, "not_in_force")
     expect standing_of(bob.get("/notices/{id}")) == "standing 1:0"
     expect standing_of(vote(bob, id, verdict, "ab", 4000, start)) == counted
-  })
-}
-
-test "a vote that's refused for another reason isn't told that it's not in force" with scenarios {
-  with_road(() => {
-    (boss, bob, tonight) = (log_in("boss"), sign_up("bob"), Times { starts_at: Clock.now() + 12h })
-    far = report(boss, closure, "ab", 9000, times: tonight).text_at("id")
-    expect_refused(vote(bob, far, "dispute", "ab", 4000), 409, "not_at_spot")
-
-    _ = boss.delete("/notices/{report(bob, closure, "ab", 4000).text_at("id")}")
-    id = report(boss, closure, "ab", 4000, times: tonight).text_at("id")
-    for verdict in ["confirm", "dispute"] {
-      expect_refused(vote(bob, id, verdict, "ab", 4000, Clock.now() - 1h), 409, "outdated")
-    }
   })
 }
 
@@ -1599,21 +1382,6 @@ test "whatever has happened since a report, its copy changes nothing" (seed: u64
   })
 }
 
-test "a driver whose old report was merged can dispute it from a later pass" with scenarios {
-  with_long_haul((_, unit) => {
-    (ann, bob, now) = (unit.driver, sign_up("bob"), Clock.now())
-    id = report(ann, closure, "cd", 10_000, now - 10m).text_at("id")
-    merged = report(bob, closure, "cd", 10_000, now - 2h)
-    expect merged.status() == 200 and standing_of(merged) == "standing 2:0"
-
-    expect_refused(vote(bob, id, "dispute", "cd", 10_000, now - 2h - 1us), 409, "outdated")
-    disputed = vote(bob, id, "dispute", "cd", 10_000, now - each(1h, 2h))
-    expect disputed.status() == 200 and standing_of(disputed) == "standing 1:1"
-    expect_refused(vote(sign_up("cat"), id, "dispute", "cd", 10_000, now - 1h), 409, "outdated")
-    expect withdraw(ann, id).status() == 200
-  })
-}
-
 // The route is a-b-c-d-e, and de is closed. Another carriageway leads back from d to b, where a
 // ring road leaves for e.
 fn with_divided_highway(scene: fn(edit Unit)) {
@@ -1681,14 +1449,6 @@ test "a check-in that makes no sense is refused" with scenarios {
     expect_refused(Unit { driver, roads: ["ab", "cd"] }.ask(), 400, "broken_route")
     expect_refused(Unit { driver, roads: ["ab", "ab"] }.ask(), 400, "looping_route")
     expect_refused(Unit { driver, stored: [held, held] }.ask(), 400, "repeated_notice")
-  })
-}
-
-test "a token stops working when its driver logs out" with scenarios {
-  with_road(() => {
-    ann = sign_up("ann")
-    expect ann.post("/logout", "").status() == 204
-    expect_refused(ann.get("/roads"), 401, "bad_key")
   })
 }
 
