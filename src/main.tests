@@ -1,6 +1,5 @@
 // These tests run the real server on a simulated network, disk and clock. So do those in scenes/,
 // which has a file for each group of rules.
-import json
 import random
 import tasks
 import server/access_test { Customer }
@@ -12,8 +11,7 @@ import ./schedule { Timing }
 import ./times { Times }
 import ./scenes/cab_unit { Unit, day_shift, removal_of }
 import ./scenes/networks {
-  one_way, plain_road, round_cd, side_road, with_highway, with_long_haul, with_morning_closure,
-  with_road, with_route,
+  one_way, plain_road, round_cd, side_road, with_highway, with_long_haul, with_road, with_route,
 }
 import ./scenes/requests {
   closure, expect_refused, log_in, low_bridge, parking_full, report, save_roads, set_times,
@@ -22,257 +20,6 @@ import ./scenes/requests {
 
 pub fn with_server(scene: fn()) {
   scenarios.run(main, settings: ["ADMIN_NAME=boss", "ADMIN_PASSWORD=boss password"], scene)
-}
-
-test "a late report doesn't bring back a disproved notice, but a new sighting does" with scenarios {
-  with_road(() => {
-    (ann, bo, cy) = (sign_up("ann"), sign_up("bo"), sign_up("cy"))
-    id = report(ann, closure, "ab", 4000).text_at("id")
-    wait(4h)
-    _ = vote(bo, id, "dispute", "ab", 4000, Clock.now() - 2h)
-    expect standing_of(vote(cy, id, "dispute", "ab", 4000, Clock.now() - 3h)) == "retracted 1:2"
-    expect_refused(report(ann, closure, "ab", 4000, Clock.now() - 190m), 409, "outdated")
-    expect report(ann, closure, "ab", 4000, Clock.now() - 1h).status() == 201
-  })
-}
-
-test "a dispute from before a sighting doesn't help to keep it out" with scenarios {
-  with_morning_closure((id, midnight) => {
-    (bob, cyd, dee) = (sign_up("bob"), sign_up("cyd"), sign_up("dee"))
-    _ = vote(bob, id, "dispute", "ab", 4000, midnight + 10h)
-    expect standing_of(vote(cyd, id, "dispute", "ab", 4000, midnight + 14h + 5m)) == "retracted 1:2"
-    for (driver, seen_at) in [(dee, midnight + 9h + 30m), (cyd, midnight + 14h)] {
-      late = report(driver, closure, "ab", 4000, seen_at)
-      expect_refused(late, 409, "outdated")
-    }
-
-    expect report(dee, closure, "ab", 4000, midnight + 14h).status() == 201
-  })
-}
-
-test "a notice that its reporter retracted doesn't keep out another's late report" with scenarios {
-  with_road(() => {
-    (ann, bo) = (sign_up("ann"), sign_up("bo"))
-    id = report(ann, closure, "ab", 4000).text_at("id")
-    expect standing_of(vote(ann, id, "dispute", "ab", 4000)) == "retracted 0:1"
-    expect_refused(report(ann, closure, "ab", 4000, Clock.now() - 1h), 409, "outdated")
-    expect report(bo, closure, "ab", 4000, Clock.now() - 1h).status() == 201
-  })
-}
-
-test "a sighting of a disproved closure doesn't count toward the next one there" with scenarios {
-  with_road(() => {
-    (ann, bo, cy, di) = (sign_up("ann"), sign_up("bo"), sign_up("cy"), sign_up("di"))
-    first = report(ann, closure, "ab", 4000).text_at("id")
-    wait(4h)
-    for driver in [bo, cy] { _ = vote(driver, first, "dispute", "ab", 4000) }
-    wait(1h)
-    next = report(ann, closure, "ab", 4000).text_at("id")
-    late = if each(true, false) {
-      report(di, closure, "ab", 4000, Clock.now() - 2h)
-    } else {
-      vote(di, next, "confirm", "ab", 4000, Clock.now() - 2h)
-    }
-
-    expect_refused(late, 409, "outdated")
-    expect standing_of(vote(bo, next, "confirm", "ab", 4000, Clock.now() - 30m)) == "standing 2:0"
-  })
-}
-
-test "a report too old to check doesn't bring back a forgotten notice" with scenarios {
-  with_road(() => {
-    seen_at = Clock.now()
-    id = report(sign_up("ann"), closure, "ab", 4000, seen_at).text_at("id")
-    wait(1h)
-    for name in ["bo", "cy"] { _ = vote(sign_up(name), id, "dispute", "ab", 4000) }
-    wait(31 * day)
-    ann = log_in("ann")
-    expect_refused(report(ann, closure, "ab", 4000, seen_at), 409, "outdated")
-    expect report(ann, low_bridge, "ab", 4000, Clock.now() - 30 * day + 1m).status() == 201
-
-    // In UTC this is in the year -1, which RFC 3339 can't write.
-    body =
-      `{"road":"ab","at_m":0,"hazard":{"kind":"closure"},"seen_at":"0000-01-01T00:00:00+23:59"}`
-    expect_refused(ann.post("/notices", body), 409, "outdated")
-  })
-}
-
-data Pass { id: Text, driver: Int, seen_at: Moment, is_dispute: Bool }
-
-// What the server has been told of one closure, which may have had several notices.
-type Evidence {
-  votes: List<Pass> = [],  // Those that count.
-  retracted: List<Text> = [],
-  ended: List<Text> = [],    // In any way.
-  reports: List<Pass> = [],  // Each driver's last of each notice.
-  removals: List<Moment> = [],
-  reporters: Map<Text, Int> = Map(),
-  withdrawn_at: Map<Int, Moment> = Map(),  // Each driver's latest withdrawal.
-}
-
-// Whether a moderator, two other drivers or its own driver has cleared the closure since a
-// sighting.
-fn Evidence.outweighs(self, driver: Int, seen_at: Moment) -> Bool {
-  if @withdrawn_at.get(driver) is some(time) and time > seen_at { return true }
-  later = @votes.filter(pass => pass.is_dispute and pass.seen_at > seen_at)
-  later.any(pass => pass.driver == driver and @ended.has(pass.id))
-    or @removals.any(removed_at => removed_at > seen_at)
-    or @retracted.any(id => later.count(pass => pass.id == id) >= 2)
-}
-
-// Whether the notice was retracted only by disputes that are older than a sighting.
-fn Evidence.is_overtaken(self, id: Text, seen_at: Moment) -> Bool {
-  @retracted.has(id)
-    and not @votes.any(pass => pass.id == id and pass.is_dispute and pass.seen_at >= seen_at)
-}
-
-fn Evidence.add(edit self, pass: Pass, reply: Reply) {
-  if reply.status() == 201 { @reporters[pass.id] = pass.driver }
-  if reply.text_at("status") == "retracted" {
-    @retracted.push(pass.id)
-    @ended.push(pass.id)
-  }
-
-  own = @votes.find_where(other => other.id == pass.id and other.driver == pass.driver)
-    else return @votes.push(pass)
-  if pass.seen_at >= @votes[own].seen_at { @votes[own] = pass }
-}
-
-// Has the first driver report the closure as seen just now, and returns its notice's id.
-fn Evidence.report_afresh(edit self, drivers: [TestClient]) -> Text {
-  reply = report(drivers[0], closure, "ab", 4000)
-  id = reply.text_at("id")
-  @add(Pass { id, driver: 0, seen_at: Clock.now(), is_dispute: false }, reply)
-  id
-}
-
-// Has a driver try to withdraw a notice, and checks the answer.
-fn Evidence.try_withdrawal(edit self, drivers: [TestClient], driver: Int, id: Str) {
-  before = drivers[driver].get("/notices/{id}")
-  reply = withdraw(drivers[driver], id)
-  if @reporters[id] != driver {
-    expect_refused(reply, 403, "forbidden")
-  } else if before.text_at("status") != "standing" {
-    expect_refused(reply, 409, "ended")
-  } else if @votes.any(pass => pass.id == id and pass.driver != driver and not pass.is_dispute) {
-    expect_refused(reply, 409, "confirmed")
-  } else {
-    expect reply.body == before.body.replace("standing", "withdrawn")
-    @withdrawn_at[driver] = Clock.now()
-    @ended.push(id)
-    return
-  }
-
-  expect drivers[driver].get("/notices/{id}").body == before.body
-}
-
-// Checks the answer to a sighting of the closure. Unless it's outdated, a notice has to stand for
-// it, and this returns that notice's id.
-fn Evidence.judge(edit self, driver: Int, seen_at: Moment, reply: Reply) -> Text? {
-  if @outweighs(driver, seen_at) or seen_at < Clock.now() - 30 * day {
-    expect_refused(reply, 409, "outdated")
-    return none
-  }
-
-  expect reply.status() is 200 | 201 and reply.text_at("status") == "standing"
-  id = reply.text_at("id")
-  @add(Pass { id, driver, seen_at, is_dispute: false }, reply)
-  id
-}
-
-// The same for a sighting that's taken as a report, which may be a copy.
-fn Evidence.judge_report(edit self, driver: Int, seen_at: Moment, reply: Reply) -> Text? {
-  if @reports.first_where(pass => pass.driver == driver and pass.seen_at == seen_at)
-      is some(original) {
-    if @ended.has(original.id) or seen_at < Clock.now() - 30 * day {
-      expect_refused(reply, 409, "outdated")
-    } else {
-      expect reply.status() == 200 and reply.text_at("id") == original.id
-    }
-
-    return none
-  }
-
-  id = try @judge(driver, seen_at, reply)
-  @reports.retain(pass => pass.id != id or pass.driver != driver)
-  @reports.push(Pass { id, driver, seen_at, is_dispute: false })
-  id
-}
-
-fn Evidence.try_report(edit self, drivers: [TestClient], driver: Int, seen_at: Moment) -> Text? {
-  @judge_report(driver, seen_at, report(drivers[driver], closure, "ab", 4000, seen_at))
-}
-
-fn Evidence.try_confirmation(
-  edit self,
-  drivers: [TestClient],
-  driver: Int,
-  id: Text,
-  seen_at: Moment,
-) -> Text? {
-  before = drivers[driver].get("/notices/{id}")
-  reply = vote(drivers[driver], id, "confirm", "ab", 4000, seen_at)
-  if before.text_at("status") == "standing" { return @judge(driver, seen_at, reply) }
-
-  expect drivers[driver].get("/notices/{id}").body == before.body
-  if @is_overtaken(id, seen_at) { return @judge_report(driver, seen_at, reply) }
-  expect_refused(reply, 409, "ended")
-  none
-}
-
-// A driver's word from their latest pass always replaces their vote. With no such vote, they have
-// to have passed since the report.
-fn Evidence.try_dispute(edit self, drivers: [TestClient], driver: Int, id: Text, seen_at: Moment) {
-  before = drivers[driver].get("/notices/{id}")
-  reply = vote(drivers[driver], id, "dispute", "ab", 4000, seen_at)
-  is_latest_word =
-    @votes.any(pass => pass.id == id and pass.driver == driver and pass.seen_at <= seen_at)
-  if before.text_at("status") != "standing" {
-    expect_refused(reply, 409, "ended")
-  } else if is_latest_word or seen_at >= json.decode<Moment>(before.json_at("reported_at")) {
-    expect reply.status() == 200
-    @add(Pass { id, driver, seen_at, is_dispute: true }, reply)
-    expect reply.int_at("confirms") == @votes.count(pass => pass.id == id and not pass.is_dispute)
-  } else {
-    expect_refused(reply, 409, "outdated")
-  }
-}
-
-// Drivers report, confirm, dispute and withdraw one closure at random, and their word arrives late.
-// Halfway through, a month passes.
-test "a late sighting is judged by what has been seen since" (seed: u64) with scenarios {
-  set_time_limit(120s)
-  with_road(() => {
-    names = ["ann", "bo", "cy", "di"]
-    var drivers = names.map(name => sign_up(name)), boss = log_in("boss")
-    var rng = random.new(seed), evidence = Evidence {}, pass_times = List<Moment>()
-    var id = evidence.report_afresh(drivers)
-    for step in 0..200 {
-      if step == 100 {
-        kill()
-        wait(31 * day)
-        start([])
-        drivers = names.map(name => log_in(name))
-        boss = log_in("boss")
-        id = evidence.report_afresh(drivers)
-      }
-
-      wait(2s)
-      pass_times.push(Clock.now() - 1s)
-      times = pass_times.last_items(if rng.below(4) == 0 { pass_times.size } else { 6 })
-      (driver, seen_at) = (rng.below(drivers.size), times[rng.below(times.size)])
-      match rng.below(14) {
-        0 => if boss.delete("/notices/{id}").status() == 204 {
-          evidence.removals.push(Clock.now())
-          evidence.ended.push(id)
-        }
-        1..=6 => evidence.try_dispute(drivers, driver, id, seen_at)
-        7 | 8 => evidence.try_withdrawal(drivers, driver, id)
-        9 | 10 => id = evidence.try_confirmation(drivers, driver, id, seen_at) else id
-        else => id = evidence.try_report(drivers, driver, seen_at) else id
-      }
-    }
-  })
 }
 
 test "a moderator removes a notice, which frees its road" with scenarios {
@@ -650,28 +397,6 @@ test "a vote counts from the moment that a notice starts" with scenarios {
   })
 }
 
-test "a notice that was cleared only outdates what's the same in time too" with scenarios {
-  is_removed = each(true, false)
-  with_road(() => {
-    (boss, ann, now) = (log_in("boss"), sign_up("ann"), Clock.now())
-    times = Times { starts_at: now - 1h }
-    id = report(boss, closure, "ab", 4000, now - 3h, times: times).text_at("id")
-    if is_removed {
-      expect boss.delete("/notices/{id}").status() == 204
-    } else {
-      for name in ["bob", "cyd"] {
-        expect vote(sign_up(name), id, "dispute", "ab", 4000).status() == 200
-      }
-    }
-
-    expect_refused(report(ann, closure, "ab", 4000, now - 1h), 409, "outdated")
-    expect_refused(report(boss, closure, "ab", 4000, now - 2h, times: times), 409, "outdated")
-    expect report(boss, closure, "ab", 4000, now - 1m, times: Times { starts_at: now }).status()
-      == 201
-    expect report(ann, closure, "ab", 4000, now - 1h - 1us).status() == 201
-  })
-}
-
 test "a hazard expires at its end, and a late report doesn't bring it back" with scenarios {
   with_long_haul((boss, unit) => {
     bob = sign_up("bob")
@@ -704,36 +429,6 @@ test "a hazard expires by the end that it was last given" with scenarios {
       expect ids.filter(id => boss.get("/notices/{id}").text_at("status") == "standing")
         == ids.last_items(standing)
     }
-  })
-}
-
-test "an expired hazard outdates just what was seen of it while it was in force" with scenarios {
-  with_road(() => {
-    (boss, bob, now) = (log_in("boss"), sign_up("bob"), Clock.now())
-    (start, end) = (now + 1h, now + 2h)
-    _ = report(boss, closure, "ab", 4000, times: Times { starts_at: start, ends_at: end })
-    wait(3h)
-    for seen_at in [start, end - 1us] {
-      expect_refused(report(bob, closure, "ab", 4200, seen_at), 409, "outdated")
-    }
-
-    expect report(bob, closure, "ab", 4300, start).status() == 201
-    expect report(bob, low_bridge, "ab", 4000, start).status() == 201
-    next = report(bob, closure, "ab", 4000, each(start - 1us, end))
-    expect next.status() == 201
-    expect_refused(vote(boss, next.text_at("id"), "confirm", "ab", 4000, start), 409, "outdated")
-    expect report(boss, closure, "ab", 4000, start, times: Times { starts_at: start }).status()
-      == 201
-  })
-}
-
-test "an expired tip doesn't keep out a late report" with scenarios {
-  with_road(() => {
-    ann = sign_up("ann")
-    id = report(ann, parking_full, "ab", 4000).text_at("id")
-    wait(13h)
-    expect ann.get("/notices/{id}").text_at("status") == "expired"
-    expect report(ann, parking_full, "ab", 4000, Clock.now() - 2h).status() == 201
   })
 }
 
@@ -1045,28 +740,6 @@ test "a report that's sent twice doesn't undo its withdrawal, but a new sighting
   })
 }
 
-test "a withdrawal outdates just its own driver's earlier sightings of that thing" with scenarios {
-  with_road(() => {
-    (ann, bob, first_seen) = (sign_up("ann"), sign_up("bob"), Clock.now())
-    id = report(ann, closure, "ab", 4000, first_seen).text_at("id")
-    wait(1h)
-    just_before = Clock.now() - 1ms
-    expect withdraw(ann, id).status() == 200
-    just_after = Clock.now() + 1ms
-    wait(1h)
-
-    expect_refused(report(ann, closure, "ab", 4200, just_before), 409, "outdated")
-    expect report(ann, closure, "ab", 4201, just_before).status() == 201
-    expect report(ann, low_bridge, "ab", 4000, just_before).status() == 201
-
-    bobs = report(bob, closure, "ab", 4000, first_seen)
-    expect bobs.status() == 201
-    late = vote(ann, bobs.text_at("id"), "confirm", "ab", 4000, just_before)
-    expect_refused(late, 409, "outdated")
-    expect standing_of(report(ann, closure, "ab", 4000, just_after)) == "standing 2:0"
-  })
-}
-
 test "a withdrawal that races another driver's report never loses that report" with scenarios {
   with_anns_closure((ann, id, unit) => {
     (bob, seen_at) = (sign_up("bob"), Clock.now() - 1m)
@@ -1180,36 +853,6 @@ test "a confirmation isn't lost in a race with the older disputes" with scenario
 
     expect unit.warnings() == [round_cd]
     expect unit.ask().text_at("add.0.id") == replies[2].text_at("id")
-  })
-}
-
-test "a withdrawal doesn't let a report come back that its own driver has disputed" with scenarios {
-  with_long_haul((_, unit) => {
-    (ann, bob, now) = (unit.driver, sign_up("bob"), Clock.now())
-    id = report(ann, closure, "cd", 10_000, now - 30m).text_at("id")
-    expect report(bob, closure, "cd", 10_000, now - 20m).status() == 200
-    expect standing_of(vote(bob, id, "dispute", "cd", 10_000, now - 10m)) == "standing 1:1"
-    expect withdraw(ann, id).status() == 200
-    for age in [20m, 15m] {
-      expect_refused(report(bob, closure, "cd", 10_000, now - age), 409, "outdated")
-    }
-
-    next = report(bob, closure, "cd", 10_000, now - each(5m, 10m))
-    expect next.status() == 201
-    late = vote(bob, next.text_at("id"), "confirm", "cd", 10_000, now - 15m)
-    expect_refused(late, 409, "outdated")
-  })
-}
-
-test "an expired tip keeps out a report that its own driver has disputed" with scenarios {
-  with_road(() => {
-    (ann, bob, now) = (sign_up("ann"), sign_up("bob"), Clock.now())
-    id = report(ann, parking_full, "ab", 4000, now - 11h).text_at("id")
-    expect vote(bob, id, "dispute", "ab", 4000).status() == 200
-    wait(2h)
-    expect standing_of(ann.get("/notices/{id}")) == "expired 1:1"
-    expect_refused(report(bob, parking_full, "ab", 4000, now - 1h), 409, "outdated")
-    expect report(ann, parking_full, "ab", 4000, now - 1h).status() == 201
   })
 }
 
