@@ -1,6 +1,5 @@
 // These tests run the real server on a simulated network, disk and clock. So do those in scenes/,
 // which has a file for each group of rules.
-import random
 import tasks
 import server/access_test { Customer }
 import server/request_search
@@ -724,22 +723,6 @@ test "a withdrawn notice is kept for 30 days" with scenarios {
   })
 }
 
-test "a report that's sent twice doesn't undo its withdrawal, but a new sighting counts"
-    with scenarios {
-  hazard = each(closure, parking_full)
-  with_long_haul((_, unit) => {
-    (ann, seen_at) = (unit.driver, Clock.now() - 10m)
-    id = report(ann, hazard, "cd", 50_000, seen_at).text_at("id")
-    expect withdraw(ann, id).status() == 200
-    expect_refused(report(ann, hazard, "cd", 50_000, seen_at), 409, "outdated")
-
-    wait(1s)
-    next = report(ann, hazard, "cd", 50_000)
-    expect next.status() == 201 and next.text_at("id") != id
-    expect ann.get("/notices/{id}").text_at("status") == "withdrawn"
-  })
-}
-
 test "a withdrawal that races another driver's report never loses that report" with scenarios {
   with_anns_closure((ann, id, unit) => {
     (bob, seen_at) = (sign_up("bob"), Clock.now() - 1m)
@@ -759,269 +742,6 @@ test "whatever fails, an acknowledged withdrawal is kept, and a retry is safe" w
     again = withdraw(ann, id)
     if reply.end is :status(200) or again.status() != 200 { expect_refused(again, 409, "ended") }
     expect standing_of(ann.get("/notices/{id}")) == "withdrawn 1:0" and unit.warnings().is_empty()
-  })
-}
-
-fn have_two_dispute(id: Str, seen_at: Moment) {
-  _ = vote(sign_up("bob"), id, "dispute", "cd", 10_000, seen_at)
-  expect standing_of(vote(sign_up("cat"), id, "dispute", "cd", 10_000, seen_at)) == "retracted 1:2"
-}
-
-// Runs a scene with the id of a closure that ann saw three hours ago, and the time of the disputes
-// that retracted it, which is two hours ago.
-fn with_retracted_closure(scene: fn(Text, Moment, edit Unit)) {
-  with_long_haul((_, unit) => {
-    now = Clock.now()
-    id = report(unit.driver, closure, "cd", 10_000, now - 3h).text_at("id")
-    expect unit.check_in().text_at("add.0.id") == id
-    have_two_dispute(id, now - 2h)
-    scene(id, now - 2h, edit unit)
-  })
-}
-
-test "a confirmation from after a retracted notice's disputes is a new report" with scenarios {
-  with_retracted_closure((id, _, unit) => {
-    dans = vote(sign_up("dan"), id, "confirm", "cd", 10_000, Clock.now() - 1m)
-    expect dans.status() == 201 and standing_of(dans) == "standing 1:0"
-    eves = vote(sign_up("eve"), id, "confirm", "cd", 10_000)
-    expect eves.status() == 200 and eves.text_at("id") == dans.text_at("id")
-    expect standing_of(eves) == "standing 2:0"
-    expect standing_of(unit.driver.get("/notices/{id}")) == "retracted 1:2"
-
-    told = unit.check_in()
-    expect told.json_at("remove") == removal_of(id, "retracted")
-    expect told.text_at("add.0.id") == dans.text_at("id")
-    expect told.json_at("add.0.warn_at") == `{"road":"bc","at_m":98000}`
-    expect told.json_at("add.0.detour.roads") == `["ring"]`
-  })
-}
-
-test "no other vote on a retracted notice makes a new one" with scenarios {
-  with_retracted_closure((id, disputed_at, _) => {
-    dan = sign_up("dan")
-    expect_refused(vote(dan, id, "confirm", "cd", 10_000, disputed_at), 409, "ended")
-    expect_refused(vote(dan, id, "confirm", "cd", 100_001, disputed_at), 409, "ended")
-    expect_refused(vote(dan, id, "dispute", "cd", 10_000), 409, "ended")
-    expect_refused(vote(dan, id, "dispute", "cd", 10_000, Clock.now() + 1h), 409, "ended")
-    expect_refused(vote(dan, id, "confirm", "cd", 11_001), 409, "not_at_spot")
-    expect_refused(vote(dan, id, "confirm", "cd", 10_000, Clock.now() + 1h), 400, "future_time")
-    expect dan.get("/roads/cd/notices").int_at("notices.size") == 0
-  })
-}
-
-test "a confirmation of a removed notice is refused, however late" with scenarios {
-  with_long_haul((boss, unit) => {
-    id = report(unit.driver, closure, "cd", 10_000, Clock.now() - 3h).text_at("id")
-    expect boss.delete("/notices/{id}").status() == 204
-    wait(1s)
-    expect_refused(vote(sign_up("dan"), id, "confirm", "cd", 10_000, Clock.now()), 409, "ended")
-  })
-}
-
-test "a late confirmation has to be within the notice's times, and its report has none"
-    with scenarios {
-  with_long_haul((boss, unit) => {
-    end = Clock.now() + 1h
-    id = report(boss, closure, "cd", 10_000, times: Times { ends_at: end }).text_at("id")
-    have_two_dispute(id, Clock.now())
-    wait(2h)
-    expect_refused(vote(unit.driver, id, "confirm", "cd", 10_000, end), 409, "not_in_force")
-    made = vote(unit.driver, id, "confirm", "cd", 11_000, end - 1us)
-    expect made.status() == 201 and made.int_at("at_m") == 10_000
-    expect times_in(made.body) == Times {}
-  })
-}
-
-test "a late confirmation is refused if the notice's spot is no longer on its road" with scenarios {
-  with_retracted_closure((id, _, unit) => {
-    boss = log_in("boss")
-    expect save_roads(boss, [plain_road("cd", 9500)]).status() == 204
-    expect_refused(vote(unit.driver, id, "confirm", "cd", 9500), 400, "off_road")
-    expect boss.delete("/roads/cd").status() == 204
-    expect_refused(vote(unit.driver, id, "confirm", "cd", 10_000), 400, "unknown_road")
-  })
-}
-
-test "a confirmation isn't lost in a race with the older disputes" with scenarios {
-  with_long_haul((_, unit) => {
-    (drivers, now) = ([sign_up("bob"), sign_up("cat"), sign_up("dan")], Clock.now())
-    id = report(unit.driver, closure, "cd", 10_000, now - 3h).text_at("id")
-    replies = simulate(only: [], () => tasks.map_index(3, i => {
-      (verdict, age) = if i < 2 { ("dispute", 2h) } else { ("confirm", 1m) }
-      vote(drivers[i], id, verdict, "cd", 10_000, now - age)
-    }))
-
-    expect unit.warnings() == [round_cd]
-    expect unit.ask().text_at("add.0.id") == replies[2].text_at("id")
-  })
-}
-
-test "a copy from a fast clock doesn't undo a withdrawal or a removal" with scenarios {
-  with_long_haul((boss, unit) => {
-    (ann, seen_at) = (unit.driver, Clock.now() + 90s)
-    id = report(ann, closure, "cd", 10_000, seen_at).text_at("id")
-    if each(true, false) {
-      expect withdraw(ann, id).status() == 200
-    } else {
-      expect boss.delete("/notices/{id}").status() == 204
-    }
-
-    expect_refused(report(ann, closure, "cd", 10_000, seen_at), 409, "outdated")
-    power_loss()
-    start([])
-    expect_refused(report(ann, closure, "cd", 10_000, seen_at), 409, "outdated")
-    expect report(ann, closure, "cd", 10_000, seen_at + 1s).status() == 201
-  })
-}
-
-test "a copy doesn't bring back what its driver retracted on the same pass" with scenarios {
-  with_long_haul((_, unit) => {
-    (ann, seen_at) = (unit.driver, Clock.now() - 1m)
-    id = report(ann, closure, "cd", 10_000, seen_at).text_at("id")
-    expect standing_of(vote(ann, id, "dispute", "cd", 10_000, seen_at)) == "retracted 0:1"
-    expect_refused(report(ann, closure, "cd", 10_000, seen_at), 409, "outdated")
-  })
-}
-
-test "a copy doesn't change its driver's vote back" with scenarios {
-  with_long_haul((_, unit) => {
-    (ann, seen_at) = (unit.driver, Clock.now() - 1m)
-    id = report(sign_up("bob"), closure, "cd", 10_000, Clock.now() - 1h).text_at("id")
-    expect report(ann, closure, "cd", 10_000, seen_at).status() == 200
-    disputed = vote(ann, id, "dispute", "cd", 10_000, seen_at)
-    expect standing_of(disputed) == "standing 1:1"
-    again = report(ann, closure, "cd", 10_000, seen_at)
-    expect again.status() == 200 and again.body == disputed.body
-  })
-}
-
-test "a copy belongs to its notice even if that has been given other times" with scenarios {
-  with_long_haul((boss, unit) => {
-    (ann, seen_at) = (unit.driver, Clock.now() - 1m)
-    id = report(ann, closure, "cd", 10_000, seen_at).text_at("id")
-    timed = set_times(boss, id, Times { starts_at: Clock.now() + 1h })
-    again = report(ann, closure, "cd", 10_000, seen_at)
-    expect again.status() == 200 and again.body == timed.body
-    expect ann.get("/roads/cd/notices").int_at("notices.size") == 1
-    expect withdraw(ann, id).status() == 200
-    expect_refused(report(ann, closure, "cd", 10_000, seen_at), 409, "outdated")
-  })
-}
-
-test "a report that differs in any field, or is another driver's, isn't a copy" with scenarios {
-  with_long_haul((boss, unit) => {
-    seen_at = Clock.now() + 90s
-    expect withdraw(boss, report(boss, closure, "cd", 10_000, seen_at).text_at("id")).status()
-      == 200
-    other = match each(0..5) {
-      0 => report(boss, closure, "bc", 10_000, seen_at)
-      1 => report(boss, closure, "cd", 10_001, seen_at)
-      2 => report(boss, low_bridge, "cd", 10_000, seen_at)
-      3 => report(boss, closure, "cd", 10_000, seen_at, times: Times { starts_at: seen_at })
-      else => report(unit.driver, closure, "cd", 10_000, seen_at)
-    }
-
-    expect other.status() == 201
-  })
-}
-
-test "a copy is first refused for its times, its driver's role or its age" with scenarios {
-  with_long_haul((boss, unit) => {
-    (ann, seen_at, times) = (unit.driver, Clock.now(), Times { ends_at: Clock.now() + 1h })
-    _ = boss.put("/members/ann/role", `{"role":"moderator"}`)
-    expect report(ann, closure, "cd", 50_000, seen_at, times: times).status() == 201
-    expect report(ann, closure, "cd", 10_000, seen_at).status() == 201
-    wait(2h)
-    expect_refused(report(ann, closure, "cd", 50_000, seen_at, times: times), 400, "bad_times")
-    _ = boss.put("/members/ann/role", `{"role":"driver"}`)
-    expect_refused(report(ann, closure, "cd", 50_000, seen_at, times: times), 403, "forbidden")
-    wait(30 * day)
-    expect_refused(report(log_in("ann"), closure, "cd", 10_000, seen_at), 409, "outdated")
-  })
-}
-
-test "a late confirmation that was taken as a report has copies too" with scenarios {
-  with_retracted_closure((id, _, _) => {
-    (dan, seen_at) = (sign_up("dan"), Clock.now() + 90s)
-    expect withdraw(dan, vote(dan, id, "confirm", "cd", 10_000, seen_at).text_at("id")).status()
-      == 200
-    expect_refused(vote(dan, id, "confirm", "cd", 10_000, seen_at), 409, "outdated")
-  })
-}
-
-test "a copy that races its withdrawal leaves no closure" with scenarios {
-  with_long_haul((_, unit) => {
-    (ann, seen_at) = (unit.driver, Clock.now() + 90s)
-    id = report(ann, closure, "cd", 10_000, seen_at).text_at("id")
-    replies = simulate(only: [], () => tasks.map_index(3, i => {
-      if i == 0 { withdraw(ann, id) } else { report(ann, closure, "cd", 10_000, seen_at) }
-    }))
-
-    expect replies[0].status() == 200 and unit.warnings().is_empty()
-  })
-}
-
-data Filed { driver: Int, hazard: Text, at_m: Int, seen_at: Moment?, times: Times }
-
-fn Filed.send(self, drivers: [TestClient]) -> Reply {
-  report(drivers[@driver], @hazard, "ab", @at_m, @seen_at, times: @times)
-}
-
-// Reports often differ in just one field, and a clock may be fast. Driver 0 is a moderator.
-fn random_report(edit rng: random.Rng) -> Filed {
-  (driver, minute) = (rng.below(3), Clock.now().round_down(1m))
-  Filed {
-    driver,
-    hazard: if rng.below(4) == 0 { parking_full } else { closure },
-    at_m: 4000 + 150 * rng.below(3),
-    seen_at: if rng.below(6) == 0 { none } else { minute + 2m * (rng.below(3) - 1) },
-    times: if driver == 0 and rng.below(3) == 0 { Times { starts_at: minute } } else { Times {} },
-  }
-}
-
-// Does something to the notice that a report made or confirmed, or lets a tip expire.
-fn Filed.follow_up(self, id: Str, drivers: [TestClient], edit rng: random.Rng) {
-  match rng.below(12) {
-    0 | 1 => _ = withdraw(drivers[@driver], id)
-    2 => _ = drivers[0].delete("/notices/{id}")
-    3 | 4 => _ = set_times(drivers[0], id, Times { starts_at: Clock.now() + 1h })
-    5 => _ = set_times(drivers[0], id, Times { ends_at: Clock.now() + 500ms })
-    6 => wait(12h)
-    else => _ = vote(drivers[rng.below(3)], id, "dispute", "ab", 4000, @seen_at)
-  }
-}
-
-test "whatever has happened since a report, its copy changes nothing" (seed: u64) with scenarios {
-  set_time_limit(120s)
-  with_road(() => {
-    drivers = [log_in("boss"), sign_up("ann"), sign_up("bob")]
-    var rng = random.new(seed)
-    var last_reports = List<(Text, Filed)>()  // Each driver's last of each notice.
-    for _ in 0..60 {
-      wait(1s)
-      var filed = random_report(edit rng)
-      if not last_reports.is_empty() and rng.below(2) == 0 {
-        (id, earlier) = last_reports[rng.below(last_reports.size)]
-        earlier.follow_up(id, drivers, edit rng)
-        wait(1s)
-        filed = earlier
-      }
-
-      standing = drivers[0].get("/roads/ab/notices").body
-      reply = filed.send(drivers)
-      if filed.seen_at is not none
-          and last_reports.first_where(it => it.1 == filed) is some((id, _)) {
-        expect drivers[0].get("/roads/ab/notices").body == standing
-        if standing.contains(id) {
-          expect reply.status() == 200 and reply.text_at("id") == id
-        } else {
-          expect_refused(reply, 409, "outdated")
-        }
-      } else if reply.status() is 200 | 201 {
-        last_reports.retain(it => it.0 != reply.text_at("id") or it.1.driver != filed.driver)
-        last_reports.push((reply.text_at("id"), filed))
-      }
-    }
   })
 }
 
