@@ -1,73 +1,23 @@
 // These tests run the real server on a simulated network, disk and clock. So do those in scenes/,
 // which has a file for each group of rules.
-import tasks
 import server/access_test { Customer }
 import server/request_search
-import server/scenarios { Reply, TestClient, anonymous, day, kill, power_loss, start, wait }
+import server/scenarios { Reply, TestClient, anonymous, wait }
 import server/two_worlds
 import ./memory { Held }
 import ./schedule { Timing }
 import ./times { Times }
-import ./scenes/cab_unit { Unit, day_shift, removal_of }
+import ./scenes/cab_unit { Unit, day_shift }
 import ./scenes/networks {
-  one_way, plain_road, round_cd, side_road, with_highway, with_long_haul, with_road, with_route,
+  one_way, plain_road, round_cd, side_road, with_highway, with_long_haul, with_route,
 }
 import ./scenes/requests {
-  closure, expect_refused, log_in, low_bridge, parking_full, report, save_roads, set_times,
-  sighting, sign_up, standing_of, times_in, tomorrow, vote, withdraw,
+  closure, expect_refused, log_in, low_bridge, parking_full, report, save_roads, set_times, sign_up,
+  times_in, tomorrow, vote, withdraw,
 }
 
 pub fn with_server(scene: fn()) {
   scenarios.run(main, settings: ["ADMIN_NAME=boss", "ADMIN_PASSWORD=boss password"], scene)
-}
-
-test "a moderator removes a notice, which frees its road" with scenarios {
-  with_road(() => {
-    (boss, ann) = (log_in("boss"), sign_up("ann"))
-    id = report(ann, closure, "ab", 4000).text_at("id")
-    wait(1h)
-    expect_refused(ann.delete("/notices/{id}"), 403, "forbidden")
-    expect boss.delete("/notices/{id}").status() == 204
-    expect ann.get("/notices/{id}").text_at("status") == "removed"
-    expect_refused(report(ann, closure, "ab", 4000, Clock.now() - 1m), 409, "outdated")
-    expect boss.delete("/roads/ab").status() == 204
-  })
-}
-
-test "a tip expires 12 hours after it was last seen, and a hazard never does" with scenarios {
-  with_road(() => {
-    (ann, bo) = (sign_up("ann"), sign_up("bo"))
-    tip = report(ann, parking_full, "ab", 4000).text_at("id")
-    hazard = report(ann, closure, "ab", 4000).text_at("id")
-    wait(10h)
-    _ = vote(bo, tip, "confirm", "ab", 4000, Clock.now() - 2h)
-    wait(9h)
-    expect ann.get("/notices/{tip}").text_at("status") == "standing"
-    wait(2h)
-    expect ann.get("/notices/{tip}").text_at("status") == "expired"
-
-    wait(31 * day)
-    expect_refused(log_in("ann").get("/notices/{tip}"), 404, "not_found")
-    expect standing_of(log_in("ann").get("/notices/{hazard}")) == "standing 1:0"
-  })
-}
-
-test "a late confirmation doesn't shorten a tip's life" with scenarios {
-  with_road(() => {
-    (ann, bob) = (sign_up("ann"), sign_up("bob"))
-    tip = report(ann, parking_full, "ab", 4000, Clock.now() - 1h).text_at("id")
-    late = if each(true, false) {
-      vote(bob, tip, "confirm", "ab", 4000, Clock.now() - 13h)
-    } else {
-      report(bob, parking_full, "ab", 4000, Clock.now() - 13h)
-    }
-
-    expect late.status() == 200
-    wait(11h - 1m)
-    expect standing_of(ann.get("/notices/{tip}")) == "standing 2:0"
-    wait(2m)
-    expect ann.get("/notices/{tip}").text_at("status") == "expired"
-  })
 }
 
 test "each truck is warned before the last detour that it can use" with scenarios {
@@ -247,204 +197,6 @@ test "a hazard that an earlier detour skips is a spare, though it has its own" w
   })
 }
 
-test "a moderator's notice shows whichever times it has" with scenarios {
-  with_long_haul((boss, unit) => {
-    times = Times {
-      starts_at: each(none, some(tomorrow(9h))),
-      ends_at: each(none, some(tomorrow(10h))),
-    }
-
-    made = report(boss, closure, "cd", 50_000, times: times)
-    expect made.status() == 201 and times_in(made.body) == times
-    expect times_in(unit.driver.get("/notices/{made.text_at("id")}").body) == times
-    expect times_in(unit.driver.get("/roads/cd/notices").json_at("notices.0")) == times
-  })
-}
-
-test "a driver can't report times, and a moderator's have to make sense" with scenarios {
-  with_long_haul((boss, unit) => {
-    (now, nine) = (Clock.now(), tomorrow(9h))
-    for times in [Times { ends_at: nine }, Times { starts_at: nine }] {
-      expect_refused(report(unit.driver, closure, "cd", 50_000, times: times), 403, "forbidden")
-      expect_refused(report(boss, parking_full, "cd", 50_000, times: times), 400, "bad_times")
-    }
-
-    // The service's now is in whole milliseconds.
-    for times in [
-      Times { starts_at: now - 1h, ends_at: Clock.now().round_down(1ms) },
-      Times { starts_at: nine, ends_at: nine },
-      Times { ends_at: now - 1m },
-    ] {
-      expect_refused(report(boss, closure, "cd", 50_000, times: times), 400, "bad_times")
-    }
-
-    expect boss.get("/roads/cd/notices").int_at("notices.size") == 0
-  })
-}
-
-test "a time that no reply could show is refused" with scenarios {
-  (field, status) = each(
-    (`"starts_at":"0000-01-01T00:00:00+00:01"`, 400),
-    (`"starts_at":"0000-01-01T00:00:00Z"`, 201),
-    (`"ends_at":"9999-12-31T23:59:59.999999Z"`, 201),
-    (`"ends_at":"9999-12-31T23:59:00-00:01"`, 400),
-  )
-
-  with_road(() => {
-    body = "\{{sighting("ab", 0, none)},\"hazard\":{closure},{field}}"
-    expect log_in("boss").post("/notices", body).status() == status
-  })
-}
-
-test "each night's closure has its own notice" with scenarios {
-  with_long_haul((boss, unit) => {
-    expect report(unit.driver, closure, "cd", 50_000).status() == 201
-    night = Times { starts_at: tomorrow(22h), ends_at: tomorrow(29h) }
-    first = report(boss, closure, "cd", 50_000, times: night)
-    expect first.status() == 201
-    expect report(boss, closure, "cd", 50_200, times: night).text_at("id") == first.text_at("id")
-    expect report(boss, closure, "cd", 50_201, times: night).status() == 201
-
-    next_night = Times { starts_at: tomorrow(46h), ends_at: tomorrow(53h) }
-    for times in [next_night, Times { ..night, starts_at: none }] {
-      expect report(boss, closure, "cd", 50_000, times: times).status() == 201
-    }
-  })
-}
-
-test "a moderator replaces or clears a hazard's times, and its votes stay" with scenarios {
-  with_road(() => {
-    boss = log_in("boss")
-    id = report(sign_up("ann"), closure, "ab", 4000).text_at("id")
-    _ = vote(sign_up("bob"), id, "dispute", "ab", 4000)
-    both = Times { starts_at: tomorrow(9h), ends_at: tomorrow(10h) }
-    for times in [
-      both,
-      Times { ends_at: tomorrow(8h) },
-      Times { starts_at: tomorrow(9h) },
-      Times {},
-    ] {
-      changed = set_times(boss, id, times)
-      expect changed.status() == 200 and times_in(changed.body) == times
-      expect standing_of(changed) == "standing 1:1"
-      expect boss.get("/notices/{id}").body == changed.body
-    }
-  })
-}
-
-test "times that are refused change nothing" with scenarios {
-  with_long_haul((boss, unit) => {
-    (ann, nine) = (unit.driver, tomorrow(9h))
-    own = report(ann, closure, "cd", 50_000).text_at("id")
-    tip = report(ann, parking_full, "cd", 50_000).text_at("id")
-    removed = report(ann, closure, "cd", 0).text_at("id")
-    expect boss.delete("/notices/{removed}").status() == 204
-    before = [own, tip, removed].map(id => boss.get("/notices/{id}").body)
-
-    expect_refused(set_times(ann, own, Times { ends_at: nine }), 403, "forbidden")
-    expect_refused(set_times(ann, own, Times {}), 403, "forbidden")
-    expect_refused(set_times(boss, tip, Times { ends_at: nine }), 400, "bad_times")
-    expect_refused(set_times(boss, own, Times { starts_at: nine, ends_at: nine }), 400, "bad_times")
-    expect_refused(set_times(boss, own, Times { ends_at: Clock.now() - 1m }), 400, "bad_times")
-    expect_refused(set_times(boss, removed, Times { ends_at: nine }), 409, "ended")
-    expect_refused(set_times(boss, "nothing", Times {}), 404, "not_found")
-
-    // A misspelled time mustn't be taken for `{}`.
-    expect_refused(
-      boss.put("/notices/{own}/times", "\{\"end_at\":\"{nine}\"}"),
-      400,
-      "unknown_name",
-    )
-    expect set_times(boss, tip, Times {}).status() == 200
-    expect [own, tip, removed].map(id => boss.get("/notices/{id}").body) == before
-  })
-}
-
-test "a sighting only bears on a notice that was in force then" with scenarios {
-  with_long_haul((boss, unit) => {
-    (ann, bob, cyd, now) = (unit.driver, sign_up("bob"), sign_up("cyd"), Clock.now())
-    times = Times { starts_at: now - 1h, ends_at: now + 1h }
-    id = report(boss, closure, "cd", 50_000, now - 3h, times: times).text_at("id")
-    expect_refused(vote(bob, id, "dispute", "cd", 50_000, now - 2h), 409, "not_in_force")
-
-    during = report(ann, closure, "cd", 50_000)
-    expect during.status() == 200 and during.text_at("id") == id
-    expect standing_of(during) == "standing 2:0" and times_in(during.body) == times
-
-    before = report(cyd, closure, "cd", 50_000, now - 2h)
-    expect before.status() == 201 and times_in(before.body) == Times {}
-
-    again = report(boss, closure, "cd", 50_000, times: times)
-    expect again.status() == 200 and again.text_at("id") == id
-    expect report(boss, closure, "cd", 50_000, times: Times { ..times, ends_at: now + 1h + 1s })
-        .status()
-      == 201
-  })
-}
-
-test "a vote counts from the moment that a notice starts" with scenarios {
-  (verdict, counted) = each(("confirm", "standing 2:0"), ("dispute", "standing 1:1"))
-  with_road(() => {
-    (bob, start) = (sign_up("bob"), Clock.now() + 1h)
-    id = report(log_in("boss"), closure, "ab", 4000, times: Times { starts_at: start })
-      .text_at("id")
-    expect_refused(vote(bob, id, verdict, "ab", 4000), 409, "not_in_force")
-    wait(2h)
-    expect_refused(vote(bob, id, verdict, "ab", 4000, start - 1us), 409, "not_in_force")
-    expect standing_of(bob.get("/notices/{id}")) == "standing 1:0"
-    expect standing_of(vote(bob, id, verdict, "ab", 4000, start)) == counted
-  })
-}
-
-test "a hazard expires at its end, and a late report doesn't bring it back" with scenarios {
-  with_long_haul((boss, unit) => {
-    bob = sign_up("bob")
-    id = report(unit.driver, closure, "cd", 50_000, Clock.now() - 1h).text_at("id")
-    expect unit.check_in().text_at("add.0.id") == id
-    expect set_times(boss, id, Times { ends_at: Clock.now() + 1m }).status() == 200
-    kill()
-    start([])
-    wait(2m)
-    expect bob.get("/notices/{id}").text_at("status") == "expired"
-    expect unit.check_in().text_at("remove.0.reason") == "expired" and unit.stored.is_empty()
-    expect_refused(set_times(boss, id, Times {}), 409, "ended")
-
-    expect_refused(report(bob, closure, "cd", 50_000, Clock.now() - 30m), 409, "outdated")
-    expect report(bob, closure, "cd", 50_000).status() == 201
-  })
-}
-
-test "a hazard expires by the end that it was last given" with scenarios {
-  with_road(() => {
-    (boss, now) = (log_in("boss"), Clock.now())
-    ids = [0, 1000, 2000].map(
-      at_m => report(boss, closure, "ab", at_m, times: Times { ends_at: now + 2h }).text_at("id")
-    )
-    _ = set_times(boss, ids[0], Times { ends_at: now + 1h })
-    _ = set_times(boss, ids[1], Times { ends_at: now + 3h })
-    _ = set_times(boss, ids[2], Times {})
-    for (elapsed, standing) in [(1h - 1s, 3), (1h + 1s, 2), (3h - 1s, 2), (3h + 1s, 1), (day, 1)] {
-      wait(now + elapsed - Clock.now())
-      expect ids.filter(id => boss.get("/notices/{id}").text_at("status") == "standing")
-        == ids.last_items(standing)
-    }
-  })
-}
-
-test "a vote that races a change of times loses neither" with scenarios {
-  with_road(() => {
-    (boss, bob, times) = (log_in("boss"), sign_up("bob"), Times { ends_at: Clock.now() + 1h })
-    id = report(sign_up("ann"), closure, "ab", 4000).text_at("id")
-    replies = simulate(only: [], () => tasks.map_index(2, i => {
-      if i == 0 { set_times(boss, id, times) } else { vote(bob, id, "confirm", "ab", 4000) }
-    }))
-
-    expect replies.all(reply => reply.status() == 200)
-    shown = bob.get("/notices/{id}")
-    expect standing_of(shown) == "standing 2:0" and times_in(shown.body) == times
-  })
-}
-
 test "a unit's entry shows its notice's times, and is sent again when they change" with scenarios {
   with_long_haul((boss, unit) => {
     id = report(unit.driver, closure, "cd", 50_000).text_at("id")
@@ -597,151 +349,6 @@ test "a timing that makes no sense is refused" with scenarios {
         + `"capacity":20,"stored":[],"timing":{"arrives_by":"9999-01-01T00:00:00Z","top_speed_kmh":`
       expect unit.driver.post("/check-in", body + speed + "}}").status() == status
     }
-  })
-}
-
-// Runs a scene on the long haul, with the id of a closure on cd that ann has just reported.
-fn with_anns_closure(scene: fn(TestClient, Text, edit Unit)) {
-  with_long_haul((_, unit) => {
-    ann = copy unit.driver
-    scene(ann, report(ann, closure, "cd", 50_000).text_at("id"), edit unit)
-  })
-}
-
-test "a withdrawn notice leaves the unit and the list, for good" with scenarios {
-  with_anns_closure((ann, id, unit) => {
-    expect unit.check_in().text_at("add.0.id") == id
-    withdrawn = withdraw(ann, id)
-    expect withdrawn.status() == 200 and withdrawn.text_at("status") == "withdrawn"
-
-    told = unit.check_in()
-    expect told.json_at("remove") == removal_of(id, "withdrawn") and told.int_at("add.size") == 0
-    expect ann.get("/roads/cd/notices").int_at("notices.size") == 0
-
-    power_loss()
-    start([])
-    expect ann.get("/notices/{id}").body == withdrawn.body
-    expect unit.warnings().is_empty()
-  })
-}
-
-test "a withdrawn closure opens its road to detours" with scenarios {
-  with_long_haul((_, unit) => {
-    anns = report(unit.driver, closure, "ring", 50_000).text_at("id")
-    bobs = report(sign_up("bob"), closure, "cd", 50_000).text_at("id")
-    expect unit.check_in().text_at("add.0.advice") == "no_detour_known"
-
-    expect withdraw(unit.driver, anns).status() == 200
-    told = unit.check_in()
-    expect told.json_at("remove") == removal_of(bobs, "changed")
-      and told.text_at("add.0.id") == bobs
-    expect told.json_at("add.0.warn_at") == `{"road":"bc","at_m":98000}`
-    expect told.text_at("add.0.detour.turnoff") == "c"
-    expect told.json_at("add.0.detour.roads") == `["ring"]`
-  })
-}
-
-test "a withdrawn hazard gives its slot to a tip, which can be withdrawn too" with scenarios {
-  with_anns_closure((ann, id, unit) => {
-    bob = sign_up("bob")
-    tip = report(bob, parking_full, "bc", 50_000).text_at("id")
-    unit.capacity = 1
-    full = unit.check_in()
-    expect full.text_at("add.0.id") == id and full.json_at("left_out") == `{"hazards":0,"tips":1}`
-
-    expect withdraw(ann, id).status() == 200
-    told = unit.check_in()
-    expect told.json_at("remove") == removal_of(id, "withdrawn") and told.text_at("add.0.id") == tip
-    expect told.json_at("left_out") == `{"hazards":0,"tips":0}`
-
-    expect withdraw(bob, tip).status() == 200
-    expect unit.check_in().json_at("remove") == removal_of(tip, "withdrawn")
-  })
-}
-
-test "only its reporter withdraws a notice, and only while it stands" with scenarios {
-  with_anns_closure((ann, id, _) => {
-    (bob, boss) = (sign_up("bob"), log_in("boss"))
-    for other in [bob, boss] { expect_refused(withdraw(other, id), 403, "forbidden") }
-    expect_refused(withdraw(anonymous(), id), 401, "bad_key")
-    expect_refused(withdraw(ann, "nothing"), 404, "not_found")
-    expect standing_of(ann.get("/notices/{id}")) == "standing 1:0"
-
-    expect withdraw(ann, id).status() == 200
-    expect_refused(withdraw(ann, id), 409, "ended")
-    expect_refused(vote(bob, id, "dispute", "cd", 50_000), 409, "ended")
-    expect_refused(boss.delete("/notices/{id}"), 409, "ended")
-    for other in [bob, boss] { expect_refused(withdraw(other, id), 403, "forbidden") }
-    expect standing_of(ann.get("/notices/{id}")) == "withdrawn 1:0"
-  })
-}
-
-test "a disputed notice can be withdrawn" with scenarios {
-  with_anns_closure((ann, id, _) => {
-    expect standing_of(vote(sign_up("bob"), id, "dispute", "cd", 50_000)) == "standing 1:1"
-    withdrawn = withdraw(ann, id)
-    expect withdrawn.status() == 200 and standing_of(withdrawn) == "withdrawn 1:1"
-  })
-}
-
-test "a notice can't be withdrawn while another driver stands by it" with scenarios {
-  with_anns_closure((ann, id, unit) => {
-    bob = sign_up("bob")
-    confirmed = if each(true, false) {
-      vote(bob, id, "confirm", "cd", 50_000)
-    } else {
-      report(bob, closure, "cd", 50_100)
-    }
-
-    expect standing_of(confirmed) == "standing 2:0"
-    expect_refused(withdraw(ann, id), 409, "confirmed")
-    expect_refused(withdraw(bob, id), 403, "forbidden")
-    expect bob.get("/notices/{id}").body == confirmed.body and unit.warnings() == [round_cd]
-
-    expect standing_of(vote(bob, id, "dispute", "cd", 50_000)) == "standing 1:1"
-    expect standing_of(withdraw(ann, id)) == "withdrawn 1:1"
-  })
-}
-
-test "a notice isn't withdrawn if its only confirmation is another driver's" with scenarios {
-  with_anns_closure((ann, id, _) => {
-    _ = vote(sign_up("bob"), id, "confirm", "cd", 50_000)
-    expect standing_of(vote(ann, id, "dispute", "cd", 50_000)) == "standing 1:1"
-    expect_refused(withdraw(ann, id), 409, "confirmed")
-  })
-}
-
-test "a withdrawn notice is kept for 30 days" with scenarios {
-  with_long_haul((boss, _) => {
-    id = report(boss, closure, "cd", 50_000, times: Times { ends_at: tomorrow(9h) }).text_at("id")
-    wait(1h)
-    expect withdraw(boss, id).status() == 200
-    wait(30 * day - 1m)
-    expect log_in("ann").get("/notices/{id}").text_at("status") == "withdrawn"
-    wait(2m)
-    expect_refused(withdraw(log_in("boss"), id), 404, "not_found")
-  })
-}
-
-test "a withdrawal that races another driver's report never loses that report" with scenarios {
-  with_anns_closure((ann, id, unit) => {
-    (bob, seen_at) = (sign_up("bob"), Clock.now() - 1m)
-    replies = simulate(only: [], () => tasks.map_index(2, i => {
-      if i == 0 { withdraw(ann, id) } else { report(bob, closure, "cd", 50_000, seen_at) }
-    }))
-
-    expect (replies[0].status(), replies[1].status()) is (200, 201) | (409, 200)
-    expect unit.warnings() == [round_cd]
-    expect unit.ask().text_at("add.0.id") == replies[1].text_at("id")
-  })
-}
-
-test "whatever fails, an acknowledged withdrawal is kept, and a retry is safe" with scenarios {
-  with_anns_closure((ann, id, unit) => {
-    reply = simulate(() => withdraw(ann, id))
-    again = withdraw(ann, id)
-    if reply.end is :status(200) or again.status() != 200 { expect_refused(again, 409, "ended") }
-    expect standing_of(ann.get("/notices/{id}")) == "withdrawn 1:0" and unit.warnings().is_empty()
   })
 }
 
