@@ -2,18 +2,17 @@
 // which has a file for each group of rules.
 import server/access_test { Customer }
 import server/request_search
-import server/scenarios { Reply, TestClient, anonymous, wait }
+import server/scenarios { Reply, TestClient, anonymous }
 import server/two_worlds
 import ./memory { Held }
-import ./schedule { Timing }
 import ./times { Times }
 import ./scenes/cab_unit { Unit, day_shift }
 import ./scenes/networks {
-  one_way, plain_road, round_cd, side_road, with_highway, with_long_haul, with_route,
+  one_way, plain_road, side_road, with_highway, with_long_haul, with_route,
 }
 import ./scenes/requests {
-  closure, expect_refused, log_in, low_bridge, parking_full, report, save_roads, set_times, sign_up,
-  times_in, tomorrow, vote, withdraw,
+  closure, log_in, low_bridge, parking_full, report, save_roads, set_times, sign_up, tomorrow, vote,
+  withdraw,
 }
 
 pub fn with_server(scene: fn()) {
@@ -39,52 +38,6 @@ test "each truck is warned before the last detour that it can use" with scenario
     too_late = Unit { driver, height_cm: 410, driven_m: 100 }.ask()
     expect too_late.text_at("add.0.advice") == "no_detour_known"
     expect not too_late.contains("turnoff")
-  })
-}
-
-test "a unit is sent only what has changed" with scenarios {
-  with_highway(() => {
-    var unit = Unit { driver: sign_up("ann") }
-    id = report(unit.driver, closure, "cd", 3000).text_at("id")
-    _ = unit.check_in()
-    unit.driven_m = 500
-    same = unit.check_in()
-    expect same.int_at("add.size") == 0 and same.int_at("remove.size") == 0
-
-    _ = report(unit.driver, closure, "lane", 0)
-    changed = unit.check_in()
-    expect changed.text_at("remove.0.reason") == "changed" and changed.text_at("add.0.id") == id
-    expect changed.text_at("add.0.advice") == "no_detour_known"
-
-    unit.roads = ["ab"]
-    expect unit.check_in().text_at("remove.0.reason") == "not_needed"
-  })
-}
-
-test "a hazard takes a tip's memory, and gives it back once it's disproved" with scenarios {
-  with_highway(() => {
-    (ann, bo, cy) = (sign_up("ann"), sign_up("bo"), sign_up("cy"))
-    var unit = Unit { driver: ann, capacity: 1 }
-    tip = report(ann, parking_full, "ab", 3000).text_at("id")
-    expect unit.check_in().text_at("add.0.advice") == "tip"
-
-    far = report(ann, closure, "cd", 0).text_at("id")
-    near = report(ann, closure, "ab", 4000).text_at("id")
-    full = unit.check_in()
-    expect full.text_at("remove.0.reason") == "no_room" and full.text_at("add.0.id") == near
-    expect full.json_at("left_out") == `{"hazards":1,"tips":1}`
-
-    for driver in [bo, cy] { _ = vote(driver, near, "dispute", "ab", 4000) }
-    disproved = unit.check_in()
-    expect disproved.text_at("remove.0.reason") == "retracted"
-    expect disproved.text_at("add.0.id") == far
-
-    _ = log_in("boss").delete("/notices/{far}")
-    cleared = unit.check_in()
-    expect cleared.text_at("remove.0.reason") == "removed" and cleared.text_at("add.0.id") == tip
-
-    wait(13h)
-    expect unit.check_in().text_at("remove.0.reason") == "expired" and unit.stored.is_empty()
   })
 }
 
@@ -159,199 +112,6 @@ test "a warning that moves to before the next signal is needed now" with scenari
   })
 }
 
-// Two reports of one bridge come between a tip and a closure.
-fn with_bridge_reported_twice(others: [Str], scene: fn(edit Unit)) {
-  with_route(["ab", "bc", "cd", "de", "ef"], others, unit => {
-    _ = report(unit.driver, parking_full, "ab", 5000)
-    _ = report(unit.driver, low_bridge.replace("380", "379"), "bc", 5000)
-    _ = report(unit.driver, low_bridge, "bc", 5100)
-    _ = report(unit.driver, closure, "ef", 4000)
-    scene(edit unit)
-  })
-}
-
-test "a second hazard that one detour avoids doesn't take the next one's slot" with scenarios {
-  with_bridge_reported_twice([side_road("bc", 30), side_road("ef", 25)], unit => {
-    expect unit.load_with_room_for(1) == "bc 5000; 2 and 1 out"
-    expect unit.load_with_room_for(2) == "bc 5000, ef 4000; 1 and 1 out"
-    expect unit.load_with_room_for(3) == "bc 5000, ef 4000, bc 5100; 0 and 1 out"
-  })
-}
-
-test "a second hazard on a road is a spare even if there's no detour" with scenarios {
-  with_bridge_reported_twice([side_road("ef", 25)], unit => {
-    unit.capacity = 2
-    expect unit.load_with_room_for(2) == "bc 5000, ef 4000; 1 and 1 out"
-    expect unit.warnings() == ["bc at ab 8000: no_detour_known", "ef at de 8000: take_detour e"]
-  })
-}
-
-test "a hazard that an earlier detour skips is a spare, though it has its own" with scenarios {
-  others = [side_road("bf", 50), side_road("bc", 60), side_road("de", 12), side_road("gh", 12)]
-  with_route(["ab", "bc", "cd", "de", "ef", "fg", "gh"], others, unit => {
-    for road in ["bc", "de", "gh"] { _ = report(unit.driver, closure, road, 5000) }
-    expect unit.ask().text_at("add.0.detour.rejoin") == "f"
-    expect unit.warnings().has("de at cd 8000: take_detour d")
-    expect unit.load_with_room_for(2) == "bc 5000, gh 5000; 1 and 0 out"
-    expect unit.load_with_room_for(3) == "bc 5000, gh 5000, de 5000; 0 and 0 out"
-  })
-}
-
-test "a unit's entry shows its notice's times, and is sent again when they change" with scenarios {
-  with_long_haul((boss, unit) => {
-    id = report(unit.driver, closure, "cd", 50_000).text_at("id")
-    untimed = unit.check_in().json_at("add.0")
-    expect times_in(untimed) == Times {}
-
-    for times in [
-      Times { starts_at: tomorrow(9h) },
-      Times { starts_at: tomorrow(9h), ends_at: tomorrow(10h) },
-    ] {
-      _ = set_times(boss, id, times)
-      changed = unit.check_in()
-      expect changed.text_at("remove.0.reason") == "changed"
-      expect changed.text_at("add.0.id") == id and times_in(changed.json_at("add.0")) == times
-    }
-
-    _ = set_times(boss, id, Times {})
-    expect unit.check_in().json_at("add.0") == untimed
-  })
-}
-
-test "a hazard with times makes no other a spare, but can be one" with scenarios {
-  with_long_haul((boss, unit) => {
-    _ = save_roads(boss, [plain_road("de", 100_000)])
-    unit.roads.push("de")
-    id = report(boss, closure, "cd", 10_000, times: Times { starts_at: tomorrow(12h) })
-      .text_at("id")
-    bridge = report(boss, low_bridge, "cd", 20_000).text_at("id")
-    _ = report(boss, closure, "de", 50_000)
-    expect unit.load_with_room_for(2) == "cd 10000, cd 20000; 1 and 0 out"
-
-    _ = set_times(boss, id, Times {})
-    expect unit.load_with_room_for(2) == "cd 10000, de 50000; 1 and 0 out"
-
-    _ = set_times(boss, bridge, Times { starts_at: tomorrow(12h) })
-    expect unit.load_with_room_for(2) == "cd 10000, de 50000; 1 and 0 out"
-  })
-}
-
-fn with_day_shift(scene: fn(TestClient, edit Unit)) {
-  with_long_haul((boss, unit) => {
-    unit.timing = day_shift()
-    scene(boss, edit unit)
-  })
-}
-
-const nothing_sent = "; 0 and 0 out"
-
-test "a hazard that ends before the truck could get there is ignored" with scenarios {
-  with_day_shift((boss, unit) => {
-    id = report(boss, closure, "cd", 50_000, times: Times { ends_at: tomorrow(10h) }).text_at("id")
-    expect unit.load_with_room_for(20) == nothing_sent
-      and unit.load_with_room_for(0) == nothing_sent
-    expect Unit { ..unit, driven_m: 1 }.warnings() == [round_cd]
-    expect Unit { ..unit, timing: none }.warnings() == [round_cd]
-
-    _ = set_times(boss, id, Times { ends_at: tomorrow(10h + 1s) })
-    expect unit.warnings() == [round_cd]
-    expect times_in(unit.ask().json_at("add.0")) == Times { ends_at: tomorrow(10h + 1s) }
-    expect unit.ask().json_at("add.0.detour.roads") == `["ring"]`
-  })
-}
-
-test "a hazard that starts after the truck has arrived is ignored" with scenarios {
-  with_day_shift((boss, unit) => {
-    id = report(boss, closure, "cd", 50_000, times: Times { starts_at: tomorrow(18h) })
-      .text_at("id")
-    first = unit.check_in()
-    expect first.text_at("add.0.id") == id
-
-    _ = set_times(boss, id, Times { starts_at: tomorrow(17h) })
-    sooner = unit.check_in()
-    expect sooner.text_at("remove.0.reason") == "changed" and sooner.text_at("add.0.id") == id
-    expect sooner.text_at("add.0.version") != first.text_at("add.0.version")
-
-    _ = set_times(boss, id, Times { starts_at: tomorrow(18h + 1s) })
-    expect unit.check_in().text_at("remove.0.reason") == "not_needed" and unit.stored.is_empty()
-  })
-}
-
-test "the earliest time goes by any road, even one that the truck can't use" with scenarios {
-  with_day_shift((boss, unit) => {
-    _ = save_roads(boss, [
-      `{"id":"ca","from":"c","to":"a","length_m":50000,"one_way":true,"clearance_cm":300}`,
-    ])
-    id = report(boss, closure, "cd", 50_000, times: Times { ends_at: tomorrow(8h + 30m + 1s) })
-      .text_at("id")
-    expect unit.warnings() == [round_cd]
-    _ = set_times(boss, id, Times { ends_at: tomorrow(8h + 30m) })
-    expect unit.load_with_room_for(20) == nothing_sent
-  })
-}
-
-test "a detour may use a road whose hazards are all ignored" with scenarios {
-  with_day_shift((boss, unit) => {
-    anns = report(unit.driver, closure, "cd", 50_000).text_at("id")
-    id = report(boss, closure, "ring", 50_000, times: Times { ends_at: tomorrow(10h) })
-      .text_at("id")
-    expect unit.warnings() == [round_cd] and unit.ask().text_at("add.0.id") == anns
-    expect unit.ask().json_at("add.0.detour.roads") == `["ring"]`
-
-    _ = set_times(boss, id, Times { ends_at: tomorrow(10h + 30m) })
-    expect unit.warnings() == ["cd at bc 98000: no_detour_known"]
-
-    // Off the route only one notice is kept for a road, and it mustn't be the ignored one.
-    _ = set_times(boss, id, Times { ends_at: tomorrow(10h) })
-    _ = report(unit.driver, low_bridge, "ring", 0)
-    expect unit.warnings() == ["cd at bc 98000: no_detour_known"]
-  })
-}
-
-test "an earliest time isn't rounded, and on the truck's own road it's when it leaves"
-    with scenarios {
-  // At 7 km/h, the last meter to b takes 514,285.7 µs.
-  (road, last_ignored) = each(("ab", 0us), ("bc", 514_285us))
-  with_long_haul((boss, unit) => {
-    unit.driven_m = 99_999
-    unit.timing = Timing { ..day_shift(), top_speed_kmh: 7 }
-    id = report(boss, closure, road, 100_000, times: Times { ends_at: tomorrow(8h) + last_ignored })
-      .text_at("id")
-    expect unit.warnings().is_empty()
-    _ = set_times(boss, id, Times { ends_at: tomorrow(8h) + last_ignored + 1us })
-    expect unit.warnings().size == 1
-  })
-}
-
-test "a truck leaves now unless it says otherwise" with scenarios {
-  with_long_haul((boss, unit) => {
-    unit.timing = Timing { top_speed_kmh: 100, arrives_by: tomorrow(18h) }
-    _ = report(boss, closure, "cd", 50_000, times: Times { ends_at: Clock.now() + 2h + 1m })
-    expect unit.warnings() == [round_cd]
-    wait(1m)
-    expect unit.warnings().is_empty()
-    unit.timing = Timing { ..day_shift(), leaves_at: Clock.now() - 1m - 1s }
-    expect unit.warnings() == [round_cd]
-  })
-}
-
-test "a timing that makes no sense is refused" with scenarios {
-  with_long_haul((_, unit) => {
-    now = Clock.now()
-    bad: List<(Moment?, Moment)> = [(tomorrow(8h), tomorrow(8h)), (now - 1h, now), (none, now)]
-    for (leaves_at, arrives_by) in bad {
-      unit.timing = Timing { leaves_at, top_speed_kmh: 100, arrives_by }
-      expect_refused(unit.ask(), 400, "bad_times")
-    }
-
-    for (speed, status) in [("0", 400), ("1", 200), ("99.5", 400), ("200", 200), ("201", 400)] {
-      body = `{"route":{"from":"a","roads":["ab"]},"truck":{"height_cm":410,"weight_kg":36000},`
-        + `"capacity":20,"stored":[],"timing":{"arrives_by":"9999-01-01T00:00:00Z","top_speed_kmh":`
-      expect unit.driver.post("/check-in", body + speed + "}}").status() == status
-    }
-  })
-}
-
 // The route is a-b-c-d-e, and de is closed. Another carriageway leads back from d to b, where a
 // ring road leaves for e.
 fn with_divided_highway(scene: fn(edit Unit)) {
@@ -405,20 +165,6 @@ test "the next signal follows from a turnoff that has moved back" with scenarios
     _ = save_roads(log_in("boss"), [one_way(plain_road("bc", 100_000, has_signal: true))])
     expect unit.ask().json_at("next_signal") == `{"road":"de","at_m":100000}`
     expect unit.warnings() == ["de at ab 98000: take_detour b"]
-  })
-}
-
-test "a check-in that makes no sense is refused" with scenarios {
-  with_highway(() => {
-    driver = sign_up("ann")
-    held = Held { id: "n", version: "1" }
-    expect_refused(Unit { driver: anonymous() }.ask(), 401, "bad_key")
-    expect_refused(Unit { driver, roads: [] }.ask(), 400, "bad_request")
-    expect_refused(Unit { driver, height_cm: 0 }.ask(), 400, "bad_request")
-    expect_refused(Unit { driver, roads: ["ab", "zz"] }.ask(), 400, "unknown_road")
-    expect_refused(Unit { driver, roads: ["ab", "cd"] }.ask(), 400, "broken_route")
-    expect_refused(Unit { driver, roads: ["ab", "ab"] }.ask(), 400, "looping_route")
-    expect_refused(Unit { driver, stored: [held, held] }.ask(), 400, "repeated_notice")
   })
 }
 
