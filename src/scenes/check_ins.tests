@@ -2,8 +2,8 @@
 import server/scenarios { anonymous, wait }
 import /src/memory { Held }
 import /src/times { Times }
-import ./cab_unit { Unit }
-import ./networks { plain_road, side_road, with_highway, with_long_haul, with_route }
+import ./cab_unit { Unit, removal_of }
+import ./networks { plain_road, round_cd, side_road, with_highway, with_long_haul, with_route }
 import ./requests {
   closure, expect_refused, log_in, low_bridge, parking_full, report, save_roads, set_times, sign_up,
   times_in, tomorrow, vote,
@@ -50,6 +50,23 @@ test "a unit is sent only what has changed" with scenarios {
 
     unit.roads = ["ab"]
     expect unit.check_in().text_at("remove.0.reason") == "not_needed"
+  })
+}
+
+test "a road's limit is sent like a notice while it stops the truck" with scenarios {
+  with_long_haul((boss, unit) => {
+    weak = `{"id":"cd","from":"c","to":"d","length_m":100000,"limit_kg":35999}`
+    _ = save_roads(boss, [weak])
+    expect unit.warnings() == [round_cd]
+    warned = unit.check_in()
+    expect warned.text_at("add.0.id") == "limit:cd"
+    expect warned.json_at("add.0.detour.roads") == `["ring"]`
+    expect_refused(vote(unit.driver, "limit:cd", "dispute", "cd", 10_000), 404, "not_found")
+
+    _ = save_roads(boss, [weak.replace("35999", "36000")])
+    told = unit.check_in()
+    expect told.json_at("remove") == removal_of("limit:cd", "not_needed")
+    expect told.int_at("add.size") == 0
   })
 }
 

@@ -4,7 +4,7 @@ import server/scenarios { day, power_loss, start, wait }
 import /src/times { Times }
 import ./networks { with_long_haul }
 import ./requests {
-  closure, expect_refused, log_in, low_bridge, parking_full, report, set_times, sign_up,
+  closure, expect_refused, log_in, low_bridge, parking_full, report, set_times, sighting, sign_up,
   standing_of, vote, withdraw,
 }
 
@@ -48,6 +48,24 @@ test "a copy doesn't bring back what its driver retracted on the same pass" with
     id = report(ann, closure, "cd", 10_000, seen_at).text_at("id")
     expect standing_of(vote(ann, id, "dispute", "cd", 10_000, seen_at)) == "retracted 0:1"
     expect_refused(report(ann, closure, "cd", 10_000, seen_at), 409, "outdated")
+  })
+}
+
+test "a copy is of its driver's last report of any notice, in any time zone" with scenarios {
+  with_long_haul((_, unit) => {
+    (ann, now) = (unit.driver, Clock.now())
+    first = report(ann, closure, "cd", 10_000, now - 20m).text_at("id")
+    expect standing_of(vote(ann, first, "dispute", "cd", 10_000, now - 20m)) == "retracted 0:1"
+    second = report(ann, closure, "bc", 10_000, now - 10m).text_at("id")
+
+    expect_refused(report(ann, closure, "cd", 10_000, now - 20m), 409, "outdated")
+    in_zone = "{now - 20m + 2h}".replace("Z", "+02:00")
+    body = "\{{sighting("cd", 10_000, none)},\"hazard\":{closure},\"seen_at\":\"{in_zone}\"}"
+    expect_refused(ann.post("/notices", body), 409, "outdated")
+
+    again = report(ann, closure, "bc", 10_000, now - 10m)
+    expect again.status() == 200 and again.text_at("id") == second
+    expect standing_of(again) == "standing 1:0"
   })
 }
 

@@ -5,8 +5,8 @@ import /src/times { Times }
 import ./cab_unit { Unit, removal_of }
 import ./networks { plain_road, round_cd, with_long_haul }
 import ./requests {
-  closure, expect_refused, log_in, report, save_roads, sign_up, standing_of, times_in, vote,
-  withdraw,
+  closure, expect_refused, log_in, parking_full, report, save_roads, set_times, sign_up,
+  standing_of, times_in, vote, withdraw,
 }
 
 fn have_two_dispute(id: Str, seen_at: Moment) {
@@ -43,6 +43,20 @@ test "a confirmation from after a retracted notice's disputes is a new report" w
   })
 }
 
+test "a late confirmation of a tip makes a new one, which is its own driver's" with scenarios {
+  with_long_haul((_, unit) => {
+    (ann, dan, now) = (unit.driver, sign_up("dan"), Clock.now())
+    id = report(ann, parking_full, "cd", 10_000, now - 3h).text_at("id")
+    have_two_dispute(id, now - 2h)
+    made = vote(dan, id, "confirm", "cd", 10_000, now - 1m)
+    tip = made.text_at("id")
+    expect made.status() == 201 and tip != id
+    expect unit.warnings() == ["cd at cd 8000: tip"] and unit.ask().text_at("add.0.id") == tip
+    expect_refused(withdraw(ann, tip), 403, "forbidden")
+    expect withdraw(dan, tip).status() == 200
+  })
+}
+
 test "no other vote on a retracted notice makes a new one" with scenarios {
   with_retracted_closure((id, disputed_at, _) => {
     dan = sign_up("dan")
@@ -53,6 +67,18 @@ test "no other vote on a retracted notice makes a new one" with scenarios {
     expect_refused(vote(dan, id, "confirm", "cd", 11_001), 409, "not_at_spot")
     expect_refused(vote(dan, id, "confirm", "cd", 10_000, Clock.now() + 1h), 400, "future_time")
     expect dan.get("/roads/cd/notices").int_at("notices.size") == 0
+  })
+}
+
+test "a confirmation has to follow every dispute, and a report all but one" with scenarios {
+  with_long_haul((_, unit) => {
+    (bob, cat, dan, now) = (sign_up("bob"), sign_up("cat"), sign_up("dan"), Clock.now())
+    id = report(unit.driver, closure, "cd", 10_000, now - 5h).text_at("id")
+    _ = vote(bob, id, "dispute", "cd", 10_000, now - 3h)
+    expect standing_of(vote(cat, id, "dispute", "cd", 10_000, now - 1h)) == "retracted 1:2"
+    expect_refused(vote(dan, id, "confirm", "cd", 10_000, now - 2h), 409, "ended")
+    expect_refused(report(dan, closure, "cd", 10_000, now - 3h - 1s), 409, "outdated")
+    expect report(dan, closure, "cd", 10_000, now - 3h).status() == 201
   })
 }
 
@@ -95,6 +121,23 @@ test "a late confirmation that was taken as a report has copies too" with scenar
     expect withdraw(dan, vote(dan, id, "confirm", "cd", 10_000, seen_at).text_at("id")).status()
       == 200
     expect_refused(vote(dan, id, "confirm", "cd", 10_000, seen_at), 409, "outdated")
+  })
+}
+
+test "a removal outdates a repeated confirmation, but not a copy that's sent as a report"
+    with scenarios {
+  with_retracted_closure((id, _, unit) => {
+    (boss, dan, seen_at) = (log_in("boss"), sign_up("dan"), Clock.now() - 10m)
+    dans = vote(dan, id, "confirm", "cd", 10_000, seen_at).text_at("id")
+
+    // With these times, dan's notice doesn't take in the next report.
+    _ = set_times(boss, dans, Times { starts_at: Clock.now() + 1h })
+    anns = report(unit.driver, closure, "cd", 10_000).text_at("id")
+    expect boss.delete("/notices/{anns}").status() == 204
+
+    expect_refused(vote(dan, id, "confirm", "cd", 10_000, seen_at), 409, "outdated")
+    again = report(dan, closure, "cd", 10_000, seen_at)
+    expect again.status() == 200 and again.text_at("id") == dans
   })
 }
 

@@ -1,7 +1,8 @@
 // Making a notice, and merging reports of the same thing.
 import tasks
 import server/scenarios { anonymous }
-import ./networks { with_road }
+import /src/times { Times }
+import ./networks { with_long_haul, with_road }
 import ./requests {
   closure, expect_refused, log_in, low_bridge, parking_full, report, sign_up, standing_of,
 }
@@ -26,6 +27,17 @@ test "a report has to be of a real place, time and hazard" with scenarios {
     expect_refused(report(ann, closure, "ab", 0, Clock.now() + 1h), 400, "future_time")
     expect_refused(report(ann, `{"kind":"low_bridge"}`, "ab", 0), 400, "bad_request")
     expect report(ann, parking_full, "ab", 10_000, Clock.now() + 1m).status() == 201
+  })
+}
+
+test "a report with several faults is refused for the first" with scenarios {
+  with_long_haul((boss, unit) => {
+    (ahead, over) = (Clock.now() + 1h, Times { ends_at: Clock.now() - 1h })
+    expect_refused(report(unit.driver, closure, "zz", 10_000, ahead, over), 403, "forbidden")
+    expect_refused(report(boss, closure, "zz", 10_000, ahead, over), 400, "unknown_road")
+    expect_refused(report(boss, closure, "cd", 100_001, ahead, over), 400, "off_road")
+    expect_refused(report(boss, closure, "cd", 10_000, ahead, over), 400, "bad_times")
+    expect_refused(report(boss, closure, "cd", 10_000, ahead), 400, "future_time")
   })
 }
 

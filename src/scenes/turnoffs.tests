@@ -2,7 +2,7 @@
 import server/scenarios
 import ./cab_unit { Unit }
 import ./networks { one_way, plain_road, side_road, with_highway, with_long_haul, with_route }
-import ./requests { closure, log_in, report, save_roads, sign_up }
+import ./requests { closure, log_in, parking_full, report, save_roads, sign_up }
 
 // The route is a-b-c-d-e, and de is closed. Another carriageway leads back from d to b, where a
 // ring road leaves for e.
@@ -71,6 +71,18 @@ test "a turnoff moves back to the junction that its detour passes last" with sce
     expect unit.warnings() == ["cd at ab 98000: take_detour b"]
     expect unit.ask().json_at("add.0.detour")
       == `{"turnoff":"b","roads":["bd"],"unlisted_roads":0,"rejoin":"d","length_m":39000}`
+  })
+}
+
+test "later warnings' places follow from a turnoff that has moved back" with scenarios {
+  with_divided_highway(unit => {
+    _ = save_roads(log_in("boss"), [one_way(plain_road("ef", 100_000))])
+    unit.roads.push("ef")
+    _ = report(unit.driver, closure, "ef", 10_000)
+    _ = report(unit.driver, parking_full, "cd", 10_000)
+    expect unit.warnings()
+      == ["de at ab 98000: take_detour b", "ef at ab 98000: no_detour_known", "cd at cd 8000: tip"]
+    expect unit.ask().json_at("add.0.detour.roads") == `["be"]`
   })
 }
 

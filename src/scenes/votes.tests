@@ -82,6 +82,21 @@ test "a driver whose old report was merged can dispute it from a later pass" wit
   })
 }
 
+test "a vote with several faults is refused for the first" with scenarios {
+  with_long_haul((boss, _) => {
+    (bob, ahead, ago) = (sign_up("bob"), Clock.now() + 1h, Clock.now() - 1h)
+    tonight = Times { starts_at: Clock.now() + 12h }
+    id = report(boss, closure, "cd", 10_000, times: tonight).text_at("id")
+    expect_refused(vote(bob, "nothing", "dispute", "zz", 10_000, ahead), 404, "not_found")
+    expect_refused(vote(bob, id, "dispute", "zz", 10_000, ahead), 400, "unknown_road")
+    expect_refused(vote(bob, id, "dispute", "cd", 100_001, ahead), 400, "off_road")
+    expect_refused(vote(bob, id, "dispute", "cd", 20_000, ahead), 400, "future_time")
+    expect_refused(vote(bob, id, "dispute", "cd", 20_000, ago), 409, "not_at_spot")
+    expect_refused(vote(bob, id, "dispute", "cd", 10_000, ago), 409, "outdated")
+    expect_refused(vote(bob, id, "dispute", "cd", 10_000), 409, "not_in_force")
+  })
+}
+
 test "a vote that's refused for another reason isn't told that it's not in force" with scenarios {
   with_road(() => {
     (boss, bob, tonight) = (log_in("boss"), sign_up("bob"), Times { starts_at: Clock.now() + 12h })
