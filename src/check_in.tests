@@ -1,14 +1,8 @@
 import tasks
-import ./hazard { Hazard, Truck, WeightLimit }
-import ./notice { Notice }
+import ./hazard { Truck, WeightLimit }
+import ./notice { notice_at }
 import ./plan { PlannedRoute }
-import ./road { Name, Road }
-
-fn notice_on(road: Name, hazard: Hazard) -> Notice {
-  now = Moment.epoch()
-  spot = Spot { road, at_m: 0 }
-  Notice { spot, hazard, reporter: "ann", reported_at: now, confirmed_at: now }
-}
+import ./road { Road }
 
 // A request has 256 MB. This gives it less, so that it takes fewer notices to fill.
 test "notices off a truck's route don't use up its check-in's memory" {
@@ -17,12 +11,12 @@ test "notices off a truck's route don't use up its check-in's memory" {
     state.roads.put(id, Road { from: "a", to: "b", length_m: 9 })
   }
 
-  state.notices.put("closed", notice_on("ab", :closure))
+  state.notices.put("closed", notice_at("ab", 0, :closure))
 
   // Only the last 10,000 of these stop the truck.
   for i in 0..20_000 {
     limit = WeightLimit { limit_kg: 20_000 - i }
-    state.notices.put(i.zero_pad(5), notice_on("lane", :weight_limit(limit)))
+    state.notices.put(i.zero_pad(5), notice_at("lane", 0, :weight_limit(limit)))
   }
 
   unit = CheckIn {

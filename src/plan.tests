@@ -1,6 +1,6 @@
 import random
 import ./hazard { Hazard }
-import ./road { Spot }
+import ./notice { notice_at }
 import ./times { Times }
 
 data Trip { state: State, roads: RoadIds, driven_m: Offset = 0 }
@@ -14,10 +14,9 @@ fn random_trip(edit rng: random.Rng) -> Trip {
     has_signal = rng.below(5) == 0
     state.roads.put(id, Road { from: "j{leg}", to: "j{leg + 1}", length_m: 4000, has_signal })
     for i in 0..rng.below(4) {
-      spot = Spot { road: id, at_m: 2000 * rng.below(3) }
+      at_m = 2000 * rng.below(3)
       hazard: Hazard = if rng.below(3) == 0 { :parking_full } else { :closure }
-      now = Moment.epoch()
-      var notice = Notice { spot, hazard, reporter: "ann", reported_at: now, confirmed_at: now }
+      var notice = notice_at(id, at_m, hazard)
       if hazard is :closure and rng.below(3) == 0 { notice.times = random_times(edit rng) }
       state.notices.put("{id}-{i}", notice)
     }
@@ -91,15 +90,7 @@ fn random_timed_trip(edit rng: random.Rng) -> Trip {
   trip.driven_m = 1000 * rng.below(5)
   for id in trip.state.roads.all().with_prefix("side").keys() {
     for i in 0..rng.below(3) {
-      (spot, now, times) = (Spot { road: id, at_m: 0 }, Moment.epoch(), random_times(edit rng))
-      trip.state.notices.put("{id}-{i}", Notice {
-        spot,
-        hazard: :closure,
-        reporter: "mo",
-        reported_at: now,
-        confirmed_at: now,
-        times,
-      })
+      trip.state.notices.put("{id}-{i}", notice_at(id, 0, :closure, random_times(edit rng)))
     }
   }
 

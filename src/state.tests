@@ -1,19 +1,9 @@
 // These tests break each rule in `State.rules` on purpose. The routes never do, so nothing else
 // would notice if a rule were weakened or removed.
-import ./notice { Status, Verdict }
-import ./road { Offset, Spot }
+import ./notice { Status, Verdict, notice_at }
+import ./road { Spot }
 
 const main_street = Road { from: "a", to: "b", length_m: 1000 }
-
-fn closure_at(road: Name, at_m: Offset) -> Notice {
-  Notice {
-    spot: Spot { road, at_m },
-    hazard: :closure,
-    reporter: "ann",
-    reported_at: Moment.epoch(),
-    confirmed_at: Moment.epoch(),
-  }
-}
 
 fn put_vote(edit state: State, driver: Str, verdict: Verdict) {
   state.votes.put(("n", driver), Vote { verdict, seen_at: Moment.epoch() })
@@ -27,7 +17,7 @@ fn small_state() -> State {
   var state = State {}
   state.roads.put("ab", main_street)
   state.roads.put("closed", Road { from: "c", to: "d", length_m: 1000 })
-  state.notices.put("n", closure_at("closed", 500))
+  state.notices.put("n", notice_at("closed", 500, :closure))
   put_vote(edit state, "ann", :confirm)
   state
 }
@@ -74,15 +64,23 @@ test "a road isn't moved from under its notices" {
 }
 
 test "a notice is on a road" {
-  expect is_allowed("ann", 0, state => state.notices.put("new", closure_at("ab", 1000)))
-  expect not is_allowed("ann", 0, state => state.notices.put("new", closure_at("ab", 1001)))
-  expect not is_allowed("ann", 0, state => state.notices.put("new", closure_at("nowhere", 0)))
+  expect is_allowed("ann", 0, state => state.notices.put("new", notice_at("ab", 1000, :closure)))
+  expect not is_allowed(
+    "ann",
+    0,
+    state => state.notices.put("new", notice_at("ab", 1001, :closure)),
+  )
+  expect not is_allowed(
+    "ann",
+    0,
+    state => state.notices.put("new", notice_at("nowhere", 0, :closure)),
+  )
 }
 
 test "a driver has at most 1,000 notices" {
   added = each(999, 1000)
   expect (added == 999) == is_allowed("ann", 0, state => {
-    for i in 0..added { state.notices.put("{i}", closure_at("ab", 0)) }
+    for i in 0..added { state.notices.put("{i}", notice_at("ab", 0, :closure)) }
   })
 }
 
@@ -151,7 +149,7 @@ test "only its reporter withdraws a notice" {
 }
 
 test "a notice's reporter is whoever made it" {
-  expect not is_allowed("bo", 2, state => state.notices.put("new", closure_at("ab", 0)))
+  expect not is_allowed("bo", 2, state => state.notices.put("new", notice_at("ab", 0, :closure)))
   expect not is_allowed("bo", 2, state => _ = state.notices.update("n", it => it.reporter = "bo"))
 }
 
@@ -192,7 +190,7 @@ test "only a moderator sets, changes or clears a notice's times" {
   role = each(0, 1)
   tonight = Times { starts_at: Moment.epoch() + 9h, ends_at: Moment.epoch() + 17h }
   var timed = small_state()
-  timed.notices.put("n", Notice { ..closure_at("closed", 500), times: tonight })
+  timed.notices.put("n", notice_at("closed", 500, :closure, tonight))
 
   (before, id, times) = each(
     (small_state(), "new", tonight),
@@ -202,6 +200,6 @@ test "only a moderator sets, changes or clears a notice's times" {
   )
 
   expect (role == 1) == is_allowed_from(before, "ann", role, state => {
-    state.notices.put(id, Notice { ..closure_at("closed", 500), times })
+    state.notices.put(id, notice_at("closed", 500, :closure, times))
   })
 }

@@ -1,5 +1,6 @@
 import random
-import ./road { Offset, Spot }
+import ./notice { notice_at }
+import ./road { Offset }
 
 const tall = Truck { height_cm: 410, weight_kg: 30_000 }
 const low = Truck { height_cm: 350, weight_kg: 30_000 }
@@ -23,9 +24,7 @@ fn network(others: [Str], with_signal: [Str] = []) -> List<(Name, Road)> {
 }
 
 fn at(road: Name, at_m: Offset, hazard: Hazard) -> (Text, Notice) {
-  now = Moment.epoch()
-  spot = Spot { road, at_m }
-  ("{road}@{at_m}", Notice { spot, hazard, reporter: "ann", reported_at: now, confirmed_at: now })
+  ("{road}@{at_m}", notice_at(road, at_m, hazard))
 }
 
 fn warned(
@@ -115,7 +114,7 @@ test "by its next signal, a truck has missed no warning" (
   var notices = List<(Text, Notice)>()
   for i, seen in sightings {
     hazard = if seen.is_tip { Hazard.parking_full } else { bridge }
-    notices.push(("{i}", at(main_line[seen.leg], seen.at_m, hazard).1))
+    notices.push(("{i}", notice_at(main_line[seen.leg], seen.at_m, hazard)))
   }
 
   // With no signal anywhere, it's told of all that's ahead, and of each in time.
@@ -162,7 +161,7 @@ fn random_trip(edit rng: random.Rng) -> Trip {
     )
     for hazard in [bridge, :parking_full] {
       if rng.below(2) == 0 { continue }
-      notices.push(("{notices.size}", at("leg{i}", length_m * rng.below(3) / 2, hazard).1))
+      notices.push(("{notices.size}", notice_at("leg{i}", length_m * rng.below(3) / 2, hazard)))
     }
   }
 
