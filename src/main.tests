@@ -47,7 +47,7 @@ test "guests see nothing, and drivers can't moderate" with scenarios {
   access_test.run(with_highway, set_up_driver, [:shared("/*")])
 }
 
-// This sends thousands of generated requests, and fails if one breaks a rule in state.stet, causes
+// This sends thousands of generated requests, and fails if any breaks one of `State.rules`, causes
 // a panic or gets a 500.
 test "no sequence of requests breaks a rule" (seed: request_search.Seed) with scenarios {
   request_search.run(with_highway, seed, set_up_driver)

@@ -1,7 +1,7 @@
 // These tests break each rule in `State.rules` on purpose. The routes never do, so nothing else
 // would notice if a rule were weakened or removed.
-import ./notice { Status, Verdict, notice_at }
-import ./road { Spot }
+import /src/notice { Status, Verdict, notice_at }
+import /src/road { Spot }
 
 const main_street = Road { from: "a", to: "b", length_m: 1000 }
 
