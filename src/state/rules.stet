@@ -6,61 +6,75 @@ pub State is saved_state.Stored {
 
   fn rules(before: State, after: State, edit tx: Tx) {
     // A new table won't compile until it's listed here.
-    State { roads, notices, votes, reports } = after
+    State { roads: _, notices: _, votes: _, reports: _ } = after
 
-    by_moderator = roads.all_changes(before.roads, (_, _, _) => tx.role >= moderator_role)
-    kept_by_moderator = tx.keeps_rule("only moderators change the road network", by_moderator)
-    proved require kept_by_moderator
+    kept_roads =
+      tx.keeps_rule("only moderators change the road network", may_change_roads(before, after, tx))
+    proved require kept_roads
 
-    own_votes = votes.all_changes(before.votes, ((id, driver), _, new_vote) => {
-      if new_vote is none { not notices.has(id) } else { driver == tx.user_id }
-    })
+    kept_votes =
+      tx.keeps_rule("a driver casts only their own vote", changes_only_own_votes(before, after, tx))
+    proved require kept_votes
 
-    kept_own_votes = tx.keeps_rule("a driver casts only their own vote", own_votes)
-    proved require kept_own_votes
+    kept_reports = tx.keeps_rule(
+      "a driver replaces only their own report",
+      changes_only_own_reports(before, after, tx),
+    )
+    proved require kept_reports
 
-    own_sent = reports.all_changes(before.reports, ((id, driver), _, new_report) => {
-      driver == tx.user_id or (new_report is none and not notices.has(id))
-    })
+    kept_retractions =
+      tx.keeps_rule("a disproved notice doesn't stand", leaves_none_disproved(before, after))
+    proved require kept_retractions
 
-    kept_own_sent = tx.keeps_rule("a driver replaces only their own report", own_sent)
-    proved require kept_own_sent
+    kept_endings = tx.keeps_rule(
+      "a notice ends only with cause, and then for good",
+      ends_only_with_cause(before, after, tx),
+    )
+    proved require kept_endings
 
-    none_disproved = votes.all_changes(before.votes, ((id, _), _, _) => {
-      notices.get(id)?.status != some(:standing) or not after.disproves(id)
-    })
+    kept_reporters = tx.keeps_rule(
+      "a notice's reporter is whoever made it",
+      names_true_reporters(before, after, tx),
+    )
+    proved require kept_reporters
 
-    kept_none_disproved = tx.keeps_rule("a disproved notice doesn't stand", none_disproved)
-    proved require kept_none_disproved
-
-    with_cause = notices.all_changes(before.notices, (id, old_notice, new_notice) => {
-      stands_alone = not after.another_confirms(id, tx.user_id)
-      may_become(old_notice, new_notice, after.disproves(id), stands_alone, tx)
-    })
-
-    kept_with_cause = tx.keeps_rule("a notice ends only with cause, and then for good", with_cause)
-    proved require kept_with_cause
-
-    // Otherwise a driver could make a notice their own, and then withdraw it.
-    own_reports = notices.all_changes(before.notices, (_, old_notice, new_notice) => {
-      notice = new_notice else return true
-      notice.reporter == (old_notice?.reporter else tx.user_id)
-    })
-
-    kept_own_reports = tx.keeps_rule("a notice's reporter is whoever made it", own_reports)
-    proved require kept_own_reports
-
-    timed_by_moderator = notices.all_changes(before.notices, (_, old_notice, new_notice) => {
-      notice = new_notice else return true
-      notice.times == (old_notice?.times else Times {}) or tx.role >= moderator_role
-    })
-
-    kept_times = tx.keeps_rule("only moderators set a notice's times", timed_by_moderator)
+    kept_times =
+      tx.keeps_rule("only moderators set a notice's times", may_change_times(before, after, tx))
     proved require kept_times
 
+    // Those are proved of every route and job. These are only checked.
     guard_spots(before, after, edit tx)
     guard_quotas(before, after, edit tx)
   }
+}
+
+fn may_change_roads(before: State, after: State, tx: Tx) -> Bool {
+  after.roads.all_changes(before.roads, (_, _, _) => tx.role >= moderator_role)
+}
+
+fn changes_only_own_votes(before: State, after: State, tx: Tx) -> Bool {
+  after.votes.all_changes(before.votes, ((id, driver), _, new_vote) => {
+    if new_vote is none { not after.notices.has(id) } else { driver == tx.user_id }
+  })
+}
+
+fn changes_only_own_reports(before: State, after: State, tx: Tx) -> Bool {
+  after.reports.all_changes(before.reports, ((id, driver), _, new_report) => {
+    driver == tx.user_id or (new_report is none and not after.notices.has(id))
+  })
+}
+
+fn leaves_none_disproved(before: State, after: State) -> Bool {
+  after.votes.all_changes(before.votes, ((id, _), _, _) => {
+    after.notices.get(id)?.status != some(:standing) or not after.disproves(id)
+  })
+}
+
+fn ends_only_with_cause(before: State, after: State, tx: Tx) -> Bool {
+  after.notices.all_changes(before.notices, (id, old_notice, new_notice) => {
+    stands_alone = not after.another_confirms(id, tx.user_id)
+    may_become(old_notice, new_notice, after.disproves(id), stands_alone, tx)
+  })
 }
 
 // `stands_alone` is whether nobody confirms the notice but whoever makes the change.
@@ -83,6 +97,21 @@ fn may_become(
     :expired => old_notice is some(was) and was.is_due_to_expire(tx.now)
     :withdrawn => old_notice is some(was) and was.reporter == tx.user_id and stands_alone
   }
+}
+
+// Otherwise a driver could make a notice their own, and then withdraw it.
+fn names_true_reporters(before: State, after: State, tx: Tx) -> Bool {
+  after.notices.all_changes(before.notices, (_, old_notice, new_notice) => {
+    notice = new_notice else return true
+    notice.reporter == (old_notice?.reporter else tx.user_id)
+  })
+}
+
+fn may_change_times(before: State, after: State, tx: Tx) -> Bool {
+  after.notices.all_changes(before.notices, (_, old_notice, new_notice) => {
+    notice = new_notice else return true
+    notice.times == (old_notice?.times else Times {}) or tx.role >= moderator_role
+  })
 }
 
 // A request may break a rule that has a message, and then gets 409.
