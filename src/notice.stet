@@ -65,30 +65,31 @@ pub fn Notice.is_passed_at(self, spot: Spot) -> Bool { @spot.is_within(passing_d
 // How far apart two drivers may place the same thing.
 const same_place_m = 200
 
-// A confirmation is judged as a report of its notice's spot and hazard, without times.
-pub data Report { spot: Spot, hazard: Hazard, seen_at: Moment, times: Times = Times {} }
+// What a driver says that they saw, by a report or by a confirmation. A confirmation's has its
+// notice's spot and hazard, and no times.
+pub data Sighting { spot: Spot, hazard: Hazard, seen_at: Moment, times: Times = Times {} }
 
 // A report just as its unit sent it.
-pub data SentReport { spot: Spot, hazard: Hazard, seen_at: Moment?, times: Times = Times {} }
+pub data Report { spot: Spot, hazard: Hazard, seen_at: Moment?, times: Times = Times {} }
 
-pub fn SentReport.received_at(self, now: Moment) -> Report {
-  Report { spot: @spot, hazard: @hazard, seen_at: time_seen(@seen_at, now), times: @times }
+pub fn Report.sighting(self, now: Moment) -> Sighting {
+  Sighting { spot: @spot, hazard: @hazard, seen_at: time_seen(@seen_at, now), times: @times }
 }
 
 // Returns when a driver was at a spot, given what their unit says.
 pub fn time_seen(seen_at: Moment?, now: Moment) -> Moment { min(seen_at else now, now) }
 
-pub fn Notice.is_about(self, sent: Report) -> Bool {
-  claim if result and sent.times == Times {} { @times.are_in_force_at(sent.seen_at) }
-  claim if result and sent.times != Times {} { @times == sent.times }
+pub fn Notice.is_about(self, sighting: Sighting) -> Bool {
+  claim if result and sighting.times == Times {} { @times.are_in_force_at(sighting.seen_at) }
+  claim if result and sighting.times != Times {} { @times == sighting.times }
 
-  is_same_time = if sent.times.are_set() {
-    @times == sent.times
+  is_same_time = if sighting.times.are_set() {
+    @times == sighting.times
   } else {
-    @times.include(sent.seen_at)
+    @times.include(sighting.seen_at)
   }
 
-  @hazard == sent.hazard and @spot.is_within(same_place_m, sent.spot) and is_same_time
+  @hazard == sighting.hazard and @spot.is_within(same_place_m, sighting.spot) and is_same_time
 }
 
 // Whether the notice has ended on evidence that's newer than a sighting of its hazard.

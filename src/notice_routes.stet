@@ -5,7 +5,7 @@ import json { Json }
 import server/http { Request, Response, SignedIn, Staff }
 import server/verbs { Verbs }
 import ./hazard { Hazard }
-import ./notice { Notice, SentReport, Status, Tally, Verdict, Vote, time_seen }
+import ./notice { Notice, Report, Status, Tally, Verdict, Vote, time_seen }
 import ./road { Name, Offset, Spot }
 import ./road_routes { Paging }
 import ./state { database, moderator_role, State }
@@ -13,8 +13,8 @@ import ./times { Times }
 import ./voting { standing_notice }
 
 pub fn add_routes(edit router: http.Router<Text>) {
-  router.write("POST /notices", report)
-  router.write("PUT /notices/:id/vote", vote)
+  router.write("POST /notices", post_report)
+  router.write("PUT /notices/:id/vote", put_vote)
   router.write("PUT /notices/:id/times", set_times)
   router.write("POST /notices/:id/withdraw", withdraw)
   router.write("DELETE /notices/:id", remove)
@@ -73,7 +73,7 @@ data NewReport is Json {
   times: format.Flat<Times>,
 }
 
-fn report(caller: SignedIn<Text>, request: Request, new: NewReport) -> Response {
+fn post_report(caller: SignedIn<Text>, request: Request, new: NewReport) -> Response {
   database.write(request, caller, (state, tx) => {
     times = new.times.value
     if times.are_set() and tx.role < moderator_role {
@@ -81,8 +81,8 @@ fn report(caller: SignedIn<Text>, request: Request, new: NewReport) -> Response 
     }
 
     spot = Spot { road: new.road, at_m: new.at_m }
-    sent = SentReport { spot, hazard: new.hazard, seen_at: new.seen_at, times }
-    answer_report(edit state, tx.new_id(), tx.user_id, sent, tx.now)
+    report = Report { spot, hazard: new.hazard, seen_at: new.seen_at, times }
+    answer_report(edit state, tx.new_id(), tx.user_id, report, tx.now)
   })
 }
 
@@ -90,38 +90,38 @@ fn answer_report(
   edit state: State,
   new_id: Str,
   driver: Str,
-  sent: SentReport,
+  report: Report,
   now: Moment,
 ) -> Response {
-  check_spot(state, sent.spot)
-  sent.times.check(sent.hazard, now)
-  check_clock(sent.seen_at, now)
-  id = voting.receive(edit state, new_id, driver, sent, now)
+  check_spot(state, report.spot)
+  report.times.check(report.hazard, now)
+  check_clock(report.seen_at, now)
+  id = voting.take_report(edit state, new_id, driver, report, now)
   http.json_of(if id == new_id { 201 } else { 200 }, view(state, id))
 }
 
 // `road` and `at_m` are where the driver was.
 data NewVote is Json { verdict: Verdict, road: Name, at_m: Offset, seen_at: Moment? = none }
 
-fn vote(caller: SignedIn<Text>, request: Request, id: Str, new: NewVote) -> Response {
+fn put_vote(caller: SignedIn<Text>, request: Request, id: Str, new: NewVote) -> Response {
   database.write(request, caller, (state, tx) => {
-    sent = Vote { verdict: new.verdict, seen_at: time_seen(new.seen_at, tx.now) }
-    notice = voting.notice_to_vote_on(state, id, sent)
+    vote = Vote { verdict: new.verdict, seen_at: time_seen(new.seen_at, tx.now) }
+    notice = voting.notice_to_vote_on(state, id, vote)
     spot = Spot { road: new.road, at_m: new.at_m }
     check_spot(state, spot)
     check_clock(new.seen_at, tx.now)
-    voting.check_pass(notice, spot, sent, own: state.votes.get((id, tx.user_id)))
-    as_report = SentReport { spot: notice.spot, hazard: notice.hazard, seen_at: new.seen_at }
-    if sent.verdict is :confirm {
-      voting.refuse_outdated(state, tx.user_id, as_report.received_at(tx.now), tx.now)
+    voting.check_pass(notice, spot, vote, own: state.votes.get((id, tx.user_id)))
+    as_report = Report { spot: notice.spot, hazard: notice.hazard, seen_at: new.seen_at }
+    if vote.verdict is :confirm {
+      voting.refuse_outdated(state, tx.user_id, as_report.sighting(tx.now), tx.now)
     }
 
-    voting.check_in_force(notice, sent)
+    voting.check_in_force(notice, vote)
     if notice.status is :retracted {
       return answer_report(edit state, tx.new_id(), tx.user_id, as_report, tx.now)
     }
 
-    voting.cast(edit state, id, tx.user_id, sent, tx.now)
+    voting.cast(edit state, id, tx.user_id, vote, tx.now)
     http.json_of(200, view(state, id))
   })
 }

@@ -3,7 +3,7 @@ part state/rules, state/tally
 
 import server/saved_state { Tx }
 import server/store
-import ./notice { Notice, SentReport, Tally, Verdict, Vote }
+import ./notice { Notice, Report, Tally, Verdict, Vote }
 import ./road { Name, Road }
 import ./times { Times }
 
@@ -50,12 +50,12 @@ pub VoteIndexes is store.Indexes<(Text, Text), Vote> {
   }
 }
 
-// A sighting is a driver, a road and a `seen_at`.
-pub data ReportIndexes { sighting: store.Index<(Text, Text, Moment)> }
+// A pass is a driver, a road and a `seen_at`.
+pub data ReportIndexes { pass: store.Index<(Text, Text, Moment)> }
 
-pub ReportIndexes is store.Indexes<(Text, Text), SentReport> {
-  fn add_keys(edit self, key: (Text, Text), sent: SentReport) {
-    if sent.seen_at is some(seen_at) { @sighting.add((key.1, sent.spot.road, seen_at)) }
+pub ReportIndexes is store.Indexes<(Text, Text), Report> {
+  fn add_keys(edit self, key: (Text, Text), report: Report) {
+    if report.seen_at is some(seen_at) { @pass.add((key.1, report.spot.road, seen_at)) }
   }
 }
 
@@ -67,7 +67,7 @@ pub type State {
   pub votes: store.Table<(Text, Text), Vote, store.InMemory, VoteIndexes> = store.Table(),
 
   // Each driver's last report of each notice, if it had a `seen_at`. The key is as for a vote.
-  pub reports: store.Table<(Text, Text), SentReport, store.InMemory, ReportIndexes> = store.Table(),
+  pub reports: store.Table<(Text, Text), Report, store.InMemory, ReportIndexes> = store.Table(),
 }
 
 pub State is store.Tables

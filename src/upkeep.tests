@@ -1,12 +1,12 @@
-import ./notice { SentReport }
+import ./notice { Report }
 import ./road { Spot }
 import ./voting
 
 test "nothing is kept of a forgotten notice" {
   now = Moment.epoch()
   var state = State {}, tx = saved_state.fake_tx("", now, 0)
-  sent = SentReport { spot: Spot { road: "ab", at_m: 0 }, hazard: :closure, seen_at: now }
-  id = voting.receive(edit state, "n", "ann", sent, now)
+  report = Report { spot: Spot { road: "ab", at_m: 0 }, hazard: :closure, seen_at: now }
+  id = voting.take_report(edit state, "n", "ann", report, now)
   voting.withdraw(edit state, id, "ann", now)
   forget(edit state, edit tx, id)
   expect (state.notices.size(), state.votes.size(), state.reports.size()) == (0, 0, 0)

@@ -1,20 +1,26 @@
 // How reports, votes and withdrawals change the stored notices.
 import error
-import ./notice { Notice, Report, SentReport, Vote, is_too_old_to_judge }
+import ./notice { Notice, Sighting, Report, Vote, is_too_old_to_judge }
 import ./road { Spot }
 import ./state { State }
 
 // Takes a report that its unit may have sent before, and returns the id of its notice.
-pub fn receive(edit state: State, new_id: Str, driver: Str, sent: SentReport, now: Moment) -> Text {
-  spec is_copy = any id: Text { is_copy_for(id, driver, sent, old state) }
+pub fn take_report(
+  edit state: State,
+  new_id: Str,
+  driver: Str,
+  report: Report,
+  now: Moment,
+) -> Text {
+  spec is_copy = any id: Text { is_copy_for(id, driver, report, old state) }
   claim if is_copy { identical(state, old state) }
   claim if is_copy and succeeds { state.notices.row(result)?.status == some(:standing) }
 
   // The same again would be a copy.
-  claim if succeeds and sent.seen_at is not none { is_copy_for(result, driver, sent, state) }
+  claim if succeeds and report.seen_at is not none { is_copy_for(result, driver, report, state) }
 
-  sighting = sent.received_at(now)
-  if notice_of_copy(state, driver, sent) is some(id) {
+  sighting = report.sighting(now)
+  if notice_of_copy(state, driver, report) is some(id) {
     refuse_too_old(sighting, now)
     if state.notices.get(id)?.status != some(:standing) {
       fail error.conflict("You've sent that before, and its notice has ended.", code: "outdated")
@@ -23,27 +29,27 @@ pub fn receive(edit state: State, new_id: Str, driver: Str, sent: SentReport, no
     return id
   }
 
-  id = report(edit state, new_id, driver, sighting, now)
-  if sent.seen_at is none {
+  id = confirm_or_make_notice(edit state, new_id, driver, sighting, now)
+  if report.seen_at is none {
     state.reports.remove((id, driver))
   } else {
-    state.reports.put((id, driver), sent)
+    state.reports.put((id, driver), report)
   }
 
   id
 }
 
 // If the report is a copy, returns the notice that the original made or confirmed.
-fn notice_of_copy(state: State, driver: Str, sent: SentReport) -> Text? {
+fn notice_of_copy(state: State, driver: Str, report: Report) -> Text? {
   claim if result is some(id) {
-    is_copy_for(id, driver, sent, state)
+    is_copy_for(id, driver, report, state)
   } else {
-    every id: Text { not is_copy_for(id, driver, sent, state) }
+    every id: Text { not is_copy_for(id, driver, report, state) }
   }
 
-  seen_at = try sent.seen_at
-  for row in state.reports.all_with_key(it => it.sighting, (driver, sent.spot.road, seen_at)) {
-    if row.value() == sent { return row.key().0 }
+  seen_at = try report.seen_at
+  for row in state.reports.all_with_key(it => it.pass, (driver, report.spot.road, seen_at)) {
+    if row.value() == report { return row.key().0 }
   }
 
   none
@@ -51,19 +57,25 @@ fn notice_of_copy(state: State, driver: Str, sent: SentReport) -> Text? {
 
 // Returns the id of the notice that the report confirms. That's `new_id` unless the same thing has
 // already been reported, since a second notice would split the votes and fill the units.
-fn report(edit state: State, new_id: Str, driver: Str, sent: Report, now: Moment) -> Text {
+fn confirm_or_make_notice(
+  edit state: State,
+  new_id: Str,
+  driver: Str,
+  sighting: Sighting,
+  now: Moment,
+) -> Text {
   // Once a driver's dispute counts, no earlier sighting of theirs makes a notice of the same thing,
   // whether the one that they disputed stands or has ended.
-  spec has_disputed = any id: Text { is_disputed_by(driver, id, sent, old state) }
+  spec has_disputed = any id: Text { is_disputed_by(driver, id, sighting, old state) }
   claim if has_disputed and (old state.notices).row(new_id) is none {
     every id: Text {
       state.notices.row(id) is none or (old state.notices).row(id) is not none
     }
   }
 
-  refuse_outdated(state, driver, sent, now)
-  Report { spot, hazard, seen_at, times } = sent
-  id = standing_notice_of(state, sent) else new_id
+  refuse_outdated(state, driver, sighting, now)
+  Sighting { spot, hazard, seen_at, times } = sighting
+  id = standing_notice_of(state, sighting) else new_id
   if id == new_id {
     state.notices.insert(id, Notice {
       spot,
@@ -80,19 +92,19 @@ fn report(edit state: State, new_id: Str, driver: Str, sent: Report, now: Moment
 }
 
 // Of several, it returns the one that the service got first, since ids sort in that order.
-fn standing_notice_of(state: State, sent: Report) -> Text? {
+fn standing_notice_of(state: State, sighting: Sighting) -> Text? {
   claim if result is some(id) {
     state.notices.row(id)?.status == some(:standing)
   } else {
     every id: Text {
       if state.notices.row(id) is some(notice) and notice.status is :standing {
-        not notice.is_about(sent)
+        not notice.is_about(sighting)
       }
     }
   }
 
-  for row in state.notices.all_with_key(it => it.standing_on, sent.spot.road) {
-    if row.value().is_about(sent) { return row.key() }
+  for row in state.notices.all_with_key(it => it.standing_on, sighting.spot.road) {
+    if row.value().is_about(sighting) { return row.key() }
   }
 
   none
@@ -100,24 +112,24 @@ fn standing_notice_of(state: State, sent: Report) -> Text? {
 
 // A sighting that waited hours for signal mustn't bring back what has since been cleared, or count
 // toward a later notice at that spot.
-pub fn refuse_outdated(state: State, driver: Str, sent: Report, now: Moment) {
+pub fn refuse_outdated(state: State, driver: Str, sighting: Sighting, now: Moment) {
   claim every id: Text {
-    if is_disputed_by(driver, id, sent, state)
+    if is_disputed_by(driver, id, sighting, state)
         and state.notices.row(id)?.status != some(:standing) {
       fails
     }
   }
 
-  refuse_too_old(sent, now)
-  is_cleared = state.notices.all_with_key(it => it.ended_on, sent.spot.road).any(row => {
+  refuse_too_old(sighting, now)
+  is_cleared = state.notices.all_with_key(it => it.ended_on, sighting.spot.road).any(row => {
     (id, notice) = (row.key(), row.value())
-    if not notice.is_about(sent) { return false }
-    if disputes_later(state, id, driver, sent.seen_at) { return true }
+    if not notice.is_about(sighting) { return false }
+    if disputes_later(state, id, driver, sighting.seen_at) { return true }
 
     // A reporter can retract their notice alone, but it takes two drivers to overrule another.
-    notice.supersedes(sent.seen_at)
+    notice.supersedes(sighting.seen_at)
       and (notice.status is not :retracted
-        or state.has_two_disputes(id, time => time > sent.seen_at))
+        or state.has_two_disputes(id, time => time > sighting.seen_at))
       and (notice.status is not :withdrawn or notice.reporter == driver)
   })
 
@@ -126,8 +138,8 @@ pub fn refuse_outdated(state: State, driver: Str, sent: Report, now: Moment) {
   }
 }
 
-fn refuse_too_old(sent: Report, now: Moment) {
-  if is_too_old_to_judge(sent.seen_at, now) {
+fn refuse_too_old(sighting: Sighting, now: Moment) {
+  if is_too_old_to_judge(sighting.seen_at, now) {
     fail error.conflict("That was too long ago to tell if it has been cleared.", code: "outdated")
   }
 }
@@ -274,13 +286,13 @@ pub fn withdraw(edit state: State, id: Str, driver: Str, now: Moment) {
 
 // Whether the notice is of the same thing, and the driver's vote that counts on it is a later
 // dispute.
-spec fn is_disputed_by(driver: Str, id: Str, sent: Report, state: State) -> Bool {
+spec fn is_disputed_by(driver: Str, id: Str, sighting: Sighting, state: State) -> Bool {
   state.notices.row(id) is some(notice)
-    and notice.is_about(sent)
+    and notice.is_about(sighting)
     and state.passed_at(:dispute, id, driver) is some(time)
-    and time > sent.seen_at
+    and time > sighting.seen_at
 }
 
-spec fn is_copy_for(id: Str, driver: Str, sent: SentReport, state: State) -> Bool {
-  sent.seen_at is not none and state.reports.row((id, driver)) == some(sent)
+spec fn is_copy_for(id: Str, driver: Str, report: Report, state: State) -> Bool {
+  report.seen_at is not none and state.reports.row((id, driver)) == some(report)
 }

@@ -8,8 +8,13 @@ test "the tally is of each driver's latest pass, until the notice is disproved" 
   passes: List<Pass>,
 ) {
   var state = State {}
-  sent = Report { spot: Spot { road: "ab", at_m: 0 }, hazard: :closure, seen_at: Moment.epoch() }
-  _ = report(edit state, "n", "ann", sent, Moment.epoch())
+  sighting = Sighting {
+    spot: Spot { road: "ab", at_m: 0 },
+    hazard: :closure,
+    seen_at: Moment.epoch(),
+  }
+
+  _ = confirm_or_make_notice(edit state, "n", "ann", sighting, Moment.epoch())
 
   var history: List<Pass> = [Pass { driver: :ann, verdict: :confirm, minute: 0 }]
   for pass in passes {

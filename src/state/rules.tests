@@ -91,17 +91,17 @@ test "a driver casts only their own vote" {
 }
 
 test "a driver replaces only their own report" {
-  sent = SentReport {
+  report = Report {
     spot: Spot { road: "closed", at_m: 500 },
     hazard: :closure,
     seen_at: Moment.epoch(),
   }
 
   user_id = each("ann", "bo", "")
-  may_put = is_allowed(user_id, 2, state => state.reports.put(("n", "ann"), sent))
+  may_put = is_allowed(user_id, 2, state => state.reports.put(("n", "ann"), report))
 
   var before = small_state()
-  before.reports.put(("n", "ann"), sent)
+  before.reports.put(("n", "ann"), report)
   may_remove = is_allowed_from(before, user_id, 2, state => state.reports.remove(("n", "ann")))
   expect may_put == (user_id == "ann") and may_remove == may_put
 }
