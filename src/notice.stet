@@ -42,14 +42,9 @@ pub fn Notice.is_due_to_expire(self, now: Moment) -> Bool {
 }
 
 // An ended notice is kept for a while, to tell units why it's gone and to refuse late reports.
-const kept_after_ending = 30 * 24h
+pub const kept_after_ending = 30 * 24h
 
 pub fn Notice.forgotten_at(self) -> Moment? { (try @ended_at) + kept_after_ending }
-
-// Whether a notice that ended after this sighting could have been forgotten by now.
-pub fn is_too_old_to_judge(seen_at: Moment, now: Moment) -> Bool {
-  seen_at + kept_after_ending < now
-}
 
 pub type Verdict = confirm | dispute
 pub data Vote { verdict: Verdict, seen_at: Moment }
@@ -90,14 +85,4 @@ pub fn Notice.is_about(self, sighting: Sighting) -> Bool {
   }
 
   @hazard == sighting.hazard and @spot.is_within(same_place_m, sighting.spot) and is_same_time
-}
-
-// Whether the notice has ended on evidence that's newer than a sighting of its hazard.
-pub fn Notice.supersedes(self, seen_at: Moment) -> Bool {
-  match @status {
-    :standing => false
-    :expired => not @hazard.is_tip() and @times.ends_at is some(end) and seen_at < end
-    :removed | :withdrawn => @ended_at is some(ended_at) and seen_at < ended_at
-    :retracted => @disputed_at is some(disputed_at) and seen_at < disputed_at
-  }
 }

@@ -6,6 +6,7 @@ import server/http { Request, Response, SignedIn, Staff }
 import server/verbs { Verbs }
 import ./hazard { Hazard }
 import ./notice { Notice, Report, Status, Tally, Verdict, Vote, time_seen }
+import ./outdated
 import ./road { Name, Offset, Spot }
 import ./road_routes { Paging }
 import ./state { database, moderator_role, State }
@@ -110,10 +111,14 @@ fn put_vote(caller: SignedIn<Text>, request: Request, id: Str, new: NewVote) -> 
     spot = Spot { road: new.road, at_m: new.at_m }
     check_spot(state, spot)
     check_clock(new.seen_at, tx.now)
-    voting.check_pass(notice, spot, vote, own: state.votes.get((id, tx.user_id)))
+    voting.check_at_spot(notice, spot)
     as_report = Report { spot: notice.spot, hazard: notice.hazard, seen_at: new.seen_at }
     if vote.verdict is :confirm {
-      voting.refuse_outdated(state, tx.user_id, as_report.sighting(tx.now), tx.now)
+      sighting = as_report.sighting(tx.now)
+      outdated.refuse_too_old(sighting, tx.now)
+      outdated.refuse_cleared(state, tx.user_id, sighting)
+    } else {
+      outdated.refuse_early_dispute(notice, vote.seen_at, own: state.votes.get((id, tx.user_id)))
     }
 
     voting.check_in_force(notice, vote)

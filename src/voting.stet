@@ -1,6 +1,7 @@
 // How reports, votes and withdrawals change the stored notices.
 import error
-import ./notice { Notice, Sighting, Report, Vote, is_too_old_to_judge }
+import ./notice { Notice, Sighting, Report, Vote }
+import ./outdated { is_disputed_by }
 import ./road { Spot }
 import ./state { State }
 
@@ -20,12 +21,9 @@ pub fn take_report(
   claim if succeeds and report.seen_at is not none { is_copy_for(result, driver, report, state) }
 
   sighting = report.sighting(now)
+  outdated.refuse_too_old(sighting, now)
   if notice_of_copy(state, driver, report) is some(id) {
-    refuse_too_old(sighting, now)
-    if state.notices.get(id)?.status != some(:standing) {
-      fail error.conflict("You've sent that before, and its notice has ended.", code: "outdated")
-    }
-
+    outdated.refuse_copy_if_ended(state, id)
     return id
   }
 
@@ -73,7 +71,7 @@ fn confirm_or_make_notice(
     }
   }
 
-  refuse_outdated(state, driver, sighting, now)
+  outdated.refuse_cleared(state, driver, sighting)
   Sighting { spot, hazard, seen_at, times } = sighting
   id = standing_notice_of(state, sighting) else new_id
   if id == new_id {
@@ -110,48 +108,6 @@ fn standing_notice_of(state: State, sighting: Sighting) -> Text? {
   none
 }
 
-// A sighting that waited hours for signal mustn't bring back what has since been cleared, or count
-// toward a later notice at that spot.
-pub fn refuse_outdated(state: State, driver: Str, sighting: Sighting, now: Moment) {
-  claim every id: Text {
-    if is_disputed_by(driver, id, sighting, state)
-        and state.notices.row(id)?.status != some(:standing) {
-      fails
-    }
-  }
-
-  refuse_too_old(sighting, now)
-  is_cleared = state.notices.all_with_key(it => it.ended_on, sighting.spot.road).any(row => {
-    (id, notice) = (row.key(), row.value())
-    if not notice.is_about(sighting) { return false }
-    if disputes_later(state, id, driver, sighting.seen_at) { return true }
-
-    // A reporter can retract their notice alone, but it takes two drivers to overrule another.
-    notice.supersedes(sighting.seen_at)
-      and (notice.status is not :retracted
-        or state.has_two_disputes(id, time => time > sighting.seen_at))
-      and (notice.status is not :withdrawn or notice.reporter == driver)
-  })
-
-  if is_cleared {
-    fail error.conflict("That has been cleared since you saw it.", code: "outdated")
-  }
-}
-
-fn refuse_too_old(sighting: Sighting, now: Moment) {
-  if is_too_old_to_judge(sighting.seen_at, now) {
-    fail error.conflict("That was too long ago to tell if it has been cleared.", code: "outdated")
-  }
-}
-
-fn disputes_later(state: State, id: Str, driver: Str, seen_at: Moment) -> Bool {
-  claim result == (state.passed_at(:dispute, id, driver) is some(time) and time > seen_at)
-
-  state.votes.get((id, driver)) is some(vote)
-    and vote.verdict is :dispute
-    and vote.seen_at > seen_at
-}
-
 pub fn standing_notice(state: State, id: Str) -> Notice {
   notice = error.found(state.notices.get(id))
   if notice.status is not :standing { fail error.conflict("The notice has ended.", code: "ended") }
@@ -177,22 +133,13 @@ pub fn notice_to_vote_on(state: State, id: Str, vote: Vote) -> Notice {
   if is_seen_again { notice } else { standing_notice(state, id) }
 }
 
-// Refuses a vote from a driver at `spot` who can't know whether the notice is true. `own` is their
-// vote that counts on it so far, which may be from before it was reported.
-pub fn check_pass(notice: Notice, spot: Spot, vote: Vote, own: Vote?) {
-  spec is_passing = spot.road == notice.spot.road and -1000 <= spot.at_m - notice.spot.at_m <= 1000
-  spec replaces_own = own is some(earlier) and earlier.seen_at <= vote.seen_at
+// A driver who was anywhere else can't know whether the notice is true.
+pub fn check_at_spot(notice: Notice, spot: Spot) {
   claim succeeds
-    == (is_passing
-      and (vote.verdict is :confirm or vote.seen_at >= notice.reported_at or replaces_own))
+    == (spot.road == notice.spot.road and -1000 <= spot.at_m - notice.spot.at_m <= 1000)
 
   if not notice.is_passed_at(spot) {
     fail error.conflict("Only a driver who passes the spot may vote.", code: "not_at_spot")
-  }
-
-  known_since = min(notice.reported_at, own?.seen_at else notice.reported_at)
-  if vote.verdict is :dispute and vote.seen_at < known_since {
-    fail error.conflict("You passed the spot before it was reported.", code: "outdated")
   }
 }
 
@@ -282,15 +229,6 @@ pub fn withdraw(edit state: State, id: Str, driver: Str, now: Moment) {
 
   notice.end(:withdrawn, now)
   state.notices.put(id, notice)
-}
-
-// Whether the notice is of the same thing, and the driver's vote that counts on it is a later
-// dispute.
-spec fn is_disputed_by(driver: Str, id: Str, sighting: Sighting, state: State) -> Bool {
-  state.notices.row(id) is some(notice)
-    and notice.is_about(sighting)
-    and state.passed_at(:dispute, id, driver) is some(time)
-    and time > sighting.seen_at
 }
 
 spec fn is_copy_for(id: Str, driver: Str, report: Report, state: State) -> Bool {

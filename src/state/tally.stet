@@ -79,6 +79,12 @@ pub fn State.another_confirms(self, id: Str, driver: Str) -> Bool {
   @votes.all_with_key(it => it.confirming, id).any(row => row.key().1 != driver)
 }
 
+pub fn State.disputes_later(self, id: Str, driver: Str, seen_at: Moment) -> Bool {
+  claim result == (@passed_at(:dispute, id, driver) is some(time) and time > seen_at)
+
+  @votes.get((id, driver)) is some(vote) and vote.verdict is :dispute and vote.seen_at > seen_at
+}
+
 pub fn State.is_disputed_since(self, id: Str, seen_at: Moment) -> Bool {
   claim result == any driver: Text {
     @passed_at(:dispute, id, driver) is some(time) and time >= seen_at
