@@ -1,4 +1,5 @@
 // A driver's report of something at a spot, and the votes that others cast on it.
+import server/store
 import ./hazard { Hazard }
 import ./road { Spot }
 import ./times { Times }
@@ -11,12 +12,13 @@ pub data Notice {
   hazard: Hazard,
   reporter: Text,
   reported_at: Moment,
-  confirmed_at: Moment,         // The latest sighting that confirmed it.
-  disputed_at: Moment? = none,  // The latest sighting that disputed it.
+  confirmed_at: Moment,  // The latest sighting that confirmed it.
   status: Status = :standing,
   ended_at: Moment? = none,
   times: Times = Times {},
 }
+
+pub Notice is store.Row { removed = ["disputed_at"] }
 
 pub fn Notice.end(edit self, status: Status, now: Moment) {
   require status is not :standing

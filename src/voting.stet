@@ -183,11 +183,7 @@ pub fn cast(edit state: State, id: Str, driver: Str, vote: Vote, now: Moment) {
 
   is_disproved = state.disproves(id)
   _ = state.notices.update(id, notice => {
-    match vote.verdict {
-      :confirm => notice.confirmed_at = max(notice.confirmed_at, vote.seen_at)
-      :dispute => notice.disputed_at = max(notice.disputed_at else vote.seen_at, vote.seen_at)
-    }
-
+    if vote.verdict is :confirm { notice.confirmed_at = max(notice.confirmed_at, vote.seen_at) }
     if is_disproved { notice.end(:retracted, now) }
   })
 }
