@@ -1,4 +1,5 @@
 // A driver's report of something at a spot, and the votes that others cast on it.
+import error
 import server/store
 import ./hazard { Hazard }
 import ./road { Spot }
@@ -71,6 +72,14 @@ pub data Report { spot: Spot, hazard: Hazard, seen_at: Moment?, times: Times = T
 
 pub fn Report.sighting(self, now: Moment) -> Sighting {
   Sighting { spot: @spot, hazard: @hazard, seen_at: time_seen(@seen_at, now), times: @times }
+}
+
+// How far ahead of ours a unit's clock may be.
+const clock_tolerance = 5m
+
+pub fn check_clock(seen_at: Moment?, now: Moment) {
+  claimed = seen_at else now
+  error.check(claimed <= now + clock_tolerance, "seen_at is in the future.", code: "future_time")
 }
 
 // Returns when a driver was at a spot, given what their unit says.

@@ -5,13 +5,13 @@ import json { Json }
 import server/http { Request, Response, SignedIn, Staff }
 import server/verbs { Verbs }
 import ./hazard { Hazard }
-import ./notice { Notice, Report, Status, Tally, Verdict, Vote, time_seen }
-import ./outdated
+import ./notice { Notice, Report, Status, Tally, Verdict }
+import ./reporting
 import ./road { Name, Offset, Spot }
 import ./road_routes { Paging }
 import ./state { database, moderator_role, State }
 import ./times { Times }
-import ./voting { standing_notice }
+import ./voting { Ballot, standing_notice }
 
 pub fn add_routes(edit router: http.Router<Text>) {
   router.write("POST /notices", post_report)
@@ -52,18 +52,8 @@ pub fn view(state: State, id: Str) -> NoticeView {
   }
 }
 
-// How far ahead of ours a unit's clock may be.
-const clock_tolerance = 5m
-
-fn check_clock(seen_at: Moment?, now: Moment) {
-  claimed = seen_at else now
-  error.check(claimed <= now + clock_tolerance, "seen_at is in the future.", code: "future_time")
-}
-
-fn check_spot(state: State, spot: Spot) {
-  road = state.roads.get(spot.road)
-    else fail error.bad_request("There is no such road.", code: "unknown_road")
-  error.check(spot.at_m <= road.length_m, "at_m is past the end of the road.", code: "off_road")
+fn reply_with(state: State, id: Str, is_new: Bool = false) -> Response {
+  http.json_of(if is_new { 201 } else { 200 }, view(state, id))
 }
 
 data NewReport is Json {
@@ -83,22 +73,10 @@ fn post_report(caller: SignedIn<Text>, request: Request, new: NewReport) -> Resp
 
     spot = Spot { road: new.road, at_m: new.at_m }
     report = Report { spot, hazard: new.hazard, seen_at: new.seen_at, times }
-    answer_report(edit state, tx.new_id(), tx.user_id, report, tx.now)
+    new_id = tx.new_id()
+    id = reporting.take_report(edit state, new_id, tx.user_id, report, tx.now)
+    reply_with(state, id, is_new: id == new_id)
   })
-}
-
-fn answer_report(
-  edit state: State,
-  new_id: Str,
-  driver: Str,
-  report: Report,
-  now: Moment,
-) -> Response {
-  check_spot(state, report.spot)
-  report.times.check(report.hazard, now)
-  check_clock(report.seen_at, now)
-  id = voting.take_report(edit state, new_id, driver, report, now)
-  http.json_of(if id == new_id { 201 } else { 200 }, view(state, id))
 }
 
 // `road` and `at_m` are where the driver was.
@@ -106,28 +84,19 @@ data NewVote is Json { verdict: Verdict, road: Name, at_m: Offset, seen_at: Mome
 
 fn put_vote(caller: SignedIn<Text>, request: Request, id: Str, new: NewVote) -> Response {
   database.write(request, caller, (state, tx) => {
-    vote = Vote { verdict: new.verdict, seen_at: time_seen(new.seen_at, tx.now) }
-    notice = voting.notice_to_vote_on(state, id, vote)
     spot = Spot { road: new.road, at_m: new.at_m }
-    check_spot(state, spot)
-    check_clock(new.seen_at, tx.now)
-    voting.check_at_spot(notice, spot)
-    as_report = Report { spot: notice.spot, hazard: notice.hazard, seen_at: new.seen_at }
-    if vote.verdict is :confirm {
-      sighting = as_report.sighting(tx.now)
-      outdated.refuse_too_old(sighting, tx.now)
-      outdated.refuse_cleared(state, tx.user_id, sighting)
-    } else {
-      outdated.refuse_early_dispute(notice, vote.seen_at, own: state.votes.get((id, tx.user_id)))
+    ballot = Ballot { verdict: new.verdict, spot, seen_at: new.seen_at }
+    match voting.judge(state, id, tx.user_id, ballot, tx.now) {
+      :vote(vote) => {
+        voting.cast(edit state, id, tx.user_id, vote, tx.now)
+        reply_with(state, id)
+      }
+      :report(report) => {
+        new_id = tx.new_id()
+        other_id = reporting.take_late_confirmation(edit state, new_id, tx.user_id, report, tx.now)
+        reply_with(state, other_id, is_new: other_id == new_id)
+      }
     }
-
-    voting.check_in_force(notice, vote)
-    if notice.status is :retracted {
-      return answer_report(edit state, tx.new_id(), tx.user_id, as_report, tx.now)
-    }
-
-    voting.cast(edit state, id, tx.user_id, vote, tx.now)
-    http.json_of(200, view(state, id))
   })
 }
 
@@ -136,14 +105,14 @@ fn set_times(caller: Staff<Text>, request: Request, id: Str, times: Times) -> Re
     notice = standing_notice(state, id)
     times.check(notice.hazard, tx.now)
     state.notices.put(id, Notice { ..notice, times })
-    http.json_of(200, view(state, id))
+    reply_with(state, id)
   })
 }
 
 fn withdraw(caller: SignedIn<Text>, request: Request, id: Str) -> Response {
   database.write(request, caller, (state, tx) => {
     voting.withdraw(edit state, id, tx.user_id, tx.now)
-    http.json_of(200, view(state, id))
+    reply_with(state, id)
   })
 }
 

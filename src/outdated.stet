@@ -19,12 +19,7 @@ fn outdates(state: State, id: Str, notice: Notice, driver: Str, seen_at: Moment)
 }
 
 pub fn refuse_cleared(state: State, driver: Str, sighting: Sighting) {
-  claim every id: Text {
-    if is_disputed_by(driver, id, sighting, state)
-        and state.notices.row(id)?.status != some(:standing) {
-      fails
-    }
-  }
+  claim if has_disputed_ended_notice(driver, sighting, state) { fails }
 
   is_cleared = state.notices.all_with_key(it => it.ended_on, sighting.spot.road).any(row => {
     notice = row.value()
@@ -67,4 +62,10 @@ pub spec fn is_disputed_by(driver: Str, id: Str, sighting: Sighting, state: Stat
     and notice.is_about(sighting)
     and state.passed_at(:dispute, id, driver) is some(time)
     and time > sighting.seen_at
+}
+
+pub spec fn has_disputed_ended_notice(driver: Str, sighting: Sighting, state: State) -> Bool {
+  any id: Text {
+    is_disputed_by(driver, id, sighting, state) and state.notices.row(id)?.status != some(:standing)
+  }
 }

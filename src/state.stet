@@ -1,10 +1,11 @@
 // The stored tables and their indexes.
 part state/rules, state/tally
 
+import error
 import server/saved_state { Tx }
 import server/store
 import ./notice { Notice, Report, Tally, Verdict, Vote }
-import ./road { Name, Road }
+import ./road { Name, Road, Spot }
 import ./times { Times }
 
 pub const moderator_role = 1
@@ -73,3 +74,9 @@ pub type State {
 pub State is store.Tables
 
 pub const database = saved_state.Database<State>.new()
+
+pub fn State.check_spot(self, spot: Spot) {
+  road = @roads.get(spot.road)
+    else fail error.bad_request("There is no such road.", code: "unknown_road")
+  error.check(spot.at_m <= road.length_m, "at_m is past the end of the road.", code: "off_road")
+}

@@ -1,121 +1,53 @@
-// How reports, votes and withdrawals change the stored notices.
+// How votes and withdrawals are checked, and change the stored notices.
 import error
-import ./notice { Notice, Sighting, Report, Vote }
-import ./outdated { is_disputed_by }
+import ./notice { Notice, Report, Verdict, Vote, check_clock, time_seen }
+import ./outdated { has_disputed_ended_notice }
 import ./road { Spot }
 import ./state { State }
 
-// Takes a report that its unit may have sent before, and returns the id of its notice.
-pub fn take_report(
-  edit state: State,
-  new_id: Str,
-  driver: Str,
-  report: Report,
-  now: Moment,
-) -> Text {
-  spec is_copy = any id: Text { is_copy_for(id, driver, report, old state) }
-  claim if is_copy { identical(state, old state) }
-  claim if is_copy and succeeds { state.notices.row(result)?.status == some(:standing) }
+// A vote just as its unit sent it. `spot` is where the driver was.
+pub data Ballot { verdict: Verdict, spot: Spot, seen_at: Moment? }
 
-  // The same again would be a copy.
-  claim if succeeds and report.seen_at is not none { is_copy_for(result, driver, report, state) }
+pub type CountsAs = vote(Vote) | report(Report)
 
-  sighting = report.sighting(now)
-  outdated.refuse_too_old(sighting, now)
-  if notice_of_copy(state, driver, report) is some(id) {
-    outdated.refuse_copy_if_ended(state, id)
-    return id
-  }
-
-  id = confirm_or_make_notice(edit state, new_id, driver, sighting, now)
-  if report.seen_at is none {
-    state.reports.remove((id, driver))
-  } else {
-    state.reports.put((id, driver), report)
-  }
-
-  id
-}
-
-// If the report is a copy, returns the notice that the original made or confirmed.
-fn notice_of_copy(state: State, driver: Str, report: Report) -> Text? {
-  claim if result is some(id) {
-    is_copy_for(id, driver, report, state)
-  } else {
-    every id: Text { not is_copy_for(id, driver, report, state) }
-  }
-
-  seen_at = try report.seen_at
-  for row in state.reports.all_with_key(it => it.pass, (driver, report.spot.road, seen_at)) {
-    if row.value() == report { return row.key().0 }
-  }
-
-  none
-}
-
-// Returns the id of the notice that the report confirms. That's `new_id` unless the same thing has
-// already been reported, since a second notice would split the votes and fill the units.
-fn confirm_or_make_notice(
-  edit state: State,
-  new_id: Str,
-  driver: Str,
-  sighting: Sighting,
-  now: Moment,
-) -> Text {
-  // Once a driver's dispute counts, no earlier sighting of theirs makes a notice of the same thing,
-  // whether the one that they disputed stands or has ended.
-  spec has_disputed = any id: Text { is_disputed_by(driver, id, sighting, old state) }
-  claim if has_disputed and (old state.notices).row(new_id) is none {
-    every id: Text {
-      state.notices.row(id) is none or (old state.notices).row(id) is not none
+// Makes each check of a vote, in the order of their refusals. One that passes is to be cast, unless
+// it's a late confirmation of a retracted notice. That counts as a report of the same thing.
+pub fn judge(state: State, id: Str, driver: Str, ballot: Ballot, now: Moment) -> CountsAs {
+  claim if succeeds {
+    match result {
+      :vote(_) => state.notices.row(id)?.status == some(:standing)
+      :report(report) => state.notices.row(id)?.status == some(:retracted)
+        and not has_disputed_ended_notice(driver, report.sighting(now), state)
     }
   }
 
-  outdated.refuse_cleared(state, driver, sighting)
-  Sighting { spot, hazard, seen_at, times } = sighting
-  id = standing_notice_of(state, sighting) else new_id
-  if id == new_id {
-    state.notices.insert(id, Notice {
-      spot,
-      hazard,
-      reporter: driver,
-      reported_at: seen_at,
-      confirmed_at: seen_at,
-      times,
-    })
-  }
+  vote = Vote { verdict: ballot.verdict, seen_at: time_seen(ballot.seen_at, now) }
+  notice = notice_to_vote_on(state, id, vote)
+  state.check_spot(ballot.spot)
+  check_clock(ballot.seen_at, now)
+  check_at_spot(notice, ballot.spot)
 
-  cast(edit state, id, driver, Vote { verdict: :confirm, seen_at }, now)
-  id
-}
-
-// Of several, it returns the one that the service got first, since ids sort in that order.
-fn standing_notice_of(state: State, sighting: Sighting) -> Text? {
-  claim if result is some(id) {
-    state.notices.row(id)?.status == some(:standing)
-  } else {
-    every id: Text {
-      if state.notices.row(id) is some(notice) and notice.status is :standing {
-        not notice.is_about(sighting)
-      }
+  as_report = Report { spot: notice.spot, hazard: notice.hazard, seen_at: ballot.seen_at }
+  match vote.verdict {
+    :confirm => {
+      sighting = as_report.sighting(now)
+      outdated.refuse_too_old(sighting, now)
+      outdated.refuse_cleared(state, driver, sighting)
     }
+    :dispute =>
+      outdated.refuse_early_dispute(notice, vote.seen_at, own: state.votes.get((id, driver)))
   }
 
-  for row in state.notices.all_with_key(it => it.standing_on, sighting.spot.road) {
-    if row.value().is_about(sighting) { return row.key() }
-  }
+  check_in_force(notice, vote)
+  if notice.status is :standing { return :vote(vote) }
 
-  none
-}
-
-pub fn standing_notice(state: State, id: Str) -> Notice {
-  notice = error.found(state.notices.get(id))
-  if notice.status is not :standing { fail error.conflict("The notice has ended.", code: "ended") }
-  notice
+  // Its road may have been shortened since it was retracted.
+  state.check_spot(notice.spot)
+  :report(as_report)
 }
 
 // Refuses a vote on an ended notice, unless it's newer word than all that retracted the notice.
-pub fn notice_to_vote_on(state: State, id: Str, vote: Vote) -> Notice {
+fn notice_to_vote_on(state: State, id: Str, vote: Vote) -> Notice {
   spec status = state.notices.row(id)?.status
   spec is_after_disputes = every driver: Text {
     if state.passed_at(:dispute, id, driver) is some(time) { time < vote.seen_at }
@@ -133,8 +65,14 @@ pub fn notice_to_vote_on(state: State, id: Str, vote: Vote) -> Notice {
   if is_seen_again { notice } else { standing_notice(state, id) }
 }
 
+pub fn standing_notice(state: State, id: Str) -> Notice {
+  notice = error.found(state.notices.get(id))
+  if notice.status is not :standing { fail error.conflict("The notice has ended.", code: "ended") }
+  notice
+}
+
 // A driver who was anywhere else can't know whether the notice is true.
-pub fn check_at_spot(notice: Notice, spot: Spot) {
+fn check_at_spot(notice: Notice, spot: Spot) {
   claim succeeds
     == (spot.road == notice.spot.road and -1000 <= spot.at_m - notice.spot.at_m <= 1000)
 
@@ -144,7 +82,7 @@ pub fn check_at_spot(notice: Notice, spot: Spot) {
 }
 
 // An open road at noon says nothing about tonight.
-pub fn check_in_force(notice: Notice, vote: Vote) {
+fn check_in_force(notice: Notice, vote: Vote) {
   claim succeeds == notice.times.are_in_force_at(vote.seen_at)
 
   if not notice.times.include(vote.seen_at) {
@@ -155,7 +93,7 @@ pub fn check_in_force(notice: Notice, vote: Vote) {
 // Records a driver's vote on a standing notice, and retracts the notice if that disproves it. Of a
 // driver's votes, only the one from their latest pass counts, in whatever order they arrive.
 pub fn cast(edit state: State, id: Str, driver: Str, vote: Vote, now: Moment) {
-  require state.notices.get(id)?.status == some(:standing)
+  proved require state.notices.row(id)?.status == some(:standing)
   claim state.votes.differs_only_at(old state.votes, (id, driver))
   claim state.notices.differs_only_at(old state.notices, id)
 
@@ -225,8 +163,4 @@ pub fn withdraw(edit state: State, id: Str, driver: Str, now: Moment) {
 
   notice.end(:withdrawn, now)
   state.notices.put(id, notice)
-}
-
-spec fn is_copy_for(id: Str, driver: Str, report: Report, state: State) -> Bool {
-  report.seen_at is not none and state.reports.row((id, driver)) == some(report)
 }

@@ -1,4 +1,5 @@
-import ./notice { Verdict }
+import ./reporting
+import ./road { Road }
 
 type Driver = ann | bo | cy | di | ed
 type Minute = Int where 0 <= it <= 3
@@ -8,13 +9,9 @@ test "the tally is of each driver's latest pass, until the notice is disproved" 
   passes: List<Pass>,
 ) {
   var state = State {}
-  sighting = Sighting {
-    spot: Spot { road: "ab", at_m: 0 },
-    hazard: :closure,
-    seen_at: Moment.epoch(),
-  }
-
-  _ = confirm_or_make_notice(edit state, "n", "ann", sighting, Moment.epoch())
+  state.roads.put("ab", Road { from: "a", to: "b", length_m: 1000 })
+  report = Report { spot: Spot { road: "ab", at_m: 0 }, hazard: :closure, seen_at: Moment.epoch() }
+  _ = reporting.take_report(edit state, "n", "ann", report, Moment.epoch())
 
   var history: List<Pass> = [Pass { driver: :ann, verdict: :confirm, minute: 0 }]
   for pass in passes {
