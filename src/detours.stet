@@ -11,7 +11,7 @@
 part proofs/detours
 
 import ./journey { Drive, Journey }
-import ./network { Way }
+import ./network { Network, Way }
 import ./road { Name, Road }
 import ./route { Route }
 import ./search { Search }
@@ -206,7 +206,7 @@ fn detours_in(search: Search, first: Int, goal: Int, open: [(Name, Road)]) -> Li
     invariant every i in 0..done { detours[i].last_turnoff == turnoffs[i].junction }
     invariant is_earliest(earliest, detours, first, journey)
 
-    detour = follow(search, turnoff, earliest, first, goal, open)
+    detour = detour_from(search, turnoff, earliest, first, goal, open)
     proof are_open_from(earliest, turnoffs, detours, first, journey)
     proof adds_a_detour(detours, detour, earliest, first, journey)
     earliest = max(earliest, detour.rejoin + 1)
@@ -248,9 +248,8 @@ fn last_turnoffs(search: Search, first: Int, goal: Int) -> List<Turnoff> {
   turnoffs
 }
 
-// Follows the best path from a turnoff until it's on a later leg of the route, or at the goal. The
-// detour begins afresh wherever that path turns off at an earlier junction, from `earliest` on.
-fn follow(
+// The detour is the best path from the turnoff, or the end of it if the turnoff can move back.
+fn detour_from(
   search: Search,
   turnoff: Turnoff,
   earliest: Int,
@@ -263,75 +262,58 @@ fn follow(
   proved require identical(open, journey.open)
   claim result.last_turnoff == turnoff.junction and is_drivable(result, journey)
   claim is_in_stage(result, first, journey) and is_end_of_whole(result, journey)
-  claim is_moved_back(result, earliest, journey)
+  claim has_final_turnoff(result, earliest, journey)
 
-  var roads = List<Name>(), unlisted_roads = 0, length_m = 0
-  var junction = turnoff.junction, index = turnoff.way
-  spec whole_start = search.network.ways[index].move
-  spec var start = whole_start
-  spec var drive = Drive { moves: [] }
-  spec var whole_drive = drive
-  proof search.network.ways_are_moves(index)
-  loop {
-    invariant search.is_live(index, first)
-    invariant journey.joins(
-      drive.then(search.network.ways[index].move),
-      start,
-      search.network.ways[index].move,
-    )
-    invariant roads.size == min(drive.moves.size, 500)
-      and unlisted_roads == drive.moves.size - roads.size
-    invariant every i, id in roads { id == drive.moves[i].road }
-    invariant length_m == drive.moves.sum(move => move.length_m)
-    invariant journey.joins(
-      whole_drive.then(search.network.ways[index].move),
-      whole_start,
-      search.network.ways[index].move,
-    )
-    invariant whole_drive.ends_with(drive)
-      and length_m <= whole_drive.moves.sum(move => move.length_m)
-    invariant min(earliest, turnoff.junction) <= junction <= turnoff.junction
-      and journey.leaves(start, junction)
-    invariant every move in drive.moves {
-      every earlier in earliest..junction { not journey.leaves(move, earlier) }
-    }
+  network = search.network
+  path = follow(search, turnoff, first, goal)
+  start = path.find_last_where(way => is_earlier_exit(network.ways[way], earliest, turnoff)) else 0
+  ways = path[start..]
+  roads = ways.first_items(max_listed_roads).map(way => open[network.ways[way].road].0)
+  Detour {
+    turnoff: network.ways[ways[0]].from,
+    rejoin: network.ways[ways[ways.size - 1]].to,
+    unlisted_roads: ways.size - roads.size,
+    roads,
+    length_m: ways.sum(way => Int(network.ways[way].length_m)),
+    drive: proof_only(drive_along(ways, network)),
+    last_turnoff: proof_only(turnoff.junction),
+    whole_drive: proof_only(drive_along(path, network)),
+  }
+}
 
-    proof search.network.ways_are_moves(index)
-    Way { from, to, .. } = search.network.ways[index]
-    if earliest <= from < turnoff.junction and to != from - 1 {
-      junction = from
-      roads.clear()
-      unlisted_roads = 0
-      length_m = 0
-      spec drive = Drive { moves: [] }
-      spec start = search.network.ways[index].move
-    }
+// Returns the ways of the best path from a turnoff, until it's on a later leg of the route or at
+// the goal.
+fn follow(search: Search, turnoff: Turnoff, first: Int, goal: Int) -> List<Size> {
+  spec journey = search.network.journey
+  proved require search.is_at_stage(first, goal) and can_take(search, turnoff, first)
+  claim is_path(result, search.network) and result[0] == turnoff.way
+  claim can_rejoin(
+    search.network.ways[result[result.size - 1]].to,
+    turnoff.junction,
+    first,
+    journey,
+  )
 
-    spec whole_drive = whole_drive.then(search.network.ways[index].move)
-    spec drive = drive.then(search.network.ways[index].move)
-    (id, road) = open[search.network.ways[index].road]
-    if roads.size < max_listed_roads { roads.push(id) } else { unlisted_roads += 1 }
-    length_m += road.length_m
-    next = search.onward(index, first, goal) else break
+  var path: List<Size> = [turnoff.way], last = turnoff.way
+  while search.onward(last, first, goal) is some(next) {
+    invariant is_path(path, search.network) and path[0] == turnoff.way
+    invariant last == path[path.size - 1] and search.is_live(last, first)
+
     if search.network.ways[next].is_leg and search.network.ways[next].from > turnoff.junction {
       proof search.goes_on_from_leg(first, goal, next)
       break
     }
 
-    proof search.network.ways_are_moves(next)
-    index = next
+    path.push(next)
+    last = next
   }
 
-  rejoin = search.network.ways[index].to
-  prove turnoff.junction < rejoin <= goal
-  Detour {
-    turnoff: junction,
-    rejoin,
-    roads,
-    unlisted_roads,
-    length_m,
-    drive: proof_only(drive),
-    last_turnoff: proof_only(turnoff.junction),
-    whole_drive: proof_only(whole_drive),
-  }
+  path
+}
+
+// Whether the truck could have turned off by this way before the turnoff, at junction `earliest` or
+// later. It comes there from the route's previous junction, so a way back to that is a U-turn.
+fn is_earlier_exit(way: Way, earliest: Int, turnoff: Turnoff) -> Bool {
+  is_u_turn = way.to == way.from - 1
+  earliest <= way.from < turnoff.junction and not is_u_turn
 }

@@ -10,9 +10,14 @@ pub data Way {
   road: Size,
   from: Size,
   to: Size,
-  detour_m: u32,  // Its length, or 0 if it's a leg, so that detours keep to the route.
+  length_m: u32,
   is_leg: Bool,
   move: ProofOnly<Move>,
+}
+
+// What the search counts. A leg is free, so that detours keep to the route.
+pub fn Way.detour_m(self) -> Int {
+  if @is_leg { 0 } else { @length_m }
 }
 
 pub data Junction { leaving: List<Size> = [], arriving: List<Size> = [] }
@@ -144,14 +149,7 @@ fn way_along(
   move: ProofOnly<Move>,
 ) -> Way {
   is_leg = from < route.legs.size and route.legs[from].id == open[road].0
-  Way {
-    road,
-    from,
-    to,
-    detour_m: if is_leg { 0 } else { u32(open[road].1.length_m) },
-    is_leg,
-    move,
-  }
+  Way { road, from, to, length_m: u32(open[road].1.length_m), is_leg, move }
 }
 
 fn junctions_of(ways: [Way], count: Size) -> List<Junction> {
@@ -194,6 +192,7 @@ spec fn Way.is_of(self, names: [Name], journey: Journey) -> Bool {
     and @road < journey.open.size
     and @move.from == names[@from]
     and @move.to == names[@to]
+    and @move.length_m == @length_m
     and @move.is_along(journey.open[@road].0, journey.open[@road].1)
     and @is_leg == (@from < journey.route.legs.size and journey.route.legs[@from].id == @move.road)
 }

@@ -107,7 +107,7 @@ fn measure(network: Network, stages: [Int?], edit paths: List<Path?>, first: Int
     if stages[index] != some(first) { continue }
     proof ends_there(network, index, goal)
     add_path(edit paths, edit queue, index, Path {
-      meters: network.ways[index].detour_m,
+      meters: network.ways[index].detour_m(),
       onward: none,
     })
   }
@@ -132,7 +132,7 @@ fn measure(network: Network, stages: [Int?], edit paths: List<Path?>, first: Int
 
       proof gets_there_by_next(network, previous, index, goal)
       add_path(edit paths, edit queue, previous, Path {
-        meters: way.detour_m + rest_m,
+        meters: way.detour_m() + rest_m,
         onward: index,
       })
     }

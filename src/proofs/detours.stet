@@ -37,14 +37,28 @@ spec fn are_before(junction: Int, turnoffs: [Turnoff], search: Search, first: In
   }
 }
 
-// Whether a detour rejoins at the stage's goal, or on an open leg from which the truck can get
-// there.
-spec fn is_in_stage(detour: Detour, first: Int, journey: Journey) -> Bool {
+spec fn is_path(ways: [Size], network: Network) -> Bool {
+  ways.size > 0
+    and (every way in ways { way < network.ways.size })
+    and every i in 1..ways.size { network.leads_to(ways[i - 1], ways[i]) }
+}
+
+spec fn drive_along(ways: [Size], network: Network) -> Drive {
+  Drive { moves: ways.map(way => network.ways[way].move) }
+}
+
+// Whether `rejoin` is past the turnoff, and is the stage's goal or begins an open leg from which
+// the truck can get there.
+spec fn can_rejoin(rejoin: Int, turnoff: Int, first: Int, journey: Journey) -> Bool {
   goal = journey.furthest(first)
+  turnoff < rejoin <= goal
+    and (rejoin == goal or not journey.is_blocked(rejoin))
+    and (rejoin + 1 >= goal or journey.can_turn_off(first, rejoin + 1))
+}
+
+spec fn is_in_stage(detour: Detour, first: Int, journey: Journey) -> Bool {
   journey.can_turn_off(first, detour.last_turnoff)
-    and detour.last_turnoff < detour.rejoin <= goal
-    and (detour.rejoin == goal or not journey.is_blocked(detour.rejoin))
-    and (detour.rejoin + 1 >= goal or journey.can_turn_off(first, detour.rejoin + 1))
+    and can_rejoin(detour.rejoin, detour.last_turnoff, first, journey)
 }
 
 spec fn are_of_stage(all: [Detour], first: Int, journey: Journey) -> Bool {
@@ -95,8 +109,9 @@ spec fn is_earliest(earliest: Int, so_far: [Detour], first: Int, journey: Journe
     and (earliest == at_first or any detour in so_far { detour.rejoin + 1 == earliest })
 }
 
-// Whether its turnoff has moved back no further than `earliest`, and there's no other to move to.
-spec fn is_moved_back(detour: Detour, earliest: Int, journey: Journey) -> Bool {
+// Whether its turnoff has nowhere left to move back to, and is no earlier than `earliest` if it has
+// moved at all.
+spec fn has_final_turnoff(detour: Detour, earliest: Int, journey: Journey) -> Bool {
   min(earliest, detour.last_turnoff) <= detour.turnoff <= detour.last_turnoff
     and every move in detour.drive.moves {
       every earlier in earliest..detour.turnoff { not journey.leaves(move, earlier) }
@@ -139,7 +154,8 @@ proof fn adds_a_detour(
 ) {
   require journey.has_clear_ids()
     and (first == journey.next_junction() or journey.is_blocked(first - 1))
-  require is_earliest(earliest, so_far, first, journey) and is_moved_back(detour, earliest, journey)
+  require is_earliest(earliest, so_far, first, journey)
+    and has_final_turnoff(detour, earliest, journey)
   require journey.can_turn_off(first, detour.last_turnoff)
   require every leg in earliest - 1..detour.last_turnoff { not journey.is_blocked(leg) }
   require every other in so_far {

@@ -25,6 +25,7 @@ pub proof fn Network.ways_are_moves(self, way: Int) {
 
   spec move = @ways[way].move
   claim @ways[way].road < @journey.open.size and @journey.is_open(move)
+  claim @ways[way].length_m == move.length_m
   claim move.is_along(@journey.open[@ways[way].road].0, @journey.open[@ways[way].road].1)
   claim every next in 0..@ways.size { @leads_to(way, next) == @ways[next].move.follows(move) }
   claim every junction in 0..@legs.size + 1 {
