@@ -41,11 +41,8 @@ pub fn Detour.skips(self, leg: Int) -> Bool { @turnoff <= leg < @rejoin }
 pub fn find(route: Route, open: [(Name, Road)]) -> List<Detour> {
   spec journey = Journey { route, open }
   proved require journey.has_clear_ids()
-  claim every detour in result { keeps_to(detour, open) }
-  claim every detour in result { is_drivable(detour, journey) and is_usable(detour, journey) }
+  claim every detour in result { keeps_to(detour, open) and is_sound(detour, result, journey) }
   claim every leg in 0..route.legs.size { misses_no_turnoff(result, leg, journey) }
-  claim every detour in result { is_end_of_whole(detour, journey) }
-  claim every detour in result { not doubles_back(detour, result, journey) }
   claim are_in_order(result)
 
   var search = Search(route, open), detours = List<Detour>()
@@ -56,10 +53,7 @@ pub fn find(route: Route, open: [(Name, Road)]) -> List<Detour> {
     invariant journey.next_junction() <= first and journey.stage_start(first) == first
     invariant every detour in detours {
       detour.turnoff <= detour.last_turnoff < detour.rejoin < first
-        and is_drivable(detour, journey)
-        and is_usable(detour, journey)
-        and is_end_of_whole(detour, journey)
-        and not doubles_back(detour, detours, journey)
+        and is_sound(detour, detours, journey)
     }
 
     // The legs before this stage have their detours.
@@ -79,6 +73,16 @@ pub fn find(route: Route, open: [(Name, Road)]) -> List<Detour> {
   }
 
   detours
+}
+
+// What's true of each detour among `all` that are found for a journey.
+pub spec fn is_sound(detour: Detour, all: [Detour], journey: Journey) -> Bool {
+  is_drivable(detour, journey)
+    and has_usable_turnoffs(detour, journey)
+    and leads_into_no_trap(detour, journey)
+    and moves_over_open_legs(detour, journey)
+    and is_end_of_whole(detour, journey)
+    and not doubles_back(detour, all, journey)
 }
 
 // A turnoff that has moved back also comes a leg or more after each earlier detour has rejoined.
@@ -125,23 +129,28 @@ pub spec fn is_end_of_whole(detour: Detour, journey: Journey) -> Bool {
     and detour.length_m <= whole.moves.sum(move => move.length_m)
 }
 
-// Whether the truck can use its turnoff to get past each leg that it skips. Nor does it lead into a
-// trap: once it has rejoined, there's a usable turnoff for each of the stage's later obstacles. And
-// if it has moved back, no leg is blocked from the one before it up to the last turnoff.
-pub spec fn is_usable(detour: Detour, journey: Journey) -> Bool {
+// Whether the truck can use its turnoff to get past each leg that it skips, both before and after
+// any move back.
+pub spec fn has_usable_turnoffs(detour: Detour, journey: Journey) -> Bool {
   opaque
 
-  goal = journey.furthest(journey.stage_start(detour.turnoff))
   (every leg in detour.turnoff..detour.rejoin { journey.is_usable(detour.turnoff, leg) })
-    and (every leg in detour.last_turnoff..detour.rejoin {
+    and every leg in detour.last_turnoff..detour.rejoin {
       journey.is_usable(detour.last_turnoff, leg)
-    })
-    and moves_over_open_legs(detour, journey)
-    and every leg in detour.rejoin..goal {
-      if journey.is_blocked(leg) { journey.is_usable(detour.rejoin + 1, leg) }
     }
 }
 
+// Whether, once it has rejoined, there's a usable turnoff for each of the stage's later obstacles.
+pub spec fn leads_into_no_trap(detour: Detour, journey: Journey) -> Bool {
+  opaque
+
+  goal = journey.furthest(journey.stage_start(detour.turnoff))
+  every leg in detour.rejoin..goal {
+    if journey.is_blocked(leg) { journey.is_usable(detour.rejoin + 1, leg) }
+  }
+}
+
+// Whether, if it has moved back, no leg is blocked from the one before it up to the last turnoff.
 pub spec fn moves_over_open_legs(detour: Detour, journey: Journey) -> Bool {
   detour.turnoff == detour.last_turnoff
     or (detour.turnoff < detour.last_turnoff

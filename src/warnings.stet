@@ -36,11 +36,7 @@ pub fn outlook(
   proved require route.is_on(roads)
   spec journey = journey_of(route, truck, roads, notices)
   claim every detour in result.detours {
-    is_safe(detour, truck, roads, notices)
-      and detours.is_drivable(detour, journey)
-      and detours.is_usable(detour, journey)
-      and detours.is_end_of_whole(detour, journey)
-      and not detours.doubles_back(detour, result.detours, journey)
+    is_safe(detour, truck, roads, notices) and detours.is_sound(detour, result.detours, journey)
   }
 
   claim detours.are_in_order(result.detours)
@@ -104,11 +100,7 @@ fn find_detours(
   claim detours.are_in_order(result)
   claim every leg in 0..route.legs.size { detours.misses_no_turnoff(result, leg, journey) }
   claim every detour in result {
-    is_safe(detour, truck, roads, notices)
-      and detours.is_drivable(detour, journey)
-      and detours.is_usable(detour, journey)
-      and detours.is_end_of_whole(detour, journey)
-      and not detours.doubles_back(detour, result, journey)
+    is_safe(detour, truck, roads, notices) and detours.is_sound(detour, result, journey)
   }
 
   open = open_roads(truck, roads, notices)

@@ -88,7 +88,10 @@ proof fn adds_a_stage(earlier: [Detour], more: [Detour], first: Int, goal: Int, 
     }
   }
 
-  claim every detour in more { is_usable(detour, journey) }
+  claim every detour in more {
+    has_usable_turnoffs(detour, journey) and leads_into_no_trap(detour, journey)
+  }
+
   claim every leg in 0..goal + 1 { misses_no_turnoff(earlier + more, leg, journey) } by {
     // If it rejoined before the leg, there would be a later turnoff.
     prove every detour in more {

@@ -106,7 +106,7 @@ proof fn last_detour_is_from_last_turnoff(
 ) {
   require journey.is_blocked(warning.leg) and is_well_placed(warning, route, found)
   require detours.are_in_order(found) and detours.misses_no_turnoff(found, warning.leg, journey)
-  require every detour in found { detours.is_usable(detour, journey) }
+  require every detour in found { detours.has_usable_turnoffs(detour, journey) }
   claim has_last_detour(warning, found, journey)
 
   if journey.has_way_past(warning.leg) { journey.way_past_has_a_turnoff(warning.leg) }
