@@ -3,9 +3,10 @@ part proofs/warnings
 
 import ./concerns { Concern, is_ahead }
 import ./detours { Detour }
-import ./hazard { Clearance, Hazard, Truck, WeightLimit }
+import ./hazard { Hazard, Truck }
 import ./journey { Journey }
 import ./notice { Notice }
+import ./open_roads { is_safe, journey_of }
 import ./road { Name, Road }
 import ./route { Route, has_no_road_twice }
 import ./times { Times }
@@ -26,7 +27,9 @@ pub data Warning {
 
 pub data Outlook { warnings: List<Warning>, detours: List<Detour>, next_signal_m: Int }
 
-// `roads` is the whole network, and `notices` is all that stand, each with its id.
+// `roads` is the whole network. `notices` has the standing ones that matter to this truck, each
+// with its id: all on its route, and one for each other road that's closed to it. Those that its
+// timing ignores have been left out.
 pub fn outlook(
   route: Route,
   truck: Truck,
@@ -103,7 +106,7 @@ fn find_detours(
     is_safe(detour, truck, roads, notices) and detours.is_sound(detour, result, journey)
   }
 
-  open = open_roads(truck, roads, notices)
+  open = open_roads.for_truck(truck, roads, notices)
   detours.find(route, open)
 }
 
@@ -230,43 +233,6 @@ fn skipped_stretches(route: Route, found: [Detour]) -> List<Stretch> {
   skipped
 }
 
-fn open_roads(
-  truck: Truck,
-  roads: [(Name, Road)],
-  notices: [(Text, Notice)],
-) -> List<(Name, Road)> {
-  claim identical(result, roads.filter(((id, road)) => can_use(truck, id, road, notices)))
-  claim if roads.all_distinct(named => named.0) { result.all_distinct(named => named.0) }
-  claim every named in result {
-    roads.has(named) and can_use(truck, named.0, named.1, notices)
-  }
-
-  claim every named in roads {
-    if can_use(truck, named.0, named.1, notices) { result.has(named) }
-  }
-
-  var blocked = Set<Name>()
-  for (_, notice) in notices {
-    if notice.hazard.blocks(truck) { blocked.add(notice.spot.road) }
-  }
-
-  prove every (id, road) in roads {
-    (fits(truck, road) and not blocked.has(id)) == can_use(truck, id, road, notices)
-  }
-
-  roads.filter(((id, road)) => fits(truck, road) and not blocked.has(id))
-}
-
-fn fits(truck: Truck, road: Road) -> Bool {
-  is_too_low = road.clearance_cm is some(clearance_cm)
-    and Hazard.low_bridge(Clearance { clearance_cm }).blocks(truck)
-
-  is_too_weak =
-    road.limit_kg is some(limit_kg) and Hazard.weight_limit(WeightLimit { limit_kg }).blocks(truck)
-
-  not is_too_low and not is_too_weak
-}
-
 pub spec fn Warning.concern(self) -> Concern {
   Concern { id: @id, hazard: @hazard, leg: @leg, at_m: @at_m, times: @times }
 }
@@ -370,31 +336,4 @@ spec fn is_bypassed(position_m: Int, leg: Int, route: Route, found: [Detour]) ->
 spec fn bypasses(detour: Detour, position_m: Int, leg: Int, route: Route) -> Bool {
   0 <= detour.turnoff < detour.rejoin <= leg < route.legs.size
     and route.legs[detour.turnoff].start_m <= position_m < route.legs[detour.rejoin].start_m
-}
-
-pub spec fn journey_of(
-  route: Route,
-  truck: Truck,
-  roads: [(Name, Road)],
-  notices: [(Text, Notice)],
-) -> Journey {
-  Journey { route, open: roads.filter(((id, road)) => can_use(truck, id, road, notices)) }
-}
-
-// These two say what's safe without `Hazard.blocks`, so that a slip there can't make them true.
-spec fn is_safe(
-  detour: Detour,
-  truck: Truck,
-  roads: [(Name, Road)],
-  notices: [(Text, Notice)],
-) -> Bool {
-  every id in detour.roads {
-    any named in roads { named.0 == id and can_use(truck, id, named.1, notices) }
-  }
-}
-
-spec fn can_use(truck: Truck, id: Name, road: Road, notices: [(Text, Notice)]) -> Bool {
-  (road.clearance_cm is none or road.clearance_cm is some(cm) and truck.height_cm < cm)
-    and (road.limit_kg is none or road.limit_kg is some(kg) and truck.weight_kg <= kg)
-    and every (_, notice) in notices { notice.spot.road != id or not notice.hazard.stops(truck) }
 }

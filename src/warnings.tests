@@ -1,4 +1,5 @@
 import random
+import ./hazard { Clearance }
 import ./notice { notice_at }
 import ./road { Offset }
 
