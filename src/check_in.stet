@@ -8,10 +8,10 @@ import server/verbs { Verbs }
 import ./concerns { is_limit_id }
 import ./entry { Addition }
 import ./memory { Held, Label }
+import ./placement { Warning }
 import ./plan { CheckIn, Plan }
 import ./road { Spot }
 import ./state { database, State }
-import ./warnings { Warning }
 
 pub fn add_routes(edit router: http.Router<Text>) {
   // A search for detours may cover the whole network.

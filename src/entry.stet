@@ -6,11 +6,12 @@ import sha256
 import ./detours { Detour }
 import ./hazard { Hazard }
 import ./memory { Held, Label }
+import ./placement { Warning }
 import ./plan { Plan }
 import ./road { Name, Spot }
 import ./route { Route }
 import ./times { Times }
-import ./warnings { Outlook, Warning }
+import ./warnings { Outlook }
 
 pub type Advice = take_detour | no_detour_known | tip
 

@@ -3,8 +3,9 @@ part proofs/memory
 
 import json { Json }
 import ./detours { Detour }
+import ./placement { Warning }
 import ./times { Times }
-import ./warnings { Warning, are_nearest_first }
+import ./warnings { are_nearest_first }
 
 // How many notices a unit can hold.
 pub type Capacity = Int where 0 <= it <= 1000

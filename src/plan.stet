@@ -5,11 +5,12 @@ import ./concerns { is_limit_id }
 import ./hazard { Truck }
 import ./memory { Capacity, Held }
 import ./notice { Notice }
+import ./placement { Warning }
 import ./road { Name, Offset, Road }
 import ./route { Route }
 import ./schedule { Schedule, Timing }
 import ./state { State }
-import ./warnings { Outlook, Warning }
+import ./warnings { Outlook }
 
 pub type RoadIds = List<Name> where 1 <= it.size <= 5000, "must have 1 to 5,000 roads"
 pub type Stored = List<Held> where it.size <= 1000, "can't have more than 1,000 notices"

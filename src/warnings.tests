@@ -1,5 +1,5 @@
 import random
-import ./hazard { Clearance }
+import ./hazard { Clearance, Hazard }
 import ./notice { notice_at }
 import ./road { Offset }
 
