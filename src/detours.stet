@@ -277,6 +277,11 @@ fn detour_from(
   path = follow(search, turnoff, first, goal)
   start = path.find_last_where(way => is_earlier_exit(network.ways[way], earliest, turnoff)) else 0
   ways = path[start..]
+  proof path_is_a_drive(path, network)
+  proof path_is_a_drive(ways, network)
+  proof lengths_add_up(path, network)
+  proof lengths_add_up(ways, network)
+  proof network.ways_are_moves(ways[ways.size - 1])
   roads = ways.first_items(max_listed_roads).map(way => open[network.ways[way].road].0)
   Detour {
     turnoff: network.ways[ways[0]].from,

@@ -44,7 +44,49 @@ spec fn is_path(ways: [Size], network: Network) -> Bool {
 }
 
 spec fn drive_along(ways: [Size], network: Network) -> Drive {
+  require every way in ways { way < network.ways.size }
+
   Drive { moves: ways.map(way => network.ways[way].move) }
+}
+
+proof fn path_is_a_drive(ways: [Size], network: Network) {
+  require is_path(ways, network)
+
+  spec drive = drive_along(ways, network)
+  claim network.journey.joins(drive, drive.moves[0], drive.moves[ways.size - 1])
+  claim every i, move in drive.moves {
+    move.road == network.journey.open[network.ways[ways[i]].road].0
+      and move.length_m == network.ways[ways[i]].length_m
+  } by {
+    network.ways_are_moves(ways[i])
+  }
+
+  claim every i, move in drive.moves {
+    every junction in 0..network.legs.size + 1 {
+      network.journey.leaves(move, junction) == network.is_exit(ways[i], junction)
+    }
+  } by {
+    network.ways_are_moves(ways[i])
+  }
+
+  prove every i, move in drive.moves { network.journey.is_open(move) } by {
+    network.ways_are_moves(ways[i])
+  }
+
+  prove every i in 1..ways.size { drive.moves[i].follows(drive.moves[i - 1]) } by {
+    network.ways_are_moves(ways[i - 1])
+  }
+}
+
+proof fn lengths_add_up(ways: [Size], network: Network) {
+  require every way in ways { way < network.ways.size }
+  claim drive_along(ways, network).moves.sum(move => move.length_m)
+    == ways.sum(way => Int(network.ways[way].length_m))
+  decreases ways.size
+
+  last = ways.last() else return
+  network.ways_are_moves(last)
+  lengths_add_up(ways[..ways.size - 1], network)
 }
 
 // Whether `rejoin` is past the turnoff, and is the stage's goal or begins an open leg from which

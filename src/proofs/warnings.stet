@@ -22,8 +22,16 @@ proof fn last_detour_is_from_last_turnoff(
 ) {
   require journey.is_blocked(warning.leg) and is_well_placed(warning, route, found)
   require detours.are_in_order(found) and detours.misses_no_turnoff(found, warning.leg, journey)
-  require every detour in found { detours.has_usable_turnoffs(detour, journey) }
+  require every detour in found {
+    detours.has_usable_turnoffs(detour, journey) and detours.moves_over_open_legs(detour, journey)
+  }
+
   claim has_last_detour(warning, found, journey)
+
+  unfold detours.misses_no_turnoff(found, warning.leg, journey)
+  prove warning.hazard is :parking_full or warning.detour == last_skipping(warning.leg, found) by {
+    unfold is_well_placed(warning, route, found)
+  }
 
   if journey.has_way_past(warning.leg) { journey.way_past_has_a_turnoff(warning.leg) }
 }
