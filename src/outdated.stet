@@ -45,12 +45,14 @@ pub fn refuse_copy_if_ended(state: State, id: Str) {
 
 // A dispute from before the report says nothing of it, unless it replaces its driver's `own` vote,
 // which may be from before the report too.
-pub fn refuse_early_dispute(notice: Notice, seen_at: Moment, own: Vote?) {
-  spec replaces_own = own is some(earlier) and earlier.seen_at <= seen_at
-  claim succeeds == (seen_at >= notice.reported_at or replaces_own)
+pub fn refuse_early_dispute(notice: Notice, vote: Vote, own: Vote?) {
+  spec replaces_own = own is some(earlier) and earlier.seen_at <= vote.seen_at
+  claim succeeds == (vote.verdict is :confirm or vote.seen_at >= notice.reported_at or replaces_own)
 
   known_since = min(notice.reported_at, own?.seen_at else notice.reported_at)
-  if seen_at < known_since { fail refusal("You passed the spot before it was reported.") }
+  if vote.verdict is :dispute and vote.seen_at < known_since {
+    fail refusal("You passed the spot before it was reported.")
+  }
 }
 
 fn refusal(why: error.Sentence) -> error.Error { error.conflict(why, code: "outdated") }

@@ -26,16 +26,13 @@ pub fn judge(state: State, id: Str, driver: Str, ballot: Ballot, now: Moment) ->
   state.check_spot(ballot.spot)
   check_clock(ballot.seen_at, now)
   check_at_spot(notice, ballot.spot)
+  outdated.refuse_early_dispute(notice, vote, own: state.votes.get((id, driver)))
 
   as_report = Report { spot: notice.spot, hazard: notice.hazard, seen_at: ballot.seen_at }
-  match vote.verdict {
-    :confirm => {
-      sighting = as_report.sighting(now)
-      outdated.refuse_too_old(sighting, now)
-      outdated.refuse_cleared(state, driver, sighting)
-    }
-    :dispute =>
-      outdated.refuse_early_dispute(notice, vote.seen_at, own: state.votes.get((id, driver)))
+  if vote.verdict is :confirm {
+    sighting = as_report.sighting(now)
+    outdated.refuse_too_old(sighting, now)
+    outdated.refuse_cleared(state, driver, sighting)
   }
 
   check_in_force(notice, vote)
