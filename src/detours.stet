@@ -310,6 +310,7 @@ fn follow(search: Search, turnoff: Turnoff, first: Int, goal: Int) -> List<Size>
 
   var path: List<Size> = [turnoff.way], last = turnoff.way
   while search.onward(last, first, goal) is some(next) {
+    // The path so far leads from the turnoff to `last`, from which the goal can be reached.
     invariant is_path(path, search.network) and path[0] == turnoff.way
     invariant last == path[path.size - 1] and search.is_live(last, first)
 

@@ -113,6 +113,7 @@ fn ways_of(route: Route, open: [(Name, Road)], edit numbers: Map<Name, Int>) -> 
 
   var ways = List<Way>()
   for index, (id, road) in open {
+    // Each way so far is along one of the roads so far.
     invariant every way in ways { way.road < index and way.is_of(numbers.keys(), journey) }
 
     // Each move along the roads so far has its way.

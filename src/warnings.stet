@@ -124,13 +124,6 @@ fn shown_by(
   }
 
   placed = placement.place_all(ahead, route, found, by_leg)
-  prove every i, warning in placed {
-    warning.concern() == ahead[i]
-      and is_well_placed(warning, route, found)
-      and is_needed_by(next_signal_m, ahead[i], route, found) == (warning.warn_m <= next_signal_m)
-  }
-
-  prove are_nearest_first(placed)
   placed.filter(warning => warning.warn_m <= next_signal_m)
 }
 

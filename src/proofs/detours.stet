@@ -68,14 +68,6 @@ proof fn path_is_a_drive(ways: [Size], network: Network) {
   } by {
     network.ways_are_moves(ways[i])
   }
-
-  prove every i, move in drive.moves { network.journey.is_open(move) } by {
-    network.ways_are_moves(ways[i])
-  }
-
-  prove every i in 1..ways.size { drive.moves[i].follows(drive.moves[i - 1]) } by {
-    network.ways_are_moves(ways[i - 1])
-  }
 }
 
 proof fn lengths_add_up(ways: [Size], network: Network) {

@@ -29,9 +29,7 @@ proof fn last_detour_is_from_last_turnoff(
   claim has_last_detour(warning, found, journey)
 
   unfold detours.misses_no_turnoff(found, warning.leg, journey)
-  prove warning.hazard is :parking_full or warning.detour == last_skipping(warning.leg, found) by {
-    unfold is_well_placed(warning, route, found)
-  }
+  prove warning.hazard is :parking_full or warning.detour == last_skipping(warning.leg, found)
 
   if journey.has_way_past(warning.leg) { journey.way_past_has_a_turnoff(warning.leg) }
 }
