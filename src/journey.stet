@@ -1,4 +1,4 @@
-// What a truck can drive, in the terms of NOTES.md. Only claims use this, and it knows nothing of
+// What a truck can drive, in the terms of README.md. Only claims use this, and it knows nothing of
 // how detours are searched for.
 part proofs/journey
 
